@@ -1,0 +1,31 @@
+# Notes
+
+## Open questions for the owner
+The brief is silent on these. Each says what the app does for now.
+
+1. **Closer than whom?** A new relative is compared with those who decide each arrangement. If a widow authorized the cremation and left the flowers to a brother, adding a son suspends the flowers and not the cremation.
+2. **A majority of whom?** Of the closest relatives who haven't stepped aside and aren't recorded as unreachable. So if two of three children can't be reached, the third decides alone. Some laws count all three.
+3. **When is someone unreachable?** As soon as staff say so, with a note of what they tried. There's no waiting period.
+4. **What ends a suspension?** A majority of whoever is now entitled. If the closer relative steps aside, the earlier consents count again without being asked for anew.
+5. **Can two kinds of relationship share a rank?** No. To put them level, make them one kind, such as "Spouse or civil partner".
+6. **How long are files kept?** For good. Nothing deletes a family or its history.
+
+## Rules that must always hold
+### Who may see and do what
+- A visitor, or someone who has joined and is still waiting to be let in, sees nothing of any family and changes nothing.
+- Staff see every family. They open files, list relatives, add and withdraw arrangements, and record answers.
+- A director does all that too. Only a director ranks the kinds of relationship, removes a relative, marks an arrangement as carried out, and manages accounts.
+
+### Who decides
+- A lower-ranking relative never decides while a higher-ranking one is available and willing. Someone who objects, or who hasn't answered yet, is still available and willing to decide.
+- Each person counts once. Nobody is listed twice in a family, a new answer replaces their last, and someone who is related in two ways counts at the closer one.
+- An arrangement is authorized only while more than half of those entitled consent. A tie isn't a majority, and silence isn't consent.
+- Adding a closer relative suspends every authorization not yet carried out, whatever the director's screen shows.
+
+### The record
+- Nothing is marked as carried out unless it's authorized at that moment, by the very people that the director was shown.
+- Carrying out fixes the names relied on. Nothing that happens later changes them.
+- Nobody's answer is moved to something that they weren't asked: an arrangement can't be reworded while it has an answer.
+- Every change to a family is written in its history, under the name of whoever made it, and the history is never changed.
+
+## Other rules that a user would notice
