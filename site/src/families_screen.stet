@@ -1,0 +1,49 @@
+// Every family's file, to search and to add to.
+import extra/data_table { DataTable, Query }
+import ../../src/families
+import ./layout { Shell }
+
+view FamiliesScreen(
+  edit search: Text = "",
+  edit filter: Text = "",
+  edit sort: Text = "",
+  edit page: Int = 1,
+  edit page_size: Int = 25,
+) at "/" in Shell {
+  live found = await Server.families.list(Query {
+    search: @search,
+    filter: @filter,
+    sort: @sort,
+    page: @page,
+    page_size: @page_size,
+  })
+
+  live query = Query {
+    search: @search,
+    filter: @filter,
+    sort: @sort,
+    page: @page,
+    page_size: @page_size,
+  }
+
+  live columns = [
+    data_table.column("name", "Deceased"),
+    data_table.column("died_on", "Died"),
+  ]
+  live table = data_table.table(
+    @found.rows,
+    row => row.id,
+    @columns,
+    @query,
+    default_sort: "-died_on",
+    server_total: @found.total,
+    is_loading: @found.query != @query,
+    on.query: (@search, @filter, @sort, @page, @page_size) = value.parts(),
+  )
+
+  <title>"Families"</title>
+  <header>
+    <hgroup><h1>"Families"</h1><p>"There's one file for each person in our care."</p></hgroup>
+  </header>
+  <DataTable table={@table} label="Families" empty="No files have been opened yet."/>
+}
