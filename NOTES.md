@@ -29,3 +29,4 @@ The brief is silent on these. Each says what the app does for now.
 - Every change to a family is written in its history, under the name of whoever made it, and the history is never changed.
 
 ## Other rules that a user would notice
+- One death has one file: a second with the same name and date of death is refused. The date can't be in the future.

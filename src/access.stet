@@ -3,7 +3,7 @@
 import calls
 import server/backend { User }
 import server/private_rows { Private }
-import ./book { Family }
+import ./book { Entry, Family }
 import ./roles { Role }
 import ./state { State }
 
@@ -32,4 +32,18 @@ pub fn families(db: State, user: User) -> List<(Text, Family)> {
   var found = List<(Text, Family)>()
   for row in db.families.all() { found.push((row.key(), unseal(user, row.value()))) }
   found
+}
+
+pub fn family(db: State, user: User, id: Str) -> Family {
+  // This comes first, so that an outsider can't tell which ids exist.
+  permit(user.role, :keep_book)
+  unseal(user, db.families.get(id) else fail calls.not_found("There's no such file."))
+}
+
+// Gives the oldest entry first.
+pub fn history(db: State, user: User, family_id: Str) -> List<Entry> {
+  permit(user.role, :keep_book)
+  var entries = List<Entry>()
+  for row in db.history.all().under(family_id) { entries.push(unseal(user, row.value())) }
+  entries
 }

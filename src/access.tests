@@ -2,7 +2,9 @@ import server/access_test { Customer }
 import server/scenarios { anonymous }
 import server/two_worlds
 import ./account { joined, signed_in }
+import ./families
 import ./main { play }
+import ./office { deceased }
 import ./people { invited }
 
 // This fails if a user can see or change what's another's, or use what's only for staff. It finds
@@ -11,6 +13,7 @@ test "each route keeps users apart" with scenarios {
   set_time_limit(5m)
   access_test.run(play, set_up_users, [
     :shared("/_calls/account/join"),
+    :shared("/_calls/account/allowed"),  // It's the same for everyone who has the same role.
     :shared("/_calls/reset/*"),
   ])
 }
@@ -39,10 +42,11 @@ fn set_up_users(name: Str) -> Customer {
   expect signed_out.post("/_calls/sign_out", "").status() == 204
   ((clerk, _), (leaver, leaver_id)) =
     (invited("clerk-{name}", :staff), invited("left-{name}", :staff))
+  _ = leaver.send(Server.families.open(deceased("The late {name}")))
   Customer {
     people: [user],
     staff: [copy admin, copy clerk],  // They may see every user's data.
-    staff_only: ["/_calls/people/*", "/_calls/families/*"],
+    staff_only: ["/_calls/people/*", "/_calls/families/*", "/_calls/file/*", "/_calls/history/*"],
     refused: [(signed_out, "/_calls/account/my_name"), (clerk, only_for_directors)],
     leavers: [(leaver, admin.new_call(Server.people.set_disabled(leaver_id, true)))],
   }

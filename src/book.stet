@@ -11,3 +11,22 @@ pub type Note = Text where it.char_count() <= 1_000, "Keep this to 1,000 charact
 pub data Deceased { name: Name, died_on: time.Date, notes: Note = "" }
 
 pub data Family { deceased: Deceased }
+
+// Who did something, by the name that they had then, and when.
+pub data Stamp { name: Text, at: Moment }
+
+// One line of a family's history.
+pub data Entry { text: Text, user_id: Text, stamp: Stamp }
+
+// Two names are the same if they differ only in capitals, spacing, periods or commas.
+pub fn name_key(name: Str) -> Text {
+  var key = ""
+  for letter in unicode.name_key(name).chars {
+    if letter is not '.' | ',' and not unicode.trim("{letter}").is_empty() { key.push_char(letter) }
+  }
+
+  key
+}
+
+expect name_key(" Walter  HALE, Jr. ") == name_key("walter hale jr")
+expect name_key("Walter Hale") != name_key("Walter Hale Jr.")

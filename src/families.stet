@@ -1,12 +1,14 @@
 // The families' files.
+import calls { Edit }
 import fields
 import text_search
 import time
 import extra/data_table { Query, ServerPage }
 import extra/text_order
-import server/backend { User }
+import server/backend { Tx, User }
 import ./access
-import ./book { Family }
+import ./book { Deceased, Family }
+import ./history
 import ./state { State }
 
 pub data FamilyRow { id: Text, name: Text, died_on: time.Date }
@@ -35,3 +37,51 @@ export query list(user: User, db: State, query: Query) -> ServerPage<FamilyRow> 
 }
 
 fn mentions(family: Family, word: Str) -> Bool { text_search.contains(family.deceased.name, word) }
+
+// Returns the new file's id.
+export mutation open(user: User, edit db: State, edit tx: Tx, deceased: Deceased) -> Text {
+  id = tx.new_id()
+  check_has_no_other_file(db, user, id, deceased)
+  check_date(deceased.died_on, tx.now)
+  history.save(edit db, edit tx, id, Family { deceased }, "Opened the file of {describe(deceased)}")
+  id
+}
+
+export mutation correct(
+  user: User,
+  edit db: State,
+  edit tx: Tx,
+  id: Text,
+  change: Edit<Deceased>,
+) -> Deceased {
+  var family = access.family(db, user, id)
+  deceased = change.over(family.deceased)
+  if deceased == family.deceased { return deceased }
+  check_has_no_other_file(db, user, id, deceased)
+  check_date(deceased.died_on, tx.now)
+  family.deceased = deceased
+  history.save(edit db, edit tx, id, family, "Changed the file to {describe(deceased)}")
+  deceased
+}
+
+// With two files for one death, a closer relative could be listed in one and missed in the other.
+fn check_has_no_other_file(db: State, user: User, id: Str, deceased: Deceased) {
+  for (other_id, other) in access.families(db, user) {
+    if other_id != id
+        and other.deceased.died_on == deceased.died_on
+        and book.name_key(other.deceased.name) == book.name_key(deceased.name) {
+      fail calls.invalid("There's already a file for {other.deceased.name}, who died that day.")
+    }
+  }
+}
+
+// No time zone is more than 14 hours ahead of UTC.
+fn check_date(died_on: time.Date, now: Moment) {
+  if died_on > time.date(now + 14h) {
+    fail calls.invalid("The date of death can't be in the future.")
+  }
+}
+
+fn describe(deceased: Deceased) -> Text {
+  history.with_note("{deceased.name}, who died on {deceased.died_on}.", deceased.notes)
+}

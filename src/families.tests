@@ -2,6 +2,7 @@ import test_tabs { css, open_tab }
 import server/scenarios { anonymous, becomes_true }
 import ./account { join_by_form, signed_in }
 import ./main { play }
+import ./office { deceased, Office }
 
 test "someone who joins sees the book only once a director lets them in" with scenarios, test_tabs {
   play(() => {
@@ -11,5 +12,52 @@ test "someone who joins sees the book only once a director lets them in" with sc
     expect tab.texts(css("h1")) == ["A director has to let you in before you can use the book."]
     signed_in("admin").open_tab("/people").click("Make ann@example.com staff")
     expect becomes_true(15s, () => tab.is_visible("No files have been opened yet."))
+  })
+}
+
+test "staff open a file and correct it, and its history says who did" with scenarios, test_tabs {
+  play(() => {
+    tab = Office().ann.open_tab("/")
+    tab.click("Open a file")
+    tab.type("Name of the deceased", "Ida Mos")
+    tab.type("Date of death", "2027-03-02")
+    tab.click("Open the file")
+    expect tab.is_visible("The date of death can't be in the future.")
+    tab.type("Date of death", "2027-03-01")
+    tab.click("Open the file")
+    expect tab.texts(css("h1")) == ["Ida Mos"] and tab.is_visible("Died March 1, 2027")
+
+    tab.click("Edit file")
+    tab.type("Name of the deceased", "Ida Moss")
+    tab.click("Save")
+    expect tab.texts(css(".history p")) == [
+      "Changed the file to Ida Moss, who died on 2027-03-01.",
+      "Opened the file of Ida Mos, who died on 2027-03-01.",
+    ]
+    expect tab.texts(css(".history small")).all(stamp => stamp.starts_with("ann · Mar 1, 2027"))
+  })
+}
+
+test "one death has one file, but a namesake has another" with scenarios {
+  play(() => {
+    ann = Office().ann
+    refusal = "There's already a file for Walter Hale, who died that day."
+    expect ann.send(Server.families.open(deceased("walter  hale"))) fails e and e.message == refusal
+    namesake = deceased("Walter Hale", "2026-01-01")
+    id = ann.send(Server.families.open(namesake))
+    expect ann.send(Server.families.correct(id, Edit.of(namesake, deceased("Walter Hale")))) fails e
+      and e.message == refusal
+  })
+}
+
+test "a correction doesn't undo a colleague's" with scenarios {
+  play(() => {
+    (office, was) = (Office(), deceased("Walter Hale"))
+    _ = office.director.send(
+      Server.families.correct(office.id, Edit.of(was, deceased("Walt Hale")))
+    )
+    late = Server.families.correct(office.id, Edit.of(was, deceased("Wally Hale")))
+    expect office.ann.send(late) fails e and e.code == "changed_elsewhere"
+    expect office.file().deceased.name == "Walt Hale"
   })
 }

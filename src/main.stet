@@ -18,7 +18,7 @@ import ./routes
 import ./state { database }
 
 // No query can look inside a family's file without asking access.stet.
-claim never uses private_rows.read_as except [access.unseal]
+claim never uses private_rows.read_as except [access.unseal, state.State.rules]
 
 fn main() {
   system.private_file_modes()  // so that this machine's other users can't read what it saves

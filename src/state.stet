@@ -4,7 +4,7 @@ import server/members
 import server/private_rows { Private }
 import server/saved_state
 import server/store
-import ./book { Family }
+import ./book { Entry, Family }
 import ./roles { Role }
 
 // A form shows the message that follows each `where`.
@@ -18,6 +18,9 @@ pub type State {
   // By user id. Show these to others, and not email addresses.
   pub names: store.Table<Text, UserName> = store.Table(),
   pub families: store.Table<Text, Private<Family>> = store.Table(),  // by id
+
+  // By the family's id, and then in the order that they were written.
+  pub history: store.Table<(Text, Text), Private<Entry>> = store.Table(),
 }
 
 pub State is store.Tables
@@ -43,7 +46,7 @@ pub State is saved_state.Stored {
   // nothing is saved. Each `proved require` shows that no mutation can break its rule.
   fn rules(before: State, after: State, edit tx: saved_state.Tx) {
     // A new table won't compile until it's listed here. Give it a rule, or write `name: _`.
-    State { names, families } = after
+    State { names, families, history } = after
 
     only_own_name = names.all_changes(before.names, (member_id, _, _) => member_id == tx.user_id)
     tx.guard_rule(
@@ -54,5 +57,28 @@ pub State is saved_state.Stored {
     by_staff = families.all_changes(before.families, (_, _, _) => tx.role >= Role.staff.rank())
     kept_by_staff = tx.keeps_rule("only staff can change a family's file", by_staff)
     proved require kept_by_staff
+
+    is_written = families.all_changes(before.families, (id, _, _) => {
+      history.count_under(id) > before.history.count_under(id)
+    })
+
+    kept_written = tx.keeps_rule("every change to a file is written in its history", is_written)
+    proved require kept_written
+
+    is_signed =
+      history.all_new_values(before.history, row => peek(row).user_id, id => id == tx.user_id)
+    kept_signed = tx.keeps_rule("nobody writes history in someone else's name", is_signed)
+    proved require kept_signed
+
+    history_is_fixed = history.all_old_rows(before.history, _ => false)
+    kept_history = tx.keeps_rule("the history is never changed", history_is_fixed)
+    proved require kept_history
   }
+}
+
+// Lets the rules look inside a private row. They can't send what they see to anyone.
+fn peek<T>(sealed: Private<T>) -> read T {
+  from sealed
+
+  sealed.read(private_rows.read_as(sealed.owner)) else never
 }

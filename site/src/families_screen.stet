@@ -1,6 +1,8 @@
 // Every family's file, to search and to add to.
+import icons { Icon }
 import extra/data_table { DataTable, Query }
 import ../../src/families
+import ./deceased_forms { OpenFileDialog }
 import ./layout { Shell }
 
 view FamiliesScreen(
@@ -40,10 +42,22 @@ view FamiliesScreen(
     is_loading: @found.query != @query,
     on.query: (@search, @filter, @sort, @page, @page_size) = value.parts(),
   )
+  var is_opening = false
 
   <title>"Families"</title>
   <header>
     <hgroup><h1>"Families"</h1><p>"There's one file for each person in our care."</p></hgroup>
+    <button class="primary" on.click={@is_opening = true}>
+      <Icon name={icons.plus}/>"Open a file"
+    </button>
   </header>
-  <DataTable table={@table} label="Families" empty="No files have been opened yet."/>
+  <DataTable table={@table} label="Families" empty="No files have been opened yet.">
+    view cell(row, field) {
+      match field {
+        "name" => <a class="row-link" href="/families/{row.id}">{row.name}</a>
+        else => "{@table.cell_text(row, field)}"
+      }
+    }
+  </DataTable>
+  if @is_opening { <OpenFileDialog on.close={@is_opening = false}/> }
 }

@@ -1,0 +1,48 @@
+// The forms that open a family's file and correct it.
+import editing { Draft }
+import router
+import ../../src/book { Deceased }
+import ../../src/families
+import ./forms { Field, FormButtons, FormDialog, LongField }
+
+pub view OpenFileDialog(on.close) {
+  var draft = Draft<Deceased>.blank()
+
+  <FormDialog title="Open a file" hint="You'll list the relatives next." on.close={on.close()}>
+    <form
+      edits={edit @draft}
+      key={1}
+      on.submit={
+        id = await Server.families.open(form)
+        router.push("/families/{id}")
+      }
+    >
+      <DeceasedFields draft={edit @draft}/>
+      <FormButtons accept="Open the file" on.dismiss={on.close()}/>
+    </form>
+  </FormDialog>
+}
+
+pub view EditFileDialog(id: Text, deceased: Deceased, on.close) {
+  var draft = Draft.of(deceased)
+
+  <FormDialog title="Edit the file" on.close={on.close()}>
+    <form
+      edits={edit @draft}
+      key={id}
+      on.submit={
+        await Server.families.correct(id, form)
+        on.close()
+      }
+    >
+      <DeceasedFields draft={edit @draft}/>
+      <FormButtons accept="Save" on.dismiss={on.close()}/>
+    </form>
+  </FormDialog>
+}
+
+view DeceasedFields(edit draft: Draft<Deceased>) {
+  <Field label="Name of the deceased" value={edit @draft.name} required autocomplete="off"/>
+  <Field label="Date of death" type="date" value={edit @draft.died_on} required/>
+  <LongField label="Notes" value={edit @draft.notes}/>
+}

@@ -1,0 +1,32 @@
+// What the scenes share: a funeral home with a director, a clerk named Ann, and Walter Hale's file.
+import test_tabs { BrowserTab }
+import time
+import server/scenarios { TestClient }
+import ./account { signed_in }
+import ./book { Deceased }
+import ./families
+import ./file { File }
+import ./history
+import ./people { invited }
+
+pub data Office { director: TestClient, ann: TestClient, id: Text }
+
+pub fn day(text: Str) -> time.Date { time.Date.parse(text) else panic("not a date") }
+
+pub fn deceased(name: Str, died_on: Str = "2027-02-26") -> Deceased {
+  Deceased { name, died_on: day(died_on) }
+}
+
+pub fn Office.new() -> Office {
+  (ann, _) = invited("ann")
+  id = ann.send(Server.families.open(deceased("Walter Hale")))
+  Office { director: signed_in("admin"), ann, id }
+}
+
+pub fn Office.anns_tab(self) -> BrowserTab { @ann.open_tab("/families/{@id}") }
+pub fn Office.directors_tab(self) -> BrowserTab { @director.open_tab("/families/{@id}") }
+pub fn Office.file(self) -> File { @ann.send(Server.file.show(@id)) }
+
+pub fn Office.history(self) -> List<Text> {
+  @ann.send(Server.history.of_family(@id)).map(line => line.text)
+}
