@@ -9,13 +9,14 @@ import ./state { State }
 
 pub table Action  | least_role: Role | refusal: Str {
   keep_book       | :staff           | "A director has to let you in before you can use the book."
+  rank            | :director        | "Only a director can change the ranking."
   manage_accounts | :director        | "Only a director can manage accounts."
 }
 
-pub fn may(rank: Int, action: Action) -> Bool { rank >= action.least_role.rank() }
+pub fn may(role: Int, action: Action) -> Bool { role >= action.least_role.rank() }
 
-pub fn permit(rank: Int, action: Action) {
-  if not may(rank, action) { fail calls.forbidden(action.refusal) }
+pub fn permit(role: Int, action: Action) {
+  if not may(role, action) { fail calls.forbidden(action.refusal) }
 }
 
 // This is the only way for an export to look inside a private row, as main.stet claims.

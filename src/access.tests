@@ -6,6 +6,7 @@ import ./families
 import ./main { play }
 import ./office { deceased }
 import ./people { invited }
+import ./ranking { usual_order }
 
 // This fails if a user can see or change what's another's, or use what's only for staff. It finds
 // each export by itself. Its `people` have joined, and are waiting to be let in.
@@ -30,10 +31,17 @@ test "only a director can tell what someone's email address is" with scenarios {
       () => admin.post_call(Server.people.invite("Ann", "ann@example.com", :staff)),
       () => admin.post_call(Server.people.invite("Ann", "amy@example.com", :staff)),
     )
+    for outsider in [bo, anonymous()] {
+      _ = outsider.post_call(Server.ranking.reorder(usual_order(), usual_order()))
+    }
   })
 }
 
-const only_for_directors = "/_calls/people/*"
+const only_for_directors = "/_calls/people/* /_calls/ranking/* except /_calls/ranking/list"
+
+// This is worded so that a route that's added later has to refuse outsiders too.
+const only_for_staff =
+  "/_calls/* except /_calls/account/* /_calls/reset/* /_calls/session /_calls/sign_out"
 
 // This is called for each of two users, on one server. If the test can't make an export work, it
 // prints a line to add here, and a release waits for that.
@@ -43,10 +51,12 @@ fn set_up_users(name: Str) -> Customer {
   ((clerk, _), (leaver, leaver_id)) =
     (invited("clerk-{name}", :staff), invited("left-{name}", :staff))
   _ = leaver.send(Server.families.open(deceased("The late {name}")))
+  order = admin.send(Server.ranking.list()).map(kinship => kinship.id)
+  admin.send(Server.ranking.reorder(order, order))
   Customer {
     people: [user],
     staff: [copy admin, copy clerk],  // They may see every user's data.
-    staff_only: ["/_calls/people/*", "/_calls/families/*", "/_calls/file/*", "/_calls/history/*"],
+    staff_only: [only_for_staff],
     refused: [(signed_out, "/_calls/account/my_name"), (clerk, only_for_directors)],
     leavers: [(leaver, admin.new_call(Server.people.set_disabled(leaver_id, true)))],
   }

@@ -5,6 +5,7 @@ import server/private_rows { Private }
 import server/saved_state
 import server/store
 import ./book { Entry, Family }
+import ./kinship { Kinship, usual_ranking }
 import ./roles { Role }
 
 // A form shows the message that follows each `where`.
@@ -17,6 +18,7 @@ pub const funeral_home = "funeral home"
 pub type State {
   // By user id. Show these to others, and not email addresses.
   pub names: store.Table<Text, UserName> = store.Table(),
+  pub ranking: List<Kinship> = usual_ranking,
   pub families: store.Table<Text, Private<Family>> = store.Table(),  // by id
 
   // By the family's id, and then in the order that they were written.
@@ -46,13 +48,17 @@ pub State is saved_state.Stored {
   // nothing is saved. Each `proved require` shows that no mutation can break its rule.
   fn rules(before: State, after: State, edit tx: saved_state.Tx) {
     // A new table won't compile until it's listed here. Give it a rule, or write `name: _`.
-    State { names, families, history } = after
+    State { names, ranking, families, history } = after
 
     only_own_name = names.all_changes(before.names, (member_id, _, _) => member_id == tx.user_id)
     tx.guard_rule(
       "only a director can set someone else's name",
       only_own_name or tx.role >= Role.director.rank(),
     )
+
+    may_rank = ranking == before.ranking or tx.role >= Role.director.rank()
+    kept_ranking = tx.keeps_rule("only a director can change the ranking", may_rank)
+    proved require kept_ranking
 
     by_staff = families.all_changes(before.families, (_, _, _) => tx.role >= Role.staff.rank())
     kept_by_staff = tx.keeps_rule("only staff can change a family's file", by_staff)

@@ -61,3 +61,9 @@ test "the history is complete, signed and never changed" {
   expect broken_rule(:director, hales(), db => db.history.remove(("hale", "1")))
     == "the history is never changed"
 }
+
+test "only a director can change the ranking" {
+  expect broken_rule(:director, hales(), db => db.ranking.reverse()) == ""
+  expect broken_rule(:staff, hales(), db => db.ranking.reverse())
+    == "only a director can change the ranking"
+}

@@ -7,6 +7,7 @@ import ./families_screen
 import ./family_screen
 import ./layout { Doorway }
 import ./people_screen
+import ./ranking_screen
 import ./reset_screens
 import ./sign_in { SignInForm }
 

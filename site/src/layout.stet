@@ -43,6 +43,9 @@ pub view Shell(children: view()) in Layout {
       <nav>
         if @allowed.has(:keep_book) {
           <NavLink href="/" section=""><Icon name={icons.users}/>"Families"</NavLink>
+          <NavLink href="/ranking" section="ranking">
+            <Icon name={icons.list_ordered}/>"Ranking"
+          </NavLink>
         }
         if @allowed.has(:manage_accounts) {
           <NavLink href="/people" section="people"><Icon name={icons.key_round}/>"People"</NavLink>
