@@ -30,3 +30,5 @@ The brief is silent on these. Each says what the app does for now.
 
 ## Other rules that a user would notice
 - One death has one file: a second with the same name and date of death is refused. The date can't be in the future.
+- Two names are the same if they differ only in capitals, accents, spacing or punctuation. Namesakes need a middle name or a suffix. The app can't tell that "Bob" is "Robert".
+- A new book starts with a common ranking. A new kind goes last, and a kind can't be removed while anyone is listed under it.

@@ -10,6 +10,7 @@ import ./state { State }
 pub table Action  | least_role: Role | refusal: Str {
   keep_book       | :staff           | "A director has to let you in before you can use the book."
   rank            | :director        | "Only a director can change the ranking."
+  remove_relative | :director        | "Only a director can remove a relative."
   manage_accounts | :director        | "Only a director can manage accounts."
 }
 

@@ -1,4 +1,5 @@
 // What the book holds about each family. A form shows the message that follows each `where`.
+import text_search
 import time
 import unicode
 
@@ -8,9 +9,21 @@ pub type Name = Text
 
 pub type Note = Text where it.char_count() <= 1_000, "Keep this to 1,000 characters."
 
+pub type Reason = Text
+  where not it.is_blank() and it.char_count() <= 1_000, "Give a reason, in up to 1,000 characters."
+
 pub data Deceased { name: Name, died_on: time.Date, notes: Note = "" }
 
-pub data Family { deceased: Deceased }
+// The kinships are ids from the ranking. Someone can have two, as when a niece is also the agent.
+pub data Person { name: Name, kinship: Text, other_kinship: Text? = none, contact: Note = "" }
+
+pub fn Person.is_related_as(self, kinship_id: Str) -> Bool {
+  @kinship == kinship_id or @other_kinship == kinship_id
+}
+
+pub data Relative { key id: Text, person: Person }
+
+pub data Family { deceased: Deceased, relatives: List<Relative> = [] }
 
 // Who did something, by the name that they had then, and when.
 pub data Stamp { name: Text, at: Moment }
@@ -18,11 +31,13 @@ pub data Stamp { name: Text, at: Moment }
 // One line of a family's history.
 pub data Entry { text: Text, user_id: Text, stamp: Stamp }
 
-// Two names are the same if they differ only in capitals, spacing, periods or commas.
+// Two names are the same if they differ only in capitals, accents, spacing or punctuation.
 pub fn name_key(name: Str) -> Text {
   var key = ""
-  for letter in unicode.name_key(name).chars {
-    if letter is not '.' | ',' and not unicode.trim("{letter}").is_empty() { key.push_char(letter) }
+  for letter in text_search.fold(unicode.name_key(name)).chars {
+    if letter is not '.' | ',' | '-' | '\'' | '’' and not unicode.trim("{letter}").is_empty() {
+      key.push_char(letter)
+    }
   }
 
   key

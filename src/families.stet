@@ -11,12 +11,17 @@ import ./book { Deceased, Family }
 import ./history
 import ./state { State }
 
-pub data FamilyRow { id: Text, name: Text, died_on: time.Date }
+pub data FamilyRow { id: Text, name: Text, died_on: time.Date, relative_count: Int }
 
 pub FamilyRow is fields.Fields
 
 fn FamilyRow.new(id: Str, family: Family) -> FamilyRow {
-  FamilyRow { id, name: family.deceased.name, died_on: family.deceased.died_on }
+  FamilyRow {
+    id,
+    name: family.deceased.name,
+    died_on: family.deceased.died_on,
+    relative_count: family.relatives.size,
+  }
 }
 
 // Files are kept for good, so the page gets them a page at a time.
@@ -36,7 +41,10 @@ export query list(user: User, db: State, query: Query) -> ServerPage<FamilyRow> 
   query.page_of(rows)
 }
 
-fn mentions(family: Family, word: Str) -> Bool { text_search.contains(family.deceased.name, word) }
+fn mentions(family: Family, word: Str) -> Bool {
+  text_search.contains(family.deceased.name, word)
+    or family.relatives.any(relative => text_search.contains(relative.person.name, word))
+}
 
 // Returns the new file's id.
 export mutation open(user: User, edit db: State, edit tx: Tx, deceased: Deceased) -> Text {

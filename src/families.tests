@@ -30,6 +30,7 @@ test "staff open a file and correct it, and its history says who did" with scena
     tab.click("Edit file")
     tab.type("Name of the deceased", "Ida Moss")
     tab.click("Save")
+    tab.click("History")
     expect tab.texts(css(".history p")) == [
       "Changed the file to Ida Moss, who died on 2027-03-01.",
       "Opened the file of Ida Mos, who died on 2027-03-01.",

@@ -1,12 +1,26 @@
 // One family's file, as its screen shows it.
 import server/backend { User }
 import ./access
-import ./book { Deceased }
+import ./book { Deceased, Relative }
+import ./kinship { Kinship }
 import ./state { State }
 
-pub data File { id: Text, deceased: Deceased }
+// The members are in order of rank.
+pub data File { id: Text, deceased: Deceased, ranking: List<Kinship>, members: List<Member> }
+
+pub data Member { relative: Relative, relationship: Text, rank: Size }
 
 export query show(user: User, db: State, id: Text) -> File {
   family = access.family(db, user, id)
-  File { id, deceased: family.deceased }
+  members =
+    family.relatives.map(relative => Member(db.ranking, relative)).sorted_by(member => member.rank)
+  File { id, deceased: family.deceased, ranking: db.ranking, members }
+}
+
+fn Member.new(ranking: [Kinship], relative: Relative) -> Member {
+  Member {
+    relative,
+    relationship: kinship.relationship(ranking, relative.person),
+    rank: kinship.rank_of(ranking, relative.person),
+  }
 }

@@ -1,6 +1,6 @@
 // The kinds of relationship. A ranking is a list of them, with the closest first.
 import json { Json }
-import ./book { Name }
+import ./book { Name, Person }
 
 pub data Kinship { key id: Text, name: Name }
 
@@ -18,3 +18,25 @@ pub const usual_ranking: List<Kinship> = [
   Kinship { id: "grandparent", name: "Grandparent" },
   Kinship { id: "niece", name: "Niece or nephew" },
 ]
+
+// Gives the place of a person's closest relationship, counting from 0.
+pub fn rank_of(ranking: [Kinship], person: Person) -> Size {
+  claim result == ranking.size
+    or (result < ranking.size and person.is_related_as(ranking[result].id))
+  claim every place in 0..result { not person.is_related_as(ranking[place].id) }
+
+  ranking.find_where(kinship => person.is_related_as(kinship.id)) else ranking.size
+}
+
+pub fn is_ranked(ranking: [Kinship], person: Person) -> Bool {
+  ranking.any(kinship => kinship.id == person.kinship)
+    and (person.other_kinship is none or ranking.any(kinship => person.other_kinship == kinship.id))
+}
+
+// Names a person's relationships, with the closer one first.
+pub fn relationship(ranking: [Kinship], person: Person) -> Text {
+  ranking
+    .filter(kinship => person.is_related_as(kinship.id))
+    .map(kinship => kinship.name)
+    .join(", ")
+}

@@ -18,7 +18,11 @@ import ./routes
 import ./state { database }
 
 // No query can look inside a family's file without asking access.stet.
-claim never uses private_rows.read_as except [access.unseal, state.State.rules]
+claim never uses private_rows.read_as except [
+  access.unseal,
+  state.State.rules,
+  state.State.invariants,
+]
 
 fn main() {
   system.private_file_modes()  // so that this machine's other users can't read what it saves

@@ -3,11 +3,12 @@ import test_tabs { BrowserTab }
 import time
 import server/scenarios { TestClient }
 import ./account { signed_in }
-import ./book { Deceased }
+import ./book { Deceased, Person, Relative }
 import ./families
 import ./file { File }
 import ./history
 import ./people { invited }
+import ./relatives
 
 pub data Office { director: TestClient, ann: TestClient, id: Text }
 
@@ -29,4 +30,17 @@ pub fn Office.file(self) -> File { @ann.send(Server.file.show(@id)) }
 
 pub fn Office.history(self) -> List<Text> {
   @ann.send(Server.history.of_family(@id)).map(line => line.text)
+}
+
+// Adds relatives, each given by a name and the id of a kinship.
+pub fn Office.list(self, names_and_kinships: [(Str, Str)]) {
+  for (name, kinship) in names_and_kinships {
+    @ann.send(Server.relatives.add(@id, Person { name, kinship }))
+  }
+}
+
+pub fn Office.relative(self, name: Str) -> Relative {
+  members = @file().members
+  members.first_where(member => member.relative.person.name == name)?.relative
+    else panic("not listed")
 }

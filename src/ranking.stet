@@ -32,6 +32,14 @@ export mutation remove(user: User, edit db: State, id: Text, seen_name: Seen<Nam
   access.permit(user.role, :rank)
   at = position(db.ranking, id)
   seen_name.check_unchanged(db.ranking[at].name)
+  for (_, family) in access.families(db, user) {
+    if family.relatives.first_where(relative => relative.person.is_related_as(id)) is some(listed) {
+      fail calls.invalid(
+        "That can't be removed, since {listed.person.name} is listed under it in the file of {family.deceased.name}."
+      )
+    }
+  }
+
   _ = db.ranking.remove(at)
 }
 

@@ -4,7 +4,7 @@ import server/members
 import server/private_rows { Private }
 import server/saved_state
 import server/store
-import ./book { Entry, Family }
+import ./book { Entry, Family, Relative }
 import ./kinship { Kinship, usual_ranking }
 import ./roles { Role }
 
@@ -80,6 +80,29 @@ pub State is saved_state.Stored {
     kept_history = tx.keeps_rule("the history is never changed", history_is_fixed)
     proved require kept_history
   }
+
+  // These are checked after every change, and on all the saved rows when a new release starts.
+  fn invariants(before: State, after: State, edit checks: saved_state.Checks) {
+    State { ranking, families, .. } = after
+    listed_once = families.all_new_values(
+      before.families,
+      row => peek(row).relatives,
+      relatives => are_distinct(relatives),
+    )
+    checks.guard_rule("nobody is listed twice in a family", listed_once)
+
+    all_ranked = if ranking == before.ranking {
+      families.all_new_values(
+        before.families,
+        row => peek(row).relatives,
+        relatives => are_ranked(ranking, relatives),
+      )
+    } else {
+      families.all().values().all(row => are_ranked(ranking, peek(row).relatives))
+    }
+
+    checks.guard_rule("every relative has a place in the ranking", all_ranked)
+  }
 }
 
 // Lets the rules look inside a private row. They can't send what they see to anyone.
@@ -87,4 +110,14 @@ fn peek<T>(sealed: Private<T>) -> read T {
   from sealed
 
   sealed.read(private_rows.read_as(sealed.owner)) else never
+}
+
+fn are_distinct(relatives: [Relative]) -> Bool {
+  Set.of(relatives.map(relative => relative.id)).size == relatives.size
+    and Set.of(relatives.map(relative => book.name_key(relative.person.name))).size
+      == relatives.size
+}
+
+fn are_ranked(ranking: [Kinship], relatives: [Relative]) -> Bool {
+  relatives.all(relative => kinship.is_ranked(ranking, relative.person))
 }

@@ -1,10 +1,14 @@
 // These tests break each rule in `State.rules` on purpose. The mutations never do, so nothing else
 // would notice if a rule were weakened or removed.
 import time
-import ./book { Deceased, Stamp }
+import ./book { Deceased, Person, Stamp }
 
 fn hales() -> Family {
   Family { deceased: Deceased { name: "Walter Hale", died_on: time.date(Moment.epoch()) } }
+}
+
+fn relative(name: Str, kinship_id: Str) -> Relative {
+  Relative { id: name, person: Person { name, kinship: kinship_id } }
 }
 
 fn stamp() -> Stamp { Stamp { name: "Ann", at: Moment.epoch() } }
@@ -66,4 +70,20 @@ test "only a director can change the ranking" {
   expect broken_rule(:director, hales(), db => db.ranking.reverse()) == ""
   expect broken_rule(:staff, hales(), db => db.ranking.reverse())
     == "only a director can change the ranking"
+}
+
+test "nobody is listed twice in a family" {
+  var family = hales()
+  twin = each(relative("CAL", "agent"), Relative { ..relative("Dee", "child"), id: "Cal" })
+  family.relatives = [relative("Cal", "child"), twin]
+  expect broken_by_saving(:staff, hales(), family) == "nobody is listed twice in a family"
+}
+
+test "every relative has a place in the ranking" {
+  rule = "every relative has a place in the ranking"
+  with_friend = Family { ..hales(), relatives: [relative("Flo", "friend")] }
+  expect broken_by_saving(:staff, hales(), with_friend) == rule
+  with_agent = Family { ..hales(), relatives: [relative("Al", "agent")] }
+  expect broken_rule(:director, with_agent, db => db.ranking.retain(kind => kind.id != "agent"))
+    == rule
 }

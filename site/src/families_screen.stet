@@ -1,5 +1,6 @@
 // Every family's file, to search and to add to.
 import icons { Icon }
+import locale
 import extra/data_table { DataTable, Query }
 import ../../src/families
 import ./deceased_forms { OpenFileDialog }
@@ -31,6 +32,7 @@ view FamiliesScreen(
   live columns = [
     data_table.column("name", "Deceased"),
     data_table.column("died_on", "Died"),
+    data_table.column("relative_count", "Relatives", sortable: false),
   ]
   live table = data_table.table(
     @found.rows,
@@ -55,6 +57,7 @@ view FamiliesScreen(
     view cell(row, field) {
       match field {
         "name" => <a class="row-link" href="/families/{row.id}">{row.name}</a>
+        "died_on" => "{locale.date(row.died_on)}"
         else => "{@table.cell_text(row, field)}"
       }
     }

@@ -1,13 +1,22 @@
 // One family's file.
 import icons { Icon }
 import locale
+import widgets/tabs
+import ../../src/account
 import ../../src/file
 import ./deceased_forms { EditFileDialog }
 import ./history_list { HistoryList }
 import ./layout { Shell }
+import ./relatives_panel { RelativesPanel }
 
-view FamilyScreen(id: Text) at "/families/{id}" in Shell {
+table Tab  | label: Str {
+  consents | "Consents"
+  history  | "History"
+}
+
+view FamilyScreen(id: Text, edit tab: Tab = :consents) at "/families/{id}" in Shell {
   live family = await Server.file.show(id)
+  live allowed = await Server.account.allowed()
   live deceased = @family.deceased
   var is_editing = false
 
@@ -22,7 +31,24 @@ view FamilyScreen(id: Text) at "/families/{id}" in Shell {
     </button>
   </header>
   if not @deceased.notes.is_blank() { <p class="typed">{@deceased.notes}</p> }
-  <HistoryList family_id={id}/>
+  <tabs.Tabs
+    id="file"
+    aria-label="Parts of the file"
+    items={Tab.all}
+    selected={@tab}
+    on.select={@tab = value}
+  >
+    view label(item) { {item.label} }
+  </tabs.Tabs>
+  <tabs.Panel id="file">
+    if @tab is :history {
+      <HistoryList family_id={id}/>
+    } else {
+      <div class="two-columns">
+        <RelativesPanel family={@family} may_remove={@allowed.has(:remove_relative)}/>
+      </div>
+    }
+  </tabs.Panel>
   if @is_editing {
     <EditFileDialog id={id} deceased={@deceased} on.close={@is_editing = false}/>
   }

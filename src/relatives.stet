@@ -1,0 +1,89 @@
+// Listing a family's members. Each `id` here is the family's.
+import calls { Edit, Seen }
+import server/backend { Tx, User }
+import ./access
+import ./book { Family, Person, Reason, Relative }
+import ./history
+import ./kinship { Kinship, relationship }
+import ./state { State }
+
+export mutation add(user: User, edit db: State, edit tx: Tx, id: Text, person: Person) {
+  var family = access.family(db, user, id)
+  relative = Relative { id: tx.new_id(), person }
+  check_can_list(db.ranking, family, relative)
+  family.relatives.push(relative)
+  line = "Added {describe(db.ranking, person)}."
+  history.save(edit db, edit tx, id, family, line)
+}
+
+export mutation correct(
+  user: User,
+  edit db: State,
+  edit tx: Tx,
+  id: Text,
+  relative_id: Text,
+  change: Edit<Person>,
+) -> Person {
+  var family = access.family(db, user, id)
+  at = position(family, relative_id)
+  was = copy family.relatives[at].person
+  person = change.over(was)
+  if person == was { return person }
+  check_can_list(db.ranking, family, Relative { id: relative_id, person })
+  family.relatives[at].person = person
+  line = describe_change(db.ranking, was, person)
+  history.save(edit db, edit tx, id, family, line)
+  person
+}
+
+// This is for someone who was listed by mistake. It can hand the decision to others, so it takes a
+// director.
+export mutation remove(
+  user: User,
+  edit db: State,
+  edit tx: Tx,
+  id: Text,
+  seen: Seen<Relative>,
+  reason: Reason,
+) {
+  var family = access.family(db, user, id)
+  access.permit(user.role, :remove_relative)
+  at = position(family, seen.value.id)
+  seen.check_unchanged(family.relatives[at])
+  removed = family.relatives.remove(at)
+  line = history.with_note("Removed {describe(db.ranking, removed.person)}.", reason)
+  history.save(edit db, edit tx, id, family, line)
+}
+
+pub fn position(family: Family, relative_id: Str) -> Size {
+  family.relatives.find_where(relative => relative.id == relative_id)
+    else fail calls.not_found("That relative is no longer listed in this family.")
+}
+
+fn check_can_list(ranking: [Kinship], family: Family, relative: Relative) {
+  if not kinship.is_ranked(ranking, relative.person) {
+    fail calls.invalid("That kind of relationship isn't in the ranking. Choose another.")
+  }
+
+  key = book.name_key(relative.person.name)
+  for other in family.relatives {
+    if other.id != relative.id and book.name_key(other.person.name) == key {
+      fail calls.invalid(
+        "{other.person.name} is already listed, and each person counts once. If this is someone else, add a middle name or “Jr.”"
+      )
+    }
+  }
+}
+
+fn describe(ranking: [Kinship], person: Person) -> Text {
+  "{person.name} ({relationship(ranking, person)})"
+}
+
+fn describe_change(ranking: [Kinship], was: Person, now: Person) -> Text {
+  (before, after) = (describe(ranking, was), describe(ranking, now))
+  if before == after {
+    "Changed the details of {now.name}."
+  } else {
+    "Changed {before} to {after}."
+  }
+}

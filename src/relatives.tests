@@ -1,0 +1,119 @@
+import tasks
+import test_tabs { css }
+import server/scenarios { wait }
+import ./families
+import ./main { play }
+import ./office { deceased, Office }
+import ./ranking
+
+test "relatives are listed closest first, each at their closer relationship"
+    with scenarios, test_tabs {
+  play(() => {
+    office = Office()
+    office.list([("Sam", "sibling"), ("Cal", "child")])
+    tab = office.anns_tab()
+    tab.click("Add a relative")
+    tab.type("Full name", "Nia")
+    tab.type("Relationship", "Niece or nephew")
+    tab.click("Add")
+    expect tab.texts(css(".relatives strong")) == ["Cal", "Sam", "Nia"]
+
+    tab.click("More for Nia")
+    expect not tab.is_visible("Remove")
+    tab.click("Edit")
+    tab.type("Also related as", "Appointed agent")
+    tab.click("Save")
+    expect tab.texts(css(".relatives strong")) == ["Nia", "Cal", "Sam"]
+    expect tab.texts(css(".relatives .place")) == ["1", "3", "5"]
+    expect office.history()[0]
+      == "Changed Nia (Niece or nephew) to Nia (Appointed agent, Niece or nephew)."
+  })
+}
+
+test "nobody is listed twice, however their name is typed" with scenarios {
+  play(() => {
+    office = Office()
+    office.list([("José O'Hale-Ray", "child"), ("Sam", "sibling")])
+    twin = Person { name: each(" jose  o’hale ray", "JOSÉ OHALE-RAY."), kinship: "agent" }
+    expect office.ann.send(Server.relatives.add(office.id, twin)) fails e
+      and e.message.starts_with("José O'Hale-Ray is already listed")
+    sam = office.relative("Sam")
+    expect office.ann.send(
+      Server.relatives.correct(office.id, sam.id, Edit.of(sam.person, twin))
+    ) fails e and e.message.starts_with("José O'Hale-Ray is already listed")
+  })
+}
+
+test "two people who add the same relative at once list them once" with scenarios {
+  play(() => {
+    office = Office()
+    adding = Server.relatives.add(office.id, Person { name: "Cal", kinship: "child" })
+    callers = [office.ann, office.director]
+    simulate(only: [], () => {
+      replies = tasks.map_index(2, i => callers[i].post_call(adding))
+      expect replies.count(reply => reply.contains("Cal is already listed")) == 1
+    })
+
+    expect office.file().members.size == 1
+  })
+}
+
+test "a lost reply neither adds a relative twice nor refuses them" with scenarios, test_tabs {
+  play(() => {
+    office = Office()
+    tab = office.anns_tab()
+    tab.click("Add a relative")
+    tab.type("Full name", "Cal")
+    tab.type("Relationship", "Adult child")
+    tab.set_network(each(:lost_request(1), :lost_reply(1)))
+    tab.click("Add")
+    wait(45s)
+    expect tab.texts(css(".relatives strong")) == ["Cal"] and not tab.is_visible("Full name")
+  })
+}
+
+test "only a director removes a relative, and says why" with scenarios, test_tabs {
+  play(() => {
+    office = Office()
+    office.list([("Cal", "child"), ("Eve", "spouse")])
+    removing = Server.relatives.remove(office.id, Seen.of(office.relative("Eve")), "Divorced")
+    expect office.ann.send(removing) fails e
+      and e.message == "Only a director can remove a relative."
+    tab = office.directors_tab()
+    tab.click("More for Eve")
+    tab.click("Remove")
+    tab.type("Reason", "Divorced in 2019")
+    tab.click("Remove from the family")
+    expect tab.texts(css(".relatives strong")) == ["Cal"]
+    expect office.history()[0] == "Removed Eve (Spouse or partner). “Divorced in 2019”"
+  })
+}
+
+test "every relative has a place in the ranking" with scenarios {
+  play(() => {
+    office = Office()
+    pat = Person { name: "Pat", kinship: "agent", other_kinship: "parent" }
+    office.ann.send(Server.relatives.add(office.id, pat))
+    expect office.director.send(Server.ranking.remove("parent", Seen.of("Parent"))) fails e
+      and e.message
+        == "That can't be removed, since Pat is listed under it in the file of Walter Hale."
+    office.director.send(Server.ranking.remove("sibling", Seen.of("Sibling")))
+    expect office.list([("Sam", "sibling")]) fails e and e.message.contains("isn't in the ranking")
+  })
+}
+
+test "files are listed by the latest death, and found by a relative's name"
+    with scenarios, test_tabs {
+  play(() => {
+    office = Office()
+    office.list([("Cal Reyes", "child"), ("Sam", "sibling")])
+    _ = office.ann.send(Server.families.open(deceased("Ida Moss", "2027-01-05")))
+    tab = office.ann.open_tab("/")
+    expect tab.texts(css("tbody td"))
+      == ["Walter Hale", "Feb 26, 2027", "2", "Ida Moss", "Jan 5, 2027", "0"]
+    tab.visit("/?sort=name")
+    expect tab.texts(css("tbody a")) == ["Ida Moss", "Walter Hale"]
+    tab.visit("/?search=reyes")
+    expect tab.texts(css("tbody a")) == ["Walter Hale"]
+  })
+}
