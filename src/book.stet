@@ -2,6 +2,7 @@
 import text_search
 import time
 import unicode
+import ../share/consent { Answer, Stamp }
 
 pub type Name = Text
   where not unicode.trim(it).is_empty() and it.char_count() <= 100,
@@ -23,10 +24,10 @@ pub fn Person.is_related_as(self, kinship_id: Str) -> Bool {
 
 pub data Relative { key id: Text, person: Person }
 
-pub data Family { deceased: Deceased, relatives: List<Relative> = [] }
+// By the relative's id, so nobody can have two.
+pub type Answers = Map<Text, Answer>
 
-// Who did something, by the name that they had then, and when.
-pub data Stamp { name: Text, at: Moment }
+pub data Family { deceased: Deceased, relatives: List<Relative> = [] }
 
 // One line of a family's history.
 pub data Entry { text: Text, user_id: Text, stamp: Stamp }

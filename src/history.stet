@@ -1,9 +1,10 @@
 // Each family's history. A file is only ever saved together with a line that says what was done.
 import server/backend { Tx, User }
 import server/private_rows { Private }
+import ../share/consent { Stamp }
 import ./access
 import ./account
-import ./book { Entry, Family, Stamp }
+import ./book { Entry, Family }
 import ./state { funeral_home, State }
 
 pub data Line { text: Text, stamp: Stamp }

@@ -1,7 +1,8 @@
 // These tests break each rule in `State.rules` on purpose. The mutations never do, so nothing else
 // would notice if a rule were weakened or removed.
 import time
-import ./book { Deceased, Person, Stamp }
+import ../share/consent { Stamp }
+import ./book { Deceased, Person }
 
 fn hales() -> Family {
   Family { deceased: Deceased { name: "Walter Hale", died_on: time.date(Moment.epoch()) } }

@@ -1,0 +1,50 @@
+// What relatives say about an arrangement, and what that adds up to.
+
+// Someone who `keeps_place` is available and willing to decide, whichever way.
+pub table Stance | label: Str         | keeps_place: Bool {
+  consents       | "Consents"         | true
+  objects        | "Objects"          | true
+  steps_aside    | "Steps aside"      | false
+  unreachable    | "Can't be reached" | false
+  undecided      | "No answer yet"    | true
+}
+
+// Who did something, by the name that they had then, and when.
+pub data Stamp { name: Text, at: Moment }
+
+// The stamp is that of whoever recorded it.
+pub data Answer { stance: Stance, note: Text, stamp: Stamp }
+
+// One relative's part in one arrangement. A lower rank is closer.
+pub data Voice { key id: Text, name: Text, relationship: Text, rank: Size, answer: Answer? }
+
+pub fn Voice.stance(self) -> Stance { @answer?.stance else :undecided }
+
+pub fn Voice.consents(self) -> Bool { @stance() is :consents }
+
+// A family's relatives, sorted by their say in one arrangement.
+// - `entitled` are those who decide.
+// - `passed_over` are at least as close, but have stepped aside or can't be reached.
+// - `in_line` are further away.
+pub data Tally { entitled: List<Voice>, passed_over: List<Voice>, in_line: List<Voice> }
+
+pub fn Tally.consenting(self) -> List<Voice> { @entitled.filter(voice => voice.consents()) }
+
+pub fn Tally.with_stance(self, stance: Stance) -> List<Voice> {
+  @entitled.filter(voice => voice.stance() == stance)
+}
+
+// The fewest consents that make a majority.
+pub fn Tally.needed(self) -> Int { @entitled.size / 2 + 1 }
+
+// It's `opposed` if there can be no majority unless an objector changes their answer.
+pub type Verdict = authorized | awaiting | opposed | nobody_entitled
+
+pub fn Tally.verdict(self) -> Verdict {
+  claim (result is :authorized)
+    == (2 * @entitled.count(voice => voice.answer?.stance == :consents) > @entitled.size)
+
+  if @entitled.is_empty() { return :nobody_entitled }
+  if @consenting().size >= @needed() { return :authorized }
+  if @entitled.size - @with_stance(:objects).size < @needed() { :opposed } else { :awaiting }
+}

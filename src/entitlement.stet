@@ -1,0 +1,154 @@
+// Works out who is entitled to decide an arrangement.
+import ../share/consent { Tally, Voice }
+import ./book { Answers, Relative }
+import ./kinship { Kinship, rank_of }
+
+pub fn tally(ranking: [Kinship], relatives: [Relative], answers: Answers) -> Tally {
+  // Those entitled are exactly the closest of the available relatives, each of them once.
+  claim result.entitled
+    == relatives
+      .filter(relative => is_entitled(ranking, relatives, answers, relative))
+      .map(relative => voice_of(ranking, answers, relative))
+
+  // Each has their own name, rank and answer.
+  claim every voice in result.entitled {
+    any relative in relatives {
+      is_entitled(ranking, relatives, answers, relative)
+        and speaks_for(voice, ranking, answers, relative)
+    }
+  }
+
+  // Nobody decides while someone closer is available and willing.
+  claim every voice in result.entitled {
+    every other in relatives {
+      if is_available(answers, other) { voice.rank <= rank_of(ranking, other.person) }
+    }
+  }
+
+  // Everyone who is listed is in one of the three groups.
+  claim result.entitled.size + result.passed_over.size + result.in_line.size == relatives.size
+
+  closest = closest_available_rank(ranking, relatives, answers)
+  var counted = Tally { entitled: [], passed_over: [], in_line: [] }
+  for at, relative in relatives {
+    invariant counted.entitled
+      == relatives[..at]
+        .filter(earlier => is_entitled(ranking, relatives, answers, earlier))
+        .map(earlier => voice_of(ranking, answers, earlier))
+    invariant counted.entitled.size + counted.passed_over.size + counted.in_line.size == at
+
+    voice = voice_of(ranking, answers, relative)
+    if voice.rank > closest {
+      counted.in_line.push(voice)
+    } else if voice.stance().keeps_place {
+      counted.entitled.push(voice)
+    } else {
+      counted.passed_over.push(voice)
+    }
+  }
+
+  counted.passed_over.sort_by(voice => voice.rank)
+  counted.in_line.sort_by(voice => voice.rank)
+  counted
+}
+
+fn voice_of(ranking: [Kinship], answers: Answers, relative: Relative) -> Voice {
+  Voice {
+    id: relative.id,
+    name: relative.person.name,
+    relationship: kinship.relationship(ranking, relative.person),
+    rank: rank_of(ranking, relative.person),
+    answer: answers.get(relative.id),
+  }
+}
+
+// If nobody is available, this is past the last place, so that everyone is passed over.
+fn closest_available_rank(ranking: [Kinship], relatives: [Relative], answers: Answers) -> Size {
+  claim every relative in relatives {
+    if is_available(answers, relative) { result <= rank_of(ranking, relative.person) }
+  }
+
+  claim result == ranking.size or any relative in relatives {
+    is_available(answers, relative) and result == rank_of(ranking, relative.person)
+  }
+
+  available = relatives.filter(relative => answers.get(relative.id)?.stance.keeps_place else true)
+  available.map(relative => rank_of(ranking, relative.person)).min() else ranking.size
+}
+
+// ## The brief's rules, in its own terms
+
+spec fn is_available(answers: Answers, relative: Relative) -> Bool {
+  answers.get(relative.id)?.stance is not some(:steps_aside | :unreachable)
+}
+
+spec fn is_entitled(
+  ranking: [Kinship],
+  relatives: [Relative],
+  answers: Answers,
+  relative: Relative,
+) -> Bool {
+  is_available(answers, relative) and every other in relatives {
+    if is_available(answers, other) {
+      rank_of(ranking, relative.person) <= rank_of(ranking, other.person)
+    }
+  }
+}
+
+spec fn speaks_for(voice: Voice, ranking: [Kinship], answers: Answers, relative: Relative) -> Bool {
+  voice.id == relative.id
+    and voice.name == relative.person.name
+    and voice.rank == rank_of(ranking, relative.person)
+    and voice.answer == answers.get(relative.id)
+}
+
+// The harm that must never happen: something is authorized over the head of the one closest
+// relative, while they object or haven't been asked.
+pub proof fn closest_relative_is_never_overruled(
+  ranking: [Kinship],
+  relatives: [Relative],
+  answers: Answers,
+  closest: Relative,
+) {
+  require relatives.has(closest) and is_available(answers, closest)
+  require every other in relatives {
+    other == closest or rank_of(ranking, closest.person) < rank_of(ranking, other.person)
+  }
+
+  claim (tally(ranking, relatives, answers).verdict() is :authorized)
+    == (answers.get(closest.id)?.stance == :consents)
+
+  entitled = tally(ranking, relatives, answers).entitled
+  prove is_entitled(ranking, relatives, answers, closest)
+  prove entitled.size > 0
+  prove every voice in entitled { voice.answer == answers.get(closest.id) }
+}
+
+// Adding someone who is closer than those entitled ends an authorization, whatever they had said.
+pub proof fn closer_relative_suspends(
+  ranking: [Kinship],
+  before: [Relative],
+  after: [Relative],
+  answers: Answers,
+  newcomer: Relative,
+) {
+  require after == before + [newcomer] and not answers.has(newcomer.id)
+  require any voice in tally(ranking, before, answers).entitled {
+    rank_of(ranking, newcomer.person) < voice.rank
+  }
+
+  claim tally(ranking, after, answers).verdict() is not :authorized
+
+  prove after[before.size] == newcomer
+  prove every other in before {
+    if is_available(answers, other) {
+      rank_of(ranking, newcomer.person) < rank_of(ranking, other.person)
+    }
+  }
+
+  prove every other in after {
+    if is_entitled(ranking, after, answers, other) { other == newcomer }
+  }
+
+  prove every voice in tally(ranking, after, answers).entitled { voice.answer is none }
+}
