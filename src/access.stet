@@ -3,7 +3,7 @@
 import calls
 import server/backend { User }
 import server/private_rows { Private }
-import ./book { Entry, Family }
+import ./book { Arrangement, Entry, Family }
 import ./roles { Role }
 import ./state { State }
 
@@ -40,6 +40,33 @@ pub fn family(db: State, user: User, id: Str) -> Family {
   // This comes first, so that an outsider can't tell which ids exist.
   permit(user.role, :keep_book)
   unseal(user, db.families.get(id) else fail calls.not_found("There's no such file."))
+}
+
+// A family's arrangements, each with its number.
+pub fn arrangements(db: State, user: User, family_id: Str) -> List<(Int, Arrangement)> {
+  permit(user.role, :keep_book)
+  var found = List<(Int, Arrangement)>()
+  for row in db.arrangements.all().under(family_id) {
+    found.push((row.key().1, unseal(user, row.value())))
+  }
+
+  found
+}
+
+pub fn arrangement(db: State, user: User, family_id: Str, number: Int) -> Arrangement {
+  permit(user.role, :keep_book)
+  sealed = db.arrangements.get((family_id, number))
+    else fail calls.not_found("There's no such arrangement.")
+  unseal(user, sealed)
+}
+
+// Returns an arrangement to change, or says why nobody can any more.
+pub fn open_arrangement(db: State, user: User, family_id: Str, number: Int) -> Arrangement {
+  found = arrangement(db, user, family_id, number)
+  match found.stage {
+    :open => found
+    :withdrawn(_) => fail calls.invalid("{found.plan.title} has been withdrawn.")
+  }
 }
 
 // Gives the oldest entry first.

@@ -24,13 +24,26 @@ pub fn Person.is_related_as(self, kinship_id: Str) -> Bool {
 
 pub data Relative { key id: Text, person: Person }
 
+pub data Family { deceased: Deceased, relatives: List<Relative> = [] }
+
 // By the relative's id, so nobody can have two.
 pub type Answers = Map<Text, Answer>
 
-pub data Family { deceased: Deceased, relatives: List<Relative> = [] }
+pub data Plan { title: Name, details: Note = "", planned_for: time.Date? = none }
+
+// Relatives agree to what is done, and not to its date.
+pub fn Plan.asks_the_same_as(self, other: Plan) -> Bool {
+  @title == other.title and @details == other.details
+}
+
+pub data Remark { text: Text, stamp: Stamp }
+
+pub type Stage = open | withdrawn(Remark)
+
+pub data Arrangement { plan: Plan, answers: Answers = Map(), stage: Stage = :open }
 
 // One line of a family's history.
-pub data Entry { text: Text, user_id: Text, stamp: Stamp }
+pub data Entry { remark: Remark, user_id: Text }
 
 // Two names are the same if they differ only in capitals, accents, spacing or punctuation.
 pub fn name_key(name: Str) -> Text {

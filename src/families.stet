@@ -51,7 +51,8 @@ export mutation open(user: User, edit db: State, edit tx: Tx, deceased: Deceased
   id = tx.new_id()
   check_has_no_other_file(db, user, id, deceased)
   check_date(deceased.died_on, tx.now)
-  history.save(edit db, edit tx, id, Family { deceased }, "Opened the file of {describe(deceased)}")
+  db.put_family(id, Family { deceased })
+  history.write(edit db, edit tx, id, "Opened the file of {describe(deceased)}")
   id
 }
 
@@ -68,7 +69,8 @@ export mutation correct(
   check_has_no_other_file(db, user, id, deceased)
   check_date(deceased.died_on, tx.now)
   family.deceased = deceased
-  history.save(edit db, edit tx, id, family, "Changed the file to {describe(deceased)}")
+  db.put_family(id, family)
+  history.write(edit db, edit tx, id, "Changed the file to {describe(deceased)}")
   deceased
 }
 

@@ -3,10 +3,17 @@ import server/backend { User }
 import ./access
 import ./book { Deceased, Relative }
 import ./kinship { Kinship }
+import ./standing { Standing }
 import ./state { State }
 
 // The members are in order of rank.
-pub data File { id: Text, deceased: Deceased, ranking: List<Kinship>, members: List<Member> }
+pub data File {
+  id: Text,
+  deceased: Deceased,
+  ranking: List<Kinship>,
+  members: List<Member>,
+  arrangements: List<Standing>,
+}
 
 pub data Member { relative: Relative, relationship: Text, rank: Size }
 
@@ -14,7 +21,13 @@ export query show(user: User, db: State, id: Text) -> File {
   family = access.family(db, user, id)
   members =
     family.relatives.map(relative => Member(db.ranking, relative)).sorted_by(member => member.rank)
-  File { id, deceased: family.deceased, ranking: db.ranking, members }
+  File {
+    id,
+    deceased: family.deceased,
+    ranking: db.ranking,
+    members,
+    arrangements: standing.of_each(db.ranking, family, access.arrangements(db, user, id)),
+  }
 }
 
 fn Member.new(ranking: [Kinship], relative: Relative) -> Member {

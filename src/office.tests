@@ -3,7 +3,8 @@ import test_tabs { BrowserTab }
 import time
 import server/scenarios { TestClient }
 import ./account { signed_in }
-import ./book { Deceased, Person, Relative }
+import ./arrangements
+import ./book { Deceased, Person, Plan, Relative }
 import ./families
 import ./file { File }
 import ./history
@@ -43,4 +44,8 @@ pub fn Office.relative(self, name: Str) -> Relative {
   members = @file().members
   members.first_where(member => member.relative.person.name == name)?.relative
     else panic("not listed")
+}
+
+pub fn Office.arrange(self, title: Str, planned_for: time.Date? = none) {
+  @ann.send(Server.arrangements.add(@id, Plan { title, planned_for }))
 }

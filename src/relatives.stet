@@ -12,8 +12,8 @@ export mutation add(user: User, edit db: State, edit tx: Tx, id: Text, person: P
   relative = Relative { id: tx.new_id(), person }
   check_can_list(db.ranking, family, relative)
   family.relatives.push(relative)
-  line = "Added {describe(db.ranking, person)}."
-  history.save(edit db, edit tx, id, family, line)
+  db.put_family(id, family)
+  history.write(edit db, edit tx, id, "Added {describe(db.ranking, person)}.")
 }
 
 export mutation correct(
@@ -31,8 +31,8 @@ export mutation correct(
   if person == was { return person }
   check_can_list(db.ranking, family, Relative { id: relative_id, person })
   family.relatives[at].person = person
-  line = describe_change(db.ranking, was, person)
-  history.save(edit db, edit tx, id, family, line)
+  db.put_family(id, family)
+  history.write(edit db, edit tx, id, describe_change(db.ranking, was, person))
   person
 }
 
@@ -51,8 +51,13 @@ export mutation remove(
   at = position(family, seen.value.id)
   seen.check_unchanged(family.relatives[at])
   removed = family.relatives.remove(at)
-  line = history.with_note("Removed {describe(db.ranking, removed.person)}.", reason)
-  history.save(edit db, edit tx, id, family, line)
+  db.put_family(id, family)
+  history.write(
+    edit db,
+    edit tx,
+    id,
+    history.with_note("Removed {describe(db.ranking, removed.person)}.", reason),
+  )
 }
 
 pub fn position(family: Family, relative_id: Str) -> Size {

@@ -4,7 +4,7 @@ import server/members
 import server/private_rows { Private }
 import server/saved_state
 import server/store
-import ./book { Entry, Family, Relative }
+import ./book { Arrangement, Entry, Family, Relative }
 import ./kinship { Kinship, usual_ranking }
 import ./roles { Role }
 
@@ -21,11 +21,27 @@ pub type State {
   pub ranking: List<Kinship> = usual_ranking,
   pub families: store.Table<Text, Private<Family>> = store.Table(),  // by id
 
+  // By the family's id and a number, which counts from 0 in each family.
+  pub arrangements: store.Table<(Text, Int), Private<Arrangement>> = store.Table(),
+
   // By the family's id, and then in the order that they were written.
   pub history: store.Table<(Text, Text), Private<Entry>> = store.Table(),
 }
 
 pub State is store.Tables
+
+pub fn State.put_family(edit self, id: Str, take family: Family) {
+  @families.put(id, Private(funeral_home, family))
+}
+
+pub fn State.put_arrangement(
+  edit self,
+  family_id: Str,
+  number: Int,
+  take arrangement: Arrangement,
+) {
+  @arrangements.put((family_id, number), Private(funeral_home, arrangement))
+}
 
 pub const database = saved_state.Database<State>.new()
 
@@ -48,7 +64,7 @@ pub State is saved_state.Stored {
   // nothing is saved. Each `proved require` shows that no mutation can break its rule.
   fn rules(before: State, after: State, edit tx: saved_state.Tx) {
     // A new table won't compile until it's listed here. Give it a rule, or write `name: _`.
-    State { names, ranking, families, history } = after
+    State { names, ranking, families, arrangements, history } = after
 
     only_own_name = names.all_changes(before.names, (member_id, _, _) => member_id == tx.user_id)
     tx.guard_rule(
@@ -60,14 +76,30 @@ pub State is saved_state.Stored {
     kept_ranking = tx.keeps_rule("only a director can change the ranking", may_rank)
     proved require kept_ranking
 
-    by_staff = families.all_changes(before.families, (_, _, _) => tx.role >= Role.staff.rank())
+    is_staff = tx.role >= Role.staff.rank()
+    by_staff = families.all_changes(before.families, (_, _, _) => is_staff)
+      and arrangements.all_changes(before.arrangements, (_, _, _) => is_staff)
     kept_by_staff = tx.keeps_rule("only staff can change a family's file", by_staff)
     proved require kept_by_staff
 
-    is_written = families.all_changes(before.families, (id, _, _) => {
-      history.count_under(id) > before.history.count_under(id)
+    only_open = arrangements.all_old_rows(before.arrangements, row => peek(row).stage is :open)
+    kept_closed = tx.keeps_rule("what's been carried out or withdrawn never changes", only_open)
+    proved require kept_closed
+
+    wording_is_fixed = arrangements.all_changes(before.arrangements, (_, was, now) => {
+      earlier = was else return true
+      now is some(later) and keeps_wording(peek(earlier), peek(later))
     })
 
+    kept_wording =
+      tx.keeps_rule("no arrangement is removed, or reworded once it's answered", wording_is_fixed)
+    proved require kept_wording
+
+    is_written = families.all_changes(before.families, (id, _, _) => after.has_news_of(id, before))
+      and arrangements.all_changes(
+        before.arrangements,
+        (key, _, _) => after.has_news_of(key.0, before),
+      )
     kept_written = tx.keeps_rule("every change to a file is written in its history", is_written)
     proved require kept_written
 
@@ -110,6 +142,15 @@ fn peek<T>(sealed: Private<T>) -> read T {
   from sealed
 
   sealed.read(private_rows.read_as(sealed.owner)) else never
+}
+
+fn keeps_wording(was: Arrangement, now: Arrangement) -> Bool {
+  was.answers.is_empty()
+    or (now.plan.title == was.plan.title and now.plan.details == was.plan.details)
+}
+
+fn State.has_news_of(self, family_id: Str, before: State) -> Bool {
+  @history.count_under(family_id) > before.history.count_under(family_id)
 }
 
 fn are_distinct(relatives: [Relative]) -> Bool {

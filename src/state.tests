@@ -1,8 +1,8 @@
 // These tests break each rule in `State.rules` on purpose. The mutations never do, so nothing else
 // would notice if a rule were weakened or removed.
 import time
-import ../share/consent { Stamp }
-import ./book { Deceased, Person }
+import ../share/consent { Answer, Stamp }
+import ./book { Arrangement, Deceased, Person, Plan, Remark }
 
 fn hales() -> Family {
   Family { deceased: Deceased { name: "Walter Hale", died_on: time.date(Moment.epoch()) } }
@@ -14,62 +14,83 @@ fn relative(name: Str, kinship_id: Str) -> Relative {
 
 fn stamp() -> Stamp { Stamp { name: "Ann", at: Moment.epoch() } }
 
-fn entry_by(user_id: Str) -> Private<Entry> {
-  Private(funeral_home, Entry { text: "Did something.", user_id, stamp: stamp() })
+fn remark() -> Remark { Remark { text: "Something happened.", stamp: stamp() } }
+
+// Sam has consented to it.
+fn cremation() -> Arrangement {
+  var arrangement = Arrangement { plan: Plan { title: "Cremation" } }
+  arrangement.answers["Sam"] = Answer { stance: :consents, note: "", stamp: stamp() }
+  arrangement
 }
 
+fn entry_by(user_id: Str) -> Private<Entry> {
+  Private(funeral_home, Entry { remark: remark(), user_id })
+}
+
+fn book_of(family: Family, arrangement: Arrangement) -> State {
+  var db = State {}
+  db.put_family("hale", family)
+  db.put_arrangement("hale", 0, arrangement)
+  db.history.insert(("hale", "1"), entry_by("bo"))
+  db
+}
+
+fn sample() -> State { book_of(hales(), cremation()) }
+
 // Returns the name of the rule that Ann breaks by making this edit in this role, or "" if none.
-fn broken_rule(role: Role, family: Family, make_edit: fn(edit State)) -> Text {
-  var before = State {}
-  before.families.insert("hale", Private(funeral_home, family))
-  before.history.insert(("hale", "1"), entry_by("bo"))
+fn broken_rule(role: Role, before: State, make_edit: fn(edit State)) -> Text {
   var after = copy before, tx = saved_state.fake_tx("ann", Moment.epoch(), role.rank())
   make_edit(edit after)
   saved_state.run_rules(before, after, edit tx)
   if tx.broken_rule is some(rule) { "{rule.text()}" } else { "" }
 }
 
-// The same for an edit that replaces one version of a family with another.
-fn broken_by_saving(role: Role, was: Family, now: Family) -> Text {
-  broken_rule(role, was, db => {
-    db.families.put("hale", Private(funeral_home, now))
+// The same for an edit that replaces the family, and writes a line of history.
+fn broken_by_saving(role: Role, family: Family) -> Text {
+  broken_rule(role, sample(), db => {
+    db.put_family("hale", family)
+    db.history.insert(("hale", "2"), entry_by("ann"))
+  })
+}
+
+// The same for the arrangement.
+fn broken_by_arranging(role: Role, before: State, arrangement: Arrangement) -> Text {
+  broken_rule(role, before, db => {
+    db.put_arrangement("hale", 0, arrangement)
     db.history.insert(("hale", "2"), entry_by("ann"))
   })
 }
 
 test "only a director can set someone else's name" {
-  expect broken_rule(:waiting, hales(), db => db.names.put("ann", "Ann")) == ""
-  expect broken_rule(:director, hales(), db => db.names.put("bo", "Bo")) == ""
-  expect broken_rule(:staff, hales(), db => db.names.put("bo", "Bo"))
+  expect broken_rule(:waiting, sample(), db => db.names.put("ann", "Ann")) == ""
+  expect broken_rule(:director, sample(), db => db.names.put("bo", "Bo")) == ""
+  expect broken_rule(:staff, sample(), db => db.names.put("bo", "Bo"))
     == "only a director can set someone else's name"
 }
 
 test "only staff can change a family's file" {
   var renamed = hales()
   renamed.deceased.name = "Walt Hale"
-  expect broken_by_saving(:staff, hales(), renamed) == ""
-  expect broken_by_saving(:waiting, hales(), renamed) == "only staff can change a family's file"
+  expect broken_by_saving(:staff, renamed) == ""
+  expect broken_by_saving(:waiting, renamed) == "only staff can change a family's file"
 }
 
 test "the history is complete, signed and never changed" {
   var renamed = hales()
   renamed.deceased.name = "Walt Hale"
-  expect broken_rule(
-    :director,
-    hales(),
-    db => db.families.put("hale", Private(funeral_home, renamed)),
-  ) == "every change to a file is written in its history"
-  expect broken_rule(:director, hales(), db => db.history.put(("hale", "2"), entry_by("bo")))
+  expect broken_rule(:director, sample(), db => db.put_family("hale", renamed))
+    == "every change to a file is written in its history"
+  expect broken_rule(:director, sample(), db => db.history.put(("hale", "2"), entry_by("bo")))
     == "nobody writes history in someone else's name"
-  expect broken_rule(:director, hales(), db => db.history.put(("hale", "1"), entry_by("ann")))
+  expect broken_rule(:director, sample(), db => db.history.put(("hale", "1"), entry_by("ann")))
     == "the history is never changed"
-  expect broken_rule(:director, hales(), db => db.history.remove(("hale", "1")))
+  expect broken_rule(:director, sample(), db => db.history.remove(("hale", "1")))
     == "the history is never changed"
 }
 
 test "only a director can change the ranking" {
-  expect broken_rule(:director, hales(), db => db.ranking.reverse()) == ""
-  expect broken_rule(:staff, hales(), db => db.ranking.reverse())
+  expect broken_rule(:director, sample(), db => db.ranking.reverse()) == ""
+  expect broken_rule(:staff, sample(), db => db.ranking.reverse())
     == "only a director can change the ranking"
 }
 
@@ -77,14 +98,38 @@ test "nobody is listed twice in a family" {
   var family = hales()
   twin = each(relative("CAL", "agent"), Relative { ..relative("Dee", "child"), id: "Cal" })
   family.relatives = [relative("Cal", "child"), twin]
-  expect broken_by_saving(:staff, hales(), family) == "nobody is listed twice in a family"
+  expect broken_by_saving(:staff, family) == "nobody is listed twice in a family"
 }
 
 test "every relative has a place in the ranking" {
   rule = "every relative has a place in the ranking"
   with_friend = Family { ..hales(), relatives: [relative("Flo", "friend")] }
-  expect broken_by_saving(:staff, hales(), with_friend) == rule
+  expect broken_by_saving(:staff, with_friend) == rule
   with_agent = Family { ..hales(), relatives: [relative("Al", "agent")] }
-  expect broken_rule(:director, with_agent, db => db.ranking.retain(kind => kind.id != "agent"))
-    == rule
+  expect broken_rule(
+    :director,
+    book_of(with_agent, cremation()),
+    db => db.ranking.retain(kind => kind.id != "agent"),
+  ) == rule
+}
+
+test "only staff change an arrangement, and it's written in the history" {
+  expect broken_by_arranging(:waiting, sample(), Arrangement { plan: cremation().plan })
+    == "only staff can change a family's file"
+  expect broken_rule(:staff, sample(), db => db.put_arrangement("hale", 1, cremation()))
+    == "every change to a file is written in its history"
+}
+
+test "what's been withdrawn isn't reopened" {
+  withdrawn = Arrangement { ..cremation(), stage: :withdrawn(remark()) }
+  expect broken_by_arranging(:staff, sample(), withdrawn) == ""
+  expect broken_by_arranging(:director, book_of(hales(), withdrawn), cremation())
+    == "what's been carried out or withdrawn never changes"
+}
+
+test "no arrangement is removed, or reworded once it's answered" {
+  rule = "no arrangement is removed, or reworded once it's answered"
+  plan = each(Plan { title: "Burial" }, Plan { title: "Cremation", details: "Abroad" })
+  expect broken_by_arranging(:director, sample(), Arrangement { ..cremation(), plan }) == rule
+  expect broken_rule(:director, sample(), db => db.arrangements.remove(("hale", 0))) == rule
 }

@@ -4,6 +4,7 @@ import locale
 import widgets/tabs
 import ../../src/account
 import ../../src/file
+import ./arrangements_panel { ArrangementsPanel }
 import ./deceased_forms { EditFileDialog }
 import ./history_list { HistoryList }
 import ./layout { Shell }
@@ -45,6 +46,7 @@ view FamilyScreen(id: Text, edit tab: Tab = :consents) at "/families/{id}" in Sh
       <HistoryList family_id={id}/>
     } else {
       <div class="two-columns">
+        <ArrangementsPanel family={@family}/>
         <RelativesPanel family={@family} may_remove={@allowed.has(:remove_relative)}/>
       </div>
     }

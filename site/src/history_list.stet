@@ -1,6 +1,6 @@
 // All that's been done to a family's file, newest first.
-import locale
 import ../../src/history
+import ./wording
 
 pub view HistoryList(family_id: Text) {
   live lines = Server.history.of_family(family_id)
@@ -11,7 +11,7 @@ pub view HistoryList(family_id: Text) {
         <li>
           <div>
             <p class="typed">{line.text}</p>
-            <small>"{line.stamp.name} · {locale.date_time(line.stamp.at)}"</small>
+            <small>{wording.signed(line.stamp)}</small>
           </div>
         </li>
       }

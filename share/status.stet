@@ -1,0 +1,10 @@
+// Where an arrangement stands. `tone` is the class that colors its badge.
+pub table Status  | label: Str         | tone: Literal {
+  opposed         | "Opposed"          | "danger"
+  nobody_entitled | "Nobody to decide" | "warning"
+  awaiting        | "Awaiting consent" | "primary"
+  ready           | "Ready"            | "success"
+  withdrawn       | "Withdrawn"        | "neutral"
+}
+
+pub fn Status.is_open(self) -> Bool { self is not :withdrawn }

@@ -1,0 +1,52 @@
+// One open arrangement: who decides it, what each has said, and whose agreement is missing.
+import icons { Icon }
+import widgets/menus
+import ../../src/file { File }
+import ../../src/standing { Standing }
+import ./arrangement_forms { EditArrangementDialog, WithdrawDialog }
+import ./indicators { Meter, PlannedDate, StatusBadge }
+import ./voices { Voices }
+import ./wording
+
+pub view ArrangementCard(family: File, item: Standing) {
+  <article class="card stack arrangement" aria-label={item.plan.title}>
+    <div class="row heading">
+      <h3>{item.plan.title}</h3>
+      <StatusBadge of={item.status}/>
+      <div class="row end muted">
+        if item.plan.planned_for is some(day) { <PlannedDate day={day}/> }
+        <MoreMenu family_id={family.id} item={item}/>
+      </div>
+    </div>
+    if not item.plan.details.is_blank() { <p class="typed muted">{item.plan.details}</p> }
+    <Outlook item={item}/>
+    <Voices item={item}/>
+  </article>
+}
+
+view Outlook(item: Standing) {
+  <div class="outlook">
+    <p>{wording.outlook(item.tally)}</p>
+    if not item.tally.entitled.is_empty() {
+      <Meter tally={item.tally}/>
+      <small>"{wording.count(item.tally)} consent · a majority is {item.tally.needed()}"</small>
+    }
+  </div>
+}
+
+view MoreMenu(family_id: Text, item: Standing) {
+  var is_editing = false
+  var is_withdrawing = false
+
+  <menus.Menu class="ghost icon small" aria-label="More for {item.plan.title}">
+    view label() { <Icon name={icons.ellipsis}/> }
+    <menus.MenuItem on.click={@is_editing = true}>"Edit"</menus.MenuItem>
+    <menus.MenuItem on.click={@is_withdrawing = true}>"Withdraw"</menus.MenuItem>
+  </menus.Menu>
+  if @is_editing {
+    <EditArrangementDialog family_id={family_id} item={item} on.close={@is_editing = false}/>
+  }
+  if @is_withdrawing {
+    <WithdrawDialog family_id={family_id} item={item} on.close={@is_withdrawing = false}/>
+  }
+}

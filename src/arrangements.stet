@@ -1,0 +1,78 @@
+// Planning what a family has to authorize. Each `id` here is the family's.
+import calls { Edit, Seen }
+import server/backend { Tx, User }
+import ./access
+import ./book { Arrangement, Plan, Reason }
+import ./history
+import ./state { State }
+
+export mutation add(user: User, edit db: State, edit tx: Tx, id: Text, plan: Plan) {
+  number = db.arrangements.count_under(id)
+  check_plan(db, user, id, number, plan)
+  if db.arrangements.has((id, number)) {
+    panic("a family's arrangements are numbered with no gaps")
+  }
+
+  db.put_arrangement(id, number, Arrangement { plan })
+  history.write(edit db, edit tx, id, "Added the arrangement {describe(plan)}")
+}
+
+export mutation change(
+  user: User,
+  edit db: State,
+  edit tx: Tx,
+  id: Text,
+  number: Int,
+  edited: Edit<Plan>,
+) -> Plan {
+  was = access.open_arrangement(db, user, id, number)
+  plan = edited.over(was.plan)
+  if plan == was.plan { return plan }
+  if not was.answers.is_empty() and not plan.asks_the_same_as(was.plan) {
+    fail calls.invalid(
+      "A relative has answered this as it's worded. To ask something else, withdraw it and add another."
+    )
+  }
+
+  check_plan(db, user, id, number, plan)
+  db.put_arrangement(id, number, Arrangement { ..was, plan })
+  history.write(edit db, edit tx, id, "Changed {was.plan.title} to {describe(plan)}")
+  plan
+}
+
+export mutation withdraw(
+  user: User,
+  edit db: State,
+  edit tx: Tx,
+  id: Text,
+  number: Int,
+  seen: Seen<Plan>,
+  reason: Reason,
+) {
+  was = access.open_arrangement(db, user, id, number)
+  seen.check_unchanged(was.plan)
+  withdrawn = Arrangement { ..was, stage: :withdrawn(history.remark(db, tx, reason)) }
+  db.put_arrangement(id, number, withdrawn)
+  history.write(edit db, edit tx, id, history.with_note("Withdrew {was.plan.title}.", reason))
+}
+
+fn check_plan(db: State, user: User, id: Str, number: Int, plan: Plan) {
+  family = access.family(db, user, id)
+  if plan.planned_for is some(day) and day < family.deceased.died_on {
+    fail calls.invalid("It can't be planned for before the date of death.")
+  }
+
+  // With two of one name, an objection could be recorded on one while the other went ahead.
+  for (other_number, other) in access.arrangements(db, user, id) {
+    if other_number != number
+        and other.stage is :open
+        and book.name_key(other.plan.title) == book.name_key(plan.title) {
+      fail calls.invalid("This family is already being asked about {other.plan.title}.")
+    }
+  }
+}
+
+fn describe(plan: Plan) -> Text {
+  when: Text = if plan.planned_for is some(day) { "planned for {day}" } else { "with no date" }
+  history.with_note("{plan.title}, {when}.", plan.details)
+}
