@@ -34,3 +34,6 @@ The brief is silent on these. Each says what the app does for now.
 - A new book starts with a common ranking. A new kind goes last, and a kind can't be removed while anyone is listed under it.
 - A family can't have two open arrangements of the same name. A withdrawn one stays in the book, and can't be reopened.
 - A planned date isn't part of what relatives agree to, so it can always move. It can't be set before the death. One that has passed is pointed out, and stops nothing.
+- An answer is about one arrangement, though staff can record it for several at once. Someone who stepped aside, or couldn't be reached, is asked again about a new arrangement.
+- A relative who is further in line can answer, and that counts as soon as the decision reaches them.
+- Only a director can rename a relative who has answered. Someone who is removed and listed again starts with no answers.

@@ -11,6 +11,7 @@ pub table Action  | least_role: Role | refusal: Str {
   keep_book       | :staff           | "A director has to let you in before you can use the book."
   rank            | :director        | "Only a director can change the ranking."
   remove_relative | :director        | "Only a director can remove a relative."
+  rename_relative | :director        | "Only a director can rename someone whose answer is on record."
   manage_accounts | :director        | "Only a director can manage accounts."
 }
 

@@ -1,7 +1,8 @@
 // One family's file, as its screen shows it.
 import server/backend { User }
 import ./access
-import ./book { Deceased, Relative }
+import ./answers { Interview }
+import ./book { Arrangement, Deceased, Relative }
 import ./kinship { Kinship }
 import ./standing { Standing }
 import ./state { State }
@@ -15,25 +16,31 @@ pub data File {
   arrangements: List<Standing>,
 }
 
-pub data Member { relative: Relative, relationship: Text, rank: Size }
+pub data Member { relative: Relative, relationship: Text, rank: Size, interview: Interview }
 
 export query show(user: User, db: State, id: Text) -> File {
   family = access.family(db, user, id)
-  members =
-    family.relatives.map(relative => Member(db.ranking, relative)).sorted_by(member => member.rank)
+  arrangements = access.arrangements(db, user, id)
+  var members = family.relatives.map(relative => Member(db.ranking, relative, arrangements))
+  members.sort_by(member => member.rank)
   File {
     id,
     deceased: family.deceased,
     ranking: db.ranking,
     members,
-    arrangements: standing.of_each(db.ranking, family, access.arrangements(db, user, id)),
+    arrangements: standing.of_each(db.ranking, family, arrangements),
   }
 }
 
-fn Member.new(ranking: [Kinship], relative: Relative) -> Member {
+fn Member.new(
+  ranking: [Kinship],
+  relative: Relative,
+  arrangements: [(Int, Arrangement)],
+) -> Member {
   Member {
     relative,
     relationship: kinship.relationship(ranking, relative.person),
     rank: kinship.rank_of(ranking, relative.person),
+    interview: Interview(relative, arrangements),
   }
 }

@@ -1,12 +1,16 @@
 // What the scenes share: a funeral home with a director, a clerk named Ann, and Walter Hale's file.
+import calls { ExportCall, Seen }
 import test_tabs { BrowserTab }
 import time
 import server/scenarios { TestClient }
+import ../share/consent { Stance }
+import ../share/status { Status }
 import ./account { signed_in }
+import ./answers
 import ./arrangements
 import ./book { Deceased, Person, Plan, Relative }
 import ./families
-import ./file { File }
+import ./file { File, Member }
 import ./history
 import ./people { invited }
 import ./relatives
@@ -40,12 +44,30 @@ pub fn Office.list(self, names_and_kinships: [(Str, Str)]) {
   }
 }
 
-pub fn Office.relative(self, name: Str) -> Relative {
+fn Office.member(self, name: Str) -> Member {
   members = @file().members
-  members.first_where(member => member.relative.person.name == name)?.relative
-    else panic("not listed")
+  members.first_where(member => member.relative.person.name == name) else panic("not listed")
 }
+
+pub fn Office.relative(self, name: Str) -> Relative { @member(name).relative }
 
 pub fn Office.arrange(self, title: Str, planned_for: time.Date? = none) {
   @ann.send(Server.arrangements.add(@id, Plan { title, planned_for }))
 }
+
+// The call that records an answer, from a screen that's up to date at this moment.
+pub fn Office.answering(
+  self,
+  name: Str,
+  stance: Stance,
+  numbers: List<Int> = [0],
+  note: Str = "By phone",
+) -> ExportCall<()> {
+  Server.answers.record(@id, Seen.of(@member(name).interview), numbers, stance, note)
+}
+
+pub fn Office.answer(self, name: Str, stance: Stance, numbers: List<Int> = [0]) {
+  @ann.send(@answering(name, stance, numbers))
+}
+
+pub fn Office.statuses(self) -> List<Status> { @file().arrangements.map(item => item.status) }

@@ -29,6 +29,12 @@ export mutation correct(
   was = copy family.relatives[at].person
   person = change.over(was)
   if person == was { return person }
+
+  // A new name could turn one person's consent into another's.
+  if person.name != was.name and has_answered(db, user, id, relative_id) {
+    access.permit(user.role, :rename_relative)
+  }
+
   check_can_list(db.ranking, family, Relative { id: relative_id, person })
   family.relatives[at].person = person
   db.put_family(id, family)
@@ -63,6 +69,10 @@ export mutation remove(
 pub fn position(family: Family, relative_id: Str) -> Size {
   family.relatives.find_where(relative => relative.id == relative_id)
     else fail calls.not_found("That relative is no longer listed in this family.")
+}
+
+fn has_answered(db: State, user: User, id: Str, relative_id: Str) -> Bool {
+  access.arrangements(db, user, id).any(((_, arrangement)) => arrangement.answers.has(relative_id))
 }
 
 fn check_can_list(ranking: [Kinship], family: Family, relative: Relative) {

@@ -162,3 +162,16 @@ fn are_distinct(relatives: [Relative]) -> Bool {
 fn are_ranked(ranking: [Kinship], relatives: [Relative]) -> Bool {
   relatives.all(relative => kinship.is_ranked(ranking, relative.person))
 }
+
+// Says that only this family's open arrangements have been edited, and not their plans or stages.
+pub spec fn State.only_answers_differ(self, before: State, family_id: Str) -> Bool {
+  every key: (Text, Int) {
+    identical(@arrangements.row(key), before.arrangements.row(key))
+      or (key.0 == family_id
+        and before.arrangements.row(key) is some(was)
+        and @arrangements.row(key) is some(now)
+        and peek(was).stage is :open
+        and peek(now).stage is :open
+        and identical(peek(now).plan, peek(was).plan))
+  }
+}

@@ -20,7 +20,7 @@ pub view ArrangementCard(family: File, item: Standing) {
     </div>
     if not item.plan.details.is_blank() { <p class="typed muted">{item.plan.details}</p> }
     <Outlook item={item}/>
-    <Voices item={item}/>
+    <Voices family={family} item={item}/>
   </article>
 }
 

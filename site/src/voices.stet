@@ -1,28 +1,74 @@
 // Every relative's part in one open arrangement.
 import ../../share/consent { Stance, Voice }
+import ../../src/file { File }
 import ../../src/standing { Standing }
+import ./answer_form { AnswerDialog }
+import ./wording
 
-pub view Voices(item: Standing) {
+pub view Voices(family: File, item: Standing) {
   live tally = item.tally
+
+  // The dialog is kept here, since a colleague's change can move a row to another list.
+  var asked_id: Text? = none
 
   if not @tally.entitled.is_empty() {
     <div class="entitled">
       <h4>"Entitled to decide"</h4>
-      <VoiceList item={item} voices={@tally.entitled}/>
+      <VoiceList title={item.plan.title} voices={@tally.entitled} on.ask={@asked_id = value}/>
     </div>
   }
   if not @tally.passed_over.is_empty() {
     <div class="passed-over">
       <h4>"Passed over"</h4>
-      <VoiceList item={item} voices={@tally.passed_over}/>
+      <VoiceList title={item.plan.title} voices={@tally.passed_over} on.ask={@asked_id = value}/>
     </div>
   }
   if not @tally.in_line.is_empty() {
+    objections = @tally.in_line.count(voice => voice.stance() is :objects)
     <details class="in-line">
-      <summary>"{@tally.in_line.size} further in line, with no say for now"</summary>
-      <VoiceList item={item} voices={@tally.in_line}/>
+      <summary>
+        "{@tally.in_line.size} further in line, with no say for now"
+        if objections > 0 { " ({objections.with_noun("objection", "objections")})" }
+      </summary>
+      <VoiceList title={item.plan.title} voices={@tally.in_line} on.ask={@asked_id = value}/>
     </details>
   }
+  if family.members.first_where(member => @asked_id == member.relative.id) is some(asked) {
+    <AnswerDialog
+      family_id={family.id}
+      member={asked}
+      number={item.number}
+      on.close={@asked_id = none}
+    />
+  }
+}
+
+view VoiceList(title: Str, voices: List<Voice>, on.ask: Text) {
+  <ul class="list voices">
+    for voice in voices {
+      <li>
+        <VoiceSummary voice={voice}/>
+        <button
+          class="small"
+          aria-label="Record {voice.name} on {title}"
+          on.click={on.ask(voice.id)}
+        >
+          "Record"
+        </button>
+      </li>
+    }
+  </ul>
+}
+
+pub view VoiceSummary(voice: Voice) {
+  <div>
+    <p><strong>{voice.name}</strong><span class="muted">" · {voice.relationship}"</span></p>
+    if voice.answer is some(answer) {
+      if not answer.note.is_blank() { <p class="typed note">{answer.note}</p> }
+      <small>"Recorded by {wording.signed(answer.stamp)}"</small>
+    }
+  </div>
+  <span class="status {tone(voice.stance())}">{voice.stance().label}</span>
 }
 
 table tone(stance: Stance) -> Literal {
@@ -30,18 +76,4 @@ table tone(stance: Stance) -> Literal {
   :objects                   => "danger"
   :unreachable               => "warning"
   :steps_aside or :undecided => "neutral"
-}
-
-view VoiceList(item: Standing, voices: List<Voice>) {
-  <ul class="list voices" aria-label="Answers on {item.plan.title}">
-    for voice in voices {
-      <li>
-        <div>
-          <strong>{voice.name}</strong>
-          <small>{voice.relationship}</small>
-        </div>
-        <span class="status {tone(voice.stance())}">{voice.stance().label}</span>
-      </li>
-    }
-  </ul>
 }

@@ -1,0 +1,83 @@
+// Recording what relatives say.
+import calls { Seen }
+import server/backend { Tx, User }
+import ../share/consent { Answer, Stance }
+import ./access
+import ./book { Arrangement, Note, Relative }
+import ./history
+import ./relatives
+import ./state { State }
+
+// All that one relative can be asked, and what they've said so far. The page passes this back, so
+// that an answer can't land on a reworded arrangement, or replace one that wasn't seen.
+pub data Interview { relative_id: Text, name: Text, questions: List<Question> }
+
+pub data Question { key number: Int, title: Text, details: Text, answer: Answer? }
+
+pub fn Interview.new(relative: Relative, arrangements: [(Int, Arrangement)]) -> Interview {
+  questions = arrangements
+    .filter(((_, asked)) => asked.stage is :open)
+    .map(((number, asked)) => Question {
+      number,
+      title: asked.plan.title,
+      details: asked.plan.details,
+      answer: asked.answers.get(relative.id),
+    })
+
+  Interview { relative_id: relative.id, name: relative.person.name, questions }
+}
+
+// Records one relative's answer to each of the family's arrangements that's in `numbers`.
+export mutation record(
+  user: User,
+  edit db: State,
+  edit tx: Tx,
+  id: Text,
+  seen: Seen<Interview>,
+  numbers: List<Int>,
+  stance: Stance,
+  note: Note,
+) {
+  family = access.family(db, user, id)
+  relative = family.relatives[relatives.position(family, seen.value.relative_id)]
+  check_is_complete(numbers, stance, note)
+
+  // If one has been closed meanwhile, this says so, and not just that something has changed.
+  var titles = List<Text>()
+  for number in numbers {
+    titles.push(access.open_arrangement(db, user, id, number).plan.title)
+  }
+
+  seen.check_unchanged(Interview(relative, access.arrangements(db, user, id)))
+
+  answer = Answer { stance, note, stamp: history.stamp(db, tx) }
+  spec before = db
+  for number in numbers {
+    invariant db.only_answers_differ(before, id)
+
+    var arrangement = access.open_arrangement(db, user, id, number)
+    arrangement.answers[relative.id] = answer
+    db.put_arrangement(id, number, arrangement)
+  }
+
+  sentence: Text = "{relative.person.name} {verb(stance)} {titles.join(", ")}."
+  history.write(edit db, edit tx, id, history.with_note(sentence, note))
+}
+
+fn check_is_complete(numbers: [Int], stance: Stance, note: Str) {
+  if numbers.is_empty() { fail calls.invalid("Tick what the answer is about.") }
+  if Set.of(numbers).size < numbers.size { fail calls.invalid("Name each arrangement only once.") }
+
+  // This is the one answer that takes away someone's say without their knowing.
+  if stance is :unreachable and note.is_blank() {
+    fail calls.invalid("Say how you tried to reach them.", field: "note")
+  }
+}
+
+table verb(stance: Stance) -> Str {
+  :consents    => "consents to"
+  :objects     => "objects to"
+  :steps_aside => "steps aside from"
+  :unreachable => "can't be reached about"
+  :undecided   => "has yet to decide on"
+}

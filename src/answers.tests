@@ -1,0 +1,160 @@
+import calls { Edit }
+import tasks
+import test_tabs { BrowserTab, css }
+import server/scenarios { wait }
+import ./arrangements
+import ./book { Person, Plan }
+import ./main { play }
+import ./office { day, Office }
+
+// A widow, three children and a brother are asked about a cremation.
+fn hales() -> Office {
+  office = Office()
+  office.list([
+    ("Eve", "spouse"), ("Cal", "child"), ("Dee", "child"), ("Eli", "child"), ("Sam", "sibling"),
+  ])
+  office.arrange("Cremation")
+  office
+}
+
+fn record_by_form(tab: BrowserTab, name: Str, stance: Stance) {
+  tab.click("Record {name} on Cremation")
+  tab.click(stance.label)
+  tab.click("Record the answer")
+}
+
+test "the card follows each answer, from the widow to a majority of the children"
+    with scenarios, test_tabs {
+  play(() => {
+    office = hales()
+    office.answer("Sam", :objects)
+    tab = office.anns_tab()
+    expect tab.is_visible("Still needs the consent of Eve.")
+    expect tab.is_visible("4 further in line, with no say for now (1 objection)")
+
+    record_by_form(tab, "Eve", :steps_aside)
+    record_by_form(tab, "Eli", :consents)
+    expect tab.texts(css(".passed-over strong")) == ["Eve"]
+    expect tab.is_visible("Still needs 1 consent from among Cal and Dee.")
+
+    record_by_form(tab, "Dee", :objects)
+    expect tab.is_visible("Still needs the consent of Cal.")
+    expect tab.is_visible("1 of 3 consent · a majority is 2")
+    expect tab.texts(css(".entitled .status")) == ["No answer yet", "Objects", "Consents"]
+
+    record_by_form(tab, "Cal", :consents)
+    expect tab.texts(css(".badge")) == ["Ready"] and tab.is_visible("Authorized by Cal and Eli.")
+    expect tab.count(css(".meter span")) == 3 and tab.count(css(".seat-consents")) == 2
+
+    record_by_form(tab, "Cal", :objects)
+    expect tab.texts(css(".badge")) == ["Opposed"]
+    expect tab.is_visible("There can be no majority over the objection of Cal and Dee.")
+  })
+}
+
+test "one answer covers just what's ticked, and being unreachable takes a note"
+    with scenarios, test_tabs {
+  play(() => {
+    office = hales()
+    office.arrange("Embalming")
+    office.arrange("Viewing")
+    tab = office.anns_tab()
+    tab.click("Record Eve on Viewing")
+    tab.click("Can't be reached")
+    tab.click("About Cremation")
+    tab.click("Record the answer")
+    expect tab.is_visible("Say how you tried to reach them.")
+    tab.type("Note", "Rang twice")
+    tab.click("Record the answer")
+    expect office.file().arrangements.map(item => item.tally.entitled.size) == [3, 1, 3]
+    expect office.history()[0] == "Eve can't be reached about Cremation, Viewing. “Rang twice”"
+  })
+}
+
+test "consenting twice counts once" with scenarios {
+  play(() => {
+    office = hales()
+    office.answer("Eve", :steps_aside)
+    office.answer("Cal", :consents)
+    office.answer("Cal", :consents)
+    expect office.statuses() == [:awaiting]
+  })
+}
+
+test "a consent doesn't silently replace an objection that came in meanwhile"
+    with scenarios, test_tabs {
+  play(() => {
+    office = hales()
+    tab = office.anns_tab()
+    tab.click("Record Eve on Cremation")
+    tab.click("Consents")
+    office.answer("Eve", :objects)
+    wait(each(0s, 10s))  // The page may have heard of the objection, or not.
+    tab.click("Record the answer")
+    expect tab.has_text(css("body"), "changed since") and office.statuses() == [:opposed]
+  })
+}
+
+test "answers from different relatives can be recorded at the same time" with scenarios {
+  play(() => {
+    office = hales()
+    recordings = [
+      office.answering("Eve", :steps_aside), office.answering("Cal", :consents),
+      office.answering("Dee", :consents),
+    ]
+    simulate(only: [], () => {
+      _ = tasks.map_index(3, i => office.ann.post_call(recordings[i]))
+    })
+
+    expect office.statuses() == [:ready]
+  })
+}
+
+test "an answer stays with the wording that it was given to" with scenarios {
+  play(() => {
+    office = hales()
+    (cremation, burial) = (Plan { title: "Cremation" }, Plan { title: "Burial" })
+    late_consent = office.answering("Eve", :consents)
+    _ = office.ann.send(Server.arrangements.change(office.id, 0, Edit.of(cremation, burial)))
+    expect office.ann.send(late_consent) fails e and e.code == "changed_elsewhere"
+
+    office.answer("Eve", :consents)
+    rewording = Edit.of(burial, each(cremation, Plan { ..burial, details: "At sea" }))
+    expect office.ann.send(Server.arrangements.change(office.id, 0, rewording)) fails e
+      and e.message.starts_with("A relative has answered this as it's worded.")
+    dating = Edit.of(burial, Plan { ..burial, planned_for: day("2027-03-09") })
+    _ = office.ann.send(Server.arrangements.change(office.id, 0, dating))
+    expect office.statuses() == [:ready]
+  })
+}
+
+test "only a director can rename someone who has answered" with scenarios {
+  play(() => {
+    office = hales()
+    office.answer("Eve", :consents)
+    eve = office.relative("Eve")
+    renaming = Server.relatives.correct(office.id, eve.id, Edit.of(eve.person, Person {
+      ..eve.person,
+      name: "Ava",
+    }))
+
+    expect office.ann.send(renaming) fails e
+      and e.message == "Only a director can rename someone whose answer is on record."
+    expect office.director.send(renaming).name == "Ava"
+  })
+}
+
+test "a relative who has been removed no longer counts, and can't answer" with scenarios {
+  play(() => {
+    office = hales()
+    office.answer("Eve", :consents)
+    late = office.answering("Eve", :consents)
+    office.director.send(
+      Server.relatives.remove(office.id, Seen.of(office.relative("Eve")), "Divorced")
+    )
+    expect office.ann.send(late) fails e
+      and e.message == "That relative is no longer listed in this family."
+    office.list([("Eve", "spouse")])
+    expect office.file().arrangements[0].tally.consenting().is_empty()
+  })
+}
