@@ -48,3 +48,28 @@ pub fn Tally.verdict(self) -> Verdict {
   if @consenting().size >= @needed() { return :authorized }
   if @entitled.size - @with_stance(:objects).size < @needed() { :opposed } else { :awaiting }
 }
+
+// Says who has authorized an open arrangement, or whose agreement is still missing.
+pub fn Tally.outlook(self) -> Text {
+  match @verdict() {
+    :authorized => "Authorized by {names(@consenting())}."
+    :awaiting => @still_needed()
+    :opposed => "There can be no majority over the objection of {names(@with_stance(:objects))}."
+    :nobody_entitled if @passed_over.is_empty() => "List the relatives to see who decides."
+    :nobody_entitled => "Every relative who is listed has stepped aside or can't be reached."
+  }
+}
+
+fn Tally.still_needed(self) -> Text {
+  missing = @needed() - @consenting().size
+  undecided = @with_stance(:undecided)
+  if missing == undecided.size { return "Still needs the consent of {names(undecided)}." }
+  "Still needs {missing.with_noun("consent", "consents")} from among {names(undecided)}."
+}
+
+// Gives "Cal", "Cal and Dee" or "Cal, Dee and Eli".
+pub fn names(voices: [Voice]) -> Text {
+  last = voices.last() else return "nobody"
+  others = voices[..voices.size - 1].map(voice => voice.name)
+  if others.is_empty() { last.name } else { "{others.join(", ")} and {last.name}" }
+}

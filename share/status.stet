@@ -4,7 +4,8 @@ pub table Status  | label: Str         | tone: Literal {
   nobody_entitled | "Nobody to decide" | "warning"
   awaiting        | "Awaiting consent" | "primary"
   ready           | "Ready"            | "success"
+  carried_out     | "Carried out"      | "neutral"
   withdrawn       | "Withdrawn"        | "neutral"
 }
 
-pub fn Status.is_open(self) -> Bool { self is not :withdrawn }
+pub fn Status.is_open(self) -> Bool { self is not :carried_out | :withdrawn }

@@ -12,6 +12,7 @@ pub table Action  | least_role: Role | refusal: Str {
   rank            | :director        | "Only a director can change the ranking."
   remove_relative | :director        | "Only a director can remove a relative."
   rename_relative | :director        | "Only a director can rename someone whose answer is on record."
+  carry_out       | :director        | "Only a director can mark an arrangement as carried out."
   manage_accounts | :director        | "Only a director can manage accounts."
 }
 
@@ -67,6 +68,7 @@ pub fn open_arrangement(db: State, user: User, family_id: Str, number: Int) -> A
   match found.stage {
     :open => found
     :withdrawn(_) => fail calls.invalid("{found.plan.title} has been withdrawn.")
+    :carried_out(_) => fail calls.invalid("{found.plan.title} has already been carried out.")
   }
 }
 

@@ -2,7 +2,7 @@
 import text_search
 import time
 import unicode
-import ../share/consent { Answer, Stamp }
+import ../share/consent { Answer, Stamp, Tally }
 
 pub type Name = Text
   where not unicode.trim(it).is_empty() and it.char_count() <= 100,
@@ -38,7 +38,10 @@ pub fn Plan.asks_the_same_as(self, other: Plan) -> Bool {
 
 pub data Remark { text: Text, stamp: Stamp }
 
-pub type Stage = open | withdrawn(Remark)
+// A copy of how things stood when an arrangement was carried out.
+pub data Record { deceased: Deceased, tally: Tally, remark: Remark }
+
+pub type Stage = open | withdrawn(Remark) | carried_out(Record)
 
 pub data Arrangement { plan: Plan, answers: Answers = Map(), stage: Stage = :open }
 

@@ -28,7 +28,9 @@ export query show(user: User, db: State, id: Text) -> File {
     deceased: family.deceased,
     ranking: db.ranking,
     members,
-    arrangements: standing.of_each(db.ranking, family, arrangements),
+    arrangements: arrangements.map(
+      ((number, saved)) => Standing(db.ranking, family, number, saved)
+    ),
   }
 }
 

@@ -9,6 +9,7 @@ import ./account { signed_in }
 import ./answers
 import ./arrangements
 import ./book { Deceased, Person, Plan, Relative }
+import ./carrying_out
 import ./families
 import ./file { File, Member }
 import ./history
@@ -71,3 +72,9 @@ pub fn Office.answer(self, name: Str, stance: Stance, numbers: List<Int> = [0]) 
 }
 
 pub fn Office.statuses(self) -> List<Status> { @file().arrangements.map(item => item.status) }
+
+// The call that marks an arrangement as carried out, from a screen that's up to date at this
+// moment.
+pub fn Office.marking(self, number: Int = 0) -> ExportCall<()> {
+  Server.carrying_out.mark(@id, Seen.of(@file().arrangements[number]), "")
+}

@@ -5,6 +5,7 @@ import ./account
 import ./account_mail
 import ./answers
 import ./arrangements
+import ./carrying_out
 import ./families
 import ./file
 import ./history
@@ -26,6 +27,7 @@ pub fn add(edit router: backend.Router) {
   account.add_routes(edit router)
   answers.add_routes(edit router)
   arrangements.add_routes(edit router)
+  carrying_out.add_routes(edit router)
   families.add_routes(edit router)
   file.add_routes(edit router)
   history.add_routes(edit router)

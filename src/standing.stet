@@ -1,14 +1,15 @@
-// Where an arrangement stands, as the page shows it. Whether an open one is ready is never saved,
-// but worked out afresh each time, so it can't be out of date.
+// Where an arrangement stands, as the page shows it. Whether an open one is ready is worked out
+// afresh each time, so it can't be out of date.
 import ../share/consent { Tally }
 import ../share/status { Status }
-import ./book { Arrangement, Family, Plan, Remark }
+import ./book { Arrangement, Deceased, Family, Plan, Remark }
 import ./entitlement
 import ./kinship { Kinship }
 
-// The remark says why it was withdrawn.
+// The remark is from whoever withdrew it or carried it out.
 pub data Standing {
   key number: Int,
+  deceased: Deceased,
   plan: Plan,
   status: Status,
   tally: Tally,
@@ -16,35 +17,48 @@ pub data Standing {
   may_reword: Bool,
 }
 
-pub fn of_each(
+pub fn Standing.new(
   ranking: [Kinship],
   family: Family,
-  arrangements: [(Int, Arrangement)],
-) -> List<Standing> {
-  var standings = List<Standing>()
-  for (number, arrangement) in arrangements {
-    tally = entitlement.tally(ranking, family.relatives, arrangement.answers)
-    standings.push(Standing {
-      number,
-      plan: arrangement.plan,
-      status: status_of(arrangement, tally),
-      tally,
-      remark: if arrangement.stage is :withdrawn(reason) { reason } else { none },
-      may_reword: arrangement.answers.is_empty(),
-    })
+  number: Int,
+  arrangement: Arrangement,
+) -> Standing {
+  // What's been carried out shows the names that were fixed, whatever has happened since.
+  claim if arrangement.stage is :carried_out(fixed) { identical(result.tally, fixed.tally) }
+
+  (deceased, tally) = match arrangement.stage {
+    :carried_out(record) => (record.deceased, record.tally)
+    else => (family.deceased, entitlement.tally(ranking, family.relatives, arrangement.answers))
   }
 
-  standings
+  Standing {
+    number,
+    deceased,
+    plan: arrangement.plan,
+    status: status_of(arrangement, tally),
+    tally,
+    remark: remark_on(arrangement),
+    may_reword: arrangement.answers.is_empty(),
+  }
 }
 
 fn status_of(arrangement: Arrangement, tally: Tally) -> Status {
   claim (result is :ready) == (arrangement.stage is :open and tally.verdict() is :authorized)
 
-  if arrangement.stage is :withdrawn(_) { return :withdrawn }
-  match tally.verdict() {
-    :authorized => :ready
-    :opposed => :opposed
-    :nobody_entitled => :nobody_entitled
-    :awaiting => :awaiting
+  match (arrangement.stage, tally.verdict()) {
+    (:withdrawn(_), _) => :withdrawn
+    (:carried_out(_), _) => :carried_out
+    (:open, :authorized) => :ready
+    (:open, :opposed) => :opposed
+    (:open, :nobody_entitled) => :nobody_entitled
+    (:open, :awaiting) => :awaiting
+  }
+}
+
+fn remark_on(arrangement: Arrangement) -> Remark? {
+  match arrangement.stage {
+    :open => none
+    :withdrawn(reason) => reason
+    :carried_out(record) => record.remark
   }
 }

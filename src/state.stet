@@ -5,6 +5,7 @@ import server/private_rows { Private }
 import server/saved_state
 import server/store
 import ./book { Arrangement, Entry, Family, Relative }
+import ./entitlement
 import ./kinship { Kinship, usual_ranking }
 import ./roles { Role }
 
@@ -82,6 +83,23 @@ pub State is saved_state.Stored {
     kept_by_staff = tx.keeps_rule("only staff can change a family's file", by_staff)
     proved require kept_by_staff
 
+    by_director = arrangements.all_new_values(
+      before.arrangements,
+      row => peek(row).stage is :carried_out(_),
+      is_carried_out => not is_carried_out or tx.role >= Role.director.rank(),
+    )
+    kept_by_director = tx.keeps_rule("only a director marks something as carried out", by_director)
+    proved require kept_by_director
+
+    was_authorized = arrangements.all_changes(before.arrangements, (key, _, now) => {
+      later = now else return true
+      after.has_true_record(key.0, peek(later))
+    })
+
+    kept_authorized =
+      tx.keeps_rule("nothing is carried out without a majority of those entitled", was_authorized)
+    proved require kept_authorized
+
     only_open = arrangements.all_old_rows(before.arrangements, row => peek(row).stage is :open)
     kept_closed = tx.keeps_rule("what's been carried out or withdrawn never changes", only_open)
     proved require kept_closed
@@ -142,6 +160,14 @@ fn peek<T>(sealed: Private<T>) -> read T {
   from sealed
 
   sealed.read(private_rows.read_as(sealed.owner)) else never
+}
+
+// If it's carried out, its record has to name those who are entitled now, and show their majority.
+fn State.has_true_record(self, family_id: Str, arrangement: Arrangement) -> Bool {
+  :carried_out(record) = arrangement.stage else return true
+  family = @families.get(family_id) else return false
+  tally = entitlement.tally(@ranking, peek(family).relatives, arrangement.answers)
+  record.tally.entitled == tally.entitled and record.tally.verdict() is :authorized
 }
 
 fn keeps_wording(was: Arrangement, now: Arrangement) -> Bool {

@@ -2,7 +2,7 @@
 // would notice if a rule were weakened or removed.
 import time
 import ../share/consent { Answer, Stamp }
-import ./book { Arrangement, Deceased, Person, Plan, Remark }
+import ./book { Deceased, Person, Plan, Record, Remark }
 
 fn hales() -> Family {
   Family { deceased: Deceased { name: "Walter Hale", died_on: time.date(Moment.epoch()) } }
@@ -132,4 +132,33 @@ test "no arrangement is removed, or reworded once it's answered" {
   plan = each(Plan { title: "Burial" }, Plan { title: "Cremation", details: "Abroad" })
   expect broken_by_arranging(:director, sample(), Arrangement { ..cremation(), plan }) == rule
   expect broken_rule(:director, sample(), db => db.arrangements.remove(("hale", 0))) == rule
+}
+
+fn family_of(relatives: List<Relative>) -> Family { Family { ..hales(), relatives } }
+
+// The cremation, with the record that it would get in this family.
+fn carried_out_in(family: Family) -> Arrangement {
+  tally = entitlement.tally(usual_ranking, family.relatives, cremation().answers)
+  Arrangement {
+    ..cremation(),
+    stage: :carried_out(Record { deceased: family.deceased, tally, remark: remark() }),
+  }
+}
+
+test "only a director marks something as carried out, and then it never changes" {
+  family = family_of([relative("Sam", "sibling")])
+  (before, done) = (book_of(family, cremation()), carried_out_in(family))
+  expect broken_by_arranging(:director, before, done) == ""
+  expect broken_by_arranging(:staff, before, done)
+    == "only a director marks something as carried out"
+  expect broken_by_arranging(:director, book_of(family, done), cremation())
+    == "what's been carried out or withdrawn never changes"
+}
+
+test "nothing is carried out on a tie, or over a closer relative" {
+  sam = relative("Sam", "sibling")
+  family = family_of([sam, relative("Cal", each("child", "sibling"))])
+  done = carried_out_in(each(family, family_of([sam])))
+  expect broken_by_arranging(:director, book_of(family, cremation()), done)
+    == "nothing is carried out without a majority of those entitled"
 }

@@ -8,6 +8,7 @@ import ./family_screen
 import ./layout { Doorway }
 import ./people_screen
 import ./ranking_screen
+import ./record_screen
 import ./reset_screens
 import ./sign_in { SignInForm }
 

@@ -4,11 +4,14 @@ import widgets/menus
 import ../../src/file { File }
 import ../../src/standing { Standing }
 import ./arrangement_forms { EditArrangementDialog, WithdrawDialog }
+import ./carry_out_form { CarryOutDialog }
 import ./indicators { Meter, PlannedDate, StatusBadge }
 import ./voices { Voices }
 import ./wording
 
-pub view ArrangementCard(family: File, item: Standing) {
+pub view ArrangementCard(family: File, item: Standing, may_carry_out: Bool) {
+  var is_carrying_out = false
+
   <article class="card stack arrangement" aria-label={item.plan.title}>
     <div class="row heading">
       <h3>{item.plan.title}</h3>
@@ -21,12 +24,24 @@ pub view ArrangementCard(family: File, item: Standing) {
     if not item.plan.details.is_blank() { <p class="typed muted">{item.plan.details}</p> }
     <Outlook item={item}/>
     <Voices family={family} item={item}/>
+    if item.status is :ready and may_carry_out {
+      <button
+        class="primary carry-out"
+        aria-label="Carry out {item.plan.title}"
+        on.click={@is_carrying_out = true}
+      >
+        <Icon name={icons.stamp}/>"Carry out…"
+      </button>
+    }
+    if @is_carrying_out {
+      <CarryOutDialog family_id={family.id} item={item} on.close={@is_carrying_out = false}/>
+    }
   </article>
 }
 
 view Outlook(item: Standing) {
   <div class="outlook">
-    <p>{wording.outlook(item.tally)}</p>
+    <p>{item.tally.outlook()}</p>
     if not item.tally.entitled.is_empty() {
       <Meter tally={item.tally}/>
       <small>"{wording.count(item.tally)} consent · a majority is {item.tally.needed()}"</small>

@@ -1,5 +1,6 @@
 // A family's arrangements, with the open ones first.
 import icons { Icon }
+import ../../share/consent
 import ../../src/file { File }
 import ../../src/standing { Standing }
 import ./arrangement_card { ArrangementCard }
@@ -7,7 +8,7 @@ import ./arrangement_forms { AddArrangementDialog }
 import ./indicators { StatusBadge }
 import ./wording
 
-pub view ArrangementsPanel(family: File) {
+pub view ArrangementsPanel(family: File, may_carry_out: Bool) {
   var is_adding = false
 
   <div class="stack">
@@ -21,23 +22,40 @@ pub view ArrangementsPanel(family: File) {
       <p class="empty">"Add each thing that needs the family's permission, such as a cremation."</p>
     }
     for item in family.arrangements if item.status.is_open() {
-      <ArrangementCard family={family} item={item}/>
+      <ArrangementCard family={family} item={item} may_carry_out={may_carry_out}/>
     }
-    for item in family.arrangements if not item.status.is_open() { <ClosedCard item={item}/> }
+    for item in family.arrangements if not item.status.is_open() {
+      <ClosedCard family_id={family.id} item={item}/>
+    }
     if @is_adding {
       <AddArrangementDialog family_id={family.id} on.close={@is_adding = false}/>
     }
   </div>
 }
 
-view ClosedCard(item: Standing) {
+view ClosedCard(family_id: Text, item: Standing) {
   <article class="card stack closed" aria-label={item.plan.title}>
     <div class="row heading">
       <h3>{item.plan.title}</h3>
       <StatusBadge of={item.status}/>
+      if item.status is :carried_out {
+        <a
+          class="button small end"
+          href="/families/{family_id}/records/{item.number}"
+          aria-label="Record of {item.plan.title}"
+        >
+          <Icon name={icons.scroll_text}/>"See the record"
+        </a>
+      }
     </div>
-    if item.remark is some(reason) {
-      <p class="typed">{reason.text}<small>{wording.signed(reason.stamp)}</small></p>
-    }
+    <div>
+      if item.status is :carried_out {
+        <p>"Relied on {consent.names(item.tally.consenting())}."</p>
+      }
+      if item.remark is some(remark) {
+        if not remark.text.is_blank() { <p class="typed note">{remark.text}</p> }
+        <small class="muted">{wording.signed(remark.stamp)}</small>
+      }
+    </div>
   </article>
 }

@@ -46,7 +46,7 @@ view FamilyScreen(id: Text, edit tab: Tab = :consents) at "/families/{id}" in Sh
       <HistoryList family_id={id}/>
     } else {
       <div class="two-columns">
-        <ArrangementsPanel family={@family}/>
+        <ArrangementsPanel family={@family} may_carry_out={@allowed.has(:carry_out)}/>
         <RelativesPanel family={@family} may_remove={@allowed.has(:remove_relative)}/>
       </div>
     }

@@ -1,5 +1,5 @@
-// Every relative's part in one open arrangement.
-import ../../share/consent { Stance, Voice }
+// Every relative's part in one arrangement.
+import ../../share/consent { Stance, Tally, Voice }
 import ../../src/file { File }
 import ../../src/standing { Standing }
 import ./answer_form { AnswerDialog }
@@ -60,7 +60,34 @@ view VoiceList(title: Str, voices: List<Voice>, on.ask: Text) {
   </ul>
 }
 
-pub view VoiceSummary(voice: Voice) {
+// What an authorization rests on, and who was against it.
+pub view Grounds(tally: Tally) {
+  <VoiceGroup class="relied-on" title="Relied on" voices={tally.consenting()}/>
+  <VoiceGroup
+    class="outvoted"
+    title="Also entitled"
+    voices={tally.entitled.filter(voice => not voice.consents())}
+  />
+  <VoiceGroup class="passed-over" title="Passed over" voices={tally.passed_over}/>
+  <VoiceGroup
+    class="outranked"
+    title="Objections from further in line"
+    voices={tally.in_line.filter(voice => voice.stance() is :objects)}
+  />
+}
+
+view VoiceGroup(title: Str, voices: List<Voice>, ...div) {
+  if not voices.is_empty() {
+    <div ...>
+      <h4>{title}</h4>
+      <ul class="list voices">
+        for voice in voices { <li><VoiceSummary voice={voice}/></li> }
+      </ul>
+    </div>
+  }
+}
+
+view VoiceSummary(voice: Voice) {
   <div>
     <p><strong>{voice.name}</strong><span class="muted">" · {voice.relationship}"</span></p>
     if voice.answer is some(answer) {
