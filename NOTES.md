@@ -37,3 +37,6 @@ The brief is silent on these. Each says what the app does for now.
 - An answer is about one arrangement, though staff can record it for several at once. Someone who stepped aside, or couldn't be reached, is asked again about a new arrangement.
 - A relative who is further in line can answer, and that counts as soon as the decision reaches them.
 - Only a director can rename a relative who has answered. Someone who is removed and listed again starts with no answers.
+- Any change that takes an arrangement's majority away suspends it: a closer or an equal relative, a changed answer, a removal or a new ranking. The arrangement says which change, until it's authorized again.
+- A new ranking applies at once to every arrangement that's still open.
+- An arrangement is shown as opposed once at least half of those entitled object.

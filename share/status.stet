@@ -1,5 +1,6 @@
 // Where an arrangement stands. `tone` is the class that colors its badge.
 pub table Status  | label: Str         | tone: Literal {
+  suspended       | "Suspended"        | "warning"
   opposed         | "Opposed"          | "danger"
   nobody_entitled | "Nobody to decide" | "warning"
   awaiting        | "Awaiting consent" | "primary"

@@ -55,6 +55,17 @@ pub fn arrangements(db: State, user: User, family_id: Str) -> List<(Int, Arrange
   found
 }
 
+pub fn open_numbers(db: State, user: User, family_id: Str) -> List<Int> {
+  permit(user.role, :keep_book)
+  db.arrangements.all_with_key(it => it.open, family_id).keys().map(key => key.1)
+}
+
+// The ids of the families that have an open arrangement.
+pub fn active_families(db: State, user: User) -> Set<Text> {
+  permit(user.role, :keep_book)
+  Set.of(db.arrangements.all_by(it => it.open).keys().map(key => key.0))
+}
+
 pub fn arrangement(db: State, user: User, family_id: Str, number: Int) -> Arrangement {
   permit(user.role, :keep_book)
   sealed = db.arrangements.get((family_id, number))

@@ -7,6 +7,7 @@ import ./book { Arrangement, Note, Relative }
 import ./history
 import ./relatives
 import ./state { State }
+import ./suspensions
 
 // All that one relative can be asked, and what they've said so far. The page passes this back, so
 // that an answer can't land on a reworded arrangement, or replace one that wasn't seen.
@@ -53,7 +54,7 @@ export mutation record(
   answer = Answer { stance, note, stamp: history.stamp(db, tx) }
   spec before = db
   for number in numbers {
-    invariant db.only_answers_differ(before, id)
+    invariant db.keeps_plans_and_stages(before, id)
 
     var arrangement = access.open_arrangement(db, user, id, number)
     arrangement.answers[relative.id] = answer
@@ -61,7 +62,7 @@ export mutation record(
   }
 
   sentence: Text = "{relative.person.name} {verb(stance)} {titles.join(", ")}."
-  history.write(edit db, edit tx, id, history.with_note(sentence, note))
+  suspensions.review_and_write(edit db, edit tx, user, id, history.with_note(sentence, note))
 }
 
 fn check_is_complete(numbers: [Int], stance: Stance, note: Str) {

@@ -43,7 +43,15 @@ pub data Record { deceased: Deceased, tally: Tally, remark: Remark }
 
 pub type Stage = open | withdrawn(Remark) | carried_out(Record)
 
-pub data Arrangement { plan: Plan, answers: Answers = Map(), stage: Stage = :open }
+// How far an arrangement has come. A suspension says what change took its majority away.
+pub type Progress = never_authorized | authorized | suspended(Remark)
+
+pub data Arrangement {
+  plan: Plan,
+  answers: Answers = Map(),
+  progress: Progress = :never_authorized,
+  stage: Stage = :open,
+}
 
 // One line of a family's history.
 pub data Entry { remark: Remark, user_id: Text }

@@ -1,10 +1,13 @@
 // The director's ranking of the kinds of relationship, which applies to every family.
 import calls { Edit, Seen }
 import server/backend { Tx, User }
+import ../share/consent
 import ./access
 import ./book { Name }
+import ./entitlement
 import ./kinship { Kinship }
 import ./state { State }
+import ./suspensions
 
 export query list(user: User, db: State) -> List<Kinship> {
   access.permit(user.role, :keep_book)
@@ -43,21 +46,75 @@ export mutation remove(user: User, edit db: State, id: Text, seen_name: Seen<Nam
   _ = db.ranking.remove(at)
 }
 
+// An open arrangement that a new order would hand from some relatives to others.
+pub data Handover { family_id: Text, deceased: Text, title: Text, from: Text, to: Text }
+
+// Says what `reorder` would do, so that the director can see before they save.
+export query preview(user: User, db: State, order: List<Text>) -> List<Handover> {
+  access.permit(user.role, :rank)
+  handovers(db, user, arranged(db.ranking, order))
+}
+
 // `was` is the order that the director began from, and `order` is the one that they want.
-export mutation reorder(user: User, edit db: State, was: List<Text>, order: List<Text>) {
+export mutation reorder(
+  user: User,
+  edit db: State,
+  edit tx: Tx,
+  was: List<Text>,
+  order: List<Text>,
+) {
   access.permit(user.role, :rank)
   if was != db.ranking.map(kinship => kinship.id) {
     fail calls.invalid("Someone else has changed the ranking. Discard your changes to see theirs.")
   }
 
-  db.ranking = arranged(db.ranking, order)
-    else fail calls.invalid("Rank each kind of relationship exactly once.")
+  if order.sorted() != was.sorted() {
+    fail calls.invalid("Rank each kind of relationship exactly once.")
+  }
+
+  ranking = arranged(db.ranking, order)
+  affected = Set.of(handovers(db, user, ranking).map(handover => handover.family_id))
+  db.ranking = ranking
+  spec before = db
+  for id in affected {
+    invariant db.is_only_reviewed(before) and db.has_no_fewer_lines(before)
+    invariant db.only_adds_lines_by(before, tx.user_id)
+
+    suspensions.review_and_write(
+      edit db,
+      edit tx,
+      user,
+      id,
+      "Changed the ranking, which changes who decides.",
+    )
+  }
 }
 
-// Returns none unless `order` has the id of each kind exactly once.
-fn arranged(ranking: [Kinship], order: [Text]) -> List<Kinship>? {
-  if order.sorted() != ranking.map(kinship => kinship.id).sorted() { return none }
-  ranking.sorted_by(kinship => order.find(kinship.id) else never)
+// Any kind that `order` leaves out goes last.
+fn arranged(ranking: [Kinship], order: [Text]) -> List<Kinship> {
+  ranking.sorted_by(kinship => order.find(kinship.id) else order.size)
+}
+
+fn handovers(db: State, user: User, new_ranking: [Kinship]) -> List<Handover> {
+  var found = List<Handover>()
+  for family_id in access.active_families(db, user) {
+    family = access.family(db, user, family_id)
+    for number in access.open_numbers(db, user, family_id) {
+      arrangement = access.arrangement(db, user, family_id, number)
+      from = entitlement.tally(db.ranking, family.relatives, arrangement.answers).entitled
+      to = entitlement.tally(new_ranking, family.relatives, arrangement.answers).entitled
+      if from.map(voice => voice.id) == to.map(voice => voice.id) { continue }
+      found.push(Handover {
+        family_id,
+        deceased: family.deceased.name,
+        title: arrangement.plan.title,
+        from: consent.names(from),
+        to: consent.names(to),
+      })
+    }
+  }
+
+  found
 }
 
 fn position(ranking: [Kinship], id: Str) -> Size {

@@ -6,6 +6,7 @@ import ./book { Family, Person, Reason, Relative }
 import ./history
 import ./kinship { Kinship, relationship }
 import ./state { State }
+import ./suspensions
 
 export mutation add(user: User, edit db: State, edit tx: Tx, id: Text, person: Person) {
   var family = access.family(db, user, id)
@@ -13,7 +14,7 @@ export mutation add(user: User, edit db: State, edit tx: Tx, id: Text, person: P
   check_can_list(db.ranking, family, relative)
   family.relatives.push(relative)
   db.put_family(id, family)
-  history.write(edit db, edit tx, id, "Added {describe(db.ranking, person)}.")
+  suspensions.review_and_write(edit db, edit tx, user, id, "Added {describe(db.ranking, person)}.")
 }
 
 export mutation correct(
@@ -38,7 +39,7 @@ export mutation correct(
   check_can_list(db.ranking, family, Relative { id: relative_id, person })
   family.relatives[at].person = person
   db.put_family(id, family)
-  history.write(edit db, edit tx, id, describe_change(db.ranking, was, person))
+  suspensions.review_and_write(edit db, edit tx, user, id, describe_change(db.ranking, was, person))
   person
 }
 
@@ -58,12 +59,8 @@ export mutation remove(
   seen.check_unchanged(family.relatives[at])
   removed = family.relatives.remove(at)
   db.put_family(id, family)
-  history.write(
-    edit db,
-    edit tx,
-    id,
-    history.with_note("Removed {describe(db.ranking, removed.person)}.", reason),
-  )
+  line = history.with_note("Removed {describe(db.ranking, removed.person)}.", reason)
+  suspensions.review_and_write(edit db, edit tx, user, id, line)
 }
 
 pub fn position(family: Family, relative_id: Str) -> Size {

@@ -6,7 +6,7 @@ import ./book { Arrangement, Deceased, Family, Plan, Remark }
 import ./entitlement
 import ./kinship { Kinship }
 
-// The remark is from whoever withdrew it or carried it out.
+// The remark is from when it was suspended, withdrawn or carried out.
 pub data Standing {
   key number: Int,
   deceased: Deceased,
@@ -51,13 +51,13 @@ fn status_of(arrangement: Arrangement, tally: Tally) -> Status {
     (:open, :authorized) => :ready
     (:open, :opposed) => :opposed
     (:open, :nobody_entitled) => :nobody_entitled
-    (:open, :awaiting) => :awaiting
+    (:open, :awaiting) => if arrangement.progress is :suspended(_) { :suspended } else { :awaiting }
   }
 }
 
 fn remark_on(arrangement: Arrangement) -> Remark? {
   match arrangement.stage {
-    :open => none
+    :open => if arrangement.progress is :suspended(cause) { cause } else { none }
     :withdrawn(reason) => reason
     :carried_out(record) => record.remark
   }

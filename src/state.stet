@@ -1,5 +1,7 @@
 // What the server saves, and the rules that it follows. Rows are held in memory, and each change is
 // synced to a log on disk before the reply is sent.
+part state_specs
+
 import server/members
 import server/private_rows { Private }
 import server/saved_state
@@ -23,13 +25,25 @@ pub type State {
   pub families: store.Table<Text, Private<Family>> = store.Table(),  // by id
 
   // By the family's id and a number, which counts from 0 in each family.
-  pub arrangements: store.Table<(Text, Int), Private<Arrangement>> = store.Table(),
+  pub arrangements: store.Table<(
+    Text,
+    Int,
+  ), Private<Arrangement>, store.InMemory, ArrangementIndexes> = store.Table(),
 
   // By the family's id, and then in the order that they were written.
   pub history: store.Table<(Text, Text), Private<Entry>> = store.Table(),
 }
 
 pub State is store.Tables
+
+// Finds the open arrangements by their family's id, without reading years of closed ones.
+pub data ArrangementIndexes { open: store.Index<Text> }
+
+pub ArrangementIndexes is store.Indexes<(Text, Int), Private<Arrangement>> {
+  fn add_keys(edit self, key: (Text, Int), row: Private<Arrangement>) {
+    if row.read_for_index(@open).stage is :open { @open.add(key.0) }
+  }
+}
 
 pub fn State.put_family(edit self, id: Str, take family: Family) {
   @families.put(id, Private(funeral_home, family))
@@ -187,17 +201,4 @@ fn are_distinct(relatives: [Relative]) -> Bool {
 
 fn are_ranked(ranking: [Kinship], relatives: [Relative]) -> Bool {
   relatives.all(relative => kinship.is_ranked(ranking, relative.person))
-}
-
-// Says that only this family's open arrangements have been edited, and not their plans or stages.
-pub spec fn State.only_answers_differ(self, before: State, family_id: Str) -> Bool {
-  every key: (Text, Int) {
-    identical(@arrangements.row(key), before.arrangements.row(key))
-      or (key.0 == family_id
-        and before.arrangements.row(key) is some(was)
-        and @arrangements.row(key) is some(now)
-        and peek(was).stage is :open
-        and peek(now).stage is :open
-        and identical(peek(now).plan, peek(was).plan))
-  }
 }

@@ -1,6 +1,7 @@
 // One open arrangement: who decides it, what each has said, and whose agreement is missing.
 import icons { Icon }
 import widgets/menus
+import ../../src/book { Remark }
 import ../../src/file { File }
 import ../../src/standing { Standing }
 import ./arrangement_forms { EditArrangementDialog, WithdrawDialog }
@@ -22,6 +23,7 @@ pub view ArrangementCard(family: File, item: Standing, may_carry_out: Bool) {
       </div>
     </div>
     if not item.plan.details.is_blank() { <p class="typed muted">{item.plan.details}</p> }
+    if item.remark is some(cause) { <SuspensionNotice cause={cause}/> }
     <Outlook item={item}/>
     <Voices family={family} item={item}/>
     if item.status is :ready and may_carry_out {
@@ -37,6 +39,17 @@ pub view ArrangementCard(family: File, item: Standing, may_carry_out: Bool) {
       <CarryOutDialog family_id={family.id} item={item} on.close={@is_carrying_out = false}/>
     }
   </article>
+}
+
+view SuspensionNotice(cause: Remark) {
+  <div class="alert warning suspension">
+    <Icon name={icons.circle_pause}/>
+    <div>
+      <strong>"This was authorized until a change took its majority away."</strong>
+      <p class="typed">{cause.text}</p>
+      <small>{wording.signed(cause.stamp)}</small>
+    </div>
+  </div>
 }
 
 view Outlook(item: Standing) {

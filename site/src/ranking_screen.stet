@@ -7,7 +7,7 @@ import widgets/dialog
 import widgets/toasts
 import ../../src/account
 import ../../src/kinship { Kinship }
-import ../../src/ranking
+import ../../src/ranking { Handover }
 import ./forms { Field, FormButtons, FormDialog }
 import ./layout { Shell }
 
@@ -75,6 +75,8 @@ view Ranked(place: Int, name: Str) {
 }
 
 view SaveOrder(proposal: Proposal, on.close) {
+  live handovers = Server.ranking.preview(ids(proposal.kinships))
+
   <form
     class="card"
     on.submit={
@@ -84,11 +86,32 @@ view SaveOrder(proposal: Proposal, on.close) {
     }
   >
     <h2>"This order isn't saved yet"</h2>
+    if @handovers is some(handovers) { <Handovers handovers={handovers}/> }
     <footer>
       <button class="primary">"Save this order"</button>
       <button type="button" on.click={on.close()}>"Discard"</button>
     </footer>
   </form>
+}
+
+view Handovers(handovers: List<Handover>) {
+  if handovers.is_empty() {
+    <p>"It wouldn't change who decides any open arrangement."</p>
+  } else {
+    <p>
+      "It would change who decides {handovers.size.with_noun("open arrangement", "open arrangements")}:"
+    </p>
+    <ul class="list handovers">
+      for i, handover in handovers key i {
+        <li>
+          <div>
+            <strong>"{handover.title} for {handover.deceased}"</strong>
+            <small>"From {handover.from} to {handover.to}"</small>
+          </div>
+        </li>
+      }
+    </ul>
+  }
 }
 
 view NewKinshipForm() {

@@ -1,0 +1,41 @@
+// What the loops that edit several rows leave alone. The proofs of `State.rules` rest on these.
+part of state
+
+// Only this family's open arrangements have been edited, and not their plans or their stages.
+pub spec fn State.keeps_plans_and_stages(self, before: State, family_id: Str) -> Bool {
+  every key: (Text, Int) {
+    identical(@arrangements.row(key), before.arrangements.row(key))
+      or (key.0 == family_id and @is_still_open(before, key))
+  }
+}
+
+// The same for any number of families, each of which has a new line of history.
+pub spec fn State.is_only_reviewed(self, before: State) -> Bool {
+  every key: (Text, Int) {
+    identical(@arrangements.row(key), before.arrangements.row(key))
+      or (@line_count(key.0) > before.line_count(key.0) and @is_still_open(before, key))
+  }
+}
+
+pub spec fn State.only_adds_lines_by(self, before: State, user_id: Str) -> Bool {
+  every key: (Text, Text) {
+    identical(@history.row(key), before.history.row(key))
+      or (before.history.row(key) is none
+        and @history.row(key) is some(line)
+        and peek(line).user_id == user_id)
+  }
+}
+
+pub spec fn State.has_no_fewer_lines(self, before: State) -> Bool {
+  every id: Text { @line_count(id) >= before.line_count(id) }
+}
+
+spec fn State.is_still_open(self, before: State, key: (Text, Int)) -> Bool {
+  before.arrangements.row(key) is some(was)
+    and @arrangements.row(key) is some(now)
+    and peek(was).stage is :open
+    and peek(now).stage is :open
+    and identical(peek(now).plan, peek(was).plan)
+}
+
+pub spec fn State.line_count(self, family_id: Str) -> Int { @history.count_in(:under(family_id)) }
