@@ -7,7 +7,7 @@ import ./office { deceased, Office }
 test "someone who joins sees the book only once a director lets them in" with scenarios, test_tabs {
   play(() => {
     expect anonymous().send(Server.families.list(Query {})) fails e and e.kind is :signed_out
-    tab = open_tab("/")
+    tab = open_tab("/families")
     join_by_form(tab, "ann")
     expect tab.texts(css("h1")) == ["A director has to let you in before you can use the book."]
     signed_in("admin").open_tab("/people").click("Make ann@example.com staff")

@@ -108,12 +108,12 @@ test "files are listed by the latest death, and found by a relative's name"
     office = Office()
     office.list([("Cal Reyes", "child"), ("Sam", "sibling")])
     _ = office.ann.send(Server.families.open(deceased("Ida Moss", "2027-01-05")))
-    tab = office.ann.open_tab("/")
+    tab = office.ann.open_tab("/families")
     expect tab.texts(css("tbody td"))
       == ["Walter Hale", "Feb 26, 2027", "2", "Ida Moss", "Jan 5, 2027", "0"]
-    tab.visit("/?sort=name")
+    tab.visit("/families?sort=name")
     expect tab.texts(css("tbody a")) == ["Ida Moss", "Walter Hale"]
-    tab.visit("/?search=reyes")
+    tab.visit("/families?search=reyes")
     expect tab.texts(css("tbody a")) == ["Walter Hale"]
   })
 }

@@ -6,6 +6,7 @@ import ./account_mail
 import ./answers
 import ./arrangements
 import ./carrying_out
+import ./desk
 import ./families
 import ./file
 import ./history
@@ -28,6 +29,7 @@ pub fn add(edit router: backend.Router) {
   answers.add_routes(edit router)
   arrangements.add_routes(edit router)
   carrying_out.add_routes(edit router)
+  desk.add_routes(edit router)
   families.add_routes(edit router)
   file.add_routes(edit router)
   history.add_routes(edit router)

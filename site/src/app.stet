@@ -3,6 +3,7 @@
 import calls { CallError }
 import site
 import ./account_screen
+import ./desk_screen
 import ./families_screen
 import ./family_screen
 import ./layout { Doorway }

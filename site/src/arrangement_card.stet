@@ -56,8 +56,10 @@ view Outlook(item: Standing) {
   <div class="outlook">
     <p>{item.tally.outlook()}</p>
     if not item.tally.entitled.is_empty() {
-      <Meter tally={item.tally}/>
-      <small>"{wording.count(item.tally)} consent · a majority is {item.tally.needed()}"</small>
+      <small>
+        <Meter stances={item.tally.entitled.map(voice => voice.stance())}/>
+        " consent · a majority is {item.tally.needed()}"
+      </small>
     }
   </div>
 }

@@ -1,11 +1,21 @@
 // The forms that open a family's file and correct it.
 import editing { Draft }
+import icons { Icon }
 import router
 import ../../src/book { Deceased }
 import ../../src/families
 import ./forms { Field, FormButtons, FormDialog, LongField }
 
-pub view OpenFileDialog(on.close) {
+pub view OpenFileButton() {
+  var is_opening = false
+
+  <button class="primary" on.click={@is_opening = true}>
+    <Icon name={icons.plus}/>"Open a file"
+  </button>
+  if @is_opening { <OpenFileDialog on.close={@is_opening = false}/> }
+}
+
+view OpenFileDialog(on.close) {
   var draft = Draft<Deceased>.blank()
 
   <FormDialog title="Open a file" hint="You'll list the relatives next." on.close={on.close()}>

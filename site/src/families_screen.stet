@@ -1,9 +1,8 @@
 // Every family's file, to search and to add to.
-import icons { Icon }
 import locale
 import extra/data_table { DataTable, Query }
 import ../../src/families
-import ./deceased_forms { OpenFileDialog }
+import ./deceased_forms { OpenFileButton }
 import ./layout { Shell }
 
 view FamiliesScreen(
@@ -12,7 +11,7 @@ view FamiliesScreen(
   edit sort: Text = "",
   edit page: Int = 1,
   edit page_size: Int = 25,
-) at "/" in Shell {
+) at "/families" in Shell {
   live found = await Server.families.list(Query {
     search: @search,
     filter: @filter,
@@ -44,14 +43,11 @@ view FamiliesScreen(
     is_loading: @found.query != @query,
     on.query: (@search, @filter, @sort, @page, @page_size) = value.parts(),
   )
-  var is_opening = false
 
   <title>"Families"</title>
   <header>
     <hgroup><h1>"Families"</h1><p>"There's one file for each person in our care."</p></hgroup>
-    <button class="primary" on.click={@is_opening = true}>
-      <Icon name={icons.plus}/>"Open a file"
-    </button>
+    <OpenFileButton/>
   </header>
   <DataTable table={@table} label="Families" empty="No files have been opened yet.">
     view cell(row, field) {
@@ -62,5 +58,4 @@ view FamiliesScreen(
       }
     }
   </DataTable>
-  if @is_opening { <OpenFileDialog on.close={@is_opening = false}/> }
 }

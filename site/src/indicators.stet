@@ -1,19 +1,23 @@
 // Small signs of where an arrangement stands.
 import locale
 import time
-import ../../share/consent { Tally }
+import ../../share/consent { Stance }
 import ../../share/status { Status }
-import ./wording
 
 pub view StatusBadge(of: Status) { <span class="badge {of.tone}">{of.label}</span> }
 
 // Has a segment for each relative who is entitled, with the consents first.
-pub view Meter(tally: Tally) {
-  <span class="meter" role="img" aria-label="{wording.count(tally)} consent">
-    for voice in tally.entitled.sorted_by(voice => Int(voice.stance())) {
-      <span class="seat-{voice.stance().name}"></span>
-    }
-  </span>
+pub view Meter(stances: List<Stance>) {
+  if not stances.is_empty() {
+    <span class="tally">
+      <span class="meter" aria-hidden="true">
+        for i, stance in stances.sorted_by(said => Int(said)) key i {
+          <span class="seat-{stance.name}"></span>
+        }
+      </span>
+      "{stances.count(said => said is :consents)} of {stances.size}"
+    </span>
+  }
 }
 
 // The date of an arrangement that's still open.

@@ -42,7 +42,10 @@ pub view Shell(children: view()) in Layout {
       <a class="brand" href="/"><Icon name={icons.book_open_check}/>"Consent Book"</a>
       <nav>
         if @allowed.has(:keep_book) {
-          <NavLink href="/" section=""><Icon name={icons.users}/>"Families"</NavLink>
+          <NavLink href="/" section=""><Icon name={icons.clipboard_list}/>"Arrangements"</NavLink>
+          <NavLink href="/families" section="families">
+            <Icon name={icons.users}/>"Families"
+          </NavLink>
           <NavLink href="/ranking" section="ranking">
             <Icon name={icons.list_ordered}/>"Ranking"
           </NavLink>
