@@ -10,7 +10,7 @@ test "someone who joins sees the book only once a director lets them in" with sc
     tab = open_tab("/families")
     join_by_form(tab, "ann")
     expect tab.texts(css("h1")) == ["A director has to let you in before you can use the book."]
-    signed_in("admin").open_tab("/people").click("Make ann@example.com staff")
+    signed_in("admin").open_tab("/people").click("Let in ann@example.com")
     expect becomes_true(15s, () => tab.is_visible("No files have been opened yet."))
   })
 }

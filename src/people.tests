@@ -19,22 +19,23 @@ fn id_of(staff: TestClient, name: Str) -> Text {
   copy (everyone.first_where(it => it.email == "{name}@example.com") else panic("not listed")).id
 }
 
-test "a director invites someone as staff, demotes them, and disables them"
-    with scenarios, test_tabs {
+test "a director invites another, demotes them, and disables them" with scenarios, test_tabs {
   play(() => {
     (office, since) = (signed_in("admin").open_tab("/account"), checkpoint())
     office.click("People")
     office.type("Their name", "ann")
     office.type("Their email", "ann@example.com")
-    office.type("Their role", "staff")
+    office.type("Their role", "director")
     office.click("Invite")
     anonymous().send(Server.reset.set_password(mailed_code("ann", since), "a-password"))
 
     ann = signed_in("ann")
+    expect ann.send(Server.account.my_role()) is :director
+    office.click("More for ann@example.com")
+    office.click("Make staff")
     expect ann.send(Server.account.allowed()) == [:keep_book]
-    office.click("Make ann@example.com waiting")
-    expect ann.send(Server.account.allowed()).is_empty()
-    office.click("Disable ann@example.com")
+    office.click("More for ann@example.com")
+    office.click("Disable")
     expect ann.send(Server.account.allowed()) fails e and e.kind is :signed_out
   })
 }

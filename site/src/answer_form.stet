@@ -59,7 +59,7 @@ table effect(stance: Stance) -> Str {
   :objects     => "Counts against one"
   :steps_aside => "Leaves it to the others"
   :unreachable => "Is passed over until they're found"
-  :undecided   => "Keeps their place, and replaces any answer"
+  :undecided   => "Keeps their place meanwhile"
 }
 
 view QuestionChoice(question: Question, edit ticked: List<Int>) {
@@ -75,6 +75,7 @@ view QuestionChoice(question: Question, edit ticked: List<Int>) {
     />
     <span>
       {question.title}
+      if not question.details.is_blank() { <small class="typed">{question.details}</small> }
       if question.answer is some(answer) { <small>"On record: {answer.stance.label}"</small> }
     </span>
   </label>

@@ -1,12 +1,13 @@
 // The page. Each screen is a view with an address. To add one, write it in a file of its own and
 // import that file here.
 import calls { CallError }
+import router
 import site
 import ./account_screen
 import ./desk_screen
 import ./families_screen
 import ./family_screen
-import ./layout { Doorway }
+import ./layout { Layout }
 import ./people_screen
 import ./ranking_screen
 import ./record_screen
@@ -18,15 +19,14 @@ const config = site.Config {}
 
 // This takes a screen's place if there's no such address, or if a query that the screen awaits is
 // refused.
-view ErrorPage(error: CallError) at else in Doorway {
-  // If a session has just ended, the layout is already offering a sign-in.
-  if error.kind is :signed_out and not Server.session_ended {
-    <SignInForm/>
-  } else {
-    <h1>{error.message}</h1>
-    <div class="row">
-      <a class="button" href="/">"Go to the first page"</a>
-      <button on.click={Server.sign_out("/")}>"Sign out"</button>
-    </div>
-  }
+view ErrorPage(error: CallError) at else in Layout {
+  <div class="stack doorway">
+    // If a session has just ended, the layout is already offering a sign-in.
+    if error.kind is :signed_out and not Server.session_ended {
+      <SignInForm/>
+    } else {
+      <h1>{error.message}</h1>
+      if not router.segments().is_empty() { <a href="/">"Go to the first page"</a> }
+    }
+  </div>
 }

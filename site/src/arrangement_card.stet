@@ -1,6 +1,7 @@
 // One open arrangement: who decides it, what each has said, and whose agreement is missing.
 import icons { Icon }
 import widgets/menus
+import ../../share/consent { Tally }
 import ../../src/book { Remark }
 import ../../src/file { File }
 import ../../src/standing { Standing }
@@ -13,32 +14,36 @@ import ./wording
 pub view ArrangementCard(family: File, item: Standing, may_carry_out: Bool) {
   var is_carrying_out = false
 
-  <article class="card stack arrangement" aria-label={item.plan.title}>
-    <div class="row heading">
+  <section class="card stack arrangement" aria-label={item.plan.title}>
+    <div class="row">
       <h3>{item.plan.title}</h3>
       <StatusBadge of={item.status}/>
-      <div class="row end muted">
-        if item.plan.planned_for is some(day) { <PlannedDate day={day}/> }
+      <div class="end">
         <MoreMenu family_id={family.id} item={item}/>
       </div>
     </div>
+    if item.plan.planned_for is some(day) {
+      <p class="muted">"Planned for " <PlannedDate day={day}/></p>
+    }
     if not item.plan.details.is_blank() { <p class="typed muted">{item.plan.details}</p> }
     if item.remark is some(cause) { <SuspensionNotice cause={cause}/> }
-    <Outlook item={item}/>
+    <div class="row outlook" class.is-ready={item.status is :ready}>
+      <Outlook tally={item.tally}/>
+      if item.status is :ready and may_carry_out {
+        <button
+          class="primary"
+          aria-label="Carry out {item.plan.title}"
+          on.click={@is_carrying_out = true}
+        >
+          <Icon name={icons.stamp}/>"Carry out…"
+        </button>
+      }
+    </div>
     <Voices family={family} item={item}/>
-    if item.status is :ready and may_carry_out {
-      <button
-        class="primary carry-out"
-        aria-label="Carry out {item.plan.title}"
-        on.click={@is_carrying_out = true}
-      >
-        <Icon name={icons.stamp}/>"Carry out…"
-      </button>
-    }
     if @is_carrying_out {
       <CarryOutDialog family_id={family.id} item={item} on.close={@is_carrying_out = false}/>
     }
-  </article>
+  </section>
 }
 
 view SuspensionNotice(cause: Remark) {
@@ -52,13 +57,13 @@ view SuspensionNotice(cause: Remark) {
   </div>
 }
 
-view Outlook(item: Standing) {
-  <div class="outlook">
-    <p>{item.tally.outlook()}</p>
-    if not item.tally.entitled.is_empty() {
+view Outlook(tally: Tally) {
+  <div>
+    <p>{tally.outlook()}</p>
+    if not tally.entitled.is_empty() {
       <small>
-        <Meter stances={item.tally.entitled.map(voice => voice.stance())}/>
-        " consent · a majority is {item.tally.needed()}"
+        <Meter stances={tally.entitled.map(voice => voice.stance())}/>
+        " consent · a majority is {tally.needed()}"
       </small>
     }
   </div>

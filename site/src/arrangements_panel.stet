@@ -34,8 +34,8 @@ pub view ArrangementsPanel(family: File, may_carry_out: Bool) {
 }
 
 view ClosedCard(family_id: Text, item: Standing) {
-  <article class="card stack closed" aria-label={item.plan.title}>
-    <div class="row heading">
+  <section class="card stack closed" aria-label={item.plan.title}>
+    <div class="row">
       <h3>{item.plan.title}</h3>
       <StatusBadge of={item.status}/>
       if item.status is :carried_out {
@@ -57,5 +57,5 @@ view ClosedCard(family_id: Text, item: Standing) {
         <small class="muted">{wording.signed(remark.stamp)}</small>
       }
     </div>
-  </article>
+  </section>
 }

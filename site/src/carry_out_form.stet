@@ -13,6 +13,7 @@ pub view CarryOutDialog(family_id: Text, item: Standing, on.close) {
     hint="Marking it as carried out fixes these names in the book. It can't be undone."
     on.close={on.close()}
   >
+    if not item.plan.details.is_blank() { <p class="typed">{item.plan.details}</p> }
     if item.status is :ready {
       <Grounds tally={item.tally}/>
     } else {

@@ -27,7 +27,7 @@ view FamilyScreen(id: Text, edit tab: Tab = :consents) at "/families/{id}" in Sh
       <h1>{@deceased.name}</h1>
       <p>"Died {locale.date(@deceased.died_on, :long)}"</p>
     </hgroup>
-    <button class="ghost" on.click={@is_editing = true}>
+    <button on.click={@is_editing = true}>
       <Icon name={icons.pencil}/>"Edit file"
     </button>
   </header>

@@ -8,7 +8,7 @@ import ../../src/account
 import ./sign_in { SignInAgain }
 
 // Goes around every screen.
-view Layout(children: view()) {
+pub view Layout(children: view()) {
   <title>"Consent Book"</title>
   if Server.session_ended { <SignInAgain/> }
 
@@ -25,7 +25,7 @@ view Layout(children: view()) {
 
 // Goes around the screens that a visitor can see.
 pub view Doorway(children: view()) in Layout {
-  <main class="flow narrow doorway">children()</main>
+  <main class="stack doorway">children()</main>
 }
 
 // Goes around the screens that need an account.

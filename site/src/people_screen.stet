@@ -1,5 +1,8 @@
 // The director's list of accounts. For anyone else the query is refused, and they get the error
 // page.
+import avatar { Avatar }
+import icons { Icon }
+import widgets/menus
 import ../../src/people { Person }
 import ../../src/roles { Role }
 import ./forms { Field }
@@ -9,11 +12,21 @@ view PeopleScreen() at "/people" in Shell {
   live everyone = await Server.people.list()
 
   <title>"People"</title>
-  <h1>"People"</h1>
-  <ul class="list">
-    for person in @everyone { <PersonRow person={person}/> }
-  </ul>
-  <h2>"Invite someone"</h2>
+  <header>
+    <hgroup>
+      <h1>"People"</h1>
+      <p>"Those who work here. Anyone who joins by themselves waits to be let in."</p>
+    </hgroup>
+  </header>
+  <div class="two-columns">
+    <ul class="list">
+      for person in @everyone { <PersonRow person={person}/> }
+    </ul>
+    <InvitationForm/>
+  </div>
+}
+
+view InvitationForm() {
   <form
     class="card"
     on.submit={
@@ -21,6 +34,7 @@ view PeopleScreen() at "/people" in Shell {
       form.reset()
     }
   >
+    <h2>"Invite someone"</h2>
     <Field label="Their name" name="name" required autocomplete="off"/>
     <Field label="Their email" name="email" type="email" required autocomplete="off"/>
     <label>
@@ -38,37 +52,40 @@ view PeopleScreen() at "/people" in Shell {
 
 view PersonRow(person: Person) {
   <li tabindex="-1">
-    <div>
-      "{person.name} ({person.email})"
-      <small>
-        {person.role.name}
-        if person.is_invited { ", invited" }
-      </small>
-    </div>
-    if person.may_change {
-      for role in Role.all.filter(it => it != person.role) key role {
-        <button
-          aria-label="Make {person.email} {role.name}"
-          on.click={await Server.people.set_role(person.id, role)}
-        >
-          "Make {role.name}"
-        </button>
-      }
-      verb = if person.is_disabled { "Enable" } else { "Disable" }
+    <Avatar name={person.name}/>
+    <div><strong>{person.name}</strong><small>{person.email}</small></div>
+    if person.is_invited { <span class="badge">"invited"</span> }
+    if person.is_disabled { <span class="badge danger">"disabled"</span> }
+    if person.role is :waiting {
       <button
-        aria-label="{verb} {person.email}"
-        on.click={await Server.people.set_disabled(person.id, not person.is_disabled)}
+        class="small"
+        aria-label="Let in {person.email}"
+        on.click={await Server.people.set_role(person.id, :staff)}
       >
-        {verb}
+        "Let in"
       </button>
-      if person.is_invited {
-        <button
-          aria-label="Delete {person.email}"
-          on.click={await Server.people.withdraw(person.id)}
-        >
-          "Delete"
-        </button>
-      }
+    } else {
+      <span class="badge primary">{person.role.name}</span>
     }
+    if person.may_change { <PersonMenu person={person}/> }
   </li>
+}
+
+view PersonMenu(person: Person) {
+  <menus.Menu class="ghost icon small" aria-label="More for {person.email}">
+    view label() { <Icon name={icons.ellipsis}/> }
+    for role in Role.all.filter(it => it is not :waiting and it != person.role) key role {
+      <menus.MenuItem on.click={await Server.people.set_role(person.id, role)}>
+        "Make {role.name}"
+      </menus.MenuItem>
+    }
+    <menus.MenuItem on.click={await Server.people.set_disabled(person.id, not person.is_disabled)}>
+      if person.is_disabled { "Enable" } else { "Disable" }
+    </menus.MenuItem>
+    if person.is_invited {
+      <menus.MenuItem on.click={await Server.people.withdraw(person.id)}>
+        "Withdraw the invitation"
+      </menus.MenuItem>
+    }
+  </menus.Menu>
 }

@@ -16,7 +16,7 @@ view RecordScreen(id: Text, number: Int) at "/families/{id}/records/{number}" in
     </a>
     <button class="end" on.click={Window.print()}><Icon name={icons.printer}/>"Print"</button>
   </nav>
-  <article class="card stack record">
+  <div class="card stack record">
     <hgroup>
       <p>"Record of authorization"</p>
       <h1>"{@item.plan.title} for {@item.deceased.name}"</h1>
@@ -43,5 +43,5 @@ view RecordScreen(id: Text, number: Int) at "/families/{id}/records/{number}" in
     <small class="muted">
       "These names were fixed when the arrangement was marked as carried out. No later change to the family or the ranking alters them."
     </small>
-  </article>
+  </div>
 }
