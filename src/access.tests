@@ -1,12 +1,16 @@
+import calls { Seen }
 import server/access_test { Customer }
 import server/scenarios { anonymous }
 import server/two_worlds
 import ./account { joined, signed_in }
+import ./arrangements
+import ./book { Person, Plan }
 import ./families
 import ./main { play }
-import ./office { deceased }
+import ./office { deceased, Office }
 import ./people { invited }
 import ./ranking { usual_order }
+import ./relatives
 
 // This fails if a user can see or change what's another's, or use what's only for staff. It finds
 // each export by itself. Its `people` have joined, and are waiting to be let in.
@@ -33,6 +37,48 @@ test "only a director can tell what someone's email address is" with scenarios {
     )
     for outsider in [bo, anonymous()] {
       _ = outsider.post_call(Server.ranking.reorder(usual_order(), usual_order()))
+    }
+  })
+}
+
+test "an outsider can't tell what a relative said" with scenarios {
+  set_time_limit(5m)
+  two_worlds.run(play, worlds => {
+    (office, outsiders) = (Office(), [joined("mal"), anonymous()])
+    office.list([("Eve", "spouse")])
+    office.arrange("Cremation")
+    (consenting, objecting) =
+      (office.answering("Eve", :consents), office.answering("Eve", :objects))
+    attempts = [consenting, office.marking(), Server.ranking.reorder(usual_order(), usual_order())]
+    _ = worlds.secretly_either(
+      owner: office.ann,
+      outsiders: outsiders,
+      () => office.ann.post_call(consenting),
+      () => office.ann.post_call(objecting),
+    )
+    for outsider in outsiders {
+      for attempt in attempts { _ = outsider.post_call(attempt) }
+    }
+  })
+}
+
+test "an outsider who knows every id still can't change a file" with scenarios {
+  play(() => {
+    (office, stranger) = (Office(), joined("mal"))
+    office.list([("Eve", "spouse")])
+    office.arrange("Cremation")
+    office.answer("Eve", :consents)
+    for attempt in [
+      Server.relatives.add(office.id, Person { name: "Mal", kinship: "agent" }),
+      Server.relatives.remove(office.id, Seen.of(office.relative("Eve")), "No"),
+      Server.arrangements.add(office.id, Plan { title: "Burial" }),
+      Server.arrangements.withdraw(office.id, 0, Seen.of(Plan { title: "Cremation" }), "No"),
+      office.answering("Eve", :objects),
+      office.marking(),
+    ] {
+      expect anonymous().send(attempt) fails e and e.kind is :signed_out
+      expect stranger.send(attempt) fails e
+        and e.message == "A director has to let you in before you can use the book."
     }
   })
 }

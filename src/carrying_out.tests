@@ -1,6 +1,6 @@
 import calls { Edit }
 import test_tabs { css }
-import server/scenarios { kill, start }
+import server/scenarios { becomes_true, kill, start }
 import ./arrangements
 import ./book { Person }
 import ./families
@@ -115,5 +115,20 @@ test "it's carried out once, even if the server crashes or its disk fails" with 
     same_call.send(marking)
     expect office.statuses() == [:carried_out]
     expect office.history().count(line => line.starts_with("Marked")) == 1
+  })
+}
+
+test "if the names change under the director's eyes, their first press is stopped"
+    with scenarios, test_tabs {
+  play(() => {
+    office = authorized()
+    tab = office.directors_tab()
+    tab.click("Carry out Cremation")
+    office.answer("Eve", :consents)
+    expect becomes_true(15s, () => tab.texts(css("dialog .relied-on strong")) == ["Eve"])
+    tab.click("Mark as carried out")
+    expect tab.has_text(css("body"), "has changed since") and office.statuses() == [:ready]
+    tab.click("Mark as carried out")
+    expect tab.is_visible("Relied on Eve.")
   })
 }

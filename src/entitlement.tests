@@ -64,3 +64,13 @@ test "it agrees with asking one rank at a time" (people: List<(Tier, Stance?)>) 
 
   expect counted.verdict() is :nobody_entitled
 }
+
+test "someone who is related in two ways counts once, at the closer" {
+  both = Person { name: "Cal", kinship: "grandchild", other_kinship: "child" }
+  relatives = [
+    Relative { id: "0", person: both },
+    Relative { id: "1", person: Person { name: "Dee", kinship: "child" } },
+  ]
+  counted = tally(usual_ranking, relatives, Map())
+  expect names(counted.entitled) == "Cal Dee" and counted.in_line.is_empty()
+}

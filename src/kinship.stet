@@ -21,9 +21,14 @@ pub const usual_ranking: List<Kinship> = [
 
 // Gives the place of a person's closest relationship, counting from 0.
 pub fn rank_of(ranking: [Kinship], person: Person) -> Size {
-  claim result == ranking.size
-    or (result < ranking.size and person.is_related_as(ranking[result].id))
-  claim every place in 0..result { not person.is_related_as(ranking[place].id) }
+  claim result <= ranking.size
+  claim if ranking.get(result) is some(found) {
+    person.kinship == found.id or person.other_kinship == found.id
+  }
+
+  claim every closer in ranking[..result] {
+    person.kinship != closer.id and person.other_kinship != closer.id
+  }
 
   ranking.find_where(kinship => person.is_related_as(kinship.id)) else ranking.size
 }

@@ -117,3 +117,20 @@ test "files are listed by the latest death, and found by a relative's name"
     expect tab.texts(css("tbody a")) == ["Walter Hale"]
   })
 }
+
+test "several relatives can be added in a row, each from an empty form" with scenarios, test_tabs {
+  play(() => {
+    tab = Office().anns_tab()
+    for name in ["Cal", "Dee"] {
+      tab.click("Add a relative")
+      expect tab.value("Full name") == "" and tab.value("Relationship") == ""
+      tab.type("Full name", name)
+      tab.type("Relationship", "Adult child")
+      tab.type("Also related as", "Appointed agent")
+      tab.type("Also related as", "Nothing else")
+      tab.click("Add")
+    }
+
+    expect tab.texts(css(".relatives small")) == ["Adult child", "Adult child"]
+  })
+}
