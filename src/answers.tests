@@ -45,6 +45,7 @@ test "the card follows each answer, from the widow to a majority of the children
     record_by_form(tab, "Cal", :consents)
     expect tab.texts(css(".badge")) == ["Ready"] and tab.is_visible("Authorized by Cal and Eli.")
     expect tab.count(css(".meter span")) == 3 and tab.count(css(".seat-consents")) == 2
+    expect tab.count(css(".seat-objects")) == 1
 
     record_by_form(tab, "Cal", :objects)
     expect tab.texts(css(".badge")) == ["Opposed"]
@@ -67,7 +68,22 @@ test "one answer covers just what's ticked, and being unreachable takes a note"
     tab.type("Note", "Rang twice")
     tab.click("Record the answer")
     expect office.file().arrangements.map(item => item.tally.entitled.size) == [3, 1, 3]
+    expect tab.texts(css(".passed-over .note")) == ["Rang twice", "Rang twice"]
+    expect tab.texts(css(".passed-over small"))[0].starts_with("Recorded by ann · Mar 1, 2027")
     expect office.history()[0] == "Eve can't be reached about Cremation, Viewing. “Rang twice”"
+  })
+}
+
+test "an answer is refused whole unless all that it's about exists" with scenarios {
+  play(() => {
+    office = hales()
+    expect office.answer("Eve", :consents, []) fails e
+      and e.message == "Tick what the answer is about."
+    expect office.answer("Eve", :consents, [0, 0]) fails e
+      and e.message == "Name each arrangement only once."
+    expect office.answer("Eve", :consents, [0, 1]) fails e
+      and e.message == "There's no such arrangement."
+    expect office.statuses() == [:awaiting]
   })
 }
 

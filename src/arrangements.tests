@@ -61,3 +61,17 @@ test "the same thing can only be asked again once it's been withdrawn" with scen
     office.arrange("Burial")
   })
 }
+
+test "an arrangement that has changed isn't withdrawn from an old screen" with scenarios {
+  play(() => {
+    (office, burial) = (Office(), Plan { title: "Burial" })
+    office.arrange("Burial")
+    _ = office.ann.send(Server.arrangements.change(office.id, 0, Edit.of(burial, Plan {
+      title: "Cremation",
+    })))
+
+    expect office.director.send(
+      Server.arrangements.withdraw(office.id, 0, Seen.of(burial), "No")
+    ) fails e and e.code == "changed_elsewhere"
+  })
+}

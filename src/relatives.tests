@@ -134,3 +134,16 @@ test "several relatives can be added in a row, each from an empty form" with sce
     expect tab.texts(css(".relatives small")) == ["Adult child", "Adult child"]
   })
 }
+
+test "a relative who has turned out to be closer isn't removed from an old screen" with scenarios {
+  play(() => {
+    office = Office()
+    office.list([("Eve", "spouse")])
+    eve = office.relative("Eve")
+    as_agent = Edit.of(eve.person, Person { ..eve.person, other_kinship: "agent" })
+    _ = office.ann.send(Server.relatives.correct(office.id, eve.id, as_agent))
+    expect office.director.send(
+      Server.relatives.remove(office.id, Seen.of(eve), "Divorced")
+    ) fails e and e.code == "changed_elsewhere"
+  })
+}
