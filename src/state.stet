@@ -23,18 +23,17 @@ pub type State {
   pub names: store.Table<Text, UserName> = store.Table(),
   pub ranking: List<Kinship> = usual_ranking,
   pub families: store.Table<Text, Private<Family>> = store.Table(),  // by id
-
-  // By the family's id and a number, which counts from 0 in each family.
-  pub arrangements: store.Table<(
-    Text,
-    Int,
-  ), Private<Arrangement>, store.InMemory, ArrangementIndexes> = store.Table(),
+  pub arrangements: Arrangements = store.Table(),
 
   // By the family's id, and then in the order that they were written.
   pub history: store.Table<(Text, Text), Private<Entry>> = store.Table(),
 }
 
 pub State is store.Tables
+
+// By the family's id and a number, which counts from 0 in each family.
+pub type Arrangements =
+  store.Table<(Text, Int), Private<Arrangement>, store.InMemory, ArrangementIndexes>
 
 // Finds the open arrangements by their family's id, without reading years of closed ones.
 pub data ArrangementIndexes { open: store.Index<Text> }
