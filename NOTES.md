@@ -25,7 +25,7 @@ The brief is silent on these. Each says what the app does for now.
 ### The record
 - Nothing is marked as carried out unless it's authorized at that moment, by the very people that the director was shown.
 - Carrying out fixes the names relied on. Nothing that happens later changes them.
-- Nobody's answer is moved to something that they weren't asked: an arrangement can't be reworded while it has an answer.
+- Nobody's answer is moved to something that they weren't asked: an arrangement can't be reworded once it has an answer.
 - Every change to a family is written in its history, under the name of whoever made it, and the history is never changed.
 
 ## Other rules that a user would notice
@@ -40,3 +40,4 @@ The brief is silent on these. Each says what the app does for now.
 - Any change that takes an arrangement's majority away suspends it: a closer or an equal relative, a changed answer, a removal or a new ranking. The arrangement says which change, until it's authorized again.
 - A new ranking applies at once to every arrangement that's still open.
 - An arrangement is shown as opposed once at least half of those entitled object.
+- The record of what's been carried out also lists whoever else was entitled, who was passed over, and any objection from further in line.
