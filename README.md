@@ -20,7 +20,7 @@ Of the code that works out who decides, for every ranking and family:
 
 Of every change that the server can save:
 - Only a director marks something as carried out, and only with a record that names those entitled at that moment and shows a majority of them consenting.
-- What's been carried out or withdrawn never changes. No arrangement is removed, or reworded once it has an answer.
+- What's been carried out or withdrawn never changes. No arrangement is removed, or reworded while it has an answer.
 - Only a director changes the ranking, and only staff and directors change a family's file.
 - Each change to a file adds a line to its history, under the account that made it, and no line ever changes. What the line says is only tested.
 
