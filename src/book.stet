@@ -56,16 +56,25 @@ pub data Arrangement {
 // One line of a family's history.
 pub data Entry { remark: Remark, user_id: Text }
 
-// Two names are the same if they differ only in capitals, accents, spacing or punctuation.
+// Two names are the same if they differ only in capitals, accents, spacing, punctuation or
+// invisible characters.
 pub fn name_key(name: Str) -> Text {
   var key = ""
-  for letter in text_search.fold(unicode.name_key(name)).chars {
-    if letter is not '.' | ',' | '-' | '\'' | '’' and not unicode.trim("{letter}").is_empty() {
-      key.push_char(letter)
-    }
+  for letter in unicode.nfd(text_search.fold(unicode.name_key(name))).chars {
+    if not is_ignored_in_names(letter) { key.push_char(letter) }
   }
 
   key
+}
+
+fn is_ignored_in_names(letter: Char) -> Bool {
+  category = unicode.category(letter)
+  is_punctuation = category.label.starts_with("P")
+
+  // An accent that stands alone, such as ´, is often typed for an apostrophe.
+  is_accent = letter is '\u{300}'..='\u{36f}' or category is :modifier_symbol
+  is_invisible = category is :control | :format or unicode.is_default_ignorable(letter)
+  is_punctuation or is_accent or is_invisible or letter.is_space()
 }
 
 expect name_key(" Walter  HALE, Jr. ") == name_key("walter hale jr")

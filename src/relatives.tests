@@ -44,6 +44,17 @@ test "nobody is listed twice, however their name is typed" with scenarios {
   })
 }
 
+test "brackets, quotes and invisible characters don't make a second person" with scenarios {
+  play(() => {
+    office = Office()
+    office.list([("Robert (Bob) O'Hale", "child")])
+    for name in [`Robert "Bob" O'Hale`, "Robert Bob O´Hale", "Robert (Bob) O'Hale\u{200b}"] {
+      expect office.list([(name, "child")]) fails e
+        and e.message.starts_with("Robert (Bob) O'Hale is already listed")
+    }
+  })
+}
+
 test "two people who add the same relative at once list them once" with scenarios {
   play(() => {
     office = Office()

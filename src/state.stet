@@ -10,6 +10,7 @@ import ./book { Arrangement, Entry, Family, Relative }
 import ./entitlement
 import ./kinship { Kinship, usual_ranking }
 import ./roles { Role }
+import ./twins
 
 // A form shows the message that follows each `where`.
 pub type UserName = Text
@@ -86,6 +87,14 @@ pub State is saved_state.Stored {
       only_own_name or tx.role >= Role.director.rank(),
     )
 
+    has_no_new_twin = families.all_changes(before.families, (_, was, now) => {
+      later = now else return true
+      earlier = was else return twins.adds_none([], peek(later).relatives)
+      twins.adds_none(peek(earlier).relatives, peek(later).relatives)
+    })
+
+    tx.guard_rule("nobody is listed twice in a family", has_no_new_twin)
+
     may_rank = ranking == before.ranking or tx.role >= Role.director.rank()
     kept_ranking = tx.keeps_rule("only a director can change the ranking", may_rank)
     proved require kept_ranking
@@ -150,7 +159,7 @@ pub State is saved_state.Stored {
     listed_once = families.all_new_values(
       before.families,
       row => peek(row).relatives,
-      relatives => are_distinct(relatives),
+      relatives => twins.are_distinct(relatives),
     )
     checks.guard_rule("nobody is listed twice in a family", listed_once)
 
@@ -190,12 +199,6 @@ fn keeps_wording(was: Arrangement, now: Arrangement) -> Bool {
 
 fn State.has_news_of(self, family_id: Str, before: State) -> Bool {
   @history.count_under(family_id) > before.history.count_under(family_id)
-}
-
-fn are_distinct(relatives: [Relative]) -> Bool {
-  Set.of(relatives.map(relative => relative.id)).size == relatives.size
-    and Set.of(relatives.map(relative => book.name_key(relative.person.name))).size
-      == relatives.size
 }
 
 fn are_ranked(ranking: [Kinship], relatives: [Relative]) -> Bool {

@@ -96,9 +96,26 @@ test "only a director can change the ranking" {
 
 test "nobody is listed twice in a family" {
   var family = hales()
-  twin = each(relative("CAL", "agent"), Relative { ..relative("Dee", "child"), id: "Cal" })
+  twin = each(relative("CAL", "agent"), relative("(Cal)", "agent"), Relative {
+    ..relative("Dee", "child"),
+    id: "Cal",
+  })
+
   family.relatives = [relative("Cal", "child"), twin]
   expect broken_by_saving(:staff, family) == "nobody is listed twice in a family"
+}
+
+test "twins that the first release let in don't lock their file" {
+  var family = family_of([relative("Cal", "child"), relative("(Cal)", "child")])
+  before = book_of(family, cremation())
+  (name, rule) = each(("Dee", ""), ("[Cal]", "nobody is listed twice in a family"))
+  family.relatives.push(relative(name, "child"))
+  broken = broken_rule(:staff, before, db => {
+    db.put_family("hale", family)
+    db.history.insert(("hale", "2"), entry_by("ann"))
+  })
+
+  expect broken == rule
 }
 
 test "every relative has a place in the ranking" {
