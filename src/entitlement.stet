@@ -25,6 +25,22 @@ pub fn tally(ranking: [Kinship], relatives: [Relative], answers: Answers) -> Tal
     }
   }
 
+  // Those further in line are exactly the relatives who have someone closer available.
+  claim is_permutation(
+    result.in_line,
+    relatives
+      .filter(relative => is_outranked(ranking, relatives, answers, relative))
+      .map(relative => voice_of(ranking, answers, relative)),
+  )
+
+  // Those passed over are exactly the relatives who would decide if they were available.
+  claim is_permutation(
+    result.passed_over,
+    relatives
+      .filter(relative => is_passed_over(ranking, relatives, answers, relative))
+      .map(relative => voice_of(ranking, answers, relative)),
+  )
+
   // Everyone who is listed is in one of the three groups.
   claim result.entitled.size + result.passed_over.size + result.in_line.size == relatives.size
 
@@ -34,6 +50,14 @@ pub fn tally(ranking: [Kinship], relatives: [Relative], answers: Answers) -> Tal
     invariant counted.entitled
       == relatives[..at]
         .filter(earlier => is_entitled(ranking, relatives, answers, earlier))
+        .map(earlier => voice_of(ranking, answers, earlier))
+    invariant counted.in_line
+      == relatives[..at]
+        .filter(earlier => is_outranked(ranking, relatives, answers, earlier))
+        .map(earlier => voice_of(ranking, answers, earlier))
+    invariant counted.passed_over
+      == relatives[..at]
+        .filter(earlier => is_passed_over(ranking, relatives, answers, earlier))
         .map(earlier => voice_of(ranking, answers, earlier))
     invariant counted.entitled.size + counted.passed_over.size + counted.in_line.size == at
 
@@ -53,6 +77,8 @@ pub fn tally(ranking: [Kinship], relatives: [Relative], answers: Answers) -> Tal
 }
 
 fn voice_of(ranking: [Kinship], answers: Answers, relative: Relative) -> Voice {
+  claim speaks_for(result, ranking, answers, relative)
+
   Voice {
     id: relative.id,
     name: relative.person.name,
@@ -93,6 +119,16 @@ spec fn is_entitled(
       rank_of(ranking, relative.person) <= rank_of(ranking, other.person)
     }
   }
+}
+
+spec fn is_outranked(ranking: [Kinship], relatives: [Relative], answers: Answers, relative: Relative) -> Bool {
+  any other in relatives {
+    is_available(answers, other) and rank_of(ranking, other.person) < rank_of(ranking, relative.person)
+  }
+}
+
+spec fn is_passed_over(ranking: [Kinship], relatives: [Relative], answers: Answers, relative: Relative) -> Bool {
+  not is_available(answers, relative) and not is_outranked(ranking, relatives, answers, relative)
 }
 
 spec fn speaks_for(voice: Voice, ranking: [Kinship], answers: Answers, relative: Relative) -> Bool {

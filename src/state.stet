@@ -6,6 +6,7 @@ import server/members
 import server/private_rows { Private }
 import server/saved_state
 import server/store
+import ../share/consent { Stamp }
 import ./book { Arrangement, Entry, Family, Relative }
 import ./entitlement
 import ./kinship { Kinship, usual_ranking }
@@ -113,13 +114,14 @@ pub State is saved_state.Stored {
     kept_by_director = tx.keeps_rule("only a director marks something as carried out", by_director)
     proved require kept_by_director
 
+    stamp = Stamp { name: before.names.get(tx.user_id) else "", at: tx.now }
     was_authorized = arrangements.all_changes(before.arrangements, (key, _, now) => {
       later = now else return true
-      after.has_true_record(key.0, peek(later))
+      after.has_true_record(key.0, peek(later), stamp)
     })
 
     kept_authorized =
-      tx.keeps_rule("nothing is carried out without a majority of those entitled", was_authorized)
+      tx.keeps_rule("nothing is carried out without a true record of a majority", was_authorized)
     proved require kept_authorized
 
     only_open = arrangements.all_old_rows(before.arrangements, row => peek(row).stage is :open)
@@ -184,12 +186,16 @@ fn peek<T>(sealed: Private<T>) -> read T {
   sealed.read(private_rows.read_as(sealed.owner)) else never
 }
 
-// If it's carried out, its record has to name those who are entitled now, and show their majority.
-fn State.has_true_record(self, family_id: Str, arrangement: Arrangement) -> Bool {
+// If it's carried out, its record has to show the whole family as it is now, with a majority of
+// those entitled, and say who is marking it and when.
+fn State.has_true_record(self, family_id: Str, arrangement: Arrangement, stamp: Stamp) -> Bool {
   :carried_out(record) = arrangement.stage else return true
   family = @families.get(family_id) else return false
   tally = entitlement.tally(@ranking, peek(family).relatives, arrangement.answers)
-  record.tally.entitled == tally.entitled and record.tally.verdict() is :authorized
+  record.deceased == peek(family).deceased
+    and record.tally == tally
+    and record.tally.verdict() is :authorized
+    and record.remark.stamp == stamp
 }
 
 fn keeps_wording(was: Arrangement, now: Arrangement) -> Bool {

@@ -1,7 +1,7 @@
 // These tests break each rule in `State.rules` on purpose. The mutations never do, so nothing else
 // would notice if a rule were weakened or removed.
 import time
-import ../share/consent { Answer, Stamp }
+import ../share/consent { Answer }
 import ./book { Deceased, Person, Plan, Record, Remark }
 
 fn hales() -> Family {
@@ -12,14 +12,14 @@ fn relative(name: Str, kinship_id: Str) -> Relative {
   Relative { id: name, person: Person { name, kinship: kinship_id } }
 }
 
-fn stamp() -> Stamp { Stamp { name: "Ann", at: Moment.epoch() } }
+fn anns_stamp() -> Stamp { Stamp { name: "Ann", at: Moment.epoch() } }
 
-fn remark() -> Remark { Remark { text: "Something happened.", stamp: stamp() } }
+fn remark() -> Remark { Remark { text: "Something happened.", stamp: anns_stamp() } }
 
 // Sam has consented to it.
 fn cremation() -> Arrangement {
   var arrangement = Arrangement { plan: Plan { title: "Cremation" } }
-  arrangement.answers["Sam"] = Answer { stance: :consents, note: "", stamp: stamp() }
+  arrangement.answers["Sam"] = Answer { stance: :consents, note: "", stamp: anns_stamp() }
   arrangement
 }
 
@@ -29,6 +29,7 @@ fn entry_by(user_id: Str) -> Private<Entry> {
 
 fn book_of(family: Family, arrangement: Arrangement) -> State {
   var db = State {}
+  db.names.put("ann", "Ann")
   db.put_family("hale", family)
   db.put_arrangement("hale", 0, arrangement)
   db.history.insert(("hale", "1"), entry_by("bo"))
@@ -62,7 +63,7 @@ fn broken_by_arranging(role: Role, before: State, arrangement: Arrangement) -> T
 }
 
 test "only a director can set someone else's name" {
-  expect broken_rule(:waiting, sample(), db => db.names.put("ann", "Ann")) == ""
+  expect broken_rule(:waiting, sample(), db => db.names.put("ann", "Annie")) == ""
   expect broken_rule(:director, sample(), db => db.names.put("bo", "Bo")) == ""
   expect broken_rule(:staff, sample(), db => db.names.put("bo", "Bo"))
     == "only a director can set someone else's name"
@@ -177,5 +178,35 @@ test "nothing is carried out on a tie, or over a closer relative" {
   family = family_of([sam, relative("Cal", each("child", "sibling"))])
   done = carried_out_in(each(family, family_of([sam])))
   expect broken_by_arranging(:director, book_of(family, cremation()), done)
-    == "nothing is carried out without a majority of those entitled"
+    == "nothing is carried out without a true record of a majority"
+}
+
+test "a record names the right deceased and director, and leaves nobody out" {
+  family =
+    family_of([relative("Eve", "spouse"), relative("Sam", "sibling"), relative("Nia", "niece")])
+  var asked = cremation()
+  asked.answers["Eve"] = Answer { stance: :steps_aside, note: "", stamp: anns_stamp() }
+  asked.answers["Nia"] = Answer { stance: :objects, note: "", stamp: anns_stamp() }
+  tally = entitlement.tally(usual_ranking, family.relatives, asked.answers)
+  var record = Record { deceased: family.deceased, tally, remark: remark() }
+  before = book_of(family, asked)
+  expect broken_by_arranging(:director, before, Arrangement {
+    ..asked,
+    stage: :carried_out(record),
+  }) == ""
+
+  match each(0..7) {
+    0 => record.deceased.name = "Ida Moss"
+    1 => record.deceased.died_on = time.date(Moment.epoch() + 24h)
+    2 => record.tally.passed_over.clear()
+    3 => record.tally.in_line.clear()
+    4 => record.tally.in_line[0].answer = none
+    5 => record.remark.stamp.name = "Bo"
+    else => record.remark.stamp.at += 1h
+  }
+
+  expect broken_by_arranging(:director, before, Arrangement {
+    ..asked,
+    stage: :carried_out(record),
+  }) == "nothing is carried out without a true record of a majority"
 }
