@@ -46,9 +46,24 @@ pub fn family(db: State, user: User, id: Str) -> Family {
 
 // A family's arrangements, each with its number.
 pub fn arrangements(db: State, user: User, family_id: Str) -> List<(Int, Arrangement)> {
+  claim if succeeds {
+    every number: Int {
+      if db.arrangement_at(family_id, number) is some(saved) {
+        any item in result { item.0 == number and identical(item.1, saved) }
+      }
+    }
+  }
+
   permit(user.role, :keep_book)
   var found = List<(Int, Arrangement)>()
   for row in db.arrangements.all().under(family_id) {
+    invariant every number: Int {
+      if db.arrangement_at(family_id, number) is some(saved) {
+        _rest.rows_left().has((family_id, number))
+          or any item in found { item.0 == number and identical(item.1, saved) }
+      }
+    }
+
     found.push((row.key().1, unseal(user, row.value())))
   }
 

@@ -121,13 +121,24 @@ spec fn is_entitled(
   }
 }
 
-spec fn is_outranked(ranking: [Kinship], relatives: [Relative], answers: Answers, relative: Relative) -> Bool {
+spec fn is_outranked(
+  ranking: [Kinship],
+  relatives: [Relative],
+  answers: Answers,
+  relative: Relative,
+) -> Bool {
   any other in relatives {
-    is_available(answers, other) and rank_of(ranking, other.person) < rank_of(ranking, relative.person)
+    is_available(answers, other)
+      and rank_of(ranking, other.person) < rank_of(ranking, relative.person)
   }
 }
 
-spec fn is_passed_over(ranking: [Kinship], relatives: [Relative], answers: Answers, relative: Relative) -> Bool {
+spec fn is_passed_over(
+  ranking: [Kinship],
+  relatives: [Relative],
+  answers: Answers,
+  relative: Relative,
+) -> Bool {
   not is_available(answers, relative) and not is_outranked(ranking, relatives, answers, relative)
 }
 

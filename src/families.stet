@@ -49,6 +49,7 @@ fn mentions(family: Family, word: Str) -> Bool {
 // Returns the new file's id.
 export mutation open(user: User, edit db: State, edit tx: Tx, deceased: Deceased) -> Text {
   id = tx.new_id()
+  if db.families.has(id) { panic("a new id is never in use") }
   check_has_no_other_file(db, user, id, deceased)
   check_date(deceased.died_on, tx.now)
   db.put_family(id, Family { deceased })

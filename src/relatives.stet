@@ -12,7 +12,10 @@ export mutation add(user: User, edit db: State, edit tx: Tx, id: Text, person: P
   var family = access.family(db, user, id)
   relative = Relative { id: tx.new_id(), person }
   check_can_list(db.ranking, family, relative)
+  spec listed = family.relatives
   family.relatives.push(relative)
+  prove every i, earlier in listed { identical(family.relatives[i], earlier) }
+  prove db.still_lists(id, listed, family.relatives)
   db.put_family(id, family)
   suspensions.review_and_write(edit db, edit tx, user, id, "Added {describe(db.ranking, person)}.")
 }
@@ -37,7 +40,14 @@ export mutation correct(
   }
 
   check_can_list(db.ranking, family, Relative { id: relative_id, person })
+  spec listed = family.relatives
   family.relatives[at].person = person
+  prove every i, earlier in listed {
+    family.relatives[i].id == earlier.id
+      and (i == at or family.relatives[i].person.name == earlier.person.name)
+  }
+
+  prove access.may(user.role, :rename_relative) or db.still_lists(id, listed, family.relatives)
   db.put_family(id, family)
   suspensions.review_and_write(edit db, edit tx, user, id, describe_change(db.ranking, was, person))
   person
@@ -69,6 +79,8 @@ pub fn position(family: Family, relative_id: Str) -> Size {
 }
 
 fn has_answered(db: State, user: User, id: Str, relative_id: Str) -> Bool {
+  claim if succeeds and db.has_answered(id, relative_id) { result }
+
   access.arrangements(db, user, id).any(((_, arrangement)) => arrangement.answers.has(relative_id))
 }
 

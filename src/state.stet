@@ -106,6 +106,21 @@ pub State is saved_state.Stored {
     kept_by_staff = tx.keeps_rule("only staff can change a family's file", by_staff)
     proved require kept_by_staff
 
+    files_stay = families.all_changes(before.families, (_, _, now) => now is not none)
+    kept_files = tx.keeps_rule("no file is removed", files_stay)
+    proved require kept_files
+
+    relatives_stay = families.all_changes(before.families, (id, was, now) => {
+      (some(earlier), some(later)) = (was, now) else return true
+      tx.role >= Role.director.rank() or before.keeps_relatives(id, peek(earlier), peek(later))
+    })
+
+    kept_relatives = tx.keeps_rule(
+      "only a director removes a relative, or renames one who has answered",
+      relatives_stay,
+    )
+    proved require kept_relatives
+
     by_director = arrangements.all_new_values(
       before.arrangements,
       row => peek(row).stage is :carried_out(_),
@@ -196,6 +211,38 @@ fn State.has_true_record(self, family_id: Str, arrangement: Arrangement, stamp: 
     and record.tally == tally
     and record.tally.verdict() is :authorized
     and record.remark.stamp == stamp
+}
+
+// Everyone is still listed, and under the same name if they've answered anything.
+fn State.keeps_relatives(self, family_id: Str, was: Family, now: Family) -> Bool {
+  claim if @still_lists(family_id, was.relatives, now.relatives) { result }
+
+  for earlier in was.relatives {
+    if now.relatives.any(
+      later => later.id == earlier.id and later.person.name == earlier.person.name
+    ) {
+      continue
+    }
+
+    is_renamed = now.relatives.any(later => later.id == earlier.id)
+    if not is_renamed or @holds_answer_from(family_id, earlier.id) { return false }
+  }
+
+  true
+}
+
+fn State.holds_answer_from(self, family_id: Str, relative_id: Str) -> Bool {
+  claim if result { @has_answered(family_id, relative_id) }
+
+  for row in @arrangements.all().under(family_id) {
+    if peek(row.value()).answers.has(relative_id) {
+      prove @arrangement_at(family_id, row.key().1) is some(asked)
+        and asked.answers.has(relative_id)
+      return true
+    }
+  }
+
+  false
 }
 
 fn keeps_wording(was: Arrangement, now: Arrangement) -> Bool {

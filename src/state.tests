@@ -47,8 +47,8 @@ fn broken_rule(role: Role, before: State, make_edit: fn(edit State)) -> Text {
 }
 
 // The same for an edit that replaces the family, and writes a line of history.
-fn broken_by_saving(role: Role, family: Family) -> Text {
-  broken_rule(role, sample(), db => {
+fn broken_by_saving(role: Role, before: State, family: Family) -> Text {
+  broken_rule(role, before, db => {
     db.put_family("hale", family)
     db.history.insert(("hale", "2"), entry_by("ann"))
   })
@@ -72,8 +72,8 @@ test "only a director can set someone else's name" {
 test "only staff can change a family's file" {
   var renamed = hales()
   renamed.deceased.name = "Walt Hale"
-  expect broken_by_saving(:staff, renamed) == ""
-  expect broken_by_saving(:waiting, renamed) == "only staff can change a family's file"
+  expect broken_by_saving(:staff, sample(), renamed) == ""
+  expect broken_by_saving(:waiting, sample(), renamed) == "only staff can change a family's file"
 }
 
 test "the history is complete, signed and never changed" {
@@ -103,7 +103,7 @@ test "nobody is listed twice in a family" {
   })
 
   family.relatives = [relative("Cal", "child"), twin]
-  expect broken_by_saving(:staff, family) == "nobody is listed twice in a family"
+  expect broken_by_saving(:staff, sample(), family) == "nobody is listed twice in a family"
 }
 
 test "twins that the first release let in don't lock their file" {
@@ -111,18 +111,13 @@ test "twins that the first release let in don't lock their file" {
   before = book_of(family, cremation())
   (name, rule) = each(("Dee", ""), ("[Cal]", "nobody is listed twice in a family"))
   family.relatives.push(relative(name, "child"))
-  broken = broken_rule(:staff, before, db => {
-    db.put_family("hale", family)
-    db.history.insert(("hale", "2"), entry_by("ann"))
-  })
-
-  expect broken == rule
+  expect broken_by_saving(:staff, before, family) == rule
 }
 
 test "every relative has a place in the ranking" {
   rule = "every relative has a place in the ranking"
   with_friend = Family { ..hales(), relatives: [relative("Flo", "friend")] }
-  expect broken_by_saving(:staff, with_friend) == rule
+  expect broken_by_saving(:staff, sample(), with_friend) == rule
   with_agent = Family { ..hales(), relatives: [relative("Al", "agent")] }
   expect broken_rule(
     :director,
@@ -209,4 +204,23 @@ test "a record names the right deceased and director, and leaves nobody out" {
     ..asked,
     stage: :carried_out(record),
   }) == "nothing is carried out without a true record of a majority"
+}
+
+test "no file is removed" {
+  expect broken_rule(:director, sample(), db => db.families.remove("hale")) == "no file is removed"
+}
+
+test "only a director removes a relative, or renames one who has answered" {
+  (sam, nia) = (relative("Sam", "sibling"), relative("Nia", "niece"))
+  asked = Arrangement { ..cremation(), stage: each(:open, :withdrawn(remark())) }
+  before = book_of(family_of([sam, nia]), asked)
+  flo = relative("Flo", "sibling")
+  for relatives in [[sam, flo], [flo, nia], [Relative { ..flo, id: sam.id }, nia]] {
+    expect broken_by_saving(:director, before, family_of(relatives)) == ""
+    expect broken_by_saving(:staff, before, family_of(relatives))
+      == "only a director removes a relative, or renames one who has answered"
+  }
+
+  corrected = family_of([relative("Sam", "child"), Relative { ..flo, id: nia.id }])
+  expect broken_by_saving(:staff, before, corrected) == ""
 }

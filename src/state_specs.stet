@@ -1,5 +1,27 @@
-// What the loops that edit several rows leave alone. The proofs of `State.rules` rest on these.
+// The words in which claims describe the saved rows.
 part of state
+
+pub spec fn State.arrangement_at(self, family_id: Str, number: Int) -> Arrangement? {
+  peek(try @arrangements.row((family_id, number)))
+}
+
+// This includes an answer to something that's been withdrawn or carried out.
+pub spec fn State.has_answered(self, family_id: Str, relative_id: Str) -> Bool {
+  any number: Int {
+    @arrangement_at(family_id, number) is some(asked) and asked.answers.has(relative_id)
+  }
+}
+
+pub spec fn State.still_lists(self, family_id: Str, was: [Relative], now: [Relative]) -> Bool {
+  every earlier in was {
+    any later in now {
+      later.id == earlier.id
+        and (later.person.name == earlier.person.name or not @has_answered(family_id, earlier.id))
+    }
+  }
+}
+
+// ## What the loops that edit several rows leave alone
 
 // Only this family's open arrangements have been edited, and not their plans or their stages.
 pub spec fn State.keeps_plans_and_stages(self, before: State, family_id: Str) -> Bool {
