@@ -39,6 +39,12 @@ export mutation record(
   stance: Stance,
   note: Note,
 ) {
+  // The answer lands on the relative and the arrangements that were named, and nowhere else.
+  spec given = Answer { stance, note, stamp: history.stamp(old db, old tx) }
+  claim if succeeds {
+    db.has_just_recorded(old db, id, numbers, seen.value.relative_id, given)
+  }
+
   family = access.family(db, user, id)
   relative = family.relatives[relatives.position(family, seen.value.relative_id)]
   check_is_complete(numbers, stance, note)
@@ -53,12 +59,15 @@ export mutation record(
 
   answer = Answer { stance, note, stamp: history.stamp(db, tx) }
   spec before = db
-  for number in numbers {
+  for done, number in numbers {
     invariant db.keeps_plans_and_stages(before, id)
+    invariant db.has_just_recorded(before, id, numbers[..done], relative.id, answer)
 
-    var arrangement = access.open_arrangement(db, user, id, number)
-    arrangement.answers[relative.id] = answer
-    db.put_arrangement(id, number, arrangement)
+    asked = access.open_arrangement(db, user, id, number)
+    db.put_answer(id, number, asked, relative.id, answer)
+    prove every other: Int {
+      numbers[..done + 1].has(other) == (numbers[..done].has(other) or other == number)
+    }
   }
 
   sentence: Text = "{relative.person.name} {verb(stance)} {titles.join(", ")}."

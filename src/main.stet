@@ -13,6 +13,7 @@ import server/http
 import server/private_rows
 import server/saved_state
 import ./access
+import ./answers
 import ./people
 import ./routes
 import ./state { database }
@@ -23,6 +24,9 @@ claim never uses private_rows.read_as except [
   state.State.rules,
   state.State.invariants,
 ]
+
+// No other mutation or job adds, alters or drops a relative's answer.
+claim never uses state.State.put_answer except [answers.record]
 
 fn main() {
   system.private_file_modes()  // so that this machine's other users can't read what it saves

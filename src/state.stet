@@ -6,8 +6,8 @@ import server/members
 import server/private_rows { Private }
 import server/saved_state
 import server/store
-import ../share/consent { Stamp }
-import ./book { Arrangement, Entry, Family, Relative }
+import ../share/consent { Answer, Stamp }
+import ./book { Answers, Arrangement, Entry, Family, Relative }
 import ./entitlement
 import ./kinship { Kinship, usual_ranking }
 import ./roles { Role }
@@ -25,7 +25,9 @@ pub type State {
   pub names: store.Table<Text, UserName> = store.Table(),
   pub ranking: List<Kinship> = usual_ranking,
   pub families: store.Table<Text, Private<Family>> = store.Table(),  // by id
-  pub arrangements: Arrangements = store.Table(),
+
+  // Other modules edit these through `put_arrangement` and `put_answer`.
+  pub readonly arrangements: Arrangements = store.Table(),
 
   // By the family's id, and then in the order that they were written.
   pub history: store.Table<(Text, Text), Private<Entry>> = store.Table(),
@@ -50,13 +52,33 @@ pub fn State.put_family(edit self, id: Str, take family: Family) {
   @families.put(id, Private(funeral_home, family))
 }
 
+// Every caller has to prove that it leaves the answers alone, so a new arrangement has none.
 pub fn State.put_arrangement(
   edit self,
   family_id: Str,
   number: Int,
   take arrangement: Arrangement,
 ) {
+  proved require every relative_id: Text {
+    arrangement.answers.get(relative_id) == @answer_at(family_id, number, relative_id)
+  }
+
   @arrangements.put((family_id, number), Private(funeral_home, arrangement))
+}
+
+// The only way to change an answer. `asked` is the arrangement as it's saved.
+pub fn State.put_answer(
+  edit self,
+  family_id: Str,
+  number: Int,
+  take asked: Arrangement,
+  relative_id: Str,
+  answer: Answer,
+) {
+  proved require identical(@arrangement_at(family_id, number), some(asked))
+
+  asked.answers[relative_id] = answer
+  @arrangements.put((family_id, number), Private(funeral_home, asked))
 }
 
 pub const database = saved_state.Database<State>.new()
@@ -152,6 +174,18 @@ pub State is saved_state.Stored {
       tx.keeps_rule("no arrangement is removed, or reworded once it's answered", wording_is_fixed)
     proved require kept_wording
 
+    answers_are_true = arrangements.all_changes(before.arrangements, (key, was, now) => {
+      later = now else return true
+      earlier = was else return peek(later).answers.is_empty()
+      before.permits_answers(key.0, peek(earlier).answers, peek(later).answers, stamp)
+    })
+
+    kept_answers = tx.keeps_rule(
+      "no answer is dropped, and a new one is signed and from a listed relative",
+      answers_are_true,
+    )
+    proved require kept_answers
+
     is_written = families.all_changes(before.families, (id, _, _) => after.has_news_of(id, before))
       and arrangements.all_changes(
         before.arrangements,
@@ -243,6 +277,17 @@ fn State.holds_answer_from(self, family_id: Str, relative_id: Str) -> Bool {
   }
 
   false
+}
+
+fn State.permits_answers(self, family_id: Str, was: Answers, now: Answers, stamp: Stamp) -> Bool {
+  was.all((relative_id, _) => now.has(relative_id)) and now.all((relative_id, answer) => {
+    was.get(relative_id) == answer or (answer.stamp == stamp and @lists(family_id, relative_id))
+  })
+}
+
+fn State.lists(self, family_id: Str, relative_id: Str) -> Bool {
+  family = @families.get(family_id) else return false
+  peek(family).relatives.any(relative => relative.id == relative_id)
 }
 
 fn keeps_wording(was: Arrangement, now: Arrangement) -> Bool {

@@ -1,7 +1,6 @@
 // These tests break each rule in `State.rules` on purpose. The mutations never do, so nothing else
 // would notice if a rule were weakened or removed.
 import time
-import ../share/consent { Answer }
 import ./book { Deceased, Person, Plan, Record, Remark }
 
 fn hales() -> Family {
@@ -31,7 +30,7 @@ fn book_of(family: Family, arrangement: Arrangement) -> State {
   var db = State {}
   db.names.put("ann", "Ann")
   db.put_family("hale", family)
-  db.put_arrangement("hale", 0, arrangement)
+  db.arrangements.put(("hale", 0), Private(funeral_home, arrangement))
   db.history.insert(("hale", "1"), entry_by("bo"))
   db
 }
@@ -57,7 +56,7 @@ fn broken_by_saving(role: Role, before: State, family: Family) -> Text {
 // The same for the arrangement.
 fn broken_by_arranging(role: Role, before: State, arrangement: Arrangement) -> Text {
   broken_rule(role, before, db => {
-    db.put_arrangement("hale", 0, arrangement)
+    db.arrangements.put(("hale", 0), Private(funeral_home, arrangement))
     db.history.insert(("hale", "2"), entry_by("ann"))
   })
 }
@@ -127,9 +126,10 @@ test "every relative has a place in the ranking" {
 }
 
 test "only staff change an arrangement, and it's written in the history" {
-  expect broken_by_arranging(:waiting, sample(), Arrangement { plan: cremation().plan })
+  unanswered = Arrangement { plan: cremation().plan }
+  expect broken_by_arranging(:waiting, sample(), unanswered)
     == "only staff can change a family's file"
-  expect broken_rule(:staff, sample(), db => db.put_arrangement("hale", 1, cremation()))
+  expect broken_rule(:staff, sample(), db => db.put_arrangement("hale", 1, unanswered))
     == "every change to a file is written in its history"
 }
 
@@ -223,4 +223,31 @@ test "only a director removes a relative, or renames one who has answered" {
 
   corrected = family_of([relative("Sam", "child"), Relative { ..flo, id: nia.id }])
   expect broken_by_saving(:staff, before, corrected) == ""
+}
+
+const rule_for_answers = "no answer is dropped, and a new one is signed and from a listed relative"
+
+test "no answer is dropped, and a new one is signed and from a listed relative" {
+  before = book_of(family_of([relative("Sam", "sibling"), relative("Nia", "niece")]), cremation())
+  objection = Answer { stance: :objects, note: "", stamp: anns_stamp() }
+  whose = each("Sam", "Nia")
+  var asked = cremation()
+  asked.answers[whose] = objection
+  expect broken_by_arranging(:staff, before, asked) == ""
+
+  match each(0..4) {
+    0 => asked.answers.retain((id, _) => id != "Sam")
+    1 => asked.answers["Stranger"] = objection
+    2 => asked.answers[whose].stamp.name = "Bo"
+    else => asked.answers[whose].stamp.at += 1h
+  }
+
+  expect broken_by_arranging(:director, before, asked) == rule_for_answers
+}
+
+test "a new arrangement can't come with answers" {
+  before = book_of(family_of([relative("Sam", "sibling")]), cremation())
+  copied = Private(funeral_home, cremation())
+  expect broken_rule(:director, before, db => db.arrangements.put(("hale", 1), copied))
+    == rule_for_answers
 }

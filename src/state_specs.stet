@@ -1,8 +1,14 @@
 // The words in which claims describe the saved rows.
 part of state
 
+pub spec fn State.family_at(self, id: Str) -> Family? { peek(try @families.row(id)) }
+
 pub spec fn State.arrangement_at(self, family_id: Str, number: Int) -> Arrangement? {
   peek(try @arrangements.row((family_id, number)))
+}
+
+pub spec fn State.answer_at(self, family_id: Str, number: Int, relative_id: Str) -> Answer? {
+  (try @arrangement_at(family_id, number)).answers.get(relative_id)
 }
 
 // This includes an answer to something that's been withdrawn or carried out.
@@ -36,6 +42,30 @@ pub spec fn State.is_only_reviewed(self, before: State) -> Bool {
   every key: (Text, Int) {
     identical(@arrangements.row(key), before.arrangements.row(key))
       or (@line_count(key.0) > before.line_count(key.0) and @is_still_open(before, key))
+  }
+}
+
+pub spec fn State.keeps_answers(self, before: State) -> Bool {
+  every key: (Text, Int) {
+    identical(@arrangement_at(key.0, key.1)?.answers, before.arrangement_at(key.0, key.1)?.answers)
+  }
+}
+
+// The relative's answer to each of those arrangements is now this, and no other has changed.
+pub spec fn State.has_just_recorded(
+  self,
+  before: State,
+  family_id: Str,
+  numbers: [Int],
+  relative_id: Str,
+  answer: Answer,
+) -> Bool {
+  every key: (Text, Int) {
+    every whose: Text {
+      is_named = key.0 == family_id and numbers.has(key.1) and whose == relative_id
+      @answer_at(key.0, key.1, whose)
+        == if is_named { some(answer) } else { before.answer_at(key.0, key.1, whose) }
+    }
   }
 }
 

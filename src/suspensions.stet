@@ -16,12 +16,13 @@ pub fn review_and_write(edit db: State, edit tx: Tx, user: User, family_id: Str,
   }
 
   claim if succeeds { db.only_adds_lines_by(old db, tx.user_id) }
+  claim if succeeds { db.keeps_answers(old db) }
 
   cause = history.remark(db, tx, change)
   var sentences: List<Text> = [change]
   spec before = db
   for (number, progress) in news(db, user, family_id, cause) {
-    invariant db.keeps_plans_and_stages(before, family_id)
+    invariant db.keeps_plans_and_stages(before, family_id) and db.keeps_answers(before)
 
     var arrangement = access.open_arrangement(db, user, family_id, number)
     sentences.push(describe(arrangement.plan.title, progress))
