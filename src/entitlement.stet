@@ -1,6 +1,6 @@
 // Works out who is entitled to decide an arrangement.
 import ../share/consent { Tally, Voice }
-import ./book { Answers, Relative }
+import ./book { Answers, Person, Relative }
 import ./kinship { Kinship, rank_of }
 
 pub fn tally(ranking: [Kinship], relatives: [Relative], answers: Answers) -> Tally {
@@ -9,6 +9,8 @@ pub fn tally(ranking: [Kinship], relatives: [Relative], answers: Answers) -> Tal
     == relatives
       .filter(relative => is_entitled(ranking, relatives, answers, relative))
       .map(relative => voice_of(ranking, answers, relative))
+
+  claim (result.verdict() is :authorized) == has_majority(ranking, relatives, answers)
 
   // Each has their own name, rank and answer.
   claim every voice in result.entitled {
@@ -70,6 +72,13 @@ pub fn tally(ranking: [Kinship], relatives: [Relative], answers: Answers) -> Tal
       counted.passed_over.push(voice)
     }
   }
+
+  spec deciding = those_entitled(ranking, relatives, answers)
+  prove counted.entitled == deciding.map(relative => voice_of(ranking, answers, relative))
+  prove counted.entitled.size == deciding.size
+  prove every i, voice in counted.entitled { voice.answer == answers.get(deciding[i].id) }
+  prove counted.entitled.count(voice => voice.answer?.stance == :consents)
+    == deciding.count(relative => answers.get(relative.id)?.stance == :consents)
 
   counted.passed_over.sort_by(voice => voice.rank)
   counted.in_line.sort_by(voice => voice.rank)
@@ -140,6 +149,27 @@ spec fn is_passed_over(
   relative: Relative,
 ) -> Bool {
   not is_available(answers, relative) and not is_outranked(ranking, relatives, answers, relative)
+}
+
+spec fn those_entitled(ranking: [Kinship], relatives: [Relative], answers: Answers) -> [Relative] {
+  relatives.filter(relative => is_entitled(ranking, relatives, answers, relative))
+}
+
+pub spec fn has_majority(ranking: [Kinship], relatives: [Relative], answers: Answers) -> Bool {
+  deciding = those_entitled(ranking, relatives, answers)
+  2 * deciding.count(relative => answers.get(relative.id)?.stance == :consents) > deciding.size
+}
+
+// This person is closer than everyone who is available, and so than those who are entitled.
+pub spec fn would_take_over(
+  ranking: [Kinship],
+  relatives: [Relative],
+  answers: Answers,
+  person: Person,
+) -> Bool {
+  every other in relatives {
+    if is_available(answers, other) { rank_of(ranking, person) < rank_of(ranking, other.person) }
+  }
 }
 
 spec fn speaks_for(voice: Voice, ranking: [Kinship], answers: Answers, relative: Relative) -> Bool {

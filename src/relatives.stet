@@ -7,17 +7,28 @@ import ./history
 import ./kinship { Kinship, relationship }
 import ./state { State }
 import ./suspensions
+import ./entitlement
 
 export mutation add(user: User, edit db: State, edit tx: Tx, id: Text, person: Person) {
+  // Wherever the newcomer is closer than those who were deciding, there's no longer a majority.
+  claim if succeeds {
+    every number: Int {
+      if outranks_those_entitled(old db, id, number, person) { not db.has_majority(id, number) }
+    }
+  }
+
   var family = access.family(db, user, id)
   relative = Relative { id: tx.new_id(), person }
+  if has_answered(db, user, id, relative.id) { panic("a new id is never in use") }
   check_can_list(db.ranking, family, relative)
   spec listed = family.relatives
+  spec newcomer = relative
   family.relatives.push(relative)
   prove every i, earlier in listed { identical(family.relatives[i], earlier) }
   prove db.still_lists(id, listed, family.relatives)
   db.put_family(id, family)
   suspensions.review_and_write(edit db, edit tx, user, id, "Added {describe(db.ranking, person)}.")
+  proof newcomer_suspends_each(old db, db, id, newcomer)
 }
 
 export mutation correct(
@@ -110,4 +121,28 @@ fn describe_change(ranking: [Kinship], was: Person, now: Person) -> Text {
   } else {
     "Changed {before} to {after}."
   }
+}
+
+// ## For the proof of `add`
+
+spec fn outranks_those_entitled(db: State, id: Str, number: Int, person: Person) -> Bool {
+  db.family_at(id) is some(family)
+    and db.arrangement_at(id, number) is some(asked)
+    and entitlement.would_take_over(db.ranking, family.relatives, asked.answers, person)
+}
+
+proof fn newcomer_suspends_each(before: State, after: State, id: Str, newcomer: Relative) {
+  require identical(after.ranking, before.ranking) and after.keeps_answers(before)
+  require not before.has_answered(id, newcomer.id)
+  require before.family_at(id) is some(was)
+    and after.family_at(id) is some(now)
+    and now.relatives == was.relatives + [newcomer]
+
+  claim every number: Int {
+    if outranks_those_entitled(before, id, number, newcomer.person) {
+      not after.has_majority(id, number)
+    }
+  }
+
+  prove after.family_at(id) is some(now) and now.relatives.last() == newcomer
 }

@@ -11,6 +11,16 @@ pub spec fn State.answer_at(self, family_id: Str, number: Int, relative_id: Str)
   (try @arrangement_at(family_id, number)).answers.get(relative_id)
 }
 
+pub spec fn State.is_open(self, family_id: Str, number: Int) -> Bool {
+  @arrangement_at(family_id, number) is some(asked) and asked.stage is :open
+}
+
+pub spec fn State.has_majority(self, family_id: Str, number: Int) -> Bool {
+  @family_at(family_id) is some(family)
+    and @arrangement_at(family_id, number) is some(asked)
+    and entitlement.has_majority(@ranking, family.relatives, asked.answers)
+}
+
 // This includes an answer to something that's been withdrawn or carried out.
 pub spec fn State.has_answered(self, family_id: Str, relative_id: Str) -> Bool {
   any number: Int {
