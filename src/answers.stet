@@ -45,6 +45,17 @@ export mutation record(
     db.has_just_recorded(old db, id, numbers, seen.value.relative_id, given)
   }
 
+  // It's for the name and the wording that were on the screen, and replaces no answer that wasn't.
+  claim if succeeds {
+    (old db).family_at(id) is some(saved) and any listed in saved.relatives {
+      listed.id == seen.value.relative_id and listed.person.name == seen.value.name
+    }
+  }
+
+  claim if succeeds {
+    every number in numbers { seen.value.shows(old db, id, number) }
+  }
+
   family = access.family(db, user, id)
   relative = family.relatives[relatives.position(family, seen.value.relative_id)]
   check_is_complete(numbers, stance, note)
@@ -72,6 +83,15 @@ export mutation record(
 
   sentence: Text = "{relative.person.name} {verb(stance)} {titles.join(", ")}."
   suspensions.review_and_write(edit db, edit tx, user, id, history.with_note(sentence, note))
+}
+
+spec fn Interview.shows(self, db: State, family_id: Str, number: Int) -> Bool {
+  db.arrangement_at(family_id, number) is some(asked) and any question in @questions {
+    question.number == number
+      and question.title == asked.plan.title
+      and question.details == asked.plan.details
+      and question.answer == asked.answers.get(@relative_id)
+  }
 }
 
 fn check_is_complete(numbers: [Int], stance: Stance, note: Str) {

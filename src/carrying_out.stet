@@ -6,6 +6,7 @@ import ./access
 import ./book { Arrangement, Note, Record }
 import ./entitlement
 import ./history
+import ./roles { Role }
 import ./standing { Standing }
 import ./state { State }
 
@@ -18,6 +19,36 @@ export mutation mark(
   seen: Seen<Standing>,
   note: Note,
 ) {
+  spec shown = seen.value
+
+  // Whatever the screen shows, it takes a majority in the book as it is now.
+  claim if succeeds { (old db).has_majority(id, shown.number) }
+
+  // What's fixed is just what the director was shown: the same people, with the same answers.
+  claim if succeeds {
+    db.arrangement_at(id, shown.number) is some(done)
+      and done.plan == shown.plan
+      and done.stage is :carried_out(fixed)
+      and fixed.deceased == shown.deceased
+      and fixed.tally == shown.tally
+  }
+
+  // No answer changes, and nothing else is carried out along with it.
+  claim if succeeds { db.keeps_answers(old db) }
+  claim if succeeds {
+    db.arrangements.differs_only_at((old db).arrangements, (id, shown.number))
+  }
+
+  // A director whose screen is up to date, and shows it as ready, isn't refused.
+  claim if user.role >= Role.director.rank()
+      and shown.status is :ready
+      and (old db).family_at(id) is some(saved_family)
+      and (old db).arrangement_at(id, shown.number) is some(saved)
+      and Standing((old db).ranking, saved_family, shown.number, saved) returns current
+      and shown == current {
+    succeeds
+  }
+
   family = access.family(db, user, id)
   access.permit(user.role, :carry_out)
   number = seen.value.number
@@ -25,9 +56,14 @@ export mutation mark(
   tally = entitlement.tally(db.ranking, family.relatives, was.answers)
   if tally.verdict() is not :authorized { fail calls.invalid(why_not(was, tally)) }
   seen.check_unchanged(Standing(db.ranking, family, number, was))
+  prove was.plan == shown.plan and family.deceased == shown.deceased and tally == shown.tally
 
+  spec said = was.answers
   record = Record { deceased: family.deceased, tally, remark: history.remark(db, tx, note) }
   db.put_arrangement(id, number, Arrangement { ..was, stage: :carried_out(record) })
+  prove identical((old db).arrangement_at(id, number)?.answers, some(said))
+  prove identical(db.arrangement_at(id, number)?.answers, some(said))
+  prove db.keeps_answers(old db)
   names = consent.names(tally.consenting())
   sentence: Text = "Marked {was.plan.title} as carried out, relying on {names}."
   history.write(edit db, edit tx, id, history.with_note(sentence, note))

@@ -25,6 +25,17 @@ pub fn Standing.new(
 ) -> Standing {
   // What's been carried out shows the names that were fixed, whatever has happened since.
   claim if arrangement.stage is :carried_out(fixed) { identical(result.tally, fixed.tally) }
+  claim if arrangement.stage is :carried_out(fixed) { result.deceased == fixed.deceased }
+
+  claim result.number == number and result.plan == arrangement.plan
+  claim if arrangement.stage is :open {
+    result.deceased == family.deceased
+      and result.tally == entitlement.tally(ranking, family.relatives, arrangement.answers)
+  }
+
+  claim (result.status is :ready)
+    == (arrangement.stage is :open
+      and entitlement.has_majority(ranking, family.relatives, arrangement.answers))
 
   (deceased, tally) = match arrangement.stage {
     :carried_out(record) => (record.deceased, record.tally)

@@ -134,6 +134,7 @@ pub State is saved_state.Stored {
 
     relatives_stay = families.all_changes(before.families, (id, was, now) => {
       (some(earlier), some(later)) = (was, now) else return true
+      if peek(earlier).relatives == peek(later).relatives { return true }
       tx.role >= Role.director.rank() or before.keeps_relatives(id, peek(earlier), peek(later))
     })
 
@@ -177,6 +178,7 @@ pub State is saved_state.Stored {
     answers_are_true = arrangements.all_changes(before.arrangements, (key, was, now) => {
       later = now else return true
       earlier = was else return peek(later).answers.is_empty()
+      if peek(earlier).answers == peek(later).answers { return true }
       before.permits_answers(key.0, peek(earlier).answers, peek(later).answers, stamp)
     })
 
