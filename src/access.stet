@@ -71,6 +71,12 @@ pub fn arrangements(db: State, user: User, family_id: Str) -> List<(Int, Arrange
 }
 
 pub fn open_numbers(db: State, user: User, family_id: Str) -> List<Int> {
+  claim if succeeds {
+    every number: Int {
+      if db.is_open(family_id, number) { result.has(number) }
+    }
+  }
+
   permit(user.role, :keep_book)
   db.arrangements.all_with_key(it => it.open, family_id).keys().map(key => key.1)
 }

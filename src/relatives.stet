@@ -17,6 +17,17 @@ export mutation add(user: User, edit db: State, edit tx: Tx, id: Text, person: P
     }
   }
 
+  // Each of those that was authorized, and is still open, is noted as suspended.
+  claim if succeeds {
+    every number: Int {
+      was_authorized =
+        (old db).is_open(id, number) and (old db).progress_at(id, number) == :authorized
+      if was_authorized and outranks_those_entitled(old db, id, number, person) {
+        db.progress_at(id, number) is some(:suspended(_))
+      }
+    }
+  }
+
   var family = access.family(db, user, id)
   relative = Relative { id: tx.new_id(), person }
   if has_answered(db, user, id, relative.id) { panic("a new id is never in use") }

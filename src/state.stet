@@ -7,7 +7,7 @@ import server/private_rows { Private }
 import server/saved_state
 import server/store
 import ../share/consent { Answer, Stamp }
-import ./book { Answers, Arrangement, Entry, Family, Relative }
+import ./book { Answers, Arrangement, Entry, Family, Progress, Relative }
 import ./entitlement
 import ./kinship { Kinship, usual_ranking }
 import ./roles { Role }

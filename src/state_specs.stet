@@ -11,6 +11,10 @@ pub spec fn State.answer_at(self, family_id: Str, number: Int, relative_id: Str)
   (try @arrangement_at(family_id, number)).answers.get(relative_id)
 }
 
+pub spec fn State.progress_at(self, family_id: Str, number: Int) -> Progress? {
+  @arrangement_at(family_id, number)?.progress
+}
+
 pub spec fn State.is_open(self, family_id: Str, number: Int) -> Bool {
   @arrangement_at(family_id, number) is some(asked) and asked.stage is :open
 }

@@ -18,26 +18,73 @@ pub fn review_and_write(edit db: State, edit tx: Tx, user: User, family_id: Str,
   claim if succeeds { db.only_adds_lines_by(old db, tx.user_id) }
   claim if succeeds { db.keeps_answers(old db) }
 
+  // Each of the family's open arrangements is noted as authorized or suspended, if that's due.
+  claim if succeeds {
+    is_noted(old db, db, family_id, history.remark(old db, old tx, change))
+  }
+
   cause = history.remark(db, tx, change)
   var sentences: List<Text> = [change]
   spec before = db
-  for (number, progress) in news(db, user, family_id, cause) {
+  updates = news(db, user, family_id, cause)
+  for done, (number, progress) in updates {
     invariant db.keeps_plans_and_stages(before, family_id) and db.keeps_answers(before)
+    invariant every other: Int {
+      if before.is_open(family_id, other) {
+        db.progress_at(family_id, other) == due(before, family_id, other, cause)
+          or any i in done..updates.size { updates[i].0 == other }
+      }
+    }
 
-    var arrangement = access.open_arrangement(db, user, family_id, number)
-    sentences.push(describe(arrangement.plan.title, progress))
-    arrangement.progress = progress
-    db.put_arrangement(family_id, number, arrangement)
+    sentences.push(note(edit db, user, family_id, number, progress))
   }
 
   history.write(edit db, edit tx, family_id, sentences.join("\n"))
 }
 
+// Saves an arrangement's progress, and returns a sentence for the history.
+fn note(edit db: State, user: User, family_id: Str, number: Int, progress: Progress) -> Text {
+  claim if succeeds { db.progress_at(family_id, number) == progress }
+  claim if succeeds {
+    db.arrangements.differs_only_at((old db).arrangements, (family_id, number))
+  }
+
+  claim if succeeds {
+    db.keeps_plans_and_stages(old db, family_id) and db.keeps_answers(old db)
+  }
+
+  var arrangement = access.open_arrangement(db, user, family_id, number)
+  sentence = describe(arrangement.plan.title, progress)
+  arrangement.progress = progress
+  db.put_arrangement(family_id, number, arrangement)
+  sentence
+}
+
 // Gives the number of each arrangement that has gained or lost its majority, and its new progress.
 fn news(db: State, user: User, family_id: Str, cause: Remark) -> List<(Int, Progress)> {
+  claim if succeeds {
+    every update in result { due(db, family_id, update.0, cause) == update.1 }
+  }
+
+  claim if succeeds {
+    every number: Int {
+      if db.is_open(family_id, number) {
+        db.progress_at(family_id, number) == due(db, family_id, number, cause)
+          or any update in result { update.0 == number }
+      }
+    }
+  }
+
   family = access.family(db, user, family_id)
+  numbers = access.open_numbers(db, user, family_id)
   var found = List<(Int, Progress)>()
-  for number in access.open_numbers(db, user, family_id) {
+  for done, number in numbers {
+    invariant every update in found { due(db, family_id, update.0, cause) == update.1 }
+    invariant every earlier in numbers[..done] {
+      db.progress_at(family_id, earlier) == due(db, family_id, earlier, cause)
+        or any update in found { update.0 == earlier }
+    }
+
     arrangement = access.arrangement(db, user, family_id, number)
     tally = entitlement.tally(db.ranking, family.relatives, arrangement.answers)
     match (arrangement.progress is :authorized, tally.verdict() is :authorized) {
@@ -52,4 +99,21 @@ fn news(db: State, user: User, family_id: Str, cause: Remark) -> List<(Int, Prog
 
 fn describe(title: Str, progress: Progress) -> Text {
   if progress is :authorized { "{title} is authorized." } else { "{title} is suspended." }
+}
+
+// ## The rule in NOTES.md
+
+// The progress that an arrangement should have, after the change that `cause` describes.
+spec fn due(db: State, family_id: Str, number: Int, cause: Remark) -> Progress? {
+  noted = try db.progress_at(family_id, number)
+  if db.has_majority(family_id, number) { return :authorized }
+  if noted is :authorized { :suspended(cause) } else { noted }
+}
+
+spec fn is_noted(before: State, after: State, family_id: Str, cause: Remark) -> Bool {
+  every number: Int {
+    if before.is_open(family_id, number) {
+      after.progress_at(family_id, number) == due(before, family_id, number, cause)
+    }
+  }
 }
