@@ -20,7 +20,7 @@ pub fn stamp(db: State, tx: Tx) -> Stamp {
 pub fn remark(db: State, tx: Tx, text: Str) -> Remark { Remark { text, stamp: stamp(db, tx) } }
 
 pub fn write(edit db: State, edit tx: Tx, family_id: Str, what_was_done: Str) {
-  claim db.only_adds_lines_by(old db, tx.user_id)
+  claim db.only_adds_lines_by(old db, tx.user_id, tx.now)
 
   entry = Entry { remark: remark(db, tx, what_was_done), user_id: tx.user_id }
   db.history.insert((family_id, tx.new_id()), Private(funeral_home, entry))

@@ -78,7 +78,7 @@ export mutation reorder(
   spec before = db
   for id in affected {
     invariant db.is_only_reviewed(before) and db.has_no_fewer_lines(before)
-    invariant db.only_adds_lines_by(before, tx.user_id) and db.keeps_answers(before)
+    invariant db.only_adds_lines_by(before, tx.user_id, tx.now) and db.keeps_answers(before)
 
     suspensions.review_and_write(
       edit db,

@@ -196,8 +196,16 @@ pub State is saved_state.Stored {
     kept_written = tx.keeps_rule("every change to a file is written in its history", is_written)
     proved require kept_written
 
-    is_signed =
-      history.all_new_values(before.history, row => peek(row).user_id, id => id == tx.user_id)
+    is_signed = history.all_new_values(
+      before.history,
+      row => peek(row).user_id,
+      id => id == tx.user_id,
+    )
+      and history.all_new_values(
+        before.history,
+        row => peek(row).remark.stamp,
+        shown => shown == stamp,
+      )
     kept_signed = tx.keeps_rule("nobody writes history in someone else's name", is_signed)
     proved require kept_signed
 

@@ -88,6 +88,14 @@ test "the history is complete, signed and never changed" {
     == "the history is never changed"
 }
 
+test "a line of history shows its writer's own name, and the time" {
+  stamp =
+    each(Stamp { ..anns_stamp(), name: "Bo" }, Stamp { ..anns_stamp(), at: Moment.epoch() + 1h })
+  forged = Private(funeral_home, Entry { remark: Remark { ..remark(), stamp }, user_id: "ann" })
+  expect broken_rule(:director, sample(), db => db.history.put(("hale", "2"), forged))
+    == "nobody writes history in someone else's name"
+}
+
 test "only a director can change the ranking" {
   expect broken_rule(:director, sample(), db => db.ranking.reverse()) == ""
   expect broken_rule(:staff, sample(), db => db.ranking.reverse())

@@ -83,12 +83,13 @@ pub spec fn State.has_just_recorded(
   }
 }
 
-pub spec fn State.only_adds_lines_by(self, before: State, user_id: Str) -> Bool {
+pub spec fn State.only_adds_lines_by(self, before: State, user_id: Str, now: Moment) -> Bool {
   every key: (Text, Text) {
     identical(@history.row(key), before.history.row(key))
       or (before.history.row(key) is none
         and @history.row(key) is some(line)
-        and peek(line).user_id == user_id)
+        and peek(line).user_id == user_id
+        and peek(line).remark.stamp == Stamp { name: before.names.row(user_id) else "", at: now })
   }
 }
 

@@ -15,7 +15,7 @@ pub fn review_and_write(edit db: State, edit tx: Tx, user: User, family_id: Str,
     db.is_only_reviewed(old db) and db.has_no_fewer_lines(old db)
   }
 
-  claim if succeeds { db.only_adds_lines_by(old db, tx.user_id) }
+  claim if succeeds { db.only_adds_lines_by(old db, tx.user_id, tx.now) }
   claim if succeeds { db.keeps_answers(old db) }
 
   // Each of the family's open arrangements is noted as authorized or suspended, if that's due.
