@@ -1,0 +1,170 @@
+// Makes a long run of random calls about two families. After each, the server has to agree with
+// the plain model, both on whether it was accepted and on how every arrangement stands.
+import calls { Edit, Seen }
+import random { Rng }
+import server/scenarios { kill, start, TestClient }
+import ../share/consent { Stance, Voice }
+import ./arrangements
+import ./book { Person, Plan }
+import ./carrying_out
+import ./desk
+import ./families
+import ./main { play }
+import ./office { day, deceased, Office }
+import ./plain_book { Item, Outcome, PlainFile }
+import ./ranking { usual_order }
+import ./relatives
+import ./standing { Standing }
+
+const names: List<Text> = ["Al", "Bea", "Cal", "Dee", "Eli", "Flo"]
+const kinds: List<Text> = ["spouse", "child", "child", "sibling"]
+
+const stances: List<Stance> = [
+  :consents, :consents, :consents, :consents, :objects, :steps_aside, :unreachable, :undecided,
+]
+
+// `screen` is how the arrangements stood when the director last looked.
+data Case { office: Office, model: PlainFile = PlainFile {}, screen: List<Standing> = [] }
+
+test "the server agrees with a plain book" with scenarios {
+  set_time_limit(5m)
+  seed = each(0..32)
+  play(() => {
+    hales = Office()
+    mosses = Office { ..hales, id: hales.ann.send(Server.families.open(deceased("Ida Moss"))) }
+    var cases = [Case { office: hales }, Case { office: mosses }]
+    var dice = random.new(seed), order = usual_order()
+    for _ in 0..150 {
+      (at, is_director) = (dice.below(2), dice.below(3) > 0)
+      match dice.below(20) {
+        0 => {
+          was = copy order
+          dice.shuffle(edit order)
+          hales.director.send(Server.ranking.reorder(was, order))
+        }
+        1..=5 => cases[at].change_a_relative(edit dice, is_director)
+        6..=8 => cases[at].change_an_arrangement(edit dice)
+        9..=11 => cases[at].carry_out(edit dice, order, is_director)
+        else => cases[at].answer(edit dice)
+      }
+
+      for edit case in cases { case.compare(order) }
+    }
+
+    kill()
+    start([])
+    for edit case in cases { case.compare(order) }
+  })
+}
+
+fn pick<T: Copy>(edit dice: Rng, choices: [T]) -> T { choices[dice.below(choices.size)] }
+
+// A refusal has to be the mutation's own. If a rule of the store stopped it, that's a bug.
+fn is_accepted<T>(call: fn() -> T fails calls.CallError) -> Bool {
+  _ = call() catch e {
+    expect e.kind is :invalid | :forbidden or e.code == "changed_elsewhere"
+    return false
+  }
+
+  true
+}
+
+fn Case.caller(self, is_director: Bool) -> TestClient {
+  if is_director { @office.director } else { @office.ann }
+}
+
+fn Case.change_a_relative(edit self, edit dice: Rng, is_director: Bool) {
+  (id, caller) = (copy @office.id, @caller(is_director))
+  (name, kinship) = (pick(edit dice, names), pick(edit dice, kinds))
+  if not @model.kinships.has(name) or dice.below(5) == 0 {
+    adding = Server.relatives.add(id, Person { name, kinship })
+    expect is_accepted(() => caller.send(adding)) == @model.add(name, kinship)
+    return
+  }
+
+  relative = @office.relative(name)
+  if dice.below(3) == 0 {
+    removing = Server.relatives.remove(id, Seen.of(relative), "A mistake")
+    expect is_accepted(() => caller.send(removing)) == @model.remove(name, is_director)
+    return
+  }
+
+  new_name = if dice.below(2) == 0 { name } else { pick(edit dice, names) }
+  change = Edit.of(relative.person, Person { name: new_name, kinship })
+  expect is_accepted(() => caller.send(Server.relatives.correct(id, relative.id, change)))
+    == @model.correct(name, new_name, kinship, is_director)
+}
+
+// One of the last three arrangements, which may have been closed.
+fn Case.recent_number(self, edit dice: Rng) -> Int? {
+  count = @model.items.size
+  if count == 0 { none } else { count - 1 - dice.below(min(count, 3)) }
+}
+
+fn Case.change_an_arrangement(edit self, edit dice: Rng) {
+  if @model.items.count(item => item.closed is none) < 2 or dice.below(3) == 0 {
+    @office.arrange("Service {@model.items.size}")
+    @model.items.push(Item {})
+    return
+  }
+
+  number = @recent_number(edit dice) else return
+  plan = copy @office.file().arrangements[number].plan
+  if dice.below(2) == 0 {
+    withdrawing = Server.arrangements.withdraw(@office.id, number, Seen.of(plan), "Not wanted")
+    expect is_accepted(() => @office.ann.send(withdrawing)) == @model.withdraw(number)
+  } else {
+    moved = Plan { ..plan, planned_for: day("2027-03-1{dice.below(10)}") }
+    moving = Server.arrangements.change(@office.id, number, Edit.of(plan, moved))
+    expect is_accepted(() => @office.ann.send(moving)) == @model.is_open(number)
+  }
+}
+
+fn Case.answer(edit self, edit dice: Rng) {
+  first = @recent_number(edit dice) else return
+  second = @recent_number(edit dice) else return
+  if @model.kinships.is_empty() { return }
+  numbers: List<Int> = if first == second { [first] } else { [first, second] }
+  (name, stance) = (pick(edit dice, @model.kinships.keys()), pick(edit dice, stances))
+  expect is_accepted(() => @office.answer(name, stance, numbers))
+    == @model.answer(name, stance, numbers)
+}
+
+fn Case.carry_out(edit self, edit dice: Rng, order: [Text], is_director: Bool) {
+  number = @recent_number(edit dice) else return
+  current = @office.file().arrangements
+  if number >= @screen.size or dice.below(2) == 0 { @screen = current }
+  is_up_to_date = @screen[number] == current[number]
+  marking = Server.carrying_out.mark(@office.id, Seen.of(@screen[number]), "")
+  expect is_accepted(() => @caller(is_director).send(marking))
+    == (is_up_to_date and @model.carry_out(order, number, is_director))
+}
+
+fn Case.compare(edit self, order: [Text]) {
+  @model.remember_what_is_ready(order)
+  file = @office.file()
+  listed = Map.of(
+    file.members,
+    member => ("{member.relative.person.name}", member.relative.person.kinship),
+  )
+  expect listed == @model.kinships
+  expect file.arrangements.map(outcome_of)
+    == List.filled_by(@model.items.size, number => @model.outcome(order, number))
+
+  on_desk = @office.ann.send(Server.desk.list()).filter(row => row.family_id == @office.id)
+  still_open = file.arrangements.filter(item => @model.is_open(item.number))
+  expect on_desk.map(row => (row.number, row.status))
+    == still_open.map(item => (item.number, item.status))
+}
+
+fn outcome_of(item: Standing) -> Outcome {
+  if item.status is :withdrawn { return Outcome { status: :withdrawn } }
+  parts = parts_of(item.tally.entitled, "decides")
+    + parts_of(item.tally.passed_over, "is passed over")
+    + parts_of(item.tally.in_line, "waits")
+  Outcome { status: item.status, parts: parts.sorted() }
+}
+
+fn parts_of(voices: [Voice], part: Str) -> List<Text> {
+  voices.map(voice => "{voice.name} {part}: {voice.stance().name}")
+}
