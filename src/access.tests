@@ -62,6 +62,19 @@ test "an outsider can't tell what a relative said" with scenarios {
   })
 }
 
+// A table's size and its keys aren't private rows, so any query could give those away.
+test "an outsider can't tell that a file has been opened" with scenarios {
+  set_time_limit(5m)
+  two_worlds.run(play, worlds => {
+    (ann, _) = invited("ann")
+    _ = worlds.secretly(
+      owner: ann,
+      outsiders: [joined("mal"), anonymous()],
+      () => ann.post_call(Server.families.open(deceased("Walter Hale"))),
+    )
+  })
+}
+
 test "an outsider who knows every id still can't change a file" with scenarios {
   play(() => {
     (office, stranger) = (Office(), joined("mal"))

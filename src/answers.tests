@@ -74,6 +74,21 @@ test "one answer covers just what's ticked, and being unreachable takes a note"
   })
 }
 
+test "unticking the arrangement that the form began with leaves it unanswered"
+    with scenarios, test_tabs {
+  play(() => {
+    office = hales()
+    office.arrange("Viewing")
+    tab = office.anns_tab()
+    tab.click("Record Eve on Cremation")
+    for target in ["Consents", "About Cremation", "About Viewing", "Record the answer"] {
+      tab.click(target)
+    }
+
+    expect office.statuses() == [:awaiting, :ready]
+  })
+}
+
 test "an answer is refused whole unless all that it's about exists" with scenarios {
   play(() => {
     office = hales()
@@ -134,7 +149,9 @@ test "an answer stays with the wording that it was given to" with scenarios {
     _ = office.ann.send(Server.arrangements.change(office.id, 0, Edit.of(cremation, burial)))
     expect office.ann.send(late_consent) fails e and e.code == "changed_elsewhere"
 
+    expect office.file().arrangements[0].may_reword
     office.answer("Eve", :consents)
+    expect not office.file().arrangements[0].may_reword
     rewording = Edit.of(burial, each(cremation, Plan { ..burial, details: "At sea" }))
     expect office.ann.send(Server.arrangements.change(office.id, 0, rewording)) fails e
       and e.message.starts_with("A relative has answered this as it's worded.")

@@ -62,3 +62,13 @@ test "a correction doesn't undo a colleague's" with scenarios {
     expect office.file().deceased.name == "Walt Hale"
   })
 }
+
+test "a correction can't move the death into the future" with scenarios {
+  play(() => {
+    office = Office()
+    change =
+      Edit.of(deceased("Walter Hale"), deceased("Walter Hale", each("2027-03-02", "9999-12-31")))
+    expect office.ann.send(Server.families.correct(office.id, change)) fails e
+      and e.message == "The date of death can't be in the future."
+  })
+}

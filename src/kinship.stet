@@ -34,6 +34,10 @@ pub fn rank_of(ranking: [Kinship], person: Person) -> Size {
 }
 
 pub fn is_ranked(ranking: [Kinship], person: Person) -> Bool {
+  spec ids = ranking.map(kinship => kinship.id)
+  claim if result { ids.has(person.kinship) }
+  claim if result and person.other_kinship is some(other) { ids.has(other) }
+
   ranking.any(kinship => kinship.id == person.kinship)
     and (person.other_kinship is none or ranking.any(kinship => person.other_kinship == kinship.id))
 }

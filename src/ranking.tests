@@ -91,3 +91,15 @@ test "staff can't change the ranking" with scenarios, test_tabs {
       and e.message == refusal
   })
 }
+
+test "a kind can't take another's name, or be removed under a name that it no longer has"
+    with scenarios {
+  play(() => {
+    director = Office().director
+    expect director.send(Server.ranking.rename("parent", Edit.of("Parent", "SIBLING"))) fails e
+      and e.message == "That kind of relationship is already ranked."
+    _ = director.send(Server.ranking.rename("parent", Edit.of("Parent", "Guardian")))
+    expect director.send(Server.ranking.remove("parent", Seen.of("Parent"))) fails e
+      and e.code == "changed_elsewhere"
+  })
+}

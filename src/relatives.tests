@@ -110,6 +110,9 @@ test "every relative has a place in the ranking" with scenarios {
         == "That can't be removed, since Pat is listed under it in the file of Walter Hale."
     office.director.send(Server.ranking.remove("sibling", Seen.of("Sibling")))
     expect office.list([("Sam", "sibling")]) fails e and e.message.contains("isn't in the ranking")
+    sam = Person { name: "Sam", kinship: "agent", other_kinship: "sibling" }
+    expect office.ann.send(Server.relatives.add(office.id, sam)) fails e
+      and e.message.contains("isn't in the ranking")
   })
 }
 
@@ -156,5 +159,18 @@ test "a relative who has turned out to be closer isn't removed from an old scree
     expect office.director.send(
       Server.relatives.remove(office.id, Seen.of(eve), "Divorced")
     ) fails e and e.code == "changed_elsewhere"
+  })
+}
+
+test "a correction from an old screen doesn't move a closer relative back down" with scenarios {
+  play(() => {
+    office = Office()
+    office.list([("Nia", "niece")])
+    nia = office.relative("Nia")
+    as_agent = Edit.of(nia.person, Person { ..nia.person, other_kinship: "agent" })
+    _ = office.director.send(Server.relatives.correct(office.id, nia.id, as_agent))
+    with_phone = Edit.of(nia.person, Person { ..nia.person, contact: "555 0100" })
+    expect office.ann.send(Server.relatives.correct(office.id, nia.id, with_phone)) fails e
+      and e.code == "changed_elsewhere"
   })
 }

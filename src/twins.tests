@@ -78,3 +78,10 @@ test "the store never refuses a name that a mutation accepts" (name: Text) {
   expect book.name_key(name).chars.list() == spelling(name)
   expect are_the_same(name, first_spelling(name).map(letter => "{letter}").join(""))
 }
+
+test "saved families are held to the first release's comparison, and no stricter one" {
+  (twin, may_start) = each(("C. ÁL", false), ("(Cal)", true))
+  cal = Relative { id: "1", person: book.Person { name: "Cal", kinship: "child" } }
+  family = [cal, Relative { id: "2", person: book.Person { name: twin, kinship: "child" } }]
+  expect are_distinct(family) == may_start
+}
