@@ -3,11 +3,11 @@ import calls { Edit, Seen }
 import server/backend { Tx, User }
 import ./access
 import ./book { Family, Person, Reason, Relative }
+import ./entitlement
 import ./history
 import ./kinship { Kinship, relationship }
 import ./state { State }
 import ./suspensions
-import ./entitlement
 
 export mutation add(user: User, edit db: State, edit tx: Tx, id: Text, person: Person) {
   // Wherever the newcomer is closer than those who were deciding, there's no longer a majority.
@@ -64,6 +64,8 @@ export mutation correct(
   check_can_list(db.ranking, family, Relative { id: relative_id, person })
   spec listed = family.relatives
   family.relatives[at].person = person
+
+  // These two steps are for the store's rule about who may remove or rename a relative.
   prove every i, earlier in listed {
     family.relatives[i].id == earlier.id
       and (i == at or family.relatives[i].person.name == earlier.person.name)

@@ -196,16 +196,11 @@ pub State is saved_state.Stored {
     kept_written = tx.keeps_rule("every change to a file is written in its history", is_written)
     proved require kept_written
 
-    is_signed = history.all_new_values(
-      before.history,
-      row => peek(row).user_id,
-      id => id == tx.user_id,
-    )
-      and history.all_new_values(
-        before.history,
-        row => peek(row).remark.stamp,
-        shown => shown == stamp,
-      )
+    is_signed = history.all_changes(before.history, (_, _, now) => {
+      line = now else return true
+      peek(line).user_id == tx.user_id and peek(line).remark.stamp == stamp
+    })
+
     kept_signed = tx.keeps_rule("nobody writes history in someone else's name", is_signed)
     proved require kept_signed
 
@@ -259,7 +254,7 @@ fn State.has_true_record(self, family_id: Str, arrangement: Arrangement, stamp: 
 
 // Everyone is still listed, and under the same name if they've answered anything.
 fn State.keeps_relatives(self, family_id: Str, was: Family, now: Family) -> Bool {
-  claim if @still_lists(family_id, was.relatives, now.relatives) { result }
+  claim result == @still_lists(family_id, was.relatives, now.relatives)
 
   for earlier in was.relatives {
     if now.relatives.any(
@@ -276,9 +271,14 @@ fn State.keeps_relatives(self, family_id: Str, was: Family, now: Family) -> Bool
 }
 
 fn State.holds_answer_from(self, family_id: Str, relative_id: Str) -> Bool {
-  claim if result { @has_answered(family_id, relative_id) }
+  claim result == @has_answered(family_id, relative_id)
 
   for row in @arrangements.all().under(family_id) {
+    invariant every number: Int {
+      _rest.rows_left().has((family_id, number))
+        or @answer_at(family_id, number, relative_id) is none
+    }
+
     if peek(row.value()).answers.has(relative_id) {
       prove @arrangement_at(family_id, row.key().1) is some(asked)
         and asked.answers.has(relative_id)
