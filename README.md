@@ -13,26 +13,46 @@ To check a change, run `stet prove --thorough` and `stet test --thorough --scrip
 
 ## What's proved
 Of the code that works out who decides, for every ranking and family:
-- Those entitled are exactly the closest relatives who haven't stepped aside and aren't unreachable. Each listed relative counts once, at their closer relationship.
-- An arrangement is authorized exactly when more than half of them consent.
+- Those entitled are exactly the closest relatives who haven't stepped aside and aren't unreachable. Each of the rest is further in line if someone closer is available, and otherwise passed over. Each listed relative counts once, at their closer relationship.
+- An open arrangement is authorized, and its status is "Ready", exactly when more than half of those entitled consent.
 - If one available relative is closer than all the rest, their answer alone decides.
-- After adding a relative who is closer than those entitled, and who hasn't answered, it isn't authorized.
+
+Of the three calls that matter most:
+- **Adding a relative** who is closer than those entitled takes the majority from every such arrangement in that family. Each that was open and noted as authorized is then noted as suspended.
+- **Recording an answer** saves it for the relative and the arrangements that were named, and changes no other answer. The relative's name, the wording, and any answer that it replaces are those that the page sent back as shown.
+- **Carrying out** fixes the very deceased, relatives and answers that the page sent back as shown, for the plan that was shown, and touches no other arrangement. That code never refuses a director whose screen is up to date and shows it as ready.
 
 Of every change that the server can save:
-- Only a director marks something as carried out, and only with a record that names those entitled at that moment and shows a majority of them consenting.
-- What's been carried out or withdrawn never changes. No arrangement is removed, or reworded while it has an answer.
-- Only a director changes the ranking, and only staff and directors change a family's file.
-- Each change to a file adds a line to its history, under the account that made it, and no line ever changes. What the line says is only tested.
+- Only a director marks something as carried out. Its record has that file's deceased, every relative as they stand at that moment, a majority of those entitled consenting, and the director's name and the time.
+- What's been carried out or withdrawn never changes. No file or arrangement is removed, and no arrangement is reworded while it has an answer.
+- Nothing but recording an answer adds or alters one, and none is dropped. A new answer is from a listed relative, and has the time and the name of whoever recorded it.
+- Only a director changes the ranking, removes a relative, or renames one who has answered. Only staff and directors change a family's file.
+- Each change to a file adds a line to its history, with the time, and the account and name of whoever made it. No line ever changes.
 
-These proofs take Stet's store on trust. The compiler also checks that an export can only read a file, an arrangement or a history through one function, which is proved to refuse anyone below staff.
+Of someone who is waiting to be let in:
+- Each of the book's queries and mutations gives them a fixed refusal, whatever the book holds. That covers those listed in src/privacy.stet, which today is all of them.
+- The compiler also checks that any export can only read a file, an arrangement or a history through one function, which is proved to refuse them.
 
-## What's checked or only tested
-That no name is listed twice in a family, and that every relative's relationship is in the ranking, are checked on every change.
+### Where the proofs stop
+- They take Stet's store on trust, and its sign-in for who is calling. They say nothing of how long a reply takes.
+- They don't reach the screen. That a query sends staff the right rows, and that the page shows those and sends back what it showed, is only tested.
+- They cover this release's changes, and not what an earlier one saved.
+- Apart from carrying out, that a valid call is accepted is only tested.
+- They count the relatives who are listed. Nothing can tell that "Bob" and "Robert" are one person.
 
-The rest is only tested. That includes refusing a call from an out-of-date screen, saving each answer for the right relative, the "Suspended" and "Opposed" labels, who may rename or remove a relative, accounts, and all that the page shows.
+## What's checked at run time
+- On every change: that no name is listed twice in a family, that every relative's relationship is in the ranking, and that only a director sets the name on someone else's account. The store compares names by code of its own, in src/twins.stet, which shares only Stet's Unicode libraries with the mutations'.
+- On opening a file or adding a relative: that the new id has no file or answers already.
+
+## What's only tested
+- Which names count as the same. Both comparisons are held to NOTES.md by generated names, and by a sweep of Unicode's cased letters, accents, spaces and punctuation.
+- The "Suspended" and "Opposed" labels, and that a suspension is noted after a changed answer, a correction, a removal, an equal relative or a new ranking. src/busy_day.tests compares the server with a plain model after each of several thousand random steps.
+- Refusing an edit, a removal or a withdrawal from an out-of-date screen.
+- The rules on dates, on one file for each death, and on the names of arrangements and kinds.
+- The words of a line of history or of a relationship, the desk, accounts, refusing visitors, races and crashes, and all that the page shows.
 
 ## Reading the code
-Start with src/book.stet, which is what's saved, and src/entitlement.stet, which works out who decides. src/state.stet has the rules for every change, and src/access.stet says who may do what. Most other files in src/ export what the screens in site/src/ call, and both sides use share/.
+Start with src/book.stet, which is what's saved, and src/entitlement.stet, which works out who decides. src/state.stet has the rules for every change, src/state_specs.stet has the words that claims use for saved rows, and src/access.stet says who may do what. Most other files in src/ export what the screens in site/src/ call, and both sides use share/.
 
 The page uses Stet's look, data table, sortable list, dialogs, menus, tabs, toasts and icons. It leaves out two parts that might seem to fit. The combobox isn't needed for six suggested titles, which the browser's own list offers on a plain field. The tree view is for nested items, and a family here is a ranked list.
 
