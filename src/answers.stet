@@ -56,6 +56,13 @@ export mutation record(
     every number in numbers { seen.value.shows(old db, id, number) }
   }
 
+  // The proofs of `State.rules` rest on these.
+  claim if succeeds {
+    access.may(user.role, :keep_book) and db.is_only_reviewed(old db)
+  }
+
+  claim if succeeds { db.only_adds_lines_by(old db, tx.user_id, tx.now) }
+
   family = access.family(db, user, id)
   relative = family.relatives[relatives.position(family, seen.value.relative_id)]
   check_is_complete(numbers, stance, note)
@@ -69,20 +76,34 @@ export mutation record(
   seen.check_unchanged(Interview(relative, access.arrangements(db, user, id)))
 
   answer = Answer { stance, note, stamp: history.stamp(db, tx) }
-  spec before = db
+  save_for_each(edit db, user, id, numbers, relative.id, answer)
+  sentence: Text = "{relative.person.name} {verb(stance)} {titles.join(", ")}."
+  suspensions.review_and_write(edit db, edit tx, user, id, history.with_note(sentence, note))
+}
+
+fn save_for_each(
+  edit db: State,
+  user: User,
+  id: Str,
+  numbers: [Int],
+  relative_id: Str,
+  answer: Answer,
+) {
+  claim if succeeds { db.keeps_plans_and_stages(old db, id) }
+  claim if succeeds {
+    db.has_just_recorded(old db, id, numbers, relative_id, answer)
+  }
+
   for done, number in numbers {
-    invariant db.keeps_plans_and_stages(before, id)
-    invariant db.has_just_recorded(before, id, numbers[..done], relative.id, answer)
+    invariant db.keeps_plans_and_stages(old db, id)
+    invariant db.has_just_recorded(old db, id, numbers[..done], relative_id, answer)
 
     asked = access.open_arrangement(db, user, id, number)
-    db.put_answer(id, number, asked, relative.id, answer)
+    db.put_answer(id, number, asked, relative_id, answer)
     prove every other: Int {
       numbers[..done + 1].has(other) == (numbers[..done].has(other) or other == number)
     }
   }
-
-  sentence: Text = "{relative.person.name} {verb(stance)} {titles.join(", ")}."
-  suspensions.review_and_write(edit db, edit tx, user, id, history.with_note(sentence, note))
 }
 
 spec fn Interview.shows(self, db: State, family_id: Str, number: Int) -> Bool {

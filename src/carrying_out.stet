@@ -33,6 +33,12 @@ export mutation mark(
       and fixed.tally == shown.tally
   }
 
+  // That's also how the book stands, as `State.rules` needs.
+  claim if succeeds {
+    db.arrangement_at(id, shown.number) is some(done)
+      and db.has_true_record(id, done, history.stamp(old db, old tx))
+  }
+
   // No answer changes, and nothing else is carried out along with it.
   claim if succeeds { db.keeps_answers(old db) }
   claim if succeeds {

@@ -242,7 +242,7 @@ fn peek<T>(sealed: Private<T>) -> read T {
 
 // If it's carried out, its record has to show the whole family as it is now, with a majority of
 // those entitled, and say who is marking it and when.
-fn State.has_true_record(self, family_id: Str, arrangement: Arrangement, stamp: Stamp) -> Bool {
+pub fn State.has_true_record(self, family_id: Str, arrangement: Arrangement, stamp: Stamp) -> Bool {
   :carried_out(record) = arrangement.stage else return true
   family = @families.get(family_id) else return false
   tally = entitlement.tally(@ranking, peek(family).relatives, arrangement.answers)
