@@ -191,3 +191,20 @@ test "a relative who has been removed no longer counts, and can't answer" with s
     expect office.file().arrangements[0].tally.consenting().is_empty()
   })
 }
+
+test "a widow who has been found is no longer passed over for anything that's open" with scenarios {
+  play(() => {
+    office = hales()
+    for title in ["Viewing", "Embalming", "Flowers"] { office.arrange(title) }
+    office.answer("Eve", :steps_aside, [3])
+    office.answer("Eve", :unreachable, [0, 1, 2])
+    for name in ["Cal", "Dee"] { office.answer(name, :consents, [0, 2, 3]) }
+    office.director.send(office.marking(2))
+
+    office.answer("Eve", each(:consents, :objects, :steps_aside, :undecided), [1])
+    statuses = office.statuses()
+    expect statuses[0] is :suspended and statuses[2..] == [:carried_out, :ready]
+    expect office.director.send(office.marking(0)) fails e
+      and e.message.ends_with("Still needs the consent of Eve.")
+  })
+}
