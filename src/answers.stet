@@ -45,6 +45,11 @@ export mutation record(
     db.has_just_recorded(old db, id, numbers, seen.value.relative_id, given)
   }
 
+  // Nobody who has just been heard from is left as unreachable, about anything that's still open.
+  claim if succeeds and stance is not :unreachable {
+    every number: Int { not db.is_out_of_reach(id, number, seen.value.relative_id) }
+  }
+
   // It's for the name and the wording that were on the screen, and replaces no answer that wasn't.
   claim if succeeds {
     (old db).family_at(id) is some(saved) and any listed in saved.relatives {

@@ -19,6 +19,11 @@ pub spec fn State.is_open(self, family_id: Str, number: Int) -> Bool {
   @arrangement_at(family_id, number) is some(asked) and asked.stage is :open
 }
 
+// The arrangement is open, and has this relative down as someone who can't be reached.
+pub spec fn State.is_out_of_reach(self, family_id: Str, number: Int, relative_id: Str) -> Bool {
+  @is_open(family_id, number) and @answer_at(family_id, number, relative_id)?.stance == :unreachable
+}
+
 pub spec fn State.has_majority(self, family_id: Str, number: Int) -> Bool {
   @family_at(family_id) is some(family)
     and @arrangement_at(family_id, number) is some(asked)
