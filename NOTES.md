@@ -20,6 +20,7 @@ The brief is silent on these. Each says what the app does for now.
 
 ### Who decides
 - A lower-ranking relative never decides while a higher-ranking one is available and willing. Someone who objects, or who hasn't answered yet, is still available and willing to decide.
+- Someone who has been found is available for everything. Any answer but "Can't be reached" puts them back to "No answer yet" on each open arrangement that had them down as unreachable.
 - Each person counts once. Nobody is listed twice in a family, a new answer replaces their last, and someone who is related in two ways counts at the closer one.
 - An arrangement is authorized only while more than half of those entitled consent. A tie isn't a majority, and silence isn't consent.
 - Adding a closer relative suspends every authorization not yet carried out, whatever the director's screen shows.
@@ -28,7 +29,7 @@ The brief is silent on these. Each says what the app does for now.
 - Nothing is marked as carried out unless it's authorized at that moment, by the very people that the director was shown.
 - Carrying out fixes the names relied on. Nothing that happens later changes them.
 - Nobody's answer is moved to something that they weren't asked: an arrangement can't be reworded once it has an answer.
-- An answer changes only when staff record one, for that relative and that arrangement.
+- An answer changes only when staff record one, for that relative and that arrangement, or when a relative who couldn't be reached is found.
 - Every change to a family is written in its history, under the name of whoever made it, and the history is never changed.
 
 ## Other rules that a user would notice

@@ -19,7 +19,7 @@ Of the code that works out who decides, for every ranking and family:
 
 Of the three calls that matter most:
 - **Adding a relative** who is closer than those entitled takes the majority from every such arrangement in that family. Each that was open and noted as authorized is then noted as suspended.
-- **Recording an answer** saves it for the relative and the arrangements that were named, and changes no other answer. The relative's name, the wording, and any answer that it replaces are those that the page sent back as shown.
+- **Recording an answer** saves it for the relative and the arrangements that were named. Unless it's "Can't be reached", they're no longer down as unreachable on anything that's open in that family, and have yet to decide it. No other answer changes. The relative's name, the wording, and any answer that it replaces are those that the page sent back as shown.
 - **Carrying out** fixes the very deceased, relatives and answers that the page sent back as shown, for the plan that was shown, and touches no other arrangement. That code never refuses a director whose screen is up to date and shows it as ready.
 
 Of every change that the server can save:

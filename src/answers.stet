@@ -1,7 +1,7 @@
 // Recording what relatives say.
 import calls { Seen }
 import server/backend { Tx, User }
-import ../share/consent { Answer, Stance }
+import ../share/consent { Answer, Stamp, Stance }
 import ./access
 import ./book { Arrangement, Note, Relative }
 import ./history
@@ -39,10 +39,11 @@ export mutation record(
   stance: Stance,
   note: Note,
 ) {
-  // The answer lands on the relative and the arrangements that were named, and nowhere else.
+  // The answer lands on the relative and the arrangements that were named. The only other change is
+  // that someone who has been found is waited for again.
   spec given = Answer { stance, note, stamp: history.stamp(old db, old tx) }
   claim if succeeds {
-    db.has_just_recorded(old db, id, numbers, seen.value.relative_id, given)
+    has_just_heard(old db, db, id, numbers, seen.value.relative_id, given)
   }
 
   // Nobody who has just been heard from is left as unreachable, about anything that's still open.
@@ -73,17 +74,82 @@ export mutation record(
   check_is_complete(numbers, stance, note)
 
   // If one has been closed meanwhile, this says so, and not just that something has changed.
-  var titles = List<Text>()
-  for number in numbers {
-    titles.push(access.open_arrangement(db, user, id, number).plan.title)
-  }
-
+  titles = titles_of(db, user, id, numbers)
   seen.check_unchanged(Interview(relative, access.arrangements(db, user, id)))
 
   answer = Answer { stance, note, stamp: history.stamp(db, tx) }
   save_for_each(edit db, user, id, numbers, relative.id, answer)
-  sentence: Text = "{relative.person.name} {verb(stance)} {titles.join(", ")}."
-  suspensions.review_and_write(edit db, edit tx, user, id, history.with_note(sentence, note))
+  var line = history.with_note("{relative.person.name} {verb(stance)} {titles}.", note)
+
+  // Whatever they were reached about, they're now available to decide the rest too.
+  if stance is not :unreachable {
+    missed = wait_for_again(edit db, user, id, relative.id, answer.stamp)
+    if not missed.is_empty() {
+      line += "\nNow that they've been reached, they have yet to decide on {missed}."
+    }
+  }
+
+  suspensions.review_and_write(edit db, edit tx, user, id, line)
+}
+
+fn titles_of(db: State, user: User, id: Str, numbers: [Int]) -> Text {
+  claim if succeeds {
+    every number in numbers { db.is_open(id, number) }
+  }
+
+  var titles = List<Text>()
+  for done, number in numbers {
+    invariant every earlier in numbers[..done] { db.is_open(id, earlier) }
+
+    titles.push(access.open_arrangement(db, user, id, number).plan.title)
+  }
+
+  titles.join(", ")
+}
+
+// Gives a relative back their place wherever they were down as unreachable, and returns the titles.
+fn wait_for_again(edit db: State, user: User, id: Str, relative_id: Str, stamp: Stamp) -> Text {
+  claim if succeeds { db.keeps_plans_and_stages(old db, id) }
+  claim if succeeds {
+    every key: (Text, Int) {
+      every whose: Text {
+        was_missed =
+          key.0 == id and whose == relative_id and (old db).is_out_of_reach(id, key.1, whose)
+        db.answer_at(key.0, key.1, whose)
+          == if was_missed { some(found(stamp)) } else { (old db).answer_at(key.0, key.1, whose) }
+      }
+    }
+  }
+
+  numbers = out_of_reach_for(db, user, id, relative_id)
+  save_for_each(edit db, user, id, numbers, relative_id, found(stamp))
+  titles_of(db, user, id, numbers)
+}
+
+fn found(stamp: Stamp) -> Answer {
+  Answer { stance: :undecided, note: "Has since been reached about something else.", stamp }
+}
+
+fn out_of_reach_for(db: State, user: User, id: Str, relative_id: Str) -> List<Int> {
+  claim if succeeds {
+    every number: Int {
+      result.has(number) == db.is_out_of_reach(id, number, relative_id)
+    }
+  }
+
+  numbers = access.open_numbers(db, user, id)
+  var missed = List<Int>()
+  for done, number in numbers {
+    invariant every other in missed { db.is_out_of_reach(id, other, relative_id) }
+    invariant every other in numbers[..done] {
+      if db.is_out_of_reach(id, other, relative_id) { missed.has(other) }
+    }
+
+    asked = access.open_arrangement(db, user, id, number)
+    if asked.answers.get(relative_id)?.stance == :unreachable { missed.push(number) }
+  }
+
+  missed
 }
 
 fn save_for_each(
@@ -107,6 +173,30 @@ fn save_for_each(
     db.put_answer(id, number, asked, relative_id, answer)
     prove every other: Int {
       numbers[..done + 1].has(other) == (numbers[..done].has(other) or other == number)
+    }
+  }
+}
+
+spec fn has_just_heard(
+  before: State,
+  after: State,
+  family_id: Str,
+  numbers: [Int],
+  relative_id: Str,
+  given: Answer,
+) -> Bool {
+  every key: (Text, Int) {
+    every whose: Text {
+      is_theirs = key.0 == family_id and whose == relative_id
+      is_found = given.stance is not :unreachable and before.is_out_of_reach(key.0, key.1, whose)
+      now = after.answer_at(key.0, key.1, whose)
+      if is_theirs and numbers.has(key.1) {
+        now == given
+      } else if is_theirs and is_found {
+        now is some(answer) and answer.stance is :undecided and answer.stamp == given.stamp
+      } else {
+        now == before.answer_at(key.0, key.1, whose)
+      }
     }
   }
 }

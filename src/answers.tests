@@ -206,5 +206,9 @@ test "a widow who has been found is no longer passed over for anything that's op
     expect statuses[0] is :suspended and statuses[2..] == [:carried_out, :ready]
     expect office.director.send(office.marking(0)) fails e
       and e.message.ends_with("Still needs the consent of Eve.")
+    expect office.history()[0].lines()[1..3] == [
+      "Now that they've been reached, they have yet to decide on Cremation.",
+      "Cremation is suspended.",
+    ]
   })
 }
