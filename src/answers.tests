@@ -212,3 +212,19 @@ test "a widow who has been found is no longer passed over for anything that's op
     ]
   })
 }
+
+test "an objection stands when its maker stops answering the phone" with scenarios {
+  play(() => {
+    office = hales()
+    for name in ["Cal", "Dee"] { office.answer(name, :consents) }
+    office.answer("Eve", :objects)
+    office.arrange("Viewing")
+    expect office.answer("Eve", :unreachable, each([0], [1, 0])) fails e
+      and e.message
+        == "Their objection to Cremation stands, even if they can't be reached now. Untick it."
+    expect office.statuses() == [:opposed, :awaiting]
+
+    office.answer("Eve", :unreachable, [1])
+    expect office.file().arrangements.map(item => item.tally.entitled.size) == [1, 3]
+  })
+}
