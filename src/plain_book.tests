@@ -81,6 +81,8 @@ pub fn PlainFile.is_open(self, number: Int) -> Bool { @items[number].closed is n
 
 pub fn PlainFile.answer(edit self, name: Str, stance: Stance, numbers: [Int]) -> Bool {
   if not numbers.all(number => @is_open(number)) { return false }
+  has_objected = numbers.any(number => @items[number].said.get(name) == :objects)
+  if has_objected and stance is :unreachable { return false }
   for edit item in @items {
     is_found = stance is not :unreachable and item.said.get(name) == :unreachable
     if is_found { item.said[name] = :undecided }

@@ -77,6 +77,11 @@ pub fn State.put_answer(
 ) {
   proved require identical(@arrangement_at(family_id, number), some(asked))
 
+  // Someone who objects only loses their say by giving it up.
+  proved require if asked.answers.get(relative_id)?.stance == :objects {
+    answer.stance.keeps_place or answer.stance is :steps_aside
+  }
+
   asked.answers[relative_id] = answer
   @arrangements.put((family_id, number), Private(funeral_home, asked))
 }
