@@ -20,6 +20,7 @@ The brief is silent on these. Each says what the app does for now.
 
 ### Who decides
 - A lower-ranking relative never decides while a higher-ranking one is available and willing. Someone who objects, or who hasn't answered yet, is still available and willing to decide.
+- An objection stands if its maker can't be reached afterwards. "Can't be reached" is refused in its place.
 - Someone who has been found is available for everything. Any answer but "Can't be reached" puts them back to "No answer yet" on each open arrangement that had them down as unreachable.
 - Each person counts once. Nobody is listed twice in a family, a new answer replaces their last, and someone who is related in two ways counts at the closer one.
 - An arrangement is authorized only while more than half of those entitled consent. A tie isn't a majority, and silence isn't consent.

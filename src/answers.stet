@@ -170,6 +170,12 @@ fn save_for_each(
     invariant db.has_just_recorded(old db, id, numbers[..done], relative_id, answer)
 
     asked = access.open_arrangement(db, user, id, number)
+    if answer.stance is :unreachable and asked.answers.get(relative_id)?.stance == :objects {
+      fail calls.invalid(
+        "Their objection to {asked.plan.title} stands, even if they can't be reached now. Untick it."
+      )
+    }
+
     db.put_answer(id, number, asked, relative_id, answer)
     prove every other: Int {
       numbers[..done + 1].has(other) == (numbers[..done].has(other) or other == number)
