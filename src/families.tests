@@ -72,3 +72,35 @@ test "a correction can't move the death into the future" with scenarios {
       and e.message == "The date of death can't be in the future."
   })
 }
+
+fn asked_about_cremation() -> Office {
+  office = Office()
+  office.list([("Eve", "spouse")])
+  office.arrange("Cremation")
+  office
+}
+
+test "once a relative has answered, only a director can change who has died" with scenarios {
+  play(() => {
+    (office, walter) = (asked_about_cremation(), deceased("Walter Hale"))
+    office.answer("Eve", :consents)
+    noted = Deceased { ..walter, notes: "A veteran" }
+    _ = office.ann.send(Server.families.correct(office.id, Edit.of(walter, noted)))
+
+    other = each(deceased("Ida Moss"), deceased("Walter Hale", "2027-01-05"))
+    changing = Server.families.correct(office.id, Edit.of(noted, other))
+    expect office.ann.send(changing) fails e
+      and e.message == "Only a director can change who has died, once an answer is on record."
+    expect office.director.send(changing) == other and office.statuses() == [:ready]
+  })
+}
+
+test "an answer from an old screen doesn't land on someone else's death" with scenarios {
+  play(() => {
+    (office, walter) = (asked_about_cremation(), deceased("Walter Hale"))
+    late_consent = office.answering("Eve", :consents)
+    other = each(deceased("Ida Moss"), deceased("Walter Hale", "2027-01-05"))
+    _ = office.ann.send(Server.families.correct(office.id, Edit.of(walter, other)))
+    expect office.ann.send(late_consent) fails e and e.code == "changed_elsewhere"
+  })
+}
