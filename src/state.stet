@@ -149,6 +149,22 @@ pub State is saved_state.Stored {
     )
     proved require kept_relatives
 
+    death_stays = families.all_changes(before.families, (id, was, now) => {
+      (some(earlier), some(later)) = (was, now) else return true
+      (asked_about, deceased) = (peek(earlier).deceased, peek(later).deceased)
+      if asked_about.name == deceased.name and asked_about.died_on == deceased.died_on {
+        return true
+      }
+
+      tx.role >= Role.director.rank() or not before.holds_any_answer(id)
+    })
+
+    kept_death = tx.keeps_rule(
+      "only a director changes who has died, once a relative has answered",
+      death_stays,
+    )
+    proved require kept_death
+
     by_director = arrangements.all_new_values(
       before.arrangements,
       row => peek(row).stage is :carried_out(_),
@@ -287,6 +303,25 @@ fn State.holds_answer_from(self, family_id: Str, relative_id: Str) -> Bool {
     if peek(row.value()).answers.has(relative_id) {
       prove @arrangement_at(family_id, row.key().1) is some(asked)
         and asked.answers.has(relative_id)
+      return true
+    }
+  }
+
+  false
+}
+
+fn State.holds_any_answer(self, family_id: Str) -> Bool {
+  claim result == @is_answered(family_id)
+
+  for row in @arrangements.all().under(family_id) {
+    invariant every number: Int {
+      if @arrangement_at(family_id, number) is some(asked) {
+        _rest.rows_left().has((family_id, number)) or asked.answers.is_empty()
+      }
+    }
+
+    if not peek(row.value()).answers.is_empty() {
+      prove @arrangement_at(family_id, row.key().1) is some(asked) and not asked.answers.is_empty()
       return true
     }
   }

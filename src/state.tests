@@ -69,10 +69,10 @@ test "only a director can set someone else's name" {
 }
 
 test "only staff can change a family's file" {
-  var renamed = hales()
-  renamed.deceased.name = "Walt Hale"
-  expect broken_by_saving(:staff, sample(), renamed) == ""
-  expect broken_by_saving(:waiting, sample(), renamed) == "only staff can change a family's file"
+  var noted = hales()
+  noted.deceased.notes = "A veteran"
+  expect broken_by_saving(:staff, sample(), noted) == ""
+  expect broken_by_saving(:waiting, sample(), noted) == "only staff can change a family's file"
 }
 
 test "the history is complete, signed and never changed" {
@@ -231,6 +231,23 @@ test "only a director removes a relative, or renames one who has answered" {
 
   corrected = family_of([relative("Sam", "child"), Relative { ..flo, id: nia.id }])
   expect broken_by_saving(:staff, before, corrected) == ""
+}
+
+test "only a director changes who has died, once a relative has answered" {
+  var family = hales()
+  if each(true, false) {
+    family.deceased.name = "Ida Moss"
+  } else {
+    family.deceased.died_on = time.date(Moment.epoch() + 24h)
+  }
+
+  answered =
+    book_of(hales(), Arrangement { ..cremation(), stage: each(:open, :withdrawn(remark())) })
+  expect broken_by_saving(:director, answered, family) == ""
+  expect broken_by_saving(:staff, answered, family)
+    == "only a director changes who has died, once a relative has answered"
+  unanswered = book_of(hales(), Arrangement { plan: cremation().plan })
+  expect broken_by_saving(:staff, unanswered, family) == ""
 }
 
 const rule_for_answers = "no answer is dropped, and a new one is signed and from a listed relative"

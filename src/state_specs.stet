@@ -37,6 +37,13 @@ pub spec fn State.has_answered(self, family_id: Str, relative_id: Str) -> Bool {
   }
 }
 
+// The same for anyone in the family.
+pub spec fn State.is_answered(self, family_id: Str) -> Bool {
+  any number: Int {
+    @arrangement_at(family_id, number) is some(asked) and not asked.answers.is_empty()
+  }
+}
+
 pub spec fn State.still_lists(self, family_id: Str, was: [Relative], now: [Relative]) -> Bool {
   every earlier in was {
     any later in now {
