@@ -10,7 +10,7 @@ The brief is silent on these. Each says what the app does for now.
 5. **Can two kinds of relationship share a rank?** No. To put them level, make them one kind, such as "Spouse or civil partner".
 6. **How long are files kept?** For good. Nothing deletes a family or its history.
 7. **May staff change the relationship of someone who has answered?** Yes, and it's written in the history. So staff can move an objecting widow below the children, which hands over the decision just as removing her would, though that takes a director.
-8. **May staff correct the deceased once relatives have answered?** Yes, and the answers stand, even if the name and the date both change. That's written in the history too.
+8. **Do answers stand when a director corrects the deceased, or renames a relative?** Yes, since the app can't tell a typing mistake from another person. The alternative is to ask everyone again after each such correction.
 
 ## Rules that must always hold
 ### Who may see and do what
@@ -29,7 +29,7 @@ The brief is silent on these. Each says what the app does for now.
 ### The record
 - Nothing is marked as carried out unless it's authorized at that moment, by the very people that the director was shown.
 - Carrying out fixes the names relied on. Nothing that happens later changes them.
-- Nobody's answer is moved to something that they weren't asked: an arrangement can't be reworded once it has an answer.
+- Nobody's answer is moved to something that they weren't asked: an arrangement can't be reworded once it has an answer, and only a director can then change the deceased's name or date of death.
 - An answer changes only when staff record one, for that relative and that arrangement, or when a relative who couldn't be reached is found.
 - Every change to a family is written in its history, under the name of whoever made it, and the history is never changed.
 

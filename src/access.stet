@@ -12,6 +12,7 @@ pub table Action  | least_role: Role | refusal: Str {
   rank            | :director        | "Only a director can change the ranking."
   remove_relative | :director        | "Only a director can remove a relative."
   rename_relative | :director        | "Only a director can rename someone whose answer is on record."
+  change_deceased | :director        | "Only a director can change who has died, once an answer is on record."
   carry_out       | :director        | "Only a director can mark an arrangement as carried out."
   manage_accounts | :director        | "Only a director can manage accounts."
 }

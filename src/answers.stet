@@ -3,19 +3,24 @@ import calls { Seen }
 import server/backend { Tx, User }
 import ../share/consent { Answer, Stamp, Stance }
 import ./access
-import ./book { Arrangement, Note, Relative }
+import ./book { Arrangement, Death, Deceased, Note, Relative }
 import ./history
 import ./relatives
 import ./state { State }
 import ./suspensions
 
 // All that one relative can be asked, and what they've said so far. The page passes this back, so
-// that an answer can't land on a reworded arrangement, or replace one that wasn't seen.
-pub data Interview { relative_id: Text, name: Text, questions: List<Question> }
+// that an answer can't land on another death or a reworded arrangement, or replace one that wasn't
+// seen.
+pub data Interview { death: Death, relative_id: Text, name: Text, questions: List<Question> }
 
 pub data Question { key number: Int, title: Text, details: Text, answer: Answer? }
 
-pub fn Interview.new(relative: Relative, arrangements: [(Int, Arrangement)]) -> Interview {
+pub fn Interview.new(
+  deceased: Deceased,
+  relative: Relative,
+  arrangements: [(Int, Arrangement)],
+) -> Interview {
   questions = arrangements
     .filter(((_, asked)) => asked.stage is :open)
     .map(((number, asked)) => Question {
@@ -25,7 +30,12 @@ pub fn Interview.new(relative: Relative, arrangements: [(Int, Arrangement)]) -> 
       answer: asked.answers.get(relative.id),
     })
 
-  Interview { relative_id: relative.id, name: relative.person.name, questions }
+  Interview {
+    death: deceased.death(),
+    relative_id: relative.id,
+    name: relative.person.name,
+    questions,
+  }
 }
 
 // Records one relative's answer to each of the family's arrangements that's in `numbers`.
@@ -51,7 +61,14 @@ export mutation record(
     every number: Int { not db.is_out_of_reach(id, number, seen.value.relative_id) }
   }
 
-  // It's for the name and the wording that were on the screen, and replaces no answer that wasn't.
+  // It's for the death, the name and the wording that were on the screen, and replaces no answer
+  // that wasn't.
+  claim if succeeds {
+    (old db).family_at(id) is some(saved)
+      and saved.deceased.name == seen.value.death.name
+      and saved.deceased.died_on == seen.value.death.died_on
+  }
+
   claim if succeeds {
     (old db).family_at(id) is some(saved) and any listed in saved.relatives {
       listed.id == seen.value.relative_id and listed.person.name == seen.value.name
@@ -75,7 +92,7 @@ export mutation record(
 
   // If one has been closed meanwhile, this says so, and not just that something has changed.
   titles = titles_of(db, user, id, numbers)
-  seen.check_unchanged(Interview(relative, access.arrangements(db, user, id)))
+  seen.check_unchanged(Interview(family.deceased, relative, access.arrangements(db, user, id)))
 
   answer = Answer { stance, note, stamp: history.stamp(db, tx) }
   save_for_each(edit db, user, id, numbers, relative.id, answer)

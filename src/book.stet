@@ -15,6 +15,11 @@ pub type Reason = Text
 
 pub data Deceased { name: Name, died_on: time.Date, notes: Note = "" }
 
+// The part of a file that says whom the relatives are being asked about.
+pub data Death { name: Text, died_on: time.Date }
+
+pub fn Deceased.death(self) -> Death { Death { name: @name, died_on: @died_on } }
+
 // The kinships are ids from the ranking. Someone can have two, as when a niece is also the agent.
 pub data Person { name: Name, kinship: Text, other_kinship: Text? = none, contact: Note = "" }
 

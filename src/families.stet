@@ -67,12 +67,24 @@ export mutation correct(
   var family = access.family(db, user, id)
   deceased = change.over(family.deceased)
   if deceased == family.deceased { return deceased }
+
+  // Another name or date could turn a consent about one death into a consent about another.
+  if deceased.death() != family.deceased.death() and is_answered(db, user, id) {
+    access.permit(user.role, :change_deceased)
+  }
+
   check_has_no_other_file(db, user, id, deceased)
   check_date(deceased.died_on, tx.now)
   family.deceased = deceased
   db.put_family(id, family)
   history.write(edit db, edit tx, id, "Changed the file to {describe(deceased)}")
   deceased
+}
+
+fn is_answered(db: State, user: User, id: Str) -> Bool {
+  claim if succeeds and db.is_answered(id) { result }
+
+  access.arrangements(db, user, id).any(((_, arrangement)) => not arrangement.answers.is_empty())
 }
 
 // With two files for one death, a closer relative could be listed in one and missed in the other.

@@ -21,7 +21,8 @@ pub data Member { relative: Relative, relationship: Text, rank: Size, interview:
 export query show(user: User, db: State, id: Text) -> File {
   family = access.family(db, user, id)
   arrangements = access.arrangements(db, user, id)
-  var members = family.relatives.map(relative => Member(db.ranking, relative, arrangements))
+  var members =
+    family.relatives.map(relative => Member(db.ranking, family.deceased, relative, arrangements))
   members.sort_by(member => member.rank)
   File {
     id,
@@ -36,6 +37,7 @@ export query show(user: User, db: State, id: Text) -> File {
 
 fn Member.new(
   ranking: [Kinship],
+  deceased: Deceased,
   relative: Relative,
   arrangements: [(Int, Arrangement)],
 ) -> Member {
@@ -43,6 +45,6 @@ fn Member.new(
     relative,
     relationship: kinship.relationship(ranking, relative.person),
     rank: kinship.rank_of(ranking, relative.person),
-    interview: Interview(relative, arrangements),
+    interview: Interview(deceased, relative, arrangements),
   }
 }
