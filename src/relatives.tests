@@ -174,3 +174,37 @@ test "a correction from an old screen doesn't move a closer relative back down" 
       and e.code == "changed_elsewhere"
   })
 }
+
+test "only a director can take a relative's say by moving them down" with scenarios {
+  play(() => {
+    office = Office()
+    office.list([("Eve", "spouse"), ("Cal", "child")])
+    office.arrange("Cremation")
+    office.answer("Cal", :consents)
+    if each(true, false) { office.answer("Eve", :objects) }
+
+    eve = office.relative("Eve")
+    as_niece = Edit.of(eve.person, Person { name: "Eve", kinship: "niece" })
+    moving = Server.relatives.correct(office.id, eve.id, as_niece)
+    expect office.ann.send(moving) fails e
+      and e.message == "Only a director can move a relative further down the ranking."
+    _ = office.director.send(moving)
+    expect office.statuses() == [:ready]
+  })
+}
+
+test "staff can drop a relative's second relationship, unless it's the closer one" with scenarios {
+  play(() => {
+    office = Office()
+    nia = Person { name: "Nia", kinship: "niece", other_kinship: "agent" }
+    office.ann.send(Server.relatives.add(office.id, nia))
+    (id, kinship) = (office.relative("Nia").id, each("agent", "niece"))
+    dropping =
+      Server.relatives.correct(office.id, id, Edit.of(nia, Person { name: "Nia", kinship }))
+    if kinship == "agent" {
+      expect office.ann.send(dropping).other_kinship is none
+    } else {
+      expect office.ann.send(dropping) fails e and e.kind is :forbidden
+    }
+  })
+}
