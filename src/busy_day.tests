@@ -42,7 +42,7 @@ test "the server agrees with a plain book" with scenarios {
           dice.shuffle(edit order)
           hales.director.send(Server.ranking.reorder(was, order))
         }
-        1..=5 => cases[at].change_a_relative(edit dice, is_director)
+        1..=5 => cases[at].change_a_relative(edit dice, order, is_director)
         6..=8 => cases[at].change_an_arrangement(edit dice)
         9..=11 => cases[at].carry_out(edit dice, order, is_director)
         else => cases[at].answer(edit dice)
@@ -73,7 +73,7 @@ fn Case.caller(self, is_director: Bool) -> TestClient {
   if is_director { @office.director } else { @office.ann }
 }
 
-fn Case.change_a_relative(edit self, edit dice: Rng, is_director: Bool) {
+fn Case.change_a_relative(edit self, edit dice: Rng, order: [Text], is_director: Bool) {
   (id, caller) = (copy @office.id, @caller(is_director))
   (name, kinship) = (pick(edit dice, names), pick(edit dice, kinds))
   if not @model.kinships.has(name) or dice.below(5) == 0 {
@@ -92,7 +92,7 @@ fn Case.change_a_relative(edit self, edit dice: Rng, is_director: Bool) {
   new_name = if dice.below(2) == 0 { name } else { pick(edit dice, names) }
   change = Edit.of(relative.person, Person { name: new_name, kinship })
   expect is_accepted(() => caller.send(Server.relatives.correct(id, relative.id, change)))
-    == @model.correct(name, new_name, kinship, is_director)
+    == @model.correct(order, name, new_name, kinship, is_director)
 }
 
 // One of the last three arrangements, which may have been closed.

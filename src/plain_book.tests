@@ -58,11 +58,14 @@ pub fn PlainFile.remove(edit self, name: Str, is_director: Bool) -> Bool {
 
 pub fn PlainFile.correct(
   edit self,
+  order: [Text],
   name: Str,
   new_name: Str,
   kinship: Str,
   is_director: Bool,
 ) -> Bool {
+  closer_kind = order.first_where(kind => kind == kinship or @kinships.get(name) == kind)
+  if closer_kind != kinship and not is_director { return false }
   if new_name != name {
     has_answered = @items.any(item => item.said.has(name))
     if @kinships.has(new_name) or (has_answered and not is_director) { return false }

@@ -9,7 +9,7 @@ import server/store
 import ../share/consent { Answer, Stamp }
 import ./book { Answers, Arrangement, Entry, Family, Progress, Relative }
 import ./entitlement
-import ./kinship { Kinship, usual_ranking }
+import ./kinship { Kinship, rank_of, usual_ranking }
 import ./roles { Role }
 import ./twins
 
@@ -144,7 +144,7 @@ pub State is saved_state.Stored {
     })
 
     kept_relatives = tx.keeps_rule(
-      "only a director removes a relative, or renames one who has answered",
+      "only a director removes a relative, moves one down, or renames one who has answered",
       relatives_stay,
     )
     proved require kept_relatives
@@ -273,22 +273,26 @@ pub fn State.has_true_record(self, family_id: Str, arrangement: Arrangement, sta
     and record.remark.stamp == stamp
 }
 
-// Everyone is still listed, and under the same name if they've answered anything.
+// Everyone is still listed, no further down, and under the same name if they've answered anything.
 fn State.keeps_relatives(self, family_id: Str, was: Family, now: Family) -> Bool {
   claim result == @still_lists(family_id, was.relatives, now.relatives)
 
   for earlier in was.relatives {
     if now.relatives.any(
-      later => later.id == earlier.id and later.person.name == earlier.person.name
+      later => @keeps_place(earlier, later) and later.person.name == earlier.person.name
     ) {
       continue
     }
 
-    is_renamed = now.relatives.any(later => later.id == earlier.id)
+    is_renamed = now.relatives.any(later => @keeps_place(earlier, later))
     if not is_renamed or @holds_answer_from(family_id, earlier.id) { return false }
   }
 
   true
+}
+
+fn State.keeps_place(self, earlier: Relative, later: Relative) -> Bool {
+  later.id == earlier.id and rank_of(@ranking, later.person) <= rank_of(@ranking, earlier.person)
 }
 
 fn State.holds_answer_from(self, family_id: Str, relative_id: Str) -> Bool {

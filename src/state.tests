@@ -218,15 +218,21 @@ test "no file is removed" {
   expect broken_rule(:director, sample(), db => db.families.remove("hale")) == "no file is removed"
 }
 
-test "only a director removes a relative, or renames one who has answered" {
+test "only a director removes a relative, moves one down, or renames one who has answered" {
   (sam, nia) = (relative("Sam", "sibling"), relative("Nia", "niece"))
   asked = Arrangement { ..cremation(), stage: each(:open, :withdrawn(remark())) }
   before = book_of(family_of([sam, nia]), asked)
   flo = relative("Flo", "sibling")
-  for relatives in [[sam, flo], [flo, nia], [Relative { ..flo, id: sam.id }, nia]] {
+  moved_down = relative("Sam", "grandchild")
+  for relatives in [
+    [sam, flo],
+    [flo, nia],
+    [Relative { ..flo, id: sam.id }, nia],
+    [moved_down, nia],
+  ] {
     expect broken_by_saving(:director, before, family_of(relatives)) == ""
     expect broken_by_saving(:staff, before, family_of(relatives))
-      == "only a director removes a relative, or renames one who has answered"
+      == "only a director removes a relative, moves one down, or renames one who has answered"
   }
 
   corrected = family_of([relative("Sam", "child"), Relative { ..flo, id: nia.id }])

@@ -48,6 +48,7 @@ pub spec fn State.still_lists(self, family_id: Str, was: [Relative], now: [Relat
   every earlier in was {
     any later in now {
       later.id == earlier.id
+        and rank_of(@ranking, later.person) <= rank_of(@ranking, earlier.person)
         and (later.person.name == earlier.person.name or not @has_answered(family_id, earlier.id))
     }
   }
