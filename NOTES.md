@@ -9,14 +9,14 @@ The brief is silent on these. Each says what the app does for now.
 4. **What ends a suspension?** A majority of whoever is now entitled. If the closer relative steps aside, the earlier consents count again without being asked for anew.
 5. **Can two kinds of relationship share a rank?** No. To put them level, make them one kind, such as "Spouse or civil partner".
 6. **How long are files kept?** For good. Nothing deletes a family or its history.
-7. **May staff change the relationship of someone who has answered?** Yes, and it's written in the history. So staff can move an objecting widow below the children, which hands over the decision just as removing her would, though that takes a director.
+7. **May staff move a relative up?** Yes, even one who has answered, since a closer relative should take over at once. So if a niece has consented, making her the agent authorizes it over a widow's objection, as listing a new agent who consents would. The director sees the objection before carrying it out. Moving someone down takes a director, as removing them does, even to mend a slip.
 8. **Do answers stand when a director corrects the deceased, or renames a relative?** Yes, since the app can't tell a typing mistake from another person. The alternative is to ask everyone again after each such correction.
 
 ## Rules that must always hold
 ### Who may see and do what
 - A visitor, or someone who has joined and is still waiting to be let in, sees nothing of any family and changes nothing.
 - Staff see every family. They open files, list relatives, add and withdraw arrangements, and record answers.
-- A director does all that too. Only a director ranks the kinds of relationship, removes a relative, marks an arrangement as carried out, and manages accounts.
+- A director does all that too. Only a director ranks the kinds of relationship, removes a relative or moves one down the ranking, marks an arrangement as carried out, and manages accounts.
 
 ### Who decides
 - A lower-ranking relative never decides while a higher-ranking one is available and willing. Someone who objects, or who hasn't answered yet, is still available and willing to decide.

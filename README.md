@@ -26,7 +26,7 @@ Of every change that the server can save:
 - Only a director marks something as carried out. Its record has that file's deceased, every relative as they stand at that moment, a majority of those entitled consenting, and the director's name and the time.
 - What's been carried out or withdrawn never changes. No file or arrangement is removed, and no arrangement is reworded while it has an answer.
 - Nothing but recording an answer adds or alters one, and none is dropped. A new answer is from a listed relative, and has the time and the name of whoever recorded it. "Can't be reached" never replaces an objection.
-- Only a director changes the ranking, removes a relative, or renames one who has answered. Once anyone in a family has answered, only a director changes the deceased's name or date of death. Only staff and directors change a family's file.
+- Only a director changes the ranking, removes a relative, edits one into a more distant relationship, or renames one who has answered. Once anyone in a family has answered, only a director changes the deceased's name or date of death. Only staff and directors change a family's file.
 - Each change to a file adds a line to its history, with the time, and the account and name of whoever made it. No line ever changes.
 
 Of someone who is waiting to be let in:

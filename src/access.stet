@@ -11,6 +11,7 @@ pub table Action  | least_role: Role | refusal: Str {
   keep_book       | :staff           | "A director has to let you in before you can use the book."
   rank            | :director        | "Only a director can change the ranking."
   remove_relative | :director        | "Only a director can remove a relative."
+  demote_relative | :director        | "Only a director can move a relative further down the ranking."
   rename_relative | :director        | "Only a director can rename someone whose answer is on record."
   change_deceased | :director        | "Only a director can change who has died, once an answer is on record."
   carry_out       | :director        | "Only a director can mark an arrangement as carried out."

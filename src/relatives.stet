@@ -5,7 +5,7 @@ import ./access
 import ./book { Family, Person, Reason, Relative }
 import ./entitlement
 import ./history
-import ./kinship { Kinship, relationship }
+import ./kinship { Kinship, rank_of, relationship }
 import ./state { State }
 import ./suspensions
 
@@ -62,13 +62,19 @@ export mutation correct(
   }
 
   check_can_list(db.ranking, family, Relative { id: relative_id, person })
+
+  // Moving someone down can hand the decision to others, just as removing them can.
+  if rank_of(db.ranking, person) > rank_of(db.ranking, was) {
+    access.permit(user.role, :demote_relative)
+  }
+
   spec listed = family.relatives
   family.relatives[at].person = person
 
-  // These two steps are for the store's rule about who may remove or rename a relative.
+  // These two steps are for the store's rule about who may remove, move or rename a relative.
   prove every i, earlier in listed {
     family.relatives[i].id == earlier.id
-      and (i == at or family.relatives[i].person.name == earlier.person.name)
+      and (i == at or identical(family.relatives[i].person, earlier.person))
   }
 
   prove access.may(user.role, :rename_relative) or db.still_lists(id, listed, family.relatives)
