@@ -184,6 +184,20 @@ test "nothing is carried out on a tie, or over a closer relative" {
     == "nothing is carried out without a true record of a majority"
 }
 
+test "nothing is carried out while someone whom the first release let in twice counts twice" {
+  (name, is_twin) = each(("(Sam)", true), ("Sam Jr.", false))
+  family = family_of([relative("Sam", "child"), relative(name, "child"), relative("Dee", "child")])
+  var asked = cremation()
+  asked.answers[name] = Answer { stance: :consents, note: "", stamp: anns_stamp() }
+  tally = entitlement.tally(usual_ranking, family.relatives, asked.answers)
+  record = Record { deceased: family.deceased, tally, remark: remark() }
+  (before, done) = (book_of(family, asked), Arrangement { ..asked, stage: :carried_out(record) })
+  refusal = "Someone is listed twice in this family, and each person counts once. Remove or rename one of them first."
+  expect broken_by_arranging(:director, before, done) == if is_twin { refusal } else { "" }
+  expect broken_by_arranging(:staff, before, Arrangement { ..asked, stage: :withdrawn(remark()) })
+    == ""
+}
+
 test "a record names the right deceased and director, and leaves nobody out" {
   family =
     family_of([relative("Eve", "spouse"), relative("Sam", "sibling"), relative("Nia", "niece")])
