@@ -36,7 +36,7 @@ The brief is silent on these. Each says what the app does for now.
 ## Other rules that a user would notice
 - One death has one file: a second with the same name and date of death is refused. The date can't be in the future.
 - Two names are the same if they differ only in capitals, accents, spacing, punctuation or invisible characters. Namesakes need a middle name or a suffix. The app can't tell that "Bob" is "Robert".
-- A file from the first release may list someone twice, as "Bob" and "(Bob)". Both count until a director removes one.
+- A file from the first release may list someone twice, as "Bob" and "(Bob)". Both show, and an arrangement may look ready, but nothing in that file can be carried out until one is removed or renamed.
 - A new book starts with a common ranking. A new kind goes last, and a kind can't be removed while anyone is listed under it.
 - A family can't have two open arrangements of the same name. A withdrawn one stays in the book, and can't be reopened.
 - A planned date isn't part of what relatives agree to, so it can always move. It can't be set before the death. One that has passed is pointed out, and stops nothing.

@@ -20,7 +20,7 @@ Of the code that works out who decides, for every ranking and family:
 Of the three calls that matter most:
 - **Adding a relative** who is closer than those entitled takes the majority from every such arrangement in that family. Each that was open and noted as authorized is then noted as suspended.
 - **Recording an answer** saves it for the relative and the arrangements that were named. Unless it's "Can't be reached", they're no longer down as unreachable on anything that's open in that family, and have yet to decide it. No other answer changes. The deceased, the relative's name, the wording, and any answer that it replaces are those that the page sent back as shown.
-- **Carrying out** fixes the very deceased, relatives and answers that the page sent back as shown, for the plan that was shown, and touches no other arrangement. That code never refuses a director whose screen is up to date and shows it as ready.
+- **Carrying out** fixes the very deceased, relatives and answers that the page sent back as shown, for the plan that was shown, and touches no other arrangement. That code never refuses a director whose screen is up to date and shows it as ready, though the store's check for someone listed twice can.
 
 Of every change that the server can save:
 - Only a director marks something as carried out. Its record has that file's deceased, every relative as they stand at that moment, a majority of those entitled consenting, and the director's name and the time.
@@ -42,6 +42,7 @@ Of someone who is waiting to be let in:
 
 ## What's checked at run time
 - On every change: that no name is listed twice in a family, that every relative's relationship is in the ranking, and that only a director sets the name on someone else's account. The store compares names by code of its own, in src/twins.stet, which shares only Stet's Unicode libraries with the mutations'.
+- On carrying out: that the family has nobody whom the first release let in twice. If it has, the store refuses even an arrangement that shows as ready.
 - On opening a file or adding a relative: that the new id has no file or answers already.
 
 ## What's only tested

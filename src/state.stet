@@ -123,6 +123,19 @@ pub State is saved_state.Stored {
 
     tx.guard_rule("nobody is listed twice in a family", has_no_new_twin)
 
+    // The first release let some twins in. Their file still works, up to the step that can't be
+    // undone.
+    counts_each_once = arrangements.all_changes(before.arrangements, (key, _, now) => {
+      (some(later), some(family)) = (now, families.get(key.0)) else return true
+      peek(later).stage is not :carried_out(_) or twins.adds_none([], peek(family).relatives)
+    })
+
+    tx.guard_rule(
+      "nothing is carried out while someone is listed twice",
+      counts_each_once,
+      message: "Someone is listed twice in this family, and each person counts once. Remove or rename one of them first.",
+    )
+
     may_rank = ranking == before.ranking or tx.role >= Role.director.rank()
     kept_ranking = tx.keeps_rule("only a director can change the ranking", may_rank)
     proved require kept_ranking
