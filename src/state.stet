@@ -77,7 +77,7 @@ pub fn State.put_answer(
 ) {
   proved require identical(@arrangement_at(family_id, number), some(asked))
 
-  // Someone who objects only loses their say by giving it up.
+  // What replaces an objection leaves the relative their say, unless they give it up themselves.
   proved require if asked.answers.get(relative_id)?.stance == :objects {
     answer.stance.keeps_place or answer.stance is :steps_aside
   }
@@ -292,19 +292,19 @@ fn State.keeps_relatives(self, family_id: Str, was: Family, now: Family) -> Bool
 
   for earlier in was.relatives {
     if now.relatives.any(
-      later => @keeps_place(earlier, later) and later.person.name == earlier.person.name
+      later => @is_no_further_down(earlier, later) and later.person.name == earlier.person.name
     ) {
       continue
     }
 
-    is_renamed = now.relatives.any(later => @keeps_place(earlier, later))
+    is_renamed = now.relatives.any(later => @is_no_further_down(earlier, later))
     if not is_renamed or @holds_answer_from(family_id, earlier.id) { return false }
   }
 
   true
 }
 
-fn State.keeps_place(self, earlier: Relative, later: Relative) -> Bool {
+fn State.is_no_further_down(self, earlier: Relative, later: Relative) -> Bool {
   later.id == earlier.id and rank_of(@ranking, later.person) <= rank_of(@ranking, earlier.person)
 }
 
