@@ -11,6 +11,7 @@ The brief is silent on these. Each says what the app does for now.
 6. **How long are files kept?** For good. Nothing deletes a family or its history.
 7. **May staff move a relative up?** Yes, even one who has answered, since a closer relative should take over at once. So if a niece has consented, making her the agent authorizes it over a widow's objection, as listing a new agent who consents would. The director sees the objection before carrying it out. Moving someone down takes a director, as removing them does, even to mend a slip.
 8. **Do answers stand when a director corrects the deceased, or renames a relative?** Yes, since the app can't tell a typing mistake from another person. The alternative is to ask everyone again after each such correction.
+9. **Should an earlier objection show on the record?** Only one that still stands does. It's left in the history alone if a director removes the objector, if staff set it to "No answer yet", or if they withdraw the arrangement and add it again. After the last two, the objector can be recorded as unreachable, and a cremation goes ahead with no sign on the record that they were against it. The alternative is to show the director every earlier objection, and print it.
 
 ## Rules that must always hold
 ### Who may see and do what
@@ -39,8 +40,9 @@ The brief is silent on these. Each says what the app does for now.
 - A file from the first release may list someone twice, as "Bob" and "(Bob)". Both show, and an arrangement may look ready, but nothing in that file can be carried out until one is removed or renamed.
 - A new book starts with a common ranking. A new kind goes last, and a kind can't be removed while anyone is listed under it.
 - A family can't have two open arrangements of the same name. A withdrawn one stays in the book, and can't be reopened.
-- A planned date isn't part of what relatives agree to, so it can always move. It can't be set before the death. One that has passed is pointed out, and stops nothing.
+- A planned date isn't part of what relatives agree to, so it can always move. It can't be set before the death, though correcting the date of death doesn't move it. One that has passed is pointed out, and stops nothing.
 - An answer is about one arrangement, though staff can record it for several at once. Someone who stepped aside, or couldn't be reached, is asked again about a new arrangement.
+- If an earlier release has someone down as unreachable although they've since answered something else, that stays until their next answer.
 - A relative who is further in line can answer, and that counts as soon as the decision reaches them.
 - Only a director can rename a relative who has answered. Someone who is removed and listed again starts with no answers.
 - Any change that takes an arrangement's majority away suspends it: a closer or an equal relative, a changed answer, a removal or a new ranking. The arrangement says which change, until it's authorized again.

@@ -19,13 +19,13 @@ Of the code that works out who decides, for every ranking and family:
 
 Of the three calls that matter most:
 - **Adding a relative** who is closer than those entitled takes the majority from every such arrangement in that family. Each that was open and noted as authorized is then noted as suspended.
-- **Recording an answer** saves it for the relative and the arrangements that were named. Unless it's "Can't be reached", they're no longer down as unreachable on anything that's open in that family, and have yet to decide it. No other answer changes. The deceased, the relative's name, the wording, and any answer that it replaces are those that the page sent back as shown.
+- **Recording an answer** saves it for the relative and the arrangements that were named. Unless it's "Can't be reached", it also puts them back to "No answer yet" on the family's other open arrangements that had them down as unreachable. No other answer changes. The deceased, the relative's name, the wording, and any answer that it replaces are those that the page sent back as shown.
 - **Carrying out** fixes the very deceased, relatives and answers that the page sent back as shown, for the plan that was shown, and touches no other arrangement. That code never refuses a director whose screen is up to date and shows it as ready, though the store's check for someone listed twice can.
 
 Of every change that the server can save:
 - Only a director marks something as carried out. Its record has that file's deceased, every relative as they stand at that moment, a majority of those entitled consenting, and the director's name and the time.
 - What's been carried out or withdrawn never changes. No file or arrangement is removed, and no arrangement is reworded while it has an answer.
-- Nothing but recording an answer adds or alters one, and none is dropped. A new answer is from a listed relative, and has the time and the name of whoever recorded it. "Can't be reached" never replaces an objection.
+- Nothing but recording an answer adds or alters one, and none is dropped. A new answer is from a listed relative, and has the time and the name of whoever recorded it. "Can't be reached" never replaces an objection, though it can follow once that's been set to "No answer yet".
 - Only a director changes the ranking, removes a relative, edits one into a more distant relationship, or renames one who has answered. Once anyone in a family has answered, only a director changes the deceased's name or date of death. Only staff and directors change a family's file.
 - Each change to a file adds a line to its history, with the time, and the account and name of whoever made it. No line ever changes.
 
@@ -38,6 +38,7 @@ Of someone who is waiting to be let in:
 - They don't reach the screen. That a query sends staff the right rows, and that the page shows those and sends back what it showed, is only tested.
 - They cover this release's changes, and not what an earlier one saved.
 - Apart from carrying out, that a valid call is accepted is only tested.
+- They take staff's word for what each relative said, and for how they're related.
 - They count the relatives who are listed. Nothing can tell that "Bob" and "Robert" are one person.
 
 ## What's checked at run time
