@@ -28,6 +28,15 @@ export mutation add(user: User, edit db: State, edit tx: Tx, id: Text, person: P
     }
   }
 
+  // The deceased and the other relatives stay as they were, as `State.rules` needs.
+  claim if succeeds { db.families.differs_only_at((old db).families, id) }
+  claim if succeeds {
+    (old db).family_at(id) is some(was)
+      and db.family_at(id) is some(now)
+      and identical(now.deceased, was.deceased)
+      and (old db).still_lists(id, was.relatives, now.relatives)
+  }
+
   var family = access.family(db, user, id)
   relative = Relative { id: tx.new_id(), person }
   if has_answered(db, user, id, relative.id) { panic("a new id is never in use") }
