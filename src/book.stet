@@ -29,7 +29,17 @@ pub fn Person.is_related_as(self, kinship_id: Str) -> Bool {
 
 pub data Relative { key id: Text, person: Person }
 
-pub data Family { deceased: Deceased, relatives: List<Relative> = [] }
+// Someone whom a director has removed, as they were last listed. `open_numbers` are the
+// arrangements that were open then, since two stamps can't always tell which came first.
+pub data Removal {
+  relative_id: Text,
+  name: Text,
+  relationship: Text,
+  remark: Remark,
+  open_numbers: List<Int>,
+}
+
+pub data Family { deceased: Deceased, relatives: List<Relative> = [], removals: List<Removal> = [] }
 
 // By the relative's id, so nobody can have two.
 pub type Answers = Map<Text, Answer>
@@ -43,8 +53,29 @@ pub fn Plan.asks_the_same_as(self, other: Plan) -> Bool {
 
 pub data Remark { text: Text, stamp: Stamp }
 
+// An objection, and the answer of another kind that took its place.
+pub data Replacement { relative_id: Text, objection: Answer, answer: Answer }
+
+// What first ended an objection.
+pub type Ending = replaced(Answer) | removed(Remark) | withdrawn(Remark)
+
+// An objection that no longer stands, as it's shown. `title` is what it was made to.
+pub data EarlierObjection {
+  relative_id: Text,
+  name: Text,
+  relationship: Text,
+  title: Text,
+  objection: Answer,
+  ending: Ending,
+}
+
 // A copy of how things stood when an arrangement was carried out.
-pub data Record { deceased: Deceased, tally: Tally, remark: Remark }
+pub data Record {
+  deceased: Deceased,
+  tally: Tally,
+  earlier_objections: List<EarlierObjection> = [],
+  remark: Remark,
+}
 
 pub type Stage = open | withdrawn(Remark) | carried_out(Record)
 
@@ -54,6 +85,7 @@ pub type Progress = never_authorized | authorized | suspended(Remark)
 pub data Arrangement {
   plan: Plan,
   answers: Answers = Map(),
+  replacements: List<Replacement> = [],
   progress: Progress = :never_authorized,
   stage: Stage = :open,
 }

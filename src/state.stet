@@ -7,7 +7,9 @@ import server/private_rows { Private }
 import server/saved_state
 import server/store
 import ../share/consent { Answer, Stamp }
-import ./book { Answers, Arrangement, Entry, Family, Progress, Relative }
+import ./book {
+  Answers, Arrangement, EarlierObjection, Entry, Family, Progress, Relative, Replacement,
+}
 import ./entitlement
 import ./kinship { Kinship, rank_of, usual_ranking }
 import ./roles { Role }
@@ -52,7 +54,8 @@ pub fn State.put_family(edit self, id: Str, take family: Family) {
   @families.put(id, Private(funeral_home, family))
 }
 
-// Every caller has to prove that it leaves the answers alone, so a new arrangement has none.
+// Every caller has to prove that it leaves the answers and the replaced objections alone, so a new
+// arrangement has none.
 pub fn State.put_arrangement(
   edit self,
   family_id: Str,
@@ -62,6 +65,8 @@ pub fn State.put_arrangement(
   proved require every relative_id: Text {
     arrangement.answers.get(relative_id) == @answer_at(family_id, number, relative_id)
   }
+
+  proved require arrangement.replacements == @replacements_at(family_id, number)
 
   @arrangements.put((family_id, number), Private(funeral_home, arrangement))
 }
@@ -80,6 +85,17 @@ pub fn State.put_answer(
   // What replaces an objection leaves the relative their say, unless they give it up themselves.
   proved require if asked.answers.get(relative_id)?.stance == :objects {
     answer.stance.keeps_place or answer.stance is :steps_aside
+  }
+
+  // An objection is kept if another kind of answer replaces it, and so are those kept before.
+  claim if (old self).answer_at(family_id, number, relative_id) is some(objection)
+      and objection.stance is :objects
+      and answer.stance is not :objects {
+    @replacements_at(family_id, number)
+      == (old self).replacements_at(family_id, number)
+        + [Replacement { relative_id, objection, answer }]
+  } else {
+    @replacements_at(family_id, number) == (old self).replacements_at(family_id, number)
   }
 
   asked.answers[relative_id] = answer
@@ -162,6 +178,14 @@ pub State is saved_state.Stored {
     )
     proved require kept_relatives
 
+    removals_are_noted = families.all_changes(before.families, (_, was, now) => {
+      (some(earlier), some(later)) = (was, now) else return true
+      remembers_everyone(peek(earlier), peek(later))
+    })
+
+    kept_removals = tx.keeps_rule("whoever is removed is remembered by name", removals_are_noted)
+    proved require kept_removals
+
     death_stays = families.all_changes(before.families, (id, was, now) => {
       (some(earlier), some(later)) = (was, now) else return true
       (asked_about, deceased) = (peek(earlier).deceased, peek(later).deceased)
@@ -195,6 +219,14 @@ pub State is saved_state.Stored {
     kept_authorized =
       tx.keeps_rule("nothing is carried out without a true record of a majority", was_authorized)
     proved require kept_authorized
+
+    objections_are_told = arrangements.all_changes(before.arrangements, (key, _, now) => {
+      later = now else return true
+      before.hides_no_objection(key.0, peek(later))
+    })
+
+    kept_objections = tx.keeps_rule("no record leaves out an objection", objections_are_told)
+    proved require kept_objections
 
     only_open = arrangements.all_old_rows(before.arrangements, row => peek(row).stage is :open)
     kept_closed = tx.keeps_rule("what's been carried out or withdrawn never changes", only_open)
@@ -284,6 +316,52 @@ pub fn State.has_true_record(self, family_id: Str, arrangement: Arrangement, sta
     and record.tally == tally
     and record.tally.verdict() is :authorized
     and record.remark.stamp == stamp
+}
+
+// If it's carried out, its record tells of each objection that the tally doesn't show, whether to
+// it or to something withdrawn.
+pub fn State.hides_no_objection(self, family_id: Str, arrangement: Arrangement) -> Bool {
+  :carried_out(record) = arrangement.stage else return true
+  family = @families.get(family_id) else return false
+  told = record.earlier_objections
+  tells_of_own(told, peek(family), arrangement)
+    and @arrangements.all()
+      .under(family_id)
+      .values()
+      .all(row => peek(row).stage is not :withdrawn(_) or tells_of_all(told, peek(row)))
+}
+
+// Each objection to the arrangement that was replaced, or whose maker was removed, is in `told`.
+pub fn tells_of_own(told: [EarlierObjection], family: Family, asked: Arrangement) -> Bool {
+  asked.replacements.all(it => tells_of(told, asked, it.relative_id, it.objection))
+    and asked.answers.all((relative_id, answer) => {
+      answer.stance is not :objects
+        or not family.removals.any(removal => removal.relative_id == relative_id)
+        or tells_of(told, asked, relative_id, answer)
+    })
+}
+
+// Each objection to the arrangement is in `told`, whether or not it was left standing.
+pub fn tells_of_all(told: [EarlierObjection], asked: Arrangement) -> Bool {
+  asked.replacements.all(it => tells_of(told, asked, it.relative_id, it.objection))
+    and asked.answers.all((relative_id, answer) => {
+      answer.stance is not :objects or tells_of(told, asked, relative_id, answer)
+    })
+}
+
+fn tells_of(told: [EarlierObjection], asked: Arrangement, whose: Str, objection: Answer) -> Bool {
+  told.any(
+    it => it.relative_id == whose and it.objection == objection and it.title == asked.plan.title
+  )
+}
+
+// Everyone who was listed still is, or has a removal under the name that they had. No removal is
+// dropped or altered.
+fn remembers_everyone(was: Family, now: Family) -> Bool {
+  was.removals.all(removal => now.removals.has(removal)) and was.relatives.all(earlier => {
+    now.relatives.any(later => later.id == earlier.id)
+      or now.removals.any(it => it.relative_id == earlier.id and it.name == earlier.person.name)
+  })
 }
 
 // Everyone is still listed, no further down, and under the same name if they've answered anything.

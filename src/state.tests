@@ -1,7 +1,7 @@
 // These tests break each rule in `State.rules` on purpose. The mutations never do, so nothing else
 // would notice if a rule were weakened or removed.
 import time
-import ./book { Deceased, Person, Plan, Record, Remark }
+import ./book { Deceased, Person, Plan, Record, Remark, Removal }
 
 fn hales() -> Family {
   Family { deceased: Deceased { name: "Walter Hale", died_on: time.date(Moment.epoch()) } }
@@ -228,6 +228,80 @@ test "a record names the right deceased and director, and leaves nobody out" {
   }) == "nothing is carried out without a true record of a majority"
 }
 
+test "no record leaves out an objection" {
+  objection = Answer { stance: :objects, note: "He wanted burial", stamp: anns_stamp() }
+  replacement = Replacement { relative_id: "Eve", objection, answer: cremation().answers["Sam"] }
+  var family = family_of([relative("Sam", "sibling")]), asked = cremation()
+  var withdrawn = Arrangement { plan: asked.plan, stage: :withdrawn(remark()) }
+  match each(0..4) {
+    0 => asked.replacements.push(replacement)
+    1 => {
+      asked.answers["Eve"] = objection
+      family.removals.push(removal_of("Eve"))
+    }
+    2 => withdrawn.replacements.push(replacement)
+    else => withdrawn.answers["Eve"] = objection
+  }
+
+  var before = book_of(family, asked)
+  before.arrangements.put(("hale", 1), Private(funeral_home, withdrawn))
+  eves = EarlierObjection {
+    relative_id: "Eve",
+    name: "Eve",
+    relationship: "Spouse",
+    title: "Cremation",
+    objection,
+    ending: :withdrawn(remark()),
+  }
+
+  tally = entitlement.tally(usual_ranking, family.relatives, asked.answers)
+  var record = Record {
+    deceased: family.deceased,
+    tally,
+    earlier_objections: [eves],
+    remark: remark(),
+  }
+
+  expect broken_by_arranging(:director, before, Arrangement {
+    ..asked,
+    stage: :carried_out(record),
+  }) == ""
+
+  match each(0..4) {
+    0 => record.earlier_objections.clear()
+    1 => record.earlier_objections[0].relative_id = "Sam"
+    2 => record.earlier_objections[0].title = "Flowers"
+    else => record.earlier_objections[0].objection.note = ""
+  }
+
+  expect broken_by_arranging(:director, before, Arrangement {
+    ..asked,
+    stage: :carried_out(record),
+  }) == "no record leaves out an objection"
+}
+
+fn removal_of(name: Str) -> Removal {
+  Removal { relative_id: name, name, relationship: "Spouse", remark: remark(), open_numbers: [0] }
+}
+
+test "whoever is removed is remembered by name" {
+  before = book_of(
+    Family { ..family_of([relative("Sam", "sibling")]), removals: [removal_of("Eve")] },
+    cremation(),
+  )
+  var family = Family { ..hales(), removals: [removal_of("Eve"), removal_of("Sam")] }
+  expect broken_by_saving(:director, before, family) == ""
+
+  match each(0..4) {
+    0 => family.removals.truncate(1)
+    1 => family.removals[1].name = "Flo"
+    2 => _ = family.removals.remove(0)
+    else => family.removals[0].remark.text = "Something else happened."
+  }
+
+  expect broken_by_saving(:director, before, family) == "whoever is removed is remembered by name"
+}
+
 test "no file is removed" {
   expect broken_rule(:director, sample(), db => db.families.remove("hale")) == "no file is removed"
 }
@@ -244,8 +318,10 @@ test "only a director removes a relative, moves one down, or renames one who has
     [Relative { ..flo, id: sam.id }, nia],
     [moved_down, nia],
   ] {
-    expect broken_by_saving(:director, before, family_of(relatives)) == ""
-    expect broken_by_saving(:staff, before, family_of(relatives))
+    gone = [sam, nia].filter(earlier => not relatives.any(later => later.id == earlier.id))
+    family = Family { ..family_of(relatives), removals: gone.map(it => removal_of(it.id)) }
+    expect broken_by_saving(:director, before, family) == ""
+    expect broken_by_saving(:staff, before, family)
       == "only a director removes a relative, moves one down, or renames one who has answered"
   }
 

@@ -11,6 +11,10 @@ pub spec fn State.answer_at(self, family_id: Str, number: Int, relative_id: Str)
   (try @arrangement_at(family_id, number)).answers.get(relative_id)
 }
 
+pub spec fn State.replacements_at(self, family_id: Str, number: Int) -> [Replacement] {
+  if @arrangement_at(family_id, number) is some(asked) { asked.replacements } else { [] }
+}
+
 pub spec fn State.progress_at(self, family_id: Str, number: Int) -> Progress? {
   @arrangement_at(family_id, number)?.progress
 }
