@@ -2,7 +2,7 @@
 import calls { Edit, Seen }
 import server/backend { Tx, User }
 import ./access
-import ./book { Family, Person, Reason, Relative }
+import ./book { Family, Person, Reason, Relative, Removal }
 import ./entitlement
 import ./history
 import ./kinship { Kinship, rank_of, relationship }
@@ -107,6 +107,14 @@ export mutation remove(
   at = position(family, seen.value.id)
   seen.check_unchanged(family.relatives[at])
   removed = family.relatives.remove(at)
+  family.removals.push(Removal {
+    relative_id: removed.id,
+    name: removed.person.name,
+    relationship: relationship(db.ranking, removed.person),
+    remark: history.remark(db, tx, reason),
+    open_numbers: access.open_numbers(db, user, id),
+  })
+
   db.put_family(id, family)
   line = history.with_note("Removed {describe(db.ranking, removed.person)}.", reason)
   suspensions.review_and_write(edit db, edit tx, user, id, line)

@@ -98,6 +98,12 @@ pub fn State.put_answer(
     @replacements_at(family_id, number) == (old self).replacements_at(family_id, number)
   }
 
+  if asked.answers.get(relative_id) is some(earlier)
+      and earlier.stance is :objects
+      and answer.stance is not :objects {
+    asked.replacements.push(Replacement { relative_id, objection: earlier, answer })
+  }
+
   asked.answers[relative_id] = answer
   @arrangements.put((family_id, number), Private(funeral_home, asked))
 }
