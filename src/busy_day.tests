@@ -5,10 +5,11 @@ import random { Rng }
 import server/scenarios { kill, start, TestClient }
 import ../share/consent { Stance, Voice }
 import ./arrangements
-import ./book { Person, Plan }
+import ./book { EarlierObjection, Person, Plan }
 import ./carrying_out
 import ./desk
 import ./families
+import ./kinship { usual_ranking }
 import ./main { play }
 import ./office { day, deceased, Office }
 import ./plain_book { Item, Outcome, PlainFile }
@@ -20,7 +21,8 @@ const names: List<Text> = ["Al", "Bea", "Cal", "Dee", "Eli", "Flo"]
 const kinds: List<Text> = ["spouse", "child", "child", "sibling"]
 
 const stances: List<Stance> = [
-  :consents, :consents, :consents, :consents, :objects, :steps_aside, :unreachable, :undecided,
+  :consents, :consents, :consents, :consents, :objects, :objects, :steps_aside, :unreachable,
+  :undecided,
 ]
 
 // `screen` is how the arrangements stood when the director last looked.
@@ -126,8 +128,9 @@ fn Case.answer(edit self, edit dice: Rng) {
   if @model.kinships.is_empty() { return }
   numbers: List<Int> = if first == second { [first] } else { [first, second] }
   (name, stance) = (pick(edit dice, @model.kinships.keys()), pick(edit dice, stances))
-  expect is_accepted(() => @office.answer(name, stance, numbers))
-    == @model.answer(name, stance, numbers)
+  note: Text = "Note {dice.below(1_000)}"
+  expect is_accepted(() => @office.ann.send(@office.answering(name, stance, numbers, note)))
+    == @model.answer(name, stance, numbers, note)
 }
 
 fn Case.carry_out(edit self, edit dice: Rng, order: [Text], is_director: Bool) {
@@ -162,7 +165,22 @@ fn outcome_of(item: Standing) -> Outcome {
   parts = parts_of(item.tally.entitled, "decides")
     + parts_of(item.tally.passed_over, "is passed over")
     + parts_of(item.tally.in_line, "waits")
-  Outcome { status: item.status, parts: parts.sorted() }
+  Outcome {
+    status: item.status,
+    parts: parts.sorted(),
+    earlier: item.earlier_objections.map(line_of),
+  }
+}
+
+fn line_of(earlier: EarlierObjection) -> Text {
+  kind = usual_ranking.first_where(it => it.name == earlier.relationship) else panic("not a kind")
+  ending: Text = match earlier.ending {
+    :replaced(answer) => "{answer.stance.name}, {answer.note}"
+    :removed(_) => "removed"
+    :withdrawn(_) => "withdrawn"
+  }
+
+  "{earlier.name}, {kind.id}, {earlier.title}, {earlier.objection.note}: {ending}"
 }
 
 fn parts_of(voices: [Voice], part: Str) -> List<Text> {

@@ -24,19 +24,22 @@ export mutation mark(
   // Whatever the screen shows, it takes a majority in the book as it is now.
   claim if succeeds { (old db).has_majority(id, shown.number) }
 
-  // What's fixed is just what the director was shown: the same people, with the same answers.
+  // What's fixed is just what the director was shown: the same people, with the same answers and
+  // the same earlier objections.
   claim if succeeds {
     db.arrangement_at(id, shown.number) is some(done)
       and done.plan == shown.plan
       and done.stage is :carried_out(fixed)
       and fixed.deceased == shown.deceased
       and fixed.tally == shown.tally
+      and fixed.earlier_objections == shown.earlier_objections
   }
 
   // That's also how the book stands, as `State.rules` needs.
   claim if succeeds {
     db.arrangement_at(id, shown.number) is some(done)
       and db.has_true_record(id, done, history.stamp(old db, old tx))
+      and (old db).hides_no_objection(id, done)
   }
 
   // No answer changes, and nothing else is carried out along with it.
@@ -50,7 +53,8 @@ export mutation mark(
       and shown.status is :ready
       and (old db).family_at(id) is some(saved_family)
       and (old db).arrangement_at(id, shown.number) is some(saved)
-      and Standing((old db).ranking, saved_family, shown.number, saved) returns current
+      and access.arrangements(old db, user, id) returns all_saved
+      and Standing((old db).ranking, saved_family, shown.number, saved, all_saved) returns current
       and shown == current {
     succeeds
   }
@@ -61,11 +65,18 @@ export mutation mark(
   was = access.open_arrangement(db, user, id, number)
   tally = entitlement.tally(db.ranking, family.relatives, was.answers)
   if tally.verdict() is not :authorized { fail calls.invalid(why_not(was, tally)) }
-  seen.check_unchanged(Standing(db.ranking, family, number, was))
+  now = Standing(db.ranking, family, number, was, access.arrangements(db, user, id))
+  seen.check_unchanged(now)
   prove was.plan == shown.plan and family.deceased == shown.deceased and tally == shown.tally
 
   spec said = was.answers
-  record = Record { deceased: family.deceased, tally, remark: history.remark(db, tx, note) }
+  record = Record {
+    deceased: family.deceased,
+    tally,
+    earlier_objections: now.earlier_objections,
+    remark: history.remark(db, tx, note),
+  }
+
   db.put_arrangement(id, number, Arrangement { ..was, stage: :carried_out(record) })
   prove identical((old db).arrangement_at(id, number)?.answers, some(said))
   prove identical(db.arrangement_at(id, number)?.answers, some(said))
@@ -85,5 +96,6 @@ export query record(user: User, db: State, id: Text, number: Int) -> Standing {
     fail calls.not_found("{arrangement.plan.title} hasn't been carried out, so it has no record.")
   }
 
-  Standing(db.ranking, access.family(db, user, id), number, arrangement)
+  family = access.family(db, user, id)
+  Standing(db.ranking, family, number, arrangement, access.arrangements(db, user, id))
 }

@@ -5,7 +5,10 @@ import server/backend { User }
 import ../share/consent { Stance, Voice }
 import ../share/status { Status }
 import ./access
-import ./standing { Standing }
+import ./book { Arrangement, Family }
+import ./entitlement
+import ./kinship { Kinship }
+import ./standing
 import ./state { State }
 
 // `stances` are those of the relatives who are entitled, and `missing` names any who don't consent.
@@ -28,22 +31,29 @@ export query list(user: User, db: State) -> List<DeskRow> {
     family = access.family(db, user, id)
     for number in access.open_numbers(db, user, id) {
       arrangement = access.arrangement(db, user, id, number)
-      rows.push(DeskRow(id, Standing(db.ranking, family, number, arrangement)))
+      rows.push(DeskRow(db.ranking, id, family, number, arrangement))
     }
   }
 
   rows
 }
 
-fn DeskRow.new(family_id: Str, item: Standing) -> DeskRow {
-  entitled = item.tally.entitled
+fn DeskRow.new(
+  ranking: [Kinship],
+  family_id: Str,
+  family: Family,
+  number: Int,
+  asked: Arrangement,
+) -> DeskRow {
+  tally = entitlement.tally(ranking, family.relatives, asked.answers)
+  entitled = tally.entitled
   DeskRow {
     family_id,
-    number: item.number,
-    deceased: item.deceased.name,
-    title: item.plan.title,
-    planned_for: item.plan.planned_for,
-    status: item.status,
+    number,
+    deceased: family.deceased.name,
+    title: asked.plan.title,
+    planned_for: asked.plan.planned_for,
+    status: standing.status_of(asked, tally),
     stances: entitled.map(voice => voice.stance()),
     missing: entitled.filter(voice => not voice.consents()).map(describe).join(", "),
   }

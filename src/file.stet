@@ -30,7 +30,7 @@ export query show(user: User, db: State, id: Text) -> File {
     ranking: db.ranking,
     members,
     arrangements: arrangements.map(
-      ((number, saved)) => Standing(db.ranking, family, number, saved)
+      ((number, saved)) => Standing(db.ranking, family, number, saved, arrangements)
     ),
   }
 }

@@ -1,9 +1,15 @@
-import calls { Seen }
+import calls { Edit, Seen }
+import tasks
 import test_tabs { css }
-import server/scenarios
+import server/scenarios { kill, start }
+import ../share/consent { Stance }
 import ./arrangements
+import ./book { Person }
+import ./carrying_out
+import ./families
 import ./main { play }
-import ./office { Office }
+import ./office { deceased, Office }
+import ./ranking
 import ./relatives
 
 // The widow objects to the cremation, and the son consents.
@@ -11,9 +17,13 @@ fn opposed() -> Office {
   office = Office()
   office.list([("Mary Hale", "spouse"), ("Cal Hale", "child")])
   office.arrange("Cremation")
-  office.ann.send(office.answering("Mary Hale", :objects, note: "He wanted burial"))
+  mary_says(office, :objects, "He wanted burial")
   office.answer("Cal Hale", :consents)
   office
+}
+
+fn mary_says(office: Office, stance: Stance, note: Str) {
+  office.ann.send(office.answering("Mary Hale", stance, note: note))
 }
 
 fn withdraw(office: Office, number: Int, reason: Str) {
@@ -24,6 +34,32 @@ fn withdraw(office: Office, number: Int, reason: Str) {
 fn remove(office: Office, name: Str, reason: Str) {
   office.director.send(Server.relatives.remove(office.id, Seen.of(office.relative(name)), reason))
 }
+
+fn rename(office: Office, was: Str, name: Str) {
+  relative = office.relative(was)
+  change = Edit.of(relative.person, Person { ..relative.person, name })
+  _ = office.director.send(Server.relatives.correct(office.id, relative.id, change))
+}
+
+// An arrangement's earlier objections, each as one line.
+fn lines(office: Office, number: Int = 0) -> List<Text> {
+  office.file().arrangements[number].earlier_objections.map(it => {
+    ending: Text = match it.ending {
+      :replaced(answer) => "{answer.stance.label} by {answer.stamp.name}: {answer.note}"
+      :removed(remark) => "Removed by {remark.stamp.name}: {remark.text}"
+      :withdrawn(remark) => "Withdrawn by {remark.stamp.name}: {remark.text}"
+    }
+
+    "{it.name}, {it.relationship}, {it.title}: {it.objection.note}. {ending}"
+  })
+}
+
+// Who is entitled to decide it.
+fn deciding(office: Office, number: Int = 0) -> List<Text> {
+  office.file().arrangements[number].tally.entitled.map(voice => voice.name)
+}
+
+const marys = "Mary Hale, Spouse or partner, Cremation: He wanted burial."
 
 test "however an objection ends, the director is shown it and the record prints it"
     with scenarios, test_tabs {
@@ -49,5 +85,172 @@ test "however an objection ends, the director is shown it and the record prints 
     tab.click("Mark as carried out")
     tab.click("Record of Cremation")
     expect tab.has_text(css(".record"), "He wanted burial")
+  })
+}
+
+test "an objection that's set to No answer yet is kept, through a restart too" with scenarios {
+  play(() => {
+    office = opposed()
+    expect office.statuses() == [:opposed] and lines(office).is_empty()
+    mary_says(office, :undecided, "Thinking it over")
+    office.answer("Mary Hale", :unreachable)
+    expected: List<Text> = ["{marys} No answer yet by ann: Thinking it over"]
+    expect office.statuses() == [:ready] and deciding(office) == ["Cal Hale"]
+    expect lines(office) == expected
+
+    if each(false, true) { office.director.send(office.marking()) }
+    kill()
+    start([])
+    expect lines(office) == expected
+  })
+}
+
+test "an objection outlasts its maker's removal, and listing her again" with scenarios {
+  play(() => {
+    office = opposed()
+    remove(office, "Mary Hale", "Divorced in 2019")
+    expected: List<Text> = ["{marys} Removed by Director: Divorced in 2019"]
+    expect office.statuses() == [:ready] and lines(office) == expected
+
+    office.list([("Mary Hale", "spouse")])
+    expect office.statuses() == [:suspended] and lines(office) == expected
+    expect office.file().arrangements[0].tally.entitled.map(it => (it.name, it.answer))
+      == [("Mary Hale", none)]
+  })
+}
+
+test "an objection to something withdrawn shows throughout that family, and no other"
+    with scenarios {
+  play(() => {
+    office = opposed()
+    mosses = Office { ..office, id: office.ann.send(Server.families.open(deceased("Ida Moss"))) }
+    mosses.arrange("Cremation")
+    withdraw(office, 0, "Start again")
+    office.arrange("Direct cremation")
+    office.answer("Mary Hale", :unreachable, [1])
+    office.answer("Cal Hale", :consents, [1])
+    expected: List<Text> = ["{marys} Withdrawn by ann: Start again"]
+    expect office.statuses() == [:withdrawn, :ready] and lines(office, 1) == expected
+
+    office.director.send(office.marking(1))
+    expect lines(office, 1) == expected and lines(mosses).is_empty()
+  })
+}
+
+test "an objection that's repeated still stands, and each one that ends is listed" with scenarios {
+  play(() => {
+    office = opposed()
+    mary_says(office, :objects, "Still no")
+    expect lines(office).is_empty()
+    mary_says(office, :consents, "All right")
+    mary_says(office, :objects, "Changed my mind")
+    mary_says(office, :consents, "Go ahead")
+    expect office.statuses() == [:ready] and deciding(office) == ["Mary Hale"]
+    expect lines(office) == [
+      "Mary Hale, Spouse or partner, Cremation: Still no. Consents by ann: All right",
+      "Mary Hale, Spouse or partner, Cremation: Changed my mind. Consents by ann: Go ahead",
+    ]
+  })
+}
+
+// Mary has come round to the cremation, and Cal objects to a viewing.
+fn with_viewing() -> Office {
+  office = opposed()
+  office.answer("Mary Hale", :consents)
+  office.arrange("Viewing")
+  office.answer("Cal Hale", :objects, [1])
+  office
+}
+
+const cals = "Cal Hale, Adult child, Viewing: By phone. Withdrawn by ann: Not wanted"
+
+test "it isn't carried out on earlier objections that the director wasn't shown" with scenarios {
+  play(() => {
+    office = with_viewing()
+    hers: Text = "{marys} Consents by ann: By phone"
+    expect office.statuses()[0] is :ready and lines(office) == [hers]
+    from_old_screen = office.marking()
+    withdraw(office, 1, "Not wanted")
+    expect office.director.send(from_old_screen) fails e and e.code == "changed_elsewhere"
+    expect lines(office) == [hers, cals]
+    office.director.send(office.marking())
+    expect office.statuses()[0] is :carried_out and lines(office) == [hers, cals]
+  })
+}
+
+test "if it's carried out as another is withdrawn, it's either first or refused" with scenarios {
+  play(() => {
+    office = with_viewing()
+    viewing = Seen.of(office.file().arrangements[1].plan)
+    withdrawing = Server.arrangements.withdraw(office.id, 1, viewing, "Not wanted")
+    racers = [(office.director, office.marking()), (office.ann, withdrawing)]
+    first = each(0, 1)
+    simulate(only: [], () => {
+      _ = tasks.map_index(2, i => racers[(first + i) % 2].0.post_call(racers[(first + i) % 2].1))
+    })
+
+    expect office.history()[0].starts_with("Withdrew Viewing")
+    was_in_time = office.history()[1].starts_with("Marked Cremation")
+    expect (office.statuses()[0], lines(office).size)
+      == if was_in_time { (:carried_out, 1) } else { (:ready, 2) }
+  })
+}
+
+test "a record keeps its earlier objections, and doesn't pass them on" with scenarios {
+  play(() => {
+    office = opposed()
+    office.answer("Mary Hale", :steps_aside)
+    office.director.send(office.marking())
+    fixed = office.director.send(Server.carrying_out.record(office.id, 0))
+    rename(office, "Mary Hale", "Mary Ann Hale")
+    office.arrange("Viewing")
+    office.answer("Cal Hale", :objects, [1])
+    withdraw(office, 1, "Not wanted")
+    office.arrange("Ashes")
+    expect office.director.send(Server.carrying_out.record(office.id, 0)) == fixed
+    expect lines(office) == ["{marys} Steps aside by ann: By phone"] and lines(office, 2) == [cals]
+  })
+}
+
+test "an objection is listed once, with what first ended it" with scenarios {
+  play(() => {
+    office = opposed()
+    (steps, ending) = each(
+      ("reset withdraw", "No answer yet by ann: Unsure"),
+      ("reset remove withdraw", "No answer yet by ann: Unsure"),
+      ("remove withdraw", "Removed by Director: Divorced"),
+      ("withdraw remove", "Withdrawn by ann: Start again"),
+    )
+
+    for step in steps.words() {
+      match step {
+        "reset" => mary_says(office, :undecided, "Unsure")
+        "remove" => remove(office, "Mary Hale", "Divorced")
+        else => withdraw(office, 0, "Start again")
+      }
+    }
+
+    office.arrange("Cremation")
+    expect lines(office, 1) == ["{marys} {ending}"]
+  })
+}
+
+test "its maker is named as she's listed now, or was when she was removed" with scenarios {
+  play(() => {
+    office = opposed()
+    withdraw(office, 0, "Start again")
+    office.arrange("Cremation")
+    rename(office, "Mary Hale", "Mary Ann Hale")
+    _ = office.director.send(
+      Server.ranking.rename("spouse", Edit.of("Spouse or partner", "Spouse"))
+    )
+    expected: List<Text> = [
+      "Mary Ann Hale, Spouse, Cremation: He wanted burial. Withdrawn by ann: Start again",
+    ]
+    expect lines(office, 1) == expected
+
+    remove(office, "Mary Ann Hale", "Divorced")
+    office.director.send(Server.ranking.remove("spouse", Seen.of("Spouse")))
+    expect lines(office, 1) == expected
   })
 }

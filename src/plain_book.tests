@@ -3,12 +3,27 @@
 import ../share/consent { Stance }
 import ../share/status { Status }
 
-pub data PlainFile { kinships: Map<Text, Text> = Map(), items: List<Item> = [] }
+pub data PlainFile {
+  kinships: Map<Text, Text> = Map(),
+  items: List<Item> = [],
+  objections: List<Objection> = [],  // in the order that they were made
+}
+
+// Its name and kinship follow its maker's until they're removed.
+data Objection {
+  name: Text,
+  kinship: Text,
+  is_listed: Bool = true,
+  number: Int,
+  note: Text,
+  ended_by: Text? = none,
+}
 
 pub data Item { said: Map<Text, Stance> = Map(), was_ready: Bool = false, closed: Outcome? = none }
 
-// Each part is a line such as "Cal decides: consents", in the order of the names.
-pub data Outcome { status: Status, parts: List<Text> = [] }
+// Each part is a line such as "Cal decides: consents", in the order of the names. Each
+// earlier objection is one such as "Cal, child, Service 0, Note 3: removed".
+pub data Outcome { status: Status, parts: List<Text> = [], earlier: List<Text> = [] }
 
 pub fn PlainFile.outcome(self, order: [Text], number: Int) -> Outcome {
   item = @items[number]
@@ -26,7 +41,29 @@ pub fn PlainFile.outcome(self, order: [Text], number: Int) -> Outcome {
     }
   }
 
-  Outcome { status: status_from(deciding, item.was_ready), parts: parts.sorted() }
+  Outcome {
+    status: status_from(deciding, item.was_ready),
+    parts: parts.sorted(),
+    earlier: @earlier_objections(number),
+  }
+}
+
+fn PlainFile.earlier_objections(self, number: Int) -> List<Text> {
+  var lines = List<Text>()
+  for it in @objections {
+    ending = it.ended_by else continue
+    if it.number == number or @items[it.number].closed?.status == :withdrawn {
+      lines.push("{it.name}, {it.kinship}, Service {it.number}, {it.note}: {ending}")
+    }
+  }
+
+  lines
+}
+
+fn Objection.is_by(self, name: Str) -> Bool { @is_listed and @name == name }
+
+fn Objection.end(edit self, cause: Str) {
+  if @ended_by is none { @ended_by = cause }
 }
 
 fn status_from(deciding: [Stance], was_ready: Bool) -> Status {
@@ -53,6 +90,13 @@ pub fn PlainFile.remove(edit self, name: Str, is_director: Bool) -> Bool {
   if not is_director { return false }
   _ = @kinships.swap_remove(name)
   for edit item in @items { _ = item.said.swap_remove(name) }
+  for edit objection in @objections {
+    if objection.is_by(name) {
+      objection.end("removed")
+      objection.is_listed = false
+    }
+  }
+
   true
 }
 
@@ -77,12 +121,18 @@ pub fn PlainFile.correct(
     if item.said.swap_remove(name) is some(stance) { item.said[new_name] = stance }
   }
 
+  for edit objection in @objections {
+    if objection.is_by(name) {
+      objection = Objection { ..objection, name: new_name, kinship }
+    }
+  }
+
   true
 }
 
 pub fn PlainFile.is_open(self, number: Int) -> Bool { @items[number].closed is none }
 
-pub fn PlainFile.answer(edit self, name: Str, stance: Stance, numbers: [Int]) -> Bool {
+pub fn PlainFile.answer(edit self, name: Str, stance: Stance, numbers: [Int], note: Str) -> Bool {
   if not numbers.all(number => @is_open(number)) { return false }
   has_objected = numbers.any(number => @items[number].said.get(name) == :objects)
   if has_objected and stance is :unreachable { return false }
@@ -91,13 +141,32 @@ pub fn PlainFile.answer(edit self, name: Str, stance: Stance, numbers: [Int]) ->
     if is_found { item.said[name] = :undecided }
   }
 
-  for number in numbers { @items[number].said[name] = stance }
+  for number in numbers.sorted() {
+    @items[number].said[name] = stance
+    @note_answer(name, stance, number, note)
+  }
+
   true
+}
+
+fn PlainFile.note_answer(edit self, name: Str, stance: Stance, number: Int, note: Str) {
+  standing =
+    @objections.find_where(it => it.is_by(name) and it.number == number and it.ended_by is none)
+  if stance is :objects {
+    if standing is some(at) { _ = @objections.remove(at) }
+    @objections.push(Objection { name, kinship: @kinships[name], number, note })
+  } else if standing is some(at) {
+    @objections[at].end("{stance.name}, {note}")
+  }
 }
 
 pub fn PlainFile.withdraw(edit self, number: Int) -> Bool {
   if not @is_open(number) { return false }
   @items[number].closed = Outcome { status: :withdrawn }
+  for edit objection in @objections {
+    if objection.number == number { objection.end("withdrawn") }
+  }
+
   true
 }
 

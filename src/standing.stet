@@ -2,9 +2,10 @@
 // afresh each time, so it can't be out of date.
 import ../share/consent { Tally }
 import ../share/status { Status }
-import ./book { Arrangement, Deceased, Family, Plan, Remark }
+import ./book { Arrangement, Deceased, EarlierObjection, Family, Plan, Remark }
 import ./entitlement
 import ./kinship { Kinship }
+import ./objections
 
 // The remark is from when it was suspended, withdrawn or carried out.
 pub data Standing {
@@ -13,19 +14,25 @@ pub data Standing {
   plan: Plan,
   status: Status,
   tally: Tally,
+  earlier_objections: List<EarlierObjection>,
   remark: Remark?,
   may_reword: Bool,
 }
 
+// `arrangements` are all of the family's.
 pub fn Standing.new(
   ranking: [Kinship],
   family: Family,
   number: Int,
   arrangement: Arrangement,
+  arrangements: [(Int, Arrangement)],
 ) -> Standing {
   // What's been carried out shows the names that were fixed, whatever has happened since.
   claim if arrangement.stage is :carried_out(fixed) { identical(result.tally, fixed.tally) }
   claim if arrangement.stage is :carried_out(fixed) { result.deceased == fixed.deceased }
+  claim if arrangement.stage is :carried_out(fixed) {
+    result.earlier_objections == fixed.earlier_objections
+  }
 
   claim result.number == number and result.plan == arrangement.plan
   claim if arrangement.stage is :open {
@@ -42,18 +49,25 @@ pub fn Standing.new(
     else => (family.deceased, entitlement.tally(ranking, family.relatives, arrangement.answers))
   }
 
+  earlier_objections: List<EarlierObjection> = match arrangement.stage {
+    :open => objections.earlier(ranking, family, arrangements, number)
+    :withdrawn(_) => []
+    :carried_out(record) => record.earlier_objections
+  }
+
   Standing {
     number,
     deceased,
     plan: arrangement.plan,
     status: status_of(arrangement, tally),
     tally,
+    earlier_objections,
     remark: remark_on(arrangement),
     may_reword: arrangement.answers.is_empty(),
   }
 }
 
-fn status_of(arrangement: Arrangement, tally: Tally) -> Status {
+pub fn status_of(arrangement: Arrangement, tally: Tally) -> Status {
   claim (result is :ready) == (arrangement.stage is :open and tally.verdict() is :authorized)
 
   match (arrangement.stage, tally.verdict()) {
