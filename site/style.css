@@ -64,6 +64,9 @@ h4 {
 .outlook.is-ready { background: var(--success-soft) }
 .outlook p { font-weight: 500 }
 .outlook small { color: var(--muted-foreground) }
+.earlier-objections h4 { color: var(--destructive) }
+.earlier-objections li { break-inside: avoid }
+.event { margin-block-start: 0.5rem; padding-inline-start: 0.75rem; border-inline-start: 2px solid var(--input) }
 .stats { margin-block-end: 1rem }
 
 @media (max-width: 40rem) {

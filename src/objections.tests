@@ -1,7 +1,7 @@
 import calls { Edit, Seen }
 import tasks
 import test_tabs { css }
-import server/scenarios { kill, start }
+import server/scenarios { becomes_true, kill, start, wait }
 import ../share/consent { Stance }
 import ./arrangements
 import ./book { Person }
@@ -65,26 +65,55 @@ test "however an objection ends, the director is shown it and the record prints 
     with scenarios, test_tabs {
   play(() => {
     office = opposed()
-    match each("reset", "removed", "withdrawn") {
+    wait(1h)
+    ending = match each("reset", "removed", "withdrawn") {
       "reset" => {
-        office.answer("Mary Hale", :undecided)
+        mary_says(office, :undecided, "Thinking it over")
         office.answer("Mary Hale", :unreachable)
+        "Replaced by “No answer yet” Thinking it over Recorded by ann"
       }
-      "removed" => remove(office, "Mary Hale", "Divorced in 2019")
+      "removed" => {
+        remove(office, "Mary Hale", "Divorced in 2019")
+        "Ended by their removal from the family Divorced in 2019 Recorded by Director"
+      }
       else => {
         withdraw(office, 0, "Start again")
         office.arrange("Cremation")
         office.answer("Mary Hale", :unreachable, [1])
         office.answer("Cal Hale", :consents, [1])
+        "Ended by the arrangement's withdrawal Start again Recorded by ann"
       }
     }
 
+    objection = "Objected to Cremation He wanted burial Recorded by ann · Mar 1, 2027, 9:00 AM"
+    expected: List<Text> = [
+      "Earlier objections Mary Hale · Spouse or partner {objection} {ending} · Mar 1, 2027, 10:00 AM",
+    ]
+
     tab = office.directors_tab()
+    expect tab.texts(css(".earlier-objections")) == expected
     tab.click("Carry out Cremation")
-    expect tab.has_text(css("dialog"), "He wanted burial")
+    expect tab.texts(css("dialog .earlier-objections")) == expected
+    expect tab.is_focused(css("dialog h2"))  // so that it hasn't scrolled past them
     tab.click("Mark as carried out")
     tab.click("Record of Cremation")
-    expect tab.has_text(css(".record"), "He wanted burial")
+    expect tab.texts(css(".record .earlier-objections")) == expected
+    expect tab.is_visible("1 of 1 entitled to decide")
+  })
+}
+
+test "with no earlier objections, there's no heading" with scenarios, test_tabs {
+  play(() => {
+    office = opposed()
+    office.list([("Al", "agent")])
+    office.answer("Al", :consents)
+    tab = office.directors_tab()
+    for step in ["Carry out Cremation", "Mark as carried out", "Record of Cremation"] {
+      tab.click(step)
+      expect not tab.is_visible("Earlier objections")
+    }
+
+    expect tab.texts(css(".outranked strong")) == ["Mary Hale"]
   })
 }
 
@@ -175,6 +204,22 @@ test "it isn't carried out on earlier objections that the director wasn't shown"
     expect lines(office) == [hers, cals]
     office.director.send(office.marking())
     expect office.statuses()[0] is :carried_out and lines(office) == [hers, cals]
+  })
+}
+
+test "if one appears under the director's eyes, their first press is stopped"
+    with scenarios, test_tabs {
+  play(() => {
+    office = with_viewing()
+    (tab, objectors) = (office.directors_tab(), css("dialog .earlier-objections strong"))
+    tab.click("Carry out Cremation")
+    expect tab.texts(objectors) == ["Mary Hale"]
+    withdraw(office, 1, "Not wanted")
+    expect becomes_true(15s, () => tab.texts(objectors) == ["Mary Hale", "Cal Hale"])
+    tab.click("Mark as carried out")
+    expect tab.has_text(css("body"), "has changed since") and office.statuses()[0] is :ready
+    tab.click("Mark as carried out")
+    expect tab.is_visible("Relied on Mary Hale.")
   })
 }
 

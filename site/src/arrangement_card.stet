@@ -7,6 +7,7 @@ import ../../src/file { File }
 import ../../src/standing { Standing }
 import ./arrangement_forms { EditArrangementDialog, WithdrawDialog }
 import ./carry_out_form { CarryOutDialog }
+import ./earlier_objections { EarlierObjections }
 import ./indicators { Meter, PlannedDate, StatusBadge }
 import ./voices { Voices }
 import ./wording
@@ -40,6 +41,7 @@ pub view ArrangementCard(family: File, item: Standing, may_carry_out: Bool) {
       }
     </div>
     <Voices family={family} item={item}/>
+    <EarlierObjections objections={item.earlier_objections}/>
     if @is_carrying_out {
       <CarryOutDialog family_id={family.id} item={item} on.close={@is_carrying_out = false}/>
     }

@@ -2,6 +2,7 @@
 import calls
 import ../../src/carrying_out
 import ../../src/standing { Standing }
+import ./earlier_objections { EarlierObjections }
 import ./forms { FormDialog, LongField }
 import ./voices { Grounds }
 
@@ -11,6 +12,7 @@ pub view CarryOutDialog(family_id: Text, item: Standing, on.close) {
   <FormDialog
     title="{item.plan.title} for {item.deceased.name}"
     hint="Marking it as carried out fixes these names in the book. It can't be undone."
+    opens_at_top={not item.earlier_objections.is_empty()}
     on.close={on.close()}
   >
     if not item.plan.details.is_blank() { <p class="typed">{item.plan.details}</p> }
@@ -21,6 +23,7 @@ pub view CarryOutDialog(family_id: Text, item: Standing, on.close) {
         "This is no longer authorized. {item.tally.outlook()}"
       </p>
     }
+    <EarlierObjections objections={item.earlier_objections}/>
     <form
       on.submit={
         await Server.carrying_out.mark(family_id, @decision.seen, form)

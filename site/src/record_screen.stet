@@ -2,6 +2,7 @@
 import icons { Icon }
 import locale
 import ../../src/carrying_out
+import ./earlier_objections { EarlierObjections }
 import ./layout { Shell }
 import ./voices { Grounds }
 import ./wording
@@ -40,6 +41,7 @@ view RecordScreen(id: Text, number: Int) at "/families/{id}/records/{number}" in
       }
     </dl>
     <Grounds tally={@item.tally}/>
+    <EarlierObjections objections={@item.earlier_objections}/>
     <small class="muted">
       "These names were fixed when the arrangement was marked as carried out. No later change to the family or the ranking alters them."
     </small>
