@@ -68,6 +68,8 @@ export mutation mark(
   now = Standing(db.ranking, family, number, was, access.arrangements(db, user, id))
   seen.check_unchanged(now)
   prove was.plan == shown.plan and family.deceased == shown.deceased and tally == shown.tally
+  prove state.tells_of_own(now.earlier_objections, family, was)
+  prove db.has_told_of_withdrawn(now.earlier_objections, id)
 
   spec said = was.answers
   record = Record {

@@ -3,7 +3,7 @@
 import ../share/consent { Answer }
 import ./book { Arrangement, EarlierObjection, Ending, Family, Removal }
 import ./kinship { Kinship }
-import ./state { tells_of_all, tells_of_own }
+import ./state { tells_of, tells_of_all, tells_of_own }
 
 // Gives the earlier objections of the open arrangement that has this number, oldest first. Those
 // that were recorded together are in the order of `arrangements`, which are all of the family's.
@@ -48,6 +48,17 @@ fn ended(
   )
 
   for relative_id, answer in asked.answers {
+    invariant every it in asked.replacements {
+      tells_of(found, asked, it.relative_id, it.objection)
+    }
+
+    invariant every whose, said in asked.answers {
+      has_ended = asked.stage is :withdrawn(_) or family.removals.any(it => it.relative_id == whose)
+      if said.stance is :objects and has_ended and not _rest.has(whose) {
+        tells_of(found, asked, whose, said)
+      }
+    }
+
     if answer.stance is :objects
         and first_ending(family, number, asked, relative_id) is some(ending) {
       found.push(describe(ranking, family, title, relative_id, answer, ending))

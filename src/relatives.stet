@@ -2,7 +2,7 @@
 import calls { Edit, Seen }
 import server/backend { Tx, User }
 import ./access
-import ./book { Family, Person, Reason, Relative, Removal }
+import ./book { Family, Person, Reason, Relative, Remark, Removal }
 import ./entitlement
 import ./history
 import ./kinship { Kinship, rank_of, relationship }
@@ -34,6 +34,7 @@ export mutation add(user: User, edit db: State, edit tx: Tx, id: Text, person: P
     (old db).family_at(id) is some(was)
       and db.family_at(id) is some(now)
       and identical(now.deceased, was.deceased)
+      and identical(now.removals, was.removals)
       and (old db).still_lists(id, was.relatives, now.relatives)
   }
 
@@ -102,22 +103,52 @@ export mutation remove(
   seen: Seen<Relative>,
   reason: Reason,
 ) {
+  // They're remembered, and nobody else is removed, as `State.rules` needs.
+  claim if succeeds { db.families.differs_only_at((old db).families, id) }
+  claim if succeeds {
+    (old db).family_at(id) is some(was)
+      and db.family_at(id) is some(now)
+      and state.remembers_everyone(was, now)
+  }
+
   var family = access.family(db, user, id)
   access.permit(user.role, :remove_relative)
   at = position(family, seen.value.id)
   seen.check_unchanged(family.relatives[at])
+  line = history.with_note("Removed {describe(db.ranking, family.relatives[at].person)}.", reason)
+  (remark, open_numbers) = (history.remark(db, tx, reason), access.open_numbers(db, user, id))
+  strike_off(edit family, db.ranking, at, remark, open_numbers)
+  db.put_family(id, family)
+  suspensions.review_and_write(edit db, edit tx, user, id, line)
+}
+
+fn strike_off(
+  edit family: Family,
+  ranking: [Kinship],
+  at: Size,
+  remark: Remark,
+  open_numbers: List<Int>,
+) {
+  require at < family.relatives.size
+  claim state.remembers_everyone(old family, family)
+
+  spec listed = family.relatives
   removed = family.relatives.remove(at)
   family.removals.push(Removal {
     relative_id: removed.id,
     name: removed.person.name,
-    relationship: relationship(db.ranking, removed.person),
-    remark: history.remark(db, tx, reason),
-    open_numbers: access.open_numbers(db, user, id),
+    relationship: relationship(ranking, removed.person),
+    remark,
+    open_numbers,
   })
 
-  db.put_family(id, family)
-  line = history.with_note("Removed {describe(db.ranking, removed.person)}.", reason)
-  suspensions.review_and_write(edit db, edit tx, user, id, line)
+  prove every i, earlier in listed {
+    i == at or family.relatives[if i < at { i } else { i - 1 }].id == earlier.id
+  }
+
+  prove family.removals.any(
+    it => it.relative_id == listed[at].id and it.name == listed[at].person.name
+  )
 }
 
 pub fn position(family: Family, relative_id: Str) -> Size {

@@ -6,6 +6,7 @@ import ./book { Arrangement, Deceased, EarlierObjection, Family, Plan, Remark }
 import ./entitlement
 import ./kinship { Kinship }
 import ./objections
+import ./state { tells_of_all, tells_of_own }
 
 // The remark is from when it was suspended, withdrawn or carried out.
 pub data Standing {
@@ -38,6 +39,14 @@ pub fn Standing.new(
   claim if arrangement.stage is :open {
     result.deceased == family.deceased
       and result.tally == entitlement.tally(ranking, family.relatives, arrangement.answers)
+  }
+
+  // An open one shows each objection to it that has ended, and each to something withdrawn.
+  claim if arrangement.stage is :open {
+    every item in arrangements {
+      (item.0 != number or tells_of_own(result.earlier_objections, family, item.1))
+        and (item.1.stage is not :withdrawn(_) or tells_of_all(result.earlier_objections, item.1))
+    }
   }
 
   claim (result.status is :ready)

@@ -330,11 +330,27 @@ pub fn State.hides_no_objection(self, family_id: Str, arrangement: Arrangement) 
   :carried_out(record) = arrangement.stage else return true
   family = @families.get(family_id) else return false
   told = record.earlier_objections
-  tells_of_own(told, peek(family), arrangement)
-    and @arrangements.all()
-      .under(family_id)
-      .values()
-      .all(row => peek(row).stage is not :withdrawn(_) or tells_of_all(told, peek(row)))
+  tells_of_own(told, peek(family), arrangement) and @tells_of_withdrawn(told, family_id)
+}
+
+fn State.tells_of_withdrawn(self, told: [EarlierObjection], family_id: Str) -> Bool {
+  claim result == @has_told_of_withdrawn(told, family_id)
+
+  for row in @arrangements.all().under(family_id) {
+    invariant every number: Int {
+      if @arrangement_at(family_id, number) is some(asked) and asked.stage is :withdrawn(_) {
+        _rest.rows_left().has((family_id, number)) or tells_of_all(told, asked)
+      }
+    }
+
+    sealed = row.value()
+    if peek(sealed).stage is :withdrawn(_) and not tells_of_all(told, peek(sealed)) {
+      prove identical(@arrangement_at(family_id, row.key().1), some(peek(sealed)))
+      return false
+    }
+  }
+
+  true
 }
 
 // Each objection to the arrangement that was replaced, or whose maker was removed, is in `told`.
@@ -355,7 +371,12 @@ pub fn tells_of_all(told: [EarlierObjection], asked: Arrangement) -> Bool {
     })
 }
 
-fn tells_of(told: [EarlierObjection], asked: Arrangement, whose: Str, objection: Answer) -> Bool {
+pub fn tells_of(
+  told: [EarlierObjection],
+  asked: Arrangement,
+  whose: Str,
+  objection: Answer,
+) -> Bool {
   told.any(
     it => it.relative_id == whose and it.objection == objection and it.title == asked.plan.title
   )
@@ -363,7 +384,7 @@ fn tells_of(told: [EarlierObjection], asked: Arrangement, whose: Str, objection:
 
 // Everyone who was listed still is, or has a removal under the name that they had. No removal is
 // dropped or altered.
-fn remembers_everyone(was: Family, now: Family) -> Bool {
+pub fn remembers_everyone(was: Family, now: Family) -> Bool {
   was.removals.all(removal => now.removals.has(removal)) and was.relatives.all(earlier => {
     now.relatives.any(later => later.id == earlier.id)
       or now.removals.any(it => it.relative_id == earlier.id and it.name == earlier.person.name)

@@ -48,6 +48,14 @@ pub spec fn State.is_answered(self, family_id: Str) -> Bool {
   }
 }
 
+pub spec fn State.has_told_of_withdrawn(self, told: [EarlierObjection], family_id: Str) -> Bool {
+  every number: Int {
+    if @arrangement_at(family_id, number) is some(asked) and asked.stage is :withdrawn(_) {
+      tells_of_all(told, asked)
+    }
+  }
+}
+
 pub spec fn State.still_lists(self, family_id: Str, was: [Relative], now: [Relative]) -> Bool {
   every earlier in was {
     any later in now {

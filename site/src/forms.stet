@@ -11,10 +11,18 @@ pub view LongField(label: Str, ...textarea) {
 
 // A stray click outside doesn't close this, since that would hide what's been typed. It opens
 // scrolled to its first field, unless what's above that has to be read first.
-pub view FormDialog(title: Str, hint: Str = "", opens_at_top: Bool = false, on.close, children: view()) {
+pub view FormDialog(
+  title: Str,
+  hint: Str = "",
+  opens_at_top: Bool = false,
+  on.close,
+  children: view(),
+) {
   <dialog.AlertDialog class="form-dialog" aria-label={title} on.close={on.close()}>
     <hgroup>
-      <h2 tabindex={if opens_at_top { "-1" }} autofocus={opens_at_top}>{title}</h2>
+      <h2 tabindex={if opens_at_top { "-1" }} autofocus={opens_at_top}>
+        {title}
+      </h2>
       if not hint.is_empty() { <p>{hint}</p> }
     </hgroup>
     children()
