@@ -1,0 +1,75 @@
+import calls { Edit }
+import server/scenarios { anonymous }
+import ./account
+import ./arrangements
+import ./book { Person, Plan }
+import ./families
+import ./main { play }
+import ./office { deceased, Office }
+import ./people
+import ./ranking
+import ./relatives
+
+// Every call that sets a name.
+type Call =
+  | open_file
+  | correct_file
+  | add_relative
+  | correct_relative
+  | add_arrangement
+  | change_arrangement
+  | add_kinship
+  | rename_kinship
+  | invite
+  | join
+
+fn give_name(office: Office, call: Call, name: Str) {
+  Office { director, id, .. } = office
+  match call {
+    :open_file => _ = director.send(Server.families.open(deceased(name, "2027-02-01")))
+    :correct_file => _ =
+      director.send(Server.families.correct(id, Edit.of(office.file().deceased, deceased(name))))
+    :add_relative => office.list([(name, "child")])
+    :correct_relative => {
+      eve = office.relative("Eve")
+      change = Edit.of(eve.person, Person { ..eve.person, name })
+      _ = director.send(Server.relatives.correct(id, eve.id, change))
+    }
+    :add_arrangement => office.arrange(name)
+    :change_arrangement => {
+      change = Edit.of(Plan { title: "Cremation" }, Plan { title: name })
+      _ = director.send(Server.arrangements.change(id, 0, change))
+    }
+    :add_kinship => director.send(Server.ranking.add(name))
+    :rename_kinship => _ = director.send(Server.ranking.rename("parent", Edit.of("Parent", name)))
+    :invite => director.send(Server.people.invite(name, "bo@example.com", :staff))
+    :join => anonymous().send(Server.account.join(name, "cy@example.com", "a-password", none))
+  }
+}
+
+const refusal = "A name needs at least one visible letter or digit."
+
+fn widowed() -> Office {
+  office = Office()
+  office.list([("Eve", "spouse")])
+  office.arrange("Cremation")
+  office
+}
+
+test "a name with no visible letter or digit is refused everywhere" with scenarios {
+  play(() => {
+    office = widowed()
+    for call in Call.all {
+      for name in ["\u{200b}", "\u{3164}", "\u{2800}", "?"] {
+        expect give_name(office, call, name) fails e and e.message == refusal
+      }
+    }
+  })
+}
+
+test "a letter or a digit of any script will do" with scenarios {
+  play(() => {
+    (call, name) = (Call.all[each(0..Call.all.size)], each("李明", "O'Neil", "2"))
+    give_name(widowed(), call, name)
+  })
+}
