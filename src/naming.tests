@@ -73,3 +73,34 @@ test "a letter or a digit of any script will do" with scenarios {
     give_name(widowed(), call, name)
   })
 }
+
+test is_legible {
+  "राम"                => true
+  "김"                 => true
+  "٣"                  => true
+  "፫"                  => true
+  "〇"                 => true
+  "\u{200b}(é)"        => true
+  ""                   => false
+  "\u{115f}\u{1160}"   => false
+  "\u{ffa0}"           => false
+  "\u{13441}\u{13442}" => false
+  "\u{301}"            => false
+  "— … ★ 🙂"           => false
+}
+
+test "every letter and digit counts, but for six blanks, and no space, mark, sign or control does" {
+  set_time_limit(2m)
+  var blanks = List<Int>()
+  for code in 0..0x40000 {
+    letter = Char.of(code) else continue
+    counts = is_legible("{letter}")
+    if unicode.is_letter(letter) or unicode.is_digit(letter) {
+      if not counts { blanks.push(code) }
+    } else if counts {
+      expect unicode.category(letter).label is "Nl" | "No"
+    }
+  }
+
+  expect blanks == [0x115f, 0x1160, 0x3164, 0xffa0, 0x13441, 0x13442]
+}

@@ -12,6 +12,7 @@ import ./book {
 }
 import ./entitlement
 import ./kinship { Kinship, rank_of, usual_ranking }
+import ./naming { is_legible }
 import ./roles { Role }
 import ./twins
 
@@ -157,6 +158,25 @@ pub State is saved_state.Stored {
       counts_each_once,
       message: "Someone is listed twice in this family, and each person counts once. Remove or rename one of them first.",
     )
+
+    are_legible = names.all_new_values(before.names, name => name, name => is_legible(name))
+      and ranking.all(kind => before.ranking.has(kind) or is_legible(kind.name))
+      and families.all_changes(before.families, (_, was, now) => {
+        later = now else return true
+        earlier = was else return is_legible(peek(later).deceased.name)
+          and adds_only_legible([], peek(later).relatives)
+        name = peek(later).deceased.name
+        (name == peek(earlier).deceased.name or is_legible(name))
+          and adds_only_legible(peek(earlier).relatives, peek(later).relatives)
+      })
+      and arrangements.all_new_values(
+        before.arrangements,
+        row => peek(row).plan.title,
+        title => is_legible(title),
+      )
+
+    kept_legible = tx.keeps_rule("a new or changed name has a visible letter or digit", are_legible)
+    proved require kept_legible
 
     may_rank = ranking == before.ranking or tx.role >= Role.director.rank()
     kept_ranking = tx.keeps_rule("only a director can change the ranking", may_rank)
@@ -460,6 +480,13 @@ fn State.permits_answers(self, family_id: Str, was: Answers, now: Answers, stamp
 fn State.lists(self, family_id: Str, relative_id: Str) -> Bool {
   family = @families.get(family_id) else return false
   peek(family).relatives.any(relative => relative.id == relative_id)
+}
+
+pub fn adds_only_legible(was: [Relative], now: [Relative]) -> Bool {
+  now.all(later => {
+    is_legible(later.person.name)
+      or was.any(earlier => earlier.id == later.id and earlier.person.name == later.person.name)
+  })
 }
 
 fn keeps_wording(was: Arrangement, now: Arrangement) -> Bool {

@@ -121,6 +121,36 @@ test "twins that the first release let in don't lock their file" {
   expect broken_by_saving(:staff, before, family) == rule
 }
 
+test "a new or changed name has a visible letter or digit, and a saved one may stay" {
+  blank: Text = "\u{3164}"
+  var family = family_of([relative("Sam", "sibling")])
+  var asked = Arrangement { plan: Plan { title: "Cremation" } }
+  before = book_of(family, asked)
+  var kinds = usual_ranking, user_name: Text = "Bo"
+  match each(0..7) {
+    0 => family.deceased.name = blank
+    1 => family.relatives[0].person.name = blank
+    2 => family.relatives.push(relative(blank, "child"))
+    3 => asked.plan.title = blank
+    4 => kinds[0].name = blank
+    5 => kinds.push(Kinship { id: "cousin", name: blank })
+    else => user_name = blank
+  }
+
+  var named = book_of(family, asked)
+  named.ranking = kinds
+  named.names.put("bo", user_name)
+  expect broken_rule(:director, each(before, State {}), db => { db = copy named })
+    == "a new or changed name has a visible letter or digit"
+
+  family.deceased.notes = "A veteran"
+  family.relatives[0].person.contact = "555 0100"
+  asked.plan.details = "Abroad"
+  expect broken_by_saving(:staff, named, family) == ""
+  expect broken_by_arranging(:staff, named, asked) == ""
+  expect broken_rule(:director, named, db => db.ranking.reverse()) == ""
+}
+
 test "every relative has a place in the ranking" {
   rule = "every relative has a place in the ranking"
   with_friend = Family { ..hales(), relatives: [relative("Flo", "friend")] }
