@@ -4,10 +4,13 @@ import server/backend { Password, Session, User }
 import ../share/joining { anyone_may_join }
 import ./access { Action }
 import ./account_mail
+import ./book
+import ./naming
 import ./roles { Role }
 import ./state { database, State }
 
-pub type UserName = state.UserName
+// As it's typed. This lets an invisible name through to `naming.check`, which says what's wrong.
+pub type UserName = book.Name
 
 pub fn name_of(db: State, user_id: Str) -> Text { db.names.get(user_id) else "" }
 
@@ -34,6 +37,7 @@ export mutation join(
   safe to repeat
 
   if not anyone_may_join { fail calls.forbidden("You need an invitation to join.") }
+  naming.check(name)
   account_mail.check_can_send()
   backend.sign_up_with_code(edit session, email, password, code, database, (draft, user) => {
     draft.state.names.insert(user.id, name)

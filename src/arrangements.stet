@@ -4,9 +4,12 @@ import server/backend { Tx, User }
 import ./access
 import ./book { Arrangement, Plan, Reason }
 import ./history
+import ./naming
 import ./state { State }
 
 export mutation add(user: User, edit db: State, edit tx: Tx, id: Text, plan: Plan) {
+  access.permit(user.role, :keep_book)
+  naming.check(plan.title, field: "title")
   number = db.arrangements.count_under(id)
   check_plan(db, user, id, number, plan)
   if db.arrangements.has((id, number)) {
@@ -34,6 +37,7 @@ export mutation change(
     )
   }
 
+  naming.check(plan.title, saved: was.plan.title, field: "title")
   check_plan(db, user, id, number, plan)
   db.put_arrangement(id, number, Arrangement { ..was, plan })
   history.write(edit db, edit tx, id, "Changed {was.plan.title} to {describe(plan)}")

@@ -9,6 +9,7 @@ import server/backend { Tx, User }
 import ./access
 import ./book { Deceased, Family }
 import ./history
+import ./naming
 import ./state { State }
 
 pub data FamilyRow { id: Text, name: Text, died_on: time.Date, relative_count: Int }
@@ -50,6 +51,8 @@ fn mentions(family: Family, word: Str) -> Bool {
 export mutation open(user: User, edit db: State, edit tx: Tx, deceased: Deceased) -> Text {
   id = tx.new_id()
   if db.families.has(id) { panic("a new id is never in use") }
+  access.permit(user.role, :keep_book)
+  naming.check(deceased.name)
   check_has_no_other_file(db, user, id, deceased)
   check_date(deceased.died_on, tx.now)
   db.put_family(id, Family { deceased })
@@ -67,6 +70,7 @@ export mutation correct(
   var family = access.family(db, user, id)
   deceased = change.over(family.deceased)
   if deceased == family.deceased { return deceased }
+  naming.check(deceased.name, saved: family.deceased.name)
 
   // Another name or date could turn a consent about one death into a consent about another.
   if deceased.death() != family.deceased.death() and is_answered(db, user, id) {

@@ -1,4 +1,5 @@
 import calls { Edit }
+import test_tabs { css, open_tab }
 import server/scenarios { anonymous }
 import ./account
 import ./arrangements
@@ -64,6 +65,52 @@ test "a name with no visible letter or digit is refused everywhere" with scenari
         expect give_name(office, call, name) fails e and e.message == refusal
       }
     }
+  })
+}
+
+test "each form says why it refuses such a name" with scenarios, test_tabs {
+  play(() => {
+    tab = widowed().directors_tab()
+    (field, button) = match each(0..7) {
+      0 => {
+        tab.click("Edit file")
+        ("Name of the deceased", "Save")
+      }
+      1 => {
+        tab.click("Add a relative")
+        tab.type("Relationship", "Sibling")
+        ("Full name", "Add")
+      }
+      2 => {
+        tab.click("Add an arrangement")
+        ("Arrangement", "Add")
+      }
+      3 => {
+        tab.visit("/ranking")
+        ("Another kind of relationship", "Add")
+      }
+      4 => {
+        tab.visit("/ranking")
+        tab.click("Rename Parent")
+        ("Name", "Save")
+      }
+      5 => {
+        tab.visit("/people")
+        tab.type("Their email", "bo@example.com")
+        ("Their name", "Invite")
+      }
+      else => {
+        tab.click("Sign out")
+        tab.click("Create an account")
+        tab.type("Email", "cy@example.com")
+        tab.type("Password", "a-password")
+        ("Name", "Join")
+      }
+    }
+
+    tab.type(field, "\u{200b}")
+    tab.click(button)
+    expect tab.has_text(css("body"), refusal)
   })
 }
 

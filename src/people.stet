@@ -9,6 +9,7 @@ import server/password_reset
 import ./access
 import ./account { UserName }
 import ./account_mail
+import ./naming
 import ./roles { Role }
 import ./state { database, State }
 
@@ -62,6 +63,7 @@ Invitation is backend.Change {
     access.permit(staff.role, :manage_accounts)
     member = password_reset.invite(edit tx, @email, members.as_staff(staff), database)
     members.set_role(edit tx, member.id, @role.rank(), members.as_staff(staff), database)
+    naming.check(@name, saved: db.names.get(member.id))
     db.names.put(member.id, @name)
   }
 }

@@ -6,6 +6,7 @@ import ./access
 import ./book { Name }
 import ./entitlement
 import ./kinship { Kinship }
+import ./naming
 import ./state { State }
 import ./suspensions
 
@@ -17,6 +18,7 @@ export query list(user: User, db: State) -> List<Kinship> {
 // A new kind goes last, where it displaces nobody.
 export mutation add(user: User, edit db: State, edit tx: Tx, name: Name) {
   access.permit(user.role, :rank)
+  naming.check(name)
   kinship = Kinship { id: tx.new_id(), name }
   check_name_is_free(db.ranking, kinship)
   db.ranking.push(kinship)
@@ -26,6 +28,7 @@ export mutation rename(user: User, edit db: State, id: Text, change: Edit<Name>)
   access.permit(user.role, :rank)
   at = position(db.ranking, id)
   name = change.over(db.ranking[at].name)
+  naming.check(name, saved: db.ranking[at].name)
   check_name_is_free(db.ranking, Kinship { id, name })
   db.ranking[at].name = name
   name

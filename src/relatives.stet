@@ -6,6 +6,7 @@ import ./book { Family, Person, Reason, Relative, Remark, Removal }
 import ./entitlement
 import ./history
 import ./kinship { Kinship, rank_of, relationship }
+import ./naming
 import ./state { State }
 import ./suspensions
 
@@ -39,6 +40,7 @@ export mutation add(user: User, edit db: State, edit tx: Tx, id: Text, person: P
   }
 
   var family = access.family(db, user, id)
+  naming.check(person.name)
   relative = Relative { id: tx.new_id(), person }
   if has_answered(db, user, id, relative.id) { panic("a new id is never in use") }
   check_can_list(db.ranking, family, relative)
@@ -65,6 +67,7 @@ export mutation correct(
   was = copy family.relatives[at].person
   person = change.over(was)
   if person == was { return person }
+  naming.check(person.name, saved: was.name)
 
   // A new name could turn one person's consent into another's.
   if person.name != was.name and has_answered(db, user, id, relative_id) {
