@@ -1,0 +1,109 @@
+// These scenes start on a book that was saved before earlier objections were kept, or blank names
+// refused. It holds:
+// - Walter Hale's file. Mary and Sam objected to Viewing and to Cremation. Viewing was withdrawn,
+//   Sam was removed, Mary consented to Cremation and to Flowers, and Flowers was carried out.
+// - A file whose deceased, one relative and two arrangements have blank names. The relative has
+//   consented to the first.
+// - A kind of relationship with a blank name, and a director with one, who signs in as bo.
+import calls { Edit }
+import test_tabs { css }
+import server/scenarios { wait }
+import ./account { signed_in }
+import ./arrangements
+import ./book { Deceased, Person, Plan }
+import ./carrying_out
+import ./desk
+import ./families
+import ./main { play_with }
+import ./office { day, Office }
+import ./ranking
+import ./relatives
+
+const journal: [u8] = embed "older_book.journal"
+const blank = "\u{200b}"
+
+fn play(scene: fn()) {
+  play_with([("data/state.0", []), ("data/state.1", journal)], () => {
+    // A scene saved it, so for a day the server would take this one's calls for repeats of those.
+    wait(48h)
+    scene()
+  })
+}
+
+fn file_of(name: Str) -> Office {
+  (director, ann) = (signed_in("admin"), signed_in("ann"))
+  row = ann.send(Server.desk.list()).first_where(it => it.deceased == name) else panic("no file")
+  Office { director, ann, id: row.family_id }
+}
+
+test "what was left standing on something withdrawn shows, but not on a record already fixed"
+    with scenarios, test_tabs {
+  play(() => {
+    office = file_of("Walter Hale")
+    expect office.statuses() == [:withdrawn, :ready, :carried_out]
+    tab = office.directors_tab()
+    tab.click("Carry out Cremation")
+    tab.click("Mark as carried out")
+    tab.click("Record of Cremation")
+    expect tab.texts(css(".earlier-objections strong"))
+      == ["Mary Hale", "A relative who has been removed"]
+    expect tab.texts(css(".earlier-objections .note"))
+      == ["No viewing", "Not wanted", "Not like this", "Not wanted"]
+
+    flowers = office.director.send(Server.carrying_out.record(office.id, 2))
+    expect flowers.earlier_objections.is_empty()
+    expect flowers.tally.consenting().map(voice => voice.name) == ["Mary Hale"]
+  })
+}
+
+test "a blank name that's already saved blocks no other change" with scenarios {
+  play(() => {
+    office = file_of(blank)
+    Office { ann, director, id } = office
+    (deceased, relative) = (office.file().deceased, office.relative(blank))
+    _ = ann.send(Server.families.correct(id, Edit.of(deceased, Deceased {
+      ..deceased,
+      notes: "A veteran",
+    })))
+
+    with_phone = Person { ..relative.person, contact: "555 0100" }
+    _ = ann.send(Server.relatives.correct(id, relative.id, Edit.of(relative.person, with_phone)))
+    dated = Plan { title: blank, planned_for: day("2027-03-05") }
+    _ = ann.send(Server.arrangements.change(id, 0, Edit.of(Plan { title: blank }, dated)))
+    office.list([("Sam", "sibling")])
+    office.arrange("Ashes")
+    office.answer(blank, :objects, [2])
+    director.send(Server.ranking.add("Cousin"))
+    order = director.send(Server.ranking.list()).map(kind => kind.id)
+    director.send(Server.ranking.reorder(order, order.reversed()))
+    director.send(Server.ranking.reorder(order.reversed(), order))
+    signed_in("bo").send(office.marking())
+    expect office.statuses() == [:carried_out, :awaiting, :opposed]
+  })
+}
+
+test "it can be corrected, though not to another blank one" with scenarios {
+  play(() => {
+    office = file_of(blank)
+    Office { director, id, .. } = office
+    (deceased, relative) = (office.file().deceased, office.relative(blank))
+    kind = copy office.file().ranking[8]
+    name = each("Ida", "?")
+    for reply in [
+      director.post_call(Server.families.correct(id, Edit.of(deceased, Deceased {
+        ..deceased,
+        name,
+      }))),
+      director.post_call(Server.relatives.correct(id, relative.id, Edit.of(relative.person, Person {
+        ..relative.person,
+        name,
+      }))),
+      director.post_call(
+        Server.arrangements.change(id, 1, Edit.of(Plan { title: "\u{2800}" }, Plan { title: name }))
+      ),
+      director.post_call(Server.ranking.rename(kind.id, Edit.of(kind.name, name))),
+    ] {
+      expect reply.status() == if name == "Ida" { 200 } else { 400 }
+    }
+  })
+}
