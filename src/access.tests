@@ -28,7 +28,7 @@ test "each route keeps users apart" with scenarios {
 test "only a director can tell what someone's email address is" with scenarios {
   set_time_limit(5m)
   two_worlds.run(play, worlds => {
-    (admin, (bo, _)) = (signed_in("admin"), invited("bo"))
+    (admin, (bo, bo_id)) = (signed_in("admin"), invited("bo"))
     _ = worlds.secretly_either(
       owner: admin,
       outsiders: [bo, anonymous()],
@@ -37,6 +37,7 @@ test "only a director can tell what someone's email address is" with scenarios {
     )
     for outsider in [bo, anonymous()] {
       _ = outsider.post_call(Server.ranking.reorder(usual_order(), usual_order()))
+      _ = outsider.post_call(Server.people.correct_name(bo_id, "Bob"))
     }
   })
 }

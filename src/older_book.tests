@@ -16,6 +16,7 @@ import ./desk
 import ./families
 import ./main { play_with }
 import ./office { day, Office }
+import ./people
 import ./ranking
 import ./relatives
 
@@ -105,5 +106,31 @@ test "it can be corrected, though not to another blank one" with scenarios {
     ] {
       expect reply.status() == if name == "Ida" { 200 } else { 400 }
     }
+  })
+}
+
+test "a director corrects an account's blank name, and no other" with scenarios, test_tabs {
+  play(() => {
+    (director, ann) = (signed_in(each("admin", "bo")), signed_in("ann"))
+    everyone = director.send(Server.people.list())
+    for person in everyone {
+      correcting = Server.people.correct_name(person.id, "Mal")
+      expect ann.send(correcting) fails e and e.message == "Only a director can manage accounts."
+      if person.email != "bo@example.com" {
+        expect director.send(correcting) fails e
+          and e.message == "That account doesn't need a name."
+      }
+    }
+
+    tab = director.open_tab("/people")
+    expect tab.count(css("button", text: "Correct the name")) == 1
+    tab.click("Correct the name of bo@example.com")
+    tab.type("Name", "?")
+    tab.click("Save")
+    expect tab.is_visible("A name needs at least one visible letter or digit.")
+    tab.type("Name", "Bo Lind")
+    tab.click("Save")
+    expect signed_in("bo").send(Server.account.my_name()) == "Bo Lind"
+    expect tab.count(css("dialog")) == 0 and tab.count(css("button", text: "Correct the name")) == 0
   })
 }

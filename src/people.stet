@@ -3,6 +3,7 @@
 //
 // Nothing here sets a password or an address, since whoever can do that can sign in as anyone, and
 // read what's private to them. People choose their own passwords, by a link that's mailed to them.
+import calls
 import server/backend { After, Staff, Tx }
 import server/members
 import server/password_reset
@@ -33,6 +34,7 @@ pub data Person {
   is_invited: Bool,
   is_disabled: Bool,
   may_change: Bool,
+  needs_name: Bool,
 }
 
 export query list(staff: Staff) -> List<Person> {
@@ -45,7 +47,20 @@ export query list(staff: Staff) -> List<Person> {
     is_invited: member.invited,
     is_disabled: member.disabled,
     may_change: member.id != staff.id,
+    needs_name: needs_name(database.state(), member.id),
   })
+}
+
+fn needs_name(db: State, id: Str) -> Bool {
+  db.names.get(id) is some(name) and not naming.is_legible(name)
+}
+
+// For an account that an earlier release saved with a blank name, which may be the director's own.
+export mutation correct_name(staff: Staff, edit db: State, id: Text, name: UserName) {
+  access.permit(staff.role, :manage_accounts)
+  if not needs_name(db, id) { fail calls.invalid("That account doesn't need a name.") }
+  naming.check(name)
+  db.names.put(id, name)
 }
 
 // Adds a member, and mails them a link. Until they've used it, inviting them again sends a new one.

@@ -5,7 +5,7 @@ import icons { Icon }
 import widgets/menus
 import ../../src/people { Person }
 import ../../src/roles { Role }
-import ./forms { Field }
+import ./forms { Field, FormButtons, FormDialog }
 import ./layout { Shell }
 
 view PeopleScreen() at "/people" in Shell {
@@ -54,6 +54,7 @@ view PersonRow(person: Person) {
   <li tabindex="-1">
     <Avatar name={person.name}/>
     <div><strong>{person.name}</strong><small>{person.email}</small></div>
+    if person.needs_name { <CorrectNameButton person={person}/> }
     if person.is_invited { <span class="badge">"invited"</span> }
     if person.is_disabled { <span class="badge danger">"disabled"</span> }
     if person.role is :waiting {
@@ -69,6 +70,30 @@ view PersonRow(person: Person) {
     }
     if person.may_change { <PersonMenu person={person}/> }
   </li>
+}
+
+view CorrectNameButton(person: Person) {
+  var is_correcting = false
+
+  <button
+    class="small"
+    aria-label="Correct the name of {person.email}"
+    on.click={@is_correcting = true}
+  >
+    "Correct the name"
+  </button>
+  if @is_correcting {
+    <FormDialog
+      title="Correct the name of {person.email}"
+      hint="What they've already recorded keeps the name that it has."
+      on.close={@is_correcting = false}
+    >
+      <form on.submit={await Server.people.correct_name(person.id, form)}>
+        <Field label="Name" name="name" required autocomplete="off"/>
+        <FormButtons accept="Save" on.dismiss={@is_correcting = false}/>
+      </form>
+    </FormDialog>
+  }
 }
 
 view PersonMenu(person: Person) {
