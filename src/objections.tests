@@ -299,3 +299,29 @@ test "its maker is named as she's listed now, or was when she was removed" with 
     expect lines(office, 1) == expected
   })
 }
+
+test "it can be carried out with more earlier objections than an ordinary request holds"
+    with scenarios {
+  set_time_limit(2m)
+  play(() => {
+    office = opposed()
+    (numbers, note) = (List.filled_by(20, i => i + 1), "🕯".repeat(1_000))
+    for number in numbers { office.arrange("Service {number}") }
+    for _ in 0..13 {
+      for stance in [Stance.objects, :undecided] {
+        office.ann.send(office.answering("Cal Hale", stance, numbers, note))
+      }
+    }
+
+    for item in office.file().arrangements[1..] {
+      office.ann.send(
+        Server.arrangements.withdraw(office.id, item.number, Seen.of(item.plan), "No")
+      )
+    }
+
+    mary_says(office, :consents, "")
+    office.director.send(office.marking())
+    expect office.director.send(Server.carrying_out.record(office.id, 0)).earlier_objections.size
+      == 261
+  })
+}

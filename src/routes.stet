@@ -28,7 +28,9 @@ pub fn add(edit router: backend.Router) {
   account.add_routes(edit router)
   answers.add_routes(edit router)
   arrangements.add_routes(edit router)
-  carrying_out.add_routes(edit router)
+
+  // The director's screen sends back every earlier objection, and nothing can shorten that list.
+  router.with(http.Options { max_body: 32_000_000 }, group => carrying_out.add_routes(edit group))
   desk.add_routes(edit router)
   families.add_routes(edit router)
   file.add_routes(edit router)
