@@ -29,7 +29,8 @@ export mutation add(user: User, edit db: State, edit tx: Tx, id: Text, person: P
     }
   }
 
-  // The deceased and the other relatives stay as they were, as `State.rules` needs.
+  // The deceased and the other relatives stay as they were, and the new name is legible, as
+  // `State.rules` needs.
   claim if succeeds { db.families.differs_only_at((old db).families, id) }
   claim if succeeds {
     (old db).family_at(id) is some(was)
@@ -37,6 +38,7 @@ export mutation add(user: User, edit db: State, edit tx: Tx, id: Text, person: P
       and identical(now.deceased, was.deceased)
       and identical(now.removals, was.removals)
       and (old db).still_lists(id, was.relatives, now.relatives)
+      and state.adds_only_legible(was.relatives, now.relatives)
   }
 
   var family = access.family(db, user, id)
@@ -49,6 +51,7 @@ export mutation add(user: User, edit db: State, edit tx: Tx, id: Text, person: P
   family.relatives.push(relative)
   prove every i, earlier in listed { identical(family.relatives[i], earlier) }
   prove db.still_lists(id, listed, family.relatives)
+  prove state.adds_only_legible(listed, family.relatives)
   db.put_family(id, family)
   suspensions.review_and_write(edit db, edit tx, user, id, "Added {describe(db.ranking, person)}.")
   proof newcomer_suspends_each(old db, db, id, newcomer)
@@ -106,12 +109,14 @@ export mutation remove(
   seen: Seen<Relative>,
   reason: Reason,
 ) {
-  // They're remembered, and nobody else is removed, as `State.rules` needs.
+  // They're remembered, and no name changes, as `State.rules` needs.
   claim if succeeds { db.families.differs_only_at((old db).families, id) }
   claim if succeeds {
     (old db).family_at(id) is some(was)
       and db.family_at(id) is some(now)
+      and identical(now.deceased, was.deceased)
       and state.remembers_everyone(was, now)
+      and state.adds_only_legible(was.relatives, now.relatives)
   }
 
   var family = access.family(db, user, id)
@@ -133,7 +138,9 @@ fn strike_off(
   open_numbers: List<Int>,
 ) {
   require at < family.relatives.size
+  claim identical(family.deceased, old family.deceased)
   claim state.remembers_everyone(old family, family)
+  claim state.adds_only_legible(old family.relatives, family.relatives)
 
   spec listed = family.relatives
   removed = family.relatives.remove(at)
@@ -147,6 +154,10 @@ fn strike_off(
 
   prove every i, earlier in listed {
     i == at or family.relatives[if i < at { i } else { i - 1 }].id == earlier.id
+  }
+
+  prove every i, later in family.relatives {
+    identical(later, listed[if i < at { i } else { i + 1 }])
   }
 
   prove family.removals.any(

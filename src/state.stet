@@ -161,13 +161,15 @@ pub State is saved_state.Stored {
 
     are_legible = names.all_new_values(before.names, name => name, name => is_legible(name))
       and ranking.all(kind => before.ranking.has(kind) or is_legible(kind.name))
+      and families.all_new_values(
+        before.families,
+        row => peek(row).deceased.name,
+        name => is_legible(name),
+      )
       and families.all_changes(before.families, (_, was, now) => {
         later = now else return true
-        earlier = was else return is_legible(peek(later).deceased.name)
-          and adds_only_legible([], peek(later).relatives)
-        name = peek(later).deceased.name
-        (name == peek(earlier).deceased.name or is_legible(name))
-          and adds_only_legible(peek(earlier).relatives, peek(later).relatives)
+        earlier = was else return adds_only_legible([], peek(later).relatives)
+        adds_only_legible(peek(earlier).relatives, peek(later).relatives)
       })
       and arrangements.all_new_values(
         before.arrangements,
