@@ -8,7 +8,7 @@ A funeral home's record of which relatives may authorize each arrangement, and w
 - An objection that was replaced, or whose maker was removed, under a release that didn't keep earlier objections is in the history alone. One left standing on an arrangement that such a release withdrew does show. If that release also removed its maker, it shows on a withdrawn arrangement without their name, as ended by the withdrawal, even if the removal came first. Records that were already fixed have no earlier objections.
 - Look-alike letters from other alphabets are different letters. "Cal" with a Cyrillic "а" counts as another person.
 - A record can still rely on a blank name that was saved before those were refused, so correct it first.
-- Carrying out sends back all that the director was shown, and is refused past 32 MB. That's over 3,500 earlier objections with the longest notes. A file repeats those from withdrawn arrangements on each open one, and won't open if that comes to some 100 MB.
+- Carrying out sends back all that the director was shown, and is refused past 32 MB. That's thousands of earlier objections with the longest notes. A file repeats those from withdrawn arrangements on each open one. It opened with 60 MB of them, and not with 150 MB.
 
 ## Starting it
     ADMIN_EMAIL=you@example.com ADMIN_PASSWORD=choose-a-password stet run --watch
