@@ -23,15 +23,17 @@ import ./relatives
 const journal: [u8] = embed "older_book.journal"
 const blank = "\u{200b}"
 
-fn play(scene: fn()) {
-  play_with([("data/state.0", []), ("data/state.1", journal)], () => {
+fn play(scene: fn()) { play_on(journal, scene) }
+
+pub fn play_on(saved: [u8], scene: fn()) {
+  play_with([("data/state.0", []), ("data/state.1", saved)], () => {
     // A scene saved it, so for a day the server would take this one's calls for repeats of those.
     wait(48h)
     scene()
   })
 }
 
-fn file_of(name: Str) -> Office {
+pub fn file_of(name: Str) -> Office {
   (director, ann) = (signed_in("admin"), signed_in("ann"))
   row = ann.send(Server.desk.list()).first_where(it => it.deceased == name) else panic("no file")
   Office { director, ann, id: row.family_id }
