@@ -10,6 +10,7 @@ import ./state { State }
 pub table Action  | least_role: Role | refusal: Str {
   keep_book       | :staff           | "A director has to let you in before you can use the book."
   rank            | :director        | "Only a director can change the ranking."
+  set_standard    | :director        | "Only a director can change the standard for a search."
   remove_relative | :director        | "Only a director can remove a relative."
   demote_relative | :director        | "Only a director can move a relative further down the ranking."
   rename_relative | :director        | "Only a director can rename someone whose answer is on record."

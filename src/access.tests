@@ -1,16 +1,17 @@
-import calls { Seen }
+import calls { Edit, ExportCall, Seen }
 import server/access_test { Customer }
 import server/scenarios { anonymous }
 import server/two_worlds
 import ./account { joined, signed_in }
 import ./arrangements
-import ./book { Person, Plan }
+import ./book { Person, Plan, Standard }
 import ./families
 import ./main { play }
 import ./office { deceased, Office }
 import ./people { invited }
 import ./ranking { usual_order }
 import ./relatives
+import ./standard
 
 // This fails if a user can see or change what's another's, or use what's only for staff. It finds
 // each export by itself. Its `people` have joined, and are waiting to be let in.
@@ -59,6 +60,7 @@ test "an outsider can't tell what a relative said" with scenarios {
     )
     for outsider in outsiders {
       for attempt in attempts { _ = outsider.post_call(attempt) }
+      _ = outsider.post_call(changing_the_standard())
     }
   })
 }
@@ -67,13 +69,18 @@ test "an outsider can't tell what a relative said" with scenarios {
 test "an outsider can't tell that a file has been opened" with scenarios {
   set_time_limit(5m)
   two_worlds.run(play, worlds => {
-    (ann, _) = invited("ann")
+    ((ann, _), outsiders) = (invited("ann"), [joined("mal"), anonymous()])
     _ = worlds.secretly(
       owner: ann,
-      outsiders: [joined("mal"), anonymous()],
+      outsiders: outsiders,
       () => ann.post_call(Server.families.open(deceased("Walter Hale"))),
     )
+    for outsider in outsiders { _ = outsider.post_call(changing_the_standard()) }
   })
+}
+
+fn changing_the_standard() -> ExportCall<Standard> {
+  Server.standard.change(Edit.of(Standard {}, Standard { hours: 0 }))
 }
 
 test "an outsider who knows every id still can't change a file" with scenarios {
@@ -97,7 +104,8 @@ test "an outsider who knows every id still can't change a file" with scenarios {
   })
 }
 
-const only_for_directors = "/_calls/people/* /_calls/ranking/* except /_calls/ranking/list"
+const only_for_directors =
+  "/_calls/people/* /_calls/standard/change /_calls/ranking/* except /_calls/ranking/list"
 
 // This is worded so that a route that's added later has to refuse outsiders too.
 const only_for_staff =

@@ -1,4 +1,5 @@
 // What the book holds about each family. A form shows the message that follows each `where`.
+import json { Json }
 import text_search
 import time
 import unicode
@@ -68,6 +69,16 @@ pub data EarlierObjection {
   objection: Answer,
   ending: Ending,
 }
+
+pub type AttemptCount = Int where 1 <= it <= 10, "Enter 1 to 10 attempts."
+pub type MeansCount = Int where 1 <= it <= 4, "Enter 1 to 4 means."
+pub type Hours = Int where 0 <= it <= 720, "Enter 0 to 720 hours."
+
+// The least that a complete search has. The hours are from its first attempt to its last.
+pub data Standard { attempts: AttemptCount = 3, means: MeansCount = 2, hours: Hours = 48 }
+
+// The page gets all of it.
+pub Standard is Json
 
 // A copy of how things stood when an arrangement was carried out.
 pub data Record {

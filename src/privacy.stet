@@ -8,7 +8,7 @@ import ../share/consent { Stance }
 import ./access { Action }
 import ./answers { Interview }
 import ./arrangements
-import ./book { Deceased, Name, Note, Person, Plan, Reason, Relative }
+import ./book { Deceased, Name, Note, Person, Plan, Reason, Relative, Standard }
 import ./carrying_out
 import ./desk
 import ./families
@@ -17,6 +17,7 @@ import ./history
 import ./ranking
 import ./relatives
 import ./roles { Role }
+import ./standard
 import ./standing { Standing }
 import ./state { State }
 
@@ -39,6 +40,7 @@ pub fn queries_tell_nothing(
     and is_refused(:keep_book, () => history.of_family(user, db, id))
     and is_refused(:keep_book, () => ranking.list(user, db))
     and is_refused(:rank, () => ranking.preview(user, db, order))
+    and is_refused(:keep_book, () => standard.show(user, db))
 }
 
 // Every mutation of the book, with its arguments. Add a case for each new one.
@@ -57,6 +59,7 @@ pub type Change =
   | rename_kinship(Edit<Name>)
   | remove_kinship(Seen<Name>)
   | reorder(List<Text>, List<Text>)
+  | set_standard(Edit<Standard>)
 
 // So does each mutation.
 pub fn mutations_tell_nothing(
@@ -69,12 +72,13 @@ pub fn mutations_tell_nothing(
   claim result
 
   if user.role >= Role.staff.rank() { return true }
-  is_of_ranking =
-    change is :add_kinship(_) | :rename_kinship(_) | :remove_kinship(_) | :reorder(_, _)
-  is_refused(
-    if is_of_ranking { :rank } else { :keep_book },
-    () => make(user, edit db, edit tx, id, change),
-  )
+  action: Action = match change {
+    :add_kinship(_) | :rename_kinship(_) | :remove_kinship(_) | :reorder(_, _) => :rank
+    :set_standard(_) => :set_standard
+    else => :keep_book
+  }
+
+  is_refused(action, () => make(user, edit db, edit tx, id, change))
 }
 
 fn make(user: User, edit db: State, edit tx: Tx, id: Text, change: Change) {
@@ -97,6 +101,7 @@ fn make(user: User, edit db: State, edit tx: Tx, id: Text, change: Change) {
     :rename_kinship(edited) => _ = ranking.rename(user, edit db, id, edited)
     :remove_kinship(seen) => ranking.remove(user, edit db, id, seen)
     :reorder(was, order) => ranking.reorder(user, edit db, edit tx, was, order)
+    :set_standard(edited) => _ = standard.change(user, edit db, edited)
   }
 }
 

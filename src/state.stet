@@ -8,7 +8,7 @@ import server/saved_state
 import server/store
 import ../share/consent { Answer, Stamp }
 import ./book {
-  Answers, Arrangement, EarlierObjection, Entry, Family, Progress, Relative, Replacement,
+  Answers, Arrangement, EarlierObjection, Entry, Family, Progress, Relative, Replacement, Standard,
 }
 import ./entitlement
 import ./kinship { Kinship, rank_of, usual_ranking }
@@ -27,6 +27,7 @@ pub type State {
   // By user id. Show these to others, and not email addresses.
   pub names: store.Table<Text, UserName> = store.Table(),
   pub ranking: List<Kinship> = usual_ranking,
+  pub standard: Standard = Standard {},
   pub families: store.Table<Text, Private<Family>> = store.Table(),  // by id
 
   // Other modules edit these through `put_arrangement` and `put_answer`.
@@ -130,7 +131,7 @@ pub State is saved_state.Stored {
   // nothing is saved. Each `proved require` shows that no mutation can break its rule.
   fn rules(before: State, after: State, edit tx: saved_state.Tx) {
     // A new table won't compile until it's listed here. Give it a rule, or write `name: _`.
-    State { names, ranking, families, arrangements, history } = after
+    State { names, ranking, standard, families, arrangements, history } = after
 
     only_own_name = names.all_changes(before.names, (member_id, _, _) => member_id == tx.user_id)
     tx.guard_rule(
@@ -183,6 +184,10 @@ pub State is saved_state.Stored {
     may_rank = ranking == before.ranking or tx.role >= Role.director.rank()
     kept_ranking = tx.keeps_rule("only a director can change the ranking", may_rank)
     proved require kept_ranking
+
+    may_set_standard = standard == before.standard or tx.role >= Role.director.rank()
+    kept_standard = tx.keeps_rule("only a director can change the standard", may_set_standard)
+    proved require kept_standard
 
     is_staff = tx.role >= Role.staff.rank()
     by_staff = families.all_changes(before.families, (_, _, _) => is_staff)

@@ -102,6 +102,12 @@ test "only a director can change the ranking" {
     == "only a director can change the ranking"
 }
 
+test "only a director can change the standard" {
+  expect broken_rule(:director, sample(), db => { db.standard.hours = 0 }) == ""
+  expect broken_rule(:staff, sample(), db => { db.standard.hours = 0 })
+    == "only a director can change the standard"
+}
+
 test "nobody is listed twice in a family" {
   var family = hales()
   twin = each(relative("CAL", "agent"), relative("(Cal)", "agent"), Relative {

@@ -13,6 +13,7 @@ import ./ranking_screen
 import ./record_screen
 import ./reset_screens
 import ./sign_in { SignInForm }
+import ./standard_screen
 
 // The page's settings, which an ordinary app leaves as they are.
 const config = site.Config {}

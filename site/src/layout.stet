@@ -49,6 +49,9 @@ pub view Shell(children: view()) in Layout {
           <NavLink href="/ranking" section="ranking">
             <Icon name={icons.list_ordered}/>"Ranking"
           </NavLink>
+          <NavLink href="/standard" section="standard">
+            <Icon name={icons.search}/>"Standard"
+          </NavLink>
         }
         if @allowed.has(:manage_accounts) {
           <NavLink href="/people" section="people"><Icon name={icons.key_round}/>"People"</NavLink>
