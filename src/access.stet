@@ -3,7 +3,7 @@
 import calls
 import server/backend { User }
 import server/private_rows { Private }
-import ./book { Arrangement, Entry, Family }
+import ./book { Arrangement, Entry, Family, Searches }
 import ./roles { Role }
 import ./state { State }
 
@@ -14,6 +14,7 @@ pub table Action  | least_role: Role | refusal: Str {
   remove_relative | :director        | "Only a director can remove a relative."
   demote_relative | :director        | "Only a director can move a relative further down the ranking."
   rename_relative | :director        | "Only a director can rename someone whose answer is on record."
+  rename_sought   | :director        | "Only a director can rename someone once an attempt to reach them is logged."
   change_deceased | :director        | "Only a director can change who has died, once an answer is on record."
   carry_out       | :director        | "Only a director can mark an arrangement as carried out."
   manage_accounts | :director        | "Only a director can manage accounts."
@@ -105,6 +106,11 @@ pub fn open_arrangement(db: State, user: User, family_id: Str, number: Int) -> A
     :withdrawn(_) => fail calls.invalid("{found.plan.title} has been withdrawn.")
     :carried_out(_) => fail calls.invalid("{found.plan.title} has already been carried out.")
   }
+}
+
+pub fn searches(db: State, user: User, family_id: Str) -> Searches {
+  permit(user.role, :keep_book)
+  unseal(user, db.searches.get(family_id) else return Searches {})
 }
 
 // Gives the oldest entry first.

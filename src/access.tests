@@ -95,6 +95,7 @@ test "an outsider who knows every id still can't change a file" with scenarios {
       Server.arrangements.add(office.id, Plan { title: "Burial" }),
       Server.arrangements.withdraw(office.id, 0, Seen.of(Plan { title: "Cremation" }), "No"),
       office.answering("Eve", :objects),
+      office.logging("Eve", :phone),
       office.marking(),
     ] {
       expect anonymous().send(attempt) fails e and e.kind is :signed_out

@@ -3,7 +3,7 @@ import calls { Seen }
 import server/backend { Tx, User }
 import ../share/consent { Answer, Stamp, Stance }
 import ./access
-import ./book { Arrangement, Death, Deceased, Note, Relative }
+import ./book { Arrangement, Death, Deceased, Note, Relative, Search }
 import ./history
 import ./relatives
 import ./state { State }
@@ -100,13 +100,33 @@ export mutation record(
 
   // Whatever they were reached about, they're now available to decide the rest too.
   if stance is not :unreachable {
-    missed = wait_for_again(edit db, user, id, relative.id, answer.stamp)
-    if not missed.is_empty() {
-      line += "\nNow that they've been reached, they have yet to decide on {missed}."
-    }
+    line += count_as_reached(edit db, user, id, relative.id, answer.stamp)
   }
 
   suspensions.review_and_write(edit db, edit tx, user, id, line)
+}
+
+// Ends a relative's search, and gives them back their say. Returns any lines that this adds to the
+// history.
+pub fn count_as_reached(
+  edit db: State,
+  user: User,
+  id: Str,
+  relative_id: Str,
+  stamp: Stamp,
+) -> Text {
+  var searches = access.searches(db, user, id), lines = ""
+  if searches.by_relative.has(relative_id) {
+    searches.by_relative[relative_id] = Search {}
+    db.put_searches(id, searches)
+  }
+
+  missed = wait_for_again(edit db, user, id, relative_id, stamp)
+  if not missed.is_empty() {
+    lines += "\nNow that they've been reached, they have yet to decide on {missed}."
+  }
+
+  lines
 }
 
 fn titles_of(db: State, user: User, id: Str, numbers: [Int]) -> Text {
@@ -144,7 +164,7 @@ fn wait_for_again(edit db: State, user: User, id: Str, relative_id: Str, stamp: 
 }
 
 fn found(stamp: Stamp) -> Answer {
-  Answer { stance: :undecided, note: "Has since been reached about something else.", stamp }
+  Answer { stance: :undecided, note: "Has since been reached.", stamp }
 }
 
 fn out_of_reach_for(db: State, user: User, id: Str, relative_id: Str) -> List<Int> {

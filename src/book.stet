@@ -4,6 +4,7 @@ import text_search
 import time
 import unicode
 import ../share/consent { Answer, Stamp, Tally }
+import ../share/means { Means }
 
 pub type Name = Text
   where not unicode.trim(it).is_empty() and it.char_count() <= 100,
@@ -68,6 +69,23 @@ pub data EarlierObjection {
   title: Text,
   objection: Answer,
   ending: Ending,
+}
+
+pub type AttemptNote = Text
+  where not unicode.trim(it).is_empty() and it.char_count() <= 1_000,
+    "Say what happened, in up to 1,000 characters."
+
+// An attempt to reach a relative that failed. The stamp is that of whoever logged it.
+pub data Attempt { means: Means, note: Text, stamp: Stamp }
+
+// What has been tried since a relative was last reached, oldest first. The history has the rest.
+pub data Search { attempts: List<Attempt> = [] }
+
+// A family's searches. A relative is here from their first attempt on, even if that reached them.
+pub data Searches { by_relative: Map<Text, Search> = Map() }
+
+pub fn Searches.of(self, relative_id: Str) -> Search {
+  @by_relative.get(relative_id) else Search {}
 }
 
 pub type AttemptCount = Int where 1 <= it <= 10, "Enter 1 to 10 attempts."

@@ -2,8 +2,9 @@
 import server/backend { User }
 import ./access
 import ./answers { Interview }
-import ./book { Arrangement, Deceased, Relative }
+import ./book { Arrangement, Attempt, Deceased, Relative, Search, Standard }
 import ./kinship { Kinship }
+import ./shortfall { Shortfall }
 import ./standing { Standing }
 import ./state { State }
 
@@ -16,13 +17,26 @@ pub data File {
   arrangements: List<Standing>,
 }
 
-pub data Member { relative: Relative, relationship: Text, rank: Size, interview: Interview }
+pub data Member {
+  relative: Relative,
+  relationship: Text,
+  rank: Size,
+  interview: Interview,
+  search: SearchReport?,
+}
+
+// A search of at least one attempt. It's complete if it has no shortfall.
+pub data SearchReport { attempts: List<Attempt>, shortfall: Shortfall? }
 
 export query show(user: User, db: State, id: Text) -> File {
   family = access.family(db, user, id)
   arrangements = access.arrangements(db, user, id)
-  var members =
-    family.relatives.map(relative => Member(db.ranking, family.deceased, relative, arrangements))
+  searches = access.searches(db, user, id)
+  var members = family.relatives.map(relative => {
+    report = report_on(db.standard, searches.of(relative.id))
+    Member(db.ranking, family.deceased, relative, arrangements, report)
+  })
+
   members.sort_by(member => member.rank)
   File {
     id,
@@ -40,11 +54,18 @@ fn Member.new(
   deceased: Deceased,
   relative: Relative,
   arrangements: [(Int, Arrangement)],
+  take search: SearchReport?,
 ) -> Member {
   Member {
     relative,
     relationship: kinship.relationship(ranking, relative.person),
     rank: kinship.rank_of(ranking, relative.person),
     interview: Interview(deceased, relative, arrangements),
+    search,
   }
+}
+
+fn report_on(standard: Standard, search: Search) -> SearchReport? {
+  if search.attempts.is_empty() { return none }
+  SearchReport { attempts: search.attempts, shortfall: shortfall.of(standard, search.attempts) }
 }

@@ -26,8 +26,9 @@ claim never uses private_rows.read_as except [
   state.State.invariants,
 ]
 
-// No other mutation or job adds, alters or drops a relative's answer.
-claim never uses state.State.put_answer except [answers.record]
+// No other mutation or job adds, alters or drops a relative's answer. Reaching someone replaces
+// only a saved "Can't be reached".
+claim never uses state.State.put_answer except [answers.record, answers.count_as_reached]
 
 fn main() {
   system.private_file_modes()  // so that this machine's other users can't read what it saves

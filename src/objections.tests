@@ -4,13 +4,11 @@ import test_tabs { css }
 import server/scenarios { becomes_true, kill, start, wait }
 import ../share/consent { Stance }
 import ./arrangements
-import ./book { Person }
 import ./carrying_out
 import ./families
 import ./main { play }
 import ./office { deceased, Office }
 import ./ranking
-import ./relatives
 
 // The widow objects to the cremation, and the son consents.
 fn opposed() -> Office {
@@ -31,16 +29,6 @@ fn withdraw(office: Office, number: Int, reason: Str) {
   office.ann.send(Server.arrangements.withdraw(office.id, number, Seen.of(plan), reason))
 }
 
-fn remove(office: Office, name: Str, reason: Str) {
-  office.director.send(Server.relatives.remove(office.id, Seen.of(office.relative(name)), reason))
-}
-
-fn rename(office: Office, was: Str, name: Str) {
-  relative = office.relative(was)
-  change = Edit.of(relative.person, Person { ..relative.person, name })
-  _ = office.director.send(Server.relatives.correct(office.id, relative.id, change))
-}
-
 // An arrangement's earlier objections, each as one line.
 fn lines(office: Office, number: Int = 0) -> List<Text> {
   office.file().arrangements[number].earlier_objections.map(it => {
@@ -52,11 +40,6 @@ fn lines(office: Office, number: Int = 0) -> List<Text> {
 
     "{it.name}, {it.relationship}, {it.title}: {it.objection.note}. {ending}"
   })
-}
-
-// Who is entitled to decide it.
-fn deciding(office: Office, number: Int = 0) -> List<Text> {
-  office.file().arrangements[number].tally.entitled.map(voice => voice.name)
 }
 
 const marys = "Mary Hale, Spouse or partner, Cremation: He wanted burial."
@@ -73,7 +56,7 @@ test "however an objection ends, the director is shown it and the record prints 
         "Replaced by “No answer yet” Thinking it over Recorded by ann"
       }
       "removed" => {
-        remove(office, "Mary Hale", "Divorced in 2019")
+        office.remove("Mary Hale", "Divorced in 2019")
         "Ended by their removal from the family Divorced in 2019 Recorded by Director"
       }
       else => {
@@ -124,7 +107,7 @@ test "an objection that's set to No answer yet is kept, through a restart too" w
     mary_says(office, :undecided, "Thinking it over")
     office.answer("Mary Hale", :unreachable)
     expected: List<Text> = ["{marys} No answer yet by ann: Thinking it over"]
-    expect office.statuses() == [:ready] and deciding(office) == ["Cal Hale"]
+    expect office.statuses() == [:ready] and office.deciding() == ["Cal Hale"]
     expect lines(office) == expected
 
     if each(false, true) { office.director.send(office.marking()) }
@@ -137,7 +120,7 @@ test "an objection that's set to No answer yet is kept, through a restart too" w
 test "an objection outlasts its maker's removal, and listing her again" with scenarios {
   play(() => {
     office = opposed()
-    remove(office, "Mary Hale", "Divorced in 2019")
+    office.remove("Mary Hale", "Divorced in 2019")
     expected: List<Text> = ["{marys} Removed by Director: Divorced in 2019"]
     expect office.statuses() == [:ready] and lines(office) == expected
 
@@ -174,7 +157,7 @@ test "an objection that's repeated still stands, and each one that ends is liste
     mary_says(office, :consents, "All right")
     mary_says(office, :objects, "Changed my mind")
     mary_says(office, :consents, "Go ahead")
-    expect office.statuses() == [:ready] and deciding(office) == ["Mary Hale"]
+    expect office.statuses() == [:ready] and office.deciding() == ["Mary Hale"]
     expect lines(office) == [
       "Mary Hale, Spouse or partner, Cremation: Still no. Consents by ann: All right",
       "Mary Hale, Spouse or partner, Cremation: Changed my mind. Consents by ann: Go ahead",
@@ -247,7 +230,7 @@ test "a record keeps its earlier objections, and doesn't pass them on" with scen
     office.answer("Mary Hale", :steps_aside)
     office.director.send(office.marking())
     fixed = office.director.send(Server.carrying_out.record(office.id, 0))
-    rename(office, "Mary Hale", "Mary Ann Hale")
+    _ = office.director.send(office.renaming("Mary Hale", "Mary Ann Hale"))
     office.arrange("Viewing")
     office.answer("Cal Hale", :objects, [1])
     withdraw(office, 1, "Not wanted")
@@ -270,7 +253,7 @@ test "an objection is listed once, with what first ended it" with scenarios {
     for step in steps.words() {
       match step {
         "reset" => mary_says(office, :undecided, "Unsure")
-        "remove" => remove(office, "Mary Hale", "Divorced")
+        "remove" => office.remove("Mary Hale", "Divorced")
         else => withdraw(office, 0, "Start again")
       }
     }
@@ -285,7 +268,7 @@ test "its maker is named as she's listed now, or was when she was removed" with 
     office = opposed()
     withdraw(office, 0, "Start again")
     office.arrange("Cremation")
-    rename(office, "Mary Hale", "Mary Ann Hale")
+    _ = office.director.send(office.renaming("Mary Hale", "Mary Ann Hale"))
     _ = office.director.send(
       Server.ranking.rename("spouse", Edit.of("Spouse or partner", "Spouse"))
     )
@@ -294,7 +277,7 @@ test "its maker is named as she's listed now, or was when she was removed" with 
     ]
     expect lines(office, 1) == expected
 
-    remove(office, "Mary Ann Hale", "Divorced")
+    office.remove("Mary Ann Hale", "Divorced")
     office.director.send(Server.ranking.remove("spouse", Seen.of("Spouse")))
     expect lines(office, 1) == expected
   })

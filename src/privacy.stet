@@ -5,10 +5,11 @@ import error
 import extra/data_table { Query }
 import server/backend { Tx, User }
 import ../share/consent { Stance }
+import ../share/means { Means }
 import ./access { Action }
 import ./answers { Interview }
 import ./arrangements
-import ./book { Deceased, Name, Note, Person, Plan, Reason, Relative, Standard }
+import ./book { AttemptNote, Deceased, Name, Note, Person, Plan, Reason, Relative, Standard }
 import ./carrying_out
 import ./desk
 import ./families
@@ -17,6 +18,7 @@ import ./history
 import ./ranking
 import ./relatives
 import ./roles { Role }
+import ./searches
 import ./standard
 import ./standing { Standing }
 import ./state { State }
@@ -54,6 +56,7 @@ pub type Change =
   | change_arrangement(Int, Edit<Plan>)
   | withdraw(Int, Seen<Plan>, Reason)
   | answer(Seen<Interview>, List<Int>, Stance, Note)
+  | log_attempt(Text, Seen<Name>, Means, Bool, AttemptNote)
   | carry_out(Seen<Standing>, Note)
   | add_kinship(Name)
   | rename_kinship(Edit<Name>)
@@ -96,6 +99,8 @@ fn make(user: User, edit db: State, edit tx: Tx, id: Text, change: Change) {
       arrangements.withdraw(user, edit db, edit tx, id, number, seen, reason)
     :answer(seen, numbers, stance, note) =>
       answers.record(user, edit db, edit tx, id, seen, numbers, stance, note)
+    :log_attempt(whose, seen, means, was_reached, note) =>
+      searches.log(user, edit db, edit tx, id, whose, seen, means, was_reached, note)
     :carry_out(seen, note) => carrying_out.mark(user, edit db, edit tx, id, seen, note)
     :add_kinship(name) => ranking.add(user, edit db, edit tx, name)
     :rename_kinship(edited) => _ = ranking.rename(user, edit db, id, edited)

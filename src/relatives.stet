@@ -77,6 +77,11 @@ export mutation correct(
     access.permit(user.role, :rename_relative)
   }
 
+  // Or the search for one person into a search for another.
+  if person.name != was.name and access.searches(db, user, id).by_relative.has(relative_id) {
+    access.permit(user.role, :rename_sought)
+  }
+
   check_can_list(db.ranking, family, Relative { id: relative_id, person })
 
   // Moving someone down can hand the decision to others, just as removing them can.

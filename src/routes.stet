@@ -14,6 +14,7 @@ import ./people
 import ./ranking
 import ./relatives
 import ./reset
+import ./searches
 import ./standard
 import ./state { database }
 
@@ -40,6 +41,7 @@ pub fn add(edit router: backend.Router) {
   ranking.add_routes(edit router)
   relatives.add_routes(edit router)
   reset.add_routes(edit router)
+  searches.add_routes(edit router)
   standard.add_routes(edit router)
   backend.add_sign_out(edit router, database)
   router.background(() => account_mail.send_codes(database))

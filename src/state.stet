@@ -8,7 +8,8 @@ import server/saved_state
 import server/store
 import ../share/consent { Answer, Stamp }
 import ./book {
-  Answers, Arrangement, EarlierObjection, Entry, Family, Progress, Relative, Replacement, Standard,
+  Answers, Arrangement, EarlierObjection, Entry, Family, Progress, Relative, Replacement, Searches,
+  Standard,
 }
 import ./entitlement
 import ./kinship { Kinship, rank_of, usual_ranking }
@@ -33,6 +34,9 @@ pub type State {
   // Other modules edit these through `put_arrangement` and `put_answer`.
   pub readonly arrangements: Arrangements = store.Table(),
 
+  // By the family's id. A family has no row until its first attempt is logged.
+  pub searches: store.Table<Text, Private<Searches>> = store.Table(),
+
   // By the family's id, and then in the order that they were written.
   pub history: store.Table<(Text, Text), Private<Entry>> = store.Table(),
 }
@@ -54,6 +58,10 @@ pub ArrangementIndexes is store.Indexes<(Text, Int), Private<Arrangement>> {
 
 pub fn State.put_family(edit self, id: Str, take family: Family) {
   @families.put(id, Private(funeral_home, family))
+}
+
+pub fn State.put_searches(edit self, family_id: Str, take searches: Searches) {
+  @searches.put(family_id, Private(funeral_home, searches))
 }
 
 // Every caller has to prove that it leaves the answers and the replaced objections alone, so a new
@@ -131,7 +139,7 @@ pub State is saved_state.Stored {
   // nothing is saved. Each `proved require` shows that no mutation can break its rule.
   fn rules(before: State, after: State, edit tx: saved_state.Tx) {
     // A new table won't compile until it's listed here. Give it a rule, or write `name: _`.
-    State { names, ranking, standard, families, arrangements, history } = after
+    State { names, ranking, standard, families, arrangements, searches, history } = after
 
     only_own_name = names.all_changes(before.names, (member_id, _, _) => member_id == tx.user_id)
     tx.guard_rule(
@@ -192,6 +200,7 @@ pub State is saved_state.Stored {
     is_staff = tx.role >= Role.staff.rank()
     by_staff = families.all_changes(before.families, (_, _, _) => is_staff)
       and arrangements.all_changes(before.arrangements, (_, _, _) => is_staff)
+      and searches.all_changes(before.searches, (_, _, _) => is_staff)
     kept_by_staff = tx.keeps_rule("only staff can change a family's file", by_staff)
     proved require kept_by_staff
 
@@ -292,6 +301,7 @@ pub State is saved_state.Stored {
         before.arrangements,
         (key, _, _) => after.has_news_of(key.0, before),
       )
+      and searches.all_changes(before.searches, (id, _, _) => after.has_news_of(id, before))
     kept_written = tx.keeps_rule("every change to a file is written in its history", is_written)
     proved require kept_written
 

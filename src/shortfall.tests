@@ -1,0 +1,36 @@
+import ../share/consent { Stamp }
+
+fn at(time: Duration) -> Moment { Moment.epoch() + time }
+
+fn search_of(tries: [(Means, Duration)]) -> List<Attempt> {
+  tries.map(((means, time)) => Attempt {
+    means,
+    note: "No reply",
+    stamp: Stamp { name: "Ann", at: at(time) },
+  })
+}
+
+test "exactly 48 hours is enough, and a moment less isn't" {
+  expect of(Standard {}, search_of([(:phone, 0s), (:letter, 1h), (:phone, 48h)])) is none
+  expect of(Standard {}, search_of([(:phone, 0s), (:letter, 1h), (:phone, 48h - 1us)]))
+    == Shortfall { attempts: 0, means: 0, from: at(48h) }
+}
+
+test "each part of the standard is needed by itself" {
+  expect of(Standard {}, search_of([(:phone, 0s), (:letter, 48h)]))
+    == Shortfall { attempts: 1, means: 0, from: none }
+  expect of(Standard {}, search_of([(:phone, 0s), (:phone, 1h), (:phone, 48h)]))
+    == Shortfall { attempts: 0, means: 1, from: none }
+}
+
+test "no standard is met by no attempts, and the least is met by one" {
+  least = Standard { attempts: 1, means: 1, hours: 0 }
+  expect of(least, []) == Shortfall { attempts: 1, means: 1, from: none }
+  expect of(least, search_of([(:visit, 0s)])) is none
+}
+
+test "a clock that's set back adds no hours" {
+  tries = search_of([(:phone, 100h), (:letter, 1h), (:phone, 2h)])
+  expect of(Standard {}, tries) == Shortfall { attempts: 0, means: 0, from: at(148h) }
+  expect of(Standard { hours: 0 }, tries) is none
+}
