@@ -91,6 +91,14 @@ h4 {
 }
 .seat-undecided { box-shadow: inset 0 0 0 1px var(--input) }
 
+/* Searches */
+.relatives li { align-items: start }
+.search { margin-block-start: 0.5rem; font-size: 0.875rem }
+.search details { border: 0; margin: 0; padding: 0 }
+.search summary { padding-block: 0.25rem; color: var(--muted-foreground); font-weight: 400 }
+.search-buttons { margin-block-start: 0.5rem; --gap: 0.5rem }
+.event { break-inside: avoid }
+
 /* The printed record */
 .record {
   inline-size: 100%;

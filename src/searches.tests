@@ -1,8 +1,59 @@
 import tasks
-import server/scenarios { kill, start }
+import test_tabs { BrowserTab, css }
+import server/scenarios { kill, start, wait }
 import ../share/consent { Stance }
 import ./main { play }
 import ./office { awaiting_mary, mary, Office }
+
+fn log_by_form(tab: BrowserTab, means: Means, outcome: Str = "Not reached") {
+  for target in ["Log an attempt to reach Mary Hale", means.label, outcome] { tab.click(target) }
+  tab.type("Note", "No reply")
+  tab.click("Log the attempt")
+}
+
+test "the file and the first screen show what a search still lacks" with scenarios, test_tabs {
+  play(() => {
+    office = awaiting_mary()
+    for (pause, means, progress) in [
+      (0s, Means.phone, "lacks 2 attempts, 1 means and an attempt from Mar 3, 2027, 9:00 AM on"),
+      (1h, Means.phone, "lacks 1 attempt, 1 means and an attempt from Mar 3, 2027, 9:00 AM on"),
+      (46h + 59m, Means.letter, "lacks an attempt from Mar 3, 2027, 9:00 AM on"),
+      (48h, Means.visit, "complete"),
+    ] {
+      wait(pause)
+      tab = office.anns_tab()
+      log_by_form(tab, means)
+      expect tab.texts(css(".search > p")) == ["Search {progress}."]
+      tab.visit("/")
+      expect tab.texts(css(".sought")) == ["Mary Hale: Search {progress}."]
+      tab.close()  // An open one would ask for news all through the pause.
+    }
+
+    file = office.anns_tab()
+    file.click("4 failed attempts")
+    expect file.texts(css(".search .event"))[2]
+      == "Not reached by letter No reply Recorded by ann · Mar 3, 2027, 8:59 AM"
+    expect file.texts(css(".badge")) == ["Awaiting consent"]
+
+    // Eli is further in line, so his search is in the file alone.
+    office.miss("Eli")
+    log_by_form(file, :message, "Reached")
+    expect file.count(css(".search")) == 1 and not office.ann.open_tab("/").is_visible("Searches")
+  })
+}
+
+test "the form asks for a note" with scenarios, test_tabs {
+  play(() => {
+    office = awaiting_mary()
+    tab = office.anns_tab()
+    for target in ["Log an attempt to reach Mary Hale", "Phone", "Not reached", "Log the attempt"] {
+      tab.click(target)
+    }
+
+    expect tab.is_visible("Say what happened, in up to 1,000 characters.")
+    expect office.search(mary) is none
+  })
+}
 
 test "an attempt needs a note but no open arrangement, and goes in the history" with scenarios {
   play(() => {

@@ -5,6 +5,7 @@ import ../../src/desk { DeskRow }
 import ./deceased_forms { OpenFileButton }
 import ./indicators { Meter, PlannedDate, StatusBadge }
 import ./layout { Shell }
+import ./wording
 
 const open_statuses: List<Status> = Status.all.filter(each_status => each_status.is_open())
 
@@ -45,7 +46,8 @@ view DeskTable(rows: List<DeskRow>) {
     data_table.column("status", "Status", options: @options, cell_class: "card-top"),
     data_table.column("consents", "Consents", has_data: false),
     data_table.column("missing", "Yet to agree", sortable: false, cell_class: "wrap"),
-  ]
+    data_table.column("searches", "Searches", cell_class: "wrap", has_data: false),
+  ].filter(column => column.field != "searches" or rows.any(row => not row.searches.is_empty()))
   live table = data_table.table(
     rows,
     row => "{row.family_id}/{row.number}",
@@ -62,6 +64,11 @@ view DeskTable(rows: List<DeskRow>) {
         }
         "status" => <StatusBadge of={row.status}/>
         "consents" => <Meter stances={row.stances}/>
+        "searches" => {
+          for i, sought in row.searches key i {
+            <p class="sought">"{sought.name}: {wording.progress(sought.shortfall)}"</p>
+          }
+        }
         else => "{@table.cell_text(row, field)}"
       }
     }

@@ -49,7 +49,7 @@ view EndingEvent(ending: Ending) {
   }
 }
 
-view Event(what: Str, note: Str, stamp: Stamp) {
+pub view Event(what: Str, note: Str, stamp: Stamp) {
   <div class="event">
     <p>{what}</p>
     if not note.is_blank() { <p class="typed note">{note}</p> }

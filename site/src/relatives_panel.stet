@@ -2,7 +2,10 @@
 import icons { Icon }
 import widgets/menus
 import ../../src/file { File, Member }
+import ./attempt_form { AttemptDialog }
 import ./relative_forms { AddRelativeDialog, EditRelativeDialog, RemoveRelativeDialog }
+import ./search_details { Attempts }
+import ./wording
 
 pub view RelativesPanel(family: File, may_remove: Bool) {
   var is_adding = false
@@ -40,6 +43,7 @@ view MemberRow(family: File, member: Member, may_remove: Bool) {
       <strong>{@person.name}</strong>
       <small>{member.relationship}</small>
       if not @person.contact.is_blank() { <small>{@person.contact}</small> }
+      <SearchPanel family_id={family.id} member={member}/>
     </div>
     <menus.Menu class="ghost icon small" aria-label="More for {@person.name}">
       view label() { <Icon name={icons.ellipsis}/> }
@@ -63,4 +67,31 @@ view MemberRow(family: File, member: Member, may_remove: Bool) {
       />
     }
   </li>
+}
+
+view SearchPanel(family_id: Text, member: Member) {
+  live name = member.relative.person.name
+  var is_logging = false
+
+  if member.search is some(search) {
+    <div class="search">
+      <p>{wording.progress(search.shortfall)}</p>
+      <details>
+        <summary>{search.attempts.size.with_noun("failed attempt", "failed attempts")}</summary>
+        <Attempts attempts={search.attempts}/>
+      </details>
+    </div>
+  }
+  <div class="row search-buttons">
+    <button
+      class="small"
+      aria-label="Log an attempt to reach {@name}"
+      on.click={@is_logging = true}
+    >
+      "Log an attempt"
+    </button>
+  </div>
+  if @is_logging {
+    <AttemptDialog family_id={family_id} member={member} on.close={@is_logging = false}/>
+  }
 }
