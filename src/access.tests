@@ -96,6 +96,8 @@ test "an outsider who knows every id still can't change a file" with scenarios {
       Server.arrangements.withdraw(office.id, 0, Seen.of(Plan { title: "Cremation" }), "No"),
       office.answering("Eve", :objects),
       office.logging("Eve", :phone),
+      office.passing_over("Eve"),
+      office.passing_over_early("Eve"),
       office.marking(),
     ] {
       expect anonymous().send(attempt) fails e and e.kind is :signed_out

@@ -116,7 +116,11 @@ pub fn count_as_reached(
   stamp: Stamp,
 ) -> Text {
   var searches = access.searches(db, user, id), lines = ""
-  if searches.by_relative.has(relative_id) {
+  if searches.by_relative.get(relative_id) is some(search) {
+    if search.in_full is not none or not search.early.is_empty() {
+      lines += "\nThey're no longer passed over."
+    }
+
     searches.by_relative[relative_id] = Search {}
     db.put_searches(id, searches)
   }

@@ -37,6 +37,12 @@ export mutation change(
     )
   }
 
+  if was.had_early_passing and not plan.asks_the_same_as(was.plan) {
+    fail calls.invalid(
+      "A relative was passed over early for this as it's worded. To ask something else, withdraw it and add another."
+    )
+  }
+
   naming.check(plan.title, saved: was.plan.title, field: "title")
   check_plan(db, user, id, number, plan)
   db.put_arrangement(id, number, Arrangement { ..was, plan })

@@ -71,6 +71,9 @@ pub data EarlierObjection {
   ending: Ending,
 }
 
+// One of a relative's objections, to anything in their family. It has no ending while it stands.
+pub data Objection { title: Text, answer: Answer, ending: Ending? }
+
 pub type AttemptNote = Text
   where not unicode.trim(it).is_empty() and it.char_count() <= 1_000,
     "Say what happened, in up to 1,000 characters."
@@ -79,7 +82,17 @@ pub type AttemptNote = Text
 pub data Attempt { means: Means, note: Text, stamp: Stamp }
 
 // What has been tried since a relative was last reached, oldest first. The history has the rest.
-pub data Search { attempts: List<Attempt> = [] }
+// A director's reasons for passing them over are here too, so that those end with the search.
+pub data Search {
+  attempts: List<Attempt> = [],
+  in_full: Remark? = none,
+  early: Map<Int, Remark> = Map(),  // by the arrangement's number
+}
+
+// Why they're passed over for this arrangement. It's none if they aren't.
+pub fn Search.passing_for(self, number: Int) -> Remark? {
+  if @in_full is some(reason) { reason } else { @early.get(number) }
+}
 
 // A family's searches. A relative is here from their first attempt on, even if that reached them.
 pub data Searches { by_relative: Map<Text, Search> = Map() }
@@ -117,7 +130,10 @@ pub data Arrangement {
   replacements: List<Replacement> = [],
   progress: Progress = :never_authorized,
   stage: Stage = :open,
+  had_early_passing: Bool = false,  // This stays set after that relative is reached.
 }
+
+pub fn Arrangement.may_reword(self) -> Bool { @answers.is_empty() and not @had_early_passing }
 
 // One line of a family's history.
 pub data Entry { remark: Remark, user_id: Text }

@@ -2,6 +2,7 @@
 import calls { Seen }
 import server/backend { Tx, User }
 import ../share/consent { Tally }
+import ./absences
 import ./access
 import ./book { Arrangement, Note, Record }
 import ./entitlement
@@ -38,7 +39,7 @@ export mutation mark(
   // That's also how the book stands, as `State.rules` needs.
   claim if succeeds {
     db.arrangement_at(id, shown.number) is some(done)
-      and db.has_true_record(id, done, history.stamp(old db, old tx))
+      and db.has_true_record(id, shown.number, done, history.stamp(old db, old tx))
       and (old db).hides_no_objection(id, done)
   }
 
@@ -54,7 +55,14 @@ export mutation mark(
       and (old db).family_at(id) is some(saved_family)
       and (old db).arrangement_at(id, shown.number) is some(saved)
       and access.arrangements(old db, user, id) returns all_saved
-      and Standing((old db).ranking, saved_family, shown.number, saved, all_saved) returns current
+      and Standing(
+        (old db).ranking,
+        saved_family,
+        (old db).searches_at(id),
+        shown.number,
+        saved,
+        all_saved,
+      ) returns current
       and shown == current {
     succeeds
   }
@@ -63,9 +71,11 @@ export mutation mark(
   access.permit(user.role, :carry_out)
   number = seen.value.number
   was = access.open_arrangement(db, user, id, number)
-  tally = entitlement.tally(db.ranking, family.relatives, was.answers)
+  searches = access.searches(db, user, id)
+  tally =
+    entitlement.tally(db.ranking, family.relatives, absences.counted(searches, number, was.answers))
   if tally.verdict() is not :authorized { fail calls.invalid(why_not(was, tally)) }
-  now = Standing(db.ranking, family, number, was, access.arrangements(db, user, id))
+  now = Standing(db.ranking, family, searches, number, was, access.arrangements(db, user, id))
   seen.check_unchanged(now)
   prove was.plan == shown.plan and family.deceased == shown.deceased and tally == shown.tally
   prove state.tells_of_own(now.earlier_objections, family, was)
@@ -99,5 +109,6 @@ export query record(user: User, db: State, id: Text, number: Int) -> Standing {
   }
 
   family = access.family(db, user, id)
-  Standing(db.ranking, family, number, arrangement, access.arrangements(db, user, id))
+  searches = access.searches(db, user, id)
+  Standing(db.ranking, family, searches, number, arrangement, access.arrangements(db, user, id))
 }

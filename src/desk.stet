@@ -4,6 +4,7 @@ import time
 import server/backend { User }
 import ../share/consent { Stance, Voice }
 import ../share/status { Status }
+import ./absences
 import ./access
 import ./book { Arrangement, Family, Searches, Standard }
 import ./entitlement
@@ -54,7 +55,8 @@ fn DeskRow.new(
   number: Int,
   asked: Arrangement,
 ) -> DeskRow {
-  tally = entitlement.tally(ranking, family.relatives, asked.answers)
+  tally =
+    entitlement.tally(ranking, family.relatives, absences.counted(searches, number, asked.answers))
   entitled = tally.entitled
   DeskRow {
     family_id,

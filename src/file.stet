@@ -2,7 +2,8 @@
 import server/backend { User }
 import ./access
 import ./answers { Interview }
-import ./book { Arrangement, Attempt, Deceased, Relative, Search, Standard }
+import ./book { Arrangement, Deceased, Family, Relative, Search, Standard }
+import ./dossier { Dossier }
 import ./kinship { Kinship }
 import ./shortfall { Shortfall }
 import ./standing { Standing }
@@ -26,14 +27,14 @@ pub data Member {
 }
 
 // A search of at least one attempt. It's complete if it has no shortfall.
-pub data SearchReport { attempts: List<Attempt>, shortfall: Shortfall? }
+pub data SearchReport { dossier: Dossier, shortfall: Shortfall?, is_passed_over_in_full: Bool }
 
 export query show(user: User, db: State, id: Text) -> File {
   family = access.family(db, user, id)
   arrangements = access.arrangements(db, user, id)
   searches = access.searches(db, user, id)
   var members = family.relatives.map(relative => {
-    report = report_on(db.standard, searches.of(relative.id))
+    report = report_on(db.standard, family, arrangements, relative, searches.of(relative.id))
     Member(db.ranking, family.deceased, relative, arrangements, report)
   })
 
@@ -44,7 +45,7 @@ export query show(user: User, db: State, id: Text) -> File {
     ranking: db.ranking,
     members,
     arrangements: arrangements.map(
-      ((number, saved)) => Standing(db.ranking, family, number, saved, arrangements)
+      ((number, saved)) => Standing(db.ranking, family, searches, number, saved, arrangements)
     ),
   }
 }
@@ -65,7 +66,17 @@ fn Member.new(
   }
 }
 
-fn report_on(standard: Standard, search: Search) -> SearchReport? {
+fn report_on(
+  standard: Standard,
+  family: Family,
+  arrangements: [(Int, Arrangement)],
+  relative: Relative,
+  search: Search,
+) -> SearchReport? {
   if search.attempts.is_empty() { return none }
-  SearchReport { attempts: search.attempts, shortfall: shortfall.of(standard, search.attempts) }
+  SearchReport {
+    dossier: Dossier(family, arrangements, relative, search),
+    shortfall: shortfall.of(standard, search.attempts),
+    is_passed_over_in_full: search.in_full is not none,
+  }
 }

@@ -1,7 +1,7 @@
 // The objections that no longer stand, which a director has to know of before carrying out. They
 // have no part in who decides.
 import ../share/consent { Answer }
-import ./book { Arrangement, EarlierObjection, Ending, Family, Removal }
+import ./book { Arrangement, EarlierObjection, Ending, Family, Objection, Relative, Removal }
 import ./kinship { Kinship }
 import ./state { tells_of, tells_of_all, tells_of_own }
 
@@ -29,6 +29,41 @@ pub fn earlier(
   }
 
   found.sort_by(it => it.objection.stamp.at)
+  found
+}
+
+// Gives every objection that a relative has made to any of `arrangements`, standing or earlier,
+// oldest first. Someone who was removed under the same name is taken to be them.
+pub fn made_by(
+  family: Family,
+  arrangements: [(Int, Arrangement)],
+  relative: Relative,
+) -> List<Objection> {
+  key = book.name_key(relative.person.name)
+  var ids = family.removals.filter(it => book.name_key(it.name) == key).map(it => it.relative_id)
+  ids.push(relative.id)
+  var found = List<Objection>()
+  for (number, asked) in arrangements { found.append(made_to(family, number, asked, ids)) }
+  found.sort_by(it => it.answer.stamp.at)
+  found
+}
+
+fn made_to(family: Family, number: Int, asked: Arrangement, ids: [Text]) -> List<Objection> {
+  title = asked.plan.title
+  var found = asked.replacements
+    .filter(it => ids.has(it.relative_id))
+    .map(it => Objection { title, answer: it.objection, ending: :replaced(it.answer) })
+
+  for relative_id in ids {
+    if asked.answers.get(relative_id) is some(answer) and answer.stance is :objects {
+      found.push(Objection {
+        title,
+        answer,
+        ending: first_ending(family, number, asked, relative_id),
+      })
+    }
+  }
+
   found
 }
 

@@ -24,11 +24,6 @@ fn mary_says(office: Office, stance: Stance, note: Str) {
   office.ann.send(office.answering("Mary Hale", stance, note: note))
 }
 
-fn withdraw(office: Office, number: Int, reason: Str) {
-  plan = copy office.file().arrangements[number].plan
-  office.ann.send(Server.arrangements.withdraw(office.id, number, Seen.of(plan), reason))
-}
-
 // An arrangement's earlier objections, each as one line.
 fn lines(office: Office, number: Int = 0) -> List<Text> {
   office.file().arrangements[number].earlier_objections.map(it => {
@@ -60,7 +55,7 @@ test "however an objection ends, the director is shown it and the record prints 
         "Ended by their removal from the family Divorced in 2019 Recorded by Director"
       }
       else => {
-        withdraw(office, 0, "Start again")
+        office.withdraw(0, "Start again")
         office.arrange("Cremation")
         office.answer("Mary Hale", :unreachable, [1])
         office.answer("Cal Hale", :consents, [1])
@@ -137,7 +132,7 @@ test "an objection to something withdrawn shows throughout that family, and no o
     office = opposed()
     mosses = Office { ..office, id: office.ann.send(Server.families.open(deceased("Ida Moss"))) }
     mosses.arrange("Cremation")
-    withdraw(office, 0, "Start again")
+    office.withdraw(0, "Start again")
     office.arrange("Direct cremation")
     office.answer("Mary Hale", :unreachable, [1])
     office.answer("Cal Hale", :consents, [1])
@@ -182,7 +177,7 @@ test "it isn't carried out on earlier objections that the director wasn't shown"
     hers: Text = "{marys} Consents by ann: By phone"
     expect office.statuses()[0] is :ready and lines(office) == [hers]
     from_old_screen = office.marking()
-    withdraw(office, 1, "Not wanted")
+    office.withdraw(1, "Not wanted")
     expect office.director.send(from_old_screen) fails e and e.code == "changed_elsewhere"
     expect lines(office) == [hers, cals]
     office.director.send(office.marking())
@@ -197,7 +192,7 @@ test "if one appears under the director's eyes, their first press is stopped"
     (tab, objectors) = (office.directors_tab(), css("dialog .earlier-objections strong"))
     tab.click("Carry out Cremation")
     expect tab.texts(objectors) == ["Mary Hale"]
-    withdraw(office, 1, "Not wanted")
+    office.withdraw(1, "Not wanted")
     expect becomes_true(15s, () => tab.texts(objectors) == ["Mary Hale", "Cal Hale"])
     tab.click("Mark as carried out")
     expect tab.has_text(css("body"), "has changed since") and office.statuses()[0] is :ready
@@ -233,7 +228,7 @@ test "a record keeps its earlier objections, and doesn't pass them on" with scen
     _ = office.director.send(office.renaming("Mary Hale", "Mary Ann Hale"))
     office.arrange("Viewing")
     office.answer("Cal Hale", :objects, [1])
-    withdraw(office, 1, "Not wanted")
+    office.withdraw(1, "Not wanted")
     office.arrange("Ashes")
     expect office.director.send(Server.carrying_out.record(office.id, 0)) == fixed
     expect lines(office) == ["{marys} Steps aside by ann: By phone"] and lines(office, 2) == [cals]
@@ -254,7 +249,7 @@ test "an objection is listed once, with what first ended it" with scenarios {
       match step {
         "reset" => mary_says(office, :undecided, "Unsure")
         "remove" => office.remove("Mary Hale", "Divorced")
-        else => withdraw(office, 0, "Start again")
+        else => office.withdraw(0, "Start again")
       }
     }
 
@@ -266,7 +261,7 @@ test "an objection is listed once, with what first ended it" with scenarios {
 test "its maker is named as she's listed now, or was when she was removed" with scenarios {
   play(() => {
     office = opposed()
-    withdraw(office, 0, "Start again")
+    office.withdraw(0, "Start again")
     office.arrange("Cremation")
     _ = office.director.send(office.renaming("Mary Hale", "Mary Ann Hale"))
     _ = office.director.send(

@@ -9,14 +9,17 @@ import ../share/status { Status }
 import ./account { signed_in }
 import ./answers
 import ./arrangements
-import ./book { AttemptNote, Deceased, Person, Plan, Relative }
+import ./book { AttemptNote, Deceased, Person, Plan, Relative, Standard }
 import ./carrying_out
+import ./dossier { Dossier }
 import ./families
 import ./file { File, Member, SearchReport }
 import ./history
+import ./passing_over { EarlyCase }
 import ./people { invited }
 import ./relatives
 import ./searches
+import ./standard
 
 pub data Office { director: TestClient, ann: TestClient, id: Text }
 
@@ -79,6 +82,11 @@ pub fn Office.arrange(self, title: Str, planned_for: time.Date? = none) {
   @ann.send(Server.arrangements.add(@id, Plan { title, planned_for }))
 }
 
+pub fn Office.withdraw(self, number: Int, reason: Str = "Not wanted") {
+  plan = copy @file().arrangements[number].plan
+  @ann.send(Server.arrangements.withdraw(@id, number, Seen.of(plan), reason))
+}
+
 // The call that records an answer, from a screen that's up to date at this moment.
 pub fn Office.answering(
   self,
@@ -126,7 +134,41 @@ pub fn Office.search(self, name: Str) -> SearchReport? { @member(name).search }
 // The means of each attempt in their search.
 pub fn Office.tried(self, name: Str) -> List<Means> {
   search = @search(name) else return []
-  search.attempts.map(attempt => attempt.means)
+  search.dossier.attempts.map(attempt => attempt.means)
+}
+
+pub fn Office.set_standard(self, wanted: Standard) {
+  _ = @director.send(Server.standard.change(Edit.of(@ann.send(Server.standard.show()), wanted)))
+}
+
+// The file has no dossier for someone with no search. A caller could still make one up.
+pub fn Office.dossier(self, name: Str) -> Dossier {
+  member = @member(name)
+  member.search?.dossier
+    else Dossier { relative_id: member.relative.id, name, attempts: [], objections: [] }
+}
+
+// These two calls are from a screen that's up to date at this moment.
+pub fn Office.passing_over(self, name: Str) -> ExportCall<()> {
+  Server.passing_over.in_full(@id, Seen.of(@dossier(name)), "Moved abroad, no address")
+}
+
+pub fn Office.passing_over_early(self, name: Str, number: Int = 0) -> ExportCall<()> {
+  plan = copy @file().arrangements[number].plan
+  shown = EarlyCase { dossier: @dossier(name), number, title: plan.title, details: plan.details }
+  Server.passing_over.early(@id, Seen.of(shown), "It can't wait")
+}
+
+pub fn Office.pass_over(self, name: Str) { @director.send(@passing_over(name)) }
+
+pub fn Office.pass_over_early(self, name: Str, number: Int = 0) {
+  @director.send(@passing_over_early(name, number))
+}
+
+// How many of those entitled consent, as in "2 of 3".
+pub fn Office.count(self, number: Int = 0) -> Text {
+  tally = copy @file().arrangements[number].tally
+  "{tally.consenting().size} of {tally.entitled.size}"
 }
 
 // Who is entitled to decide it.

@@ -12,9 +12,11 @@ import ./arrangements
 import ./book { AttemptNote, Deceased, Name, Note, Person, Plan, Reason, Relative, Standard }
 import ./carrying_out
 import ./desk
+import ./dossier { Dossier }
 import ./families
 import ./file
 import ./history
+import ./passing_over { EarlyCase }
 import ./ranking
 import ./relatives
 import ./roles { Role }
@@ -57,6 +59,8 @@ pub type Change =
   | withdraw(Int, Seen<Plan>, Reason)
   | answer(Seen<Interview>, List<Int>, Stance, Note)
   | log_attempt(Text, Seen<Name>, Means, Bool, AttemptNote)
+  | pass_over(Seen<Dossier>, Reason)
+  | pass_over_early(Seen<EarlyCase>, Reason)
   | carry_out(Seen<Standing>, Note)
   | add_kinship(Name)
   | rename_kinship(Edit<Name>)
@@ -101,6 +105,8 @@ fn make(user: User, edit db: State, edit tx: Tx, id: Text, change: Change) {
       answers.record(user, edit db, edit tx, id, seen, numbers, stance, note)
     :log_attempt(whose, seen, means, was_reached, note) =>
       searches.log(user, edit db, edit tx, id, whose, seen, means, was_reached, note)
+    :pass_over(seen, reason) => passing_over.in_full(user, edit db, edit tx, id, seen, reason)
+    :pass_over_early(seen, reason) => passing_over.early(user, edit db, edit tx, id, seen, reason)
     :carry_out(seen, note) => carrying_out.mark(user, edit db, edit tx, id, seen, note)
     :add_kinship(name) => ranking.add(user, edit db, edit tx, name)
     :rename_kinship(edited) => _ = ranking.rename(user, edit db, id, edited)

@@ -2,6 +2,7 @@
 import calls { Edit, Seen }
 import server/backend { Tx, User }
 import ../share/consent
+import ./absences
 import ./access
 import ./book { Name }
 import ./entitlement
@@ -102,10 +103,12 @@ fn handovers(db: State, user: User, new_ranking: [Kinship]) -> List<Handover> {
   var found = List<Handover>()
   for family_id in access.active_families(db, user) {
     family = access.family(db, user, family_id)
+    searches = access.searches(db, user, family_id)
     for number in access.open_numbers(db, user, family_id) {
       arrangement = access.arrangement(db, user, family_id, number)
-      from = entitlement.tally(db.ranking, family.relatives, arrangement.answers).entitled
-      to = entitlement.tally(new_ranking, family.relatives, arrangement.answers).entitled
+      answers = absences.counted(searches, number, arrangement.answers)
+      from = entitlement.tally(db.ranking, family.relatives, answers).entitled
+      to = entitlement.tally(new_ranking, family.relatives, answers).entitled
       if from.map(voice => voice.id) == to.map(voice => voice.id) { continue }
       found.push(Handover {
         family_id,

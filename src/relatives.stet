@@ -1,6 +1,7 @@
 // Listing a family's members. Each `id` here is the family's.
 import calls { Edit, Seen }
 import server/backend { Tx, User }
+import ./absences
 import ./access
 import ./book { Family, Person, Reason, Relative, Remark, Removal }
 import ./entitlement
@@ -214,7 +215,12 @@ fn describe_change(ranking: [Kinship], was: Person, now: Person) -> Text {
 spec fn outranks_those_entitled(db: State, id: Str, number: Int, person: Person) -> Bool {
   db.family_at(id) is some(family)
     and db.arrangement_at(id, number) is some(asked)
-    and entitlement.would_take_over(db.ranking, family.relatives, asked.answers, person)
+    and entitlement.would_take_over(
+      db.ranking,
+      family.relatives,
+      absences.counted(db.searches_at(id), number, asked.answers),
+      person,
+    )
 }
 
 proof fn newcomer_suspends_each(before: State, after: State, id: Str, newcomer: Relative) {

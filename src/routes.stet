@@ -10,6 +10,7 @@ import ./desk
 import ./families
 import ./file
 import ./history
+import ./passing_over
 import ./people
 import ./ranking
 import ./relatives
@@ -31,8 +32,13 @@ pub fn add(edit router: backend.Router) {
   answers.add_routes(edit router)
   arrangements.add_routes(edit router)
 
-  // The director's screen sends back every earlier objection, and nothing can shorten that list.
-  router.with(http.Options { max_body: 32_000_000 }, group => carrying_out.add_routes(edit group))
+  // The director's screen sends back every objection and attempt, and they can't shorten those
+  // lists.
+  router.with(http.Options { max_body: 32_000_000 }, group => {
+    carrying_out.add_routes(edit group)
+    passing_over.add_routes(edit group)
+  })
+
   desk.add_routes(edit router)
   families.add_routes(edit router)
   file.add_routes(edit router)

@@ -2,7 +2,8 @@
 // afresh each time, so it can't be out of date.
 import ../share/consent { Tally }
 import ../share/status { Status }
-import ./book { Arrangement, Deceased, EarlierObjection, Family, Plan, Remark }
+import ./absences
+import ./book { Arrangement, Deceased, EarlierObjection, Family, Plan, Remark, Searches }
 import ./entitlement
 import ./kinship { Kinship }
 import ./objections
@@ -24,6 +25,7 @@ pub data Standing {
 pub fn Standing.new(
   ranking: [Kinship],
   family: Family,
+  searches: Searches,
   number: Int,
   arrangement: Arrangement,
   arrangements: [(Int, Arrangement)],
@@ -38,7 +40,11 @@ pub fn Standing.new(
   claim result.number == number and result.plan == arrangement.plan
   claim if arrangement.stage is :open {
     result.deceased == family.deceased
-      and result.tally == entitlement.tally(ranking, family.relatives, arrangement.answers)
+      and result.tally == entitlement.tally(
+        ranking,
+        family.relatives,
+        absences.counted(searches, number, arrangement.answers),
+      )
   }
 
   // An open one shows each objection to it that has ended, and each to something withdrawn.
@@ -51,11 +57,16 @@ pub fn Standing.new(
 
   claim (result.status is :ready)
     == (arrangement.stage is :open
-      and entitlement.has_majority(ranking, family.relatives, arrangement.answers))
+      and entitlement.has_majority(
+        ranking,
+        family.relatives,
+        absences.counted(searches, number, arrangement.answers),
+      ))
 
+  answers = absences.counted(searches, number, arrangement.answers)
   (deceased, tally) = match arrangement.stage {
     :carried_out(record) => (record.deceased, record.tally)
-    else => (family.deceased, entitlement.tally(ranking, family.relatives, arrangement.answers))
+    else => (family.deceased, entitlement.tally(ranking, family.relatives, answers))
   }
 
   earlier_objections: List<EarlierObjection> = match arrangement.stage {
@@ -72,7 +83,7 @@ pub fn Standing.new(
     tally,
     earlier_objections,
     remark: remark_on(arrangement),
-    may_reword: arrangement.answers.is_empty(),
+    may_reword: arrangement.may_reword(),
   }
 }
 

@@ -7,6 +7,7 @@ import server/private_rows { Private }
 import server/saved_state
 import server/store
 import ../share/consent { Answer, Stamp }
+import ./absences
 import ./book {
   Answers, Arrangement, EarlierObjection, Entry, Family, Progress, Relative, Replacement, Searches,
   Standard,
@@ -255,7 +256,7 @@ pub State is saved_state.Stored {
     stamp = Stamp { name: before.names.get(tx.user_id) else "", at: tx.now }
     was_authorized = arrangements.all_changes(before.arrangements, (key, _, now) => {
       later = now else return true
-      after.has_true_record(key.0, peek(later), stamp)
+      after.has_true_record(key.0, key.1, peek(later), stamp)
     })
 
     kept_authorized =
@@ -349,12 +350,24 @@ fn peek<T>(sealed: Private<T>) -> read T {
   sealed.read(private_rows.read_as(sealed.owner)) else never
 }
 
+fn State.searches_of(self, family_id: Str) -> Searches {
+  sealed = @searches.get(family_id) else return Searches {}
+  peek(sealed)
+}
+
 // If it's carried out, its record has to show the whole family as it is now, with a majority of
 // those entitled, and say who is marking it and when.
-pub fn State.has_true_record(self, family_id: Str, arrangement: Arrangement, stamp: Stamp) -> Bool {
+pub fn State.has_true_record(
+  self,
+  family_id: Str,
+  number: Int,
+  arrangement: Arrangement,
+  stamp: Stamp,
+) -> Bool {
   :carried_out(record) = arrangement.stage else return true
   family = @families.get(family_id) else return false
-  tally = entitlement.tally(@ranking, peek(family).relatives, arrangement.answers)
+  answers = absences.counted(@searches_of(family_id), number, arrangement.answers)
+  tally = entitlement.tally(@ranking, peek(family).relatives, answers)
   record.deceased == peek(family).deceased
     and record.tally == tally
     and record.tally.verdict() is :authorized

@@ -7,6 +7,10 @@ pub spec fn State.arrangement_at(self, family_id: Str, number: Int) -> Arrangeme
   peek(try @arrangements.row((family_id, number)))
 }
 
+pub spec fn State.searches_at(self, family_id: Str) -> Searches {
+  if @searches.row(family_id) is some(sealed) { peek(sealed) } else { Searches {} }
+}
+
 pub spec fn State.answer_at(self, family_id: Str, number: Int, relative_id: Str) -> Answer? {
   (try @arrangement_at(family_id, number)).answers.get(relative_id)
 }
@@ -31,7 +35,11 @@ pub spec fn State.is_out_of_reach(self, family_id: Str, number: Int, relative_id
 pub spec fn State.has_majority(self, family_id: Str, number: Int) -> Bool {
   @family_at(family_id) is some(family)
     and @arrangement_at(family_id, number) is some(asked)
-    and entitlement.has_majority(@ranking, family.relatives, asked.answers)
+    and entitlement.has_majority(
+      @ranking,
+      family.relatives,
+      absences.counted(@searches_at(family_id), number, asked.answers),
+    )
 }
 
 // This includes an answer to something that's been withdrawn or carried out.

@@ -1,6 +1,7 @@
 // Notes when an arrangement gains or loses its majority, so that people can see why something that
 // was ready no longer is. Whether it may be carried out never depends on these notes.
 import server/backend { Tx, User }
+import ./absences
 import ./access
 import ./book { Progress, Remark }
 import ./entitlement
@@ -76,6 +77,7 @@ fn news(db: State, user: User, family_id: Str, cause: Remark) -> List<(Int, Prog
   }
 
   family = access.family(db, user, family_id)
+  searches = access.searches(db, user, family_id)
   numbers = access.open_numbers(db, user, family_id)
   var found = List<(Int, Progress)>()
   for done, number in numbers {
@@ -86,7 +88,8 @@ fn news(db: State, user: User, family_id: Str, cause: Remark) -> List<(Int, Prog
     }
 
     arrangement = access.arrangement(db, user, family_id, number)
-    tally = entitlement.tally(db.ranking, family.relatives, arrangement.answers)
+    answers = absences.counted(searches, number, arrangement.answers)
+    tally = entitlement.tally(db.ranking, family.relatives, answers)
     match (arrangement.progress is :authorized, tally.verdict() is :authorized) {
       (false, true) => found.push((number, :authorized))
       (true, false) => found.push((number, :suspended(cause)))

@@ -43,7 +43,11 @@ pub view EditArrangementDialog(family_id: Text, item: Standing, on.close) {
   <FormDialog
     title="Edit an arrangement"
     hint={
-      if item.may_reword { "" } else { "A relative has answered, so only the date can change." }
+      if item.may_reword {
+        ""
+      } else {
+        "A relative has answered or was passed over early, so only the date can change."
+      }
     }
     on.close={on.close()}
   >

@@ -77,8 +77,10 @@ view SearchPanel(family_id: Text, member: Member) {
     <div class="search">
       <p>{wording.progress(search.shortfall)}</p>
       <details>
-        <summary>{search.attempts.size.with_noun("failed attempt", "failed attempts")}</summary>
-        <Attempts attempts={search.attempts}/>
+        <summary>
+          {search.dossier.attempts.size.with_noun("failed attempt", "failed attempts")}
+        </summary>
+        <Attempts attempts={search.dossier.attempts}/>
       </details>
     </div>
   }

@@ -1,0 +1,233 @@
+import calls { Edit }
+import tasks
+import server/scenarios { kill, start, wait }
+import ../share/consent { Stance }
+import ./arrangements
+import ./book { Plan, Standard }
+import ./desk
+import ./main { play }
+import ./office { awaiting_mary, day, mary, Office }
+import ./ranking { usual_order }
+
+const too_soon = "The search for Mary Hale doesn't meet the standard yet."
+
+// Adds an arrangement that Cal and Dee consent to.
+fn agree_on(office: Office, title: Str) {
+  office.arrange(title)
+  for name in ["Cal", "Dee"] { office.answer(name, :consents, [office.statuses().size - 1]) }
+}
+
+test "it takes a director, and a complete search, which waiting doesn't make" with scenarios {
+  play(() => {
+    office = awaiting_mary()
+    office.miss(mary)
+    wait(1h)
+    office.miss(mary)
+    wait(46h + 59m)
+    office.miss(mary, :letter)
+    wait(48h)
+    expect office.pass_over(mary) fails e and e.message == too_soon
+    office.miss(mary, :visit)
+    expect office.statuses() == [:awaiting] and office.deciding() == [mary]
+    for call in [office.passing_over(mary), office.passing_over_early(mary)] {
+      expect office.ann.send(call) fails e
+        and e.message == "Only a director can pass a relative over."
+    }
+
+    office.pass_over(mary)
+    kill()
+    start([])
+    expect office.statuses() == [:ready] and office.count() == "2 of 3"
+    expect office.ann.send(Server.desk.list()).map(row => row.status) == [:ready]
+    expect office.history()[0].lines() == [
+      "Passed over Mary Hale, after 4 failed attempts. “Moved abroad, no address”",
+      "Cremation is authorized.",
+    ]
+    expect office.pass_over(mary) fails e and e.message == "Mary Hale has already been passed over."
+  })
+}
+
+test "it covers what's added later, and reaching her ends it everywhere" with scenarios {
+  play(() => {
+    office = awaiting_mary()
+    office.search_fully(mary)
+    office.pass_over(mary)
+    office.arrange("Ashes")
+    expect office.deciding(1) == ["Cal", "Dee", "Eli"] and office.file().arrangements[1].may_reword
+    last_look = office.marking()
+    if each(true, false) { office.reach(mary) } else { office.answer(mary, :undecided, [1]) }
+    expect office.statuses() == [:suspended, :awaiting]
+    expect office.history()[0].lines()[1..]
+      == ["They're no longer passed over.", "Cremation is suspended."]
+    expect office.director.send(last_look) fails e
+      and e.message.ends_with("Still needs the consent of Mary Hale.")
+    for item in office.file().arrangements {
+      expect item.tally.entitled.map(voice => (voice.name, voice.stance())) == [(mary, :undecided)]
+    }
+
+    office.miss(mary)
+    expect office.tried(mary) == [:phone]
+    expect office.pass_over(mary) fails e and e.message == too_soon
+  })
+}
+
+test "where she has consented, objected or stepped aside, that stands" with scenarios {
+  play(() => {
+    office = awaiting_mary()
+    stance = each(Stance.objects, :consents, :steps_aside)
+    office.answer(mary, stance)
+    before = copy office.file().arrangements[0]
+    agree_on(office, "Direct cremation")
+    office.search_fully(mary)
+    expect office.pass_over_early(mary) fails e
+      and e.message == "Mary Hale has answered about Cremation, and that answer stands."
+    office.pass_over(mary)
+    expect office.file().arrangements[0] == before
+    expect office.statuses() == [if stance is :objects { :opposed } else { :ready }, :ready]
+    expect office.count(1) == "2 of 3"
+    if stance is :consents { expect office.count() == "1 of 1" }
+  })
+}
+
+test "passing over early takes one attempt, covers one arrangement and fixes its wording"
+    with scenarios {
+  play(() => {
+    office = awaiting_mary()
+    agree_on(office, "Embalming")
+    expect office.pass_over_early(mary, 1) fails e
+      and e.message == "Log at least one failed attempt to reach Mary Hale first."
+    office.miss(mary)
+    office.pass_over_early(mary, 1)
+    expect office.history()[0]
+      .starts_with("Passed over Mary Hale early for Embalming, after 1 failed attempt.")
+    expect office.pass_over_early(mary, 1) fails e
+      and e.message == "Mary Hale has already been passed over for Embalming."
+    office.arrange("Viewing")
+    expect office.statuses() == [:awaiting, :ready, :awaiting] and office.count(1) == "2 of 3"
+    expect office.deciding(0) == [mary] and office.deciding(2) == [mary]
+
+    office.pass_over_early(mary, 2)
+    if each(false, true) {
+      office.reach(mary)
+      expect office.statuses()[1] is :suspended and office.deciding(2) == [mary]
+    }
+
+    viewing = Plan { title: "Viewing" }
+    for plan in [Plan { title: "Burial" }, Plan { ..viewing, details: "Open casket" }] {
+      expect office.ann.send(
+        Server.arrangements.change(office.id, 2, Edit.of(viewing, plan))
+      ) fails e
+        and e.message.starts_with("A relative was passed over early for this as it's worded.")
+    }
+
+    dated = Plan { ..viewing, planned_for: day("2027-03-09") }
+    _ = office.ann.send(Server.arrangements.change(office.id, 2, Edit.of(viewing, dated)))
+    expect not office.file().arrangements[2].may_reword
+  })
+}
+
+test "a closer relative needs a search of his own, and has none if he's listed again"
+    with scenarios {
+  play(() => {
+    (office, gus) = (awaiting_mary(), "Gus Price")
+    office.search_fully(mary)
+    office.pass_over(mary)
+    office.list([(gus, "agent")])
+    expect office.statuses() == [:suspended]
+    office.search_fully(gus)
+    expect office.statuses() == [:suspended]
+    expect office.ann.send(office.renaming(gus, "Al Price")) fails e and e.kind is :forbidden
+    office.pass_over(gus)
+    expect office.statuses() == [:ready] and office.count() == "2 of 3"
+    office.remove(gus)
+    office.list([(gus, "agent")])
+    expect office.statuses() == [:suspended] and office.search(gus) is none
+  })
+}
+
+test "it's judged by the standard at that moment, and a new one undoes nothing" with scenarios {
+  play(() => {
+    office = awaiting_mary()
+    office.set_standard(Standard { attempts: 1, means: 1, hours: 0 })
+    office.miss(mary)
+    first_look = office.passing_over(mary)
+    office.miss(mary)
+    expect office.director.send(first_look) fails e and e.code == "changed_elsewhere"
+    fresh_look = office.passing_over(mary)
+    office.set_standard(Standard { attempts: 3, means: 1, hours: 0 })
+    expect office.director.send(fresh_look) fails e and e.message == too_soon
+    office.set_standard(Standard { attempts: 1, means: 1, hours: 0 })
+    office.director.send(fresh_look)
+
+    last_look = office.marking()
+    office.set_standard(Standard { attempts: 5, means: 3, hours: 72 })
+    expect office.statuses() == [:ready]
+    office.director.send(last_look)
+  })
+}
+
+test "it's refused if her name, her search or her objections aren't as shown" with scenarios {
+  play(() => {
+    office = awaiting_mary()
+    office.arrange("Viewing")
+    office.answer(mary, :objects, [1])
+    office.search_fully(mary)
+    stale = [office.passing_over(mary), office.passing_over_early(mary)]
+    match each(0..4) {
+      0 => _ = office.director.send(office.renaming(mary, "Mary Ann Hale"))
+      1 => office.miss(mary)
+      2 => office.reach(mary)
+      else => office.withdraw(1)
+    }
+
+    for call in stale {
+      expect office.director.send(call) fails e and e.code == "changed_elsewhere"
+    }
+  })
+}
+
+test "passing over early doesn't land on what has been reworded or withdrawn" with scenarios {
+  play(() => {
+    office = awaiting_mary()
+    office.arrange("Viewing")
+    office.miss(mary)
+    (stale, viewing) = (office.passing_over_early(mary, 1), Plan { title: "Viewing" })
+    plan = each(Plan { title: "Embalming" }, Plan { ..viewing, details: "Open casket" })
+    _ = office.ann.send(Server.arrangements.change(office.id, 1, Edit.of(viewing, plan)))
+    expect office.director.send(stale) fails e and e.code == "changed_elsewhere"
+    office.withdraw(1)
+    expect office.pass_over_early(mary, 1) fails e and e.message.ends_with("has been withdrawn.")
+  })
+}
+
+test "a new ranking counts her as passed over too" with scenarios {
+  play(() => {
+    office = awaiting_mary()
+    office.list([("Sam", "sibling")])
+    office.miss(mary)
+    office.pass_over_early(mary)
+    order = ["spouse", "sibling"] + usual_order().filter(id => id != "spouse" and id != "sibling")
+    expect office.director.send(Server.ranking.preview(order)).map(it => it.to) == ["Sam"]
+    office.director.send(Server.ranking.reorder(usual_order(), order))
+    expect office.statuses() == [:suspended]
+  })
+}
+
+test "if she's reached just as she's passed over, she keeps her say" with scenarios {
+  play(() => {
+    office = awaiting_mary()
+    office.search_fully(mary)
+    racers = [
+      (office.director, each(office.passing_over(mary), office.passing_over_early(mary))),
+      (office.ann, office.logging(mary, :phone, was_reached: true)),
+    ]
+    first = each(0, 1)
+    simulate(only: [], () => {
+      _ = tasks.map_index(2, i => racers[(first + i) % 2].0.post_call(racers[(first + i) % 2].1))
+    })
+
+    was_in_time = office.history()[1].starts_with("Passed over")
+    expect office.history()[0].starts_with("Reached") and office.deciding() == [mary]
+    expect office.statuses() == [if was_in_time { :suspended } else { :awaiting }]
+  })
+}
