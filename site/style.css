@@ -98,6 +98,11 @@ h4 {
 .search summary { padding-block: 0.25rem; color: var(--muted-foreground); font-weight: 400 }
 .search-buttons { margin-block-start: 0.5rem; --gap: 0.5rem }
 .event { break-inside: avoid }
+.voices > li:has(.decision) { align-items: start }
+.decision { border-color: var(--warning-mark) }
+.decision > p:first-child { font-weight: 500 }
+.their-objections h4 { margin-block-start: 1rem; color: var(--destructive) }
+.objection > :first-child { border-color: var(--destructive) }
 
 /* The printed record */
 .record {

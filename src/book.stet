@@ -111,11 +111,24 @@ pub data Standard { attempts: AttemptCount = 3, means: MeansCount = 2, hours: Ho
 // The page gets all of it.
 pub Standard is Json
 
+// The grounds on which a relative is passed over for one arrangement, as they're shown.
+pub data PassingOver {
+  attempts: List<Attempt>,
+  objections: List<Objection>,
+  reason: Remark,
+  was_early: Bool,
+}
+
+// Someone who counts as unreachable. If an earlier release saved that as their answer, there may be
+// no passing over.
+pub data Absence { relative_id: Text, passing: PassingOver? }
+
 // A copy of how things stood when an arrangement was carried out.
 pub data Record {
   deceased: Deceased,
   tally: Tally,
   earlier_objections: List<EarlierObjection> = [],
+  absences: List<Absence> = [],
   remark: Remark,
 }
 

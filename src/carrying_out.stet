@@ -25,8 +25,8 @@ export mutation mark(
   // Whatever the screen shows, it takes a majority in the book as it is now.
   claim if succeeds { (old db).has_majority(id, shown.number) }
 
-  // What's fixed is just what the director was shown: the same people, with the same answers and
-  // the same earlier objections.
+  // What's fixed is just what the director was shown: the same people, with the same answers,
+  // earlier objections and grounds for passing anyone over.
   claim if succeeds {
     db.arrangement_at(id, shown.number) is some(done)
       and done.plan == shown.plan
@@ -34,6 +34,7 @@ export mutation mark(
       and fixed.deceased == shown.deceased
       and fixed.tally == shown.tally
       and fixed.earlier_objections == shown.earlier_objections
+      and fixed.absences == shown.absences
   }
 
   // That's also how the book stands, as `State.rules` needs.
@@ -86,6 +87,7 @@ export mutation mark(
     deceased: family.deceased,
     tally,
     earlier_objections: now.earlier_objections,
+    absences: now.absences,
     remark: history.remark(db, tx, note),
   }
 

@@ -41,8 +41,7 @@ pub const mary = "Mary Hale"
 pub fn awaiting_mary() -> Office {
   office = Office()
   office.list([(mary, "spouse"), ("Cal", "child"), ("Dee", "child"), ("Eli", "child")])
-  office.arrange("Cremation")
-  for name in ["Cal", "Dee"] { office.answer(name, :consents) }
+  office.agree_on("Cremation")
   office
 }
 
@@ -80,6 +79,12 @@ pub fn Office.remove(self, name: Str, reason: Str = "A mistake") {
 
 pub fn Office.arrange(self, title: Str, planned_for: time.Date? = none) {
   @ann.send(Server.arrangements.add(@id, Plan { title, planned_for }))
+}
+
+// Adds an arrangement that Cal and Dee consent to.
+pub fn Office.agree_on(self, title: Str) {
+  @arrange(title)
+  for name in ["Cal", "Dee"] { @answer(name, :consents, [@statuses().size - 1]) }
 }
 
 pub fn Office.withdraw(self, number: Int, reason: Str = "Not wanted") {

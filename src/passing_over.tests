@@ -6,16 +6,10 @@ import ./arrangements
 import ./book { Plan, Standard }
 import ./desk
 import ./main { play }
-import ./office { awaiting_mary, day, mary, Office }
+import ./office { awaiting_mary, day, mary }
 import ./ranking { usual_order }
 
 const too_soon = "The search for Mary Hale doesn't meet the standard yet."
-
-// Adds an arrangement that Cal and Dee consent to.
-fn agree_on(office: Office, title: Str) {
-  office.arrange(title)
-  for name in ["Cal", "Dee"] { office.answer(name, :consents, [office.statuses().size - 1]) }
-}
 
 test "it takes a director, and a complete search, which waiting doesn't make" with scenarios {
   play(() => {
@@ -77,7 +71,7 @@ test "where she has consented, objected or stepped aside, that stands" with scen
     stance = each(Stance.objects, :consents, :steps_aside)
     office.answer(mary, stance)
     before = copy office.file().arrangements[0]
-    agree_on(office, "Direct cremation")
+    office.agree_on("Direct cremation")
     office.search_fully(mary)
     expect office.pass_over_early(mary) fails e
       and e.message == "Mary Hale has answered about Cremation, and that answer stands."
@@ -93,7 +87,7 @@ test "passing over early takes one attempt, covers one arrangement and fixes its
     with scenarios {
   play(() => {
     office = awaiting_mary()
-    agree_on(office, "Embalming")
+    office.agree_on("Embalming")
     expect office.pass_over_early(mary, 1) fails e
       and e.message == "Log at least one failed attempt to reach Mary Hale first."
     office.miss(mary)

@@ -3,7 +3,7 @@
 import ../share/consent { Tally }
 import ../share/status { Status }
 import ./absences
-import ./book { Arrangement, Deceased, EarlierObjection, Family, Plan, Remark, Searches }
+import ./book { Absence, Arrangement, Deceased, EarlierObjection, Family, Plan, Remark, Searches }
 import ./entitlement
 import ./kinship { Kinship }
 import ./objections
@@ -17,6 +17,7 @@ pub data Standing {
   status: Status,
   tally: Tally,
   earlier_objections: List<EarlierObjection>,
+  absences: List<Absence>,
   remark: Remark?,
   may_reword: Bool,
 }
@@ -34,7 +35,7 @@ pub fn Standing.new(
   claim if arrangement.stage is :carried_out(fixed) { identical(result.tally, fixed.tally) }
   claim if arrangement.stage is :carried_out(fixed) { result.deceased == fixed.deceased }
   claim if arrangement.stage is :carried_out(fixed) {
-    result.earlier_objections == fixed.earlier_objections
+    result.earlier_objections == fixed.earlier_objections and result.absences == fixed.absences
   }
 
   claim result.number == number and result.plan == arrangement.plan
@@ -75,6 +76,12 @@ pub fn Standing.new(
     :carried_out(record) => record.earlier_objections
   }
 
+  absent: List<Absence> = match arrangement.stage {
+    :open => absences.explain(family, searches, arrangements, number, arrangement.answers)
+    :withdrawn(_) => []
+    :carried_out(record) => record.absences
+  }
+
   Standing {
     number,
     deceased,
@@ -82,6 +89,7 @@ pub fn Standing.new(
     status: status_of(arrangement, tally),
     tally,
     earlier_objections,
+    absences: absent,
     remark: remark_on(arrangement),
     may_reword: arrangement.may_reword(),
   }

@@ -4,7 +4,10 @@
 // - Ian Moss's. Eve can't be reached about Cremation, Viewing or Embalming, and steps aside from
 //   Flowers. Cal and Dee consent to all but Viewing, and Embalming was carried out. A brother, Sam,
 //   can't be reached about Cremation.
+import test_tabs { css }
 import server/scenarios
+import ./absences { passed_over_on_each_screen }
+import ./office { mary }
 import ./older_book { file_of, play_on }
 
 const journal: [u8] = embed "unsearched_book.journal"
@@ -15,5 +18,56 @@ test "it opens with every status as it was" with scenarios {
   play(() => {
     expect file_of("Walter Hale").statuses() == [:ready]
     expect file_of("Ian Moss").statuses() == [:ready, :awaiting, :carried_out, :ready]
+  })
+}
+
+test "a saved answer is marked as having no search, there and on a new record"
+    with scenarios, test_tabs {
+  play(() => {
+    office = file_of("Walter Hale")
+    if each(false, true) { office.search_fully(mary) }
+    expect office.count() == "2 of 3"
+    expect passed_over_on_each_screen(office, "Cremation") == [
+      "Mary Hale · Spouse or partner No search on record Rang once Recorded by ann · Mar 1, 2027, 9:00 AM",
+    ]
+  })
+}
+
+test "it's marked further in line too, but not on a record that was already fixed"
+    with scenarios, test_tabs {
+  play(() => {
+    tab = file_of("Ian Moss").directors_tab()
+    tab.click(css("[aria-label='Cremation'] summary"))
+    expect tab.texts(css(".in-line p.warning")) == ["No search on record"]
+    tab.click("Record of Embalming")
+    expect tab.texts(css(".passed-over li")) == [
+      "Eve · Spouse or partner Rang once Recorded by ann · Mar 1, 2027, 9:00 AM Can't be reached",
+    ]
+  })
+}
+
+test "it counts for its own arrangement, until she's reached" with scenarios {
+  play(() => {
+    office = file_of("Walter Hale")
+    office.arrange("Ashes")
+    expect office.statuses() == [:ready, :awaiting] and office.deciding(1) == [mary]
+    office.reach(mary)
+    expect office.statuses() == [:suspended, :awaiting] and office.deciding() == [mary]
+    expect office.history()[0].lines() == [
+      "Reached Mary Hale by phone. “Picked up”",
+      "Now that they've been reached, they have yet to decide on Cremation.",
+      "Cremation is suspended.",
+    ]
+  })
+}
+
+test "once a director passes her over, her search takes the mark's place"
+    with scenarios, test_tabs {
+  play(() => {
+    office = file_of("Walter Hale")
+    office.search_fully(mary)
+    if each(false, true) { office.pass_over(mary) } else { office.pass_over_early(mary) }
+    [hers] = passed_over_on_each_screen(office, "Cremation") else panic("not just one")
+    expect hers.contains("Decided by Director") and not hers.contains("No search on record")
   })
 }

@@ -29,7 +29,7 @@ pub view EarlierObjections(objections: List<EarlierObjection>) {
   }
 }
 
-view EndingEvent(ending: Ending) {
+pub view EndingEvent(ending: Ending) {
   match ending {
     :replaced(answer) => <Event
       what="Replaced by “{answer.stance.label}”"

@@ -40,7 +40,7 @@ view RecordScreen(id: Text, number: Int) at "/families/{id}/records/{number}" in
         }
       }
     </dl>
-    <Grounds tally={@item.tally}/>
+    <Grounds item={@item}/>
     <EarlierObjections objections={@item.earlier_objections}/>
     <small class="muted">
       "These names were fixed when the arrangement was marked as carried out. No later change to the family or the ranking alters them."

@@ -1,6 +1,23 @@
 // What has been done to find a relative.
-import ../../src/book { Attempt }
-import ./earlier_objections { Event }
+import ../../src/book { Attempt, Objection, PassingOver }
+import ./earlier_objections { EndingEvent, Event }
+import ./wording
+
+pub view PassingGrounds(passing: PassingOver) {
+  <div class="event decision">
+    <p>
+      if passing.was_early {
+        "Passed over early, for this arrangement alone"
+      } else {
+        "Passed over after a complete search"
+      }
+    </p>
+    <p class="typed note">{passing.reason.text}</p>
+    <small class="muted">"Decided by {wording.signed(passing.reason.stamp)}"</small>
+  </div>
+  <Attempts attempts={passing.attempts}/>
+  <Objections objections={passing.objections}/>
+}
 
 pub view Attempts(attempts: List<Attempt>) {
   <div class="attempts">
@@ -8,4 +25,23 @@ pub view Attempts(attempts: List<Attempt>) {
       <Event what="Not reached {attempt.means.phrase}" note={attempt.note} stamp={attempt.stamp}/>
     }
   </div>
+}
+
+pub view Objections(objections: List<Objection>) {
+  if not objections.is_empty() {
+    <div class="their-objections">
+      <h4>"Their objections in this family"</h4>
+      for i, objection in objections key i {
+        verb = if objection.ending is none { "Objects" } else { "Objected" }
+        <div class="objection">
+          <Event
+            what="{verb} to {objection.title}"
+            note={objection.answer.note}
+            stamp={objection.answer.stamp}
+          />
+          if objection.ending is some(ending) { <EndingEvent ending={ending}/> }
+        </div>
+      }
+    </div>
+  }
 }

@@ -1,8 +1,10 @@
 // Every relative's part in one arrangement.
-import ../../share/consent { Stance, Tally, Voice }
+import ../../share/consent { Stance, Voice }
+import ../../src/book { Absence }
 import ../../src/file { File }
 import ../../src/standing { Standing }
 import ./answer_form { AnswerDialog }
+import ./search_details { PassingGrounds }
 import ./wording
 
 pub view Voices(family: File, item: Standing) {
@@ -14,13 +16,13 @@ pub view Voices(family: File, item: Standing) {
   if not @tally.entitled.is_empty() {
     <div class="entitled">
       <h4>"Entitled to decide"</h4>
-      <VoiceList title={item.plan.title} voices={@tally.entitled} on.ask={@asked_id = value}/>
+      <VoiceList item={item} voices={@tally.entitled} on.ask={@asked_id = value}/>
     </div>
   }
   if not @tally.passed_over.is_empty() {
     <div class="passed-over">
       <h4>"Passed over"</h4>
-      <VoiceList title={item.plan.title} voices={@tally.passed_over} on.ask={@asked_id = value}/>
+      <VoiceList item={item} voices={@tally.passed_over} on.ask={@asked_id = value}/>
     </div>
   }
   if not @tally.in_line.is_empty() {
@@ -30,7 +32,7 @@ pub view Voices(family: File, item: Standing) {
         "{@tally.in_line.size} further in line, with no say for now"
         if objections > 0 { " ({objections.with_noun("objection", "objections")})" }
       </summary>
-      <VoiceList title={item.plan.title} voices={@tally.in_line} on.ask={@asked_id = value}/>
+      <VoiceList item={item} voices={@tally.in_line} on.ask={@asked_id = value}/>
     </details>
   }
   if family.members.first_where(member => @asked_id == member.relative.id) is some(asked) {
@@ -43,14 +45,14 @@ pub view Voices(family: File, item: Standing) {
   }
 }
 
-view VoiceList(title: Str, voices: List<Voice>, on.ask: Text) {
+view VoiceList(item: Standing, voices: List<Voice>, on.ask: Text) {
   <ul class="list voices">
     for voice in voices {
       <li>
-        <VoiceSummary voice={voice}/>
+        <VoiceSummary voice={voice} absences={item.absences}/>
         <button
           class="small"
-          aria-label="Record {voice.name} on {title}"
+          aria-label="Record {voice.name} on {item.plan.title}"
           on.click={on.ask(voice.id)}
         >
           "Record"
@@ -61,36 +63,50 @@ view VoiceList(title: Str, voices: List<Voice>, on.ask: Text) {
 }
 
 // What an authorization rests on, and who was against it.
-pub view Grounds(tally: Tally) {
-  <VoiceGroup class="relied-on" title="Relied on" voices={tally.consenting()}/>
+pub view Grounds(item: Standing) {
+  live tally = item.tally
+
+  <VoiceGroup class="relied-on" title="Relied on" voices={@tally.consenting()}/>
   <VoiceGroup
     class="outvoted"
     title="Also entitled"
-    voices={tally.entitled.filter(voice => not voice.consents())}
+    voices={@tally.entitled.filter(voice => not voice.consents())}
   />
-  <VoiceGroup class="passed-over" title="Passed over" voices={tally.passed_over}/>
+  <VoiceGroup
+    class="passed-over"
+    title="Passed over"
+    voices={@tally.passed_over}
+    absences={item.absences}
+  />
   <VoiceGroup
     class="outranked"
     title="Objections from further in line"
-    voices={tally.in_line.filter(voice => voice.stance() is :objects)}
+    voices={@tally.in_line.filter(voice => voice.stance() is :objects)}
   />
 }
 
-view VoiceGroup(title: Str, voices: List<Voice>, ...div) {
+view VoiceGroup(title: Str, voices: List<Voice>, absences: List<Absence> = [], ...div) {
   if not voices.is_empty() {
     <div ...>
       <h4>{title}</h4>
       <ul class="list voices">
-        for voice in voices { <li><VoiceSummary voice={voice}/></li> }
+        for voice in voices {
+          <li><VoiceSummary voice={voice} absences={absences}/></li>
+        }
       </ul>
     </div>
   }
 }
 
-view VoiceSummary(voice: Voice) {
+view VoiceSummary(voice: Voice, absences: List<Absence>) {
+  live absence = absences.first_where(it => it.relative_id == voice.id)
+
   <div>
     <p><strong>{voice.name}</strong><span class="muted">" · {voice.relationship}"</span></p>
-    if voice.answer is some(answer) {
+    if @absence?.passing is some(passing) {
+      <PassingGrounds passing={passing}/>
+    } else if voice.answer is some(answer) {
+      if @absence is not none { <p class="warning">"No search on record"</p> }
       if not answer.note.is_blank() { <p class="typed note">{answer.note}</p> }
       <small>"Recorded by {wording.signed(answer.stamp)}"</small>
     }
