@@ -70,7 +70,7 @@ h4 {
 .stats { margin-block-end: 1rem }
 
 @media (max-width: 40rem) {
-  .voices > li { flex-wrap: wrap; justify-content: space-between }
+  .voices > li { flex-wrap: wrap; justify-content: space-between; column-gap: 0.25rem }
   .voices > li > div { flex-basis: 100% }
   .stats { display: grid; grid-template-columns: 1fr 1fr; gap: 0.25rem 1rem }
   .stats > div {
@@ -97,7 +97,8 @@ h4 {
 .search details { border: 0; margin: 0; padding: 0 }
 .search summary { padding-block: 0.25rem; color: var(--muted-foreground); font-weight: 400 }
 .search-buttons { margin-block-start: 0.5rem; --gap: 0.5rem }
-.event { break-inside: avoid }
+.event { break-inside: avoid; overflow-wrap: anywhere }
+.event > p { margin: 0 }
 .voices > li:has(.decision) { align-items: start }
 .decision { border-color: var(--warning-mark) }
 .decision > p:first-child { font-weight: 500 }

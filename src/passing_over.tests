@@ -1,6 +1,7 @@
 import calls { Edit }
 import tasks
-import server/scenarios { kill, start, wait }
+import test_tabs { BrowserTab, css }
+import server/scenarios { becomes_true, kill, start, wait }
 import ../share/consent { Stance }
 import ./arrangements
 import ./book { Plan, Standard }
@@ -223,5 +224,93 @@ test "if she's reached just as she's passed over, she keeps her say" with scenar
     was_in_time = office.history()[1].starts_with("Passed over")
     expect office.history()[0].starts_with("Reached") and office.deciding() == [mary]
     expect office.statuses() == [if was_in_time { :suspended } else { :awaiting }]
+  })
+}
+
+const in_full_button = "Pass over Mary Hale"
+const early_button = "Pass over Mary Hale early for Viewing"
+
+test "the page offers it only to a director, and only where it would be accepted"
+    with scenarios, test_tabs {
+  play(() => {
+    office = awaiting_mary()
+    office.answer(mary, :objects)
+    office.arrange("Viewing")
+    expect offers(office.directors_tab()).is_empty()
+    office.miss(mary)
+    expect offers(office.directors_tab()) == ["Pass over early…"]
+    office.search_fully(mary)
+    expect offers(office.directors_tab()) == ["Pass over early…", "Pass over…"]
+    expect offers(office.anns_tab()).is_empty()
+    office.pass_over(mary)
+    expect offers(office.directors_tab()).is_empty()
+    expect office.anns_tab().texts(css(".search .status")) == ["Passed over"]
+  })
+}
+
+// This closes the tab.
+fn offers(tab: BrowserTab) -> List<Text> {
+  labels = tab.texts(css("button")).filter(label => label.starts_with("Pass over"))
+  tab.close()
+  labels
+}
+
+test "the director is shown the search and her objections, and has to give a reason"
+    with scenarios, test_tabs {
+  play(() => {
+    office = awaiting_mary()
+    office.ann.send(office.answering(mary, :objects, note: "Not yet"))
+    office.ann.send(office.answering(mary, :undecided, note: "Thinking"))
+    office.ann.send(office.answering(mary, :objects, note: "He wanted burial"))
+    office.agree_on("Viewing")
+    office.search_fully(mary)
+    (opening, accepting, was_early) =
+      each((in_full_button, "Pass them over", false), (early_button, "Pass them over early", true))
+    tab = office.directors_tab()
+    tab.click(opening)
+    expect tab.is_focused(css("dialog h2"))  // so that it hasn't scrolled past them
+    expect tab.texts(css("dialog .attempts .event > p:first-child"))
+      == ["Not reached by phone", "Not reached by letter", "Not reached by phone"]
+    expect tab.texts(css("dialog .objection p")) == [
+      "Objected to Cremation", "Not yet", "Replaced by “No answer yet”", "Thinking",
+      "Objects to Cremation", "He wanted burial",
+    ]
+
+    tab.click(accepting)
+    expect tab.is_visible("Give a reason, in up to 1,000 characters.")
+    tab.type("Reason", "Moved abroad")
+    tab.click(accepting)
+    expect tab.texts(css(".badge")) == ["Opposed", "Ready"] and tab.count(css("dialog")) == 0
+    passing = copy office.file().arrangements[1].absences[0].passing
+    expect passing?.reason.text == "Moved abroad" and passing?.was_early == was_early
+  })
+}
+
+test "if the search changes under the director's eyes, their first press is stopped"
+    with scenarios, test_tabs {
+  play(() => {
+    office = awaiting_mary()
+    office.agree_on("Viewing")
+    office.set_standard(Standard { attempts: 1, means: 1, hours: 0 })
+    office.miss(mary)
+    (opening, accepting) =
+      each((in_full_button, "Pass them over"), (early_button, "Pass them over early"))
+    tab = office.directors_tab()
+    tab.click(opening)
+    tab.type("Reason", "Moved abroad")
+    office.miss(mary)
+    expect becomes_true(15s, () => tab.count(css("dialog .attempts .event")) == 2)
+    tab.click(accepting)
+    expect tab.has_text(css("body"), "has changed since") and office.statuses()[1] is :awaiting
+    if each(true, false) {
+      tab.click(accepting)
+      expect office.statuses()[1] is :ready
+    } else {
+      office.reach(mary)
+      expect becomes_true(
+        15s,
+        () => tab.is_visible("They've been reached since, so their search has ended."),
+      )
+    }
   })
 }

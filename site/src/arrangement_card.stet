@@ -12,7 +12,7 @@ import ./indicators { Meter, PlannedDate, StatusBadge }
 import ./voices { Voices }
 import ./wording
 
-pub view ArrangementCard(family: File, item: Standing, may_carry_out: Bool) {
+pub view ArrangementCard(family: File, item: Standing, may_carry_out: Bool, may_pass_over: Bool) {
   var is_carrying_out = false
 
   <section class="card stack arrangement" aria-label={item.plan.title}>
@@ -40,7 +40,7 @@ pub view ArrangementCard(family: File, item: Standing, may_carry_out: Bool) {
         </button>
       }
     </div>
-    <Voices family={family} item={item}/>
+    <Voices family={family} item={item} may_pass_over={may_pass_over}/>
     <EarlierObjections objections={item.earlier_objections}/>
     if @is_carrying_out {
       <CarryOutDialog family_id={family.id} item={item} on.close={@is_carrying_out = false}/>

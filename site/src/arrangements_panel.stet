@@ -8,7 +8,7 @@ import ./arrangement_forms { AddArrangementDialog }
 import ./indicators { StatusBadge }
 import ./wording
 
-pub view ArrangementsPanel(family: File, may_carry_out: Bool) {
+pub view ArrangementsPanel(family: File, may_carry_out: Bool, may_pass_over: Bool) {
   var is_adding = false
 
   <div class="stack">
@@ -22,7 +22,12 @@ pub view ArrangementsPanel(family: File, may_carry_out: Bool) {
       <p class="empty">"Add each thing that needs the family's permission, such as a cremation."</p>
     }
     for item in family.arrangements if item.status.is_open() {
-      <ArrangementCard family={family} item={item} may_carry_out={may_carry_out}/>
+      <ArrangementCard
+        family={family}
+        item={item}
+        may_carry_out={may_carry_out}
+        may_pass_over={may_pass_over}
+      />
     }
     for item in family.arrangements if not item.status.is_open() {
       <ClosedCard family_id={family.id} item={item}/>

@@ -46,8 +46,16 @@ view FamilyScreen(id: Text, edit tab: Tab = :consents) at "/families/{id}" in Sh
       <HistoryList family_id={id}/>
     } else {
       <div class="two-columns">
-        <ArrangementsPanel family={@family} may_carry_out={@allowed.has(:carry_out)}/>
-        <RelativesPanel family={@family} may_remove={@allowed.has(:remove_relative)}/>
+        <ArrangementsPanel
+          family={@family}
+          may_carry_out={@allowed.has(:carry_out)}
+          may_pass_over={@allowed.has(:pass_over)}
+        />
+        <RelativesPanel
+          family={@family}
+          may_remove={@allowed.has(:remove_relative)}
+          may_pass_over={@allowed.has(:pass_over)}
+        />
       </div>
     }
   </tabs.Panel>

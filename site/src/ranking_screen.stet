@@ -190,7 +190,7 @@ view HowItWorks() {
       "For each arrangement, the closest relatives who are available and willing decide. More than half of them have to consent."
     </p>
     <p>
-      "The decision passes down a rank only when everyone above has stepped aside or can't be reached. Someone who objects, or hasn't answered, keeps their place."
+      "The decision passes down a rank only when everyone above has stepped aside, or can't be reached and has been passed over by a director. Someone who objects, or hasn't answered, keeps their place."
     </p>
     <p class="muted">
       "The law differs from place to place. A director should check this order against the one that applies here."

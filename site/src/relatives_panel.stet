@@ -3,11 +3,12 @@ import icons { Icon }
 import widgets/menus
 import ../../src/file { File, Member }
 import ./attempt_form { AttemptDialog }
+import ./pass_over_forms { PassOverDialog }
 import ./relative_forms { AddRelativeDialog, EditRelativeDialog, RemoveRelativeDialog }
 import ./search_details { Attempts }
 import ./wording
 
-pub view RelativesPanel(family: File, may_remove: Bool) {
+pub view RelativesPanel(family: File, may_remove: Bool, may_pass_over: Bool) {
   var is_adding = false
 
   <aside class="stack relatives">
@@ -22,7 +23,12 @@ pub view RelativesPanel(family: File, may_remove: Bool) {
     } else {
       <ul class="list">
         for member in family.members key member.relative.id {
-          <MemberRow family={family} member={member} may_remove={may_remove}/>
+          <MemberRow
+            family={family}
+            member={member}
+            may_remove={may_remove}
+            may_pass_over={may_pass_over}
+          />
         }
       </ul>
     }
@@ -32,7 +38,7 @@ pub view RelativesPanel(family: File, may_remove: Bool) {
   </aside>
 }
 
-view MemberRow(family: File, member: Member, may_remove: Bool) {
+view MemberRow(family: File, member: Member, may_remove: Bool, may_pass_over: Bool) {
   live person = member.relative.person
   var is_editing = false
   var is_removing = false
@@ -43,7 +49,7 @@ view MemberRow(family: File, member: Member, may_remove: Bool) {
       <strong>{@person.name}</strong>
       <small>{member.relationship}</small>
       if not @person.contact.is_blank() { <small>{@person.contact}</small> }
-      <SearchPanel family_id={family.id} member={member}/>
+      <SearchPanel family_id={family.id} member={member} may_pass_over={may_pass_over}/>
     </div>
     <menus.Menu class="ghost icon small" aria-label="More for {@person.name}">
       view label() { <Icon name={icons.ellipsis}/> }
@@ -69,12 +75,16 @@ view MemberRow(family: File, member: Member, may_remove: Bool) {
   </li>
 }
 
-view SearchPanel(family_id: Text, member: Member) {
+view SearchPanel(family_id: Text, member: Member, may_pass_over: Bool) {
   live name = member.relative.person.name
+  live can_be_passed_over =
+    member.search is some(search) and search.shortfall is none and not search.is_passed_over_in_full
   var is_logging = false
+  var is_passing_over = false
 
   if member.search is some(search) {
     <div class="search">
+      if search.is_passed_over_in_full { <span class="status warning">"Passed over"</span> }
       <p>{wording.progress(search.shortfall)}</p>
       <details>
         <summary>
@@ -92,7 +102,20 @@ view SearchPanel(family_id: Text, member: Member) {
     >
       "Log an attempt"
     </button>
+    if may_pass_over and @can_be_passed_over {
+      <button class="small" aria-label="Pass over {@name}" on.click={@is_passing_over = true}>
+        "Pass over…"
+      </button>
+    }
   </div>
+  if @is_passing_over {
+    <PassOverDialog
+      family_id={family_id}
+      name={@name}
+      search={member.search}
+      on.close={@is_passing_over = false}
+    />
+  }
   if @is_logging {
     <AttemptDialog family_id={family_id} member={member} on.close={@is_logging = false}/>
   }

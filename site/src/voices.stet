@@ -4,25 +4,42 @@ import ../../src/book { Absence }
 import ../../src/file { File }
 import ../../src/standing { Standing }
 import ./answer_form { AnswerDialog }
+import ./pass_over_forms { PassOverEarlyDialog }
 import ./search_details { PassingGrounds }
 import ./wording
 
-pub view Voices(family: File, item: Standing) {
+pub view Voices(family: File, item: Standing, may_pass_over: Bool) {
   live tally = item.tally
+  live sought_ids = family.members
+    .filter(member => may_pass_over and member.search is not none)
+    .map(member => member.relative.id)
 
-  // The dialog is kept here, since a colleague's change can move a row to another list.
+  // The dialogs are kept here, since a colleague's change can move a row to another list.
   var asked_id: Text? = none
+  var hurried_id: Text? = none
 
   if not @tally.entitled.is_empty() {
     <div class="entitled">
       <h4>"Entitled to decide"</h4>
-      <VoiceList item={item} voices={@tally.entitled} on.ask={@asked_id = value}/>
+      <VoiceList
+        item={item}
+        voices={@tally.entitled}
+        sought_ids={@sought_ids}
+        on.ask={@asked_id = value}
+        on.pass_over={@hurried_id = value}
+      />
     </div>
   }
   if not @tally.passed_over.is_empty() {
     <div class="passed-over">
       <h4>"Passed over"</h4>
-      <VoiceList item={item} voices={@tally.passed_over} on.ask={@asked_id = value}/>
+      <VoiceList
+        item={item}
+        voices={@tally.passed_over}
+        sought_ids={@sought_ids}
+        on.ask={@asked_id = value}
+        on.pass_over={@hurried_id = value}
+      />
     </div>
   }
   if not @tally.in_line.is_empty() {
@@ -32,7 +49,13 @@ pub view Voices(family: File, item: Standing) {
         "{@tally.in_line.size} further in line, with no say for now"
         if objections > 0 { " ({objections.with_noun("objection", "objections")})" }
       </summary>
-      <VoiceList item={item} voices={@tally.in_line} on.ask={@asked_id = value}/>
+      <VoiceList
+        item={item}
+        voices={@tally.in_line}
+        sought_ids={@sought_ids}
+        on.ask={@asked_id = value}
+        on.pass_over={@hurried_id = value}
+      />
     </details>
   }
   if family.members.first_where(member => @asked_id == member.relative.id) is some(asked) {
@@ -43,13 +66,38 @@ pub view Voices(family: File, item: Standing) {
       on.close={@asked_id = none}
     />
   }
+  if family.members.first_where(member => @hurried_id == member.relative.id) is some(missing) {
+    <PassOverEarlyDialog
+      family_id={family.id}
+      item={item}
+      name={missing.relative.person.name}
+      search={missing.search}
+      on.close={@hurried_id = none}
+    />
+  }
 }
 
-view VoiceList(item: Standing, voices: List<Voice>, on.ask: Text) {
+// `sought_ids` are the relatives whose search lets this user pass them over early.
+view VoiceList(
+  item: Standing,
+  voices: List<Voice>,
+  sought_ids: List<Text>,
+  on.ask: Text,
+  on.pass_over: Text,
+) {
   <ul class="list voices">
     for voice in voices {
       <li>
         <VoiceSummary voice={voice} absences={item.absences}/>
+        if sought_ids.has(voice.id) and is_still_missing(item, voice) {
+          <button
+            class="small"
+            aria-label="Pass over {voice.name} early for {item.plan.title}"
+            on.click={on.pass_over(voice.id)}
+          >
+            "Pass over early…"
+          </button>
+        }
         <button
           class="small"
           aria-label="Record {voice.name} on {item.plan.title}"
@@ -60,6 +108,12 @@ view VoiceList(item: Standing, voices: List<Voice>, on.ask: Text) {
       </li>
     }
   </ul>
+}
+
+// No answer of theirs stands here, and no director has passed them over for it.
+fn is_still_missing(item: Standing, voice: Voice) -> Bool {
+  voice.stance() is :undecided
+    or item.absences.any(it => it.relative_id == voice.id and it.passing is none)
 }
 
 // What an authorization rests on, and who was against it.
