@@ -1,6 +1,7 @@
 // What relatives say about an arrangement, and what that adds up to.
 
-// Someone who `keeps_place` is available and willing to decide, whichever way.
+// Someone who `keeps_place` is available and willing to decide, whichever way. `unreachable` is how
+// someone counts while they're passed over. Only earlier releases saved it as an answer.
 pub table Stance | label: Str         | keeps_place: Bool {
   consents       | "Consents"         | true
   objects        | "Objects"          | true

@@ -57,7 +57,7 @@ export mutation record(
   }
 
   // Nobody who has just been heard from is left as unreachable, about anything that's still open.
-  claim if succeeds and stance is not :unreachable {
+  claim if succeeds {
     every number: Int { not db.is_out_of_reach(id, number, seen.value.relative_id) }
   }
 
@@ -88,7 +88,7 @@ export mutation record(
 
   family = access.family(db, user, id)
   relative = family.relatives[relatives.position(family, seen.value.relative_id)]
-  check_is_complete(numbers, stance, note)
+  check_is_complete(numbers, stance)
 
   // If one has been closed meanwhile, this says so, and not just that something has changed.
   titles = titles_of(db, user, id, numbers)
@@ -99,10 +99,7 @@ export mutation record(
   var line = history.with_note("{relative.person.name} {verb(stance)} {titles}.", note)
 
   // Whatever they were reached about, they're now available to decide the rest too.
-  if stance is not :unreachable {
-    line += count_as_reached(edit db, user, id, relative.id, answer.stamp)
-  }
-
+  line += count_as_reached(edit db, user, id, relative.id, answer.stamp)
   suspensions.review_and_write(edit db, edit tx, user, id, line)
 }
 
@@ -201,6 +198,8 @@ fn save_for_each(
   relative_id: Str,
   answer: Answer,
 ) {
+  proved require answer.stance is not :unreachable
+
   claim if succeeds { db.keeps_plans_and_stages(old db, id) }
   claim if succeeds {
     db.has_just_recorded(old db, id, numbers, relative_id, answer)
@@ -211,12 +210,6 @@ fn save_for_each(
     invariant db.has_just_recorded(old db, id, numbers[..done], relative_id, answer)
 
     asked = access.open_arrangement(db, user, id, number)
-    if answer.stance is :unreachable and asked.answers.get(relative_id)?.stance == :objects {
-      fail calls.invalid(
-        "Their objection to {asked.plan.title} stands, even if they can't be reached now. Untick it."
-      )
-    }
-
     db.put_answer(id, number, asked, relative_id, answer)
     prove every other: Int {
       numbers[..done + 1].has(other) == (numbers[..done].has(other) or other == number)
@@ -235,7 +228,7 @@ spec fn has_just_heard(
   every key: (Text, Int) {
     every whose: Text {
       is_theirs = key.0 == family_id and whose == relative_id
-      is_found = given.stance is not :unreachable and before.is_out_of_reach(key.0, key.1, whose)
+      is_found = before.is_out_of_reach(key.0, key.1, whose)
       now = after.answer_at(key.0, key.1, whose)
       if is_theirs and numbers.has(key.1) {
         now == given
@@ -257,13 +250,13 @@ spec fn Interview.shows(self, db: State, family_id: Str, number: Int) -> Bool {
   }
 }
 
-fn check_is_complete(numbers: [Int], stance: Stance, note: Str) {
+fn check_is_complete(numbers: [Int], stance: Stance) {
   if numbers.is_empty() { fail calls.invalid("Tick what the answer is about.") }
   if Set.of(numbers).size < numbers.size { fail calls.invalid("Name each arrangement only once.") }
 
-  // This is the one answer that takes away someone's say without their knowing.
-  if stance is :unreachable and note.is_blank() {
-    fail calls.invalid("Say how you tried to reach them.", field: "note")
+  // This takes away someone's say without their knowing, so it needs a search and a director.
+  if stance is :unreachable {
+    fail calls.invalid("“Can't be reached” isn't an answer. Log an attempt to reach them instead.")
   }
 }
 

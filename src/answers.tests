@@ -53,24 +53,37 @@ test "the card follows each answer, from the widow to a majority of the children
   })
 }
 
-test "one answer covers just what's ticked, and being unreachable takes a note"
-    with scenarios, test_tabs {
+test "one answer covers just what's ticked" with scenarios, test_tabs {
   play(() => {
     office = hales()
     office.arrange("Embalming")
     office.arrange("Viewing")
     tab = office.anns_tab()
     tab.click("Record Eve on Viewing")
-    tab.click("Can't be reached")
+    tab.click("Steps aside")
     tab.click("About Cremation")
-    tab.click("Record the answer")
-    expect tab.is_visible("Say how you tried to reach them.")
-    tab.type("Note", "Rang twice")
+    tab.type("Note", "Too upset")
     tab.click("Record the answer")
     expect office.file().arrangements.map(item => item.tally.entitled.size) == [3, 1, 3]
-    expect tab.texts(css(".passed-over .note")) == ["Rang twice", "Rang twice"]
+    expect tab.texts(css(".passed-over .note")) == ["Too upset", "Too upset"]
     expect tab.texts(css(".passed-over small"))[0].starts_with("Recorded by ann · Mar 1, 2027")
-    expect office.history()[0] == "Eve can't be reached about Cremation, Viewing. “Rang twice”"
+    expect office.history()[0] == "Eve steps aside from Cremation, Viewing. “Too upset”"
+  })
+}
+
+test "nobody can record Can't be reached as an answer" with scenarios, test_tabs {
+  play(() => {
+    office = hales()
+    office.search_fully("Eve")
+    for caller in [office.ann, office.director] {
+      expect caller.send(office.answering("Eve", :unreachable, note: "Rang once")) fails e
+        and e.message == "“Can't be reached” isn't an answer. Log an attempt to reach them instead."
+    }
+
+    tab = office.directors_tab()
+    tab.click("Record Eve on Cremation")
+    expect tab.count(css("dialog [type=radio]")) == 4 and not tab.is_visible("Can't be reached")
+    expect office.deciding() == ["Eve"] and office.tried("Eve").size == 3
   })
 }
 
@@ -197,7 +210,8 @@ test "a widow who has been found is no longer passed over for anything that's op
     office = hales()
     for title in ["Viewing", "Embalming", "Flowers"] { office.arrange(title) }
     office.answer("Eve", :steps_aside, [3])
-    office.answer("Eve", :unreachable, [0, 1, 2])
+    office.miss("Eve")
+    for number in 0..3 { office.pass_over_early("Eve", number) }
     for name in ["Cal", "Dee"] { office.answer(name, :consents, [0, 2, 3]) }
     office.director.send(office.marking(2))
 
@@ -206,10 +220,8 @@ test "a widow who has been found is no longer passed over for anything that's op
     expect statuses[0] is :suspended and statuses[2..] == [:carried_out, :ready]
     expect office.director.send(office.marking(0)) fails e
       and e.message.ends_with("Still needs the consent of Eve.")
-    expect office.history()[0].lines()[1..3] == [
-      "Now that they've been reached, they have yet to decide on Cremation.",
-      "Cremation is suspended.",
-    ]
+    expect office.history()[0].lines()[1..3]
+      == ["They're no longer passed over.", "Cremation is suspended."]
   })
 }
 
@@ -219,12 +231,13 @@ test "an objection stands when its maker stops answering the phone" with scenari
     for name in ["Cal", "Dee"] { office.answer(name, :consents) }
     office.answer("Eve", :objects)
     office.arrange("Viewing")
-    expect office.answer("Eve", :unreachable, each([0], [1, 0])) fails e
-      and e.message
-        == "Their objection to Cremation stands, even if they can't be reached now. Untick it."
+    office.miss("Eve")
+    expect office.answer("Eve", :unreachable, each([0], [1, 0])) fails e and e.kind is :invalid
+    expect office.pass_over_early("Eve", 0) fails e
+      and e.message == "Eve has answered about Cremation, and that answer stands."
     expect office.statuses() == [:opposed, :awaiting]
 
-    office.answer("Eve", :unreachable, [1])
+    office.pass_over_early("Eve", 1)
     expect office.file().arrangements.map(item => item.tally.entitled.size) == [1, 3]
   })
 }

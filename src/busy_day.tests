@@ -2,17 +2,18 @@
 // the plain model, both on whether it was accepted and on how every arrangement stands.
 import calls { Edit, Seen }
 import random { Rng }
-import server/scenarios { kill, start, TestClient }
+import server/scenarios { kill, start, TestClient, wait }
 import ../share/consent { Stance, Voice }
+import ../share/means { Means }
 import ./arrangements
-import ./book { EarlierObjection, Person, Plan }
+import ./book { Absence, EarlierObjection, Person, Plan, Standard }
 import ./carrying_out
 import ./desk
 import ./families
 import ./kinship { usual_ranking }
 import ./main { play }
 import ./office { day, deceased, Office }
-import ./plain_book { Item, Outcome, PlainFile }
+import ./plain_book { Item, Outcome, PlainFile, PlainStandard }
 import ./ranking { usual_order }
 import ./relatives
 import ./standing { Standing }
@@ -35,10 +36,11 @@ test "the server agrees with a plain book" with scenarios {
     hales = Office()
     mosses = Office { ..hales, id: hales.ann.send(Server.families.open(deceased("Ida Moss"))) }
     var cases = [Case { office: hales }, Case { office: mosses }]
-    var dice = random.new(seed), order = usual_order()
-    for _ in 0..150 {
+    var dice = random.new(seed), order = usual_order(), hour = 0
+    var standard = change_the_standard(edit dice, hales)
+    for _ in 0..240 {
       (at, is_director) = (dice.below(2), dice.below(3) > 0)
-      match dice.below(20) {
+      match dice.below(32) {
         0 => {
           was = copy order
           dice.shuffle(edit order)
@@ -47,15 +49,22 @@ test "the server agrees with a plain book" with scenarios {
         1..=5 => cases[at].change_a_relative(edit dice, order, is_director)
         6..=8 => cases[at].change_an_arrangement(edit dice)
         9..=11 => cases[at].carry_out(edit dice, order, is_director)
+        12..=17 => cases[at].log_an_attempt(edit dice, hour)
+        18..=21 => cases[at].pass_over(edit dice, standard, is_director)
+        22 => standard = change_the_standard(edit dice, hales)
+        23 => {
+          wait(1h)
+          hour += 1
+        }
         else => cases[at].answer(edit dice)
       }
 
-      for edit case in cases { case.compare(order) }
+      for edit case in cases { case.compare(order, standard) }
     }
 
     kill()
     start([])
-    for edit case in cases { case.compare(order) }
+    for edit case in cases { case.compare(order, standard) }
   })
 }
 
@@ -69,6 +78,13 @@ fn is_accepted<T>(call: fn() -> T fails calls.CallError) -> Bool {
   }
 
   true
+}
+
+// It's low enough that searches often meet it.
+fn change_the_standard(edit dice: Rng, office: Office) -> PlainStandard {
+  (attempts, means, hours) = (1 + dice.below(3), 1 + dice.below(2), dice.below(2))
+  office.set_standard(Standard { attempts, means, hours })
+  PlainStandard { attempts, means, hours }
 }
 
 fn Case.caller(self, is_director: Bool) -> TestClient {
@@ -133,6 +149,28 @@ fn Case.answer(edit self, edit dice: Rng) {
     == @model.answer(name, stance, numbers, note)
 }
 
+fn Case.log_an_attempt(edit self, edit dice: Rng, hour: Int) {
+  if @model.kinships.is_empty() { return }
+  (name, means) = (pick(edit dice, @model.kinships.keys()), pick(edit dice, Means.all))
+  was_reached = dice.below(8) == 0
+  @office.ann.send(@office.logging(name, means, was_reached: was_reached))
+  @model.log(name, means, was_reached, hour)
+}
+
+fn Case.pass_over(edit self, edit dice: Rng, standard: PlainStandard, is_director: Bool) {
+  if @model.kinships.is_empty() { return }
+  (name, caller) = (pick(edit dice, @model.kinships.keys()), @caller(is_director))
+  if dice.below(2) == 0 {
+    expect is_accepted(() => caller.send(@office.passing_over(name)))
+      == @model.pass_over(name, standard, is_director)
+    return
+  }
+
+  number = @recent_number(edit dice) else return
+  expect is_accepted(() => caller.send(@office.passing_over_early(name, number)))
+    == @model.pass_over_early(name, number, is_director)
+}
+
 fn Case.carry_out(edit self, edit dice: Rng, order: [Text], is_director: Bool) {
   number = @recent_number(edit dice) else return
   current = @office.file().arrangements
@@ -143,7 +181,7 @@ fn Case.carry_out(edit self, edit dice: Rng, order: [Text], is_director: Bool) {
     == (is_up_to_date and @model.carry_out(order, number, is_director))
 }
 
-fn Case.compare(edit self, order: [Text]) {
+fn Case.compare(edit self, order: [Text], standard: PlainStandard) {
   @model.remember_what_is_ready(order)
   file = @office.file()
   listed = Map.of(
@@ -151,6 +189,11 @@ fn Case.compare(edit self, order: [Text]) {
     member => ("{member.relative.person.name}", member.relative.person.kinship),
   )
   expect listed == @model.kinships
+  for member in file.members {
+    expect member.search.map(search => search.shortfall is none)
+      == @model.is_complete(member.relative.person.name, standard)
+  }
+
   expect file.arrangements.map(outcome_of)
     == List.filled_by(@model.items.size, number => @model.outcome(order, number))
 
@@ -169,7 +212,17 @@ fn outcome_of(item: Standing) -> Outcome {
     status: item.status,
     parts: parts.sorted(),
     earlier: item.earlier_objections.map(line_of),
+    absences: item.absences.map(absence => line_on(absence, item)).sorted(),
   }
+}
+
+fn line_on(absence: Absence, item: Standing) -> Text {
+  voices = item.tally.passed_over + item.tally.in_line
+  voice = voices.first_where(it => it.id == absence.relative_id) else panic("still entitled")
+  passing = absence.passing else panic("no search on record")
+  how = if passing.was_early { "early" } else { "in full" }
+  tried = passing.attempts.map(attempt => attempt.means.name).join(" ")
+  "{voice.name}, {how}, {tried}, {passing.objections.map(it => it.answer.note).join(" ")}"
 }
 
 fn line_of(earlier: EarlierObjection) -> Text {

@@ -20,6 +20,11 @@ fn opposed() -> Office {
   office
 }
 
+fn go_ahead_without_mary(office: Office, number: Int) {
+  office.miss("Mary Hale")
+  office.pass_over_early("Mary Hale", number)
+}
+
 fn mary_says(office: Office, stance: Stance, note: Str) {
   office.ann.send(office.answering("Mary Hale", stance, note: note))
 }
@@ -47,7 +52,7 @@ test "however an objection ends, the director is shown it and the record prints 
     ending = match each("reset", "removed", "withdrawn") {
       "reset" => {
         mary_says(office, :undecided, "Thinking it over")
-        office.answer("Mary Hale", :unreachable)
+        go_ahead_without_mary(office, 0)
         "Replaced by “No answer yet” Thinking it over Recorded by ann"
       }
       "removed" => {
@@ -57,7 +62,7 @@ test "however an objection ends, the director is shown it and the record prints 
       else => {
         office.withdraw(0, "Start again")
         office.arrange("Cremation")
-        office.answer("Mary Hale", :unreachable, [1])
+        go_ahead_without_mary(office, 1)
         office.answer("Cal Hale", :consents, [1])
         "Ended by the arrangement's withdrawal Start again Recorded by ann"
       }
@@ -100,7 +105,7 @@ test "an objection that's set to No answer yet is kept, through a restart too" w
     office = opposed()
     expect office.statuses() == [:opposed] and lines(office).is_empty()
     mary_says(office, :undecided, "Thinking it over")
-    office.answer("Mary Hale", :unreachable)
+    go_ahead_without_mary(office, 0)
     expected: List<Text> = ["{marys} No answer yet by ann: Thinking it over"]
     expect office.statuses() == [:ready] and office.deciding() == ["Cal Hale"]
     expect lines(office) == expected
@@ -134,7 +139,7 @@ test "an objection to something withdrawn shows throughout that family, and no o
     mosses.arrange("Cremation")
     office.withdraw(0, "Start again")
     office.arrange("Direct cremation")
-    office.answer("Mary Hale", :unreachable, [1])
+    go_ahead_without_mary(office, 1)
     office.answer("Cal Hale", :consents, [1])
     expected: List<Text> = ["{marys} Withdrawn by ann: Start again"]
     expect office.statuses() == [:withdrawn, :ready] and lines(office, 1) == expected

@@ -1,13 +1,20 @@
 // A plain model of one family's file, written from NOTES.md. It mustn't call the server's code.
 // Relatives go by name, and each method that returns a Bool says whether the change is accepted.
 import ../share/consent { Stance }
+import ../share/means { Means }
 import ../share/status { Status }
 
 pub data PlainFile {
   kinships: Map<Text, Text> = Map(),
   items: List<Item> = [],
-  objections: List<Objection> = [],  // in the order that they were made
+  objections: List<Objection> = [],          // in the order that they were made
+  searches: Map<Text, PlainSearch> = Map(),  // for everyone who has had an attempt logged
 }
+
+pub data PlainStandard { attempts: Int = 3, means: Int = 2, hours: Int = 48 }
+
+data Try { means: Means, hour: Int }
+data PlainSearch { tries: List<Try> = [], is_in_full: Bool = false, early_for: List<Int> = [] }
 
 // Its name and kinship follow its maker's until they're removed.
 data Objection {
@@ -22,18 +29,30 @@ data Objection {
 pub data Item { said: Map<Text, Stance> = Map(), was_ready: Bool = false, closed: Outcome? = none }
 
 // Each part is a line such as "Cal decides: consents", in the order of the names. Each
-// earlier objection is one such as "Cal, child, Service 0, Note 3: removed".
-pub data Outcome { status: Status, parts: List<Text> = [], earlier: List<Text> = [] }
+// earlier objection is one such as "Cal, child, Service 0, Note 3: removed". Each absence is one
+// such as "Cal, early, phone letter, Note 3 Note 8", with its objections last, in the order of the
+// names.
+pub data Outcome {
+  status: Status,
+  parts: List<Text> = [],
+  earlier: List<Text> = [],
+  absences: List<Text> = [],
+}
 
 pub fn PlainFile.outcome(self, order: [Text], number: Int) -> Outcome {
   item = @items[number]
   if item.closed is some(fixed) { return fixed }
-  var deciding = List<Stance>(), parts = List<Text>()
+  var deciding = List<Stance>(), parts = List<Text>(), absences = List<Text>()
   for kind in order {
     is_settled = not deciding.is_empty()
     for name, kinship in @kinships {
       if kinship != kind { continue }
-      stance = item.said.get(name) else :undecided
+      var stance = item.said.get(name) else :undecided
+      if stance is :undecided and @is_passed_over(name, number) {
+        stance = :unreachable
+        absences.push(@absence(name))
+      }
+
       is_out = stance is :steps_aside | :unreachable
       part = if is_settled { "waits" } else if is_out { "is passed over" } else { "decides" }
       if part == "decides" { deciding.push(stance) }
@@ -45,7 +64,55 @@ pub fn PlainFile.outcome(self, order: [Text], number: Int) -> Outcome {
     status: status_from(deciding, item.was_ready),
     parts: parts.sorted(),
     earlier: @earlier_objections(number),
+    absences: absences.sorted(),
   }
+}
+
+fn PlainFile.search(self, name: Str) -> PlainSearch { @searches.get(name) else PlainSearch {} }
+
+fn PlainFile.is_passed_over(self, name: Str, number: Int) -> Bool {
+  @search(name).is_in_full or @search(name).early_for.has(number)
+}
+
+fn PlainFile.absence(self, name: Str) -> Text {
+  search = @search(name)
+  notes = @objections.filter(it => it.name == name).map(it => it.note)
+  how = if search.is_in_full { "in full" } else { "early" }
+  "{name}, {how}, {search.tries.map(it => it.means.name).join(" ")}, {notes.join(" ")}"
+}
+
+// It's none if they have no search.
+pub fn PlainFile.is_complete(self, name: Str, standard: PlainStandard) -> Bool? {
+  tries = @search(name).tries
+  if tries.is_empty() { return none }
+  tries.size >= standard.attempts
+    and Set.of(tries.map(it => it.means)).size >= standard.means
+    and tries[tries.size - 1].hour - tries[0].hour >= standard.hours
+}
+
+pub fn PlainFile.log(edit self, name: Str, means: Means, was_reached: Bool, hour: Int) {
+  edit search = @searches.get_or_insert(name, PlainSearch {})
+  if was_reached { search = PlainSearch {} } else { search.tries.push(Try { means, hour }) }
+}
+
+pub fn PlainFile.pass_over(
+  edit self,
+  name: Str,
+  standard: PlainStandard,
+  is_director: Bool,
+) -> Bool {
+  if not is_director or @is_complete(name, standard) != true { return false }
+  if @search(name).is_in_full { return false }
+  @searches[name].is_in_full = true
+  true
+}
+
+pub fn PlainFile.pass_over_early(edit self, name: Str, number: Int, is_director: Bool) -> Bool {
+  if not is_director or not @is_open(number) or @search(name).tries.is_empty() { return false }
+  stance = @items[number].said.get(name) else :undecided
+  if stance is not :undecided or @is_passed_over(name, number) { return false }
+  @searches[name].early_for.push(number)
+  true
 }
 
 fn PlainFile.earlier_objections(self, number: Int) -> List<Text> {
@@ -89,6 +156,7 @@ pub fn PlainFile.add(edit self, name: Str, kinship: Str) -> Bool {
 pub fn PlainFile.remove(edit self, name: Str, is_director: Bool) -> Bool {
   if not is_director { return false }
   _ = @kinships.swap_remove(name)
+  _ = @searches.swap_remove(name)
   for edit item in @items { _ = item.said.swap_remove(name) }
   for edit objection in @objections {
     if objection.is_by(name) {
@@ -111,12 +179,13 @@ pub fn PlainFile.correct(
   closer_kind = order.first_where(kind => kind == kinship or @kinships.get(name) == kind)
   if closer_kind != kinship and not is_director { return false }
   if new_name != name {
-    has_answered = @items.any(item => item.said.has(name))
-    if @kinships.has(new_name) or (has_answered and not is_director) { return false }
+    is_on_record = @items.any(item => item.said.has(name)) or @searches.has(name)
+    if @kinships.has(new_name) or (is_on_record and not is_director) { return false }
   }
 
   _ = @kinships.swap_remove(name)
   @kinships[new_name] = kinship
+  if @searches.swap_remove(name) is some(search) { @searches[new_name] = search }
   for edit item in @items {
     if item.said.swap_remove(name) is some(stance) { item.said[new_name] = stance }
   }
@@ -134,13 +203,8 @@ pub fn PlainFile.is_open(self, number: Int) -> Bool { @items[number].closed is n
 
 pub fn PlainFile.answer(edit self, name: Str, stance: Stance, numbers: [Int], note: Str) -> Bool {
   if not numbers.all(number => @is_open(number)) { return false }
-  has_objected = numbers.any(number => @items[number].said.get(name) == :objects)
-  if has_objected and stance is :unreachable { return false }
-  for edit item in @items {
-    is_found = stance is not :unreachable and item.said.get(name) == :unreachable
-    if is_found { item.said[name] = :undecided }
-  }
-
+  if stance is :unreachable { return false }
+  if @searches.has(name) { @searches[name] = PlainSearch {} }
   for number in numbers.sorted() {
     @items[number].said[name] = stance
     @note_answer(name, stance, number, note)

@@ -93,10 +93,8 @@ pub fn State.put_answer(
 ) {
   proved require identical(@arrangement_at(family_id, number), some(asked))
 
-  // What replaces an objection leaves the relative their say, unless they give it up themselves.
-  proved require if asked.answers.get(relative_id)?.stance == :objects {
-    answer.stance.keeps_place or answer.stance is :steps_aside
-  }
+  // An answer leaves the relative their say, unless they give it up themselves.
+  proved require answer.stance.keeps_place or answer.stance is :steps_aside
 
   // An objection is kept if another kind of answer replaces it, and so are those kept before.
   claim if (old self).answer_at(family_id, number, relative_id) is some(objection)

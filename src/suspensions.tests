@@ -2,6 +2,7 @@ import calls { Edit, Seen }
 import tasks
 import test_tabs { css }
 import server/scenarios { becomes_true, wait }
+import ../share/consent { Stance }
 import ./book { Person }
 import ./main { play }
 import ./office { Office }
@@ -86,7 +87,13 @@ test "the newcomer's answer settles a suspension" with scenarios {
     office = authorized_by_brother()
     office.list([("Cal", "child")])
     office.answer("Cal", :objects, [1])
-    office.answer("Cal", each(:consents, :steps_aside, :unreachable))
+    if each(some(Stance.consents), some(:steps_aside), none) is some(stance) {
+      office.answer("Cal", stance)
+    } else {
+      office.miss("Cal")
+      office.pass_over_early("Cal")
+    }
+
     expect office.statuses() == [:ready, :opposed] and office.file().arrangements[0].remark is none
     expect office.history()[0].ends_with("\nCremation is authorized.")
   })

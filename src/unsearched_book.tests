@@ -71,3 +71,18 @@ test "once a director passes her over, her search takes the mark's place"
     expect hers.contains("Decided by Director") and not hers.contains("No search on record")
   })
 }
+
+test "any answer ends it on everything that's open" with scenarios {
+  play(() => {
+    office = file_of("Ian Moss")
+    office.answer("Eve", each(:consents, :objects, :steps_aside, :undecided), [1])
+    statuses = office.statuses()
+    expect statuses[0] is :suspended and statuses[2..] == [:carried_out, :ready]
+    expect office.director.send(office.marking(0)) fails e
+      and e.message.ends_with("Still needs the consent of Eve.")
+    expect office.history()[0].lines()[1..3] == [
+      "Now that they've been reached, they have yet to decide on Cremation.",
+      "Cremation is suspended.",
+    ]
+  })
+}

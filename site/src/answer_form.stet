@@ -26,17 +26,16 @@ pub view AnswerDialog(family_id: Text, member: Member, number: Int, on.close) {
       }
     >
       <StanceChoices/>
+      <p class="muted">
+        "Any answer counts as reaching them, and ends a search. If you couldn't reach them, log an attempt under Relatives instead."
+      </p>
       <fieldset>
         <legend>"About"</legend>
         for question in member.interview.questions {
           <QuestionChoice question={question} ticked={edit @ticked}/>
         }
       </fieldset>
-      <LongField
-        label="Note"
-        name="note"
-        placeholder="How they told you, or how you tried to reach them"
-      />
+      <LongField label="Note" name="note" placeholder="How they told you"/>
       <FormButtons accept="Record the answer" on.dismiss={on.close()}/>
     </form>
   </FormDialog>
@@ -45,7 +44,7 @@ pub view AnswerDialog(family_id: Text, member: Member, number: Int, on.close) {
 view StanceChoices() {
   <fieldset class="stances">
     <legend>"Their answer"</legend>
-    for stance in Stance.all {
+    for stance in Stance.all if stance is not :unreachable {
       <label>
         <input type="radio" name="stance" value={stance.name} aria-label={stance.label} required/>
         <span>{stance.label}<small>{effect(stance)}</small></span>
