@@ -110,6 +110,9 @@ pub fn open_arrangement(db: State, user: User, family_id: Str, number: Int) -> A
 }
 
 pub fn searches(db: State, user: User, family_id: Str) -> Searches {
+  claim succeeds == may(user.role, :keep_book)
+  claim if succeeds { identical(result, db.searches_at(family_id)) }
+
   permit(user.role, :keep_book)
   unseal(user, db.searches.get(family_id) else return Searches {})
 }

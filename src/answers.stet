@@ -57,9 +57,12 @@ export mutation record(
   }
 
   // Nobody who has just been heard from is left as unreachable, about anything that's still open.
+  claim if succeeds { db.is_in_touch(id, seen.value.relative_id) }
   claim if succeeds {
     every number: Int { not db.is_out_of_reach(id, number, seen.value.relative_id) }
   }
+
+  claim if succeeds { db.keeps_other_searches(old db, id, seen.value.relative_id) }
 
   // It's for the death, the name and the wording that were on the screen, and replaces no answer
   // that wasn't.
@@ -112,6 +115,16 @@ pub fn count_as_reached(
   relative_id: Str,
   stamp: Stamp,
 ) -> Text {
+  claim if succeeds { db.searches_at(id).of(relative_id).has_ended() }
+  claim if succeeds {
+    db.keeps_other_searches(old db, id, relative_id)
+      and db.searches_at(id).by_relative.has(relative_id)
+        == (old db).searches_at(id).by_relative.has(relative_id)
+  }
+
+  claim if succeeds { db.keeps_plans_and_stages(old db, id) }
+  claim if succeeds { has_just_found(old db, db, id, relative_id, stamp) }
+
   var searches = access.searches(db, user, id), lines = ""
   if searches.by_relative.get(relative_id) is some(search) {
     if search.in_full is not none or not search.early.is_empty() {
@@ -148,16 +161,7 @@ fn titles_of(db: State, user: User, id: Str, numbers: [Int]) -> Text {
 // Gives a relative back their place wherever they were down as unreachable, and returns the titles.
 fn wait_for_again(edit db: State, user: User, id: Str, relative_id: Str, stamp: Stamp) -> Text {
   claim if succeeds { db.keeps_plans_and_stages(old db, id) }
-  claim if succeeds {
-    every key: (Text, Int) {
-      every whose: Text {
-        was_missed =
-          key.0 == id and whose == relative_id and (old db).is_out_of_reach(id, key.1, whose)
-        db.answer_at(key.0, key.1, whose)
-          == if was_missed { some(found(stamp)) } else { (old db).answer_at(key.0, key.1, whose) }
-      }
-    }
-  }
+  claim if succeeds { has_just_found(old db, db, id, relative_id, stamp) }
 
   numbers = out_of_reach_for(db, user, id, relative_id)
   save_for_each(edit db, user, id, numbers, relative_id, found(stamp))
@@ -213,6 +217,26 @@ fn save_for_each(
     db.put_answer(id, number, asked, relative_id, answer)
     prove every other: Int {
       numbers[..done + 1].has(other) == (numbers[..done].has(other) or other == number)
+    }
+  }
+}
+
+// Each saved "Can't be reached" of theirs that was open is now "No answer yet". No other answer has
+// changed.
+pub spec fn has_just_found(
+  before: State,
+  after: State,
+  family_id: Str,
+  relative_id: Str,
+  stamp: Stamp,
+) -> Bool {
+  every key: (Text, Int) {
+    every whose: Text {
+      was_missed = key.0 == family_id
+        and whose == relative_id
+        and before.is_out_of_reach(family_id, key.1, whose)
+      after.answer_at(key.0, key.1, whose)
+        == if was_missed { some(found(stamp)) } else { before.answer_at(key.0, key.1, whose) }
     }
   }
 }

@@ -89,6 +89,10 @@ pub data Search {
   early: Map<Int, Remark> = Map(),  // by the arrangement's number
 }
 
+pub fn Search.has_ended(self) -> Bool {
+  @attempts.is_empty() and @in_full is none and @early.is_empty()
+}
+
 // Why they're passed over for this arrangement. It's none if they aren't.
 pub fn Search.passing_for(self, number: Int) -> Remark? {
   if @in_full is some(reason) { reason } else { @early.get(number) }
@@ -110,6 +114,14 @@ pub data Standard { attempts: AttemptCount = 3, means: MeansCount = 2, hours: Ho
 
 // The page gets all of it.
 pub Standard is Json
+
+// The store's own test of a search. It mustn't call shortfall.stet, as the mutation does, or one
+// slip there would get past both.
+pub fn Standard.is_met_by(self, search: [Attempt]) -> Bool {
+  search.size >= @attempts
+    and Means.all.filter(means => search.any(attempt => attempt.means == means)).size >= @means
+    and (@hours == 0 or search[search.size - 1].stamp.at - search[0].stamp.at >= 1h * @hours)
+}
 
 // The grounds on which a relative is passed over for one arrangement, as they're shown.
 pub data PassingOver {

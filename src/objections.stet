@@ -39,6 +39,8 @@ pub fn made_by(
   arrangements: [(Int, Arrangement)],
   relative: Relative,
 ) -> List<Objection> {
+  claim every item in arrangements { has_all_by(result, item.1, relative.id) }
+
   key = book.name_key(relative.person.name)
   var ids = family.removals.filter(it => book.name_key(it.name) == key).map(it => it.relative_id)
   ids.push(relative.id)
@@ -49,6 +51,8 @@ pub fn made_by(
 }
 
 fn made_to(family: Family, number: Int, asked: Arrangement, ids: [Text]) -> List<Objection> {
+  claim every relative_id in ids { has_all_by(result, asked, relative_id) }
+
   title = asked.plan.title
   var found = asked.replacements
     .filter(it => ids.has(it.relative_id))
@@ -65,6 +69,20 @@ fn made_to(family: Family, number: Int, asked: Arrangement, ids: [Text]) -> List
   }
 
   found
+}
+
+// Each objection that the relative has made to this arrangement is in `told`, standing or replaced.
+pub spec fn has_all_by(told: [Objection], asked: Arrangement, relative_id: Str) -> Bool {
+  (every it in asked.replacements {
+    if it.relative_id == relative_id { has(told, asked, it.objection) }
+  })
+    and if asked.answers.get(relative_id) is some(said) and said.stance is :objects {
+      has(told, asked, said)
+    }
+}
+
+spec fn has(told: [Objection], asked: Arrangement, objection: Answer) -> Bool {
+  any it in told { it.title == asked.plan.title and it.answer == objection }
 }
 
 // The objections to this one arrangement that have ended.

@@ -7,6 +7,7 @@ import ./access
 import ./book { Arrangement, Reason, Search }
 import ./dossier { Dossier }
 import ./history
+import ./objections
 import ./relatives
 import ./shortfall
 import ./state { State }
@@ -21,6 +22,16 @@ export mutation in_full(
   seen: Seen<Dossier>,
   reason: Reason,
 ) {
+  spec whose = seen.value.relative_id
+  claim if succeeds { is_true(seen.value, old db, id) }
+
+  // It's saved for that relative alone, and changes no answer.
+  claim if succeeds {
+    db.searches_at(id).of(whose).in_full == history.remark(old db, old tx, reason)
+      and db.keeps_other_searches(old db, id, whose)
+      and db.keeps_answers(old db)
+  }
+
   now = dossier_of(db, user, id, seen.value.relative_id)
   seen.check_unchanged(now)
   var searches = access.searches(db, user, id)
@@ -55,6 +66,29 @@ export mutation early(
   seen: Seen<EarlyCase>,
   reason: Reason,
 ) {
+  spec whose = seen.value.dossier.relative_id
+  claim if succeeds { is_true(seen.value.dossier, old db, id) }
+  claim if succeeds {
+    (old db).arrangement_at(id, seen.value.number) is some(saved)
+      and saved.plan.title == seen.value.title
+      and saved.plan.details == seen.value.details
+  }
+
+  // It's saved for that relative and that arrangement alone.
+  claim if succeeds {
+    (was, search_now) = ((old db).searches_at(id).of(whose), db.searches_at(id).of(whose))
+    db.keeps_other_searches(old db, id, whose)
+      and search_now.in_full == was.in_full
+      and every other: Int {
+        search_now.early.get(other)
+          == if other == seen.value.number {
+            some(history.remark(old db, old tx, reason))
+          } else {
+            was.early.get(other)
+          }
+      }
+  }
+
   now = dossier_of(db, user, id, seen.value.dossier.relative_id)
   number = seen.value.number
   asked = access.open_arrangement(db, user, id, number)
@@ -84,6 +118,12 @@ export mutation early(
 
 // Refuses anyone who may not pass a relative over.
 fn dossier_of(db: State, user: User, id: Str, relative_id: Str) -> Dossier {
+  claim if succeeds {
+    access.may(user.role, :pass_over)
+      and result.relative_id == relative_id
+      and is_true(result, db, id)
+  }
+
   family = access.family(db, user, id)
   access.permit(user.role, :pass_over)
   relative = family.relatives[relatives.position(family, relative_id)]
@@ -93,4 +133,19 @@ fn dossier_of(db: State, user: User, id: Str, relative_id: Str) -> Dossier {
 
 fn effort(shown: Dossier) -> Text {
   shown.attempts.size.with_noun("failed attempt", "failed attempts")
+}
+
+// It has the relative's name, their whole search, and each objection that they've made in this
+// family.
+spec fn is_true(shown: Dossier, db: State, id: Str) -> Bool {
+  db.family_at(id) is some(family)
+    and (any listed in family.relatives {
+      listed.id == shown.relative_id and listed.person.name == shown.name
+    })
+    and shown.attempts == db.searches_at(id).of(shown.relative_id).attempts
+    and every number: Int {
+      if db.arrangement_at(id, number) is some(asked) {
+        objections.has_all_by(shown.objections, asked, shown.relative_id)
+      }
+    }
 }

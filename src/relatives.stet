@@ -39,13 +39,15 @@ export mutation add(user: User, edit db: State, edit tx: Tx, id: Text, person: P
       and identical(now.deceased, was.deceased)
       and identical(now.removals, was.removals)
       and (old db).still_lists(id, was.relatives, now.relatives)
+      and state.keeps_sought_names((old db).searches_at(id), was.relatives, now.relatives)
       and state.adds_only_legible(was.relatives, now.relatives)
   }
 
   var family = access.family(db, user, id)
   naming.check(person.name)
   relative = Relative { id: tx.new_id(), person }
-  if has_answered(db, user, id, relative.id) { panic("a new id is never in use") }
+  is_sought = access.searches(db, user, id).by_relative.has(relative.id)
+  if is_sought or has_answered(db, user, id, relative.id) { panic("a new id is never in use") }
   check_can_list(db.ranking, family, relative)
   spec listed = family.relatives
   spec newcomer = relative
@@ -225,7 +227,9 @@ spec fn outranks_those_entitled(db: State, id: Str, number: Int, person: Person)
 
 proof fn newcomer_suspends_each(before: State, after: State, id: Str, newcomer: Relative) {
   require identical(after.ranking, before.ranking) and after.keeps_answers(before)
+  require identical(after.searches_at(id), before.searches_at(id))
   require not before.has_answered(id, newcomer.id)
+  require not before.searches_at(id).by_relative.has(newcomer.id)
   require before.family_at(id) is some(was)
     and after.family_at(id) is some(now)
     and now.relatives == was.relatives + [newcomer]

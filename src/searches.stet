@@ -22,6 +22,27 @@ export mutation log(
   was_reached: Bool,
   note: AttemptNote,
 ) {
+  // Reaching someone gives them back their say, about everything that's still open.
+  claim if succeeds and was_reached { db.is_in_touch(id, relative_id) }
+
+  claim if succeeds and was_reached {
+    answers.has_just_found(old db, db, id, relative_id, history.stamp(old db, old tx))
+  }
+
+  // A failed attempt joins their search, and takes nobody's place away.
+  claim if succeeds and not was_reached {
+    (was, now) = ((old db).searches_at(id).of(relative_id), db.searches_at(id).of(relative_id))
+    now.attempts == was.attempts + [Attempt { means, note, stamp: history.stamp(old db, old tx) }]
+      and now.in_full == was.in_full
+      and identical(now.early, was.early)
+      and db.keeps_answers(old db)
+  }
+
+  claim if succeeds {
+    db.keeps_other_searches(old db, id, relative_id)
+      and db.searches_at(id).by_relative.has(relative_id)
+  }
+
   family = access.family(db, user, id)
   name = family.relatives[relatives.position(family, relative_id)].person.name
   seen_name.check_unchanged(name)

@@ -7,6 +7,8 @@ pub data Shortfall { attempts: Int, means: Int, from: Moment? }
 
 // It's none if the search is complete. The attempts are in the order that they were logged.
 pub fn of(standard: Standard, attempts: [Attempt]) -> Shortfall? {
+  claim (result is none) == standard.is_met_by(attempts)
+
   means_tried = Means.all.count(means => attempts.any(attempt => attempt.means == means))
   lacking = Shortfall {
     attempts: max(standard.attempts - attempts.size, 0),

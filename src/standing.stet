@@ -48,6 +48,17 @@ pub fn Standing.new(
       )
   }
 
+  // An open one gives the grounds for each passing over.
+  claim if arrangement.stage is :open {
+    absences.are_explained(
+      result.absences,
+      family.relatives,
+      searches,
+      number,
+      absences.counted(searches, number, arrangement.answers),
+    )
+  }
+
   // An open one shows each objection to it that has ended, and each to something withdrawn.
   claim if arrangement.stage is :open {
     every item in arrangements {
@@ -77,7 +88,7 @@ pub fn Standing.new(
   }
 
   absent: List<Absence> = match arrangement.stage {
-    :open => absences.explain(family, searches, arrangements, number, arrangement.answers)
+    :open => absences.explain(family, searches, arrangements, number, answers)
     :withdrawn(_) => []
     :carried_out(record) => record.absences
   }

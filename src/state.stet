@@ -1,5 +1,6 @@
 // What the server saves, and the rules that it follows. Rows are held in memory, and each change is
 // synced to a log on disk before the reply is sent.
+part state_searches
 part state_specs
 
 import server/members
@@ -9,8 +10,8 @@ import server/store
 import ../share/consent { Answer, Stamp }
 import ./absences
 import ./book {
-  Answers, Arrangement, EarlierObjection, Entry, Family, Progress, Relative, Replacement, Searches,
-  Standard,
+  Answers, Arrangement, EarlierObjection, Entry, Family, Progress, Relative, Replacement, Search,
+  Searches, Standard,
 }
 import ./entitlement
 import ./kinship { Kinship, rank_of, usual_ranking }
@@ -219,6 +220,21 @@ pub State is saved_state.Stored {
     )
     proved require kept_relatives
 
+    sought_names_stay = families.all_changes(before.families, (id, was, now) => {
+      (some(earlier), some(later)) = (was, now) else return true
+      if peek(earlier).relatives == peek(later).relatives { return true }
+      tx.role >= Role.director.rank()
+        or keeps_sought_names(
+          before.searches_of(id),
+          peek(earlier).relatives,
+          peek(later).relatives,
+        )
+    })
+
+    kept_sought_names =
+      tx.keeps_rule("only a director renames someone with an attempt logged", sought_names_stay)
+    proved require kept_sought_names
+
     removals_are_noted = families.all_changes(before.families, (_, was, now) => {
       (some(earlier), some(later)) = (was, now) else return true
       remembers_everyone(peek(earlier), peek(later))
@@ -278,8 +294,10 @@ pub State is saved_state.Stored {
       now is some(later) and keeps_wording(peek(earlier), peek(later))
     })
 
-    kept_wording =
-      tx.keeps_rule("no arrangement is removed, or reworded once it's answered", wording_is_fixed)
+    kept_wording = tx.keeps_rule(
+      "no arrangement is removed, or reworded once its wording is fixed",
+      wording_is_fixed,
+    )
     proved require kept_wording
 
     answers_are_true = arrangements.all_changes(before.arrangements, (key, was, now) => {
@@ -294,6 +312,26 @@ pub State is saved_state.Stored {
       answers_are_true,
     )
     proved require kept_answers
+
+    searches_are_true = searches.all_changes(before.searches, (id, _, now) => {
+      now is some(later) and keeps_searches(before.searches_of(id), peek(later), stamp)
+    })
+
+    kept_searches =
+      tx.keeps_rule("a search gains one signed attempt at a time, or ends whole", searches_are_true)
+    proved require kept_searches
+
+    director: Stamp? = if tx.role >= Role.director.rank() { stamp } else { none }
+    passings_are_due = searches.all_changes(before.searches, (id, _, now) => {
+      later = now else return true
+      after.permits_passings(id, before.searches_of(id), peek(later), director)
+    })
+
+    kept_passings = tx.keeps_rule(
+      "only a director passes someone over, on a complete search or early for one arrangement",
+      passings_are_due,
+    )
+    proved require kept_passings
 
     is_written = families.all_changes(before.families, (id, _, _) => after.has_news_of(id, before))
       and arrangements.all_changes(
@@ -348,13 +386,8 @@ fn peek<T>(sealed: Private<T>) -> read T {
   sealed.read(private_rows.read_as(sealed.owner)) else never
 }
 
-fn State.searches_of(self, family_id: Str) -> Searches {
-  sealed = @searches.get(family_id) else return Searches {}
-  peek(sealed)
-}
-
 // If it's carried out, its record has to show the whole family as it is now, with a majority of
-// those entitled, and say who is marking it and when.
+// those entitled and the grounds for each passing over, and say who is marking it and when.
 pub fn State.has_true_record(
   self,
   family_id: Str,
@@ -364,12 +397,14 @@ pub fn State.has_true_record(
 ) -> Bool {
   :carried_out(record) = arrangement.stage else return true
   family = @families.get(family_id) else return false
-  answers = absences.counted(@searches_of(family_id), number, arrangement.answers)
+  searches = @searches_of(family_id)
+  answers = absences.counted(searches, number, arrangement.answers)
   tally = entitlement.tally(@ranking, peek(family).relatives, answers)
   record.deceased == peek(family).deceased
     and record.tally == tally
     and record.tally.verdict() is :authorized
     and record.remark.stamp == stamp
+    and absences.are_explained(record.absences, peek(family).relatives, searches, number, answers)
 }
 
 // If it's carried out, its record tells of each objection that the tally doesn't show, whether to
@@ -518,8 +553,12 @@ pub fn adds_only_legible(was: [Relative], now: [Relative]) -> Bool {
 }
 
 fn keeps_wording(was: Arrangement, now: Arrangement) -> Bool {
-  was.answers.is_empty()
-    or (now.plan.title == was.plan.title and now.plan.details == was.plan.details)
+  is_same = now.plan.title == was.plan.title and now.plan.details == was.plan.details
+  if was.had_early_passing {
+    is_same and now.had_early_passing
+  } else {
+    is_same or was.answers.is_empty()
+  }
 }
 
 fn State.has_news_of(self, family_id: Str, before: State) -> Bool {

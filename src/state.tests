@@ -1,7 +1,8 @@
 // These tests break each rule in `State.rules` on purpose. The mutations never do, so nothing else
 // would notice if a rule were weakened or removed.
 import time
-import ./book { Deceased, Person, Plan, Record, Remark, Removal }
+import ../share/means { Means }
+import ./book { Absence, Attempt, Deceased, PassingOver, Person, Plan, Record, Remark, Removal }
 
 fn hales() -> Family {
   Family { deceased: Deceased { name: "Walter Hale", died_on: time.date(Moment.epoch()) } }
@@ -185,7 +186,7 @@ test "what's been withdrawn isn't reopened" {
 }
 
 test "no arrangement is removed, or reworded once it's answered" {
-  rule = "no arrangement is removed, or reworded once it's answered"
+  rule = "no arrangement is removed, or reworded once its wording is fixed"
   plan = each(Plan { title: "Burial" }, Plan { title: "Cremation", details: "Abroad" })
   expect broken_by_arranging(:director, sample(), Arrangement { ..cremation(), plan }) == rule
   expect broken_rule(:director, sample(), db => db.arrangements.remove(("hale", 0))) == rule
@@ -407,4 +408,159 @@ test "a new arrangement can't come with answers" {
   copied = Private(funeral_home, cremation())
   expect broken_rule(:director, before, db => db.arrangements.put(("hale", 1), copied))
     == rule_for_answers
+}
+
+fn attempt(means: Means, age: Duration) -> Attempt {
+  Attempt { means, note: "No reply", stamp: Stamp { name: "Ann", at: Moment.epoch() - age } }
+}
+
+// This just meets the starting standard.
+fn full_search() -> Search {
+  Search { attempts: [attempt(:phone, 48h), attempt(:letter, 47h), attempt(:phone, 0s)] }
+}
+
+fn for_eve(search: Search) -> Searches {
+  var searches = Searches {}
+  searches.by_relative["Eve"] = search
+  searches
+}
+
+fn eve_and_sam() -> Family {
+  family_of([relative("Eve", "spouse"), relative("Sam", "sibling")])
+}
+
+fn searching_for_eve(search: Search, asked: Arrangement) -> State {
+  var db = book_of(eve_and_sam(), asked)
+  db.put_searches("hale", for_eve(search))
+  db
+}
+
+// As `broken_rule`, for an edit that replaces the searches and writes a line of history.
+fn broken_by_searching(role: Role, before: State, searches: Searches) -> Text {
+  broken_rule(role, before, db => {
+    db.put_searches("hale", searches)
+    db.history.insert(("hale", "2"), entry_by("ann"))
+  })
+}
+
+test "only staff change a search, and it's written in the history" {
+  before = searching_for_eve(full_search(), cremation())
+  expect broken_by_searching(:waiting, before, for_eve(Search {}))
+    == "only staff can change a family's file"
+  expect broken_rule(:staff, before, db => db.put_searches("hale", for_eve(Search {})))
+    == "every change to a file is written in its history"
+}
+
+test "a search gains one signed attempt at a time, or ends whole" {
+  rule = "a search gains one signed attempt at a time, or ends whole"
+  var search = Search { ..full_search(), in_full: remark() }
+  search.early[0] = remark()
+  before = searching_for_eve(search, cremation())
+  search.attempts.push(attempt(:visit, 0s))
+  expect broken_by_searching(:staff, before, for_eve(search)) == ""
+  expect broken_by_searching(:staff, before, for_eve(Search {})) == ""
+  expect broken_by_searching(:director, before, Searches {}) == rule
+  expect broken_rule(:director, before, db => db.searches.remove("hale")) == rule
+
+  match each(0..7) {
+    0 => search.attempts[0].note = "Rang twice"
+    1 => search.attempts[3].stamp.name = "Bo"
+    2 => search.attempts[3].stamp.at += 48h
+    3 => search.attempts.push(attempt(:message, 0s))
+    4 => search.attempts.clear()
+    5 => search.in_full = Remark { ..remark(), text: "Another reason" }
+    else => search.early.clear()
+  }
+
+  expect broken_by_searching(:director, before, for_eve(search)) == rule
+}
+
+const rule_for_passing =
+  "only a director passes someone over, on a complete search or early for one arrangement"
+
+test "only a director passes someone over in full, on a search that meets the standard" {
+  var before = searching_for_eve(full_search(), cremation())
+  var reason = remark(), role = Role.director
+  expect broken_by_searching(role, before, for_eve(Search { ..full_search(), in_full: reason }))
+    == ""
+
+  match each(0..5) {
+    0 => role = :staff
+    1 => reason.stamp.name = "Bo"
+    2 => before.standard.attempts = 4
+    3 => before.standard.means = 3
+    else => before.standard.hours = 49
+  }
+
+  expect broken_by_searching(role, before, for_eve(Search { ..full_search(), in_full: reason }))
+    == rule_for_passing
+}
+
+test "only a director passes someone over early, after an attempt, for something open and fixed" {
+  var search = Search { attempts: [attempt(:phone, 0s)] }, reason = remark(), role = Role.director
+  var asked = Arrangement { ..cremation(), had_early_passing: true }, number = 0
+  slip = each(0..7)
+  match slip {
+    0 => {}
+    1 => role = :staff
+    2 => reason.stamp.name = "Bo"
+    3 => search.attempts.clear()
+    4 => asked.had_early_passing = false
+    5 => asked.stage = :withdrawn(remark())
+    else => number = 1
+  }
+
+  before = searching_for_eve(search, asked)
+  search.early[number] = reason
+  expect broken_by_searching(role, before, for_eve(search))
+    == if slip == 0 { "" } else { rule_for_passing }
+}
+
+test "passing someone over early fixes the wording for good" {
+  hurried = Arrangement { plan: cremation().plan, had_early_passing: true }
+  edited = each(
+    Arrangement { ..hurried, plan: Plan { title: "Burial" } },
+    Arrangement { plan: hurried.plan },
+  )
+  expect broken_by_arranging(:director, book_of(hales(), hurried), edited)
+    == "no arrangement is removed, or reworded once its wording is fixed"
+}
+
+test "only a director renames someone with an attempt logged" {
+  before = searching_for_eve(each(full_search(), Search {}), cremation())
+  var family = eve_and_sam()
+  family.relatives[0].person.name = "Ava"
+  expect broken_by_saving(:director, before, family) == ""
+  expect broken_by_saving(:staff, before, family)
+    == "only a director renames someone with an attempt logged"
+}
+
+test "a record gives the true grounds for each passing over" {
+  search = Search { ..full_search(), in_full: remark() }
+  (before, family) = (searching_for_eve(search, cremation()), eve_and_sam())
+  answers = absences.counted(for_eve(search), 0, cremation().answers)
+  tally = entitlement.tally(usual_ranking, family.relatives, answers)
+  var passing = PassingOver {
+    attempts: search.attempts,
+    objections: [],
+    reason: remark(),
+    was_early: false,
+  }
+
+  var relative_id: Text = "Eve"
+  slip = each(0..6)
+  match slip {
+    1 => passing.attempts.truncate(2)
+    2 => passing.reason.text = "Another reason"
+    3 => passing.was_early = true
+    4 => relative_id = "Sam"
+    else => {}
+  }
+
+  absence = Absence { relative_id, passing: if slip == 5 { none } else { passing } }
+  record = Record { deceased: family.deceased, tally, absences: [absence], remark: remark() }
+  expect broken_by_arranging(:director, before, Arrangement {
+    ..cremation(),
+    stage: :carried_out(record),
+  }) == if slip == 0 { "" } else { "nothing is carried out without a true record of a majority" }
 }

@@ -27,9 +27,40 @@ pub spec fn State.is_open(self, family_id: Str, number: Int) -> Bool {
   @arrangement_at(family_id, number) is some(asked) and asked.stage is :open
 }
 
-// The arrangement is open, and has this relative down as someone who can't be reached.
+// The arrangement is open, and has "Can't be reached" saved as this relative's answer.
 pub spec fn State.is_out_of_reach(self, family_id: Str, number: Int, relative_id: Str) -> Bool {
   @is_open(family_id, number) and @answer_at(family_id, number, relative_id)?.stance == :unreachable
+}
+
+// A relative's answer as it counts, which it may do as "Can't be reached" if they're passed over.
+pub spec fn State.counted_at(self, family_id: Str, number: Int, relative_id: Str) -> Answer? {
+  asked = try @arrangement_at(family_id, number)
+  absences.counted(@searches_at(family_id), number, asked.answers).get(relative_id)
+}
+
+// They have no search, aren't passed over, and count as unreachable about nothing that's open.
+pub spec fn State.is_in_touch(self, family_id: Str, relative_id: Str) -> Bool {
+  @searches_at(family_id).of(relative_id).has_ended() and every number: Int {
+    if @is_open(family_id, number) {
+      @counted_at(family_id, number, relative_id)?.stance != :unreachable
+    }
+  }
+}
+
+// No search has changed but this relative's.
+pub spec fn State.keeps_other_searches(
+  self,
+  before: State,
+  family_id: Str,
+  relative_id: Str,
+) -> Bool {
+  @searches.differs_only_at(before.searches, family_id) and every other: Text {
+    other == relative_id
+      or identical(
+        @searches_at(family_id).by_relative.get(other),
+        before.searches_at(family_id).by_relative.get(other),
+      )
+  }
 }
 
 pub spec fn State.has_majority(self, family_id: Str, number: Int) -> Bool {
@@ -136,6 +167,7 @@ spec fn State.is_still_open(self, before: State, key: (Text, Int)) -> Bool {
     and peek(was).stage is :open
     and peek(now).stage is :open
     and identical(peek(now).plan, peek(was).plan)
+    and peek(now).had_early_passing == peek(was).had_early_passing
 }
 
 pub spec fn State.line_count(self, family_id: Str) -> Int { @history.count_in(:under(family_id)) }

@@ -1,0 +1,65 @@
+// What `State.rules` asks of a change to a family's searches.
+part of state
+
+fn State.searches_of(self, family_id: Str) -> Searches {
+  claim identical(result, @searches_at(family_id))
+
+  sealed = @searches.get(family_id) else return Searches {}
+  peek(sealed)
+}
+
+// Nobody's first attempt is forgotten, and each search either goes on or ends whole.
+pub fn keeps_searches(was: Searches, now: Searches, stamp: Stamp) -> Bool {
+  was.by_relative.all((relative_id, _) => now.by_relative.has(relative_id))
+    and now.by_relative.all((relative_id, search) => {
+      search.has_ended() or goes_on(was.of(relative_id), search, stamp)
+    })
+}
+
+// Its attempts and passings over are all still there, and it has at most one new attempt.
+fn goes_on(was: Search, now: Search, stamp: Stamp) -> Bool {
+  count = was.attempts.size
+  has_one_more = now.attempts.size == count + 1
+    and now.attempts[..count] == was.attempts
+    and now.attempts[count].stamp == stamp
+  (now.attempts == was.attempts or has_one_more)
+    and (was.in_full is none or now.in_full == was.in_full)
+    and was.early.all((number, reason) => now.early.get(number) == reason)
+}
+
+// Each new passing over is signed by a director, on a search that allows it. `director` is the
+// stamp of whoever is making the change, if they're one.
+fn State.permits_passings(
+  self,
+  family_id: Str,
+  was: Searches,
+  now: Searches,
+  director: Stamp?,
+) -> Bool {
+  now.by_relative.all((relative_id, search) => {
+    earlier = was.of(relative_id)
+    in_full_is_due = search.in_full is none
+      or search.in_full == earlier.in_full
+      or (search.in_full?.stamp == director and @standard.is_met_by(search.attempts))
+    in_full_is_due and search.early.all((number, reason) => {
+      earlier.early.get(number) == reason
+        or (director == reason.stamp
+          and not search.attempts.is_empty()
+          and @is_hurried(family_id, number))
+    })
+  })
+}
+
+// It's open, and an early passing over has fixed its wording.
+fn State.is_hurried(self, family_id: Str, number: Int) -> Bool {
+  sealed = @arrangements.get((family_id, number)) else return false
+  peek(sealed).stage is :open and peek(sealed).had_early_passing
+}
+
+// Everyone who has had an attempt logged has the name that they had.
+pub fn keeps_sought_names(searches: Searches, was: [Relative], now: [Relative]) -> Bool {
+  was.all(earlier => {
+    not searches.by_relative.has(earlier.id)
+      or now.any(later => later.id == earlier.id and later.person.name == earlier.person.name)
+  })
+}
