@@ -5,33 +5,29 @@ import ./book { Absence, Answers, Arrangement, Family, PassingOver, Relative, Se
 import ./objections
 
 // The answers to the arrangement that has this number, as they count toward who decides it.
-pub fn counted(searches: Searches, number: Int, answers: Answers) -> Answers {
-  claim every relative_id: Text {
-    result.get(relative_id) == counts_as(searches.of(relative_id), number, answers.get(relative_id))
-  }
+pub data Counted { searches: read Searches, number: Int, saved: read Answers }
+
+pub fn counted(searches: Searches, number: Int, saved: Answers) -> Counted {
+  Counted { searches, number, saved }
+}
+
+pub fn Counted.get(self, relative_id: Str) -> Answer? {
+  spec said = @saved.get(relative_id)
+  claim result == counts_as(@searches.of(relative_id), @number, said)
 
   // The harm: a consent, an objection or a stepping aside is set aside, or one is made up.
-  claim every relative_id: Text {
-    (said, counts) = (answers.get(relative_id), result.get(relative_id))
-    if said?.stance is some(:consents | :objects | :steps_aside) or counts?.stance != :unreachable {
-      counts == said
-    }
+  claim if said?.stance is some(:consents | :objects | :steps_aside)
+      or result?.stance != :unreachable {
+    result == said
   }
 
-  var all = answers
-  for relative_id, search in searches.by_relative {
-    invariant every whose: Text {
-      said = answers.get(whose)
-      all.get(whose)
-        == if _rest.has(whose) { said } else { counts_as(searches.of(whose), number, said) }
-    }
-
-    if search.passing_for(number) is some(reason) and not stands(answers.get(relative_id)) {
-      all[relative_id] = Answer { stance: :unreachable, note: reason.text, stamp: reason.stamp }
-    }
+  answer = @saved.get(relative_id)
+  if not stands(answer)
+      and @searches.by_relative.get(relative_id)?.passing_for(@number) is some(reason) {
+    return Answer { stance: :unreachable, note: reason.text, stamp: reason.stamp }
   }
 
-  all
+  answer
 }
 
 // Whether it's an answer that holds even if its maker is passed over.
@@ -39,23 +35,22 @@ pub fn stands(answer: Answer?) -> Bool {
   answer?.stance is some(:consents | :objects | :steps_aside)
 }
 
-// Says why each relative who counts as unreachable about this arrangement does. `answers` are as
-// they're counted, and `arrangements` are all of the family's.
+// Says why each relative who counts as unreachable about this arrangement does. `arrangements` are
+// all of the family's.
 pub fn explain(
   family: Family,
-  searches: Searches,
   arrangements: [(Int, Arrangement)],
-  number: Int,
-  answers: Answers,
+  answers: Counted,
 ) -> List<Absence> {
-  claim are_explained(result, family.relatives, searches, number, answers)
+  claim are_explained(result, family.relatives, answers)
 
   var found = List<Absence>()
   for done, relative in family.relatives {
-    invariant are_explained(found, family.relatives[..done], searches, number, answers)
+    invariant are_explained(found, family.relatives[..done], answers)
 
     if answers.get(relative.id)?.stance == :unreachable {
-      passing = grounds(family, arrangements, number, relative, searches.of(relative.id))
+      search = answers.searches.of(relative.id)
+      passing = grounds(family, arrangements, answers.number, relative, search)
       found.push(Absence { relative_id: relative.id, passing })
     }
   }
@@ -81,18 +76,12 @@ fn grounds(
 
 // Each of `relatives` who counts as unreachable is in `told`, with any passing over that covers
 // this arrangement and its search.
-pub fn are_explained(
-  told: [Absence],
-  relatives: [Relative],
-  searches: Searches,
-  number: Int,
-  answers: Answers,
-) -> Bool {
+pub fn are_explained(told: [Absence], relatives: [Relative], answers: Counted) -> Bool {
   relatives.all(relative => {
     answers.get(relative.id)?.stance != :unreachable
       or told.any(
         it => it.relative_id == relative.id
-          and is_true_to(it.passing, searches.of(relative.id), number)
+          and is_true_to(it.passing, answers.searches.of(relative.id), answers.number)
       )
   })
 }

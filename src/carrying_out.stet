@@ -44,6 +44,13 @@ export mutation mark(
       and (old db).hides_no_objection(id, done)
   }
 
+  claim if succeeds {
+    (old db).arrangement_at(id, shown.number) is some(saved)
+      and db.arrangement_at(id, shown.number) is some(done)
+      and done.plan == saved.plan
+      and done.had_early_passing == saved.had_early_passing
+  }
+
   // No answer changes, and nothing else is carried out along with it.
   claim if succeeds { db.keeps_answers(old db) }
   claim if succeeds {

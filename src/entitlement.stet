@@ -1,9 +1,10 @@
 // Works out who is entitled to decide an arrangement.
 import ../share/consent { Tally, Voice }
-import ./book { Answers, Person, Relative }
+import ./absences { Counted }
+import ./book { Person, Relative }
 import ./kinship { Kinship, rank_of }
 
-pub fn tally(ranking: [Kinship], relatives: [Relative], answers: Answers) -> Tally {
+pub fn tally(ranking: [Kinship], relatives: [Relative], answers: Counted) -> Tally {
   // Those entitled are exactly the closest of the available relatives, each of them once.
   claim result.entitled
     == relatives
@@ -85,7 +86,7 @@ pub fn tally(ranking: [Kinship], relatives: [Relative], answers: Answers) -> Tal
   counted
 }
 
-fn voice_of(ranking: [Kinship], answers: Answers, relative: Relative) -> Voice {
+fn voice_of(ranking: [Kinship], answers: Counted, relative: Relative) -> Voice {
   claim speaks_for(result, ranking, answers, relative)
 
   Voice {
@@ -98,7 +99,7 @@ fn voice_of(ranking: [Kinship], answers: Answers, relative: Relative) -> Voice {
 }
 
 // If nobody is available, this is past the last place, so that everyone is passed over.
-fn closest_available_rank(ranking: [Kinship], relatives: [Relative], answers: Answers) -> Size {
+fn closest_available_rank(ranking: [Kinship], relatives: [Relative], answers: Counted) -> Size {
   claim every relative in relatives {
     if is_available(answers, relative) { result <= rank_of(ranking, relative.person) }
   }
@@ -113,14 +114,14 @@ fn closest_available_rank(ranking: [Kinship], relatives: [Relative], answers: An
 
 // ## The brief's rules, in its own terms
 
-spec fn is_available(answers: Answers, relative: Relative) -> Bool {
+spec fn is_available(answers: Counted, relative: Relative) -> Bool {
   answers.get(relative.id)?.stance is not some(:steps_aside | :unreachable)
 }
 
 spec fn is_entitled(
   ranking: [Kinship],
   relatives: [Relative],
-  answers: Answers,
+  answers: Counted,
   relative: Relative,
 ) -> Bool {
   is_available(answers, relative) and every other in relatives {
@@ -133,7 +134,7 @@ spec fn is_entitled(
 spec fn is_outranked(
   ranking: [Kinship],
   relatives: [Relative],
-  answers: Answers,
+  answers: Counted,
   relative: Relative,
 ) -> Bool {
   any other in relatives {
@@ -145,17 +146,17 @@ spec fn is_outranked(
 spec fn is_passed_over(
   ranking: [Kinship],
   relatives: [Relative],
-  answers: Answers,
+  answers: Counted,
   relative: Relative,
 ) -> Bool {
   not is_available(answers, relative) and not is_outranked(ranking, relatives, answers, relative)
 }
 
-spec fn those_entitled(ranking: [Kinship], relatives: [Relative], answers: Answers) -> [Relative] {
+spec fn those_entitled(ranking: [Kinship], relatives: [Relative], answers: Counted) -> [Relative] {
   relatives.filter(relative => is_entitled(ranking, relatives, answers, relative))
 }
 
-pub spec fn has_majority(ranking: [Kinship], relatives: [Relative], answers: Answers) -> Bool {
+pub spec fn has_majority(ranking: [Kinship], relatives: [Relative], answers: Counted) -> Bool {
   deciding = those_entitled(ranking, relatives, answers)
   2 * deciding.count(relative => answers.get(relative.id)?.stance == :consents) > deciding.size
 }
@@ -164,7 +165,7 @@ pub spec fn has_majority(ranking: [Kinship], relatives: [Relative], answers: Ans
 pub spec fn would_take_over(
   ranking: [Kinship],
   relatives: [Relative],
-  answers: Answers,
+  answers: Counted,
   person: Person,
 ) -> Bool {
   every other in relatives {
@@ -172,7 +173,7 @@ pub spec fn would_take_over(
   }
 }
 
-spec fn speaks_for(voice: Voice, ranking: [Kinship], answers: Answers, relative: Relative) -> Bool {
+spec fn speaks_for(voice: Voice, ranking: [Kinship], answers: Counted, relative: Relative) -> Bool {
   voice.id == relative.id
     and voice.name == relative.person.name
     and voice.rank == rank_of(ranking, relative.person)
@@ -184,7 +185,7 @@ spec fn speaks_for(voice: Voice, ranking: [Kinship], answers: Answers, relative:
 pub proof fn closest_relative_is_never_overruled(
   ranking: [Kinship],
   relatives: [Relative],
-  answers: Answers,
+  answers: Counted,
   closest: Relative,
 ) {
   require relatives.has(closest) and is_available(answers, closest)
@@ -206,10 +207,10 @@ pub proof fn closer_relative_suspends(
   ranking: [Kinship],
   before: [Relative],
   after: [Relative],
-  answers: Answers,
+  answers: Counted,
   newcomer: Relative,
 ) {
-  require after == before + [newcomer] and not answers.has(newcomer.id)
+  require after == before + [newcomer] and answers.get(newcomer.id) is none
   require any voice in tally(ranking, before, answers).entitled {
     rank_of(ranking, newcomer.person) < voice.rank
   }

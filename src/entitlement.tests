@@ -1,5 +1,6 @@
 import ../share/consent { Answer, Stamp, Stance }
-import ./book { Person }
+import ./absences
+import ./book { Answers, Person, Searches }
 import ./kinship { usual_ranking }
 
 // Tallies relatives who are each given by a kinship and a stance, and are named "0", "1" and so on.
@@ -12,7 +13,7 @@ fn tally_of(people: [(Str, Stance?)]) -> Tally {
     }
   }
 
-  tally(usual_ranking, relatives, answers)
+  tally(usual_ranking, relatives, absences.counted(Searches {}, 0, answers))
 }
 
 fn names(voices: [Voice]) -> Text { voices.map(voice => voice.name).join(" ") }
@@ -71,6 +72,6 @@ test "someone who is related in two ways counts once, at the closer" {
     Relative { id: "0", person: both },
     Relative { id: "1", person: Person { name: "Dee", kinship: "child" } },
   ]
-  counted = tally(usual_ranking, relatives, Map())
+  counted = tally(usual_ranking, relatives, absences.counted(Searches {}, 0, Map()))
   expect names(counted.entitled) == "Cal Dee" and counted.in_line.is_empty()
 }

@@ -2,6 +2,7 @@
 // family's.
 import calls { Seen }
 import server/backend { Tx, User }
+import ../share/consent { Stamp }
 import ./absences
 import ./access
 import ./book { Arrangement, Reason, Search }
@@ -32,10 +33,11 @@ export mutation in_full(
       and db.keeps_answers(old db)
   }
 
+  claim if succeeds { is_permitted(old db, db, id, history.stamp(old db, old tx)) }
+
   now = dossier_of(db, user, id, seen.value.relative_id)
   seen.check_unchanged(now)
-  var searches = access.searches(db, user, id)
-  search = searches.of(now.relative_id)
+  var search = access.searches(db, user, id).of(now.relative_id)
   if search.in_full is not none {
     fail calls.invalid("{now.name} has already been passed over.")
   }
@@ -44,14 +46,14 @@ export mutation in_full(
     fail calls.invalid("The search for {now.name} doesn't meet the standard yet.")
   }
 
-  searches.by_relative[now.relative_id] = Search {
-    ..search,
-    in_full: history.remark(db, tx, reason),
-  }
-
-  db.put_searches(id, searches)
+  search.in_full = history.remark(db, tx, reason)
+  save(edit db, user, id, now.relative_id, search)
   line = history.with_note("Passed over {now.name}, after {effort(now)}.", reason)
   suspensions.review_and_write(edit db, edit tx, user, id, line)
+  spec stamp = history.stamp(db, tx)
+  prove state.goes_on((old db).searches_at(id).of(whose), db.searches_at(id).of(whose), stamp)
+  prove state.keeps_searches((old db).searches_at(id), db.searches_at(id), stamp)
+  prove db.permits_passings(id, (old db).searches_at(id), db.searches_at(id), stamp)
 }
 
 // The director is shown the wording too, since staff may be able to change it until this is saved.
@@ -89,13 +91,14 @@ export mutation early(
       }
   }
 
+  claim if succeeds { is_permitted(old db, db, id, history.stamp(old db, old tx)) }
+
   now = dossier_of(db, user, id, seen.value.dossier.relative_id)
   number = seen.value.number
   asked = access.open_arrangement(db, user, id, number)
   title = copy asked.plan.title
   seen.check_unchanged(EarlyCase { dossier: now, number, title, details: asked.plan.details })
-  var searches = access.searches(db, user, id)
-  var search = searches.of(now.relative_id)
+  var search = access.searches(db, user, id).of(now.relative_id)
   if search.attempts.is_empty() {
     fail calls.invalid("Log at least one failed attempt to reach {now.name} first.")
   }
@@ -109,11 +112,37 @@ export mutation early(
   }
 
   search.early[number] = history.remark(db, tx, reason)
-  searches.by_relative[now.relative_id] = search
-  db.put_searches(id, searches)
-  db.put_arrangement(id, number, Arrangement { ..asked, had_early_passing: true })
+  fix_wording(edit db, user, id, number)
+  save(edit db, user, id, now.relative_id, search)
   sentence: Text = "Passed over {now.name} early for {title}, after {effort(now)}."
   suspensions.review_and_write(edit db, edit tx, user, id, history.with_note(sentence, reason))
+  prove db.is_hurried(id, number)
+  prove db.is_only_reviewed(old db)
+  spec stamp = history.stamp(db, tx)
+  prove state.goes_on((old db).searches_at(id).of(whose), db.searches_at(id).of(whose), stamp)
+  prove state.keeps_searches((old db).searches_at(id), db.searches_at(id), stamp)
+  prove db.permits_passings(id, (old db).searches_at(id), db.searches_at(id), stamp)
+}
+
+fn fix_wording(edit db: State, user: User, id: Str, number: Int) {
+  claim if succeeds { db.is_hurried(id, number) }
+  claim if succeeds {
+    db.keeps_plans_and_stages(old db, id) and db.keeps_answers(old db)
+  }
+
+  asked = access.open_arrangement(db, user, id, number)
+  db.put_arrangement(id, number, Arrangement { ..asked, had_early_passing: true })
+}
+
+fn save(edit db: State, user: User, id: Str, relative_id: Str, take search: Search) {
+  claim if succeeds {
+    db.keeps_other_searches(old db, id, relative_id)
+      and identical(db.searches_at(id).by_relative.get(relative_id), some(old search))
+  }
+
+  var searches = access.searches(db, user, id)
+  searches.by_relative[relative_id] = search
+  db.put_searches(id, searches)
 }
 
 // Refuses anyone who may not pass a relative over.
@@ -148,4 +177,12 @@ spec fn is_true(shown: Dossier, db: State, id: Str) -> Bool {
         objections.has_all_by(shown.objections, asked, shown.relative_id)
       }
     }
+}
+
+// The proofs of `State.rules` rest on this.
+spec fn is_permitted(before: State, after: State, id: Str, stamp: Stamp) -> Bool {
+  state.keeps_searches(before.searches_at(id), after.searches_at(id), stamp)
+    and after.permits_passings(id, before.searches_at(id), after.searches_at(id), stamp)
+    and after.is_only_reviewed(before)
+    and after.keeps_answers(before)
 }

@@ -53,8 +53,6 @@ pub fn Standing.new(
     absences.are_explained(
       result.absences,
       family.relatives,
-      searches,
-      number,
       absences.counted(searches, number, arrangement.answers),
     )
   }
@@ -88,7 +86,7 @@ pub fn Standing.new(
   }
 
   absent: List<Absence> = match arrangement.stage {
-    :open => absences.explain(family, searches, arrangements, number, answers)
+    :open => absences.explain(family, arrangements, answers)
     :withdrawn(_) => []
     :carried_out(record) => record.absences
   }

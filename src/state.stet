@@ -404,7 +404,7 @@ pub fn State.has_true_record(
     and record.tally == tally
     and record.tally.verdict() is :authorized
     and record.remark.stamp == stamp
-    and absences.are_explained(record.absences, peek(family).relatives, searches, number, answers)
+    and absences.are_explained(record.absences, peek(family).relatives, answers)
 }
 
 // If it's carried out, its record tells of each objection that the tally doesn't show, whether to

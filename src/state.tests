@@ -1,6 +1,7 @@
 // These tests break each rule in `State.rules` on purpose. The mutations never do, so nothing else
 // would notice if a rule were weakened or removed.
 import time
+import ../share/consent { Tally }
 import ../share/means { Means }
 import ./book { Absence, Attempt, Deceased, PassingOver, Person, Plan, Record, Remark, Removal }
 
@@ -194,9 +195,13 @@ test "no arrangement is removed, or reworded once it's answered" {
 
 fn family_of(relatives: List<Relative>) -> Family { Family { ..hales(), relatives } }
 
+fn tally_in(family: Family, asked: Arrangement, searches: Searches = Searches {}) -> Tally {
+  entitlement.tally(usual_ranking, family.relatives, absences.counted(searches, 0, asked.answers))
+}
+
 // The cremation, with the record that it would get in this family.
 fn carried_out_in(family: Family) -> Arrangement {
-  tally = entitlement.tally(usual_ranking, family.relatives, cremation().answers)
+  tally = tally_in(family, cremation())
   Arrangement {
     ..cremation(),
     stage: :carried_out(Record { deceased: family.deceased, tally, remark: remark() }),
@@ -226,7 +231,7 @@ test "nothing is carried out while someone whom the first release let in twice c
   family = family_of([relative("Sam", "child"), relative(name, "child"), relative("Dee", "child")])
   var asked = cremation()
   asked.answers[name] = Answer { stance: :consents, note: "", stamp: anns_stamp() }
-  tally = entitlement.tally(usual_ranking, family.relatives, asked.answers)
+  tally = tally_in(family, asked)
   record = Record { deceased: family.deceased, tally, remark: remark() }
   (before, done) = (book_of(family, asked), Arrangement { ..asked, stage: :carried_out(record) })
   refusal = "Someone is listed twice in this family, and each person counts once. Remove or rename one of them first."
@@ -241,7 +246,7 @@ test "a record names the right deceased and director, and leaves nobody out" {
   var asked = cremation()
   asked.answers["Eve"] = Answer { stance: :steps_aside, note: "", stamp: anns_stamp() }
   asked.answers["Nia"] = Answer { stance: :objects, note: "", stamp: anns_stamp() }
-  tally = entitlement.tally(usual_ranking, family.relatives, asked.answers)
+  tally = tally_in(family, asked)
   var record = Record { deceased: family.deceased, tally, remark: remark() }
   before = book_of(family, asked)
   expect broken_by_arranging(:director, before, Arrangement {
@@ -291,7 +296,7 @@ test "no record leaves out an objection" {
     ending: :withdrawn(remark()),
   }
 
-  tally = entitlement.tally(usual_ranking, family.relatives, asked.answers)
+  tally = tally_in(family, asked)
   var record = Record {
     deceased: family.deceased,
     tally,
@@ -538,8 +543,7 @@ test "only a director renames someone with an attempt logged" {
 test "a record gives the true grounds for each passing over" {
   search = Search { ..full_search(), in_full: remark() }
   (before, family) = (searching_for_eve(search, cremation()), eve_and_sam())
-  answers = absences.counted(for_eve(search), 0, cremation().answers)
-  tally = entitlement.tally(usual_ranking, family.relatives, answers)
+  tally = tally_in(family, cremation(), for_eve(search))
   var passing = PassingOver {
     attempts: search.attempts,
     objections: [],

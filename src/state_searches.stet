@@ -17,7 +17,7 @@ pub fn keeps_searches(was: Searches, now: Searches, stamp: Stamp) -> Bool {
 }
 
 // Its attempts and passings over are all still there, and it has at most one new attempt.
-fn goes_on(was: Search, now: Search, stamp: Stamp) -> Bool {
+pub fn goes_on(was: Search, now: Search, stamp: Stamp) -> Bool {
   count = was.attempts.size
   has_one_more = now.attempts.size == count + 1
     and now.attempts[..count] == was.attempts
@@ -29,7 +29,7 @@ fn goes_on(was: Search, now: Search, stamp: Stamp) -> Bool {
 
 // Each new passing over is signed by a director, on a search that allows it. `director` is the
 // stamp of whoever is making the change, if they're one.
-fn State.permits_passings(
+pub fn State.permits_passings(
   self,
   family_id: Str,
   was: Searches,
@@ -51,7 +51,7 @@ fn State.permits_passings(
 }
 
 // It's open, and an early passing over has fixed its wording.
-fn State.is_hurried(self, family_id: Str, number: Int) -> Bool {
+pub fn State.is_hurried(self, family_id: Str, number: Int) -> Bool {
   sealed = @arrangements.get((family_id, number)) else return false
   peek(sealed).stage is :open and peek(sealed).had_early_passing
 }

@@ -167,7 +167,7 @@ spec fn State.is_still_open(self, before: State, key: (Text, Int)) -> Bool {
     and peek(was).stage is :open
     and peek(now).stage is :open
     and identical(peek(now).plan, peek(was).plan)
-    and peek(now).had_early_passing == peek(was).had_early_passing
+    and (peek(now).had_early_passing or not peek(was).had_early_passing)
 }
 
 pub spec fn State.line_count(self, family_id: Str) -> Int { @history.count_in(:under(family_id)) }

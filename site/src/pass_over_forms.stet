@@ -56,7 +56,7 @@ pub view PassOverEarlyDialog(
     if not item.plan.details.is_blank() { <p class="typed">{item.plan.details}</p> }
     if search is some(report) {
       shown = EarlyCase {
-        dossier: report.dossier,
+        dossier: copy report.dossier,
         number: item.number,
         title: item.plan.title,
         details: item.plan.details,
