@@ -302,6 +302,11 @@ test "it can be carried out with more earlier objections than an ordinary reques
       )
     }
 
+    // Passing Cal over sends all of his back too.
+    office.search_fully("Cal Hale")
+    expect office.dossier("Cal Hale").objections.size == 260
+    office.pass_over("Cal Hale")
+
     mary_says(office, :consents, "")
     office.director.send(office.marking())
     expect office.director.send(Server.carrying_out.record(office.id, 0)).earlier_objections.size
