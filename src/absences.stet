@@ -43,10 +43,12 @@ pub fn explain(
   answers: Counted,
 ) -> List<Absence> {
   claim are_explained(result, family.relatives, answers)
+  claim every item in arrangements { have_all_objections(result, item.1) }
 
   var found = List<Absence>()
   for done, relative in family.relatives {
     invariant are_explained(found, family.relatives[..done], answers)
+    invariant every item in arrangements { have_all_objections(found, item.1) }
 
     if answers.get(relative.id)?.stance == :unreachable {
       search = answers.searches.of(relative.id)
@@ -92,7 +94,16 @@ fn is_true_to(passing: PassingOver?, search: Search, number: Int) -> Bool {
   told.attempts == search.attempts and decided == told.reason
 }
 
-// ## The rule in NOTES.md
+// ## The rules in NOTES.md
+
+// Each passing over in `told` has every objection that its relative has made to this arrangement.
+pub spec fn have_all_objections(told: [Absence], asked: Arrangement) -> Bool {
+  every it in told {
+    if it.passing is some(passing) {
+      objections.has_all_by(passing.objections, asked, it.relative_id)
+    }
+  }
+}
 
 pub spec fn counts_as(search: Search, number: Int, said: Answer?) -> Answer? {
   reason = if search.in_full is not none { search.in_full } else { search.early.get(number) }

@@ -37,6 +37,15 @@ export mutation mark(
       and fixed.absences == shown.absences
   }
 
+  // Whoever is passed over has each objection that they've made in this family on the record.
+  claim if succeeds {
+    every other: Int {
+      if (old db).arrangement_at(id, other) is some(asked) {
+        absences.have_all_objections(shown.absences, asked)
+      }
+    }
+  }
+
   // That's also how the book stands, as `State.rules` needs.
   claim if succeeds {
     db.arrangement_at(id, shown.number) is some(done)

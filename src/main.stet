@@ -17,6 +17,7 @@ import ./answers
 import ./people
 import ./privacy  // so that it is proved
 import ./routes
+import ./searches
 import ./state { database }
 
 // No query can look inside a family's file without asking access.stet.
@@ -26,9 +27,9 @@ claim never uses private_rows.read_as except [
   state.State.invariants,
 ]
 
-// No other mutation or job adds, alters or drops a relative's answer. Reaching someone replaces
+// No other mutation or job adds, alters or drops a relative's answer. Logging an attempt replaces
 // only a saved "Can't be reached".
-claim never uses state.State.put_answer except [answers.record, answers.count_as_reached]
+claim never uses state.State.put_answer except [answers.record, searches.log]
 
 fn main() {
   system.private_file_modes()  // so that this machine's other users can't read what it saves

@@ -50,6 +50,7 @@ export mutation in_full(
   save(edit db, user, id, now.relative_id, search)
   line = history.with_note("Passed over {now.name}, after {effort(now)}.", reason)
   suspensions.review_and_write(edit db, edit tx, user, id, line)
+
   spec stamp = history.stamp(db, tx)
   prove state.goes_on((old db).searches_at(id).of(whose), db.searches_at(id).of(whose), stamp)
   prove state.keeps_searches((old db).searches_at(id), db.searches_at(id), stamp)
@@ -116,6 +117,7 @@ export mutation early(
   save(edit db, user, id, now.relative_id, search)
   sentence: Text = "Passed over {now.name} early for {title}, after {effort(now)}."
   suspensions.review_and_write(edit db, edit tx, user, id, history.with_note(sentence, reason))
+
   prove db.is_hurried(id, number)
   prove db.is_only_reviewed(old db)
   spec stamp = history.stamp(db, tx)

@@ -24,7 +24,6 @@ export mutation log(
 ) {
   // Reaching someone gives them back their say, about everything that's still open.
   claim if succeeds and was_reached { db.is_in_touch(id, relative_id) }
-
   claim if succeeds and was_reached {
     answers.has_just_found(old db, db, id, relative_id, history.stamp(old db, old tx))
   }

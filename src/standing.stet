@@ -57,6 +57,10 @@ pub fn Standing.new(
     )
   }
 
+  claim if arrangement.stage is :open {
+    every item in arrangements { absences.have_all_objections(result.absences, item.1) }
+  }
+
   // An open one shows each objection to it that has ended, and each to something withdrawn.
   claim if arrangement.stage is :open {
     every item in arrangements {
