@@ -5,6 +5,7 @@ Each says what the app does for now.
 
 1. **When someone is removed and listed again, are the objections from their first listing still theirs?** Yes, if it's the same name, so passing them over shows those too. Under another name, the app can't tell.
 2. **Once someone who was passed over early has been reached, may that arrangement be reworded again?** No. Withdraw it and add another.
+3. **Should an attempt or a passing over stop staff from changing the deceased's name or date of death?** It doesn't. Only an answer does, and "Can't be reached" is no longer one.
 
 ## Rules that must always hold
 ### Who may see and do what
