@@ -81,7 +81,7 @@ The page uses Stet's look, data table, sortable list, dialogs, menus, tabs, toas
 ## Putting it online
 Stet's pages are experimental, and `stet doc KNOWN.pages` lists their known bugs.
 
-Take a backup before you upgrade. Don't count on an earlier release starting on a book that this one has saved to, since it knows nothing of searches. A new or upgraded book has the starting standard, which a director changes under Standard.
+Take a backup before you upgrade. An earlier release refuses a book that has a standard or a search saved in it. A new or upgraded book has the starting standard, which a director changes under Standard.
 
 For a hosting service, run `stet release --verify --target x86_64-linux-gnu` and then `stet deploy docker`, which adds a Dockerfile and out/backup. Ship everything in out/, and give it these settings. `stet doc DEPLOY BACKUPS` has the rest.
 - HOST=0.0.0.0 serves other machines, and PORT is 8080 by default. HOSTS lists the names that people call it by, separated by commas, such as notes.example.com or a router's nas.lan or nas.fritz.box. The server refuses any other, apart from an address or a local name such as localhost.
