@@ -3,9 +3,8 @@
 ## Open questions for the owner
 Each says what the app does for now.
 
-1. **When someone is removed and listed again, are the objections from their first listing still theirs?** Yes, if it's the same name, so passing them over shows those too. Under another name, the app can't tell.
-2. **Once someone who was passed over early has been reached, may that arrangement be reworded again?** No. Withdraw it and add another.
-3. **Should an attempt or a passing over stop staff from changing the deceased's name or date of death?** It doesn't. Only an answer does, and "Can't be reached" is no longer one.
+1. **Should a failed attempt count if it's written up after the relative was reached, but was made before that?** It doesn't, since a search is the failed attempts since they were last reached. It goes in the history alone, which says why.
+2. **When reaching someone is written up late, should the failed attempts that were made after it stay as a search?** They don't. Reaching someone ends their whole search and every passing over, whenever it happened.
 
 ## Rules that must always hold
 ### Who may see and do what
@@ -16,8 +15,9 @@ Each says what the app does for now.
 ### Who decides
 - A lower-ranking relative never decides while a higher-ranking one is available and willing. Someone who objects, or who hasn't answered yet, is still available and willing to decide.
 - Nobody loses their say as unreachable unless a director passed them over, either on a search that met the standard at that moment, or early for that one arrangement. "Can't be reached" is refused as an answer, and a search alone takes nobody's place away. One that an earlier release saved counts for its own arrangement.
+- A search never has an attempt that was made before the relative was last reached, however late it's written up.
 - Passing over never sets aside a consent, an objection or a stepping aside.
-- Nobody stays passed over as unreachable on an open arrangement once they've been reached. An attempt that reaches them, or any answer, even "No answer yet", ends their search, every passing over and each saved "Can't be reached".
+- Nobody stays passed over as unreachable on an open arrangement once they've been reached. An attempt that reaches them, or any answer, even "No answer yet", ends their search, every passing over and each saved "Can't be reached", whenever that attempt was made.
 - Each person counts once. Nobody is listed twice in a family, a new answer replaces their last, and someone who is related in two ways counts at the closer one.
 - An arrangement is authorized only while more than half of those entitled consent. They are the closest relatives who haven't stepped aside and don't count as unreachable, so if two of three children are passed over, the third decides alone. A tie isn't a majority, and silence isn't consent.
 - Adding a closer relative suspends every authorization not yet carried out, whatever the director's screen shows. A new relative is compared with those who decide each arrangement: if a widow authorized the cremation and left the flowers to a brother, adding a son suspends only the flowers.
@@ -28,9 +28,11 @@ Each says what the app does for now.
 - Nothing is carried out without the director being shown, and the record printing, each objection made to it or to a withdrawn arrangement in that family. README.md gives the limit for older books.
 - Nobody is passed over without the director being shown their name, their search, and every objection that they've made in that family, standing or earlier. It's refused if those have changed since.
 - Carrying out fixes the names relied on, the earlier objections and the grounds for each passing over, and is refused if those differ from what the director was shown. Nothing that happens later changes the record or its searches.
-- Nobody's answer is moved to something that they weren't asked: an arrangement can't be reworded once it has an answer, and only a director can then change the deceased's name or date of death. Nor can it be reworded once someone has been passed over early for it.
+- Nobody's answer is moved to something that they weren't asked: an arrangement can't be reworded once it has an answer, and only a director can then change the deceased's name or date of death. Nor can it be reworded once someone has been passed over early for it, even after they've been reached.
+- Once any attempt has been logged in a family, only a director changes the deceased's name or date of death, even if that relative has since been reached or removed.
 - An answer changes only when staff record one, for that relative and that arrangement, or when reaching them turns a saved "Can't be reached" into "No answer yet".
-- An attempt has who logged it and when, and never changes.
+- No attempt is dated later than it was logged, or more than 168 hours earlier.
+- An attempt never changes, and always shows who logged it and when they really did.
 - A new or changed name has at least one visible letter or digit, in any script. That goes for the deceased, a relative, an arrangement, a kind of relationship and an account.
 - Every change to a family is written in its history, under the name of whoever made it, and the history is never changed.
 
@@ -49,16 +51,22 @@ Each says what the app does for now.
 - A family can't have two open arrangements of the same name. A withdrawn one stays in the book, and can't be reopened.
 - A planned date isn't part of what relatives agree to, so it can always move. It can't be set before the death, though correcting the date of death doesn't move it. One that has passed is pointed out, and stops nothing.
 - An answer is about one arrangement, though staff can record it for several at once. Someone who stepped aside, or was only passed over early, is asked again about a new arrangement.
-- An attempt has a means (phone, message, letter or visit), a required note, and whether they were reached. It's dated when it's logged, and needs no open arrangement. It's refused if the relative was renamed while the form was open.
-- A relative's search is their failed attempts since they were last reached. The file shows what each search lacks, or that it's complete, and so does the first screen for those entitled. Waiting completes nothing: it takes an attempt late enough.
-- The standard starts at 3 attempts, by 2 different means, with the first and last at least 48 hours apart. It can be 1–10 attempts, 1–4 means and 0–720 hours. A new one applies at once to every search, and undoes no passing over.
+- An attempt has a means (phone, message, letter or visit), a required note, and whether they were reached. It needs no open arrangement. It's refused if the relative was renamed while the form was open.
+- Whoever logs an attempt may say when it was made, to the minute, in the time zone that their screen shows. Left empty, that's now, and those that earlier releases saved count as made when they were logged. A time that the clocks repeat is taken the first time, and one that they skip moves forward.
+- An attempt is refused if it was made in the future, more than 168 hours ago, or on a day before the death in that time zone. The last goes for an empty time too. Correcting the date of death afterwards leaves the attempts as they are.
+- Where a time was given, the attempt shows that as well as who logged it and when, wherever it appears, including the notice of a suspension that it caused.
+- Attempts are listed in the order that they were made, and those made in the same minute in the order that they were logged. The history stays in the order of logging.
+- A relative's search is their failed attempts since they were last reached. That's when an attempt that reached them was made, or when an answer of theirs was recorded. A failed attempt that's dated in that minute or earlier goes in the history alone.
+- The file shows what each search lacks, or that it's complete, and so does the first screen for those entitled. Waiting completes nothing: it takes an attempt late enough.
+- The standard starts at 3 attempts, by 2 different means, with the earliest and the latest made at least 48 hours apart. It can be 1–10 attempts, 1–4 means and 0–720 hours. A new one applies at once to every search, and undoes no passing over.
+- An attempt with no time given is dated to the second, though screens show only the minute. So if a search began with one, and lacks an attempt "from 9:00 AM on", it may take one made at 9:01.
 - Passing over takes a reason. In full, it covers each open arrangement in that family and those added later. Early, it takes one failed attempt, and covers one open arrangement on which they haven't consented, objected or stepped aside. That's refused if the arrangement was reworded while the form was open.
 - Nobody is passed over again where they already are, except in full after early. Open arrangements then give the full one.
-- For each relative who is passed over, the arrangement, the last look and the record give their search's attempts and their objections, both oldest first, the reason, who decided and when, and whether it was early. Attempts that fail after the decision are included until it's carried out.
+- For each relative who is passed over, the arrangement, the last look and the record give their search's attempts, their objections oldest first, the reason, who decided and when, and whether it was early. Failed attempts that are logged after the decision are included until it's carried out.
 - A saved "Can't be reached" is marked "No search on record", on its arrangement and on any new record, unless a director has since passed them over there. Records that were already fixed have no such mark.
 - If an earlier release has someone down as unreachable although they've since answered something else, that stays until they're next reached.
 - A relative who is further in line can answer, and that counts as soon as the decision reaches them.
-- Only a director can rename a relative who has answered, or who has ever had an attempt logged. Someone who is removed and listed again starts with no answers and no attempts, and isn't passed over.
+- Only a director can rename a relative who has answered, or who has ever had an attempt logged. Someone who is removed and listed again starts with no answers and no attempts, and isn't passed over. If it's under the same name, passing them over still shows the objections from their first listing. Under another name, the app can't tell.
 - Answers stand when a director corrects the deceased or renames a relative.
 - Staff may move a relative up, even one who has answered. So if a niece has consented, making her the agent authorizes it over a widow's objection, which the director sees before carrying it out. Moving someone down takes a director, even to mend a slip.
 - Any change that takes an arrangement's majority away suspends it: a closer or an equal relative, a changed answer, reaching someone, a passing over, a removal or a new ranking. The arrangement says which change, until it's authorized again.
