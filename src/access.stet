@@ -16,6 +16,7 @@ pub table Action  | least_role: Role | refusal: Str {
   rename_relative | :director        | "Only a director can rename someone whose answer is on record."
   rename_sought   | :director        | "Only a director can rename someone once an attempt to reach them is logged."
   change_deceased | :director        | "Only a director can change who has died, once an answer is on record."
+  change_searched | :director        | "Only a director can change who has died, once an attempt to reach a relative is logged."
   pass_over       | :director        | "Only a director can pass a relative over."
   carry_out       | :director        | "Only a director can mark an arrangement as carried out."
   manage_accounts | :director        | "Only a director can manage accounts."

@@ -105,6 +105,9 @@ pub fn Searches.of(self, relative_id: Str) -> Search {
   @by_relative.get(relative_id) else Search {}
 }
 
+// This stays so after that relative is reached or removed.
+pub fn Searches.had_any_attempt(self) -> Bool { not @by_relative.is_empty() }
+
 pub type AttemptCount = Int where 1 <= it <= 10, "Enter 1 to 10 attempts."
 pub type MeansCount = Int where 1 <= it <= 4, "Enter 1 to 4 means."
 pub type Hours = Int where 0 <= it <= 720, "Enter 0 to 720 hours."

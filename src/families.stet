@@ -72,9 +72,12 @@ export mutation correct(
   if deceased == family.deceased { return deceased }
   naming.check(deceased.name, saved: family.deceased.name)
 
-  // Another name or date could turn a consent about one death into a consent about another.
-  if deceased.death() != family.deceased.death() and is_answered(db, user, id) {
-    access.permit(user.role, :change_deceased)
+  // Another name or date could turn a consent or a search about one death into one about another.
+  if deceased.death() != family.deceased.death() {
+    if is_answered(db, user, id) { access.permit(user.role, :change_deceased) }
+    if access.searches(db, user, id).had_any_attempt() {
+      access.permit(user.role, :change_searched)
+    }
   }
 
   check_has_no_other_file(db, user, id, deceased)

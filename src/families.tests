@@ -95,6 +95,26 @@ test "once a relative has answered, only a director can change who has died" wit
   })
 }
 
+test "once an attempt is logged, only a director can change who has died" with scenarios {
+  play(() => {
+    (office, walt) = (Office(), deceased("Walt Hale"))
+    office.list([("Eve", "spouse")])
+    _ = office.ann.send(Server.families.correct(office.id, Edit.of(deceased("Walter Hale"), walt)))
+    if each(true, false) { office.reach("Eve") } else { office.miss("Eve") }
+    if each(false, true) { office.remove("Eve") }
+    for other in [deceased("Ida Moss"), deceased("Walt Hale", "2027-01-05")] {
+      expect office.ann.send(Server.families.correct(office.id, Edit.of(walt, other))) fails e
+        and e.message
+          == "Only a director can change who has died, once an attempt to reach a relative is logged."
+    }
+
+    noted = Deceased { ..walt, notes: "A veteran" }
+    expect office.ann.send(Server.families.correct(office.id, Edit.of(walt, noted))) == noted
+    ida = Deceased { ..deceased("Ida Moss", "2027-01-05"), notes: "A nurse" }
+    expect office.director.send(Server.families.correct(office.id, Edit.of(noted, ida))) == ida
+  })
+}
+
 test "an answer from an old screen doesn't land on someone else's death" with scenarios {
   play(() => {
     (office, walter) = (asked_about_cremation(), deceased("Walter Hale"))

@@ -250,11 +250,12 @@ pub State is saved_state.Stored {
         return true
       }
 
-      tx.role >= Role.director.rank() or not before.holds_any_answer(id)
+      tx.role >= Role.director.rank()
+        or (not before.holds_any_answer(id) and before.searches_of(id).by_relative.is_empty())
     })
 
     kept_death = tx.keeps_rule(
-      "only a director changes who has died, once a relative has answered",
+      "only a director changes who has died, once there's an answer or an attempt",
       death_stays,
     )
     proved require kept_death

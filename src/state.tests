@@ -371,7 +371,7 @@ test "only a director removes a relative, moves one down, or renames one who has
   expect broken_by_saving(:staff, before, corrected) == ""
 }
 
-test "only a director changes who has died, once a relative has answered" {
+test "only a director changes who has died, once there's an answer or an attempt" {
   var family = hales()
   if each(true, false) {
     family.deceased.name = "Ida Moss"
@@ -381,10 +381,15 @@ test "only a director changes who has died, once a relative has answered" {
 
   answered =
     book_of(hales(), Arrangement { ..cremation(), stage: each(:open, :withdrawn(remark())) })
-  expect broken_by_saving(:director, answered, family) == ""
-  expect broken_by_saving(:staff, answered, family)
-    == "only a director changes who has died, once a relative has answered"
   unanswered = book_of(hales(), Arrangement { plan: cremation().plan })
+  var searched = copy unanswered
+  searched.put_searches("hale", for_eve(each(full_search(), Search {})))
+  for locked in [answered, searched] {
+    expect broken_by_saving(:director, locked, family) == ""
+    expect broken_by_saving(:staff, locked, family)
+      == "only a director changes who has died, once there's an answer or an attempt"
+  }
+
   expect broken_by_saving(:staff, unanswered, family) == ""
 }
 
