@@ -69,7 +69,7 @@ fn grounds(
 ) -> PassingOver? {
   reason = try search.passing_for(number)
   PassingOver {
-    attempts: search.attempts,
+    attempts: search.timeline(),
     objections: objections.made_by(family, arrangements, relative),
     reason,
     was_early: search.in_full is none,
@@ -91,7 +91,7 @@ pub fn are_explained(told: [Absence], relatives: [Relative], answers: Counted) -
 fn is_true_to(passing: PassingOver?, search: Search, number: Int) -> Bool {
   told = passing else return search.in_full is none and not search.early.has(number)
   decided = if told.was_early { search.early.get(number) } else { search.in_full }
-  told.attempts == search.attempts and decided == told.reason
+  told.attempts == search.timeline() and decided == told.reason
 }
 
 // ## The rules in NOTES.md

@@ -78,15 +78,25 @@ pub type AttemptNote = Text
   where not unicode.trim(it).is_empty() and it.char_count() <= 1_000,
     "Say what happened, in up to 1,000 characters."
 
-// An attempt to reach a relative that failed. The stamp is that of whoever logged it.
-pub data Attempt { means: Means, note: Text, stamp: Stamp }
+// An attempt to reach a relative that failed. The stamp is that of whoever logged it, and
+// `given_time` is when they said that it was made, if they did.
+pub data Attempt { means: Means, note: Text, stamp: Stamp, given_time: Moment? = none }
 
-// What has been tried since a relative was last reached, oldest first. The history has the rest.
-// A director's reasons for passing them over are here too, so that those end with the search.
+pub fn Attempt.made_at(self) -> Moment { @given_time else @stamp.at }
+
+// What has been tried since a relative was last reached, in the order that it was logged. The
+// history has the rest. A director's reasons for passing them over are here too, so that those end
+// with the search.
 pub data Search {
   attempts: List<Attempt> = [],
   in_full: Remark? = none,
   early: Map<Int, Remark> = Map(),  // by the arrangement's number
+}
+
+// Its attempts in the order that they were made, and ties as they were logged. A time is only given
+// and shown to the minute, so seconds break no tie.
+pub fn Search.timeline(self) -> List<Attempt> {
+  @attempts.sorted_by(attempt => attempt.made_at().round_down(1m))
 }
 
 pub fn Search.has_ended(self) -> Bool {
@@ -112,7 +122,7 @@ pub type AttemptCount = Int where 1 <= it <= 10, "Enter 1 to 10 attempts."
 pub type MeansCount = Int where 1 <= it <= 4, "Enter 1 to 4 means."
 pub type Hours = Int where 0 <= it <= 720, "Enter 0 to 720 hours."
 
-// The least that a complete search has. The hours are from its first attempt to its last.
+// The least that a complete search has. The hours are from its earliest attempt to its latest.
 pub data Standard { attempts: AttemptCount = 3, means: MeansCount = 2, hours: Hours = 48 }
 
 // The page gets all of it.
@@ -121,9 +131,10 @@ pub Standard is Json
 // The store's own test of a search. It mustn't call shortfall.stet, as the mutation does, or one
 // slip there would get past both.
 pub fn Standard.is_met_by(self, search: [Attempt]) -> Bool {
+  earliest = search.map(attempt => attempt.made_at()).min() else return false
   search.size >= @attempts
     and Means.all.filter(means => search.any(attempt => attempt.means == means)).size >= @means
-    and (@hours == 0 or search[search.size - 1].stamp.at - search[0].stamp.at >= 1h * @hours)
+    and search.any(attempt => attempt.made_at() - earliest >= 1h * @hours)
 }
 
 // The grounds on which a relative is passed over for one arrangement, as they're shown.

@@ -19,7 +19,7 @@ pub fn Dossier.new(
   Dossier {
     relative_id: relative.id,
     name: relative.person.name,
-    attempts: search.attempts,
+    attempts: search.timeline(),
     objections: objections.made_by(family, arrangements, relative),
   }
 }

@@ -173,7 +173,7 @@ spec fn is_true(shown: Dossier, db: State, id: Str) -> Bool {
     and (any listed in family.relatives {
       listed.id == shown.relative_id and listed.person.name == shown.name
     })
-    and shown.attempts == db.searches_at(id).of(shown.relative_id).attempts
+    and shown.attempts == db.searches_at(id).of(shown.relative_id).timeline()
     and every number: Int {
       if db.arrangement_at(id, number) is some(asked) {
         objections.has_all_by(shown.objections, asked, shown.relative_id)

@@ -2,10 +2,10 @@
 import ../share/means { Means }
 import ./book { Attempt, Standard }
 
-// How many more attempts and means it takes. `from` is set until the last attempt is late enough.
+// How many more attempts and means it takes. `from` is set until some attempt is late enough.
 pub data Shortfall { attempts: Int, means: Int, from: Moment? }
 
-// It's none if the search is complete. The attempts are in the order that they were logged.
+// It's none if the search is complete. The attempts may be in any order.
 pub fn of(standard: Standard, attempts: [Attempt]) -> Shortfall? {
   claim (result is none) == standard.is_met_by(attempts)
 
@@ -20,10 +20,8 @@ pub fn of(standard: Standard, attempts: [Attempt]) -> Shortfall? {
 }
 
 fn next_due(standard: Standard, attempts: [Attempt]) -> Moment? {
-  (first, last) = (try attempts.first(), try attempts.last())
+  times = attempts.map(attempt => attempt.made_at())
+  (earliest, latest) = (try times.min(), try times.max())
   span = 1h * standard.hours
-
-  // With no hours to wait, a clock that was set back between two attempts doesn't matter.
-  if standard.hours == 0 or last.stamp.at - first.stamp.at >= span { return none }
-  first.stamp.at + span
+  if latest - earliest >= span { none } else { earliest + span }
 }

@@ -29,8 +29,16 @@ test "no standard is met by no attempts, and the least is met by one" {
   expect of(least, search_of([(:visit, 0s)])) is none
 }
 
-test "a clock that's set back adds no hours" {
-  tries = search_of([(:phone, 100h), (:letter, 1h), (:phone, 2h)])
-  expect of(Standard {}, tries) == Shortfall { attempts: 0, means: 0, from: at(148h) }
-  expect of(Standard { hours: 0 }, tries) is none
+test "the hours run from the earliest attempt to the latest, in whatever order they were logged" {
+  tries = search_of([(:phone, 2h), (:phone, 100h), (:letter, 1h), (:phone, 3h)])
+  expect of(Standard { hours: 100 }, tries) == Shortfall { attempts: 0, means: 0, from: at(101h) }
+  expect of(Standard { hours: each(0, 99) }, tries) is none
+}
+
+test "they go by when an attempt was made, and not by when it was logged" {
+  var tries = search_of([(:phone, 0s), (:letter, 72h), (:visit, 72h)])
+  for edit late in tries[1..] { late.given_time = at(1h) }
+  expect of(Standard {}, tries) == Shortfall { attempts: 0, means: 0, from: at(48h) }
+  tries[2].given_time = at(-47h)
+  expect of(Standard {}, tries) is none
 }
