@@ -53,7 +53,11 @@ pub fn Plan.asks_the_same_as(self, other: Plan) -> Bool {
   @title == other.title and @details == other.details
 }
 
-pub data Remark { text: Text, stamp: Stamp }
+// `attempt` is set if this tells of one, unless an earlier release wrote it.
+pub data Remark { text: Text, stamp: Stamp, attempt: LoggedAttempt? = none }
+
+// What the history keeps of each attempt, beside the words. It outlasts the search.
+pub data LoggedAttempt { relative_id: Text, was_reached: Bool, given_time: Moment? }
 
 // An objection, and the answer of another kind that took its place.
 pub data Replacement { relative_id: Text, objection: Answer, answer: Answer }

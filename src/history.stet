@@ -4,7 +4,7 @@ import server/private_rows { Private }
 import ../share/consent { Stamp }
 import ./access
 import ./account
-import ./book { Entry, Remark }
+import ./book { Entry, LoggedAttempt, Remark }
 import ./state { funeral_home, State }
 
 // Gives the newest line first.
@@ -17,12 +17,14 @@ pub fn stamp(db: State, tx: Tx) -> Stamp {
   Stamp { name: account.name_of(db, tx.user_id), at: tx.now }
 }
 
-pub fn remark(db: State, tx: Tx, text: Str) -> Remark { Remark { text, stamp: stamp(db, tx) } }
+pub fn remark(db: State, tx: Tx, text: Str, attempt: LoggedAttempt? = none) -> Remark {
+  Remark { text, stamp: stamp(db, tx), attempt }
+}
 
-pub fn write(edit db: State, edit tx: Tx, family_id: Str, what_was_done: Str) {
+pub fn write(edit db: State, edit tx: Tx, family_id: Str, what_was_done: Str, attempt: LoggedAttempt? = none) {
   claim db.only_adds_lines_by(old db, tx.user_id, tx.now)
 
-  entry = Entry { remark: remark(db, tx, what_was_done), user_id: tx.user_id }
+  entry = Entry { remark: remark(db, tx, what_was_done, attempt: attempt), user_id: tx.user_id }
   db.history.insert((family_id, tx.new_id()), Private(funeral_home, entry))
 }
 

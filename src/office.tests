@@ -11,6 +11,7 @@ import ./answers
 import ./arrangements
 import ./book { AttemptNote, Deceased, Person, Plan, Relative, Standard }
 import ./carrying_out
+import ./dating { Timing }
 import ./dossier { Dossier }
 import ./families
 import ./file { File, Member, SearchReport }
@@ -24,6 +25,15 @@ import ./standard
 pub data Office { director: TestClient, ann: TestClient, id: Text }
 
 pub fn day(text: Str) -> time.Date { time.Date.parse(text) else panic("not a date") }
+
+// Reads a time in 2027, in UTC, such as "03-01T09:00".
+pub fn moment(text: Str) -> Moment { time.parse("2027-{text}:00Z") else panic("not a time") }
+
+// Returns at once if that time has passed.
+pub fn wait_until(text: Str) {
+  left = moment(text) - Clock.now()
+  if left > 0s { wait(left) }
+}
 
 pub fn deceased(name: Str, died_on: Str = "2027-02-26") -> Deceased {
   Deceased { name, died_on: day(died_on) }
@@ -114,15 +124,20 @@ pub fn Office.logging(
   means: Means,
   was_reached: Bool = false,
   note: AttemptNote = "No reply",
+  made: Str = "",
 ) -> ExportCall<()> {
   relative = @relative(name)
-  Server.searches.log(@id, relative.id, Seen.of(relative.person.name), means, was_reached, note)
+  timing = Timing { given_time: if made.is_empty() { none } else { moment(made) }, utc_offset: 0s }
+  seen_name = Seen.of(relative.person.name)
+  Server.searches.log(@id, relative.id, seen_name, means, was_reached, note, timing)
 }
 
-pub fn Office.miss(self, name: Str, means: Means = :phone) { @ann.send(@logging(name, means)) }
+pub fn Office.miss(self, name: Str, means: Means = :phone, made: Str = "") {
+  @ann.send(@logging(name, means, made: made))
+}
 
-pub fn Office.reach(self, name: Str) {
-  @ann.send(@logging(name, :phone, was_reached: true, note: "Picked up"))
+pub fn Office.reach(self, name: Str, made: Str = "") {
+  @ann.send(@logging(name, :phone, was_reached: true, note: "Picked up", made: made))
 }
 
 // This meets the starting standard.

@@ -11,6 +11,7 @@ import ./answers { Interview }
 import ./arrangements
 import ./book { AttemptNote, Deceased, Name, Note, Person, Plan, Reason, Relative, Standard }
 import ./carrying_out
+import ./dating { Timing }
 import ./desk
 import ./dossier { Dossier }
 import ./families
@@ -58,7 +59,7 @@ pub type Change =
   | change_arrangement(Int, Edit<Plan>)
   | withdraw(Int, Seen<Plan>, Reason)
   | answer(Seen<Interview>, List<Int>, Stance, Note)
-  | log_attempt(Text, Seen<Name>, Means, Bool, AttemptNote)
+  | log_attempt(Text, Seen<Name>, Means, Bool, AttemptNote, Timing)
   | pass_over(Seen<Dossier>, Reason)
   | pass_over_early(Seen<EarlyCase>, Reason)
   | carry_out(Seen<Standing>, Note)
@@ -103,8 +104,8 @@ fn make(user: User, edit db: State, edit tx: Tx, id: Text, change: Change) {
       arrangements.withdraw(user, edit db, edit tx, id, number, seen, reason)
     :answer(seen, numbers, stance, note) =>
       answers.record(user, edit db, edit tx, id, seen, numbers, stance, note)
-    :log_attempt(whose, seen, means, was_reached, note) =>
-      searches.log(user, edit db, edit tx, id, whose, seen, means, was_reached, note)
+    :log_attempt(whose, seen, means, was_reached, note, timing) =>
+      searches.log(user, edit db, edit tx, id, whose, seen, means, was_reached, note, timing)
     :pass_over(seen, reason) => passing_over.in_full(user, edit db, edit tx, id, seen, reason)
     :pass_over_early(seen, reason) => passing_over.early(user, edit db, edit tx, id, seen, reason)
     :carry_out(seen, note) => carrying_out.mark(user, edit db, edit tx, id, seen, note)

@@ -4,7 +4,8 @@ import server/backend { Tx, User }
 import ../share/means { Means }
 import ./access
 import ./answers
-import ./book { Attempt, AttemptNote, Name }
+import ./book { Attempt, AttemptNote, LoggedAttempt, Name }
+import ./dating { Timing }
 import ./history
 import ./relatives
 import ./state { State }
@@ -21,6 +22,7 @@ export mutation log(
   means: Means,
   was_reached: Bool,
   note: AttemptNote,
+  timing: Timing,
 ) {
   // Reaching someone gives them back their say, about everything that's still open.
   claim if succeeds and was_reached { db.is_in_touch(id, relative_id) }
@@ -31,7 +33,9 @@ export mutation log(
   // A failed attempt joins their search, and takes nobody's place away.
   claim if succeeds and not was_reached {
     (was, now) = ((old db).searches_at(id).of(relative_id), db.searches_at(id).of(relative_id))
-    now.attempts == was.attempts + [Attempt { means, note, stamp: history.stamp(old db, old tx) }]
+    signed = history.stamp(old db, old tx)
+    now.attempts
+        == was.attempts + [Attempt { means, note, stamp: signed, given_time: timing.given_time }]
       and now.in_full == was.in_full
       and identical(now.early, was.early)
       and db.keeps_answers(old db)
@@ -45,19 +49,24 @@ export mutation log(
   family = access.family(db, user, id)
   name = family.relatives[relatives.position(family, relative_id)].person.name
   seen_name.check_unchanged(name)
-  stamp = history.stamp(db, tx)
+  dating.check(timing, tx.now, family.deceased.died_on)
+  (stamp, given_time) = (history.stamp(db, tx), timing.given_time)
+  logged = LoggedAttempt { relative_id, was_reached, given_time }
   var searches = access.searches(db, user, id)
   var search = searches.of(relative_id)
-  if not was_reached { search.attempts.push(Attempt { means, note, stamp }) }
+  if not was_reached {
+    search.attempts.push(Attempt { means, note, stamp, given_time })
+  }
+
   searches.by_relative[relative_id] = search
   db.put_searches(id, searches)
   if not was_reached {
     line = history.with_note("Couldn't reach {name} {means.phrase}.", note)
-    history.write(edit db, edit tx, id, line)
+    history.write(edit db, edit tx, id, line, attempt: logged)
     return
   }
 
   outcome = answers.count_as_reached(edit db, user, id, relative_id, stamp)
   line = history.with_note("Reached {name} {means.phrase}.", note) + outcome
-  suspensions.review_and_write(edit db, edit tx, user, id, line)
+  suspensions.review_and_write(edit db, edit tx, user, id, line, attempt: logged)
 }

@@ -3,14 +3,14 @@
 import server/backend { Tx, User }
 import ./absences
 import ./access
-import ./book { Progress, Remark }
+import ./book { LoggedAttempt, Progress, Remark }
 import ./entitlement
 import ./history
 import ./state { State }
 
 // Writes the line of history for a change that may affect who decides, or what they've said. The
 // line ends with whatever the change has authorized or suspended.
-pub fn review_and_write(edit db: State, edit tx: Tx, user: User, family_id: Str, change: Str) {
+pub fn review_and_write(edit db: State, edit tx: Tx, user: User, family_id: Str, change: Str, attempt: LoggedAttempt? = none) {
   claim if succeeds { db.line_count(family_id) > (old db).line_count(family_id) }
   claim if succeeds {
     db.is_only_reviewed(old db) and db.has_no_fewer_lines(old db)
@@ -21,10 +21,10 @@ pub fn review_and_write(edit db: State, edit tx: Tx, user: User, family_id: Str,
 
   // Each of the family's open arrangements is noted as authorized or suspended, if that's due.
   claim if succeeds {
-    is_noted(old db, db, family_id, history.remark(old db, old tx, change))
+    is_noted(old db, db, family_id, history.remark(old db, old tx, change, attempt: attempt))
   }
 
-  cause = history.remark(db, tx, change)
+  cause = history.remark(db, tx, change, attempt: attempt)
   var sentences: List<Text> = [change]
   spec before = db
   updates = news(db, user, family_id, cause)
@@ -40,7 +40,7 @@ pub fn review_and_write(edit db: State, edit tx: Tx, user: User, family_id: Str,
     sentences.push(note(edit db, user, family_id, number, progress))
   }
 
-  history.write(edit db, edit tx, family_id, sentences.join("\n"))
+  history.write(edit db, edit tx, family_id, sentences.join("\n"), attempt: attempt)
 }
 
 // Saves an arrangement's progress, and returns a sentence for the history.

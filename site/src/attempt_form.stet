@@ -1,10 +1,12 @@
 // The form that logs an attempt to reach a relative.
 import calls
+import locale
 import ../../share/means { Means }
 import ../../src/book { AttemptNote }
+import ../../src/dating { Timing }
 import ../../src/file { Member }
 import ../../src/searches
-import ./forms { FormButtons, FormDialog, LongField }
+import ./forms { Field, FormButtons, FormDialog, LongField }
 
 table Outcome | label: Str    | effect: Str {
   missed      | "Not reached" | "Adds to their search"
@@ -16,10 +18,12 @@ pub view AttemptDialog(family_id: Text, member: Member, on.close) {
   live decision = calls.deciding_on(member.relative.person.name)
   live hint = [member.relationship, @person.contact].filter(part => not part.is_blank()).join(" · ")
 
-  fn log(means: Means, outcome: Outcome, note: AttemptNote) {
+  fn log(means: Means, outcome: Outcome, note: AttemptNote, given_time: Moment?) {
     was_reached = outcome is :reached
+    utc_offset = locale.utc_offset(given_time else Clock.now()) else panic("a browser knows its own zone")
+    timing = Timing { given_time, utc_offset }
     await Server.searches.log(
-      family_id, member.relative.id, @decision.seen, means, was_reached, note,
+      family_id, member.relative.id, @decision.seen, means, was_reached, note, timing,
     )
   }
 
@@ -55,6 +59,7 @@ pub view AttemptDialog(family_id: Text, member: Member, on.close) {
           </label>
         }
       </fieldset>
+      <Field label="When it was made, if not just now" name="given_time" type="datetime-local"/>
       <LongField label="Note" name="note" placeholder="The number or address, and what happened"/>
       <FormButtons accept="Log the attempt" on.dismiss={on.close()}/>
     </form>
