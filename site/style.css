@@ -99,6 +99,7 @@ h4 {
 .search-buttons { margin-block-start: 0.5rem; --gap: 0.5rem }
 .event { break-inside: avoid; overflow-wrap: anywhere }
 .event > p { margin: 0 }
+.made { display: block; font-weight: 500 }
 .voices > li:has(.decision) { align-items: start }
 .decision { border-color: var(--warning-mark) }
 .decision > p:first-child { font-weight: 500 }

@@ -6,6 +6,7 @@ import ../../src/book { Remark }
 import ../../src/file { File }
 import ../../src/standing { Standing }
 import ./arrangement_forms { EditArrangementDialog, WithdrawDialog }
+import ./bylines { Byline }
 import ./carry_out_form { CarryOutDialog }
 import ./earlier_objections { EarlierObjections }
 import ./indicators { Meter, PlannedDate, StatusBadge }
@@ -54,7 +55,7 @@ view SuspensionNotice(cause: Remark) {
     <div>
       <strong>"This was authorized until a change took its majority away."</strong>
       <p class="typed">{cause.text}</p>
-      <small>{wording.signed(cause.stamp)}</small>
+      <Byline remark={cause}/>
     </div>
   </div>
 }

@@ -1,7 +1,7 @@
 // The objections that no longer stand, with what ended each.
 import ../../share/consent { Stamp }
 import ../../src/book { EarlierObjection, Ending }
-import ./wording
+import ./bylines { RecordedBy }
 
 pub view EarlierObjections(objections: List<EarlierObjection>) {
   if not objections.is_empty() {
@@ -49,10 +49,10 @@ pub view EndingEvent(ending: Ending) {
   }
 }
 
-pub view Event(what: Str, note: Str, stamp: Stamp) {
+pub view Event(what: Str, note: Str, stamp: Stamp, given_time: Moment? = none) {
   <div class="event">
     <p>{what}</p>
     if not note.is_blank() { <p class="typed note">{note}</p> }
-    <small class="muted">"Recorded by {wording.signed(stamp)}"</small>
+    <RecordedBy stamp={stamp} given_time={given_time}/>
   </div>
 }

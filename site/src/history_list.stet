@@ -1,6 +1,6 @@
 // All that's been done to a family's file, newest first.
 import ../../src/history
-import ./wording
+import ./bylines { Byline }
 
 pub view HistoryList(family_id: Text) {
   live lines = Server.history.of_family(family_id)
@@ -11,7 +11,7 @@ pub view HistoryList(family_id: Text) {
         <li>
           <div>
             <p class="typed">{line.text}</p>
-            <small>{wording.signed(line.stamp)}</small>
+            <Byline remark={line}/>
           </div>
         </li>
       }

@@ -28,7 +28,7 @@ view StandardScreen() at "/standard" in Shell {
   <dl class="stats">
     <div><dt>"Failed attempts"</dt><dd>"{@saved.attempts}"</dd></div>
     <div><dt>"Different means"</dt><dd>"{@saved.means}"</dd></div>
-    <div><dt>"Hours from first to last"</dt><dd>"{@saved.hours}"</dd></div>
+    <div><dt>"Hours from earliest to latest"</dt><dd>"{@saved.hours}"</dd></div>
   </dl>
   <p class="muted">
     "A search is a relative's failed attempts since they were last reached. The means are phone, message, letter and visit."
