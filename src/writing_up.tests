@@ -32,7 +32,7 @@ test "Monday's call, written up on Tuesday, shows both times and counts from Mon
     wait_until("03-02T09:00")
     tab = office.anns_tab()
     write_up_a_call(tab, "2027-03-01T18:00")
-    both = "Made Mar 1, 2027, 6:00 PM Recorded by ann · Mar 2, 2027, 9:00 AM"
+    both = "Attempt made Mar 1, 2027, 6:00 PM Recorded by ann · Mar 2, 2027, 9:00 AM"
     tab.click("1 failed attempt")
     expect tab.texts(css(".search .event")) == ["Not reached by phone No reply {both}"]
     tab.click("History")
@@ -58,7 +58,7 @@ test "the time and the day are those of the sender's screen" with scenarios, tes
     tab.click("Log the attempt")
     expect office.dossier(mary).attempts.map(it => it.made_at()) == [moment(midnight)]
     tab.click("1 failed attempt")
-    expect tab.texts(css(".search .made")) == ["Made Feb 26, 2027, 12:00 AM"]
+    expect tab.texts(css(".search .made")) == ["Attempt made Feb 26, 2027, 12:00 AM"]
   })
 }
 
@@ -86,7 +86,7 @@ test "an earlier letter completes the search, and is listed first everywhere but
     ]
 
     attempts: List<Text> = [
-      "Not reached by letter No reply Made Mar 1, 2027, 11:00 AM Recorded by ann · Mar 3, 2027, 12:00 PM",
+      "Not reached by letter No reply Attempt made Mar 1, 2027, 11:00 AM Recorded by ann · Mar 3, 2027, 12:00 PM",
       "Not reached by phone No reply Recorded by ann · Mar 3, 2027, 10:00 AM",
       "Not reached by a visit No reply Recorded by ann · Mar 3, 2027, 11:00 AM",
     ]
@@ -141,7 +141,7 @@ test "reaching her ends the passing over, even if that was before some of the se
     office.reach(mary, made: made)
     expect office.statuses() == [:suspended] and office.deciding() == [mary]
     expect office.search(mary) is none
-    both: List<Text> = ["Made {shown}", "Recorded by ann · Mar 4, 2027, 9:00 AM"]
+    both: List<Text> = ["Attempt made {shown}", "Recorded by ann · Mar 4, 2027, 9:00 AM"]
     tab = office.anns_tab()
     expect tab.texts(css(".suspension small")) == both
     tab.click("History")
