@@ -53,3 +53,17 @@ test "so are a passing over and a record" with scenarios, test_tabs {
     expect tab.texts(css(".record .passed-over .event")) == grounds
   })
 }
+
+test "an earlier attempt can be written up, but not from before someone was reached"
+    with scenarios {
+  play(() => {
+    office = file_of("Walter Hale")
+    for name in [mary, "Eli"] {
+      office.miss(name, :visit, made: "02-27T09:00")
+      office.miss(name, :phone, made: "03-01T10:02")
+    }
+
+    expect office.tried(mary) == [:visit, :phone, :letter, :phone]
+    expect office.tried("Eli") == [:phone, :message]
+  })
+}

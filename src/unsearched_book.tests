@@ -72,6 +72,14 @@ test "once a director passes her over, her search takes the mark's place"
   })
 }
 
+test "it doesn't count as having reached her" with scenarios {
+  play(() => {
+    office = file_of("Walter Hale")
+    office.miss(mary, made: "02-28T12:00")
+    expect office.tried(mary) == [:phone]
+  })
+}
+
 test "any answer ends it on everything that's open" with scenarios {
   play(() => {
     office = file_of("Ian Moss")

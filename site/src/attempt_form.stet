@@ -9,7 +9,7 @@ import ../../src/searches
 import ./forms { Field, FormButtons, FormDialog, LongField }
 
 table Outcome | label: Str    | effect: Str {
-  missed      | "Not reached" | "Adds to their search"
+  missed      | "Not reached" | "Adds to their search, unless they've been reached since"
   reached     | "Reached"     | "Ends their search, and any passing over"
 }
 
