@@ -12,7 +12,7 @@ import ./desk
 import ./families
 import ./kinship { usual_ranking }
 import ./main { play }
-import ./office { day, deceased, Office }
+import ./office { day, deceased, moment, Office }
 import ./plain_book { Item, Outcome, PlainFile, PlainStandard }
 import ./ranking { usual_order }
 import ./relatives
@@ -26,6 +26,9 @@ const stances: List<Stance> = [
   :undecided,
 ]
 
+// These are on the half hour, so that the seconds that the calls take make no difference.
+const minutes_ago: List<Int> = [-30, 30, 30, 30, 30, 90, 90, 150, 84 * 60 + 30, 168 * 60 + 30]
+
 // `screen` is how the arrangements stood when the director last looked.
 data Case { office: Office, model: PlainFile = PlainFile {}, screen: List<Standing> = [] }
 
@@ -36,7 +39,7 @@ test "the server agrees with a plain book" with scenarios {
     hales = Office()
     mosses = Office { ..hales, id: hales.ann.send(Server.families.open(deceased("Ida Moss"))) }
     var cases = [Case { office: hales }, Case { office: mosses }]
-    var dice = random.new(seed), order = usual_order(), hour = 0
+    var dice = random.new(seed), order = usual_order(), now = 0
     var standard = change_the_standard(edit dice, hales)
     for _ in 0..240 {
       (at, is_director) = (dice.below(2), dice.below(3) > 0)
@@ -49,14 +52,14 @@ test "the server agrees with a plain book" with scenarios {
         1..=5 => cases[at].change_a_relative(edit dice, order, is_director)
         6..=8 => cases[at].change_an_arrangement(edit dice)
         9..=11 => cases[at].carry_out(edit dice, order, is_director)
-        12..=17 => cases[at].log_an_attempt(edit dice, hour)
+        12..=17 => cases[at].log_an_attempt(edit dice, now)
         18..=21 => cases[at].pass_over(edit dice, standard, is_director)
         22 => standard = change_the_standard(edit dice, hales)
         23 => {
           wait(1h)
-          hour += 1
+          now += 60
         }
-        else => cases[at].answer(edit dice)
+        else => cases[at].answer(edit dice, now)
       }
 
       for edit case in cases { case.compare(order, standard) }
@@ -138,7 +141,7 @@ fn Case.change_an_arrangement(edit self, edit dice: Rng) {
   }
 }
 
-fn Case.answer(edit self, edit dice: Rng) {
+fn Case.answer(edit self, edit dice: Rng, now: Int) {
   first = @recent_number(edit dice) else return
   second = @recent_number(edit dice) else return
   if @model.kinships.is_empty() { return }
@@ -146,15 +149,24 @@ fn Case.answer(edit self, edit dice: Rng) {
   (name, stance) = (pick(edit dice, @model.kinships.keys()), pick(edit dice, stances))
   note: Text = "Note {dice.below(1_000)}"
   expect is_accepted(() => @office.ann.send(@office.answering(name, stance, numbers, note)))
-    == @model.answer(name, stance, numbers, note)
+    == @model.answer(name, stance, numbers, note, now)
 }
 
-fn Case.log_an_attempt(edit self, edit dice: Rng, hour: Int) {
+fn Case.log_an_attempt(edit self, edit dice: Rng, now: Int) {
   if @model.kinships.is_empty() { return }
   (name, means) = (pick(edit dice, @model.kinships.keys()), pick(edit dice, Means.all))
   was_reached = dice.below(8) == 0
-  @office.ann.send(@office.logging(name, means, was_reached: was_reached))
-  @model.log(name, means, was_reached, hour)
+  given: Int? = if dice.below(2) == 0 { none } else { now - pick(edit dice, minutes_ago) }
+  made = given.map(minute => time_at(minute)) else ""
+  logging = @office.logging(name, means, was_reached: was_reached, made: made)
+  expect is_accepted(() => @office.ann.send(logging))
+    == @model.log(name, means, was_reached, given, now)
+}
+
+// Writes one of the model's times as `Office.logging` takes it.
+fn time_at(minute: Int) -> Text {
+  in_full: Text = "{moment("03-01T09:00") + 1m * minute}"
+  in_full[5..16]
 }
 
 fn Case.pass_over(edit self, edit dice: Rng, standard: PlainStandard, is_director: Bool) {
@@ -192,6 +204,8 @@ fn Case.compare(edit self, order: [Text], standard: PlainStandard) {
   for member in file.members {
     expect member.search.map(search => search.shortfall is none)
       == @model.is_complete(member.relative.person.name, standard)
+    expect (member.search.map(search => search.dossier.attempts.map(it => it.means)) else [])
+      == @model.tried(member.relative.person.name)
   }
 
   expect file.arrangements.map(outcome_of)

@@ -9,11 +9,16 @@ pub data PlainFile {
   items: List<Item> = [],
   objections: List<Objection> = [],          // in the order that they were made
   searches: Map<Text, PlainSearch> = Map(),  // for everyone who has had an attempt logged
+  contacts: Map<Text, List<Int>> = Map(),  // each minute in which they were reached
 }
 
 pub data PlainStandard { attempts: Int = 3, means: Int = 2, hours: Int = 48 }
 
-data Try { means: Means, hour: Int }
+// Times are in minutes from 9:00 on March 1. Each death was on February 26.
+const day_of_death = -81 * 60
+
+// A search's tries are in the order that they were made.
+data Try { means: Means, minute: Int }
 data PlainSearch { tries: List<Try> = [], is_in_full: Bool = false, early_for: List<Int> = [] }
 
 // Its name and kinship follow its maker's until they're removed.
@@ -87,12 +92,31 @@ pub fn PlainFile.is_complete(self, name: Str, standard: PlainStandard) -> Bool? 
   if tries.is_empty() { return none }
   tries.size >= standard.attempts
     and Set.of(tries.map(it => it.means)).size >= standard.means
-    and tries[tries.size - 1].hour - tries[0].hour >= standard.hours
+    and tries[tries.size - 1].minute - tries[0].minute >= 60 * standard.hours
 }
 
-pub fn PlainFile.log(edit self, name: Str, means: Means, was_reached: Bool, hour: Int) {
+pub fn PlainFile.tried(self, name: Str) -> List<Means> { @search(name).tries.map(it => it.means) }
+
+pub fn PlainFile.log(
+  edit self,
+  name: Str,
+  means: Means,
+  was_reached: Bool,
+  given: Int?,
+  now: Int,
+) -> Bool {
+  minute = given else now
+  if minute > now or minute < now - 168 * 60 or minute < day_of_death { return false }
   edit search = @searches.get_or_insert(name, PlainSearch {})
-  if was_reached { search = PlainSearch {} } else { search.tries.push(Try { means, hour }) }
+  edit contacts = @contacts.get_or_insert(name, [])
+  if was_reached {
+    search = PlainSearch {}
+    contacts.push(minute)
+  } else if given is none or contacts.all(reached => reached < minute) {
+    search.tries.insert(search.tries.count(it => it.minute <= minute), Try { means, minute })
+  }
+
+  true
 }
 
 pub fn PlainFile.pass_over(
@@ -157,6 +181,7 @@ pub fn PlainFile.remove(edit self, name: Str, is_director: Bool) -> Bool {
   if not is_director { return false }
   _ = @kinships.swap_remove(name)
   _ = @searches.swap_remove(name)
+  _ = @contacts.swap_remove(name)
   for edit item in @items { _ = item.said.swap_remove(name) }
   for edit objection in @objections {
     if objection.is_by(name) {
@@ -186,6 +211,7 @@ pub fn PlainFile.correct(
   _ = @kinships.swap_remove(name)
   @kinships[new_name] = kinship
   if @searches.swap_remove(name) is some(search) { @searches[new_name] = search }
+  if @contacts.swap_remove(name) is some(minutes) { @contacts[new_name] = minutes }
   for edit item in @items {
     if item.said.swap_remove(name) is some(stance) { item.said[new_name] = stance }
   }
@@ -201,10 +227,11 @@ pub fn PlainFile.correct(
 
 pub fn PlainFile.is_open(self, number: Int) -> Bool { @items[number].closed is none }
 
-pub fn PlainFile.answer(edit self, name: Str, stance: Stance, numbers: [Int], note: Str) -> Bool {
+pub fn PlainFile.answer(edit self, name: Str, stance: Stance, numbers: [Int], note: Str, now: Int) -> Bool {
   if not numbers.all(number => @is_open(number)) { return false }
   if stance is :unreachable { return false }
   if @searches.has(name) { @searches[name] = PlainSearch {} }
+  @contacts.get_or_insert(name, []).push(now)
   for number in numbers.sorted() {
     @items[number].said[name] = stance
     @note_answer(name, stance, number, note)
