@@ -22,6 +22,8 @@ pub fn remark(db: State, tx: Tx, text: Str, attempt: LoggedAttempt? = none) -> R
 }
 
 pub fn write(edit db: State, edit tx: Tx, family_id: Str, what_was_done: Str, attempt: LoggedAttempt? = none) {
+  proved require state.is_timely(attempt?.given_time, tx.now)
+
   claim db.only_adds_lines_by(old db, tx.user_id, tx.now)
 
   entry = Entry { remark: remark(db, tx, what_was_done, attempt: attempt), user_id: tx.user_id }

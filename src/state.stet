@@ -351,6 +351,18 @@ pub State is saved_state.Stored {
     kept_signed = tx.keeps_rule("nobody writes history in someone else's name", is_signed)
     proved require kept_signed
 
+    // This covers the attempts that are in no search, too.
+    attempts_are_timely = history.all_changes(before.history, (_, _, now) => {
+      line = now else return true
+      is_timely(peek(line).remark.attempt?.given_time, tx.now)
+    })
+
+    kept_timely = tx.keeps_rule(
+      "an attempt is dated within the 168 hours before it's logged",
+      attempts_are_timely,
+    )
+    proved require kept_timely
+
     history_is_fixed = history.all_old_rows(before.history, _ => false)
     kept_history = tx.keeps_rule("the history is never changed", history_is_fixed)
     proved require kept_history

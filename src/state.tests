@@ -3,7 +3,9 @@
 import time
 import ../share/consent { Tally }
 import ../share/means { Means }
-import ./book { Absence, Attempt, Deceased, PassingOver, Person, Plan, Record, Remark, Removal }
+import ./book {
+  Absence, Attempt, Deceased, LoggedAttempt, PassingOver, Person, Plan, Record, Remark, Removal,
+}
 
 fn hales() -> Family {
   Family { deceased: Deceased { name: "Walter Hale", died_on: time.date(Moment.epoch()) } }
@@ -472,17 +474,36 @@ test "a search gains one signed attempt at a time, or ends whole" {
   expect broken_by_searching(:director, before, Searches {}) == rule
   expect broken_rule(:director, before, db => db.searches.remove("hale")) == rule
 
-  match each(0..7) {
+  match each(0..8) {
     0 => search.attempts[0].note = "Rang twice"
     1 => search.attempts[3].stamp.name = "Bo"
     2 => search.attempts[3].stamp.at += 48h
     3 => search.attempts.push(attempt(:message, 0s))
     4 => search.attempts.clear()
     5 => search.in_full = Remark { ..remark(), text: "Another reason" }
+    6 => search.attempts[2].given_time = Moment.epoch() - 1h
     else => search.early.clear()
   }
 
   expect broken_by_searching(:director, before, for_eve(search)) == rule
+}
+
+test "an attempt is dated within the 168 hours before it's logged" {
+  (age, is_due) = each((0s, true), (168h, true), (-1us, false), (168h + 1us, false))
+  given_time = Moment.epoch() - age
+  search = Search { attempts: [Attempt { ..attempt(:phone, 0s), given_time }] }
+  expect broken_by_searching(:director, sample(), for_eve(search))
+    == if is_due { "" } else { "a search gains one signed attempt at a time, or ends whole" }
+
+  logged = LoggedAttempt { relative_id: "Eve", was_reached: each(false, true), given_time }
+  line =
+    Private(funeral_home, Entry { remark: Remark { ..remark(), attempt: logged }, user_id: "ann" })
+  expect broken_rule(:director, sample(), db => db.history.put(("hale", "2"), line))
+    == if is_due {
+      ""
+    } else {
+      "an attempt is dated within the 168 hours before it's logged"
+    }
 }
 
 const rule_for_passing =

@@ -16,15 +16,23 @@ pub fn keeps_searches(was: Searches, now: Searches, stamp: Stamp) -> Bool {
     })
 }
 
-// Its attempts and passings over are all still there, and it has at most one new attempt.
+// Its attempts and passings over are all still there, and it has at most one new attempt, which is
+// signed and written up in time.
 pub fn goes_on(was: Search, now: Search, stamp: Stamp) -> Bool {
   count = was.attempts.size
   has_one_more = now.attempts.size == count + 1
     and now.attempts[..count] == was.attempts
     and now.attempts[count].stamp == stamp
+    and is_timely(now.attempts[count].given_time, stamp.at)
   (now.attempts == was.attempts or has_one_more)
     and (was.in_full is none or now.in_full == was.in_full)
     and was.early.all((number, reason) => now.early.get(number) == reason)
+}
+
+// This mustn't call dating.stet, as the mutation does, or one slip there would get past both.
+pub fn is_timely(given_time: Moment?, logged_at: Moment) -> Bool {
+  made_at = given_time else return true
+  0s <= logged_at - made_at <= 168h
 }
 
 // Each new passing over is signed by a director, on a search that allows it. `director` is the

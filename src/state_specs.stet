@@ -153,7 +153,8 @@ pub spec fn State.only_adds_lines_by(self, before: State, user_id: Str, now: Mom
       or (before.history.row(key) is none
         and @history.row(key) is some(line)
         and peek(line).user_id == user_id
-        and peek(line).remark.stamp == Stamp { name: before.names.row(user_id) else "", at: now })
+        and peek(line).remark.stamp == Stamp { name: before.names.row(user_id) else "", at: now }
+        and is_timely(peek(line).remark.attempt?.given_time, now))
   }
 }
 

@@ -11,6 +11,8 @@ import ./state { State }
 // Writes the line of history for a change that may affect who decides, or what they've said. The
 // line ends with whatever the change has authorized or suspended.
 pub fn review_and_write(edit db: State, edit tx: Tx, user: User, family_id: Str, change: Str, attempt: LoggedAttempt? = none) {
+  proved require state.is_timely(attempt?.given_time, tx.now)
+
   claim if succeeds { db.line_count(family_id) > (old db).line_count(family_id) }
   claim if succeeds {
     db.is_only_reviewed(old db) and db.has_no_fewer_lines(old db)
