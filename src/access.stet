@@ -60,9 +60,19 @@ pub fn arrangements(db: State, user: User, family_id: Str) -> List<(Int, Arrange
     }
   }
 
+  claim if succeeds {
+    every item in result {
+      identical(db.arrangement_at(family_id, item.0), some(item.1))
+    }
+  }
+
   permit(user.role, :keep_book)
   var found = List<(Int, Arrangement)>()
   for row in db.arrangements.all().under(family_id) {
+    invariant every item in found {
+      identical(db.arrangement_at(family_id, item.0), some(item.1))
+    }
+
     invariant every number: Int {
       if db.arrangement_at(family_id, number) is some(saved) {
         _rest.rows_left().has((family_id, number))
@@ -120,8 +130,35 @@ pub fn searches(db: State, user: User, family_id: Str) -> Searches {
 
 // Gives the oldest entry first.
 pub fn history(db: State, user: User, family_id: Str) -> List<Entry> {
+  claim if succeeds {
+    every key: Text {
+      if db.line_at(family_id, key) is some(line) {
+        any entry in result { entry.remark == line }
+      }
+    }
+  }
+
+  claim if succeeds {
+    every entry in result {
+      any key: Text { db.line_at(family_id, key) == entry.remark }
+    }
+  }
+
   permit(user.role, :keep_book)
   var entries = List<Entry>()
-  for row in db.history.all().under(family_id) { entries.push(unseal(user, row.value())) }
+  for row in db.history.all().under(family_id) {
+    invariant every entry in entries {
+      any key: Text { db.line_at(family_id, key) == entry.remark }
+    }
+
+    invariant every key: Text {
+      if db.line_at(family_id, key) is some(line) {
+        _rest.rows_left().has((family_id, key)) or any entry in entries { entry.remark == line }
+      }
+    }
+
+    entries.push(unseal(user, row.value()))
+  }
+
   entries
 }

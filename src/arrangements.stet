@@ -59,6 +59,8 @@ export mutation withdraw(
   seen: Seen<Plan>,
   reason: Reason,
 ) {
+  claim if succeeds { db.keeps_answers(old db) }
+
   was = access.open_arrangement(db, user, id, number)
   seen.check_unchanged(was.plan)
   withdrawn = Arrangement { ..was, stage: :withdrawn(history.remark(db, tx, reason)) }

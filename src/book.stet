@@ -100,7 +100,15 @@ pub data Search {
 // Its attempts in the order that they were made, and ties as they were logged. A time is only given
 // and shown to the minute, so seconds break no tie.
 pub fn Search.timeline(self) -> List<Attempt> {
+  claim is_permutation(result, @attempts)
+  claim result.sorted(is_made_earlier) and keeps_ties(result, @attempts, is_made_earlier)
+
   @attempts.sorted_by(attempt => attempt.made_at().round_down(1m))
+}
+
+spec fn is_made_earlier(one: Attempt, other: Attempt) -> Bool {
+  (one.given_time else one.stamp.at).round_down(1m)
+    < (other.given_time else other.stamp.at).round_down(1m)
 }
 
 pub fn Search.has_ended(self) -> Bool {

@@ -21,10 +21,17 @@ pub fn remark(db: State, tx: Tx, text: Str, attempt: LoggedAttempt? = none) -> R
   Remark { text, stamp: stamp(db, tx), attempt }
 }
 
-pub fn write(edit db: State, edit tx: Tx, family_id: Str, what_was_done: Str, attempt: LoggedAttempt? = none) {
+pub fn write(
+  edit db: State,
+  edit tx: Tx,
+  family_id: Str,
+  what_was_done: Str,
+  attempt: LoggedAttempt? = none,
+) {
   proved require state.is_timely(attempt?.given_time, tx.now)
 
   claim db.only_adds_lines_by(old db, tx.user_id, tx.now)
+  claim db.has_just_written(old db, family_id, stamp(old db, old tx), attempt)
 
   entry = Entry { remark: remark(db, tx, what_was_done, attempt: attempt), user_id: tx.user_id }
   db.history.insert((family_id, tx.new_id()), Private(funeral_home, entry))

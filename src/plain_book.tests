@@ -9,7 +9,7 @@ pub data PlainFile {
   items: List<Item> = [],
   objections: List<Objection> = [],          // in the order that they were made
   searches: Map<Text, PlainSearch> = Map(),  // for everyone who has had an attempt logged
-  contacts: Map<Text, List<Int>> = Map(),  // each minute in which they were reached
+  contacts: Map<Text, List<Int>> = Map(),    // each minute in which they were reached
 }
 
 pub data PlainStandard { attempts: Int = 3, means: Int = 2, hours: Int = 48 }
@@ -227,7 +227,14 @@ pub fn PlainFile.correct(
 
 pub fn PlainFile.is_open(self, number: Int) -> Bool { @items[number].closed is none }
 
-pub fn PlainFile.answer(edit self, name: Str, stance: Stance, numbers: [Int], note: Str, now: Int) -> Bool {
+pub fn PlainFile.answer(
+  edit self,
+  name: Str,
+  stance: Stance,
+  numbers: [Int],
+  note: Str,
+  now: Int,
+) -> Bool {
   if not numbers.all(number => @is_open(number)) { return false }
   if stance is :unreachable { return false }
   if @searches.has(name) { @searches[name] = PlainSearch {} }

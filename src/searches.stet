@@ -1,5 +1,6 @@
 // Logging the attempts to reach a relative. Each `id` here is the family's.
 import calls { Seen }
+import time
 import server/backend { Tx, User }
 import ../share/means { Means }
 import ./access
@@ -25,19 +26,36 @@ export mutation log(
   note: AttemptNote,
   timing: Timing,
 ) {
-  // Reaching someone gives them back their say, about everything that's still open.
-  claim if succeeds and was_reached { db.is_in_touch(id, relative_id) }
-  claim if succeeds and was_reached {
-    answers.has_just_found(old db, db, id, relative_id, history.stamp(old db, old tx))
+  // The history has who logged it and when they really did, beside any time that they gave.
+  spec signed = history.stamp(old db, old tx)
+  claim if succeeds {
+    db.has_just_written(old db, id, signed, LoggedAttempt {
+      relative_id,
+      was_reached,
+      given_time: timing.given_time,
+    })
   }
 
-  // A failed attempt may join their search, and takes nobody's place away.
+  // It wasn't made on a day before the death, by the sender's clocks.
+  claim if succeeds {
+    (old db).family_at(id) is some(saved)
+      and time.date((timing.given_time else signed.at) + timing.utc_offset)
+        >= saved.deceased.died_on
+  }
+
+  // Reaching someone gives them back their say, about everything that's still open.
+  claim if succeeds and was_reached { db.is_in_touch(id, relative_id) }
+  claim if succeeds and was_reached { answers.has_just_found(old db, db, id, relative_id, signed) }
+
+  // A failed attempt joins their search, unless they've been reached since it was made. It takes
+  // nobody's place away.
   claim if succeeds and not was_reached {
     (was, now) = ((old db).searches_at(id).of(relative_id), db.searches_at(id).of(relative_id))
-    signed = history.stamp(old db, old tx)
     made = Attempt { means, note, stamp: signed, given_time: timing.given_time }
-    (now.attempts == was.attempts + [made]
-        or (timing.given_time is not none and now.attempts == was.attempts))
+    is_overtaken = timing.given_time is some(given)
+      and contact.was_in_touch(old db, id, relative_id, seen_name.value, given)
+    expected = if is_overtaken { was.attempts } else { was.attempts + [made] }
+    now.attempts == expected
       and now.in_full == was.in_full
       and identical(now.early, was.early)
       and db.keeps_answers(old db)
@@ -66,6 +84,7 @@ export mutation log(
 
   searches.by_relative[relative_id] = search
   db.put_searches(id, searches)
+  prove db.keeps_other_searches(old db, id, relative_id)
   if not was_reached {
     var line = history.with_note("Couldn't reach {name} {means.phrase}.", note)
     if not joins_search {

@@ -20,6 +20,16 @@ pub fn of(standard: Standard, attempts: [Attempt]) -> Shortfall? {
 }
 
 fn next_due(standard: Standard, attempts: [Attempt]) -> Moment? {
+  // Nothing is due just when some two attempts were made far enough apart, whenever they were
+  // logged.
+  claim (result is none)
+    == (attempts.is_empty() or any one in attempts {
+      any other in attempts {
+        (other.given_time else other.stamp.at) - (one.given_time else one.stamp.at)
+          >= 1h * standard.hours
+      }
+    })
+
   times = attempts.map(attempt => attempt.made_at())
   (earliest, latest) = (try times.min(), try times.max())
   span = 1h * standard.hours

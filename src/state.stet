@@ -10,8 +10,8 @@ import server/store
 import ../share/consent { Answer, Stamp }
 import ./absences
 import ./book {
-  Answers, Arrangement, EarlierObjection, Entry, Family, Progress, Relative, Replacement, Search,
-  Searches, Standard,
+  Answers, Arrangement, EarlierObjection, Entry, Family, LoggedAttempt, Progress, Relative, Remark,
+  Replacement, Search, Searches, Standard,
 }
 import ./entitlement
 import ./kinship { Kinship, rank_of, usual_ranking }

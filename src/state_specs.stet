@@ -15,6 +15,10 @@ pub spec fn State.answer_at(self, family_id: Str, number: Int, relative_id: Str)
   (try @arrangement_at(family_id, number)).answers.get(relative_id)
 }
 
+pub spec fn State.line_at(self, family_id: Str, key: Str) -> Remark? {
+  peek(try @history.row((family_id, key))).remark
+}
+
 pub spec fn State.replacements_at(self, family_id: Str, number: Int) -> [Replacement] {
   if @arrangement_at(family_id, number) is some(asked) { asked.replacements } else { [] }
 }
@@ -155,6 +159,22 @@ pub spec fn State.only_adds_lines_by(self, before: State, user_id: Str, now: Mom
         and peek(line).user_id == user_id
         and peek(line).remark.stamp == Stamp { name: before.names.row(user_id) else "", at: now }
         and is_timely(peek(line).remark.attempt?.given_time, now))
+  }
+}
+
+// The family's history has a new line, with this stamp, that keeps this of an attempt.
+pub spec fn State.has_just_written(
+  self,
+  before: State,
+  family_id: Str,
+  stamp: Stamp,
+  attempt: LoggedAttempt?,
+) -> Bool {
+  any key: Text {
+    before.line_at(family_id, key) is none
+      and @line_at(family_id, key) is some(line)
+      and line.stamp == stamp
+      and line.attempt == attempt
   }
 }
 

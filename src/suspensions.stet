@@ -10,7 +10,14 @@ import ./state { State }
 
 // Writes the line of history for a change that may affect who decides, or what they've said. The
 // line ends with whatever the change has authorized or suspended.
-pub fn review_and_write(edit db: State, edit tx: Tx, user: User, family_id: Str, change: Str, attempt: LoggedAttempt? = none) {
+pub fn review_and_write(
+  edit db: State,
+  edit tx: Tx,
+  user: User,
+  family_id: Str,
+  change: Str,
+  attempt: LoggedAttempt? = none,
+) {
   proved require state.is_timely(attempt?.given_time, tx.now)
 
   claim if succeeds { db.line_count(family_id) > (old db).line_count(family_id) }
@@ -20,6 +27,9 @@ pub fn review_and_write(edit db: State, edit tx: Tx, user: User, family_id: Str,
 
   claim if succeeds { db.only_adds_lines_by(old db, tx.user_id, tx.now) }
   claim if succeeds { db.keeps_answers(old db) }
+  claim if succeeds {
+    db.has_just_written(old db, family_id, history.stamp(old db, old tx), attempt)
+  }
 
   // Each of the family's open arrangements is noted as authorized or suspended, if that's due.
   claim if succeeds {

@@ -11,7 +11,6 @@ import ./carry_out_form { CarryOutDialog }
 import ./earlier_objections { EarlierObjections }
 import ./indicators { Meter, PlannedDate, StatusBadge }
 import ./voices { Voices }
-import ./wording
 
 pub view ArrangementCard(family: File, item: Standing, may_carry_out: Bool, may_pass_over: Bool) {
   var is_carrying_out = false

@@ -20,7 +20,8 @@ pub view AttemptDialog(family_id: Text, member: Member, on.close) {
 
   fn log(means: Means, outcome: Outcome, note: AttemptNote, given_time: Moment?) {
     was_reached = outcome is :reached
-    utc_offset = locale.utc_offset(given_time else Clock.now()) else panic("a browser knows its own zone")
+    utc_offset =
+      locale.utc_offset(given_time else Clock.now()) else panic("a browser knows its own zone")
     timing = Timing { given_time, utc_offset }
     await Server.searches.log(
       family_id, member.relative.id, @decision.seen, means, was_reached, note, timing,

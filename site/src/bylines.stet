@@ -5,7 +5,9 @@ import ../../src/book { Remark }
 import ./wording
 
 pub view RecordedBy(stamp: Stamp, given_time: Moment?) {
-  if given_time is some(made_at) { <small class="made">"Attempt made {locale.date_time(made_at)}"</small> }
+  if given_time is some(made_at) {
+    <small class="made">"Attempt made {locale.date_time(made_at)}"</small>
+  }
   <small class="muted">"Recorded by {wording.signed(stamp)}"</small>
 }
 

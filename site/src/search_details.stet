@@ -22,7 +22,12 @@ pub view PassingGrounds(passing: PassingOver) {
 pub view Attempts(attempts: List<Attempt>) {
   <div class="attempts">
     for i, attempt in attempts key i {
-      <Event what="Not reached {attempt.means.phrase}" note={attempt.note} stamp={attempt.stamp} given_time={attempt.given_time}/>
+      <Event
+        what="Not reached {attempt.means.phrase}"
+        note={attempt.note}
+        stamp={attempt.stamp}
+        given_time={attempt.given_time}
+      />
     }
   </div>
 }
