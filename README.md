@@ -1,15 +1,16 @@
 # Consent Book
 
-A funeral home's record of which relatives may authorize each arrangement, and whose agreement is still missing. A director ranks the kinds of relationship. Staff list each family, and record who consents, objects or steps aside. If someone can't be reached, staff log each attempt, and a director may pass them over once that search meets the home's standard, or early for one arrangement that can't wait. Once a majority of those entitled agree, the director can mark the arrangement as carried out, which fixes the names, any earlier objections and any searches in a record that can be printed.
+A funeral home's record of which relatives may authorize each arrangement, and whose agreement is still missing. A director ranks the kinds of relationship. Staff list each family, and record who consents, objects or steps aside. If someone can't be reached, staff log each attempt, at the time or up to a week afterwards, and a director may pass them over once that search meets the home's standard, or early for one arrangement that can't wait. Once a majority of those entitled agree, the director can mark the arrangement as carried out, which fixes the names, any earlier objections and any searches in a record that can be printed.
 
 [NOTES.md](NOTES.md) has the rules, and the questions that are still open. The app doesn't know your local law, so check the ranking, the standard and those rules against it.
 
 ## Limits
 - An objection that was replaced, or whose maker was removed, under a release that didn't keep earlier objections is in the history alone. One left standing on an arrangement that such a release withdrew does show. If that release also removed its maker, it shows on a withdrawn arrangement without their name, as ended by the withdrawal, even if the removal came first. Records that were already fixed have no earlier objections.
+- A failed attempt is kept out of a search if the relative has been reached since it was made. For an attempt that reached them under an earlier release, that goes by the name in the history, so it's missed if a director has since renamed them. It only matters in the week after upgrading.
 - Look-alike letters from other alphabets are different letters. "Cal" with a Cyrillic "а" counts as another person.
 - A record can still rely on a blank name that was saved before those were refused, so correct it first.
 - Carrying out and passing over each send back all that the director was shown, and are refused past 32 MB. That's thousands of objections or attempts with the longest notes. A file repeats the objections from withdrawn arrangements, and the search for anyone passed over, on each open one. It opened with 60 MB of them, and not with 150 MB.
-- Each attempt saves that family's searches afresh. A search of 1,000 attempts with the longest notes worked, with no call over 0.04 s, but logging them in 8 s wrote 1.6 GB to the disk.
+- Each attempt saves that family's searches afresh. A search of 1,000 attempts with the longest notes, each with a time given, worked with no call over 0.1 s, but logging them in 17 s wrote 3 GB to the disk.
 
 ## Starting it
     ADMIN_EMAIL=you@example.com ADMIN_PASSWORD=choose-a-password stet run --watch
@@ -24,24 +25,26 @@ Of the code that works out who decides, for every ranking and family:
 - Someone counts as unreachable about an arrangement exactly when they're passed over, in full or early for that one, and haven't consented, objected or stepped aside on it, or when an earlier release saved that as their answer. Every other answer counts as it's saved.
 - An open arrangement is authorized, and its status is "Ready", exactly when more than half of those entitled consent, whatever its earlier objections.
 - If one available relative is closer than all the rest, their answer alone decides.
+- A search has the standard's hours exactly when two of its attempts were made at least that far apart. Its listing has each attempt once, in the order of the minute that it was made in, and ties in the order of logging.
 
 Of the calls that matter most:
 - **Adding a relative** who is closer than those entitled takes the majority from every such arrangement in that family. Each that was open and noted as authorized is then noted as suspended.
 - **Recording an answer** saves it for the relative and the arrangements that were named. It also ends their search and every passing over, and turns a saved "Can't be reached" on the family's other open arrangements into "No answer yet", so they count as unreachable on none. No other answer or search changes. The deceased, the relative's name, the wording, and any answer that it replaces are those that the page sent back as shown.
-- **Logging an attempt** that reached someone gives them back their say in the same way. One that failed goes at the end of their search, and changes no answer and no passing over.
-- **Passing over** is saved for that relative alone, and if it's early, for that arrangement alone. What the page sent back as shown has their name, their whole search, each objection that they've made in that family since they were last listed, and if it's early, the arrangement's wording.
+- **Logging an attempt** writes a line of history that has any time that was given, beside who logged it and when. It wasn't made on a day before the death, in the time zone that the page sent. One that reached someone gives them back their say in the same way. One that failed changes no answer and no passing over. It joins their search, unless it has a given time and the book has them as reached then or later, by an attempt or an answer. Recognizing the words in which an earlier release wrote that is only tested.
+- **Passing over** is saved for that relative alone, and if it's early, for that arrangement alone. What the page sent back as shown has their name, their whole search in that order, each objection that they've made in that family since they were last listed, and if it's early, the arrangement's wording.
 - **Carrying out** fixes the very deceased, relatives, answers, earlier objections and grounds for passing over that the page sent back as shown, for the plan that was shown, and touches no other arrangement. Those grounds have each objection that the relative has made in that family since they were last listed. That code never refuses a director whose screen is up to date and shows it as ready, though the store's check for someone listed twice can.
 
 Of every change that the server can save:
 - Only a director marks something as carried out. Its record has that file's deceased, every relative as they stand at that moment, a majority of those entitled consenting, and the director's name and the time.
 - Only a director passes someone over, under their own name and the time. In full, it's on a search that meets the standard at that moment. Early, it's on at least one failed attempt, for an open arrangement that is never reworded afterwards.
-- A search gains one attempt at a time, with the time and the name of whoever logged it, or else it ends along with every passing over. Until then, none of its attempts or passings over is dropped or altered.
-- For each relative who counts as unreachable, a record has their search's attempts, the reason, who decided and when, and whether it was early, or else that nobody passed them over.
+- No attempt, in a search or in the history, is dated later than it was logged or more than 168 hours earlier.
+- A search gains one attempt at a time, with the name of whoever logged it and the time that they did, or else it ends along with every passing over. Until then, none of its attempts or passings over is dropped or altered.
+- For each relative who counts as unreachable, a record has their search's attempts in the order that they were made, the reason, who decided and when, and whether it was early, or else that nobody passed them over.
 - An objection that's replaced by another kind of answer is kept, and so is the name of a relative who is removed. Neither is ever dropped or altered.
 - A record has each objection to its arrangement that was replaced or whose maker was removed, and each one to a withdrawn arrangement in that family, with what it was about, its note, and who recorded it and when.
 - What's been carried out or withdrawn never changes. No file or arrangement is removed, and no arrangement is reworded while it has an answer.
 - Nothing but recording an answer or logging an attempt adds or alters an answer, and none is dropped. A new answer is from a listed relative, and has the time and the name of whoever recorded it. None is "Can't be reached".
-- Only a director changes the ranking or the standard, removes a relative, edits one into a more distant relationship, or renames one who has answered or had an attempt logged. Once anyone in a family has answered, only a director changes the deceased's name or date of death. Only staff and directors change a family's file.
+- Only a director changes the ranking or the standard, removes a relative, edits one into a more distant relationship, or renames one who has answered or had an attempt logged. Once anyone in a family has answered or had an attempt logged, only a director changes the deceased's name or date of death. Only staff and directors change a family's file.
 - A new or changed name has a visible letter or digit. Which characters count as those is only tested.
 - Each change to a file adds a line to its history, with the time, and the account and name of whoever made it. No line ever changes.
 
@@ -54,7 +57,7 @@ Of someone who is waiting to be let in:
 - They don't reach the screen. That a query sends staff the right rows, and that the page shows those and sends back what it showed, is only tested.
 - They cover this release's changes, and not what an earlier one saved.
 - Apart from carrying out, that a valid call is accepted is only tested.
-- They take staff's word for what each relative said, for each attempt, and for how they're related. The hours between attempts are by the server's clock.
+- They take staff's word for what each relative said, for each attempt and any time given for it, and for how they're related. They take the page's word for its time zone. Every other time is by the server's clock.
 - They count the relatives who are listed. Nothing can tell that "Bob" and "Robert" are one person.
 
 ## What's checked at run time
@@ -67,21 +70,22 @@ Of someone who is waiting to be let in:
 - That earlier objections have the right name, relationship and ending, come oldest first and once each, and include nothing else. The plain model below has them too.
 - That the objections shown with a search have the right endings, come oldest first, include those made under an earlier listing of the same name, and include nobody else's.
 - The numbers and the time that a search is said to lack. It's proved that it lacks nothing just when the store would take it as complete, but both count its means in much the same way, so the plain model counts them too.
-- That an older book opens, that its blank names block nothing and can be corrected, and that its records are as they were. src/older_book.tests and src/unsearched_book.tests start on ones that the earlier code saved.
+- That the form reads a time in the screen's own zone, and that each screen shows both of an attempt's times.
+- That an older book opens, that its blank names block nothing and can be corrected, and that its records are as they were. src/older_book.tests, src/unsearched_book.tests and src/undated_book.tests start on ones that the earlier code saved.
 - The "Suspended" and "Opposed" labels, and that a suspension is noted after a changed answer, reaching someone, a passing over, a correction, a removal, an equal relative or a new ranking. src/busy_day.tests compares the server with a plain model after each of several thousand random steps.
 - Refusing an edit, a removal, a withdrawal or an attempt from an out-of-date screen, and refusing to pass someone over twice, or early where their answer stands.
-- The rules on dates, on one file for each death, and on the names of arrangements and kinds.
+- The other rules on dates, on one file for each death, and on the names of arrangements and kinds.
 - The words of a line of history or of a relationship, the desk, accounts, refusing visitors, races and crashes, and all that the page shows.
 
 ## Reading the code
-Start with src/book.stet, which is what's saved, and src/entitlement.stet, which works out who decides. src/absences.stet says who counts as unreachable, and src/objections.stet gathers the objections. src/state.stet and src/state_searches.stet have the rules for every change, src/state_specs.stet has the words that claims use for saved rows, and src/access.stet says who may do what. Most other files in src/ export what the screens in site/src/ call, and both sides use share/.
+Start with src/book.stet, which is what's saved, and src/entitlement.stet, which works out who decides. src/absences.stet says who counts as unreachable, and src/objections.stet gathers the objections. src/dating.stet checks an attempt's time, and src/contact.stet says whether it's from before the relative was last reached. src/state.stet and src/state_searches.stet have the rules for every change, src/state_specs.stet has the words that claims use for saved rows, and src/access.stet says who may do what. Most other files in src/ export what the screens in site/src/ call, and both sides use share/.
 
 The page uses Stet's look, data table, sortable list, dialogs, menus, tabs, toasts and icons. It leaves out two parts that might seem to fit. The combobox isn't needed for six suggested titles, which the browser's own list offers on a plain field. The tree view is for nested items, and a family here is a ranked list.
 
 ## Putting it online
 Stet's pages are experimental, and `stet doc KNOWN.pages` lists their known bugs.
 
-Take a backup before you upgrade. An earlier release refuses a book that has a standard or a search saved in it. A new or upgraded book has the starting standard, which a director changes under Standard.
+Take a backup before you upgrade. An earlier release refuses a book in which this one has logged an attempt. A new or upgraded book has the starting standard, which a director changes under Standard.
 
 For a hosting service, run `stet release --verify --target x86_64-linux-gnu` and then `stet deploy docker`, which adds a Dockerfile and out/backup. Ship everything in out/, and give it these settings. `stet doc DEPLOY BACKUPS` has the rest.
 - HOST=0.0.0.0 serves other machines, and PORT is 8080 by default. HOSTS lists the names that people call it by, separated by commas, such as notes.example.com or a router's nas.lan or nas.fritz.box. The server refuses any other, apart from an address or a local name such as localhost.
