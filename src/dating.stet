@@ -2,9 +2,9 @@
 import calls
 import time
 
-// What the form sends. No time means now. The offset is how far the sender's clocks were ahead of
-// UTC at that time, which decides what day it was.
-pub data Timing { given_time: Moment?, utc_offset: time.Seconds }
+// What the form sends. No time means now. The minutes are by the sender's clocks at that time, and
+// decide what day it was.
+pub data Timing { given_time: Moment?, minutes_ahead_of_utc: Int }
 
 pub fn check(timing: Timing, now: Moment, died_on: time.Date) {
   made_at = timing.given_time else now
@@ -20,8 +20,9 @@ pub fn check(timing: Timing, now: Moment, died_on: time.Date) {
     fail refusal("Give the time to the minute.")
   }
 
-  if not -12h <= timing.utc_offset <= 14h { fail refusal("There's no such time zone.") }
-  if time.date(made_at + timing.utc_offset) < died_on {
+  offset = 1m * timing.minutes_ahead_of_utc
+  if not -12h <= offset <= 14h { fail refusal("There's no such time zone.") }
+  if time.date(made_at + offset) < died_on {
     fail refusal("An attempt can't have been made on a day before the death.")
   }
 }

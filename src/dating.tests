@@ -8,7 +8,14 @@ const before_death = "An attempt can't have been made on a day before the death.
 
 // Why it's refused, or "" if it isn't.
 fn objection_to(given_time: Moment?, now: Moment, utc_offset: Duration = 0s) -> Text {
-  check(Timing { given_time, utc_offset }, now, day("2027-02-26")) catch e { return e.message }
+  check(
+    Timing { given_time, minutes_ahead_of_utc: utc_offset / 1m },
+    now,
+    day("2027-02-26"),
+  ) catch e {
+    return e.message
+  }
+
   ""
 }
 

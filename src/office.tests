@@ -127,7 +127,11 @@ pub fn Office.logging(
   made: Str = "",
 ) -> ExportCall<()> {
   relative = @relative(name)
-  timing = Timing { given_time: if made.is_empty() { none } else { moment(made) }, utc_offset: 0s }
+  timing = Timing {
+    given_time: if made.is_empty() { none } else { moment(made) },
+    minutes_ahead_of_utc: 0,
+  }
+
   seen_name = Seen.of(relative.person.name)
   Server.searches.log(@id, relative.id, seen_name, means, was_reached, note, timing)
 }

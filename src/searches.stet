@@ -39,7 +39,7 @@ export mutation log(
   // It wasn't made on a day before the death, by the sender's clocks.
   claim if succeeds {
     (old db).family_at(id) is some(saved)
-      and time.date((timing.given_time else signed.at) + timing.utc_offset)
+      and time.date((timing.given_time else signed.at) + 1m * timing.minutes_ahead_of_utc)
         >= saved.deceased.died_on
   }
 

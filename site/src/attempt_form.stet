@@ -22,7 +22,7 @@ pub view AttemptDialog(family_id: Text, member: Member, on.close) {
     was_reached = outcome is :reached
     utc_offset =
       locale.utc_offset(given_time else Clock.now()) else panic("a browser knows its own zone")
-    timing = Timing { given_time, utc_offset }
+    timing = Timing { given_time, minutes_ahead_of_utc: utc_offset / 1m }
     await Server.searches.log(
       family_id, member.relative.id, @decision.seen, means, was_reached, note, timing,
     )
