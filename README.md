@@ -25,21 +25,25 @@ Of the code that works out who decides, for every ranking and family:
 - Someone counts as unreachable about an arrangement exactly when they're passed over, in full or early for that one, and haven't consented, objected or stepped aside on it, or when an earlier release saved that as their answer. Every other answer counts as it's saved.
 - An open arrangement is authorized, and its status is "Ready", exactly when more than half of those entitled consent, whatever its earlier objections.
 - If one available relative is closer than all the rest, their answer alone decides.
-- A search has the standard's hours exactly when two of its attempts were made at least that far apart. Its listing has each attempt once, in the order of the minute that it was made in, and ties in the order of logging.
+- A search lasts long enough exactly when two of its attempts were made at least the standard's hours apart. That's measured to the second, though screens show only the minute.
+- A search lists each attempt once, in the order that they were made. Those made in the same minute are in the order of logging.
 
 Of the calls that matter most:
 - **Adding a relative** who is closer than those entitled takes the majority from every such arrangement in that family. Each that was open and noted as authorized is then noted as suspended.
-- **Recording an answer** saves it for the relative and the arrangements that were named. It also ends their search and every passing over, and turns a saved "Can't be reached" on the family's other open arrangements into "No answer yet", so they count as unreachable on none. No other answer or search changes. The deceased, the relative's name, the wording, and any answer that it replaces are those that the page sent back as shown.
-- **Logging an attempt** writes a line of history that has any time that was given, beside who logged it and when. It wasn't made on a day before the death, in the time zone that the page sent. One that reached someone gives them back their say in the same way. One that failed changes no answer and no passing over. It joins their search, unless it has a given time and the book has them as reached then or later, by an attempt or an answer. Recognizing the words in which an earlier release wrote that is only tested.
-- **Passing over** is saved for that relative alone, and if it's early, for that arrangement alone. What the page sent back as shown has their name, their whole search in that order, each objection that they've made in that family since they were last listed, and if it's early, the arrangement's wording.
-- **Carrying out** fixes the very deceased, relatives, answers, earlier objections and grounds for passing over that the page sent back as shown, for the plan that was shown, and touches no other arrangement. Those grounds have each objection that the relative has made in that family since they were last listed. That code never refuses a director whose screen is up to date and shows it as ready, though the store's check for someone listed twice can.
+- **Recording an answer** saves it for the relative and the arrangements that were named. It also ends their search and every passing over, and turns a saved "Can't be reached" on the family's other open arrangements into "No answer yet", so they count as unreachable on none. No other answer or search changes. It's refused unless the page was up to date on who has died, the relative's name, each arrangement's wording and any answer that it replaces.
+- **Logging an attempt** writes a line of history with who logged it, when they did, and any time that they gave for it. It's refused if it was made on a day before the death.
+  - One that reached someone gives them back their say, just as an answer does.
+  - One that failed changes no answer and no passing over. It joins their search, unless it has a given time and the book has them as reached then or later.
+- **Passing over** is saved for that relative alone, and if it's early, for that arrangement alone. It's refused unless the page showed their name, their whole search in order, and their objections in that family since they were last listed. If it's early, the page must have shown the arrangement's wording too.
+- **Carrying out** fixes just what the page showed: the deceased, the plan, the relatives and their answers, the earlier objections, and the grounds for each passing over. Those grounds have the relative's objections in that family since they were last listed. No other arrangement changes.
+- **Carrying out is accepted** from a director whose screen is up to date and shows it as ready, unless someone is listed twice or the call is too large (see Limits).
 
 Of every change that the server can save:
-- Only a director marks something as carried out. Its record has that file's deceased, every relative as they stand at that moment, a majority of those entitled consenting, and the director's name and the time.
+- Only a director marks something as carried out. Its saved record has that file's deceased, every relative as they stand at that moment, a majority of those entitled consenting, and the director's name and the time.
 - Only a director passes someone over, under their own name and the time. In full, it's on a search that meets the standard at that moment. Early, it's on at least one failed attempt, for an open arrangement that is never reworded afterwards.
 - No attempt, in a search or in the history, is dated later than it was logged or more than 168 hours earlier.
-- A search gains one attempt at a time, with the name of whoever logged it and the time that they did, or else it ends along with every passing over. Until then, none of its attempts or passings over is dropped or altered.
-- For each relative who counts as unreachable, a record has their search's attempts in the order that they were made, the reason, who decided and when, and whether it was early, or else that nobody passed them over.
+- A search gains one attempt at a time, with who logged it and when. None of its attempts or passings over is dropped or altered, unless all of them end together. That only reaching the relative ends them is only tested.
+- For each relative who counts as unreachable, a saved record has their search in order, the reason, who decided and when, and whether it was early. If nobody passed them over, it has that instead.
 - An objection that's replaced by another kind of answer is kept, and so is the name of a relative who is removed. Neither is ever dropped or altered.
 - A record has each objection to its arrangement that was replaced or whose maker was removed, and each one to a withdrawn arrangement in that family, with what it was about, its note, and who recorded it and when.
 - What's been carried out or withdrawn never changes. No file or arrangement is removed, and no arrangement is reworded while it has an answer.
@@ -54,11 +58,14 @@ Of someone who is waiting to be let in:
 
 ### Where the proofs stop
 - They take Stet's store on trust, and its sign-in for who is calling. They say nothing of how long a reply takes.
-- They don't reach the screen. That a query sends staff the right rows, and that the page shows those and sends back what it showed, is only tested.
+- They don't reach the screen. That a query sends staff the right rows, and that the page shows those and sends back what it showed, is only tested. Above, what a page showed means what it sent back.
+- They're about the saved record, which has more than is printed. Someone further in line is in the last look and the printed record only if they've objected to that arrangement or to a withdrawn one. Their search isn't there, even if they're passed over.
+- They count an objection that's recorded again as one objection, with the newer note. The older note is in the history alone.
+- They don't show that a search has just the attempts since someone was really last reached. The book goes by the attempts that reached them since they were last listed, and by the answer that each arrangement now holds. In a book that has had "Can't be reached" as an answer, that can be wrong either way ([REVIEWS.md](REVIEWS.md), bugs 2 and 3). Finding the attempts that reached someone under an earlier release is only tested.
 - They cover this release's changes, and not what an earlier one saved.
 - Apart from carrying out, that a valid call is accepted is only tested.
 - They take staff's word for what each relative said, for each attempt and any time given for it, and for how they're related. They take the page's word for its time zone. Every other time is by the server's clock.
-- They count the relatives who are listed. Nothing can tell that "Bob" and "Robert" are one person.
+- They count the relatives who are listed. That nobody is listed twice is checked by name at run time, and isn't proved ([REVIEWS.md](REVIEWS.md), bug 1). Nothing can tell that "Bob" and "Robert" are one person.
 
 ## What's checked at run time
 - On every change: that no name is listed twice in a family, that every relative's relationship is in the ranking, and that only a director sets the name on someone else's account. The store compares names by code of its own, in src/twins.stet, which shares only Stet's Unicode libraries with the mutations'.
