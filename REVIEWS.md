@@ -41,3 +41,43 @@ I saw each of these. They look deliberate, or are named in README.md or NOTES.md
 - **Two callers:** 30 races of carrying out against adding an agent or reaching the widow. Each ended as suspended, or as carried out first. A last look that changes while it's open refuses the next press.
 - **Text:** 23 other pairs of names in nine scripts, and HTML in notes.
 - **Size:** 150 relatives on 21 arrangements, with the longest notes, took 12 s to enter and 1.3 s to carry one out. Nothing panicked.
+
+## 2027-01-08, a second look, at ec53e79
+
+This looked where the review above didn't: the screens in Chromium, printing, accounts, dates of death, the first release's books and a large book. It found three more bugs, which are numbered on from those. The code hasn't changed, so the first four still stand.
+
+### Bugs, worst first
+
+**5. The last look can open scrolled past a standing objection, with its button ready to press.**
+- Input: Walter Hale's file has Mary (spouse), five children and an open Cremation. Mary, Fay and Gus step aside, Dee and Eli consent, and Cal objects, with the note "He wanted burial". The other notes are "By phone". On a phone (390 × 664), a director presses "Carry out…".
+- Right answer: it opens at its top, so that the director passes Cal's objection on the way to the button, as they do when there's an earlier objection. NOTES.md says that nothing is carried out without the director being shown each objection made to it, and the very people who authorize it.
+- What it did: it opened at its bottom, showing only the three who stepped aside, the note and "Mark as carried out". The objection, both consents, the deceased's name and "It can't be undone" were all out of sight above. One press carried it out. On a laptop (1366 × 657), with a sixth child who steps aside, Cal's name and both consents were out of sight too. They can be found by scrolling up, or on the card behind.
+
+**6. Tomorrow is accepted as a date of death.**
+- Input: in Los Angeles, on January 8 at 8:25 AM, open a file with January 9 as the date of death. Add a widow and a Cremation, log a failed call to her, record her consent, and carry it out. The server takes tomorrow's date from 10:00 UTC on, which is the whole working day in the Americas.
+- Right answer: the file is refused, with "The date of death can't be in the future.", as NOTES.md says.
+- What it did: it opened the file, and then refused the call as "made on a day before the death". The record says for good "Date of death January 9, 2027" and "Marked carried out … Jan 8, 2027, 8:25 AM".
+
+**7. Names that the first release told apart block changes that NOTES.md allows.** This one is minor.
+- Input: under the release at 92c09fe, make two files, and then upgrade. One has the arrangements "Viewing (family)" and "Viewing family". In the other, Cal (child) consents to Cremation, and two siblings whose names aren't known are listed as "?" and "??". Give "Viewing (family)" a planned date, give "?" a phone number, and carry out Cremation.
+- Right answer: all three are accepted. NOTES.md says that a planned date "can always move", and that a saved blank name "blocks no other change, not even carrying out".
+- What it did: it refused them, with "This family is already being asked about Viewing family.", "?? is already listed" and "Someone is listed twice in this family". A change to the notes of "Ida (Sr)" is refused too, if "Ida Sr" has a file with the same date.
+
+### For the owner to decide
+I saw each of these. No rule forbids them, but they could hurt someone. Those about Mary start from the same file as in the review above.
+- **Lowering the standard leaves no trace.** A director sets it to 1 attempt, 1 means and 0 hours, passes Mary over on one call, and sets it back. The record says "Passed over after a complete search". Neither it nor the history says what the standard was, or that anyone changed it.
+- **Removing a closer relative who hasn't answered leaves nothing on the record.** A director removes Mary, with no search, and carries out Cremation. The record doesn't name her, though the history does.
+- **One call that's written up twice counts twice.** Two people each log the same failed call, with the same minute and note. With one letter two days later, Mary is passed over "after 3 failed attempts". An attempt can't be marked as a mistake.
+- **A relative's earlier phone number is lost.** The history says only "Changed the details of Mary Hale.", so nothing shows which number the file had during a search. If her name changes in the same save, it mentions only the name.
+- **A record names no time zone.** The same one says "Jan 8, 2027, 8:34 AM" in Los Angeles and "Jan 9, 2027, 5:34 AM" in Auckland, so two printouts can disagree.
+- **Two accounts can have the same name.** Someone joins as "Director", and is let in as staff. The history signs their changes just as it does the first director's, and nobody can rename either account.
+- **An answer that's being entered can vanish with no message.** Staff open Mary's form from Viewing, choose "Objects" and tick Cremation too. A colleague withdraws Viewing. The form closes, nothing is saved, and Cremation stays Ready if she was passed over. There's a warning once a note has been typed.
+
+### What else I tried, and found right
+- **Printing:** a record with long notes came out as six pages, in dark ink from a screen in dark mode.
+- **Accounts:** 40 races of two directors demoting each other each left one. An invitation's link stops working once it's withdrawn, disabled or sent again. Inviting a member's address in capitals is refused, and disabling someone hides their open screen.
+- **Forms:** a two-digit year of death and a half-erased planned date are refused. An attempt's form keeps its text when a colleague moves that relative up. An answer that's sent just as its arrangement is withdrawn is refused, with the reason.
+- **Text and addresses:** names and notes with U+FEFF, U+0000, line breaks or 1,000 emoji don't stop Chromium from carrying out. Searching ignores accents and the kind of apostrophe. Ten made-up addresses each gave a message or an ordinary screen.
+- **Upgrading:** a book from the first release opens with every status as it was, and its record has the right names.
+- **Size:** with 10,000 files, 1,000 of them open, each list took under 0.1 s, and so did a new ranking that suspended all 1,000. Paging gave each file once.
+- **The data folder:** one that's cut short is refused, a second server waits for the first, and a link to it works.
