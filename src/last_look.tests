@@ -1,7 +1,11 @@
 // What the director has in sight when they're about to take a step that can't be undone. These
 // scenes need a layout, so they run in Chromium.
+import random
 import test_tabs { BrowserTab, css }
 import server/scenarios
+import ../share/consent { Stance }
+import ./arrangements
+import ./book { Plan }
 import ./main { play }
 import ./office { awaiting_mary, mary }
 
@@ -44,4 +48,48 @@ test "the last look opens at its top, with the consents and any objection before
       tab.click("Cancel")
     }
   })
+}
+
+const stances: List<Stance> = [:consents, :objects, :steps_aside, :undecided]
+
+test "whatever it holds, each look before a director's decision opens at its top"
+    with scenarios, test_tabs {
+  set_time_limit(5m)
+  seed = each(0..6)
+  play(() => {
+    var dice = random.new(seed)
+    office = awaiting_mary()
+    plan = Plan { title: "Burial", details: "In the family plot. ".repeat(dice.below(50)) }
+    office.ann.send(Server.arrangements.add(office.id, plan))
+    office.list([("Sam", "sibling"), ("Nia", "niece")])
+    for _ in 0..dice.below(6) {
+      name = ["Eli", "Sam", "Nia"][dice.below(3)]
+      note = "So they said. ".repeat(dice.below(70))
+      office.ann.send(office.answering(name, stances[dice.below(4)], [0, 1], note))
+    }
+
+    for name in ["Cal", "Dee"] { office.answer(name, :consents, [1]) }
+    is_passed_over = dice.below(2) == 0
+    if not is_passed_over { office.answer(mary, :steps_aside, [1]) }
+    office.search_fully(mary)
+    tab = office.directors_tab()
+    tab.resize(320 + dice.below(1_100), 360 + dice.below(400))
+    for opener in ["Pass over Mary Hale", "Pass over Mary Hale early for Cremation"] {
+      expect_to_open_at_top(tab, opener)
+    }
+
+    if is_passed_over { office.pass_over(mary) }
+    tab.reload()
+    expect_to_open_at_top(tab, "Carry out Burial")
+  })
+}
+
+// It does so again after it was left at its bottom, with something typed.
+fn expect_to_open_at_top(tab: BrowserTab, opener: Str) {
+  for _ in 0..2 {
+    tab.click(opener)
+    expect is_in_sight(tab, css("dialog h2"))
+    tab.type(css("dialog textarea"), "Not yet")
+    tab.click("Cancel")
+  }
 }
