@@ -39,6 +39,7 @@ Each says what the app does for now.
 ## Other rules that a user would notice
 - An arrangement's earlier objections are each one to it that was replaced by another kind of answer or whose maker was removed, and each one, standing or earlier, to any withdrawn arrangement in that family. One that's recorded again as an objection still stands, with the newer note.
 - An objection to another arrangement that's still open isn't among them. It shows there only if its maker has been passed over, with their search.
+- The last look opens at its top, whatever it holds, so the director passes every name and objection on the way to its button. So does the look before passing someone over.
 - Earlier objections show on an open arrangement, in the last look and on the record, each once and oldest first. Those that were recorded together go in the order of their arrangements. With none, there's no heading.
 - Each gives the relative's name and relationship, as listed now or as last listed, what they objected to, and what first ended it. The objection and its ending each have their note, and who recorded them and when.
 - A blank name that's already saved still shows and can be corrected, and blocks no other change, not even carrying out. A director corrects an account's under People, which is the only way to rename one that's in use. An arrangement's can't be corrected once its wording is fixed, so withdraw it and add another.

@@ -12,7 +12,7 @@ pub view CarryOutDialog(family_id: Text, item: Standing, on.close) {
   <FormDialog
     title="{item.plan.title} for {item.deceased.name}"
     hint="Marking it as carried out fixes these names in the book. It can't be undone."
-    opens_at_top={not item.earlier_objections.is_empty() or not item.absences.is_empty()}
+    opens_at_top={true}
     on.close={on.close()}
   >
     if not item.plan.details.is_blank() { <p class="typed">{item.plan.details}</p> }
