@@ -1,4 +1,8 @@
 // These hold both ways of comparing names, the mutations' and the store's, to the rule in NOTES.md.
+import server/scenarios
+import ./families
+import ./main { play }
+import ./office { awaiting_mary, deceased }
 
 fn are_the_same(name: Str, other: Str) -> Bool {
   by_key = book.name_key(name) == book.name_key(other)
@@ -84,4 +88,22 @@ test "saved families are held to the first release's comparison, and no stricter
   cal = Relative { id: "1", person: book.Person { name: "Cal", kinship: "child" } }
   family = [cal, Relative { id: "2", person: book.Person { name: twin, kinship: "child" } }]
   expect are_distinct(family) == may_start
+}
+
+test "a symbol makes no second relative, arrangement or file" with scenarios {
+  play(() => {
+    office = awaiting_mary()
+    for symbol in ["\u{2800}", "\u{fffc}", "\u{1d159}", "+", "♥"] {
+      expect office.list([("Cal{symbol}", "child")]) fails e
+        and e.message.starts_with("Cal is already listed")
+      expect office.ann.send(office.renaming("Eli", "Cal{symbol}")) fails e
+        and e.message.starts_with("Cal is already listed")
+      expect office.arrange("Cremation{symbol}") fails e
+        and e.message == "This family is already being asked about Cremation."
+      expect office.ann.send(Server.families.open(deceased("Walter Hale{symbol}"))) fails e
+        and e.message == "There's already a file for Walter Hale, who died that day."
+    }
+
+    for name in ["Cal 2", "राम", "रमा", "かな", "がな"] { office.list([(name, "child")]) }
+  })
 }
