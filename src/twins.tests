@@ -2,6 +2,7 @@
 import server/scenarios
 import ./families
 import ./main { play }
+import ./naming { is_legible }
 import ./office { awaiting_mary, deceased }
 
 fn are_the_same(name: Str, other: Str) -> Bool {
@@ -19,6 +20,7 @@ test are_the_same {
   "Łukasz Søren Đặng", "Lukasz Soren Dang" => true
   "IŞIK Strauß", "Işık STRAUSS"            => true
   "Ἑλένη", "ΕΛΕΝΗ"                         => true
+  "ก\u{e48}♥\u{e38}", "ก\u{e48}\u{e38}"    => true
   "Cal Hale", "Hale, Cal"                  => false
   "Cal Hale II", "Cal Hale III"            => false
   "Cal Hale 2", "Cal Hale 3"               => false
@@ -40,6 +42,29 @@ test "no character's case or accent makes a new name, nor does any space or punc
   }
 }
 
+test "a character makes a new name just when it's a visible letter or digit, or a mark that counts" {
+  set_time_limit(5m)
+  (first, end) = each((0, 0x10000), (0x10000, 0x20000), (0xe0000, 0xe0200), (0x10ff00, 0x110000))
+  for code in first..end {
+    letter = Char.of(code) else continue
+    if code == 0x1cbc { continue }  // It's unassigned, but `unicode` takes it for a capital.
+    expect (code, are_the_same("Cal", "Cal{letter}")) == (code, not should_count(letter))
+  }
+}
+
+fn should_count(letter: Char) -> Bool {
+  match Int(letter) {
+    0x2bb | 0x2bc | 0x640 => false  // two apostrophes, and the stroke that stretches Arabic
+    0x345 => true  // It's read as an iota.
+    0x300..=0x36f | 0x591..=0x5c7 | 0x64b..=0x65f | 0x670 => false  // accents and vowel points
+    0x1d165 | 0x1d16e..=0x1d172 => false  // the stem and flags of a musical note
+    else => {
+      is_mark = unicode.category(letter).label[0] == 'M'
+      is_legible("{letter}") or (is_mark and not unicode.is_default_ignorable(letter))
+    }
+  }
+}
+
 // Each letter can be typed in any of four ways.
 table Letter | forms: Str {
   e          | "e E é Ệ"
@@ -56,6 +81,10 @@ table Filler | text: Str {
   quote      | "“"
   bracket    | ")"
   invisible  | "\u{200e}"
+  blank      | "\u{2800}"
+  symbol     | "♥"
+  sign       | "≠"
+  half_note  | "\u{1d15e}"
 }
 
 type Form = Int where 0 <= it < 4
