@@ -19,6 +19,7 @@ Each says what the app does for now.
 - Passing over never sets aside a consent, an objection or a stepping aside.
 - Nobody stays passed over as unreachable on an open arrangement once they've been reached. An attempt that reaches them, or any answer, even "No answer yet", ends their search, every passing over and each saved "Can't be reached", whenever that attempt was made.
 - Each person counts once. Nobody is listed twice in a family, a new answer replaces their last, and someone who is related in two ways counts at the closer one.
+- Names that differ only in symbols or invisible characters are one person's, who counts once.
 - An arrangement is authorized only while more than half of those entitled consent. They are the closest relatives who haven't stepped aside and don't count as unreachable, so if two of three children are passed over, the third decides alone. A tie isn't a majority, and silence isn't consent.
 - Adding a closer relative suspends every authorization not yet carried out, whatever the director's screen shows. A new relative is compared with those who decide each arrangement: if a widow authorized the cremation and left the flowers to a brother, adding a son suspends only the flowers.
 - An earlier objection never changes who decides, or whether there's a majority.
@@ -42,11 +43,11 @@ Each says what the app does for now.
 - The last look opens at its top, whatever it holds, so the director passes every name and objection on the way to its button. So does the look before passing someone over.
 - Earlier objections show on an open arrangement, in the last look and on the record, each once and oldest first. Those that were recorded together go in the order of their arrangements. With none, there's no heading.
 - Each gives the relative's name and relationship, as listed now or as last listed, what they objected to, and what first ended it. The objection and its ending each have their note, and who recorded them and when.
-- A blank name that's already saved still shows and can be corrected, and blocks no other change, not even carrying out. A director corrects an account's under People, which is the only way to rename one that's in use. An arrangement's can't be corrected once its wording is fixed, so withdraw it and add another.
+- A blank name that's already saved still shows and can be corrected, and blocks no other change, not even carrying out. But two such names, as "?" and "??", are the same name, so two relatives who have them do block that. A director corrects an account's under People, which is the only way to rename one that's in use. An arrangement's can't be corrected once its wording is fixed, so withdraw it and add another.
 - Files are kept for good. Nothing deletes a family or its history.
 - One death has one file: a second with the same name and date of death is refused. The date can't be in the future.
-- Two names are the same if they differ only in capitals, accents, spacing, punctuation or invisible characters. Namesakes need a middle name or a suffix. The app can't tell that "Bob" is "Robert".
-- A file from the first release may list someone twice, as "Bob" and "(Bob)". Both show, and an arrangement may look ready, but nothing in that file can be carried out until one is removed or renamed.
+- Wherever names are compared, only letters and digits tell them apart, with marks such as Hindi's vowels and the voicing of kana. Capitals, accents, spacing, punctuation, symbols and invisible characters never do, and a musical note's stem and flags are part of that symbol. Namesakes need a middle name or a suffix. The app can't tell that "Bob" is "Robert".
+- An older book may have two relatives, open arrangements, kinds of relationship or files for one day whose names are now the same, as "Bob" and "Bob ♥" are. Both show, and the pair blocks no change that leaves both names alone. But while two such relatives are listed, nothing in their file can be carried out, even if it looks ready, until one is removed or renamed.
 - A new book starts with a common ranking. A new kind goes last, and a kind can't be removed while anyone is listed under it.
 - Two kinds of relationship can't share a rank. To put them level, make them one kind, such as "Spouse or civil partner".
 - A family can't have two open arrangements of the same name. A withdrawn one stays in the book, and can't be reopened.

@@ -7,7 +7,7 @@ A funeral home's record of which relatives may authorize each arrangement, and w
 ## Limits
 - An objection that was replaced, or whose maker was removed, under a release that didn't keep earlier objections is in the history alone. One left standing on an arrangement that such a release withdrew does show. If that release also removed its maker, it shows on a withdrawn arrangement without their name, as ended by the withdrawal, even if the removal came first. Records that were already fixed have no earlier objections.
 - A failed attempt is kept out of a search if the relative has been reached since it was made. For an attempt that reached them under an earlier release, that goes by the name in the history, so it's missed if a director has since renamed them. It only matters in the week after upgrading.
-- Look-alike letters from other alphabets are different letters. "Cal" with a Cyrillic "а" counts as another person.
+- Look-alike letters from other alphabets are different letters. "Cal" with a Cyrillic "а" counts as another person. So does a name with one more mark, other than an accent, even if a font draws little or nothing for that.
 - A record can still rely on a blank name that was saved before those were refused, so correct it first.
 - Carrying out and passing over each send back all that the director was shown, and are refused past 32 MB. That's thousands of objections or attempts with the longest notes. A file repeats the objections from withdrawn arrangements, and the search for anyone passed over, on each open one. It opened with 60 MB of them, and not with 150 MB.
 - Each attempt saves that family's searches afresh. A search of 1,000 attempts with the longest notes, each with a time given, worked with no call over 0.1 s, but logging them in 17 s wrote 3 GB to the disk.
@@ -65,20 +65,20 @@ Of someone who is waiting to be let in:
 - They cover this release's changes, and not what an earlier one saved.
 - Apart from carrying out, that a valid call is accepted is only tested.
 - They take staff's word for what each relative said, for each attempt and any time given for it, and for how they're related. They take the page's word for its time zone. Every other time is by the server's clock.
-- They count the relatives who are listed. That nobody is listed twice is checked by name at run time, and isn't proved ([REVIEWS.md](REVIEWS.md), bug 1). Nothing can tell that "Bob" and "Robert" are one person.
+- They count the relatives who are listed. That nobody is listed twice is checked by name at run time, and isn't proved. Nothing can tell that "Bob" and "Robert" are one person.
 
 ## What's checked at run time
 - On every change: that no name is listed twice in a family, that every relative's relationship is in the ranking, and that only a director sets the name on someone else's account. The store compares names by code of its own, in src/twins.stet, which shares only Stet's Unicode libraries with the mutations'.
-- On carrying out: that the family has nobody whom the first release let in twice. If it has, the store refuses even an arrangement that shows as ready.
+- On carrying out: that the family has nobody whom an earlier release let in twice. If it has, the store refuses even an arrangement that shows as ready.
 - On opening a file or adding a relative: that the new id has no file, answers or attempts already.
 
 ## What's only tested
-- Which names count as the same. Both comparisons are held to NOTES.md by generated names, and by a sweep of Unicode's cased letters, accents, spaces and punctuation.
+- Which names count as the same. Both comparisons are held to NOTES.md by generated names, and by a sweep of Unicode's first two planes, which have all of its symbols.
 - That earlier objections have the right name, relationship and ending, come oldest first and once each, and include nothing else. The plain model below has them too.
 - That the objections shown with a search have the right endings, come oldest first, include those made under an earlier listing of the same name, and include nobody else's.
 - The numbers and the time that a search is said to lack. It's proved that it lacks nothing just when the store would take it as complete, but both count its means in much the same way, so the plain model counts them too.
 - That the form reads a time in the screen's own zone, and that each screen shows both of an attempt's times.
-- That an older book opens, that its blank names block nothing and can be corrected, and that its records are as they were. src/older_book.tests, src/unsearched_book.tests and src/undated_book.tests start on ones that the earlier code saved.
+- That an older book opens, that its blank or doubled names block no more than NOTES.md says and can be corrected, and that its records are as they were. src/older_book.tests, src/unsearched_book.tests, src/undated_book.tests and src/twinned_book.tests start on ones that the earlier code saved.
 - The "Suspended" and "Opposed" labels, and that a suspension is noted after a changed answer, reaching someone, a passing over, a correction, a removal, an equal relative or a new ranking. src/busy_day.tests compares the server with a plain model after each of several thousand random steps.
 - Refusing an edit, a removal, a withdrawal or an attempt from an out-of-date screen, and refusing to pass someone over twice, or early where their answer stands.
 - The other rules on dates, on one file for each death, and on the names of arrangements and kinds.

@@ -11,7 +11,8 @@ export mutation add(user: User, edit db: State, edit tx: Tx, id: Text, plan: Pla
   access.permit(user.role, :keep_book)
   naming.check(plan.title, field: "title")
   number = db.arrangements.count_under(id)
-  check_plan(db, user, id, number, plan)
+  check_date(db, user, id, plan)
+  check_title_is_free(db, user, id, number, plan.title)
   if db.arrangements.has((id, number)) {
     panic("a family's arrangements are numbered with no gaps")
   }
@@ -44,7 +45,8 @@ export mutation change(
   }
 
   naming.check(plan.title, saved: was.plan.title, field: "title")
-  check_plan(db, user, id, number, plan)
+  check_date(db, user, id, plan)
+  if plan.title != was.plan.title { check_title_is_free(db, user, id, number, plan.title) }
   db.put_arrangement(id, number, Arrangement { ..was, plan })
   history.write(edit db, edit tx, id, "Changed {was.plan.title} to {describe(plan)}")
   plan
@@ -68,17 +70,19 @@ export mutation withdraw(
   history.write(edit db, edit tx, id, history.with_note("Withdrew {was.plan.title}.", reason))
 }
 
-fn check_plan(db: State, user: User, id: Str, number: Int, plan: Plan) {
+fn check_date(db: State, user: User, id: Str, plan: Plan) {
   family = access.family(db, user, id)
   if plan.planned_for is some(day) and day < family.deceased.died_on {
     fail calls.invalid("It can't be planned for before the date of death.")
   }
+}
 
-  // With two of one name, an objection could be recorded on one while the other went ahead.
+// With two of one name, an objection could be recorded on one while the other went ahead.
+fn check_title_is_free(db: State, user: User, id: Str, number: Int, title: Str) {
   for (other_number, other) in access.arrangements(db, user, id) {
     if other_number != number
         and other.stage is :open
-        and book.name_key(other.plan.title) == book.name_key(plan.title) {
+        and book.name_key(other.plan.title) == book.name_key(title) {
       fail calls.invalid("This family is already being asked about {other.plan.title}.")
     }
   }

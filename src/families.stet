@@ -78,9 +78,10 @@ export mutation correct(
     if access.searches(db, user, id).had_any_attempt() {
       access.permit(user.role, :change_searched)
     }
+
+    check_has_no_other_file(db, user, id, deceased)
   }
 
-  check_has_no_other_file(db, user, id, deceased)
   check_date(deceased.died_on, tx.now)
   family.deceased = deceased
   db.put_family(id, family)

@@ -15,7 +15,7 @@ pub fn check(name: Str, saved: Str? = none, field: Str = "name") {
 // Whether it has at least one visible letter or digit, in any script.
 pub fn is_legible(name: Str) -> Bool { name.chars.list().any(is_visible_letter_or_digit) }
 
-fn is_visible_letter_or_digit(letter: Char) -> Bool {
+pub fn is_visible_letter_or_digit(letter: Char) -> Bool {
   // Hangul's fillers, which are ignorable, and the two blank hieroglyphs count as letters.
   is_blank = unicode.is_default_ignorable(letter) or letter is '\u{13441}' | '\u{13442}'
   unicode.category(letter).label[0] is 'L' | 'N' and not is_blank

@@ -30,7 +30,7 @@ export mutation rename(user: User, edit db: State, id: Text, change: Edit<Name>)
   at = position(db.ranking, id)
   name = change.over(db.ranking[at].name)
   naming.check(name, saved: db.ranking[at].name)
-  check_name_is_free(db.ranking, Kinship { id, name })
+  if name != db.ranking[at].name { check_name_is_free(db.ranking, Kinship { id, name }) }
   db.ranking[at].name = name
   name
 }

@@ -48,7 +48,8 @@ export mutation add(user: User, edit db: State, edit tx: Tx, id: Text, person: P
   relative = Relative { id: tx.new_id(), person }
   is_sought = access.searches(db, user, id).by_relative.has(relative.id)
   if is_sought or has_answered(db, user, id, relative.id) { panic("a new id is never in use") }
-  check_can_list(db.ranking, family, relative)
+  check_is_ranked(db.ranking, person)
+  check_name_is_free(family, relative)
   spec listed = family.relatives
   spec newcomer = relative
   family.relatives.push(relative)
@@ -85,7 +86,10 @@ export mutation correct(
     access.permit(user.role, :rename_sought)
   }
 
-  check_can_list(db.ranking, family, Relative { id: relative_id, person })
+  check_is_ranked(db.ranking, person)
+  if person.name != was.name {
+    check_name_is_free(family, Relative { id: relative_id, person })
+  }
 
   // Moving someone down can hand the decision to others, just as removing them can.
   if rank_of(db.ranking, person) > rank_of(db.ranking, was) {
@@ -184,11 +188,13 @@ fn has_answered(db: State, user: User, id: Str, relative_id: Str) -> Bool {
   access.arrangements(db, user, id).any(((_, arrangement)) => arrangement.answers.has(relative_id))
 }
 
-fn check_can_list(ranking: [Kinship], family: Family, relative: Relative) {
-  if not kinship.is_ranked(ranking, relative.person) {
+fn check_is_ranked(ranking: [Kinship], person: Person) {
+  if not kinship.is_ranked(ranking, person) {
     fail calls.invalid("That kind of relationship isn't in the ranking. Choose another.")
   }
+}
 
+fn check_name_is_free(family: Family, relative: Relative) {
   key = book.name_key(relative.person.name)
   for other in family.relatives {
     if other.id != relative.id and book.name_key(other.person.name) == key {

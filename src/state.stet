@@ -155,7 +155,7 @@ pub State is saved_state.Stored {
 
     tx.guard_rule("nobody is listed twice in a family", has_no_new_twin)
 
-    // The first release let some twins in. Their file still works, up to the step that can't be
+    // Earlier releases let some twins in. Their file still works, up to the step that can't be
     // undone.
     counts_each_once = arrangements.all_changes(before.arrangements, (key, _, now) => {
       (some(later), some(family)) = (now, families.get(key.0)) else return true

@@ -16,14 +16,16 @@ pub fn adds_none(before: [Relative], after: [Relative]) -> Bool {
 // The characters that tell a name from another.
 fn spelling(name: Str) -> List<Char> {
   folded = unicode.nfd(text_search.fold(unicode.name_key(name)))
-  folded.chars.list().filter(is_spelled_out)
+  kept = folded.chars.list().filter(is_spelled_out).map(letter => "{letter}")
+  unicode.nfd(kept.join("")).chars.list()
 }
 
 fn is_spelled_out(letter: Char) -> Bool {
   if unicode.is_default_ignorable(letter) { return false }
+  if letter is '\u{13441}' | '\u{13442}' { return false }                // blank hieroglyphs
+  if letter is '\u{1d165}' | '\u{1d16e}'..='\u{1d172}' { return false }  // parts of musical notes
   match unicode.category(letter).label {
     "Lu" | "Ll" | "Lt" | "Lm" | "Lo" | "Nd" | "Nl" | "No" => true
-    "Sm" | "Sc" | "So" | "Co" | "Cn" => true
     // The marks past the block of accents include the vowels of scripts such as Hindi's.
     "Mn" | "Mc" | "Me" => letter > '\u{36f}'
     else => false

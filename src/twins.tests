@@ -55,8 +55,9 @@ test "a character makes a new name just when it's a visible letter or digit, or 
 fn should_count(letter: Char) -> Bool {
   match Int(letter) {
     0x2bb | 0x2bc | 0x640 => false  // two apostrophes, and the stroke that stretches Arabic
-    0x345 => true  // It's read as an iota.
-    0x300..=0x36f | 0x591..=0x5c7 | 0x64b..=0x65f | 0x670 => false  // accents and vowel points
+    0x345 => true                   // It's read as an iota.
+    // accents and vowel points
+    0x300..=0x36f | 0x591..=0x5c2 | 0x5c7 | 0x64b..=0x65f | 0x670 => false
     0x1d165 | 0x1d16e..=0x1d172 => false  // the stem and flags of a musical note
     else => {
       is_mark = unicode.category(letter).label[0] == 'M'
