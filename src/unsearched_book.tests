@@ -5,9 +5,9 @@
 //   Flowers. Cal and Dee consent to all but Viewing, and Embalming was carried out. A brother, Sam,
 //   can't be reached about Cremation.
 import test_tabs { css }
-import server/scenarios
+import server/scenarios { kill, start }
 import ./absences { passed_over_on_each_screen }
-import ./office { mary }
+import ./office { mary, wait_until }
 import ./older_book { file_of, play_on }
 
 const journal: [u8] = embed "unsearched_book.journal"
@@ -77,6 +77,26 @@ test "it doesn't count as having reached her" with scenarios {
     office = file_of("Walter Hale")
     office.miss(mary, made: "02-28T12:00")
     expect office.tried(mary) == [:phone]
+  })
+}
+
+test "an attempt that ends it reached her when it was made, and not when it was logged"
+    with scenarios {
+  play(() => {
+    office = file_of("Walter Hale")
+    wait_until("03-03T12:00")
+    office.reach(mary, made: "03-01T12:00")
+    kill()
+    start([])
+    office.miss(mary, :phone, made: "03-02T12:00")
+    office.miss(mary, :visit, made: "03-01T11:00")
+    expect office.tried(mary) == [:phone]
+
+    // Staff may type the very words that the app put in its place.
+    note = each("By phone", "Has since been reached.")
+    office.ann.send(office.answering(mary, :undecided, note: note))
+    office.miss(mary, :letter, made: "03-03T11:00")
+    expect office.search(mary) is none
   })
 }
 
