@@ -71,7 +71,7 @@ test "the server agrees with a plain book" with scenarios {
   })
 }
 
-fn pick<T: Copy>(edit dice: Rng, choices: [T]) -> T { choices[dice.below(choices.size)] }
+pub fn pick<T: Copy>(edit dice: Rng, choices: [T]) -> T { choices[dice.below(choices.size)] }
 
 // A refusal has to be the mutation's own. If a rule of the store stopped it, that's a bug.
 fn is_accepted<T>(call: fn() -> T fails calls.CallError) -> Bool {
@@ -164,7 +164,7 @@ fn Case.log_an_attempt(edit self, edit dice: Rng, now: Int) {
 }
 
 // Writes one of the model's times as `Office.logging` takes it.
-fn time_at(minute: Int) -> Text {
+pub fn time_at(minute: Int) -> Text {
   in_full: Text = "{moment("03-01T09:00") + 1m * minute}"
   in_full[5..16]
 }
