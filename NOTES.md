@@ -15,7 +15,7 @@ Each says what the app does for now.
 ### Who decides
 - A lower-ranking relative never decides while a higher-ranking one is available and willing. Someone who objects, or who hasn't answered yet, is still available and willing to decide.
 - Nobody loses their say as unreachable unless a director passed them over, either on a search that met the standard at that moment, or early for that one arrangement. "Can't be reached" is refused as an answer, and a search alone takes nobody's place away. One that an earlier release saved counts for its own arrangement.
-- A search never has an attempt that was made before the relative was last reached, however late it's written up. README.md gives the limit for older books.
+- A failed attempt joins a search just when it was made after that relative was last reached, however late it's written up. README.md gives the limit for older books.
 - Passing over never sets aside a consent, an objection or a stepping aside.
 - Nobody stays passed over as unreachable on an open arrangement once they've been reached. An attempt that reaches them, or any answer, even "No answer yet", ends their search, every passing over and each saved "Can't be reached", whenever that attempt was made.
 - Each person counts once. Nobody is listed twice in a family, a new answer replaces their last, and someone who is related in two ways counts at the closer one.
@@ -58,7 +58,7 @@ Each says what the app does for now.
 - An attempt is refused if it was made in the future, more than 168 hours ago, or on a day before the death in that time zone. The last goes for an empty time too. Correcting the date of death afterwards leaves the attempts as they are.
 - Where a time was given, the attempt shows that as well as who logged it and when, wherever it appears, including the notice of a suspension that it caused.
 - Attempts are listed in the order that they were made, and those made in the same minute in the order that they were logged. The history stays in the order of logging.
-- A relative's search is their failed attempts since they were last reached. That's when an attempt that reached them was made, or when an answer of theirs was recorded. A failed attempt whose given time is in that minute or earlier goes in the history alone.
+- A relative's search is their failed attempts since they were last reached. They're reached when an attempt that reaches them is made, or when staff record any answer of theirs but "Can't be reached", and at no other time. That holds even if an earlier release saved "Can't be reached" over the answer. A failed attempt whose given time is in that minute or earlier goes in the history alone.
 - The file shows what each search lacks, or that it's complete, and so does the first screen for those entitled. Waiting completes nothing: it takes an attempt late enough.
 - The standard starts at 3 attempts, by 2 different means, with the earliest and the latest made at least 48 hours apart. It can be 1–10 attempts, 1–4 means and 0–720 hours. A new one applies at once to every search, and undoes no passing over.
 - An attempt with no time given is dated to the second, though screens show only the minute. So if a search began with one, and lacks an attempt "from 9:00 AM on", it may take one made at 9:01.

@@ -6,7 +6,7 @@ A funeral home's record of which relatives may authorize each arrangement, and w
 
 ## Limits
 - An objection that was replaced, or whose maker was removed, under a release that didn't keep earlier objections is in the history alone. One left standing on an arrangement that such a release withdrew does show. If that release also removed its maker, it shows on a withdrawn arrangement without their name, as ended by the withdrawal, even if the removal came first. Records that were already fixed have no earlier objections.
-- A failed attempt is kept out of a search if the relative has been reached since it was made. For an attempt that reached them under an earlier release, that goes by the name in the history, so it's missed if a director has since renamed them. It only matters in the week after upgrading.
+- A failed attempt is kept out of a search if the relative has been reached since it was made. In an older book, two things go by the name in the history: an attempt that reached them before attempts could be given a time, and an answer that "Can't be reached" was saved over. So those are missed if the relative has since been renamed, and may be taken for another relative's who has been given their old name. It only matters in the week after that attempt or answer. A search that's already saved stays as it is, even if an earlier release let the wrong attempts in or kept the right ones out.
 - Look-alike letters from other alphabets are different letters. "Cal" with a Cyrillic "а" counts as another person. So does a name with one more mark, other than an accent, even if a font draws little or nothing for that.
 - A record can still rely on a blank name that was saved before those were refused, so correct it first.
 - Carrying out and passing over each send back all that the director was shown, and are refused past 32 MB. That's thousands of objections or attempts with the longest notes. A file repeats the objections from withdrawn arrangements, and the search for anyone passed over, on each open one. It opened with 60 MB of them, and not with 150 MB.
@@ -61,7 +61,7 @@ Of someone who is waiting to be let in:
 - They don't reach the screen. That a query sends staff the right rows, and that the page shows those and sends back what it showed, is only tested. Above, what a page showed means what it sent back.
 - They're about the saved record, which has more than is printed. Someone further in line is in the last look and the printed record only if they've objected to that arrangement or to a withdrawn one. Their search isn't there, even if they're passed over.
 - They count an objection that's recorded again as one objection, with the newer note. The older note is in the history alone.
-- They don't show that a search has just the attempts since someone was really last reached. The book goes by the attempts that reached them since they were last listed, and by the answer that each arrangement now holds. In a book that has had "Can't be reached" as an answer, that can be wrong either way ([REVIEWS.md](REVIEWS.md), bugs 2 and 3). Finding the attempts that reached someone under an earlier release is only tested.
+- They don't show that a search has just the attempts since someone was really last reached. The book goes by the attempts that reached them since they were last listed, and by each answer that it holds, other than "Can't be reached" or one that logging an attempt saved. It also reads the history's words, for what an earlier release wrote there alone. That those are read rightly is only tested.
 - They cover this release's changes, and not what an earlier one saved.
 - Apart from carrying out, that a valid call is accepted is only tested.
 - They take staff's word for what each relative said, for each attempt and any time given for it, and for how they're related. They take the page's word for its time zone. Every other time is by the server's clock.
@@ -78,7 +78,7 @@ Of someone who is waiting to be let in:
 - That the objections shown with a search have the right endings, come oldest first, include those made under an earlier listing of the same name, and include nobody else's.
 - The numbers and the time that a search is said to lack. It's proved that it lacks nothing just when the store would take it as complete, but both count its means in much the same way, so the plain model counts them too.
 - That the form reads a time in the screen's own zone, and that each screen shows both of an attempt's times.
-- That an older book opens, that its blank or doubled names block no more than NOTES.md says and can be corrected, and that its records are as they were. src/older_book.tests, src/unsearched_book.tests, src/undated_book.tests and src/twinned_book.tests start on ones that the earlier code saved.
+- That an older book opens, that its blank or doubled names block no more than NOTES.md says and can be corrected, and that its records are as they were. src/older_book.tests, src/unsearched_book.tests, src/undated_book.tests, src/twinned_book.tests and src/overwritten_book.tests start on ones that the earlier code saved.
 - The "Suspended" and "Opposed" labels, and that a suspension is noted after a changed answer, reaching someone, a passing over, a correction, a removal, an equal relative or a new ranking. src/busy_day.tests compares the server with a plain model after each of several thousand random steps.
 - Refusing an edit, a removal, a withdrawal or an attempt from an out-of-date screen, and refusing to pass someone over twice, or early where their answer stands.
 - The other rules on dates, on one file for each death, and on the names of arrangements and kinds.

@@ -128,11 +128,12 @@ pub fn searches(db: State, user: User, family_id: Str) -> Searches {
   unseal(user, db.searches.get(family_id) else return Searches {})
 }
 
-// Gives the oldest entry first.
-pub fn history(db: State, user: User, family_id: Str) -> List<Entry> {
+// Gives the oldest entry first. Ids sort in the order that they were made, so `since_id` leaves out
+// what was written before that one.
+pub fn history(db: State, user: User, family_id: Str, since_id: Str = "") -> List<Entry> {
   claim if succeeds {
     every key: Text {
-      if db.line_at(family_id, key) is some(line) {
+      if key >= since_id and db.line_at(family_id, key) is some(line) {
         any entry in result { entry.remark == line }
       }
     }
@@ -140,7 +141,7 @@ pub fn history(db: State, user: User, family_id: Str) -> List<Entry> {
 
   claim if succeeds {
     every entry in result {
-      any key: Text { db.line_at(family_id, key) == entry.remark }
+      any key: Text { key >= since_id and db.line_at(family_id, key) == entry.remark }
     }
   }
 
@@ -148,16 +149,16 @@ pub fn history(db: State, user: User, family_id: Str) -> List<Entry> {
   var entries = List<Entry>()
   for row in db.history.all().under(family_id) {
     invariant every entry in entries {
-      any key: Text { db.line_at(family_id, key) == entry.remark }
+      any key: Text { key >= since_id and db.line_at(family_id, key) == entry.remark }
     }
 
     invariant every key: Text {
-      if db.line_at(family_id, key) is some(line) {
+      if key >= since_id and db.line_at(family_id, key) is some(line) {
         _rest.rows_left().has((family_id, key)) or any entry in entries { entry.remark == line }
       }
     }
 
-    entries.push(unseal(user, row.value()))
+    if row.key().1 >= since_id { entries.push(unseal(user, row.value())) }
   }
 
   entries
