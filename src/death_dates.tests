@@ -1,0 +1,69 @@
+// A date of death can't be after today, by the sender's screen. The scenes start on Monday,
+// March 1.
+import test_tabs { BrowserTab, css, open_blank_tab }
+import server/scenarios
+import ./account { sign_in_by_form }
+import ./main { play }
+import ./office { day, Office, wait_until }
+
+const in_future = "The date of death can't be in the future."
+
+fn screen_in(zone: Str, user: Str) -> BrowserTab {
+  tab = open_blank_tab(browser: "{user} in {zone}")
+  tab.set_time_zone(zone)
+  tab.visit("/")
+  sign_in_by_form(tab, user, "a-password")
+  tab
+}
+
+// Sends the form that's open, and says whether it was accepted. Only the date may be refused.
+fn is_accepted(tab: BrowserTab, button: Str) -> Bool {
+  tab.click(button)
+  if tab.count(css("dialog[open]")) == 0 { return true }
+  expect tab.is_visible(in_future)
+  tab.click("Cancel")
+  false
+}
+
+fn opens(tab: BrowserTab, name: Str, died_on: Str) -> Bool {
+  tab.visit("/")
+  tab.click("Open a file")
+  tab.type("Name of the deceased", name)
+  tab.type("Date of death", died_on)
+  is_accepted(tab, "Open the file")
+}
+
+fn corrects(tab: BrowserTab, address: Str, field: Str, text: Str) -> Bool {
+  tab.visit(address)
+  tab.click("Edit file")
+  tab.type(field, text)
+  is_accepted(tab, "Save")
+}
+
+test "Tuesday is refused in Los Angeles all Monday, when Auckland can use it"
+    with scenarios, test_tabs {
+  play(() => {
+    office = Office()
+    wait_until("03-01T16:25")
+    (director, ann) =
+      (screen_in("America/Los_Angeles", "admin"), screen_in("America/Los_Angeles", "ann"))
+    walters: Text = "/families/{office.id}"
+    expect not opens(ann, "Ida Moss", "2027-03-02")
+    expect not corrects(director, walters, "Date of death", "2027-03-02")
+    expect opens(ann, "Ida Moss", "2027-03-01")
+    expect corrects(director, walters, "Date of death", "2027-03-01")
+    expect office.file().deceased.died_on == day("2027-03-01")
+
+    auckland = screen_in("Pacific/Auckland", "ann")
+    expect not opens(auckland, "Ian Reed", "2027-03-03")
+    expect opens(auckland, "Ian Reed", "2027-03-02")
+
+    // A date that's left as it was blocks nothing.
+    expect corrects(ann, auckland.address(), "Notes", "A sailor") and ann.is_visible("A sailor")
+    expect corrects(ann, auckland.address(), "Name of the deceased", "Ian Read")
+
+    for tab in [director, auckland] { tab.close() }
+    wait_until("03-02T07:30")
+    expect not opens(ann, "Joy Lund", "2027-03-02")
+  })
+}
