@@ -1,10 +1,10 @@
 // A date of death can't be after today, by the sender's screen. The scenes start on Monday,
 // March 1.
 import test_tabs { BrowserTab, css, open_blank_tab }
-import server/scenarios
+import server/scenarios { wait }
 import ./account { sign_in_by_form }
 import ./main { play }
-import ./office { day, Office, wait_until }
+import ./office { day, moment, Office, wait_until }
 
 const in_future = "The date of death can't be in the future."
 
@@ -65,5 +65,32 @@ test "Tuesday is refused in Los Angeles all Monday, when Auckland can use it"
     for tab in [director, auckland] { tab.close() }
     wait_until("03-02T07:30")
     expect not opens(ann, "Joy Lund", "2027-03-02")
+  })
+}
+
+test "in any zone, a new or changed date is accepted from that day's midnight, and not before"
+    with scenarios, test_tabs {
+  set_time_limit(3m)
+
+  // Each has a day, and when that begins there, in UTC. The last two are after the clocks change.
+  (zone, died_on, midnight) = each(
+    ("Pacific/Kiritimati", "2027-03-02", "03-01T10:00"),
+    ("Asia/Kathmandu", "2027-03-02", "03-01T18:15"),
+    ("UTC", "2027-03-02", "03-02T00:00"),
+    ("America/St_Johns", "2027-03-02", "03-02T03:30"),
+    ("Etc/GMT+12", "2027-03-01", "03-01T12:00"),
+    ("America/Los_Angeles", "2027-03-15", "03-15T07:00"),
+    ("Europe/London", "2027-03-29", "03-28T23:00"),
+  )
+
+  play(() => {
+    office = Office()
+    wait(moment(midnight) - 1m - Clock.now())
+    tab = screen_in(zone, "ann")
+    for has_begun in [false, true] {
+      if has_begun { wait_until(midnight) }
+      expect opens(tab, "Ida Moss", died_on) == has_begun
+      expect corrects(tab, "/families/{office.id}", "Date of death", died_on) == has_begun
+    }
   })
 }
