@@ -45,7 +45,8 @@ Each says what the app does for now.
 - Each gives the relative's name and relationship, as listed now or as last listed, what they objected to, and what first ended it. The objection and its ending each have their note, and who recorded them and when.
 - A blank name that's already saved still shows and can be corrected, and blocks no other change, not even carrying out. But two such names, as "?" and "??", are the same name, so two relatives who have them do block that. A director corrects an account's under People, which is the only way to rename one that's in use. An arrangement's can't be corrected once its wording is fixed, so withdraw it and add another.
 - Files are kept for good. Nothing deletes a family or its history.
-- One death has one file: a second with the same name and date of death is refused. The date can't be in the future.
+- One death has one file: a second with the same name and date of death is refused.
+- A new or changed date of death is refused if it's after today, in the time zone that the sender's screen shows. A date that's left as it was blocks no other change to the file.
 - Wherever names are compared, only letters and digits tell them apart, with marks such as Hindi's vowels and the voicing of kana. Capitals, accents, spacing, punctuation, symbols and invisible characters never do, and a musical note's stem and flags are part of that symbol. Namesakes need a middle name or a suffix. The app can't tell that "Bob" is "Robert".
 - An older book may have two relatives, open arrangements, kinds of relationship or files for one day whose names are now the same, as "Bob" and "Bob ♥" are. Both show, and the pair blocks no change that leaves both names alone. But while two such relatives are listed, nothing in their file can be carried out, even if it looks ready, until one is removed or renamed.
 - A new book starts with a common ranking. A new kind goes last, and a kind can't be removed while anyone is listed under it.

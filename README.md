@@ -29,6 +29,7 @@ Of the code that works out who decides, for every ranking and family:
 - A search lists each attempt once, in the order that they were made. Those made in the same minute are in the order of logging.
 
 Of the calls that matter most:
+- **Opening or correcting a file** never saves a new date of death that's after today, by the sender's clocks.
 - **Adding a relative** who is closer than those entitled takes the majority from every such arrangement in that family. Each that was open and noted as authorized is then noted as suspended.
 - **Recording an answer** saves it for the relative and the arrangements that were named. It also ends their search and every passing over, and turns a saved "Can't be reached" on the family's other open arrangements into "No answer yet", so they count as unreachable on none. No other answer or search changes. It's refused unless the page was up to date on who has died, the relative's name, each arrangement's wording and any answer that it replaces.
 - **Logging an attempt** writes a line of history with who logged it, when they did, and any time that they gave for it. It's refused if it was made on a day before the death.
@@ -77,7 +78,7 @@ Of someone who is waiting to be let in:
 - That earlier objections have the right name, relationship and ending, come oldest first and once each, and include nothing else. The plain model below has them too.
 - That the objections shown with a search have the right endings, come oldest first, include those made under an earlier listing of the same name, and include nobody else's.
 - The numbers and the time that a search is said to lack. It's proved that it lacks nothing just when the store would take it as complete, but both count its means in much the same way, so the plain model counts them too.
-- That the form reads a time in the screen's own zone, and that each screen shows both of an attempt's times.
+- That the forms go by the screen's own time zone, and that each screen shows both of an attempt's times.
 - That an older book opens, that its blank or doubled names block no more than NOTES.md says and can be corrected, and that its records are as they were. src/older_book.tests, src/unsearched_book.tests, src/undated_book.tests, src/twinned_book.tests and src/overwritten_book.tests start on ones that the earlier code saved.
 - The "Suspended" and "Opposed" labels, and that a suspension is noted after a changed answer, reaching someone, a passing over, a correction, a removal, an equal relative or a new ranking. src/busy_day.tests compares the server with a plain model after each of several thousand random steps.
 - Refusing an edit, a removal, a withdrawal or an attempt from an out-of-date screen, and refusing to pass someone over twice, or early where their answer stands.

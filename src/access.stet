@@ -141,7 +141,9 @@ pub fn history(db: State, user: User, family_id: Str, since_id: Str = "") -> Lis
 
   claim if succeeds {
     every entry in result {
-      any key: Text { key >= since_id and db.line_at(family_id, key) == entry.remark }
+      any key: Text {
+        key >= since_id and db.line_at(family_id, key) == entry.remark
+      }
     }
   }
 
@@ -149,7 +151,9 @@ pub fn history(db: State, user: User, family_id: Str, since_id: Str = "") -> Lis
   var entries = List<Entry>()
   for row in db.history.all().under(family_id) {
     invariant every entry in entries {
-      any key: Text { key >= since_id and db.line_at(family_id, key) == entry.remark }
+      any key: Text {
+        key >= since_id and db.line_at(family_id, key) == entry.remark
+      }
     }
 
     invariant every key: Text {

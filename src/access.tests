@@ -7,7 +7,7 @@ import ./arrangements
 import ./book { Person, Plan, Standard }
 import ./families
 import ./main { play }
-import ./office { deceased, Office }
+import ./office { deceased, Office, utc }
 import ./people { invited }
 import ./ranking { usual_order }
 import ./relatives
@@ -73,7 +73,7 @@ test "an outsider can't tell that a file has been opened" with scenarios {
     _ = worlds.secretly(
       owner: ann,
       outsiders: outsiders,
-      () => ann.post_call(Server.families.open(deceased("Walter Hale"))),
+      () => ann.post_call(Server.families.open(utc, deceased("Walter Hale"))),
     )
     for outsider in outsiders { _ = outsider.post_call(changing_the_standard()) }
   })
@@ -121,7 +121,7 @@ fn set_up_users(name: Str) -> Customer {
   expect signed_out.post("/_calls/sign_out", "").status() == 204
   ((clerk, _), (leaver, leaver_id)) =
     (invited("clerk-{name}", :staff), invited("left-{name}", :staff))
-  _ = leaver.send(Server.families.open(deceased("The late {name}")))
+  _ = leaver.send(Server.families.open(utc, deceased("The late {name}")))
   order = admin.send(Server.ranking.list()).map(kinship => kinship.id)
   admin.send(Server.ranking.reorder(order, order))
   Customer {

@@ -12,7 +12,7 @@ import ./desk
 import ./families
 import ./kinship { usual_ranking }
 import ./main { play }
-import ./office { day, deceased, moment, Office }
+import ./office { day, deceased, moment, Office, utc }
 import ./plain_book { Item, Outcome, PlainFile, PlainStandard }
 import ./ranking { usual_order }
 import ./relatives
@@ -37,7 +37,7 @@ test "the server agrees with a plain book" with scenarios {
   seed = each(0..32)
   play(() => {
     hales = Office()
-    mosses = Office { ..hales, id: hales.ann.send(Server.families.open(deceased("Ida Moss"))) }
+    mosses = Office { ..hales, id: hales.ann.send(Server.families.open(utc, deceased("Ida Moss"))) }
     var cases = [Case { office: hales }, Case { office: mosses }]
     var dice = random.new(seed), order = usual_order(), now = 0
     var standard = change_the_standard(edit dice, hales)

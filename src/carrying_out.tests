@@ -5,7 +5,7 @@ import ./arrangements
 import ./book { Person }
 import ./families
 import ./main { play }
-import ./office { deceased, Office }
+import ./office { deceased, Office, utc }
 import ./ranking { usual_order, with_first }
 import ./relatives
 
@@ -96,7 +96,9 @@ test "nothing that happens later changes the record" with scenarios {
       kinship: "niece",
     })))
 
-    _ = director.send(Server.families.correct(id, Edit.of(fixed.deceased, deceased("Walt Hale"))))
+    _ = director.send(
+      Server.families.correct(id, utc, Edit.of(fixed.deceased, deceased("Walt Hale")))
+    )
     director.send(Server.ranking.reorder(usual_order(), with_first("sibling")))
     _ = director.send(Server.ranking.rename("child", Edit.of("Adult child", "Child")))
     kill()

@@ -1,4 +1,4 @@
-// When an attempt may be said to have been made.
+// When an attempt may be said to have been made, and someone to have died.
 import calls
 import time
 
@@ -20,11 +20,25 @@ pub fn check(timing: Timing, now: Moment, died_on: time.Date) {
     fail refusal("Give the time to the minute.")
   }
 
-  offset = 1m * timing.minutes_ahead_of_utc
-  if not -12h <= offset <= 14h { fail refusal("There's no such time zone.") }
-  if time.date(made_at + offset) < died_on {
+  day = local_date(made_at, timing.minutes_ahead_of_utc) else fail refusal(no_such_zone)
+  if day < died_on {
     fail refusal("An attempt can't have been made on a day before the death.")
   }
 }
 
 fn refusal(reason: Str) -> calls.CallError { calls.invalid(reason, field: "given_time") }
+
+pub fn check_death(died_on: time.Date, now: Moment, minutes_ahead_of_utc: Int) {
+  today = local_date(now, minutes_ahead_of_utc) else fail calls.invalid(no_such_zone)
+  if died_on > today {
+    fail calls.invalid("The date of death can't be in the future.")
+  }
+}
+
+const no_such_zone = "There's no such time zone."
+
+// It's none if no clocks are that far from UTC.
+fn local_date(at: Moment, minutes_ahead_of_utc: Int) -> time.Date? {
+  offset = 1m * minutes_ahead_of_utc
+  if -12h <= offset <= 14h { time.date(at + offset) } else { none }
+}

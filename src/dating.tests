@@ -40,6 +40,8 @@ test "a made-up time zone doesn't move the day" {
   offset = each(-12h - 1m, 14h + 1m, 72h)
   expect objection_to(moment("02-24T12:00"), moment("03-01T09:00"), utc_offset: offset)
     == "There's no such time zone."
+  expect check_death(day("2027-02-26"), moment("03-01T09:00"), offset / 1m) fails e
+    and e.message == "There's no such time zone."
 }
 
 test "a refusal gives the reason, and adds nothing to the search or the history" with scenarios {

@@ -42,6 +42,7 @@ fn corrects(tab: BrowserTab, address: Str, field: Str, text: Str) -> Bool {
 
 test "Tuesday is refused in Los Angeles all Monday, when Auckland can use it"
     with scenarios, test_tabs {
+  set_time_limit(3m)
   play(() => {
     office = Office()
     wait_until("03-01T16:25")

@@ -5,7 +5,7 @@ import ./arrangements
 import ./book { Plan }
 import ./families
 import ./main { play }
-import ./office { day, deceased, Office }
+import ./office { day, deceased, Office, utc }
 
 test "the desk lists what's open in every family, soonest first" with scenarios, test_tabs {
   play(() => {
@@ -24,7 +24,7 @@ test "the desk lists what's open in every family, soonest first" with scenarios,
       Server.arrangements.withdraw(hales.id, 3, Seen.of(Plan { title: "Burial" }), "No")
     )
 
-    mosses = Office { ..hales, id: hales.ann.send(Server.families.open(deceased("Ida Moss"))) }
+    mosses = Office { ..hales, id: hales.ann.send(Server.families.open(utc, deceased("Ida Moss"))) }
     mosses.list([("Nia", "niece")])
     mosses.arrange("Burial", day("2027-02-28"))
     mosses.arrange("Flowers", day("2027-03-09"))

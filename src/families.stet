@@ -8,6 +8,7 @@ import extra/text_order
 import server/backend { Tx, User }
 import ./access
 import ./book { Deceased, Family }
+import ./dating
 import ./history
 import ./naming
 import ./state { State }
@@ -47,14 +48,26 @@ fn mentions(family: Family, word: Str) -> Bool {
     or family.relatives.any(relative => text_search.contains(relative.person.name, word))
 }
 
-// Returns the new file's id.
-export mutation open(user: User, edit db: State, edit tx: Tx, deceased: Deceased) -> Text {
+// Returns the new file's id. The minutes are by the sender's clocks, and decide what day it is.
+export mutation open(
+  user: User,
+  edit db: State,
+  edit tx: Tx,
+  minutes_ahead_of_utc: Int,
+  deceased: Deceased,
+) -> Text {
+  // The date that's saved isn't after the sender's today.
+  claim if succeeds {
+    db.family_at(result) is some(saved)
+      and saved.deceased.died_on <= time.date((old tx).now + 1m * minutes_ahead_of_utc)
+  }
+
   id = tx.new_id()
   if db.families.has(id) { panic("a new id is never in use") }
   access.permit(user.role, :keep_book)
   naming.check(deceased.name)
   check_has_no_other_file(db, user, id, deceased)
-  check_date(deceased.died_on, tx.now)
+  dating.check_death(deceased.died_on, tx.now, minutes_ahead_of_utc)
   db.put_family(id, Family { deceased })
   history.write(edit db, edit tx, id, "Opened the file of {describe(deceased)}")
   id
@@ -65,8 +78,17 @@ export mutation correct(
   edit db: State,
   edit tx: Tx,
   id: Text,
+  minutes_ahead_of_utc: Int,
   change: Edit<Deceased>,
 ) -> Deceased {
+  // The date that's saved is the one that was there, or isn't after the sender's today.
+  claim if succeeds {
+    (old db).family_at(id) is some(was)
+      and db.family_at(id) is some(saved)
+      and (saved.deceased.died_on == was.deceased.died_on
+        or saved.deceased.died_on <= time.date((old tx).now + 1m * minutes_ahead_of_utc))
+  }
+
   var family = access.family(db, user, id)
   deceased = change.over(family.deceased)
   if deceased == family.deceased { return deceased }
@@ -82,7 +104,11 @@ export mutation correct(
     check_has_no_other_file(db, user, id, deceased)
   }
 
-  check_date(deceased.died_on, tx.now)
+  // A colleague further east may have given a date that's still tomorrow here.
+  if deceased.died_on != family.deceased.died_on {
+    dating.check_death(deceased.died_on, tx.now, minutes_ahead_of_utc)
+  }
+
   family.deceased = deceased
   db.put_family(id, family)
   history.write(edit db, edit tx, id, "Changed the file to {describe(deceased)}")
@@ -103,13 +129,6 @@ fn check_has_no_other_file(db: State, user: User, id: Str, deceased: Deceased) {
         and book.name_key(other.deceased.name) == book.name_key(deceased.name) {
       fail calls.invalid("There's already a file for {other.deceased.name}, who died that day.")
     }
-  }
-}
-
-// No time zone is more than 14 hours ahead of UTC.
-fn check_date(died_on: time.Date, now: Moment) {
-  if died_on > time.date(now + 14h) {
-    fail calls.invalid("The date of death can't be in the future.")
   }
 }
 

@@ -2,7 +2,7 @@ import test_tabs { css, open_tab }
 import server/scenarios { anonymous, becomes_true }
 import ./account { join_by_form, signed_in }
 import ./main { play }
-import ./office { deceased, Office }
+import ./office { deceased, Office, utc }
 
 test "someone who joins sees the book only once a director lets them in" with scenarios, test_tabs {
   play(() => {
@@ -43,11 +43,13 @@ test "one death has one file, but a namesake has another" with scenarios {
   play(() => {
     ann = Office().ann
     refusal = "There's already a file for Walter Hale, who died that day."
-    expect ann.send(Server.families.open(deceased("walter  hale"))) fails e and e.message == refusal
-    namesake = deceased("Walter Hale", "2026-01-01")
-    id = ann.send(Server.families.open(namesake))
-    expect ann.send(Server.families.correct(id, Edit.of(namesake, deceased("Walter Hale")))) fails e
+    expect ann.send(Server.families.open(utc, deceased("walter  hale"))) fails e
       and e.message == refusal
+    namesake = deceased("Walter Hale", "2026-01-01")
+    id = ann.send(Server.families.open(utc, namesake))
+    expect ann.send(
+      Server.families.correct(id, utc, Edit.of(namesake, deceased("Walter Hale")))
+    ) fails e and e.message == refusal
   })
 }
 
@@ -55,9 +57,9 @@ test "a correction doesn't undo a colleague's" with scenarios {
   play(() => {
     (office, was) = (Office(), deceased("Walter Hale"))
     _ = office.director.send(
-      Server.families.correct(office.id, Edit.of(was, deceased("Walt Hale")))
+      Server.families.correct(office.id, utc, Edit.of(was, deceased("Walt Hale")))
     )
-    late = Server.families.correct(office.id, Edit.of(was, deceased("Wally Hale")))
+    late = Server.families.correct(office.id, utc, Edit.of(was, deceased("Wally Hale")))
     expect office.ann.send(late) fails e and e.code == "changed_elsewhere"
     expect office.file().deceased.name == "Walt Hale"
   })
@@ -68,7 +70,7 @@ test "a correction can't move the death into the future" with scenarios {
     office = Office()
     change =
       Edit.of(deceased("Walter Hale"), deceased("Walter Hale", each("2027-03-02", "9999-12-31")))
-    expect office.ann.send(Server.families.correct(office.id, change)) fails e
+    expect office.ann.send(Server.families.correct(office.id, utc, change)) fails e
       and e.message == "The date of death can't be in the future."
   })
 }
@@ -85,10 +87,10 @@ test "once a relative has answered, only a director can change who has died" wit
     (office, walter) = (asked_about_cremation(), deceased("Walter Hale"))
     office.answer("Eve", :consents)
     noted = Deceased { ..walter, notes: "A veteran" }
-    _ = office.ann.send(Server.families.correct(office.id, Edit.of(walter, noted)))
+    _ = office.ann.send(Server.families.correct(office.id, utc, Edit.of(walter, noted)))
 
     other = each(deceased("Ida Moss"), deceased("Walter Hale", "2027-01-05"))
-    changing = Server.families.correct(office.id, Edit.of(noted, other))
+    changing = Server.families.correct(office.id, utc, Edit.of(noted, other))
     expect office.ann.send(changing) fails e
       and e.message == "Only a director can change who has died, once an answer is on record."
     expect office.director.send(changing) == other and office.statuses() == [:ready]
@@ -99,19 +101,21 @@ test "once an attempt is logged, only a director can change who has died" with s
   play(() => {
     (office, walt) = (Office(), deceased("Walt Hale"))
     office.list([("Eve", "spouse")])
-    _ = office.ann.send(Server.families.correct(office.id, Edit.of(deceased("Walter Hale"), walt)))
+    _ = office.ann.send(
+      Server.families.correct(office.id, utc, Edit.of(deceased("Walter Hale"), walt))
+    )
     if each(true, false) { office.reach("Eve") } else { office.miss("Eve") }
     if each(false, true) { office.remove("Eve") }
     for other in [deceased("Ida Moss"), deceased("Walt Hale", "2027-01-05")] {
-      expect office.ann.send(Server.families.correct(office.id, Edit.of(walt, other))) fails e
+      expect office.ann.send(Server.families.correct(office.id, utc, Edit.of(walt, other))) fails e
         and e.message
           == "Only a director can change who has died, once an attempt to reach a relative is logged."
     }
 
     noted = Deceased { ..walt, notes: "A veteran" }
-    expect office.ann.send(Server.families.correct(office.id, Edit.of(walt, noted))) == noted
+    expect office.ann.send(Server.families.correct(office.id, utc, Edit.of(walt, noted))) == noted
     ida = Deceased { ..deceased("Ida Moss", "2027-01-05"), notes: "A nurse" }
-    expect office.director.send(Server.families.correct(office.id, Edit.of(noted, ida))) == ida
+    expect office.director.send(Server.families.correct(office.id, utc, Edit.of(noted, ida))) == ida
   })
 }
 
@@ -120,7 +124,7 @@ test "an answer from an old screen doesn't land on someone else's death" with sc
     (office, walter) = (asked_about_cremation(), deceased("Walter Hale"))
     late_consent = office.answering("Eve", :consents)
     other = each(deceased("Ida Moss"), deceased("Walter Hale", "2027-01-05"))
-    _ = office.ann.send(Server.families.correct(office.id, Edit.of(walter, other)))
+    _ = office.ann.send(Server.families.correct(office.id, utc, Edit.of(walter, other)))
     expect office.ann.send(late_consent) fails e and e.code == "changed_elsewhere"
   })
 }

@@ -6,7 +6,7 @@ import ./arrangements
 import ./book { Person, Plan }
 import ./families
 import ./main { play }
-import ./office { deceased, Office }
+import ./office { deceased, Office, utc }
 import ./people
 import ./ranking
 import ./relatives
@@ -27,9 +27,10 @@ type Call =
 fn give_name(office: Office, call: Call, name: Str) {
   Office { director, id, .. } = office
   match call {
-    :open_file => _ = director.send(Server.families.open(deceased(name, "2027-02-01")))
-    :correct_file => _ =
-      director.send(Server.families.correct(id, Edit.of(office.file().deceased, deceased(name))))
+    :open_file => _ = director.send(Server.families.open(utc, deceased(name, "2027-02-01")))
+    :correct_file => _ = director.send(
+      Server.families.correct(id, utc, Edit.of(office.file().deceased, deceased(name)))
+    )
     :add_relative => office.list([(name, "child")])
     :correct_relative => {
       eve = office.relative("Eve")

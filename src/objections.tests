@@ -7,7 +7,7 @@ import ./arrangements
 import ./carrying_out
 import ./families
 import ./main { play }
-import ./office { deceased, Office }
+import ./office { deceased, Office, utc }
 import ./ranking
 
 // The widow objects to the cremation, and the son consents.
@@ -135,7 +135,11 @@ test "an objection to something withdrawn shows throughout that family, and no o
     with scenarios {
   play(() => {
     office = opposed()
-    mosses = Office { ..office, id: office.ann.send(Server.families.open(deceased("Ida Moss"))) }
+    mosses = Office {
+      ..office,
+      id: office.ann.send(Server.families.open(utc, deceased("Ida Moss"))),
+    }
+
     mosses.arrange("Cremation")
     office.withdraw(0, "Start again")
     office.arrange("Direct cremation")

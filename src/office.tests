@@ -24,6 +24,8 @@ import ./standard
 
 pub data Office { director: TestClient, ann: TestClient, id: Text }
 
+pub const utc = 0  // how many minutes a screen in that zone is ahead of it
+
 pub fn day(text: Str) -> time.Date { time.Date.parse(text) else panic("not a date") }
 
 // Reads a time in 2027, in UTC, such as "03-01T09:00".
@@ -41,7 +43,7 @@ pub fn deceased(name: Str, died_on: Str = "2027-02-26") -> Deceased {
 
 pub fn Office.new() -> Office {
   (ann, _) = invited("ann")
-  id = ann.send(Server.families.open(deceased("Walter Hale")))
+  id = ann.send(Server.families.open(utc, deceased("Walter Hale")))
   Office { director: signed_in("admin"), ann, id }
 }
 
@@ -129,7 +131,7 @@ pub fn Office.logging(
   relative = @relative(name)
   timing = Timing {
     given_time: if made.is_empty() { none } else { moment(made) },
-    minutes_ahead_of_utc: 0,
+    minutes_ahead_of_utc: utc,
   }
 
   seen_name = Seen.of(relative.person.name)

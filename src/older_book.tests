@@ -15,7 +15,7 @@ import ./carrying_out
 import ./desk
 import ./families
 import ./main { play_with }
-import ./office { day, Office }
+import ./office { day, Office, utc }
 import ./people
 import ./ranking
 import ./relatives
@@ -64,7 +64,7 @@ test "a blank name that's already saved blocks no other change" with scenarios {
     office = file_of(blank)
     Office { ann, director, id } = office
     (deceased, relative) = (office.file().deceased, office.relative(blank))
-    _ = ann.send(Server.families.correct(id, Edit.of(deceased, Deceased {
+    _ = ann.send(Server.families.correct(id, utc, Edit.of(deceased, Deceased {
       ..deceased,
       notes: "A veteran",
     })))
@@ -93,7 +93,7 @@ test "it can be corrected, though not to another blank one" with scenarios {
     kind = copy office.file().ranking[8]
     name = each("Ida", "?")
     for reply in [
-      director.post_call(Server.families.correct(id, Edit.of(deceased, Deceased {
+      director.post_call(Server.families.correct(id, utc, Edit.of(deceased, Deceased {
         ..deceased,
         name,
       }))),

@@ -50,8 +50,8 @@ pub fn queries_tell_nothing(
 
 // Every mutation of the book, with its arguments. Add a case for each new one.
 pub type Change =
-  | open_file(Deceased)
-  | correct_file(Edit<Deceased>)
+  | open_file(Int, Deceased)
+  | correct_file(Int, Edit<Deceased>)
   | add_relative(Person)
   | correct_relative(Text, Edit<Person>)
   | remove_relative(Seen<Relative>, Reason)
@@ -91,8 +91,9 @@ pub fn mutations_tell_nothing(
 
 fn make(user: User, edit db: State, edit tx: Tx, id: Text, change: Change) {
   match change {
-    :open_file(deceased) => _ = families.open(user, edit db, edit tx, deceased)
-    :correct_file(edited) => _ = families.correct(user, edit db, edit tx, id, edited)
+    :open_file(minutes, deceased) => _ = families.open(user, edit db, edit tx, minutes, deceased)
+    :correct_file(minutes, edited) =>
+      _ = families.correct(user, edit db, edit tx, id, minutes, edited)
     :add_relative(person) => relatives.add(user, edit db, edit tx, id, person)
     :correct_relative(whose, edited) =>
       _ = relatives.correct(user, edit db, edit tx, id, whose, edited)

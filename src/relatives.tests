@@ -3,7 +3,7 @@ import test_tabs { css }
 import server/scenarios { wait }
 import ./families
 import ./main { play }
-import ./office { deceased, Office }
+import ./office { deceased, Office, utc }
 import ./ranking
 
 test "relatives are listed closest first, each at their closer relationship"
@@ -121,7 +121,7 @@ test "files are listed by the latest death, and found by a relative's name"
   play(() => {
     office = Office()
     office.list([("Cal Reyes", "child"), ("Sam", "sibling")])
-    _ = office.ann.send(Server.families.open(deceased("Ida Moss", "2027-01-05")))
+    _ = office.ann.send(Server.families.open(utc, deceased("Ida Moss", "2027-01-05")))
     tab = office.ann.open_tab("/families")
     expect tab.texts(css("tbody td"))
       == ["Walter Hale", "Feb 26, 2027", "2", "Ida Moss", "Jan 5, 2027", "0"]

@@ -9,7 +9,7 @@ import server/scenarios
 import ./arrangements
 import ./book { Deceased, Person, Plan }
 import ./families
-import ./office { day, mary }
+import ./office { day, mary, utc }
 import ./older_book { file_of, play_on }
 import ./ranking
 import ./relatives
@@ -50,7 +50,7 @@ test "a pair blocks no change that leaves both names alone" with scenarios {
       mosses = file_of(name)
       was = mosses.file().deceased
       noted = Deceased { ..was, notes: "A nurse" }
-      expect mosses.ann.send(Server.families.correct(mosses.id, Edit.of(was, noted))) == noted
+      expect mosses.ann.send(Server.families.correct(mosses.id, utc, Edit.of(was, noted))) == noted
     }
 
     expect office.director.send(Server.ranking.rename("parent", Edit.of("Parent", "Parent")))
@@ -68,7 +68,7 @@ test "neither of a pair can be renamed to a third spelling" with scenarios {
     expect director.send(Server.arrangements.change(office.id, 3, flowers)) fails e
       and e.message == "This family is already being asked about Flowers."
     renamed = Edit.of(ida, Deceased { ..ida, name: "Ida Moss+" })
-    expect director.send(Server.families.correct(mosses.id, renamed)) fails e
+    expect director.send(Server.families.correct(mosses.id, utc, renamed)) fails e
       and e.message == "There's already a file for Ida Moss, who died that day."
     expect director.send(Server.ranking.rename("parent", Edit.of("Parent", "Parent♥"))) fails e
       and e.message == "That kind of relationship is already ranked."

@@ -3,7 +3,7 @@ import server/scenarios
 import ./families
 import ./main { play }
 import ./naming { is_legible }
-import ./office { awaiting_mary, deceased }
+import ./office { awaiting_mary, deceased, utc }
 
 fn are_the_same(name: Str, other: Str) -> Bool {
   by_key = book.name_key(name) == book.name_key(other)
@@ -130,7 +130,7 @@ test "a symbol makes no second relative, arrangement or file" with scenarios {
         and e.message.starts_with("Cal is already listed")
       expect office.arrange("Cremation{symbol}") fails e
         and e.message == "This family is already being asked about Cremation."
-      expect office.ann.send(Server.families.open(deceased("Walter Hale{symbol}"))) fails e
+      expect office.ann.send(Server.families.open(utc, deceased("Walter Hale{symbol}"))) fails e
         and e.message == "There's already a file for Walter Hale, who died that day."
     }
 

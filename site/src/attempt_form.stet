@@ -1,12 +1,12 @@
 // The form that logs an attempt to reach a relative.
 import calls
-import locale
 import ../../share/means { Means }
 import ../../src/book { AttemptNote }
 import ../../src/dating { Timing }
 import ../../src/file { Member }
 import ../../src/searches
 import ./forms { Field, FormButtons, FormDialog, LongField }
+import ./zone
 
 table Outcome | label: Str    | effect: Str {
   missed      | "Not reached" | "Adds to their search, unless they've been reached since"
@@ -20,9 +20,8 @@ pub view AttemptDialog(family_id: Text, member: Member, on.close) {
 
   fn log(means: Means, outcome: Outcome, note: AttemptNote, given_time: Moment?) {
     was_reached = outcome is :reached
-    utc_offset =
-      locale.utc_offset(given_time else Clock.now()) else panic("a browser knows its own zone")
-    timing = Timing { given_time, minutes_ahead_of_utc: utc_offset / 1m }
+    minutes_ahead_of_utc = zone.minutes_ahead_of_utc(given_time else Clock.now())
+    timing = Timing { given_time, minutes_ahead_of_utc }
     await Server.searches.log(
       family_id, member.relative.id, @decision.seen, means, was_reached, note, timing,
     )

@@ -5,6 +5,7 @@ import router
 import ../../src/book { Deceased }
 import ../../src/families
 import ./forms { Field, FormButtons, FormDialog, LongField }
+import ./zone
 
 pub view OpenFileButton() {
   var is_opening = false
@@ -23,7 +24,7 @@ view OpenFileDialog(on.close) {
       edits={edit @draft}
       key={1}
       on.submit={
-        id = await Server.families.open(form)
+        id = await Server.families.open(zone.minutes_ahead_of_utc(Clock.now()), form)
         router.push("/families/{id}")
       }
     >
@@ -41,7 +42,7 @@ pub view EditFileDialog(id: Text, deceased: Deceased, on.close) {
       edits={edit @draft}
       key={id}
       on.submit={
-        await Server.families.correct(id, form)
+        await Server.families.correct(id, zone.minutes_ahead_of_utc(Clock.now()), form)
         on.close()
       }
     >
