@@ -6,7 +6,7 @@
 //   visit at 9:01. Cremation was then carried out, and Ashes is still open.
 import test_tabs { css }
 import server/scenarios
-import ./office { mary }
+import ./office { mary, wait_until }
 import ./older_book { file_of, play_on }
 
 const journal: [u8] = embed "undated_book.journal"
@@ -37,7 +37,17 @@ test "a search under way is as it was, with one time for each attempt" with scen
   })
 }
 
-test "so are a passing over and a record" with scenarios, test_tabs {
+test "its hours are counted between the minutes that it shows" with scenarios {
+  play(() => {
+    office = file_of("Walter Hale")
+    wait_until("03-03T10:00")
+    office.miss(mary, :visit, made: "03-03T09:01")
+    office.pass_over(mary)
+    expect office.search(mary)?.is_passed_over_in_full == true
+  })
+}
+
+test "a passing over and a record are as they were" with scenarios, test_tabs {
   play(() => {
     office = file_of("Ian Moss")
     expect office.statuses() == [:carried_out, :ready]

@@ -1,6 +1,6 @@
 // Attempts that are written up after the event. The scenes start on Monday, March 1.
 import test_tabs { BrowserTab, css, open_blank_tab }
-import server/scenarios { kill, start }
+import server/scenarios { kill, start, wait }
 import ./absences { passed_over_on_each_screen }
 import ./account { sign_in_by_form }
 import ./main { play }
@@ -112,6 +112,39 @@ test "made a minute later, it wouldn't" with scenarios, test_tabs {
   play(() => {
     office = letter_written_up("03-01T11:01")
     expect progress_in(office) == "Search lacks an attempt from Mar 3, 2027, 11:01 AM on."
+    expect office.pass_over(mary) fails e and e.message == too_soon
+  })
+}
+
+// Staff log a call on Monday at 9:00:40, giving no time.
+fn called_on_monday() -> Office {
+  office = awaiting_mary()
+  wait(moment("03-01T09:00") + 40s - Clock.now())
+  office.miss(mary, :phone)
+  office
+}
+
+test "an attempt in the minute that the screen asks for is late enough" with scenarios, test_tabs {
+  play(() => {
+    office = called_on_monday()
+    wait_until("03-03T10:00")
+    office.miss(mary, :visit, made: "03-02T09:00")
+    office.miss(mary, :letter, made: "03-03T09:00")
+    expect progress_in(office) == "Search complete."
+    office.pass_over(mary)
+    expect office.statuses() == [:ready]
+  })
+}
+
+test "one in the minute before isn't, even in its last second" with scenarios, test_tabs {
+  play(() => {
+    (office, gives_time) = (called_on_monday(), each(true, false))
+    wait(moment("03-03T09:00") - 1s - Clock.now())
+    if not gives_time { office.miss(mary, :letter) }
+    wait_until("03-03T10:00")
+    office.miss(mary, :visit, made: "03-02T09:00")
+    if gives_time { office.miss(mary, :letter, made: "03-03T08:59") }
+    expect progress_in(office) == "Search lacks an attempt from Mar 3, 2027, 9:00 AM on."
     expect office.pass_over(mary) fails e and e.message == too_soon
   })
 }
