@@ -26,8 +26,24 @@ const stances: List<Stance> = [
   :undecided,
 ]
 
-// These are on the half hour, so that the seconds that the calls take make no difference.
-const minutes_ago: List<Int> = [-30, 30, 30, 30, 30, 90, 90, 150, 84 * 60 + 30, 168 * 60 + 30]
+// A run's calls take under a minute in all, so each is in the model's minute. Those on the hour tie
+// with the times at which others were logged, but for the seconds.
+const minutes_ago: List<Int> = [
+  -30,
+  0,
+  0,
+  30,
+  30,
+  30,
+  30,
+  60,
+  60,
+  90,
+  90,
+  150,
+  84 * 60 + 30,
+  168 * 60 + 30,
+]
 
 // `screen` is how the arrangements stood when the director last looked.
 data Case { office: Office, model: PlainFile = PlainFile {}, screen: List<Standing> = [] }

@@ -9,6 +9,11 @@ pub data Shortfall { attempts: Int, means: Int, from: Moment? }
 pub fn of(standard: Standard, attempts: [Attempt]) -> Shortfall? {
   claim (result is none) == standard.is_met_by(attempts)
 
+  // It never asks for an attempt that the screens show it to have.
+  claim if result?.from is some(due) {
+    every attempt in attempts { shown_time(attempt) < due.round_down(1m) }
+  }
+
   means_tried = Means.all.count(means => attempts.any(attempt => attempt.means == means))
   lacking = Shortfall {
     attempts: max(standard.attempts - attempts.size, 0),
@@ -20,18 +25,20 @@ pub fn of(standard: Standard, attempts: [Attempt]) -> Shortfall? {
 }
 
 fn next_due(standard: Standard, attempts: [Attempt]) -> Moment? {
-  // Nothing is due just when some two attempts were made far enough apart, whenever they were
-  // logged.
+  // Nothing is due just when the screens show some two attempts as made far enough apart.
   claim (result is none)
     == (attempts.is_empty() or any one in attempts {
-      any other in attempts {
-        (other.given_time else other.stamp.at) - (one.given_time else one.stamp.at)
-          >= 1h * standard.hours
-      }
+      any other in attempts { shown_time(other) - shown_time(one) >= 1h * standard.hours }
     })
 
   times = attempts.map(attempt => attempt.made_at())
   (earliest, latest) = (try times.min(), try times.max())
   span = 1h * standard.hours
   if latest - earliest >= span { none } else { earliest + span }
+}
+
+// ## The rule in NOTES.md
+
+spec fn shown_time(attempt: Attempt) -> Moment {
+  (attempt.given_time else attempt.stamp.at).round_down(1m)
 }
