@@ -16,6 +16,7 @@ Each says what the app does for now.
 - A lower-ranking relative never decides while a higher-ranking one is available and willing. Someone who objects, or who hasn't answered yet, is still available and willing to decide.
 - Nobody loses their say as unreachable unless a director passed them over, either on a search that met the standard at that moment, or early for that one arrangement. "Can't be reached" is refused as an answer, and a search alone takes nobody's place away. One that an earlier release saved counts for its own arrangement.
 - A failed attempt joins a search just when it was made after that relative was last reached, however late it's written up. README.md gives the limit for older books.
+- An attempt made in the minute that the screen asks for is late enough.
 - Passing over never sets aside a consent, an objection or a stepping aside.
 - Nobody stays passed over as unreachable on an open arrangement once they've been reached. An attempt that reaches them, or any answer, even "No answer yet", ends their search, every passing over and each saved "Can't be reached", whenever that attempt was made.
 - Each person counts once. Nobody is listed twice in a family, a new answer replaces their last, and someone who is related in two ways counts at the closer one.
@@ -62,7 +63,7 @@ Each says what the app does for now.
 - A relative's search is their failed attempts since they were last reached. They're reached when an attempt that reaches them is made, or when staff record any answer of theirs but "Can't be reached", and at no other time. That holds even if an earlier release saved "Can't be reached" over the answer. A failed attempt whose given time is in that minute or earlier goes in the history alone.
 - The file shows what each search lacks, or that it's complete, and so does the first screen for those entitled. Waiting completes nothing: it takes an attempt late enough.
 - The standard starts at 3 attempts, by 2 different means, with the earliest and the latest made at least 48 hours apart. It can be 1–10 attempts, 1–4 means and 0–720 hours. A new one applies at once to every search, and undoes no passing over.
-- An attempt with no time given is dated to the second, though screens show only the minute. So if a search began with one, and lacks an attempt "from 9:00 AM on", it may take one made at 9:01.
+- The standard's hours are counted between the minutes that the screens show, for searches under way too. The limit of 168 hours is measured to the second.
 - Passing over takes a reason. In full, it covers each open arrangement in that family and those added later. Early, it takes one failed attempt, and covers one open arrangement on which they haven't consented, objected or stepped aside. That's refused if the arrangement was reworded while the form was open.
 - Nobody is passed over again where they already are, except in full after early. Open arrangements then give the full one.
 - For each relative who is passed over, the arrangement, the last look and the record give their search's attempts, their objections oldest first, the reason, who decided and when, and whether it was early. Failed attempts that are logged after the decision are included until it's carried out.

@@ -25,7 +25,7 @@ Of the code that works out who decides, for every ranking and family:
 - Someone counts as unreachable about an arrangement exactly when they're passed over, in full or early for that one, and haven't consented, objected or stepped aside on it, or when an earlier release saved that as their answer. Every other answer counts as it's saved.
 - An open arrangement is authorized, and its status is "Ready", exactly when more than half of those entitled consent, whatever its earlier objections.
 - If one available relative is closer than all the rest, their answer alone decides.
-- A search lasts long enough exactly when two of its attempts were made at least the standard's hours apart. That's measured to the second, though screens show only the minute.
+- A search lasts long enough exactly when two of its attempts were made at least the standard's hours apart, leaving out the seconds. It never lacks an attempt from some minute on if it has one made in that minute or later.
 - A search lists each attempt once, in the order that they were made. Those made in the same minute are in the order of logging.
 
 Of the calls that matter most:

@@ -87,7 +87,8 @@ pub type AttemptNote = Text
 // `given_time` is when they said that it was made, if they did.
 pub data Attempt { means: Means, note: Text, stamp: Stamp, given_time: Moment? = none }
 
-pub fn Attempt.made_at(self) -> Moment { @given_time else @stamp.at }
+// A time is only given and shown to the minute, so seconds break no tie and add no hours.
+pub fn Attempt.made_at(self) -> Moment { (@given_time else @stamp.at).round_down(1m) }
 
 // What has been tried since a relative was last reached, in the order that it was logged. The
 // history has the rest. A director's reasons for passing them over are here too, so that those end
@@ -98,13 +99,12 @@ pub data Search {
   early: Map<Int, Remark> = Map(),  // by the arrangement's number
 }
 
-// Its attempts in the order that they were made, and ties as they were logged. A time is only given
-// and shown to the minute, so seconds break no tie.
+// Its attempts in the order that they were made, and ties as they were logged.
 pub fn Search.timeline(self) -> List<Attempt> {
   claim is_permutation(result, @attempts)
   claim result.sorted(is_made_earlier) and keeps_ties(result, @attempts, is_made_earlier)
 
-  @attempts.sorted_by(attempt => attempt.made_at().round_down(1m))
+  @attempts.sorted_by(attempt => attempt.made_at())
 }
 
 spec fn is_made_earlier(one: Attempt, other: Attempt) -> Bool {
