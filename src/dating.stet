@@ -29,6 +29,10 @@ pub fn check(timing: Timing, now: Moment, died_on: time.Date) {
 fn refusal(reason: Str) -> calls.CallError { calls.invalid(reason, field: "given_time") }
 
 pub fn check_death(died_on: time.Date, now: Moment, minutes_ahead_of_utc: Int) {
+  claim succeeds
+    == (-12 * 60 <= minutes_ahead_of_utc <= 14 * 60
+      and died_on <= time.date(now + 1m * minutes_ahead_of_utc))
+
   today = local_date(now, minutes_ahead_of_utc) else fail calls.invalid(no_such_zone)
   if died_on > today {
     fail calls.invalid("The date of death can't be in the future.")

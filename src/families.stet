@@ -56,10 +56,16 @@ export mutation open(
   minutes_ahead_of_utc: Int,
   deceased: Deceased,
 ) -> Text {
-  // The date that's saved isn't after the sender's today.
+  // It saves just this file, with a legible name and a date that isn't after the sender's today.
   claim if succeeds {
-    db.family_at(result) is some(saved)
-      and saved.deceased.died_on <= time.date((old tx).now + 1m * minutes_ahead_of_utc)
+    (old db).family_at(result) is none
+      and db.families.differs_only_at((old db).families, result)
+      and identical(db.family_at(result), some(Family { deceased }))
+  }
+
+  claim if succeeds { naming.is_legible(deceased.name) }
+  claim if succeeds {
+    deceased.died_on <= time.date((old tx).now + 1m * minutes_ahead_of_utc)
   }
 
   id = tx.new_id()
@@ -89,6 +95,18 @@ export mutation correct(
         or saved.deceased.died_on <= time.date((old tx).now + 1m * minutes_ahead_of_utc))
   }
 
+  // Only the deceased changes, and only as `State.rules` allows.
+  claim if succeeds { db.families.differs_only_at((old db).families, id) }
+  claim if succeeds {
+    (old db).family_at(id) is some(was)
+      and db.family_at(id) is some(saved)
+      and identical(saved, Family { ..was, deceased: saved.deceased })
+      and (saved.deceased.name == was.deceased.name or naming.is_legible(saved.deceased.name))
+      and (saved.deceased.death() == was.deceased.death()
+        or access.may(user.role, :change_deceased)
+        or not ((old db).is_answered(id) or (old db).searches_at(id).had_any_attempt()))
+  }
+
   var family = access.family(db, user, id)
   deceased = change.over(family.deceased)
   if deceased == family.deceased { return deceased }
@@ -109,8 +127,13 @@ export mutation correct(
     dating.check_death(deceased.died_on, tx.now, minutes_ahead_of_utc)
   }
 
+  prove identical((old db).family_at(id), some(family))
+  prove deceased.died_on == family.deceased.died_on
+    or deceased.died_on <= time.date(tx.now + 1m * minutes_ahead_of_utc)
   family.deceased = deceased
+  spec corrected = family
   db.put_family(id, family)
+  prove identical(db.family_at(id), some(corrected))
   history.write(edit db, edit tx, id, "Changed the file to {describe(deceased)}")
   deceased
 }

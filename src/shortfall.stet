@@ -9,11 +9,6 @@ pub data Shortfall { attempts: Int, means: Int, from: Moment? }
 pub fn of(standard: Standard, attempts: [Attempt]) -> Shortfall? {
   claim (result is none) == standard.is_met_by(attempts)
 
-  // It never asks for an attempt that the screens show it to have.
-  claim if result?.from is some(due) {
-    every attempt in attempts { shown_time(attempt) < due.round_down(1m) }
-  }
-
   means_tried = Means.all.count(means => attempts.any(attempt => attempt.means == means))
   lacking = Shortfall {
     attempts: max(standard.attempts - attempts.size, 0),
@@ -30,6 +25,12 @@ fn next_due(standard: Standard, attempts: [Attempt]) -> Moment? {
     == (attempts.is_empty() or any one in attempts {
       any other in attempts { shown_time(other) - shown_time(one) >= 1h * standard.hours }
     })
+
+  // It never asks for an attempt that they show it to have. This leaves out the ends of a Moment's
+  // range, over 15,000 years away, where sums stop.
+  claim if result is some(due) and due.seconds().abs() < 500_000_000_000 {
+    every attempt in attempts { shown_time(attempt) < due.round_down(1m) }
+  }
 
   times = attempts.map(attempt => attempt.made_at())
   (earliest, latest) = (try times.min(), try times.max())
