@@ -1,10 +1,7 @@
 # Notes
 
 ## Open questions for the owner
-Each says what the app does for now.
-
-1. **Should a failed attempt count if it's written up after the relative was reached, but was made before that?** It doesn't, since a search is the failed attempts since they were last reached. It goes in the history alone, which says why.
-2. **When reaching someone is written up late, should the failed attempts that were made after it stay as a search?** They don't. Reaching someone ends their whole search and every passing over, whenever it happened.
+None.
 
 ## Rules that must always hold
 ### Who may see and do what
@@ -15,7 +12,7 @@ Each says what the app does for now.
 ### Who decides
 - A lower-ranking relative never decides while a higher-ranking one is available and willing. Someone who objects, or who hasn't answered yet, is still available and willing to decide.
 - Nobody loses their say as unreachable unless a director passed them over, either on a search that met the standard at that moment, or early for that one arrangement. "Can't be reached" is refused as an answer, and a search alone takes nobody's place away. One that an earlier release saved counts for its own arrangement.
-- A failed attempt joins a search just when it was made after that relative was last reached, however late it's written up. README.md gives the limit for older books.
+- A failed attempt joins a search just when it was made after that relative was last reached, however late it's written up. That goes by their present listing. README.md gives the limit for older books.
 - An attempt made in the minute that the screen asks for is late enough.
 - Passing over never sets aside a consent, an objection or a stepping aside.
 - Nobody stays passed over as unreachable on an open arrangement once they've been reached. An attempt that reaches them, or any answer, even "No answer yet", ends their search, every passing over and each saved "Can't be reached", whenever that attempt was made.
@@ -40,7 +37,7 @@ Each says what the app does for now.
 
 ## Other rules that a user would notice
 - An arrangement's earlier objections are each one to it that was replaced by another kind of answer or whose maker was removed, and each one, standing or earlier, to any withdrawn arrangement in that family. One that's recorded again as an objection still stands, with the newer note.
-- An objection to another arrangement that's still open isn't among them. It shows there only if its maker has been passed over, with their search.
+- An objection to another arrangement that's still open isn't among them. It shows there only if its maker has been passed over, wherever their search is given.
 - The last look opens at its top, whatever it holds, so the director passes every name and objection on the way to its button. So does the look before passing someone over.
 - Earlier objections show on an open arrangement, in the last look and on the record, each once and oldest first. Those that were recorded together go in the order of their arrangements. With none, there's no heading.
 - Each gives the relative's name and relationship, as listed now or as last listed, what they objected to, and what first ended it. The objection and its ending each have their note, and who recorded them and when.
@@ -55,26 +52,27 @@ Each says what the app does for now.
 - A family can't have two open arrangements of the same name. A withdrawn one stays in the book, and can't be reopened.
 - A planned date isn't part of what relatives agree to, so it can always move. It can't be set before the death, though correcting the date of death doesn't move it. One that has passed is pointed out, and stops nothing.
 - An answer is about one arrangement, though staff can record it for several at once. Someone who stepped aside, or was only passed over early, is asked again about a new arrangement.
-- An attempt has a means (phone, message, letter or visit), a required note, and whether they were reached. It needs no open arrangement. It's refused if the relative was renamed while the form was open.
-- Whoever logs an attempt may say when it was made, to the minute, in the time zone that their screen shows. Left empty, that's now, and those that earlier releases saved count as made when they were logged. A time that the clocks repeat is taken the first time, and one that they skip moves forward.
+- An attempt has a means (phone, message, letter or visit), a note, and whether they were reached. The note can't be empty or only spaces, though one of invisible characters is accepted. It needs no open arrangement. It's refused if the relative was renamed while the form was open.
+- Whoever logs an attempt may say when it was made, to the minute, in the time zone that their screen shows. Left empty, that's now, and those that earlier releases saved count as made when they were logged. A time that the clocks repeat is taken the first time, even if a search asks for the second, and one that they skip moves forward.
 - An attempt is refused if it was made in the future, more than 168 hours ago, or on a day before the death in that time zone. The last goes for an empty time too. Correcting the date of death afterwards leaves the attempts as they are.
 - Where a time was given, the attempt shows that as well as who logged it and when, wherever it appears, including the notice of a suspension that it caused.
 - Attempts are listed in the order that they were made, and those made in the same minute in the order that they were logged. The history stays in the order of logging.
-- A relative's search is their failed attempts since they were last reached. They're reached when an attempt that reaches them is made, or when staff record any answer of theirs but "Can't be reached", and at no other time. That holds even if an earlier release saved "Can't be reached" over the answer. A failed attempt whose given time is in that minute or earlier goes in the history alone.
+- A relative's search is their failed attempts since they were last reached. They're reached when an attempt that reaches them is made, or when staff record any answer of theirs but "Can't be reached", and at no other time. That holds even if an earlier release saved "Can't be reached" over the answer. Reaching someone ends their search whole, whenever that happened: if it's written up late, the failed attempts that were made after it and are already logged go too, with every passing over.
+- A failed attempt that's written up after the relative was reached, but whose given time is in that minute or earlier, goes in the history alone, which says why.
 - The file shows what each search lacks, or that it's complete, and so does the first screen for those entitled. Waiting completes nothing: it takes an attempt late enough.
 - The standard starts at 3 attempts, by 2 different means, with the earliest and the latest made at least 48 hours apart. It can be 1–10 attempts, 1–4 means and 0–720 hours. A new one applies at once to every search, and undoes no passing over.
 - The standard's hours are counted between the minutes that the screens show, for searches under way too. The limit of 168 hours is measured to the second.
 - Passing over takes a reason. In full, it covers each open arrangement in that family and those added later. Early, it takes one failed attempt, and covers one open arrangement on which they haven't consented, objected or stepped aside. That's refused if the arrangement was reworded while the form was open.
 - Nobody is passed over again where they already are, except in full after early. Open arrangements then give the full one.
-- For each relative who is passed over, the arrangement, the last look and the record give their search's attempts, their objections oldest first, the reason, who decided and when, and whether it was early. Failed attempts that are logged after the decision are included until it's carried out.
-- A saved "Can't be reached" is marked "No search on record", on its arrangement and on any new record, unless a director has since passed them over there. Records that were already fixed have no such mark.
+- For each relative who is passed over, the arrangement, the last look and the record give their search's attempts, their objections oldest first, the reason, who decided and when, and whether it was early. Failed attempts that are logged after the decision are included until it's carried out. For someone who is also further in line, only the arrangement gives those: the last look and the printed record name them only for an objection to it or to a withdrawn one.
+- A saved "Can't be reached" is marked "No search on record", on its arrangement and on any new record, unless a director has since passed them over there. Records that were already fixed have no such mark, and a new one leaves it out for someone further in line.
 - If an earlier release has someone down as unreachable although they've since answered something else, that stays until they're next reached.
 - A relative who is further in line can answer, and that counts as soon as the decision reaches them.
-- Only a director can rename a relative who has answered, or who has ever had an attempt logged. Someone who is removed and listed again starts with no answers and no attempts, and isn't passed over. If it's under the same name, passing them over still shows the objections from their first listing. Under another name, the app can't tell.
+- Only a director can rename a relative who has answered, or who has ever had an attempt logged. Someone who is removed and listed again starts with no answers and no attempts, counts as never reached, and isn't passed over. If it's under the same name, passing them over still shows the objections from their first listing. Under another name, the app can't tell.
 - Answers stand when a director corrects the deceased or renames a relative.
 - Staff may move a relative up, even one who has answered. So if a niece has consented, making her the agent authorizes it over a widow's objection, which the director sees before carrying it out. Moving someone down takes a director, even to mend a slip.
 - Any change that takes an arrangement's majority away suspends it: a closer or an equal relative, a changed answer, reaching someone, a passing over, a removal or a new ranking. The arrangement says which change, until it's authorized again.
 - A majority of whoever is now entitled ends a suspension. If the closer relative steps aside, the earlier consents count again without being asked for anew.
 - A new ranking applies at once to every arrangement that's still open.
 - An arrangement is shown as opposed once at least half of those entitled object.
-- The record of what's been carried out also lists whoever else was entitled, who was passed over, and any objection from further in line.
+- The record of what's been carried out also lists whoever else was entitled, who was passed over and isn't further in line, and any objection from further in line. It doesn't name a relative who was removed, unless they had objected to it or to a withdrawn arrangement.

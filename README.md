@@ -83,6 +83,7 @@ Of someone who is waiting to be let in:
 - The "Suspended" and "Opposed" labels, and that a suspension is noted after a changed answer, reaching someone, a passing over, a correction, a removal, an equal relative or a new ranking. src/busy_day.tests compares the server with a plain model after each of several thousand random steps.
 - Refusing an edit, a removal, a withdrawal or an attempt from an out-of-date screen, and refusing to pass someone over twice, or early where their answer stands.
 - The other rules on dates, on one file for each death, and on the names of arrangements and kinds.
+- That the last look, and each look before passing someone over, opens at its top. Those tests need Chromium.
 - The words of a line of history or of a relationship, the desk, accounts, refusing visitors, races and crashes, and all that the page shows.
 
 ## Reading the code

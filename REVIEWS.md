@@ -1,5 +1,7 @@
 # Reviews
 
+Bugs 1, 2, 3, 5 and 6 have since been mended, and so has the search that lacked an attempt that it had. So has bug 7, except that "?" and "??" still block carrying out. The other findings stand.
+
 ## 2027-01-08, at 6479c97
 
 Four bugs. The second and third need a book that was saved while "Can't be reached" was still an answer. Apart from the first, the examples start from Walter Hale's file, with Mary Hale (spouse), three children, an open Cremation to which two of them consent, and the starting standard.
