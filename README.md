@@ -94,7 +94,7 @@ The page uses Stet's look, data table, sortable list, dialogs, menus, tabs, toas
 ## Putting it online
 Stet's pages are experimental, and `stet doc KNOWN.pages` lists their known bugs.
 
-Take a backup before you upgrade. An earlier release refuses a book in which this one has logged an attempt. A new or upgraded book has the starting standard, which a director changes under Standard.
+Take a backup before you upgrade. A release from before attempts could be given a time refuses a book in which this one has logged an attempt. A new or upgraded book has the starting standard, which a director changes under Standard.
 
 For a hosting service, run `stet release --verify --target x86_64-linux-gnu` and then `stet deploy docker`, which adds a Dockerfile and out/backup. Ship everything in out/, and give it these settings. `stet doc DEPLOY BACKUPS` has the rest.
 - HOST=0.0.0.0 serves other machines, and PORT is 8080 by default. HOSTS lists the names that people call it by, separated by commas, such as notes.example.com or a router's nas.lan or nas.fritz.box. The server refuses any other, apart from an address or a local name such as localhost.
