@@ -2,15 +2,7 @@
 
 A funeral home's record of which relatives may authorize each arrangement, and whose agreement is still missing. A director ranks the kinds of relationship. Staff list each family, and record who consents, objects or steps aside. If someone can't be reached, staff log each attempt, at the time or up to a week afterwards, and a director may pass them over once that search meets the home's standard, or early for one arrangement that can't wait. Once a majority of those entitled agree, the director can mark the arrangement as carried out, which fixes the names, any earlier objections and any searches in a record that can be printed.
 
-[NOTES.md](NOTES.md) has the rules, and the questions that are still open. The app doesn't know your local law, so check the ranking, the standard and those rules against it.
-
-## Limits
-- An objection that was replaced, or whose maker was removed, under a release that didn't keep earlier objections is in the history alone. One left standing on an arrangement that such a release withdrew does show. If that release also removed its maker, it shows on a withdrawn arrangement without their name, as ended by the withdrawal, even if the removal came first. Records that were already fixed have no earlier objections.
-- A failed attempt is kept out of a search if the relative has been reached since it was made. In an older book, two things go by the name in the history: an attempt that reached them before attempts could be given a time, and an answer that "Can't be reached" was saved over. So those are missed if the relative has since been renamed, and may be taken for another relative's who has been given their old name. It only matters in the week after that attempt or answer. A search that's already saved stays as it is, even if an earlier release let the wrong attempts in or kept the right ones out.
-- Look-alike letters from other alphabets are different letters. "Cal" with a Cyrillic "а" counts as another person. So does a name with one more mark, other than an accent, even if a font draws little or nothing for that.
-- A record can still rely on a blank name that was saved before those were refused, so correct it first.
-- Carrying out and passing over each send back all that the director was shown, and are refused past 32 MB. That's thousands of objections or attempts with the longest notes. A file repeats the objections from withdrawn arrangements, and the search for anyone passed over, on each open one. It opened with 60 MB of them, and not with 150 MB.
-- Each attempt saves that family's searches afresh. A search of 1,000 attempts with the longest notes, each with a time given, worked with no call over 0.1 s, but logging them in 17 s wrote 3 GB to the disk.
+[NOTES.md](NOTES.md) has the rules. The app doesn't know your local law, so check the ranking, the standard and those rules against it.
 
 ## Starting it
     ADMIN_EMAIL=you@example.com ADMIN_PASSWORD=choose-a-password stet run --watch
@@ -18,6 +10,15 @@ A funeral home's record of which relatives may authorize each arrangement, and w
 Open http://127.0.0.1:8081 and sign in with those, as the first director. This needs Node 22.15 or later, and prints any mail instead of sending it. Under People, invite your staff, or let in those who have joined by themselves. The first account is named "Director", so invite each real director too, and the records will carry their names. Any director can demote or disable another.
 
 To check a change, run `stet prove --thorough` and `stet test --thorough --scripts`. After changing a saved type, run `stet accept`.
+
+## Limits
+- The app can't tell that "Bob" is "Robert", so it can't tell that someone who was removed has been listed again under another name either.
+- Look-alike letters from other alphabets are different letters. "Cal" with a Cyrillic "а" counts as another person. So does a name with one more mark, other than an accent, even if a font draws little or nothing for that.
+- The last look and the printed record name someone who is further in line, or who was removed, only for an objection to that arrangement or to a withdrawn one. So they leave out the search for someone who is passed over and also further in line, and a director can remove a closer relative who hasn't answered with no trace but in the history.
+- Someone who is removed and listed again counts as never reached, so attempts from before they were last reached can join their new search.
+- An attempt's note is accepted if it has only invisible characters.
+- Carrying out and passing over each send back all that the director was shown, and are refused past 32 MB. That's thousands of objections or attempts with the longest notes. A file repeats the objections from withdrawn arrangements, and the search for anyone passed over, on each open one. It opened with 60 MB of them, and not with 150 MB.
+- Each attempt saves that family's searches afresh. A search of 1,000 attempts with the longest notes, each with a time given, worked with no call over 0.1 s, but logging them in 17 s wrote 3 GB to the disk.
 
 ## What's proved
 Of the code that works out who decides, for every ranking and family:
@@ -79,12 +80,33 @@ Of someone who is waiting to be let in:
 - That the objections shown with a search have the right endings, come oldest first, include those made under an earlier listing of the same name, and include nobody else's.
 - The numbers and the time that a search is said to lack. It's proved that it lacks nothing just when the store would take it as complete, but both count its means in much the same way, so the plain model counts them too.
 - That the forms go by the screen's own time zone, and that each screen shows both of an attempt's times.
-- That an older book opens, that its blank or doubled names block no more than NOTES.md says and can be corrected, and that its records are as they were. src/older_book.tests, src/unsearched_book.tests, src/undated_book.tests, src/twinned_book.tests and src/overwritten_book.tests start on ones that the earlier code saved.
+- That an older book opens, that its blank or doubled names block no more than is said below and can be corrected, and that its records are as they were. src/older_book.tests, src/unsearched_book.tests, src/undated_book.tests, src/twinned_book.tests and src/overwritten_book.tests start on ones that the earlier code saved.
 - The "Suspended" and "Opposed" labels, and that a suspension is noted after a changed answer, reaching someone, a passing over, a correction, a removal, an equal relative or a new ranking. src/busy_day.tests compares the server with a plain model after each of several thousand random steps.
 - Refusing an edit, a removal, a withdrawal or an attempt from an out-of-date screen, and refusing to pass someone over twice, or early where their answer stands.
 - The other rules on dates, on one file for each death, and on the names of arrangements and kinds.
 - That the last look, and each look before passing someone over, opens at its top. Those tests need Chromium.
 - The words of a line of history or of a relationship, the desk, accounts, refusing visitors, races and crashes, and all that the page shows.
+
+## Older books
+This part concerns only a book that an earlier release saved. Such a book opens with its searches and records as they were, and gets the starting standard if it had none. Take a backup before you upgrade, since a release from before attempts could be given a time refuses a book in which this one has logged an attempt.
+
+### Objections that weren't kept
+- An objection that was replaced, or whose maker was removed, under a release that didn't keep earlier objections is in the history alone. Records that were already fixed have no earlier objections.
+- One left standing on an arrangement that such a release withdrew does show. If that release also removed its maker, it shows without their name, as ended by the withdrawal, even if the removal came first.
+
+### Blank and doubled names
+- A blank name still shows, can be corrected, and blocks no other change. A record can even rely on one, so correct it first. A director corrects an account's under People. An arrangement's can't be corrected once its wording is fixed, so withdraw it and add another.
+- Two relatives, open arrangements, kinds of relationship or files for one day may have names that are now the same, as "Bob" and "Bob ♥" are, or "?" and "??". Both show, and the pair blocks no change that leaves both names alone. But while two such relatives are listed, nothing in their file can be carried out, even if it looks ready, until one is removed or renamed.
+
+### "Can't be reached" as an answer
+- A saved "Can't be reached" counts for its own arrangement, even if that relative had since answered about something else, and doesn't count as reaching them. When they're next reached, it becomes "No answer yet" on each open arrangement. That's the only answer that changes without staff recording one.
+- It's marked "No search on record" on its arrangement and on any new record, unless a director has since passed them over there. A record that was already fixed has no such mark, and a new one leaves it out for someone further in line.
+
+### When someone was last reached
+- An attempt from before attempts could be given a time counts as made when it was logged.
+- An answer counts as reaching someone even if "Can't be reached" was saved over it.
+- Such an answer is found by the name in the history, and so is an attempt that reached them before attempts could be given a time. So those are missed if the relative has since been renamed, and may be taken for another relative's who has been given their old name. Failed attempts from before they were reached could then join a search, or later ones be kept out. It only matters in the week after that attempt or answer.
+- A search that's already saved stays as it is, even if an earlier release let the wrong attempts in or kept the right ones out.
 
 ## Reading the code
 Start with src/book.stet, which is what's saved, and src/entitlement.stet, which works out who decides. src/absences.stet says who counts as unreachable, and src/objections.stet gathers the objections. src/dating.stet checks an attempt's time, and src/contact.stet says whether it's from before the relative was last reached. src/state.stet and src/state_searches.stet have the rules for every change, src/state_specs.stet has the words that claims use for saved rows, and src/access.stet says who may do what. Most other files in src/ export what the screens in site/src/ call, and both sides use share/.
@@ -93,8 +115,6 @@ The page uses Stet's look, data table, sortable list, dialogs, menus, tabs, toas
 
 ## Putting it online
 Stet's pages are experimental, and `stet doc KNOWN.pages` lists their known bugs.
-
-Take a backup before you upgrade. A release from before attempts could be given a time refuses a book in which this one has logged an attempt. A new or upgraded book has the starting standard, which a director changes under Standard.
 
 For a hosting service, run `stet release --verify --target x86_64-linux-gnu` and then `stet deploy docker`, which adds a Dockerfile and out/backup. Ship everything in out/, and give it these settings. `stet doc DEPLOY BACKUPS` has the rest.
 - HOST=0.0.0.0 serves other machines, and PORT is 8080 by default. HOSTS lists the names that people call it by, separated by commas, such as notes.example.com or a router's nas.lan or nas.fritz.box. The server refuses any other, apart from an address or a local name such as localhost.
