@@ -16,7 +16,14 @@ To check a change, run `stet prove --thorough` and `stet test --thorough --scrip
 - Look-alike letters from other alphabets are different letters. "Cal" with a Cyrillic "а" counts as another person. So does a name with one more mark, other than an accent, even if a font draws little or nothing for that.
 - The last look and the printed record name someone who is further in line, or who was removed, only for an objection to that arrangement or to a withdrawn one. So they leave out the search for someone who is passed over and also further in line, and a director can remove a closer relative who hasn't answered with no trace but in the history.
 - Someone who is removed and listed again counts as never reached, so attempts from before they were last reached can join their new search.
+- Writing up an old attempt that reached someone empties their search, and any of its attempts that's over 168 hours old by then can't be logged again.
+- An attempt can't be marked as a mistake, so one call that two people write up counts twice.
 - An attempt's note is accepted if it has only invisible characters.
+- Changing the standard leaves no trace, so neither a record nor the history says what standard a search met.
+- The history doesn't keep a relative's earlier phone number, and if their name changes in the same save, it mentions only the name.
+- A record shows its times in the reader's time zone without naming it, so two printouts can disagree.
+- Two accounts can have the same name, which the history then shows for both, and an account can't be renamed unless its name is blank.
+- If a colleague withdraws the arrangement that an answer's form was opened from, the form closes and saves nothing, with no warning unless a note has been typed.
 - Carrying out and passing over each send back all that the director was shown, and are refused past 32 MB. That's thousands of objections or attempts with the longest notes. A file repeats the objections from withdrawn arrangements, and the search for anyone passed over, on each open one. It opened with 60 MB of them, and not with 150 MB.
 - Each attempt saves that family's searches afresh. A search of 1,000 attempts with the longest notes, each with a time given, worked with no call over 0.1 s, but logging them in 17 s wrote 3 GB to the disk.
 
