@@ -1,8 +1,6 @@
-import calls { Edit }
 import tasks
 import test_tabs { BrowserTab, css }
 import server/scenarios { wait }
-import ./arrangements
 import ./book { Person, Plan }
 import ./main { play }
 import ./office { day, Office }
@@ -159,17 +157,16 @@ test "an answer stays with the wording that it was given to" with scenarios {
     office = hales()
     (cremation, burial) = (Plan { title: "Cremation" }, Plan { title: "Burial" })
     late_consent = office.answering("Eve", :consents)
-    _ = office.ann.send(Server.arrangements.change(office.id, 0, Edit.of(cremation, burial)))
+    _ = office.ann.send(office.replanning(0, burial))
     expect office.ann.send(late_consent) fails e and e.code == "changed_elsewhere"
 
     expect office.file().arrangements[0].may_reword
     office.answer("Eve", :consents)
     expect not office.file().arrangements[0].may_reword
-    rewording = Edit.of(burial, each(cremation, Plan { ..burial, details: "At sea" }))
-    expect office.ann.send(Server.arrangements.change(office.id, 0, rewording)) fails e
+    rewording = office.replanning(0, each(cremation, Plan { ..burial, details: "At sea" }))
+    expect office.ann.send(rewording) fails e
       and e.message.starts_with("A relative has answered this as it's worded.")
-    dating = Edit.of(burial, Plan { ..burial, planned_for: day("2027-03-09") })
-    _ = office.ann.send(Server.arrangements.change(office.id, 0, dating))
+    _ = office.ann.send(office.replanning(0, Plan { ..burial, planned_for: day("2027-03-09") }))
     expect office.statuses() == [:ready]
   })
 }
@@ -178,12 +175,7 @@ test "only a director can rename someone who has answered" with scenarios {
   play(() => {
     office = hales()
     office.answer("Eve", :consents)
-    eve = office.relative("Eve")
-    renaming = Server.relatives.correct(office.id, eve.id, Edit.of(eve.person, Person {
-      ..eve.person,
-      name: "Ava",
-    }))
-
+    renaming = office.renaming("Eve", "Ava")
     expect office.ann.send(renaming) fails e
       and e.message == "Only a director can rename someone whose answer is on record."
     expect office.director.send(renaming).name == "Ava"
@@ -195,9 +187,7 @@ test "a relative who has been removed no longer counts, and can't answer" with s
     office = hales()
     office.answer("Eve", :consents)
     late = office.answering("Eve", :consents)
-    office.director.send(
-      Server.relatives.remove(office.id, Seen.of(office.relative("Eve")), "Divorced")
-    )
+    office.remove("Eve", "Divorced")
     expect office.ann.send(late) fails e
       and e.message == "That relative is no longer listed in this family."
     office.list([("Eve", "spouse")])

@@ -54,9 +54,8 @@ test "the same thing can only be asked again once it's been withdrawn" with scen
     expect tab.texts(css(".badge")) == ["Withdrawn"]
       and tab.has_text(css(".closed"), "Wrong cemetery")
 
-    dating =
-      Edit.of(Plan { title: "Burial" }, Plan { title: "Burial", planned_for: day("2027-03-05") })
-    expect office.ann.send(Server.arrangements.change(office.id, 0, dating)) fails e
+    dated = Plan { title: "Burial", planned_for: day("2027-03-05") }
+    expect office.ann.send(office.replanning(0, dated)) fails e
       and e.message == "Burial has been withdrawn."
     office.arrange("Burial")
   })
@@ -66,10 +65,7 @@ test "an arrangement that has changed isn't withdrawn from an old screen" with s
   play(() => {
     (office, burial) = (Office(), Plan { title: "Burial" })
     office.arrange("Burial")
-    _ = office.ann.send(Server.arrangements.change(office.id, 0, Edit.of(burial, Plan {
-      title: "Cremation",
-    })))
-
+    _ = office.ann.send(office.replanning(0, Plan { title: "Cremation" }))
     expect office.director.send(
       Server.arrangements.withdraw(office.id, 0, Seen.of(burial), "No")
     ) fails e and e.code == "changed_elsewhere"

@@ -9,7 +9,6 @@ import ./arrangements
 import ./book { Absence, EarlierObjection, Person, Plan, Standard }
 import ./carrying_out
 import ./desk
-import ./families
 import ./kinship { usual_ranking }
 import ./main { play }
 import ./office { day, deceased, moment, Office, utc }
@@ -53,7 +52,7 @@ test "the server agrees with a plain book" with scenarios {
   seed = each(0..32)
   play(() => {
     hales = Office()
-    mosses = Office { ..hales, id: hales.ann.send(Server.families.open(utc, deceased("Ida Moss"))) }
+    mosses = hales.another_file()
     var cases = [Case { office: hales }, Case { office: mosses }]
     var dice = random.new(seed), order = usual_order(), now = 0
     var standard = change_the_standard(edit dice, hales)
@@ -119,16 +118,15 @@ fn Case.change_a_relative(edit self, edit dice: Rng, order: [Text], is_director:
     return
   }
 
-  relative = @office.relative(name)
   if dice.below(3) == 0 {
-    removing = Server.relatives.remove(id, Seen.of(relative), "A mistake")
+    removing = Server.relatives.remove(id, Seen.of(@office.relative(name)), "A mistake")
     expect is_accepted(() => caller.send(removing)) == @model.remove(name, is_director)
     return
   }
 
   new_name = if dice.below(2) == 0 { name } else { pick(edit dice, names) }
-  change = Edit.of(relative.person, Person { name: new_name, kinship })
-  expect is_accepted(() => caller.send(Server.relatives.correct(id, relative.id, change)))
+  correcting = @office.correcting(name, it => { it = Person { name: new_name, kinship } })
+  expect is_accepted(() => caller.send(correcting))
     == @model.correct(order, name, new_name, kinship, is_director)
 }
 
@@ -152,7 +150,7 @@ fn Case.change_an_arrangement(edit self, edit dice: Rng) {
     expect is_accepted(() => @office.ann.send(withdrawing)) == @model.withdraw(number)
   } else {
     moved = Plan { ..plan, planned_for: day("2027-03-1{dice.below(10)}") }
-    moving = Server.arrangements.change(@office.id, number, Edit.of(plan, moved))
+    moving = @office.replanning(number, moved)
     expect is_accepted(() => @office.ann.send(moving)) == @model.is_open(number)
   }
 }

@@ -3,11 +3,9 @@ import test_tabs { css }
 import server/scenarios { becomes_true, kill, start }
 import ./arrangements
 import ./book { Person }
-import ./families
 import ./main { play }
 import ./office { deceased, Office, utc }
 import ./ranking { usual_order, with_first }
-import ./relatives
 
 // The widow has stepped aside, and two of three children consent. A brother objects too.
 fn authorized() -> Office {
@@ -88,17 +86,13 @@ test "nothing that happens later changes the record" with scenarios {
       expect director.send(late) fails e and e.message == "Cremation has already been carried out."
     }
 
-    (cal, eli) = (office.relative("Cal"), office.relative("Eli"))
     office.list([("Al", "agent")])
-    director.send(Server.relatives.remove(id, Seen.of(cal), "Not his son"))
-    _ = director.send(Server.relatives.correct(id, eli.id, Edit.of(eli.person, Person {
-      name: "Elias",
-      kinship: "niece",
-    })))
+    office.remove("Cal", "Not his son")
+    _ = director.send(office.correcting("Eli", it => {
+      it = Person { name: "Elias", kinship: "niece" }
+    }))
 
-    _ = director.send(
-      Server.families.correct(id, utc, Edit.of(fixed.deceased, deceased("Walt Hale")))
-    )
+    _ = director.send(office.correcting_file(deceased("Walt Hale")))
     director.send(Server.ranking.reorder(usual_order(), with_first("sibling")))
     _ = director.send(Server.ranking.rename("child", Edit.of("Adult child", "Child")))
     kill()

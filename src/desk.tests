@@ -3,7 +3,6 @@ import test_tabs { css }
 import server/scenarios
 import ./arrangements
 import ./book { Plan }
-import ./families
 import ./main { play }
 import ./office { day, deceased, Office, utc }
 
@@ -24,7 +23,7 @@ test "the desk lists what's open in every family, soonest first" with scenarios,
       Server.arrangements.withdraw(hales.id, 3, Seen.of(Plan { title: "Burial" }), "No")
     )
 
-    mosses = Office { ..hales, id: hales.ann.send(Server.families.open(utc, deceased("Ida Moss"))) }
+    mosses = hales.another_file()
     mosses.list([("Nia", "niece")])
     mosses.arrange("Burial", day("2027-02-28"))
     mosses.arrange("Flowers", day("2027-03-09"))

@@ -41,25 +41,20 @@ test "staff open a file and correct it, and its history says who did" with scena
 
 test "one death has one file, but a namesake has another" with scenarios {
   play(() => {
-    ann = Office().ann
+    office = Office()
     refusal = "There's already a file for Walter Hale, who died that day."
-    expect ann.send(Server.families.open(utc, deceased("walter  hale"))) fails e
+    expect office.another_file(deceased("walter  hale")) fails e and e.message == refusal
+    namesake = office.another_file(deceased("Walter Hale", "2026-01-01"))
+    expect office.ann.send(namesake.correcting_file(deceased("Walter Hale"))) fails e
       and e.message == refusal
-    namesake = deceased("Walter Hale", "2026-01-01")
-    id = ann.send(Server.families.open(utc, namesake))
-    expect ann.send(
-      Server.families.correct(id, utc, Edit.of(namesake, deceased("Walter Hale")))
-    ) fails e and e.message == refusal
   })
 }
 
 test "a correction doesn't undo a colleague's" with scenarios {
   play(() => {
-    (office, was) = (Office(), deceased("Walter Hale"))
-    _ = office.director.send(
-      Server.families.correct(office.id, utc, Edit.of(was, deceased("Walt Hale")))
-    )
-    late = Server.families.correct(office.id, utc, Edit.of(was, deceased("Wally Hale")))
+    office = Office()
+    late = office.correcting_file(deceased("Wally Hale"))
+    _ = office.director.send(office.correcting_file(deceased("Walt Hale")))
     expect office.ann.send(late) fails e and e.code == "changed_elsewhere"
     expect office.file().deceased.name == "Walt Hale"
   })
@@ -68,9 +63,8 @@ test "a correction doesn't undo a colleague's" with scenarios {
 test "a correction can't move the death into the future" with scenarios {
   play(() => {
     office = Office()
-    change =
-      Edit.of(deceased("Walter Hale"), deceased("Walter Hale", each("2027-03-02", "9999-12-31")))
-    expect office.ann.send(Server.families.correct(office.id, utc, change)) fails e
+    later = deceased("Walter Hale", each("2027-03-02", "9999-12-31"))
+    expect office.ann.send(office.correcting_file(later)) fails e
       and e.message == "The date of death can't be in the future."
   })
 }
@@ -87,10 +81,10 @@ test "once a relative has answered, only a director can change who has died" wit
     (office, walter) = (asked_about_cremation(), deceased("Walter Hale"))
     office.answer("Eve", :consents)
     noted = Deceased { ..walter, notes: "A veteran" }
-    _ = office.ann.send(Server.families.correct(office.id, utc, Edit.of(walter, noted)))
+    _ = office.ann.send(office.correcting_file(noted))
 
     other = each(deceased("Ida Moss"), deceased("Walter Hale", "2027-01-05"))
-    changing = Server.families.correct(office.id, utc, Edit.of(noted, other))
+    changing = office.correcting_file(other)
     expect office.ann.send(changing) fails e
       and e.message == "Only a director can change who has died, once an answer is on record."
     expect office.director.send(changing) == other and office.statuses() == [:ready]
@@ -101,30 +95,28 @@ test "once an attempt is logged, only a director can change who has died" with s
   play(() => {
     (office, walt) = (Office(), deceased("Walt Hale"))
     office.list([("Eve", "spouse")])
-    _ = office.ann.send(
-      Server.families.correct(office.id, utc, Edit.of(deceased("Walter Hale"), walt))
-    )
+    _ = office.ann.send(office.correcting_file(walt))
     if each(true, false) { office.reach("Eve") } else { office.miss("Eve") }
     if each(false, true) { office.remove("Eve") }
     for other in [deceased("Ida Moss"), deceased("Walt Hale", "2027-01-05")] {
-      expect office.ann.send(Server.families.correct(office.id, utc, Edit.of(walt, other))) fails e
+      expect office.ann.send(office.correcting_file(other)) fails e
         and e.message
           == "Only a director can change who has died, once an attempt to reach a relative is logged."
     }
 
     noted = Deceased { ..walt, notes: "A veteran" }
-    expect office.ann.send(Server.families.correct(office.id, utc, Edit.of(walt, noted))) == noted
+    expect office.ann.send(office.correcting_file(noted)) == noted
     ida = Deceased { ..deceased("Ida Moss", "2027-01-05"), notes: "A nurse" }
-    expect office.director.send(Server.families.correct(office.id, utc, Edit.of(noted, ida))) == ida
+    expect office.director.send(office.correcting_file(ida)) == ida
   })
 }
 
 test "an answer from an old screen doesn't land on someone else's death" with scenarios {
   play(() => {
-    (office, walter) = (asked_about_cremation(), deceased("Walter Hale"))
+    office = asked_about_cremation()
     late_consent = office.answering("Eve", :consents)
     other = each(deceased("Ida Moss"), deceased("Walter Hale", "2027-01-05"))
-    _ = office.ann.send(Server.families.correct(office.id, utc, Edit.of(walter, other)))
+    _ = office.ann.send(office.correcting_file(other))
     expect office.ann.send(late_consent) fails e and e.code == "changed_elsewhere"
   })
 }

@@ -2,14 +2,12 @@ import calls { Edit }
 import test_tabs { css, open_tab }
 import server/scenarios { anonymous }
 import ./account
-import ./arrangements
 import ./book { Person, Plan }
 import ./families
 import ./main { play }
 import ./office { deceased, Office, utc }
 import ./people
 import ./ranking
-import ./relatives
 
 // Every call that sets a name.
 type Call =
@@ -25,23 +23,14 @@ type Call =
   | join
 
 fn give_name(office: Office, call: Call, name: Str) {
-  Office { director, id, .. } = office
+  director = office.director
   match call {
     :open_file => _ = director.send(Server.families.open(utc, deceased(name, "2027-02-01")))
-    :correct_file => _ = director.send(
-      Server.families.correct(id, utc, Edit.of(office.file().deceased, deceased(name)))
-    )
+    :correct_file => _ = director.send(office.correcting_file(deceased(name)))
     :add_relative => office.list([(name, "child")])
-    :correct_relative => {
-      eve = office.relative("Eve")
-      change = Edit.of(eve.person, Person { ..eve.person, name })
-      _ = director.send(Server.relatives.correct(id, eve.id, change))
-    }
+    :correct_relative => _ = director.send(office.renaming("Eve", name))
     :add_arrangement => office.arrange(name)
-    :change_arrangement => {
-      change = Edit.of(Plan { title: "Cremation" }, Plan { title: name })
-      _ = director.send(Server.arrangements.change(id, 0, change))
-    }
+    :change_arrangement => _ = director.send(office.replanning(0, Plan { title: name }))
     :add_kinship => director.send(Server.ranking.add(name))
     :rename_kinship => _ = director.send(Server.ranking.rename("parent", Edit.of("Parent", name)))
     :invite => director.send(Server.people.invite(name, "bo@example.com", :staff))

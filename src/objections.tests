@@ -5,7 +5,6 @@ import server/scenarios { becomes_true, kill, start, wait }
 import ../share/consent { Stance }
 import ./arrangements
 import ./carrying_out
-import ./families
 import ./main { play }
 import ./office { deceased, Office, utc }
 import ./ranking
@@ -135,11 +134,7 @@ test "an objection to something withdrawn shows throughout that family, and no o
     with scenarios {
   play(() => {
     office = opposed()
-    mosses = Office {
-      ..office,
-      id: office.ann.send(Server.families.open(utc, deceased("Ida Moss"))),
-    }
-
+    mosses = office.another_file()
     mosses.arrange("Cremation")
     office.withdraw(0, "Start again")
     office.arrange("Direct cremation")

@@ -47,6 +47,11 @@ pub fn Office.new() -> Office {
   Office { director: signed_in("admin"), ann, id }
 }
 
+// The same staff, with a second file open.
+pub fn Office.another_file(self, whose: Deceased = deceased("Ida Moss")) -> Office {
+  Office { ..self, id: @ann.send(Server.families.open(utc, whose)) }
+}
+
 pub const mary = "Mary Hale"
 
 // Two of three children consent to a cremation, and the widow hasn't answered.
@@ -79,10 +84,24 @@ fn Office.member(self, name: Str) -> Member {
 
 pub fn Office.relative(self, name: Str) -> Relative { @member(name).relative }
 
+// These four calls are from a screen that's up to date at this moment.
+pub fn Office.correcting_file(self, wanted: Deceased) -> ExportCall<Deceased> {
+  Server.families.correct(@id, utc, Edit.of(@file().deceased, wanted))
+}
+
+pub fn Office.correcting(self, name: Str, change: fn(edit Person)) -> ExportCall<Person> {
+  relative = @relative(name)
+  var person = copy relative.person
+  change(edit person)
+  Server.relatives.correct(@id, relative.id, Edit.of(relative.person, person))
+}
+
 pub fn Office.renaming(self, was: Str, name: Str) -> ExportCall<Person> {
-  relative = @relative(was)
-  change = Edit.of(relative.person, Person { ..relative.person, name })
-  Server.relatives.correct(@id, relative.id, change)
+  @correcting(was, it => { it.name = name })
+}
+
+pub fn Office.replanning(self, number: Int, wanted: Plan) -> ExportCall<Plan> {
+  Server.arrangements.change(@id, number, Edit.of(@file().arrangements[number].plan, wanted))
 }
 
 pub fn Office.remove(self, name: Str, reason: Str = "A mistake") {

@@ -9,16 +9,13 @@ import calls { Edit }
 import test_tabs { css }
 import server/scenarios { wait }
 import ./account { signed_in }
-import ./arrangements
 import ./book { Deceased, Person, Plan }
 import ./carrying_out
 import ./desk
-import ./families
 import ./main { play_with }
 import ./office { day, Office, utc }
 import ./people
 import ./ranking
-import ./relatives
 
 const journal: [u8] = embed "older_book.journal"
 const blank = "\u{200b}"
@@ -62,17 +59,10 @@ test "what was left standing on something withdrawn shows, but not on a record a
 test "a blank name that's already saved blocks no other change" with scenarios {
   play(() => {
     office = file_of(blank)
-    Office { ann, director, id } = office
-    (deceased, relative) = (office.file().deceased, office.relative(blank))
-    _ = ann.send(Server.families.correct(id, utc, Edit.of(deceased, Deceased {
-      ..deceased,
-      notes: "A veteran",
-    })))
-
-    with_phone = Person { ..relative.person, contact: "555 0100" }
-    _ = ann.send(Server.relatives.correct(id, relative.id, Edit.of(relative.person, with_phone)))
-    dated = Plan { title: blank, planned_for: day("2027-03-05") }
-    _ = ann.send(Server.arrangements.change(id, 0, Edit.of(Plan { title: blank }, dated)))
+    Office { ann, director, .. } = office
+    _ = ann.send(office.correcting_file(Deceased { ..office.file().deceased, notes: "A veteran" }))
+    _ = ann.send(office.correcting(blank, it => { it.contact = "555 0100" }))
+    _ = ann.send(office.replanning(0, Plan { title: blank, planned_for: day("2027-03-05") }))
     office.list([("Sam", "sibling")])
     office.arrange("Ashes")
     office.answer(blank, :objects, [2])
@@ -88,22 +78,12 @@ test "a blank name that's already saved blocks no other change" with scenarios {
 test "it can be corrected, though not to another blank one" with scenarios {
   play(() => {
     office = file_of(blank)
-    Office { director, id, .. } = office
-    (deceased, relative) = (office.file().deceased, office.relative(blank))
-    kind = copy office.file().ranking[8]
+    (director, kind) = (copy office.director, copy office.file().ranking[8])
     name = each("Ida", "?")
     for reply in [
-      director.post_call(Server.families.correct(id, utc, Edit.of(deceased, Deceased {
-        ..deceased,
-        name,
-      }))),
-      director.post_call(Server.relatives.correct(id, relative.id, Edit.of(relative.person, Person {
-        ..relative.person,
-        name,
-      }))),
-      director.post_call(
-        Server.arrangements.change(id, 1, Edit.of(Plan { title: "\u{2800}" }, Plan { title: name }))
-      ),
+      director.post_call(office.correcting_file(Deceased { ..office.file().deceased, name })),
+      director.post_call(office.renaming(blank, name)),
+      director.post_call(office.replanning(1, Plan { title: name })),
       director.post_call(Server.ranking.rename(kind.id, Edit.of(kind.name, name))),
     ] {
       expect reply.status() == if name == "Ida" { 200 } else { 400 }

@@ -3,7 +3,6 @@ import tasks
 import test_tabs { BrowserTab, css }
 import server/scenarios { becomes_true, kill, start, wait }
 import ../share/consent { Stance }
-import ./arrangements
 import ./book { Plan, Standard }
 import ./desk
 import ./main { play }
@@ -109,14 +108,12 @@ test "passing over early takes one attempt, covers one arrangement and fixes its
 
     viewing = Plan { title: "Viewing" }
     for plan in [Plan { title: "Burial" }, Plan { ..viewing, details: "Open casket" }] {
-      expect office.ann.send(
-        Server.arrangements.change(office.id, 2, Edit.of(viewing, plan))
-      ) fails e
+      expect office.ann.send(office.replanning(2, plan)) fails e
         and e.message.starts_with("A relative was passed over early for this as it's worded.")
     }
 
     dated = Plan { ..viewing, planned_for: day("2027-03-09") }
-    _ = office.ann.send(Server.arrangements.change(office.id, 2, Edit.of(viewing, dated)))
+    _ = office.ann.send(office.replanning(2, dated))
     expect not office.file().arrangements[2].may_reword
   })
 }
@@ -188,7 +185,7 @@ test "passing over early doesn't land on what has been reworded or withdrawn" wi
     office.miss(mary)
     (stale, viewing) = (office.passing_over_early(mary, 1), Plan { title: "Viewing" })
     plan = each(Plan { title: "Embalming" }, Plan { ..viewing, details: "Open casket" })
-    _ = office.ann.send(Server.arrangements.change(office.id, 1, Edit.of(viewing, plan)))
+    _ = office.ann.send(office.replanning(1, plan))
     expect office.director.send(stale) fails e and e.code == "changed_elsewhere"
     office.withdraw(1)
     expect office.pass_over_early(mary, 1) fails e and e.message.ends_with("has been withdrawn.")

@@ -37,10 +37,8 @@ test "nobody is listed twice, however their name is typed" with scenarios {
     twin = Person { name: each(" jose  o’hale ray", "JOSÉ OHALE-RAY."), kinship: "agent" }
     expect office.ann.send(Server.relatives.add(office.id, twin)) fails e
       and e.message.starts_with("José O'Hale-Ray is already listed")
-    sam = office.relative("Sam")
-    expect office.ann.send(
-      Server.relatives.correct(office.id, sam.id, Edit.of(sam.person, twin))
-    ) fails e and e.message.starts_with("José O'Hale-Ray is already listed")
+    expect office.ann.send(office.correcting("Sam", it => { it = twin })) fails e
+      and e.message.starts_with("José O'Hale-Ray is already listed")
   })
 }
 
@@ -154,8 +152,7 @@ test "a relative who has turned out to be closer isn't removed from an old scree
     office = Office()
     office.list([("Eve", "spouse")])
     eve = office.relative("Eve")
-    as_agent = Edit.of(eve.person, Person { ..eve.person, other_kinship: "agent" })
-    _ = office.ann.send(Server.relatives.correct(office.id, eve.id, as_agent))
+    _ = office.ann.send(office.correcting("Eve", it => { it.other_kinship = "agent" }))
     expect office.director.send(
       Server.relatives.remove(office.id, Seen.of(eve), "Divorced")
     ) fails e and e.code == "changed_elsewhere"
@@ -166,12 +163,9 @@ test "a correction from an old screen doesn't move a closer relative back down" 
   play(() => {
     office = Office()
     office.list([("Nia", "niece")])
-    nia = office.relative("Nia")
-    as_agent = Edit.of(nia.person, Person { ..nia.person, other_kinship: "agent" })
-    _ = office.director.send(Server.relatives.correct(office.id, nia.id, as_agent))
-    with_phone = Edit.of(nia.person, Person { ..nia.person, contact: "555 0100" })
-    expect office.ann.send(Server.relatives.correct(office.id, nia.id, with_phone)) fails e
-      and e.code == "changed_elsewhere"
+    late = office.correcting("Nia", it => { it.contact = "555 0100" })
+    _ = office.director.send(office.correcting("Nia", it => { it.other_kinship = "agent" }))
+    expect office.ann.send(late) fails e and e.code == "changed_elsewhere"
   })
 }
 
@@ -183,9 +177,7 @@ test "only a director can take a relative's say by moving them down" with scenar
     office.answer("Cal", :consents)
     if each(true, false) { office.answer("Eve", :objects) }
 
-    eve = office.relative("Eve")
-    as_niece = Edit.of(eve.person, Person { name: "Eve", kinship: "niece" })
-    moving = Server.relatives.correct(office.id, eve.id, as_niece)
+    moving = office.correcting("Eve", it => { it.kinship = "niece" })
     expect office.ann.send(moving) fails e
       and e.message == "Only a director can move a relative further down the ranking."
     _ = office.director.send(moving)
@@ -198,9 +190,8 @@ test "staff can drop a relative's second relationship, unless it's the closer on
     office = Office()
     nia = Person { name: "Nia", kinship: "niece", other_kinship: "agent" }
     office.ann.send(Server.relatives.add(office.id, nia))
-    (id, kinship) = (office.relative("Nia").id, each("agent", "niece"))
-    dropping =
-      Server.relatives.correct(office.id, id, Edit.of(nia, Person { name: "Nia", kinship }))
+    kinship = each("agent", "niece")
+    dropping = office.correcting("Nia", it => { it = Person { name: "Nia", kinship } })
     if kinship == "agent" {
       expect office.ann.send(dropping).other_kinship is none
     } else {

@@ -112,16 +112,10 @@ test "a newcomer is compared with those who decide each arrangement" with scenar
 test "any other change that takes the majority away suspends it too" with scenarios {
   play(() => {
     office = authorized_by_brother()
-    (id, nia) = (office.id, office.relative("Nia"))
-    as_agent = Edit.of(nia.person, Person { ..nia.person, other_kinship: "agent" })
     match each(0..4) {
       0 => office.list([("Sue", "sibling")])
-      1 => {
-        _ = office.ann.send(Server.relatives.correct(id, nia.id, as_agent))
-      }
-      2 => office.director.send(
-        Server.relatives.remove(id, Seen.of(office.relative("Sam")), "A friend")
-      )
+      1 => _ = office.ann.send(office.correcting("Nia", it => { it.other_kinship = "agent" }))
+      2 => office.remove("Sam", "A friend")
       else => office.director.send(Server.ranking.reorder(usual_order(), with_first("niece")))
     }
 

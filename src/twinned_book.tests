@@ -6,13 +6,10 @@
 import calls { Edit }
 import test_tabs { css }
 import server/scenarios
-import ./arrangements
 import ./book { Deceased, Person, Plan }
-import ./families
 import ./office { day, mary, utc }
 import ./older_book { file_of, play_on }
 import ./ranking
-import ./relatives
 
 const journal: [u8] = embed "twinned_book.journal"
 const twin = "Cal\u{2800}"
@@ -34,23 +31,19 @@ test "a pair blocks no change that leaves both names alone" with scenarios {
   play(() => {
     office = file_of("Walter Hale")
     for name in ["Cal", twin] {
-      relative = office.relative(name)
-      change = Edit.of(relative.person, Person { ..relative.person, contact: "555 0100" })
-      _ = office.ann.send(Server.relatives.correct(office.id, relative.id, change))
+      _ = office.ann.send(office.correcting(name, it => { it.contact = "555 0100" }))
       expect office.relative(name).person.contact == "555 0100"
     }
 
     for (number, title) in [(2, "Flowers"), (3, "Flowers ♥")] {
       dated = Plan { title, details: "Lilies", planned_for: day("2027-03-05") }
-      change = Edit.of(Plan { title }, dated)
-      expect office.ann.send(Server.arrangements.change(office.id, number, change)) == dated
+      expect office.ann.send(office.replanning(number, dated)) == dated
     }
 
     for name in ["Ida Moss", "Ida Moss ✝"] {
       mosses = file_of(name)
-      was = mosses.file().deceased
-      noted = Deceased { ..was, notes: "A nurse" }
-      expect mosses.ann.send(Server.families.correct(mosses.id, utc, Edit.of(was, noted))) == noted
+      noted = Deceased { ..mosses.file().deceased, notes: "A nurse" }
+      expect mosses.ann.send(mosses.correcting_file(noted)) == noted
     }
 
     expect office.director.send(Server.ranking.rename("parent", Edit.of("Parent", "Parent")))
@@ -64,11 +57,9 @@ test "neither of a pair can be renamed to a third spelling" with scenarios {
     (director, ida) = (copy office.director, mosses.file().deceased)
     expect director.send(office.renaming(twin, "Cal+")) fails e
       and e.message.starts_with("Cal is already listed")
-    flowers = Edit.of(Plan { title: "Flowers ♥" }, Plan { title: "Flowers+" })
-    expect director.send(Server.arrangements.change(office.id, 3, flowers)) fails e
+    expect director.send(office.replanning(3, Plan { title: "Flowers+" })) fails e
       and e.message == "This family is already being asked about Flowers."
-    renamed = Edit.of(ida, Deceased { ..ida, name: "Ida Moss+" })
-    expect director.send(Server.families.correct(mosses.id, utc, renamed)) fails e
+    expect director.send(mosses.correcting_file(Deceased { ..ida, name: "Ida Moss+" })) fails e
       and e.message == "There's already a file for Ida Moss, who died that day."
     expect director.send(Server.ranking.rename("parent", Edit.of("Parent", "Parent♥"))) fails e
       and e.message == "That kind of relationship is already ranked."
