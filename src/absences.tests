@@ -1,21 +1,10 @@
-import test_tabs { css }
+import test_tabs
 import server/scenarios { kill, start, wait }
 import ../share/means { Means }
 import ./carrying_out
 import ./main { play }
 import ./office { awaiting_mary, mary, Office }
-
-// What the card, the last look and the record each say under "Passed over". This carries it out.
-pub fn passed_over_on_each_screen(office: Office, title: Str) -> List<Text> {
-  tab = office.directors_tab()
-  on_card = tab.texts(css("[aria-label='{title}'] .passed-over li > div"))
-  tab.click("Carry out {title}")
-  expect tab.texts(css("dialog .passed-over li > div")) == on_card
-  tab.click("Mark as carried out")
-  tab.click("Record of {title}")
-  expect tab.texts(css(".record .passed-over li > div")) == on_card
-  on_card
-}
+import ./screens { passed_over_on_each_screen }
 
 test "the card, the last look and the record give the search, the reason and the director"
     with scenarios, test_tabs {

@@ -7,9 +7,9 @@ import ./arrangements
 import ./book { Person, Plan, Standard }
 import ./families
 import ./main { play }
-import ./office { deceased, Office, utc }
+import ./office { deceased, usual_order, utc, widowed }
 import ./people { invited }
-import ./ranking { usual_order }
+import ./ranking
 import ./relatives
 import ./standard
 
@@ -46,9 +46,7 @@ test "only a director can tell what someone's email address is" with scenarios {
 test "an outsider can't tell what a relative said" with scenarios {
   set_time_limit(5m)
   two_worlds.run(play, worlds => {
-    (office, outsiders) = (Office(), [joined("mal"), anonymous()])
-    office.list([("Eve", "spouse")])
-    office.arrange("Cremation")
+    (office, outsiders) = (widowed(), [joined("mal"), anonymous()])
     (consenting, objecting) =
       (office.answering("Eve", :consents), office.answering("Eve", :objects))
     attempts = [consenting, office.marking(), Server.ranking.reorder(usual_order(), usual_order())]
@@ -85,9 +83,7 @@ fn changing_the_standard() -> ExportCall<Standard> {
 
 test "an outsider who knows every id still can't change a file" with scenarios {
   play(() => {
-    (office, stranger) = (Office(), joined("mal"))
-    office.list([("Eve", "spouse")])
-    office.arrange("Cremation")
+    (office, stranger) = (widowed(), joined("mal"))
     office.answer("Eve", :consents)
     for attempt in [
       Server.relatives.add(office.id, Person { name: "Mal", kinship: "agent" }),

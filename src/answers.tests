@@ -1,7 +1,7 @@
 import tasks
 import test_tabs { BrowserTab, css }
 import server/scenarios { wait }
-import ./book { Person, Plan }
+import ./book { Plan }
 import ./main { play }
 import ./office { day, Office }
 

@@ -1,6 +1,6 @@
 // Makes a long run of random calls about two families. After each, the server has to agree with
 // the plain model, both on whether it was accepted and on how every arrangement stands.
-import calls { Edit, Seen }
+import calls { Seen }
 import random { Rng }
 import server/scenarios { kill, start, TestClient, wait }
 import ../share/consent { Stance, Voice }
@@ -11,9 +11,9 @@ import ./carrying_out
 import ./desk
 import ./kinship { usual_ranking }
 import ./main { play }
-import ./office { day, deceased, moment, Office, utc }
+import ./office { day, moment, Office, usual_order }
 import ./plain_book { Item, Outcome, PlainFile, PlainStandard }
-import ./ranking { usual_order }
+import ./ranking
 import ./relatives
 import ./standing { Standing }
 

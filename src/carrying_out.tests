@@ -4,8 +4,8 @@ import server/scenarios { becomes_true, kill, start }
 import ./arrangements
 import ./book { Person }
 import ./main { play }
-import ./office { deceased, Office, utc }
-import ./ranking { usual_order, with_first }
+import ./office { deceased, Office, usual_order, with_first }
+import ./ranking
 
 // The widow has stepped aside, and two of three children consent. A brother objects too.
 fn authorized() -> Office {

@@ -1,7 +1,6 @@
-import tasks
 import server/scenarios { kill, start }
 import ./main { play }
-import ./office { awaiting_mary, mary, wait_until }
+import ./office { awaiting_mary, mary, race, wait_until }
 
 test "a failed attempt from before she was last reached goes in the history alone" with scenarios {
   play(() => {
@@ -55,15 +54,11 @@ test "reaching someone else, or her under an earlier listing, keeps nothing out"
 test "it's left out whichever of the two is logged first" with scenarios {
   play(() => {
     office = awaiting_mary()
-    racers = [
-      office.logging(mary, :phone, made: "02-27T12:00"),
-      office.logging(mary, :visit, was_reached: true, made: "02-28T12:00"),
-    ]
-    (first, lines) = (each(0, 1), office.history().size)
-    simulate(only: [], () => {
-      _ = tasks.map_index(2, i => office.ann.post_call(racers[(first + i) % 2]))
-    })
-
+    lines = office.history().size
+    race([
+      (office.ann, office.logging(mary, :phone, made: "02-27T12:00")),
+      (office.ann, office.logging(mary, :visit, was_reached: true, made: "02-28T12:00")),
+    ])
     expect office.history().size == lines + 2 and office.search(mary) is none
   })
 }

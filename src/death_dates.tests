@@ -1,20 +1,12 @@
 // A date of death can't be after today, by the sender's screen. The scenes start on Monday,
 // March 1.
-import test_tabs { BrowserTab, css, open_blank_tab }
+import test_tabs { BrowserTab, css }
 import server/scenarios { wait }
-import ./account { sign_in_by_form }
 import ./main { play }
 import ./office { day, moment, Office, wait_until }
+import ./screens { screen_in }
 
 const in_future = "The date of death can't be in the future."
-
-fn screen_in(zone: Str, user: Str) -> BrowserTab {
-  tab = open_blank_tab(browser: "{user} in {zone}")
-  tab.set_time_zone(zone)
-  tab.visit("/")
-  sign_in_by_form(tab, user, "a-password")
-  tab
-}
 
 // Sends the form that's open, and says whether it was accepted. Only the date may be refused.
 fn is_accepted(tab: BrowserTab, button: Str) -> Bool {

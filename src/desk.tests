@@ -4,7 +4,7 @@ import server/scenarios
 import ./arrangements
 import ./book { Plan }
 import ./main { play }
-import ./office { day, deceased, Office, utc }
+import ./office { day, Office }
 
 test "the desk lists what's open in every family, soonest first" with scenarios, test_tabs {
   play(() => {

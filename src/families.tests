@@ -2,7 +2,7 @@ import test_tabs { css, open_tab }
 import server/scenarios { anonymous, becomes_true }
 import ./account { join_by_form, signed_in }
 import ./main { play }
-import ./office { deceased, Office, utc }
+import ./office { deceased, Office, widowed }
 
 test "someone who joins sees the book only once a director lets them in" with scenarios, test_tabs {
   play(() => {
@@ -69,16 +69,9 @@ test "a correction can't move the death into the future" with scenarios {
   })
 }
 
-fn asked_about_cremation() -> Office {
-  office = Office()
-  office.list([("Eve", "spouse")])
-  office.arrange("Cremation")
-  office
-}
-
 test "once a relative has answered, only a director can change who has died" with scenarios {
   play(() => {
-    (office, walter) = (asked_about_cremation(), deceased("Walter Hale"))
+    (office, walter) = (widowed(), deceased("Walter Hale"))
     office.answer("Eve", :consents)
     noted = Deceased { ..walter, notes: "A veteran" }
     _ = office.ann.send(office.correcting_file(noted))
@@ -113,7 +106,7 @@ test "once an attempt is logged, only a director can change who has died" with s
 
 test "an answer from an old screen doesn't land on someone else's death" with scenarios {
   play(() => {
-    office = asked_about_cremation()
+    office = widowed()
     late_consent = office.answering("Eve", :consents)
     other = each(deceased("Ida Moss"), deceased("Walter Hale", "2027-01-05"))
     _ = office.ann.send(office.correcting_file(other))

@@ -1,11 +1,11 @@
 import calls { Edit }
-import test_tabs { css, open_tab }
+import test_tabs { css }
 import server/scenarios { anonymous }
 import ./account
-import ./book { Person, Plan }
+import ./book { Plan }
 import ./families
 import ./main { play }
-import ./office { deceased, Office, utc }
+import ./office { deceased, Office, utc, widowed }
 import ./people
 import ./ranking
 
@@ -39,13 +39,6 @@ fn give_name(office: Office, call: Call, name: Str) {
 }
 
 const refusal = "A name needs at least one visible letter or digit."
-
-fn widowed() -> Office {
-  office = Office()
-  office.list([("Eve", "spouse")])
-  office.arrange("Cremation")
-  office
-}
 
 test "a name with no visible letter or digit is refused everywhere" with scenarios {
   play(() => {

@@ -1,12 +1,11 @@
 import calls { Edit, Seen }
-import tasks
 import test_tabs { css }
 import server/scenarios { becomes_true, kill, start, wait }
 import ../share/consent { Stance }
 import ./arrangements
 import ./carrying_out
 import ./main { play }
-import ./office { deceased, Office, utc }
+import ./office { Office, race }
 import ./ranking
 
 // The widow objects to the cremation, and the son consents.
@@ -210,12 +209,7 @@ test "if it's carried out as another is withdrawn, it's either first or refused"
     office = with_viewing()
     viewing = Seen.of(office.file().arrangements[1].plan)
     withdrawing = Server.arrangements.withdraw(office.id, 1, viewing, "Not wanted")
-    racers = [(office.director, office.marking()), (office.ann, withdrawing)]
-    first = each(0, 1)
-    simulate(only: [], () => {
-      _ = tasks.map_index(2, i => racers[(first + i) % 2].0.post_call(racers[(first + i) % 2].1))
-    })
-
+    race([(office.director, office.marking()), (office.ann, withdrawing)])
     expect office.history()[0].starts_with("Withdrew Viewing")
     was_in_time = office.history()[1].starts_with("Marked Cremation")
     expect (office.statuses()[0], lines(office).size)

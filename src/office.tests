@@ -1,5 +1,7 @@
 // What the scenes share: a funeral home with a director, a clerk named Ann, and Walter Hale's file.
+// Their steps on the page are in screens.tests. account.tests and people.tests make other users.
 import calls { Edit, ExportCall, Seen }
+import tasks
 import test_tabs { BrowserTab }
 import time
 import server/scenarios { TestClient, wait }
@@ -16,6 +18,7 @@ import ./dossier { Dossier }
 import ./families
 import ./file { File, Member, SearchReport }
 import ./history
+import ./kinship { usual_ranking }
 import ./passing_over { EarlyCase }
 import ./people { invited }
 import ./relatives
@@ -41,6 +44,11 @@ pub fn deceased(name: Str, died_on: Str = "2027-02-26") -> Deceased {
   Deceased { name, died_on: day(died_on) }
 }
 
+pub fn usual_order() -> List<Text> { usual_ranking.map(kinship => kinship.id) }
+
+// The usual order, with one kind moved to the top.
+pub fn with_first(id: Text) -> List<Text> { usual_order().sorted_by(other => other != id) }
+
 pub fn Office.new() -> Office {
   (ann, _) = invited("ann")
   id = ann.send(Server.families.open(utc, deceased("Walter Hale")))
@@ -52,7 +60,16 @@ pub fn Office.another_file(self, whose: Deceased = deceased("Ida Moss")) -> Offi
   Office { ..self, id: @ann.send(Server.families.open(utc, whose)) }
 }
 
+// The widow, Eve, hasn't answered about a cremation.
+pub fn widowed() -> Office {
+  office = Office()
+  office.list([("Eve", "spouse")])
+  office.arrange("Cremation")
+  office
+}
+
 pub const mary = "Mary Hale"
+pub const too_soon = "The search for Mary Hale doesn't meet the standard yet."
 
 // Two of three children consent to a cremation, and the widow hasn't answered.
 pub fn awaiting_mary() -> Office {
@@ -227,4 +244,15 @@ pub fn Office.statuses(self) -> List<Status> { @file().arrangements.map(item => 
 // moment.
 pub fn Office.marking(self, number: Int = 0) -> ExportCall<()> {
   Server.carrying_out.mark(@id, Seen.of(@file().arrangements[number]), "")
+}
+
+// Sends two calls at once, each from its own caller. The scene is played with each starting first.
+pub fn race(racers: [(TestClient, ExportCall<()>)]) {
+  first = each(0, 1)
+  simulate(only: [], () => {
+    _ = tasks.map_index(2, i => {
+      (caller, call) = racers[(first + i) % 2]
+      caller.post_call(call)
+    })
+  })
 }

@@ -9,11 +9,11 @@ import calls { Edit }
 import test_tabs { css }
 import server/scenarios { wait }
 import ./account { signed_in }
-import ./book { Deceased, Person, Plan }
+import ./book { Deceased, Plan }
 import ./carrying_out
 import ./desk
 import ./main { play_with }
-import ./office { day, Office, utc }
+import ./office { day, Office }
 import ./people
 import ./ranking
 

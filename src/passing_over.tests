@@ -1,15 +1,11 @@
-import calls { Edit }
-import tasks
 import test_tabs { BrowserTab, css }
 import server/scenarios { becomes_true, kill, start, wait }
 import ../share/consent { Stance }
 import ./book { Plan, Standard }
 import ./desk
 import ./main { play }
-import ./office { awaiting_mary, day, mary }
-import ./ranking { usual_order }
-
-const too_soon = "The search for Mary Hale doesn't meet the standard yet."
+import ./office { awaiting_mary, day, mary, race, too_soon, usual_order }
+import ./ranking
 
 test "it takes a director, and a complete search, which waiting doesn't make" with scenarios {
   play(() => {
@@ -209,15 +205,10 @@ test "if she's reached just as she's passed over, she keeps her say" with scenar
   play(() => {
     office = awaiting_mary()
     office.search_fully(mary)
-    racers = [
+    race([
       (office.director, each(office.passing_over(mary), office.passing_over_early(mary))),
       (office.ann, office.logging(mary, :phone, was_reached: true)),
-    ]
-    first = each(0, 1)
-    simulate(only: [], () => {
-      _ = tasks.map_index(2, i => racers[(first + i) % 2].0.post_call(racers[(first + i) % 2].1))
-    })
-
+    ])
     was_in_time = office.history()[1].starts_with("Passed over")
     expect office.history()[0].starts_with("Reached") and office.deciding() == [mary]
     expect office.statuses() == [if was_in_time { :suspended } else { :awaiting }]

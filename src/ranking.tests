@@ -1,20 +1,9 @@
-import test_tabs { BrowserTab, css }
+import test_tabs { css }
 import server/scenarios
 import ./kinship { usual_ranking }
 import ./main { play }
-import ./office { Office }
-
-pub fn usual_order() -> List<Text> { usual_ranking.map(kinship => kinship.id) }
-
-// The usual order, with one kind moved to the top.
-pub fn with_first(id: Text) -> List<Text> { usual_order().sorted_by(other => other != id) }
-
-// Moves a kind up one place by the keyboard.
-pub fn move_up(tab: BrowserTab, name: Str) {
-  tab.press_in("Move {name}", "space")
-  tab.press("up")
-  tab.press("space")
-}
+import ./office { Office, usual_order, with_first }
+import ./screens { move_up }
 
 test "a director's new order is used only once it's saved" with scenarios, test_tabs {
   play(() => {

@@ -1,15 +1,10 @@
 import tasks
-import test_tabs { BrowserTab, css }
+import test_tabs { css }
 import server/scenarios { kill, start, wait }
 import ../share/consent { Stance }
 import ./main { play }
 import ./office { awaiting_mary, mary, Office }
-
-fn log_by_form(tab: BrowserTab, means: Means, outcome: Str = "Not reached") {
-  for target in ["Log an attempt to reach Mary Hale", means.label, outcome] { tab.click(target) }
-  tab.type("Note", "No reply")
-  tab.click("Log the attempt")
-}
+import ./screens { log_by_form }
 
 test "the file and the first screen show what a search still lacks" with scenarios, test_tabs {
   play(() => {
@@ -37,7 +32,7 @@ test "the file and the first screen show what a search still lacks" with scenari
 
     // Eli is further in line, so his search is in the file alone.
     office.miss("Eli")
-    log_by_form(file, :message, "Reached")
+    log_by_form(file, :message, outcome: "Reached")
     expect file.count(css(".search")) == 1 and not office.ann.open_tab("/").is_visible("Searches")
   })
 }

@@ -1,13 +1,12 @@
-import calls { Edit, Seen }
-import tasks
 import test_tabs { css }
 import server/scenarios { becomes_true, wait }
 import ../share/consent { Stance }
 import ./book { Person }
 import ./main { play }
-import ./office { Office }
-import ./ranking { move_up, usual_order, with_first }
+import ./office { Office, race, usual_order, with_first }
+import ./ranking
 import ./relatives
+import ./screens { move_up }
 
 // A brother has authorized a cremation and a viewing. A niece hasn't been asked.
 fn authorized_by_brother() -> Office {
@@ -70,12 +69,7 @@ test "if both happen at once, it's either carried out first or refused" with sce
   play(() => {
     office = authorized_by_brother()
     adding = Server.relatives.add(office.id, Person { name: "Cal", kinship: "child" })
-    racers = [(office.director, office.marking()), (office.ann, adding)]
-    first = each(0, 1)
-    simulate(only: [], () => {
-      _ = tasks.map_index(2, i => racers[(first + i) % 2].0.post_call(racers[(first + i) % 2].1))
-    })
-
+    race([(office.director, office.marking()), (office.ann, adding)])
     expect office.history()[0].starts_with("Added Cal")
     was_in_time = office.history()[1].starts_with("Marked Cremation")
     expect office.statuses() == [if was_in_time { :carried_out } else { :suspended }, :suspended]

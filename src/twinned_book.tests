@@ -6,8 +6,8 @@
 import calls { Edit }
 import test_tabs { css }
 import server/scenarios
-import ./book { Deceased, Person, Plan }
-import ./office { day, mary, utc }
+import ./book { Deceased, Plan }
+import ./office { day, mary }
 import ./older_book { file_of, play_on }
 import ./ranking
 

@@ -1,17 +1,10 @@
 // Attempts that are written up after the event. The scenes start on Monday, March 1.
-import test_tabs { BrowserTab, css, open_blank_tab }
+import test_tabs { css, open_blank_tab }
 import server/scenarios { kill, start, wait }
-import ./absences { passed_over_on_each_screen }
 import ./account { sign_in_by_form }
 import ./main { play }
-import ./office { awaiting_mary, mary, moment, Office, wait_until }
-
-fn write_up_a_call(tab: BrowserTab, made: Str) {
-  for target in ["Log an attempt to reach Mary Hale", "Phone", "Not reached"] { tab.click(target) }
-  tab.type("When it was made, if not just now", made)
-  tab.type("Note", "No reply")
-  tab.click("Log the attempt")
-}
+import ./office { awaiting_mary, mary, moment, Office, too_soon, wait_until }
+import ./screens { log_by_form, passed_over_on_each_screen }
 
 // What the file says of the search for Mary, which the first screen has to say too.
 fn progress_in(office: Office) -> Text {
@@ -23,15 +16,13 @@ fn progress_in(office: Office) -> Text {
   progress
 }
 
-const too_soon = "The search for Mary Hale doesn't meet the standard yet."
-
 test "Monday's call, written up on Tuesday, shows both times and counts from Monday"
     with scenarios, test_tabs {
   play(() => {
     office = awaiting_mary()
     wait_until("03-02T09:00")
     tab = office.anns_tab()
-    write_up_a_call(tab, "2027-03-01T18:00")
+    log_by_form(tab, :phone, made: "2027-03-01T18:00")
     both = "Attempt made Mar 1, 2027, 6:00 PM Recorded by ann · Mar 2, 2027, 9:00 AM"
     tab.click("1 failed attempt")
     expect tab.texts(css(".search .event")) == ["Not reached by phone No reply {both}"]
@@ -51,7 +42,7 @@ test "the time and the day are those of the sender's screen" with scenarios, tes
     tab.set_time_zone(zone)
     tab.visit("/families/{office.id}")
     sign_in_by_form(tab, "ann", "a-password")
-    write_up_a_call(tab, "2027-02-25T23:59")
+    log_by_form(tab, :phone, made: "2027-02-25T23:59")
     expect tab.texts(css(".field-error"))
       == ["An attempt can't have been made on a day before the death."]
     tab.type("When it was made, if not just now", "2027-02-26T00:00")
