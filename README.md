@@ -87,7 +87,7 @@ Of someone who is waiting to be let in:
 - That the objections shown with a search have the right endings, come oldest first, include those made under an earlier listing of the same name, and include nobody else's.
 - The numbers and the time that a search is said to lack. It's proved that it lacks nothing just when the store would take it as complete, but both count its means in much the same way, so the plain model counts them too.
 - That the forms go by the screen's own time zone, and that each screen shows both of an attempt's times.
-- That an older book opens, that its blank or doubled names block no more than is said below and can be corrected, and that its records are as they were. src/older_book.tests, src/unsearched_book.tests, src/undated_book.tests, src/twinned_book.tests and src/overwritten_book.tests start on ones that the earlier code saved.
+- That an older book opens, that its blank or doubled names block no more than is said below and can be corrected, and that its records are as they were. src/older_books.tests lists the five books, saved by the earlier code, that those tests start on.
 - The "Suspended" and "Opposed" labels, and that a suspension is noted after a changed answer, reaching someone, a passing over, a correction, a removal, an equal relative or a new ranking. src/busy_day.tests compares the server with a plain model after each of several thousand random steps.
 - Refusing an edit, a removal, a withdrawal or an attempt from an out-of-date screen, and refusing to pass someone over twice, or early where their answer stands.
 - The other rules on dates, on one file for each death, and on the names of arrangements and kinds.

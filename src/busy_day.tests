@@ -8,10 +8,11 @@ import ../share/means { Means }
 import ./arrangements
 import ./book { Absence, EarlierObjection, Person, Plan, Standard }
 import ./carrying_out
+import ./chance { pick, time_at }
 import ./desk
 import ./kinship { usual_ranking }
 import ./main { play }
-import ./office { day, moment, Office, usual_order }
+import ./office { day, Office, usual_order }
 import ./plain_book { Item, Outcome, PlainFile, PlainStandard }
 import ./ranking
 import ./relatives
@@ -85,8 +86,6 @@ test "the server agrees with a plain book" with scenarios {
     for edit case in cases { case.compare(order, standard) }
   })
 }
-
-pub fn pick<T: Copy>(edit dice: Rng, choices: [T]) -> T { choices[dice.below(choices.size)] }
 
 // A refusal has to be the mutation's own. If a rule of the store stopped it, that's a bug.
 fn is_accepted<T>(call: fn() -> T fails calls.CallError) -> Bool {
@@ -175,12 +174,6 @@ fn Case.log_an_attempt(edit self, edit dice: Rng, now: Int) {
   logging = @office.logging(name, means, was_reached: was_reached, made: made)
   expect is_accepted(() => @office.ann.send(logging))
     == @model.log(name, means, was_reached, given, now)
-}
-
-// Writes one of the model's times as `Office.logging` takes it.
-pub fn time_at(minute: Int) -> Text {
-  in_full: Text = "{moment("03-01T09:00") + 1m * minute}"
-  in_full[5..16]
 }
 
 fn Case.pass_over(edit self, edit dice: Rng, standard: PlainStandard, is_director: Bool) {

@@ -3,9 +3,9 @@
 import random
 import test_tabs { BrowserTab, css }
 import server/scenarios
-import ../share/consent { Stance }
 import ./arrangements
 import ./book { Plan }
+import ./chance { any_answer }
 import ./main { play }
 import ./office { awaiting_mary, mary }
 
@@ -50,8 +50,6 @@ test "the last look opens at its top, with the consents and any objection before
   })
 }
 
-const stances: List<Stance> = [:consents, :objects, :steps_aside, :undecided]
-
 test "whatever it holds, each look before a director's decision opens at its top"
     with scenarios, test_tabs {
   set_time_limit(5m)
@@ -65,7 +63,7 @@ test "whatever it holds, each look before a director's decision opens at its top
     for _ in 0..dice.below(6) {
       name = ["Eli", "Sam", "Nia"][dice.below(3)]
       note = "So they said. ".repeat(dice.below(70))
-      office.ann.send(office.answering(name, stances[dice.below(4)], [0, 1], note))
+      office.ann.send(office.answering(name, any_answer(edit dice), [0, 1], note))
     }
 
     for name in ["Cal", "Dee"] { office.answer(name, :consents, [1]) }

@@ -4,24 +4,17 @@
 // - Ian Moss's, with Cremation and Viewing open. `mosses_pasts` says what each child had answered.
 import random
 import server/scenarios { kill, start, wait }
-import ../share/consent { Stance }
 import ../share/means { Means }
-import ./busy_day { pick, time_at }
-import ./main { play_with }
-import ./office { mary, wait_until }
-import ./older_book { file_of }
+import ./chance { any_answer, pick, time_at }
+import ./office { mary }
+import ./older_books { file_of, play_on }
 import ./plain_book { Item, PlainFile }
 
 const journal: [u8] = embed "overwritten_book.journal"
 
 // Unlike the other older books, this one's calls have keys that no scene reuses, so a scene can go
-// on the same day.
-fn play(scene: fn()) {
-  play_with([("data/state.0", []), ("data/state.1", journal)], () => {
-    wait_until("03-01T12:00")
-    scene()
-  })
-}
+// on the same day, at noon.
+fn play(scene: fn()) { play_on(journal, after: 3h, scene) }
 
 test "attempts from before an answer that was saved over go in the history alone" with scenarios {
   play(() => {
@@ -53,8 +46,6 @@ const mosses_pasts: List<(Text, List<Int>)> = [
   ("Ívy", [0]),      // She consented as "Ivy", which is the same name.
 ]
 
-const stances: List<Stance> = [:consents, :objects, :steps_aside, :undecided]
-
 test "a failed attempt joins a search just when it was made after they were last reached"
     with scenarios {
   set_time_limit(5m)
@@ -80,7 +71,7 @@ test "a failed attempt joins a search just when it was made after they were last
           now += 60
         }
         3 => {
-          (stance, numbers) = (pick(edit dice, stances), [dice.below(2)])
+          (stance, numbers) = (any_answer(edit dice), [dice.below(2)])
           note = pick(edit dice, ["By phone", "Has since been reached."])
           office.ann.send(office.answering(name, stance, numbers, note))
           expect model.answer(name, stance, numbers, note, now)

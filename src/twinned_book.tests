@@ -8,7 +8,7 @@ import test_tabs { css }
 import server/scenarios
 import ./book { Deceased, Plan }
 import ./office { day, mary }
-import ./older_book { file_of, play_on }
+import ./older_books { file_of, play_on }
 import ./ranking
 
 const journal: [u8] = embed "twinned_book.journal"

@@ -7,7 +7,7 @@
 import test_tabs { css }
 import server/scenarios
 import ./office { mary, wait_until }
-import ./older_book { file_of, play_on }
+import ./older_books { file_of, play_on }
 
 const journal: [u8] = embed "undated_book.journal"
 

@@ -7,7 +7,7 @@
 import test_tabs { css }
 import server/scenarios { kill, start }
 import ./office { mary, wait_until }
-import ./older_book { file_of, play_on }
+import ./older_books { file_of, play_on }
 import ./screens { passed_over_on_each_screen }
 
 const journal: [u8] = embed "unsearched_book.journal"

@@ -7,34 +7,19 @@
 // - A kind of relationship with a blank name, and a director with one, who signs in as bo.
 import calls { Edit }
 import test_tabs { css }
-import server/scenarios { wait }
+import server/scenarios
 import ./account { signed_in }
 import ./book { Deceased, Plan }
 import ./carrying_out
-import ./desk
-import ./main { play_with }
 import ./office { day, Office }
+import ./older_books { file_of, play_on }
 import ./people
 import ./ranking
 
-const journal: [u8] = embed "older_book.journal"
+const journal: [u8] = embed "nameless_book.journal"
 const blank = "\u{200b}"
 
 fn play(scene: fn()) { play_on(journal, scene) }
-
-pub fn play_on(saved: [u8], scene: fn()) {
-  play_with([("data/state.0", []), ("data/state.1", saved)], () => {
-    // A scene saved it, so for a day the server would take this one's calls for repeats of those.
-    wait(48h)
-    scene()
-  })
-}
-
-pub fn file_of(name: Str) -> Office {
-  (director, ann) = (signed_in("admin"), signed_in("ann"))
-  row = ann.send(Server.desk.list()).first_where(it => it.deceased == name) else panic("no file")
-  Office { director, ann, id: row.family_id }
-}
 
 test "what was left standing on something withdrawn shows, but not on a record already fixed"
     with scenarios, test_tabs {
