@@ -1,4 +1,4 @@
-import test_tabs
+import test_tabs { css }
 import server/scenarios { kill, start, wait }
 import ../share/means { Means }
 import ./carrying_out
@@ -141,5 +141,31 @@ test "a record keeps its search, whatever is logged afterwards" with scenarios {
     expect passing_on(office).attempts.size == 3
     office.arrange("Ashes")
     expect office.statuses() == [:carried_out, :awaiting] and office.deciding(1) == [mary]
+  })
+}
+
+test "once she's further in line too, only the card gives her search" with scenarios, test_tabs {
+  play(() => {
+    office = awaiting_mary()
+    office.search_fully(mary)
+    office.pass_over(mary)
+    office.list([("Gus Price", "agent")])
+    office.answer("Gus Price", :consents)
+    expect office.statuses() == [:ready] and office.count() == "1 of 1"
+
+    tab = office.directors_tab()
+    tab.click("4 further in line, with no say for now")
+    expect tab.texts(css(".in-line strong"))[0] == mary
+    expect tab.texts(css(".in-line li:first-child .event")) == [
+      "Passed over after a complete search Moved abroad, no address Decided by Director · Mar 3, 2027, 9:00 AM",
+      "Not reached by phone No reply Recorded by ann · Mar 1, 2027, 9:00 AM",
+      "Not reached by letter No reply Recorded by ann · Mar 1, 2027, 10:00 AM",
+      "Not reached by phone No reply Recorded by ann · Mar 3, 2027, 9:00 AM",
+    ]
+
+    tab.click("Carry out Cremation")
+    expect tab.has_text(css("dialog"), "Gus Price") and not tab.has_text(css("dialog"), "Mary")
+    for step in ["Mark as carried out", "Record of Cremation"] { tab.click(step) }
+    expect tab.has_text(css(".record"), "Gus Price") and not tab.has_text(css(".record"), "Mary")
   })
 }

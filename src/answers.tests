@@ -3,7 +3,7 @@ import test_tabs { BrowserTab, css }
 import server/scenarios { wait }
 import ./book { Plan }
 import ./main { play }
-import ./office { day, Office }
+import ./office { awaiting_mary, day, mary, Office }
 
 // A widow, three children and a brother are asked about a cremation.
 fn hales() -> Office {
@@ -229,5 +229,24 @@ test "an objection stands when its maker stops answering the phone" with scenari
 
     office.pass_over_early("Eve", 1)
     expect office.file().arrangements.map(item => item.tally.entitled.size) == [1, 3]
+  })
+}
+
+test "once everyone has stepped aside nobody decides, until another relative is listed"
+    with scenarios, test_tabs {
+  play(() => {
+    office = awaiting_mary()
+    for name in ["Cal", "Dee", "Eli", mary] { office.answer(name, :steps_aside) }
+    outlook = "Every relative who is listed has stepped aside or can't be reached."
+    tab = office.directors_tab()
+    expect tab.texts(css(".badge")) == ["Nobody to decide"] and tab.is_visible(outlook)
+    expect office.director.send(office.marking()) fails e
+      and e.message
+        == "Cremation isn't authorized, so it hasn't been marked as carried out. {outlook}"
+
+    office.list([("Sam", "sibling")])
+    tab.reload()
+    expect tab.texts(css(".badge")) == ["Awaiting consent"]
+    expect tab.is_visible("Still needs the consent of Sam.")
   })
 }

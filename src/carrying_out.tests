@@ -4,7 +4,7 @@ import server/scenarios { becomes_true, kill, start }
 import ./arrangements
 import ./book { Person }
 import ./main { play }
-import ./office { deceased, Office, usual_order, with_first }
+import ./office { awaiting_mary, deceased, mary, Office, usual_order, with_first }
 import ./ranking
 
 // The widow has stepped aside, and two of three children consent. A brother objects too.
@@ -126,5 +126,31 @@ test "if the names change under the director's eyes, their first press is stoppe
     expect tab.has_text(css("body"), "has changed since") and office.statuses() == [:ready]
     tab.click("Mark as carried out")
     expect tab.is_visible("Relied on Eve.")
+  })
+}
+
+test "a niece who is made the agent decides, and the widow's objection is still given"
+    with scenarios, test_tabs {
+  play(() => {
+    office = awaiting_mary()
+    office.list([("Nia", "niece")])
+    office.answer("Nia", :consents)
+    office.ann.send(office.answering(mary, :objects, note: "He wanted burial"))
+    expect office.statuses() == [:opposed]
+    _ = office.ann.send(office.correcting("Nia", it => { it.other_kinship = "agent" }))
+    expect office.statuses() == [:ready] and office.count() == "1 of 1"
+
+    tab = office.directors_tab()
+    tab.click("Carry out Cremation")
+    for screen in ["dialog", ".record"] {
+      if screen == ".record" {
+        for step in ["Mark as carried out", "Record of Cremation"] { tab.click(step) }
+      }
+
+      expect tab.texts(css("{screen} .relied-on strong")) == ["Nia"]
+      expect tab.texts(css("{screen} .outranked h4")) == ["Objections from further in line"]
+      expect tab.texts(css("{screen} .outranked strong")) == [mary]
+      expect tab.texts(css("{screen} .outranked .note")) == ["He wanted burial"]
+    }
   })
 }

@@ -1,6 +1,7 @@
+import test_tabs { css }
 import server/scenarios
 import ./main { play }
-import ./office { awaiting_mary, day, mary, moment, wait_until }
+import ./office { awaiting_mary, day, deceased, mary, moment, wait_until }
 
 const in_future = "An attempt can't have been made in the future."
 const too_old = "An attempt can't be logged more than 168 hours after it was made."
@@ -73,5 +74,19 @@ test "the day of the death is accepted, and so is exactly 168 hours ago" with sc
     expect office.dossier(mary).attempts.map(it => it.made_at())
       == [moment("02-26T12:00"), moment("03-01T09:00")]
     expect office.dossier(mary).attempts[1].stamp.at == moment("03-08T09:00")
+  })
+}
+
+test "a later date of death leaves earlier plans and attempts alone, but refuses new ones"
+    with scenarios, test_tabs {
+  play(() => {
+    office = awaiting_mary()
+    office.arrange("Viewing", day("2027-02-27"))
+    office.miss(mary, :phone, made: "02-26T12:00")
+    _ = office.director.send(office.correcting_file(deceased("Walter Hale", "2027-02-28")))
+    expect office.anns_tab().has_text(css("[aria-label='Viewing']"), "Feb 27, 2027 (passed)")
+    expect office.miss(mary, :letter, made: "02-27T12:00") fails e and e.message == before_death
+    expect office.dossier(mary).attempts.map(it => (it.means, it.made_at()))
+      == [(:phone, moment("02-26T12:00"))]
   })
 }

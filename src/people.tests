@@ -1,7 +1,8 @@
-import test_tabs
+import test_tabs { css, open_tab }
 import server/scenarios { TestClient, anonymous, checkpoint }
-import ./account { mailed_code, signed_in }
+import ./account { mailed_code, sign_in_by_form, signed_in }
 import ./main { play }
+import ./office { awaiting_mary }
 import ./people
 import ./reset
 import ./roles { Role }
@@ -57,5 +58,41 @@ test "a director can disable another, even the first, but not themselves" with s
     ann.send(Server.people.set_disabled(id_of(ann, "admin"), true))
     expect first.send(Server.people.list()) fails e and e.kind is :signed_out
     expect ann.send(Server.people.set_disabled(ann_id, true)) fails e and e.kind is :forbidden
+  })
+}
+
+test "only a director withdraws an invitation, which ends its link" with scenarios, test_tabs {
+  play(() => {
+    (office, since) = (awaiting_mary(), checkpoint())
+    office.director.send(Server.people.invite("Bo", "bo@example.com", :staff))
+    code = mailed_code("bo", since)
+    expect office.ann.send(Server.people.withdraw(id_of(office.director, "bo"))) fails e
+      and e.message == "Only a director can manage accounts."
+
+    tab = office.director.open_tab("/people")
+    expect tab.texts(css(".list strong")).sorted() == ["Bo", "Director", "ann"]
+    for step in ["More for bo@example.com", "Withdraw the invitation"] { tab.click(step) }
+    expect tab.texts(css(".list strong")).sorted() == ["Director", "ann"]
+    expect anonymous().send(Server.reset.set_password(code, "a-password")) fails e
+      and e.message == "This link has been used or has expired."
+    expect anonymous().send(Server.account.sign_in("bo@example.com", "a-password")) fails e
+      and e.message == "Those details don't match an account."
+  })
+}
+
+test "someone who is enabled again has her password, her role and the book"
+    with scenarios, test_tabs {
+  play(() => {
+    office = awaiting_mary()
+    (people_tab, anns) =
+      (office.director.open_tab("/people"), open_tab("/families/{office.id}", browser: "Ann's"))
+    for step in ["More for ann@example.com", "Disable"] { people_tab.click(step) }
+    sign_in_by_form(anns, "ann", "a-password")
+    expect anns.texts(css("[role=alert]")) == ["That account has been disabled."]
+
+    for step in ["More for ann@example.com", "Enable"] { people_tab.click(step) }
+    sign_in_by_form(anns, "ann", "a-password")
+    expect anns.texts(css("h1")) == ["Walter Hale"]
+      and anns.texts(css(".whoami small")) == ["staff"]
   })
 }

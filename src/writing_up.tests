@@ -4,7 +4,7 @@ import server/scenarios { kill, start, wait }
 import ./account { sign_in_by_form }
 import ./main { play }
 import ./office { awaiting_mary, mary, moment, Office, too_soon, wait_until }
-import ./screens { log_by_form, passed_over_on_each_screen }
+import ./screens { log_by_form, passed_over_on_each_screen, screen_in }
 
 // What the file says of the search for Mary, which the first screen has to say too.
 fn progress_in(office: Office) -> Text {
@@ -50,6 +50,19 @@ test "the time and the day are those of the sender's screen" with scenarios, tes
     expect office.dossier(mary).attempts.map(it => it.made_at()) == [moment(midnight)]
     tab.click("1 failed attempt")
     expect tab.texts(css(".search .made")) == ["Attempt made Feb 26, 2027, 12:00 AM"]
+  })
+}
+
+test "a time that the clocks skipped moves forward" with scenarios, test_tabs {
+  play(() => {
+    office = awaiting_mary()
+    wait_until("03-14T16:00")
+    tab = screen_in("America/New_York", "ann")
+    tab.visit("/families/{office.id}")
+    log_by_form(tab, :phone, made: "2027-03-14T02:30")
+    tab.click("1 failed attempt")
+    expect tab.texts(css(".search .made")) == ["Attempt made Mar 14, 2027, 3:30 AM"]
+    expect office.dossier(mary).attempts.map(it => it.made_at()) == [moment("03-14T07:30")]
   })
 }
 
