@@ -4,13 +4,10 @@ import server/backend { Password, Session, User }
 import ../share/joining { anyone_may_join }
 import ./access { Action }
 import ./account_mail
-import ./book
+import ./book { Name }
 import ./naming
 import ./roles { Role }
 import ./state { database, State }
-
-// As it's typed. This lets an invisible name through to `naming.check`, which says what's wrong.
-pub type UserName = book.Name
 
 pub fn name_of(db: State, user_id: Str) -> Text { db.names.get(user_id) else "" }
 
@@ -29,7 +26,7 @@ export query allowed(user: User) -> List<Action> {
 // save rows.
 export mutation join(
   edit session: Session,
-  name: UserName,
+  name: Name,
   email: Text,
   password: Password,
   code: Text?,

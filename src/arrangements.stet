@@ -82,7 +82,7 @@ fn check_title_is_free(db: State, user: User, id: Str, number: Int, title: Str) 
   for (other_number, other) in access.arrangements(db, user, id) {
     if other_number != number
         and other.stage is :open
-        and book.name_key(other.plan.title) == book.name_key(title) {
+        and naming.key(other.plan.title) == naming.key(title) {
       fail calls.invalid("This family is already being asked about {other.plan.title}.")
     }
   }

@@ -1,11 +1,9 @@
 // What the book holds about each family. A form shows the message that follows each `where`.
 import json { Json }
-import text_search
 import time
 import unicode
 import ../share/consent { Answer, Stamp, Tally }
 import ../share/means { Means }
-import ./naming { is_visible_letter_or_digit }
 
 pub type Name = Text
   where not unicode.trim(it).is_empty() and it.char_count() <= 100,
@@ -189,27 +187,3 @@ pub fn Arrangement.may_reword(self) -> Bool { @answers.is_empty() and not @had_e
 
 // One line of a family's history.
 pub data Entry { remark: Remark, user_id: Text }
-
-// Two names are the same if they have the same key. Only letters and digits tell them apart, with
-// the marks that aren't accents, and capitals make no difference.
-pub fn name_key(name: Str) -> Text {
-  var key = ""
-  for letter in unicode.nfd(text_search.fold(unicode.name_key(name))).chars {
-    if is_visible_letter_or_digit(letter) or is_spelling_mark(letter) { key.push_char(letter) }
-  }
-
-  unicode.nfd(key)  // Marks that something ignored kept apart may be out of order.
-}
-
-// A mark that's part of a spelling, such as a vowel in Hindi.
-fn is_spelling_mark(letter: Char) -> Bool {
-  is_accent = letter is '\u{300}'..='\u{36f}'
-
-  // A musical note is a symbol, but comes apart into its head and these.
-  is_stem_or_flag = letter is '\u{1d165}' | '\u{1d16e}'..='\u{1d172}'
-  unicode.category(letter).label.starts_with("M")
-    and not (is_accent or is_stem_or_flag or unicode.is_default_ignorable(letter))
-}
-
-expect name_key(" Walter  HALE, Jr. ") == name_key("walter hale jr")
-expect name_key("Walter Hale") != name_key("Walter Hale Jr.")

@@ -5,6 +5,7 @@ import ../share/consent { Answer }
 import ../share/means { Means }
 import ./access
 import ./book { Entry, Relative, Remark }
+import ./naming
 import ./state { State }
 
 // Whether an attempt that reached them was made then or later, or staff recorded an answer of
@@ -70,7 +71,7 @@ fn reads_as_reached(text: Str, name: Str) -> Bool {
 
 fn begins_with_name(text: Str, name: Str, followed_by: Str) -> Bool {
   (named, rest) = text.cut_text(followed_by)
-  rest is not none and book.name_key(named) == book.name_key(name)
+  rest is not none and naming.key(named) == naming.key(name)
 }
 
 // ## The rule in NOTES.md

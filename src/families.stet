@@ -149,7 +149,7 @@ fn check_has_no_other_file(db: State, user: User, id: Str, deceased: Deceased) {
   for (other_id, other) in access.families(db, user) {
     if other_id != id
         and other.deceased.died_on == deceased.died_on
-        and book.name_key(other.deceased.name) == book.name_key(deceased.name) {
+        and naming.key(other.deceased.name) == naming.key(deceased.name) {
       fail calls.invalid("There's already a file for {other.deceased.name}, who died that day.")
     }
   }

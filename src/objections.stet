@@ -3,6 +3,7 @@
 import ../share/consent { Answer }
 import ./book { Arrangement, EarlierObjection, Ending, Family, Objection, Relative, Removal }
 import ./kinship { Kinship }
+import ./naming
 import ./state { tells_of, tells_of_all, tells_of_own }
 
 // Gives the earlier objections of the open arrangement that has this number, oldest first. Those
@@ -41,8 +42,8 @@ pub fn made_by(
 ) -> List<Objection> {
   claim every item in arrangements { has_all_by(result, item.1, relative.id) }
 
-  key = book.name_key(relative.person.name)
-  var ids = family.removals.filter(it => book.name_key(it.name) == key).map(it => it.relative_id)
+  key = naming.key(relative.person.name)
+  var ids = family.removals.filter(it => naming.key(it.name) == key).map(it => it.relative_id)
   ids.push(relative.id)
   var found = List<Objection>()
   for (number, asked) in arrangements { found.append(made_to(family, number, asked, ids)) }

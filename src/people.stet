@@ -8,8 +8,9 @@ import server/backend { After, Staff, Tx }
 import server/members
 import server/password_reset
 import ./access
-import ./account { UserName }
+import ./account
 import ./account_mail
+import ./book { Name }
 import ./naming
 import ./roles { Role }
 import ./state { database, State }
@@ -56,7 +57,7 @@ fn needs_name(db: State, id: Str) -> Bool {
 }
 
 // For an account that an earlier release saved with a blank name, which may be the director's own.
-export mutation correct_name(staff: Staff, edit db: State, id: Text, name: UserName) {
+export mutation correct_name(staff: Staff, edit db: State, id: Text, name: Name) {
   access.permit(staff.role, :manage_accounts)
   if not needs_name(db, id) { fail calls.invalid("That account doesn't need a name.") }
   naming.check(name)
@@ -66,12 +67,12 @@ export mutation correct_name(staff: Staff, edit db: State, id: Text, name: UserN
 // Adds a member, and mails them a link. Until they've used it, inviting them again sends a new one.
 // Checking the mail settings needs a port, which a transaction can't use. So this returns `After`,
 // and Invitation's `save` is the transaction.
-export mutation invite(_: Staff, name: UserName, email: Text, role: Role) -> After<Invitation, ()> {
+export mutation invite(_: Staff, name: Name, email: Text, role: Role) -> After<Invitation, ()> {
   account_mail.check_can_send()
   After(Invitation { name, email, role })
 }
 
-data Invitation { name: UserName, email: Text, role: Role }
+data Invitation { name: Name, email: Text, role: Role }
 
 Invitation is backend.Change {
   fn save(self, staff: Staff, edit db: State, edit tx: Tx) {

@@ -129,8 +129,8 @@ fn position(ranking: [Kinship], id: Str) -> Size {
 }
 
 fn check_name_is_free(ranking: [Kinship], kinship: Kinship) {
-  key = book.name_key(kinship.name)
-  if ranking.any(other => other.id != kinship.id and book.name_key(other.name) == key) {
+  key = naming.key(kinship.name)
+  if ranking.any(other => other.id != kinship.id and naming.key(other.name) == key) {
     fail calls.invalid("That kind of relationship is already ranked.")
   }
 }

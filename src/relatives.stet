@@ -195,9 +195,9 @@ fn check_is_ranked(ranking: [Kinship], person: Person) {
 }
 
 fn check_name_is_free(family: Family, relative: Relative) {
-  key = book.name_key(relative.person.name)
+  key = naming.key(relative.person.name)
   for other in family.relatives {
-    if other.id != relative.id and book.name_key(other.person.name) == key {
+    if other.id != relative.id and naming.key(other.person.name) == key {
       fail calls.invalid(
         "{other.person.name} is already listed, and each person counts once. If this is someone else, add a middle name or “Jr.”"
       )

@@ -19,7 +19,7 @@ import ./naming { is_legible }
 import ./roles { Role }
 import ./twins
 
-// A form shows the message that follows each `where`.
+// An account's name as it's saved. A new one comes in as a `book.Name`, which allows a little less.
 pub type UserName = Text
   where not it.is_blank() and it.char_count() <= 100, "Enter a name of up to 100 characters."
 

@@ -1,4 +1,4 @@
-// How the store checks that nobody is listed twice. It mustn't call `book.name_key`, as the
+// How the store checks that nobody is listed twice. It mustn't call `naming.key`, as the
 // mutations do, or one slip there would get past both.
 import text_search
 import unicode

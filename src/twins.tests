@@ -6,7 +6,7 @@ import ./naming { is_legible }
 import ./office { awaiting_mary, deceased, utc }
 
 fn are_the_same(name: Str, other: Str) -> Bool {
-  by_key = book.name_key(name) == book.name_key(other)
+  by_key = naming.key(name) == naming.key(other)
   expect by_key == (spelling(name) == spelling(other))
   by_key
 }
@@ -109,7 +109,7 @@ test "names are the same exactly when they have the same letters in order" (
 }
 
 test "the store never refuses a name that a mutation accepts" (name: Text) {
-  expect book.name_key(name).chars.list() == spelling(name)
+  expect naming.key(name).chars.list() == spelling(name)
   expect are_the_same(name, first_spelling(name).map(letter => "{letter}").join(""))
 }
 
