@@ -5,6 +5,7 @@ import ../share/consent { Tally }
 import ./absences
 import ./access
 import ./book { Arrangement, Note, Record }
+import ./disclosure
 import ./entitlement
 import ./history
 import ./roles { Role }
@@ -95,7 +96,7 @@ export mutation mark(
   now = Standing(db.ranking, family, searches, number, was, access.arrangements(db, user, id))
   seen.check_unchanged(now)
   prove was.plan == shown.plan and family.deceased == shown.deceased and tally == shown.tally
-  prove state.tells_of_own(now.earlier_objections, family, was)
+  prove disclosure.tells_of_own(now.earlier_objections, family, was)
   prove db.has_told_of_withdrawn(now.earlier_objections, id)
 
   spec said = was.answers

@@ -2,9 +2,9 @@
 // have no part in who decides.
 import ../share/consent { Answer }
 import ./book { Arrangement, EarlierObjection, Ending, Family, Objection, Relative, Removal }
+import ./disclosure { tells_of, tells_of_all, tells_of_own }
 import ./kinship { Kinship }
 import ./naming
-import ./state { tells_of, tells_of_all, tells_of_own }
 
 // Gives the earlier objections of the open arrangement that has this number, oldest first. Those
 // that were recorded together are in the order of `arrangements`, which are all of the family's.

@@ -4,10 +4,10 @@ import ../share/consent { Tally }
 import ../share/status { Status }
 import ./absences
 import ./book { Absence, Arrangement, Deceased, EarlierObjection, Family, Plan, Remark, Searches }
+import ./disclosure { tells_of_all, tells_of_own }
 import ./entitlement
 import ./kinship { Kinship }
 import ./objections
-import ./state { tells_of_all, tells_of_own }
 
 // The remark is from when it was suspended, withdrawn or carried out.
 pub data Standing {

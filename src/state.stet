@@ -13,6 +13,7 @@ import ./book {
   Answers, Arrangement, EarlierObjection, Entry, Family, LoggedAttempt, Progress, Relative, Remark,
   Replacement, Search, Searches, Standard,
 }
+import ./disclosure { tells_of_all, tells_of_own }
 import ./entitlement
 import ./kinship { Kinship, rank_of, usual_ranking }
 import ./naming { is_legible }
@@ -447,35 +448,6 @@ fn State.tells_of_withdrawn(self, told: [EarlierObjection], family_id: Str) -> B
   }
 
   true
-}
-
-// Each objection to the arrangement that was replaced, or whose maker was removed, is in `told`.
-pub fn tells_of_own(told: [EarlierObjection], family: Family, asked: Arrangement) -> Bool {
-  asked.replacements.all(it => tells_of(told, asked, it.relative_id, it.objection))
-    and asked.answers.all((relative_id, answer) => {
-      answer.stance is not :objects
-        or not family.removals.any(removal => removal.relative_id == relative_id)
-        or tells_of(told, asked, relative_id, answer)
-    })
-}
-
-// Each objection to the arrangement is in `told`, whether or not it was left standing.
-pub fn tells_of_all(told: [EarlierObjection], asked: Arrangement) -> Bool {
-  asked.replacements.all(it => tells_of(told, asked, it.relative_id, it.objection))
-    and asked.answers.all((relative_id, answer) => {
-      answer.stance is not :objects or tells_of(told, asked, relative_id, answer)
-    })
-}
-
-pub fn tells_of(
-  told: [EarlierObjection],
-  asked: Arrangement,
-  whose: Str,
-  objection: Answer,
-) -> Bool {
-  told.any(
-    it => it.relative_id == whose and it.objection == objection and it.title == asked.plan.title
-  )
 }
 
 // Everyone who was listed still is, or has a removal under the name that they had. No removal is
