@@ -1,5 +1,41 @@
-// What `State.rules` asks of a change to a family's searches.
+// The store's rules on searches, the times of attempts, and passing someone over.
 part of state
+
+fn rules_on_searches(before: State, after: State, edit tx: saved_state.Tx, stamp: Stamp) {
+  State { searches, history, .. } = after
+
+  searches_are_true = searches.all_changes(before.searches, (id, _, now) => {
+    now is some(later) and keeps_searches(before.searches_of(id), peek(later), stamp)
+  })
+
+  kept_searches =
+    tx.keeps_rule("a search gains one signed attempt at a time, or ends whole", searches_are_true)
+  proved require kept_searches
+
+  // This covers the attempts that are in no search, too.
+  attempts_are_timely = history.all_changes(before.history, (_, _, now) => {
+    line = now else return true
+    is_timely(peek(line).remark.attempt?.given_time, tx.now)
+  })
+
+  kept_timely = tx.keeps_rule(
+    "an attempt is dated within the 168 hours before it's logged",
+    attempts_are_timely,
+  )
+  proved require kept_timely
+
+  director: Stamp? = if is_by_director(tx) { stamp } else { none }
+  passings_are_due = searches.all_changes(before.searches, (id, _, now) => {
+    later = now else return true
+    after.permits_passings(id, before.searches_of(id), peek(later), director)
+  })
+
+  kept_passings = tx.keeps_rule(
+    "only a director passes someone over, on a complete search or early for one arrangement",
+    passings_are_due,
+  )
+  proved require kept_passings
+}
 
 fn State.searches_of(self, family_id: Str) -> Searches {
   claim identical(result, @searches_at(family_id))
@@ -62,12 +98,4 @@ pub fn State.permits_passings(
 pub fn State.is_hurried(self, family_id: Str, number: Int) -> Bool {
   sealed = @arrangements.get((family_id, number)) else return false
   peek(sealed).stage is :open and peek(sealed).had_early_passing
-}
-
-// Everyone who has had an attempt logged has the name that they had.
-pub fn keeps_sought_names(searches: Searches, was: [Relative], now: [Relative]) -> Bool {
-  was.all(earlier => {
-    not searches.by_relative.has(earlier.id)
-      or now.any(later => later.id == earlier.id and later.person.name == earlier.person.name)
-  })
 }
