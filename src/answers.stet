@@ -3,9 +3,10 @@ import calls { Seen }
 import server/backend { Tx, User }
 import ../share/consent { Answer, Stamp, Stance }
 import ./access
-import ./book { Arrangement, Death, Deceased, Note, Relative, Search }
+import ./book { Arrangement, Death, Deceased, Note, Relative }
 import ./history
 import ./relatives
+import ./searches
 import ./state { State }
 import ./suspensions
 
@@ -102,45 +103,8 @@ export mutation record(
   var line = history.with_note("{relative.person.name} {verb(stance)} {titles}.", note)
 
   // Whatever they were reached about, they're now available to decide the rest too.
-  line += count_as_reached(edit db, user, id, relative.id, answer.stamp)
+  line += searches.count_as_reached(edit db, user, id, relative.id, answer.stamp)
   suspensions.review_and_write(edit db, edit tx, user, id, line)
-}
-
-// Ends a relative's search, and gives them back their say. Returns any lines that this adds to the
-// history.
-pub fn count_as_reached(
-  edit db: State,
-  user: User,
-  id: Str,
-  relative_id: Str,
-  stamp: Stamp,
-) -> Text {
-  claim if succeeds { db.searches_at(id).of(relative_id).has_ended() }
-  claim if succeeds {
-    db.keeps_other_searches(old db, id, relative_id)
-      and db.searches_at(id).by_relative.has(relative_id)
-        == (old db).searches_at(id).by_relative.has(relative_id)
-  }
-
-  claim if succeeds { db.keeps_plans_and_stages(old db, id) }
-  claim if succeeds { has_just_found(old db, db, id, relative_id, stamp) }
-
-  var searches = access.searches(db, user, id), lines = ""
-  if searches.by_relative.get(relative_id) is some(search) {
-    if search.in_full is not none or not search.early.is_empty() {
-      lines += "\nThey're no longer passed over."
-    }
-
-    searches.by_relative[relative_id] = Search {}
-    db.put_searches(id, searches)
-  }
-
-  missed = wait_for_again(edit db, user, id, relative_id, stamp)
-  if not missed.is_empty() {
-    lines += "\nNow that they've been reached, they have yet to decide on {missed}."
-  }
-
-  lines
 }
 
 fn titles_of(db: State, user: User, id: Str, numbers: [Int]) -> Text {
@@ -159,7 +123,7 @@ fn titles_of(db: State, user: User, id: Str, numbers: [Int]) -> Text {
 }
 
 // Gives a relative back their place wherever they were down as unreachable, and returns the titles.
-fn wait_for_again(edit db: State, user: User, id: Str, relative_id: Str, stamp: Stamp) -> Text {
+pub fn wait_for_again(edit db: State, user: User, id: Str, relative_id: Str, stamp: Stamp) -> Text {
   claim if succeeds { db.keeps_plans_and_stages(old db, id) }
   claim if succeeds { has_just_found(old db, db, id, relative_id, stamp) }
 

@@ -31,6 +31,9 @@ claim never uses private_rows.read_as except [
 // only a saved "Can't be reached".
 claim never uses state.State.put_answer except [answers.record, searches.log]
 
+// A search is saved in one place.
+claim never uses state.State.put_searches except [searches.save]
+
 fn main() {
   system.private_file_modes()  // so that this machine's other users can't read what it saves
   host = settings.host("HOST") else "127.0.0.1"

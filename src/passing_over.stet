@@ -5,11 +5,12 @@ import server/backend { Tx, User }
 import ../share/consent { Stamp }
 import ./absences
 import ./access
-import ./book { Arrangement, Reason, Search }
+import ./book { Arrangement, Reason }
 import ./dossier { Dossier }
 import ./history
 import ./objections
 import ./relatives
+import ./searches
 import ./shortfall
 import ./state { State }
 import ./suspensions
@@ -37,7 +38,8 @@ export mutation in_full(
 
   now = dossier_of(db, user, id, seen.value.relative_id)
   seen.check_unchanged(now)
-  var search = access.searches(db, user, id).of(now.relative_id)
+  all_searches = access.searches(db, user, id)
+  var search = all_searches.of(now.relative_id)
   if search.in_full is not none {
     fail calls.invalid("{now.name} has already been passed over.")
   }
@@ -47,14 +49,11 @@ export mutation in_full(
   }
 
   search.in_full = history.remark(db, tx, reason)
-  save(edit db, user, id, now.relative_id, search)
+  searches.save(edit db, id, all_searches, now.relative_id, search)
   line = history.with_note("Passed over {now.name}, after {effort(now)}.", reason)
   suspensions.review_and_write(edit db, edit tx, user, id, line)
 
-  spec stamp = history.stamp(db, tx)
-  prove state.goes_on((old db).searches_at(id).of(whose), db.searches_at(id).of(whose), stamp)
-  prove state.keeps_searches((old db).searches_at(id), db.searches_at(id), stamp)
-  prove db.permits_passings(id, (old db).searches_at(id), db.searches_at(id), stamp)
+  proof one_passing_is_permitted(old db, db, id, whose, history.stamp(db, tx))
 }
 
 // The director is shown the wording too, since staff may be able to change it until this is saved.
@@ -99,7 +98,8 @@ export mutation early(
   asked = access.open_arrangement(db, user, id, number)
   title = copy asked.plan.title
   seen.check_unchanged(EarlyCase { dossier: now, number, title, details: asked.plan.details })
-  var search = access.searches(db, user, id).of(now.relative_id)
+  all_searches = access.searches(db, user, id)
+  var search = all_searches.of(now.relative_id)
   if search.attempts.is_empty() {
     fail calls.invalid("Log at least one failed attempt to reach {now.name} first.")
   }
@@ -114,16 +114,13 @@ export mutation early(
 
   search.early[number] = history.remark(db, tx, reason)
   fix_wording(edit db, user, id, number)
-  save(edit db, user, id, now.relative_id, search)
+  searches.save(edit db, id, all_searches, now.relative_id, search)
   sentence: Text = "Passed over {now.name} early for {title}, after {effort(now)}."
   suspensions.review_and_write(edit db, edit tx, user, id, history.with_note(sentence, reason))
 
   prove db.is_hurried(id, number)
   prove db.is_only_reviewed(old db)
-  spec stamp = history.stamp(db, tx)
-  prove state.goes_on((old db).searches_at(id).of(whose), db.searches_at(id).of(whose), stamp)
-  prove state.keeps_searches((old db).searches_at(id), db.searches_at(id), stamp)
-  prove db.permits_passings(id, (old db).searches_at(id), db.searches_at(id), stamp)
+  proof one_passing_is_permitted(old db, db, id, whose, history.stamp(db, tx))
 }
 
 fn fix_wording(edit db: State, user: User, id: Str, number: Int) {
@@ -134,17 +131,6 @@ fn fix_wording(edit db: State, user: User, id: Str, number: Int) {
 
   asked = access.open_arrangement(db, user, id, number)
   db.put_arrangement(id, number, Arrangement { ..asked, had_early_passing: true })
-}
-
-fn save(edit db: State, user: User, id: Str, relative_id: Str, take search: Search) {
-  claim if succeeds {
-    db.keeps_other_searches(old db, id, relative_id)
-      and identical(db.searches_at(id).by_relative.get(relative_id), some(old search))
-  }
-
-  var searches = access.searches(db, user, id)
-  searches.by_relative[relative_id] = search
-  db.put_searches(id, searches)
 }
 
 // Refuses anyone who may not pass a relative over.
@@ -187,4 +173,15 @@ spec fn is_permitted(before: State, after: State, id: Str, stamp: Stamp) -> Bool
     and after.permits_passings(id, before.searches_at(id), after.searches_at(id), stamp)
     and after.is_only_reviewed(before)
     and after.keeps_answers(before)
+}
+
+// The store's rules on a family's searches hold if they do for the one search that has changed.
+proof fn one_passing_is_permitted(before: State, after: State, id: Str, whose: Str, stamp: Stamp) {
+  spec (was, now) = (before.searches_at(id), after.searches_at(id))
+
+  require after.keeps_other_searches(before, id, whose) and now.by_relative.has(whose)
+  require state.goes_on(was.of(whose), now.of(whose), stamp)
+  require after.permits_passing(id, was.of(whose), now.of(whose), stamp)
+
+  claim state.keeps_searches(was, now, stamp) and after.permits_passings(id, was, now, stamp)
 }

@@ -80,17 +80,27 @@ pub fn State.permits_passings(
   now: Searches,
   director: Stamp?,
 ) -> Bool {
-  now.by_relative.all((relative_id, search) => {
-    earlier = was.of(relative_id)
-    in_full_is_due = search.in_full is none
-      or search.in_full == earlier.in_full
-      or (search.in_full?.stamp == director and @standard.is_met_by(search.attempts))
-    in_full_is_due and search.early.all((number, reason) => {
-      earlier.early.get(number) == reason
-        or (director == reason.stamp
-          and not search.attempts.is_empty()
-          and @is_hurried(family_id, number))
-    })
+  now.by_relative.all(
+    (relative_id, search) => @permits_passing(family_id, was.of(relative_id), search, director)
+  )
+}
+
+// The same for one relative's search.
+pub fn State.permits_passing(
+  self,
+  family_id: Str,
+  was: Search,
+  now: Search,
+  director: Stamp?,
+) -> Bool {
+  in_full_is_due = now.in_full is none
+    or now.in_full == was.in_full
+    or (now.in_full?.stamp == director and @standard.is_met_by(now.attempts))
+  in_full_is_due and now.early.all((number, reason) => {
+    was.early.get(number) == reason
+      or (director == reason.stamp
+        and not now.attempts.is_empty()
+        and @is_hurried(family_id, number))
   })
 }
 
