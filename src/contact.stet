@@ -4,7 +4,7 @@ import server/backend { User }
 import ../share/consent { Answer }
 import ../share/means { Means }
 import ./access
-import ./book { Entry, Relative, Remark }
+import ./book { Arrangement, Entry, Relative, Remark }
 import ./naming
 import ./state { State }
 
@@ -23,32 +23,60 @@ pub fn was_reached_since(
 
   // A line from before they were listed may have their name, but it isn't about this listing.
   entries = access.history(db, user, id, since_id: relative.id)
-  access.arrangements(db, user, id).any(((_, asked)) => {
-    asked.answers.get(relative.id) is some(answer)
-      and is_heard_since(answer, entries, relative.person.name, since)
-  }) or entries.any(entry => is_reached_since(entry.remark, relative, since))
+  arrangements = access.arrangements(db, user, id)
+  arrangements.any(((_, asked)) => is_heard_since(asked, entries, relative.id, since))
+    or entries.any(entry => is_reached_since(entry.remark, relative.id, since))
+    or is_told_in_words(arrangements, entries, relative, since)
 }
 
-// Two kinds of saved answer aren't their word: "Can't be reached", and what an attempt that reached
-// them put in its place. Any answer that those were saved over is in the history alone.
-fn is_heard_since(saved: Answer, entries: [Entry], name: Str, since: Moment) -> Bool {
-  if saved.stamp.at < since { return false }
-  is_from_attempt =
-    entries.any(entry => entry.remark.attempt is not none and entry.remark.stamp == saved.stamp)
-  if saved.stance is not :unreachable and not is_from_attempt { return true }
-  entries.any(entry => {
-    since <= entry.remark.stamp.at <= saved.stamp.at and reads_as_answer(entry.remark.text, name)
+fn is_heard_since(asked: Arrangement, entries: [Entry], relative_id: Str, since: Moment) -> Bool {
+  saved = asked.answers.get(relative_id) else return false
+  saved.stamp.at >= since and not is_stand_in(saved, entries)
+}
+
+fn is_reached_since(line: Remark, relative_id: Str, since: Moment) -> Bool {
+  attempt = line.attempt else return false
+  attempt.was_reached
+    and attempt.relative_id == relative_id
+    and (attempt.given_time else line.stamp.at) >= since
+}
+
+// ## What only an older book needs
+
+// Two kinds of saved answer aren't their word: "Can't be reached", and the "No answer yet" that an
+// attempt which reached them put in its place. Staff may type the latter's very note, so it's known
+// by its stamp. A change gives one stamp to all that it saves, so an answer that has the stamp of
+// an attempt's line was saved by logging that attempt. If someone's two changes tie, to the
+// millisecond, a real answer is taken for a stand-in, and is then found by its words.
+fn is_stand_in(saved: Answer, entries: [Entry]) -> Bool {
+  saved.stance is :unreachable
+    or entries.any(entry => entry.remark.attempt is not none and entry.remark.stamp == saved.stamp)
+}
+
+// Earlier releases left two things in the history's words alone: an answer that a stand-in was
+// saved over, and an attempt that reached them.
+fn is_told_in_words(
+  arrangements: [(Int, Arrangement)],
+  entries: [Entry],
+  relative: Relative,
+  since: Moment,
+) -> Bool {
+  name = relative.person.name
+  was_saved_over = arrangements.any(((_, asked)) => {
+    asked.answers.get(relative.id) is some(saved)
+      and has_answer_between(entries, name, since, saved.stamp.at)
+  })
+
+  was_saved_over or entries.any(entry => {
+    line = entry.remark
+    line.attempt is none and line.stamp.at >= since and reads_as_reached(line.text, name)
   })
 }
 
-fn is_reached_since(line: Remark, relative: Relative, since: Moment) -> Bool {
-  if line.attempt is some(attempt) {
-    return attempt.was_reached
-      and attempt.relative_id == relative.id
-      and (attempt.given_time else line.stamp.at) >= since
-  }
-
-  line.stamp.at >= since and reads_as_reached(line.text, relative.person.name)
+fn has_answer_between(entries: [Entry], name: Str, from: Moment, to: Moment) -> Bool {
+  from <= to and entries.any(entry => {
+    from <= entry.remark.stamp.at <= to and reads_as_answer(entry.remark.text, name)
+  })
 }
 
 // ## The words that earlier releases wrote, which stay as they are if today's change
