@@ -32,16 +32,8 @@ export mutation change(
   was = access.open_arrangement(db, user, id, number)
   plan = edited.over(was.plan)
   if plan == was.plan { return plan }
-  if not was.answers.is_empty() and not plan.asks_the_same_as(was.plan) {
-    fail calls.invalid(
-      "A relative has answered this as it's worded. To ask something else, withdraw it and add another."
-    )
-  }
-
-  if was.had_early_passing and not plan.asks_the_same_as(was.plan) {
-    fail calls.invalid(
-      "A relative was passed over early for this as it's worded. To ask something else, withdraw it and add another."
-    )
+  if not was.may_reword() and not plan.asks_the_same_as(was.plan) {
+    fail calls.invalid(why_fixed(was))
   }
 
   naming.check(plan.title, saved: was.plan.title, field: "title")
@@ -68,6 +60,11 @@ export mutation withdraw(
   withdrawn = Arrangement { ..was, stage: :withdrawn(history.remark(db, tx, reason)) }
   db.put_arrangement(id, number, withdrawn)
   history.write(edit db, edit tx, id, history.with_note("Withdrew {was.plan.title}.", reason))
+}
+
+fn why_fixed(asked: Arrangement) -> Text {
+  cause = if asked.answers.is_empty() { "was passed over early for" } else { "has answered" }
+  "A relative {cause} this as it's worded. To ask something else, withdraw it and add another."
 }
 
 fn check_date(db: State, user: User, id: Str, plan: Plan) {

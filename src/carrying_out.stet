@@ -6,7 +6,6 @@ import ./absences
 import ./access
 import ./book { Arrangement, Note, Record }
 import ./disclosure
-import ./entitlement
 import ./history
 import ./roles { Role }
 import ./standing { Standing }
@@ -71,15 +70,14 @@ export mutation mark(
   claim if user.role >= Role.director.rank()
       and shown.status is :ready
       and (old db).family_at(id) is some(saved_family)
-      and (old db).arrangement_at(id, shown.number) is some(saved)
       and access.arrangements(old db, user, id) returns all_saved
+      and all_saved.find_where(item => item.0 == shown.number) is some(position)
       and Standing(
         (old db).ranking,
         saved_family,
         (old db).searches_at(id),
-        shown.number,
-        saved,
         all_saved,
+        position,
       ) returns current
       and shown == current {
     succeeds
@@ -90,10 +88,11 @@ export mutation mark(
   number = seen.value.number
   was = access.open_arrangement(db, user, id, number)
   searches = access.searches(db, user, id)
-  tally =
-    entitlement.tally(db.ranking, family.relatives, absences.counted(searches, number, was.answers))
+  tally = standing.tally_of(db.ranking, family, searches, number, was)
   if tally.verdict() is not :authorized { fail calls.invalid(why_not(was, tally)) }
-  now = Standing(db.ranking, family, searches, number, was, access.arrangements(db, user, id))
+  arrangements = access.arrangements(db, user, id)
+  at = arrangements.find_where(item => item.0 == number) else never
+  now = Standing(db.ranking, family, searches, arrangements, at)
   seen.check_unchanged(now)
   prove was.plan == shown.plan and family.deceased == shown.deceased and tally == shown.tally
   prove disclosure.tells_of_own(now.earlier_objections, family, was)
@@ -123,11 +122,8 @@ fn why_not(arrangement: Arrangement, tally: Tally) -> Text {
 
 export query record(user: User, db: State, id: Text, number: Int) -> Standing {
   arrangement = access.arrangement(db, user, id, number)
-  if arrangement.stage is not :carried_out(_) {
-    fail calls.not_found("{arrangement.plan.title} hasn't been carried out, so it has no record.")
-  }
-
-  family = access.family(db, user, id)
-  searches = access.searches(db, user, id)
-  Standing(db.ranking, family, searches, number, arrangement, access.arrangements(db, user, id))
+  :carried_out(fixed) = arrangement.stage else fail calls.not_found(
+    "{arrangement.plan.title} hasn't been carried out, so it has no record."
+  )
+  standing.as_recorded(number, arrangement, fixed)
 }

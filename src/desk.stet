@@ -4,10 +4,8 @@ import time
 import server/backend { User }
 import ../share/consent { Stance, Voice }
 import ../share/status { Status }
-import ./absences
 import ./access
 import ./book { Arrangement, Family, Searches, Standard }
-import ./entitlement
 import ./kinship { Kinship }
 import ./shortfall { Shortfall }
 import ./standing
@@ -55,8 +53,7 @@ fn DeskRow.new(
   number: Int,
   asked: Arrangement,
 ) -> DeskRow {
-  tally =
-    entitlement.tally(ranking, family.relatives, absences.counted(searches, number, asked.answers))
+  tally = standing.tally_of(ranking, family, searches, number, asked)
   entitled = tally.entitled
   DeskRow {
     family_id,
@@ -64,7 +61,7 @@ fn DeskRow.new(
     deceased: family.deceased.name,
     title: asked.plan.title,
     planned_for: asked.plan.planned_for,
-    status: standing.status_of(asked, tally),
+    status: standing.status_while_open(asked.progress, tally),
     stances: entitled.map(voice => voice.stance()),
     missing: entitled.filter(voice => not voice.consents()).map(describe).join(", "),
     searches: entitled.filter_map(voice => sought(standard, searches, voice)),

@@ -44,8 +44,9 @@ export query show(user: User, db: State, id: Text) -> File {
     deceased: family.deceased,
     ranking: db.ranking,
     members,
-    arrangements: arrangements.map(
-      ((number, saved)) => Standing(db.ranking, family, searches, number, saved, arrangements)
+    arrangements: List.filled_by(
+      arrangements.size,
+      at => Standing(db.ranking, family, searches, arrangements, at),
     ),
   }
 }

@@ -2,12 +2,11 @@
 import calls { Edit, Seen }
 import server/backend { Tx, User }
 import ../share/consent
-import ./absences
 import ./access
 import ./book { Name }
-import ./entitlement
 import ./kinship { Kinship }
 import ./naming
+import ./standing
 import ./state { State }
 import ./suspensions
 
@@ -106,9 +105,8 @@ fn handovers(db: State, user: User, new_ranking: [Kinship]) -> List<Handover> {
     searches = access.searches(db, user, family_id)
     for number in access.open_numbers(db, user, family_id) {
       arrangement = access.arrangement(db, user, family_id, number)
-      answers = absences.counted(searches, number, arrangement.answers)
-      from = entitlement.tally(db.ranking, family.relatives, answers).entitled
-      to = entitlement.tally(new_ranking, family.relatives, answers).entitled
+      from = standing.tally_of(db.ranking, family, searches, number, arrangement).entitled
+      to = standing.tally_of(new_ranking, family, searches, number, arrangement).entitled
       if from.map(voice => voice.id) == to.map(voice => voice.id) { continue }
       found.push(Handover {
         family_id,

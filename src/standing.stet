@@ -3,7 +3,10 @@
 import ../share/consent { Tally }
 import ../share/status { Status }
 import ./absences
-import ./book { Absence, Arrangement, Deceased, EarlierObjection, Family, Plan, Remark, Searches }
+import ./book {
+  Absence, Arrangement, Deceased, EarlierObjection, Family, Plan, Progress, Record, Remark,
+  Searches,
+}
 import ./disclosure { tells_of_all, tells_of_own }
 import ./entitlement
 import ./kinship { Kinship }
@@ -22,15 +25,29 @@ pub data Standing {
   may_reword: Bool,
 }
 
-// `arrangements` are all of the family's.
-pub fn Standing.new(
+// Who has a say in an arrangement under this ranking, once any passing over is counted.
+pub fn tally_of(
   ranking: [Kinship],
   family: Family,
   searches: Searches,
   number: Int,
-  arrangement: Arrangement,
+  asked: Arrangement,
+) -> Tally {
+  entitlement.tally(ranking, family.relatives, absences.counted(searches, number, asked.answers))
+}
+
+// `arrangements` are all of the family's, and this is for the one at position `at`.
+pub fn Standing.new(
+  ranking: [Kinship],
+  family: Family,
+  searches: Searches,
   arrangements: [(Int, Arrangement)],
+  at: Size,
 ) -> Standing {
+  proved require at < arrangements.size
+  spec number = arrangements[at].0
+  spec arrangement = arrangements[at].1
+
   // What's been carried out shows the names that were fixed, whatever has happened since.
   claim if arrangement.stage is :carried_out(fixed) { identical(result.tally, fixed.tally) }
   claim if arrangement.stage is :carried_out(fixed) { result.deceased == fixed.deceased }
@@ -77,54 +94,63 @@ pub fn Standing.new(
         absences.counted(searches, number, arrangement.answers),
       ))
 
-  answers = absences.counted(searches, number, arrangement.answers)
-  (deceased, tally) = match arrangement.stage {
-    :carried_out(record) => (record.deceased, record.tally)
-    else => (family.deceased, entitlement.tally(ranking, family.relatives, answers))
+  (its_number, saved) = arrangements[at]
+  match saved.stage {
+    :open => {
+      tally = tally_of(ranking, family, searches, its_number, saved)
+      Standing {
+        number: its_number,
+        deceased: family.deceased,
+        plan: saved.plan,
+        status: status_while_open(saved.progress, tally),
+        tally,
+        earlier_objections: objections.earlier(ranking, family, arrangements, its_number),
+        absences: absences.explain(
+          family,
+          arrangements,
+          absences.counted(searches, its_number, saved.answers),
+        ),
+        remark: if saved.progress is :suspended(cause) { cause } else { none },
+        may_reword: saved.may_reword(),
+      }
+    }
+    :withdrawn(reason) => Standing {
+      number: its_number,
+      deceased: family.deceased,
+      plan: saved.plan,
+      status: :withdrawn,
+      tally: tally_of(ranking, family, searches, its_number, saved),
+      earlier_objections: [],
+      absences: [],
+      remark: reason,
+      may_reword: saved.may_reword(),
+    }
+    :carried_out(record) => as_recorded(its_number, saved, record)
   }
+}
 
-  earlier_objections: List<EarlierObjection> = match arrangement.stage {
-    :open => objections.earlier(ranking, family, arrangements, number)
-    :withdrawn(_) => []
-    :carried_out(record) => record.earlier_objections
-  }
-
-  absent: List<Absence> = match arrangement.stage {
-    :open => absences.explain(family, arrangements, answers)
-    :withdrawn(_) => []
-    :carried_out(record) => record.absences
-  }
-
+// What's been carried out needs nothing from the family as it is now.
+pub fn as_recorded(number: Int, done: Arrangement, record: Record) -> Standing {
   Standing {
     number,
-    deceased,
-    plan: arrangement.plan,
-    status: status_of(arrangement, tally),
-    tally,
-    earlier_objections,
-    absences: absent,
-    remark: remark_on(arrangement),
-    may_reword: arrangement.may_reword(),
+    deceased: record.deceased,
+    plan: done.plan,
+    status: :carried_out,
+    tally: record.tally,
+    earlier_objections: record.earlier_objections,
+    absences: record.absences,
+    remark: record.remark,
+    may_reword: done.may_reword(),
   }
 }
 
-pub fn status_of(arrangement: Arrangement, tally: Tally) -> Status {
-  claim (result is :ready) == (arrangement.stage is :open and tally.verdict() is :authorized)
+pub fn status_while_open(progress: Progress, tally: Tally) -> Status {
+  claim (result is :ready) == (tally.verdict() is :authorized)
 
-  match (arrangement.stage, tally.verdict()) {
-    (:withdrawn(_), _) => :withdrawn
-    (:carried_out(_), _) => :carried_out
-    (:open, :authorized) => :ready
-    (:open, :opposed) => :opposed
-    (:open, :nobody_entitled) => :nobody_entitled
-    (:open, :awaiting) => if arrangement.progress is :suspended(_) { :suspended } else { :awaiting }
-  }
-}
-
-fn remark_on(arrangement: Arrangement) -> Remark? {
-  match arrangement.stage {
-    :open => if arrangement.progress is :suspended(cause) { cause } else { none }
-    :withdrawn(reason) => reason
-    :carried_out(record) => record.remark
+  match tally.verdict() {
+    :authorized => :ready
+    :opposed => :opposed
+    :nobody_entitled => :nobody_entitled
+    :awaiting => if progress is :suspended(_) { :suspended } else { :awaiting }
   }
 }

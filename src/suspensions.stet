@@ -1,11 +1,10 @@
 // Notes when an arrangement gains or loses its majority, so that people can see why something that
 // was ready no longer is. Whether it may be carried out never depends on these notes.
 import server/backend { Tx, User }
-import ./absences
 import ./access
 import ./book { LoggedAttempt, Progress, Remark }
-import ./entitlement
 import ./history
+import ./standing
 import ./state { State }
 
 // Writes the line of history for a change that may affect who decides, or what they've said. The
@@ -100,8 +99,7 @@ fn news(db: State, user: User, family_id: Str, cause: Remark) -> List<(Int, Prog
     }
 
     arrangement = access.arrangement(db, user, family_id, number)
-    answers = absences.counted(searches, number, arrangement.answers)
-    tally = entitlement.tally(db.ranking, family.relatives, answers)
+    tally = standing.tally_of(db.ranking, family, searches, number, arrangement)
     match (arrangement.progress is :authorized, tally.verdict() is :authorized) {
       (false, true) => found.push((number, :authorized))
       (true, false) => found.push((number, :suspended(cause)))
