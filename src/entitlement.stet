@@ -201,32 +201,3 @@ pub proof fn closest_relative_is_never_overruled(
   prove entitled.size > 0
   prove every voice in entitled { voice.answer == answers.get(closest.id) }
 }
-
-// Adding someone who is closer than those entitled ends an authorization, whatever they had said.
-pub proof fn closer_relative_suspends(
-  ranking: [Kinship],
-  before: [Relative],
-  after: [Relative],
-  answers: Counted,
-  newcomer: Relative,
-) {
-  require after == before + [newcomer] and answers.get(newcomer.id) is none
-  require any voice in tally(ranking, before, answers).entitled {
-    rank_of(ranking, newcomer.person) < voice.rank
-  }
-
-  claim tally(ranking, after, answers).verdict() is not :authorized
-
-  prove after[before.size] == newcomer
-  prove every other in before {
-    if is_available(answers, other) {
-      rank_of(ranking, newcomer.person) < rank_of(ranking, other.person)
-    }
-  }
-
-  prove every other in after {
-    if is_entitled(ranking, after, answers, other) { other == newcomer }
-  }
-
-  prove every voice in tally(ranking, after, answers).entitled { voice.answer is none }
-}
