@@ -41,24 +41,24 @@ pub view AnswerDialog(family_id: Text, member: Member, number: Int, on.close) {
   </FormDialog>
 }
 
+table Choice  | stance: Stance | effect: Str {
+  consents    | :consents      | "Counts toward a majority"
+  objects     | :objects       | "Counts against one"
+  steps_aside | :steps_aside   | "Leaves it to the others"
+  undecided   | :undecided     | "Keeps their place meanwhile"
+}
+
 view StanceChoices() {
   <fieldset class="stances">
     <legend>"Their answer"</legend>
-    for stance in Stance.all if stance is not :unreachable {
+    for choice in Choice.all {
+      stance = choice.stance
       <label>
         <input type="radio" name="stance" value={stance.name} aria-label={stance.label} required/>
-        <span>{stance.label}<small>{effect(stance)}</small></span>
+        <span>{stance.label}<small>{choice.effect}</small></span>
       </label>
     }
   </fieldset>
-}
-
-table effect(stance: Stance) -> Str {
-  :consents    => "Counts toward a majority"
-  :objects     => "Counts against one"
-  :steps_aside => "Leaves it to the others"
-  :unreachable => "Is passed over until they're found"
-  :undecided   => "Keeps their place meanwhile"
 }
 
 view QuestionChoice(question: Question, edit ticked: List<Int>) {

@@ -1,7 +1,6 @@
 // The objections that no longer stand, with what ended each.
-import ../../share/consent { Stamp }
-import ../../src/book { EarlierObjection, Ending }
-import ./bylines { RecordedBy }
+import ../../src/book { EarlierObjection }
+import ./events { EndingEvent, Event }
 
 pub view EarlierObjections(objections: List<EarlierObjection>) {
   if not objections.is_empty() {
@@ -27,32 +26,4 @@ pub view EarlierObjections(objections: List<EarlierObjection>) {
       </ul>
     </div>
   }
-}
-
-pub view EndingEvent(ending: Ending) {
-  match ending {
-    :replaced(answer) => <Event
-      what="Replaced by “{answer.stance.label}”"
-      note={answer.note}
-      stamp={answer.stamp}
-    />
-    :removed(reason) => <Event
-      what="Ended by their removal from the family"
-      note={reason.text}
-      stamp={reason.stamp}
-    />
-    :withdrawn(reason) => <Event
-      what="Ended by the arrangement's withdrawal"
-      note={reason.text}
-      stamp={reason.stamp}
-    />
-  }
-}
-
-pub view Event(what: Str, note: Str, stamp: Stamp, given_time: Moment? = none) {
-  <div class="event">
-    <p>{what}</p>
-    if not note.is_blank() { <p class="typed note">{note}</p> }
-    <RecordedBy stamp={stamp} given_time={given_time}/>
-  </div>
 }

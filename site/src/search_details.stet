@@ -1,6 +1,6 @@
 // What has been done to find a relative.
 import ../../src/book { Attempt, Objection, PassingOver }
-import ./earlier_objections { EndingEvent, Event }
+import ./events { EndingEvent, Event }
 import ./wording
 
 pub view PassingGrounds(passing: PassingOver) {
