@@ -1,4 +1,6 @@
 // What relatives say about an arrangement, and what that adds up to.
+import json { Json }
+import server/store
 
 // Someone who `keeps_place` is available and willing to decide, whichever way. `unreachable` is how
 // someone counts while they're passed over. Only earlier releases saved it as an answer.
@@ -25,9 +27,12 @@ pub fn Voice.consents(self) -> Bool { @stance() is :consents }
 
 // A family's relatives, sorted by their say in one arrangement.
 // - `entitled` are those who decide.
-// - `passed_over` are at least as close, but have stepped aside or can't be reached.
+// - `unavailable` are at least as close, but have stepped aside or count as unreachable.
 // - `in_line` are further away.
-pub data Tally { entitled: List<Voice>, passed_over: List<Voice>, in_line: List<Voice> }
+pub data Tally { entitled: List<Voice>, unavailable: List<Voice>, in_line: List<Voice> }
+
+// Saved records and the calls have that field under its first name.
+pub Tally is store.Row, Json { unavailable as "passed_over" }
 
 pub fn Tally.consenting(self) -> List<Voice> { @entitled.filter(voice => voice.consents()) }
 
@@ -56,7 +61,7 @@ pub fn Tally.outlook(self) -> Text {
     :authorized => "Authorized by {names(@consenting())}."
     :awaiting => @still_needed()
     :opposed => "There can be no majority over the objection of {names(@with_stance(:objects))}."
-    :nobody_entitled if @passed_over.is_empty() => "List the relatives to see who decides."
+    :nobody_entitled if @unavailable.is_empty() => "List the relatives to see who decides."
     :nobody_entitled => "Every relative who is listed has stepped aside or can't be reached."
   }
 }

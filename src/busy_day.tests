@@ -227,7 +227,7 @@ fn Case.compare(edit self, order: [Text], standard: PlainStandard) {
 fn outcome_of(item: Standing) -> Outcome {
   if item.status is :withdrawn { return Outcome { status: :withdrawn } }
   parts = parts_of(item.tally.entitled, "decides")
-    + parts_of(item.tally.passed_over, "is passed over")
+    + parts_of(item.tally.unavailable, "is unavailable")
     + parts_of(item.tally.in_line, "waits")
   Outcome {
     status: item.status,
@@ -238,7 +238,7 @@ fn outcome_of(item: Standing) -> Outcome {
 }
 
 fn line_on(absence: Absence, item: Standing) -> Text {
-  voices = item.tally.passed_over + item.tally.in_line
+  voices = item.tally.unavailable + item.tally.in_line
   voice = voices.first_where(it => it.id == absence.relative_id) else panic("still entitled")
   passing = absence.passing else panic("no search on record")
   how = if passing.was_early { "early" } else { "in full" }

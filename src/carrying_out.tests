@@ -6,6 +6,7 @@ import ./book { Person }
 import ./main { play }
 import ./office { awaiting_mary, deceased, mary, Office, usual_order, with_first }
 import ./ranking
+import ./file
 
 // The widow has stepped aside, and two of three children consent. A brother objects too.
 fn authorized() -> Office {
@@ -152,5 +153,13 @@ test "a niece who is made the agent decides, and the widow's objection is still 
       expect tab.texts(css("{screen} .outranked strong")) == [mary]
       expect tab.texts(css("{screen} .outranked .note")) == ["He wanted burial"]
     }
+  })
+}
+
+test "a tally goes to the page under the names that it has always had" with scenarios {
+  play(() => {
+    office = authorized()
+    reply = office.ann.post_call(Server.file.show(office.id))
+    expect reply.text_at("arrangements.0.tally.passed_over.0.name") == "Eve"
   })
 }

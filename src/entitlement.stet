@@ -36,19 +36,19 @@ pub fn tally(ranking: [Kinship], relatives: [Relative], answers: Counted) -> Tal
       .map(relative => voice_of(ranking, answers, relative)),
   )
 
-  // Those passed over are exactly the relatives who would decide if they were available.
+  // Those unavailable are exactly the relatives who would decide if they were available.
   claim is_permutation(
-    result.passed_over,
+    result.unavailable,
     relatives
-      .filter(relative => is_passed_over(ranking, relatives, answers, relative))
+      .filter(relative => is_skipped(ranking, relatives, answers, relative))
       .map(relative => voice_of(ranking, answers, relative)),
   )
 
   // Everyone who is listed is in one of the three groups.
-  claim result.entitled.size + result.passed_over.size + result.in_line.size == relatives.size
+  claim result.entitled.size + result.unavailable.size + result.in_line.size == relatives.size
 
   closest = closest_available_rank(ranking, relatives, answers)
-  var counted = Tally { entitled: [], passed_over: [], in_line: [] }
+  var counted = Tally { entitled: [], unavailable: [], in_line: [] }
   for at, relative in relatives {
     invariant counted.entitled
       == relatives[..at]
@@ -58,11 +58,11 @@ pub fn tally(ranking: [Kinship], relatives: [Relative], answers: Counted) -> Tal
       == relatives[..at]
         .filter(earlier => is_outranked(ranking, relatives, answers, earlier))
         .map(earlier => voice_of(ranking, answers, earlier))
-    invariant counted.passed_over
+    invariant counted.unavailable
       == relatives[..at]
-        .filter(earlier => is_passed_over(ranking, relatives, answers, earlier))
+        .filter(earlier => is_skipped(ranking, relatives, answers, earlier))
         .map(earlier => voice_of(ranking, answers, earlier))
-    invariant counted.entitled.size + counted.passed_over.size + counted.in_line.size == at
+    invariant counted.entitled.size + counted.unavailable.size + counted.in_line.size == at
 
     voice = voice_of(ranking, answers, relative)
     if voice.rank > closest {
@@ -70,7 +70,7 @@ pub fn tally(ranking: [Kinship], relatives: [Relative], answers: Counted) -> Tal
     } else if voice.stance().keeps_place {
       counted.entitled.push(voice)
     } else {
-      counted.passed_over.push(voice)
+      counted.unavailable.push(voice)
     }
   }
 
@@ -81,7 +81,7 @@ pub fn tally(ranking: [Kinship], relatives: [Relative], answers: Counted) -> Tal
   prove counted.entitled.count(voice => voice.answer?.stance == :consents)
     == deciding.count(relative => answers.get(relative.id)?.stance == :consents)
 
-  counted.passed_over.sort_by(voice => voice.rank)
+  counted.unavailable.sort_by(voice => voice.rank)
   counted.in_line.sort_by(voice => voice.rank)
   counted
 }
@@ -98,7 +98,7 @@ fn voice_of(ranking: [Kinship], answers: Counted, relative: Relative) -> Voice {
   }
 }
 
-// If nobody is available, this is past the last place, so that everyone is passed over.
+// If nobody is available, this is past the last place, so that nobody is further in line.
 fn closest_available_rank(ranking: [Kinship], relatives: [Relative], answers: Counted) -> Size {
   claim every relative in relatives {
     if is_available(answers, relative) { result <= rank_of(ranking, relative.person) }
@@ -143,7 +143,7 @@ spec fn is_outranked(
   }
 }
 
-spec fn is_passed_over(
+spec fn is_skipped(
   ranking: [Kinship],
   relatives: [Relative],
   answers: Counted,

@@ -29,7 +29,7 @@ test "the decision passes down once everyone closer is out of it" {
   counted = tally_of([
     ("sibling", :objects), ("child", :unreachable), ("parent", :consents), ("spouse", :steps_aside),
   ])
-  expect names(counted.entitled) == "2" and names(counted.passed_over) == "3 1"
+  expect names(counted.entitled) == "2" and names(counted.unavailable) == "3 1"
   expect counted.verdict() is :authorized
 }
 
@@ -45,7 +45,7 @@ test "half isn't a majority" {
 test "nothing is authorized if there's nobody to decide" {
   expect tally_of([]).verdict() is :nobody_entitled
   counted = tally_of([("niece", :unreachable), ("agent", :steps_aside)])
-  expect counted.verdict() is :nobody_entitled and names(counted.passed_over) == "1 0"
+  expect counted.verdict() is :nobody_entitled and names(counted.unavailable) == "1 0"
 }
 
 type Tier = spouse | child | sibling

@@ -118,13 +118,13 @@ export mutation early(
   sentence: Text = "Passed over {now.name} early for {title}, after {effort(now)}."
   suspensions.review_and_write(edit db, edit tx, user, id, history.with_note(sentence, reason))
 
-  prove db.is_hurried(id, number)
+  prove db.is_fixed_by_early_passing(id, number)
   prove db.is_only_reviewed(old db)
   proof one_passing_is_permitted(old db, db, id, whose, history.stamp(db, tx))
 }
 
 fn fix_wording(edit db: State, user: User, id: Str, number: Int) {
-  claim if succeeds { db.is_hurried(id, number) }
+  claim if succeeds { db.is_fixed_by_early_passing(id, number) }
   claim if succeeds {
     db.keeps_plans_and_stages(old db, id) and db.keeps_answers(old db)
   }

@@ -59,7 +59,7 @@ pub fn PlainFile.outcome(self, order: [Text], number: Int) -> Outcome {
       }
 
       is_out = stance is :steps_aside | :unreachable
-      part = if is_settled { "waits" } else if is_out { "is passed over" } else { "decides" }
+      part = if is_settled { "waits" } else if is_out { "is unavailable" } else { "decides" }
       if part == "decides" { deciding.push(stance) }
       parts.push("{name} {part}: {stance.name}")
     }

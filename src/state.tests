@@ -259,7 +259,7 @@ test "a record names the right deceased and director, and leaves nobody out" {
   match each(0..7) {
     0 => record.deceased.name = "Ida Moss"
     1 => record.deceased.died_on = time.date(Moment.epoch() + 24h)
-    2 => record.tally.passed_over.clear()
+    2 => record.tally.unavailable.clear()
     3 => record.tally.in_line.clear()
     4 => record.tally.in_line[0].answer = none
     5 => record.remark.stamp.name = "Bo"
@@ -548,12 +548,10 @@ test "only a director passes someone over early, after an attempt, for something
 }
 
 test "passing someone over early fixes the wording for good" {
-  hurried = Arrangement { plan: cremation().plan, had_early_passing: true }
-  edited = each(
-    Arrangement { ..hurried, plan: Plan { title: "Burial" } },
-    Arrangement { plan: hurried.plan },
-  )
-  expect broken_by_arranging(:director, book_of(hales(), hurried), edited)
+  fixed = Arrangement { plan: cremation().plan, had_early_passing: true }
+  edited =
+    each(Arrangement { ..fixed, plan: Plan { title: "Burial" } }, Arrangement { plan: fixed.plan })
+  expect broken_by_arranging(:director, book_of(hales(), fixed), edited)
     == "no arrangement is removed, or reworded once its wording is fixed"
 }
 

@@ -100,12 +100,12 @@ pub fn State.permits_passing(
     was.early.get(number) == reason
       or (director == reason.stamp
         and not now.attempts.is_empty()
-        and @is_hurried(family_id, number))
+        and @is_fixed_by_early_passing(family_id, number))
   })
 }
 
 // It's open, and an early passing over has fixed its wording.
-pub fn State.is_hurried(self, family_id: Str, number: Int) -> Bool {
+pub fn State.is_fixed_by_early_passing(self, family_id: Str, number: Int) -> Bool {
   sealed = @arrangements.get((family_id, number)) else return false
   peek(sealed).stage is :open and peek(sealed).had_early_passing
 }

@@ -16,7 +16,7 @@ pub view Voices(family: File, item: Standing, may_pass_over: Bool) {
 
   // The dialogs are kept here, since a colleague's change can move a row to another list.
   var asked_id: Text? = none
-  var hurried_id: Text? = none
+  var early_id: Text? = none
 
   if not @tally.entitled.is_empty() {
     <div class="entitled">
@@ -26,19 +26,19 @@ pub view Voices(family: File, item: Standing, may_pass_over: Bool) {
         voices={@tally.entitled}
         sought_ids={@sought_ids}
         on.ask={@asked_id = value}
-        on.pass_over={@hurried_id = value}
+        on.pass_over={@early_id = value}
       />
     </div>
   }
-  if not @tally.passed_over.is_empty() {
+  if not @tally.unavailable.is_empty() {
     <div class="passed-over">
       <h4>"Passed over"</h4>
       <VoiceList
         item={item}
-        voices={@tally.passed_over}
+        voices={@tally.unavailable}
         sought_ids={@sought_ids}
         on.ask={@asked_id = value}
-        on.pass_over={@hurried_id = value}
+        on.pass_over={@early_id = value}
       />
     </div>
   }
@@ -54,7 +54,7 @@ pub view Voices(family: File, item: Standing, may_pass_over: Bool) {
         voices={@tally.in_line}
         sought_ids={@sought_ids}
         on.ask={@asked_id = value}
-        on.pass_over={@hurried_id = value}
+        on.pass_over={@early_id = value}
       />
     </details>
   }
@@ -66,13 +66,13 @@ pub view Voices(family: File, item: Standing, may_pass_over: Bool) {
       on.close={@asked_id = none}
     />
   }
-  if family.members.first_where(member => @hurried_id == member.relative.id) is some(missing) {
+  if family.members.first_where(member => @early_id == member.relative.id) is some(missing) {
     <PassOverEarlyDialog
       family_id={family.id}
       item={item}
       name={missing.relative.person.name}
       search={missing.search}
-      on.close={@hurried_id = none}
+      on.close={@early_id = none}
     />
   }
 }
@@ -129,7 +129,7 @@ pub view Grounds(item: Standing) {
   <VoiceGroup
     class="passed-over"
     title="Passed over"
-    voices={@tally.passed_over}
+    voices={@tally.unavailable}
     absences={item.absences}
   />
   <VoiceGroup
