@@ -1,15 +1,72 @@
 # Consent Book
 
-A funeral home's record of which relatives may authorize each arrangement, and whose agreement is still missing. A director ranks the kinds of relationship. Staff list each family, and record who consents, objects or steps aside. If someone can't be reached, staff log each attempt, at the time or up to a week afterwards, and a director may pass them over once that search meets the home's standard, or early for one arrangement that can't wait. Once a majority of those entitled agree, the director can mark the arrangement as carried out, which fixes the names, any earlier objections and any searches in a record that can be printed.
+A funeral home needs permission from the right relatives before it cremates, embalms or buries someone. This web app keeps the home's record of who may decide each such arrangement, and of whose agreement is still missing.
+
+A director ranks the kinds of relationship. Staff list each family, and record who consents, objects or steps aside. The closest relatives who are available decide, by a majority. If someone can't be reached, staff log each attempt, and a director may pass them over once that search meets the home's standard, or early for one arrangement that can't wait. When an arrangement is authorized, the director marks it as carried out, which fixes the names relied on in a record that can be printed.
 
 [NOTES.md](NOTES.md) has the rules. The app doesn't know your local law, so check the ranking, the standard and those rules against it.
 
 ## Starting it
+You need Stet, and Node 22.15 or later. Run this in the project's folder:
+
     ADMIN_EMAIL=you@example.com ADMIN_PASSWORD=choose-a-password stet run --watch
 
-Open http://127.0.0.1:8081 and sign in with those, as the first director. This needs Node 22.15 or later, and prints any mail instead of sending it. Under People, invite your staff, or let in those who have joined by themselves. The first account is named "Director", so invite each real director too, and the records will carry their names. Any director can demote or disable another.
+Open http://127.0.0.1:8081, and sign in with that address and password as the first director. Started this way, the app prints any mail instead of sending it.
 
-To check a change, run `stet prove --thorough` and `stet test --thorough --scripts`. After changing a saved type, run `stet accept`.
+## An example
+Walter Hale's brother consents to a cremation, and then a son turns up.
+
+1. Press **Open a file**. Enter Walter Hale, with January 5, 2027 as the date of death, and press **Open the file**.
+2. Press **Add a relative**. Enter Sam Hale, choose Sibling as the relationship, and press **Add**.
+3. Press **Add an arrangement**, enter Cremation, and press **Add**. It shows "Awaiting consent" and "Still needs the consent of Sam Hale."
+4. Press **Record** beside Sam's name, choose Consents, and press **Record the answer**. Cremation is now "Ready".
+5. Add another relative, Cal Hale, as an Adult child. A child is closer than a sibling, so Cremation is "Suspended" and can't be carried out. It gives the cause, "Added Cal Hale (Adult child).", and says "Still needs the consent of Cal Hale."
+6. Record that Cal consents, as you did for Sam. Cremation is "Ready" again.
+7. Press **Carry out…** for a last look at the names, and then press **Mark as carried out**.
+8. Press **See the record**, and then **Print**. The record is headed "Cremation for Walter Hale", says "1 of 1 entitled to decide", and has Cal alone under "Relied on".
+
+Before you use it for a real family, go through Ranking and Standard. Under People, invite your staff, or let in those who have joined by themselves. The first account is named "Director", so invite each real director too, and the records will carry their names. Any director can demote or disable another.
+
+## What's proved
+These are proved of this release's server, for every ranking and family. The claims in src/ have the details.
+
+**Who decides**
+- Those entitled are exactly the closest relatives who haven't stepped aside and don't count as unreachable, and each listed relative counts once. An open arrangement is "Ready" exactly when more than half of them consent.
+- In a new book, someone counts as unreachable exactly where they're passed over and haven't consented, objected or stepped aside.
+- Adding a relative who is closer than those entitled takes that arrangement's majority away. If it was open and noted as authorized, it's noted as suspended.
+- An answer is saved for just the relative and the arrangements that were named, and only if the page was up to date on the death, the name, the wording and any answer that it replaces. No answer is dropped, and an arrangement that has one is never reworded.
+
+**Searches**
+- Only a director passes someone over, either on a search that meets the standard at that moment, or early for one open arrangement after a failed attempt. The page must have shown their name, their whole search, and their objections since they were last listed.
+- An answer, or an attempt that reaches someone, ends their search and every passing over.
+- A failed attempt joins the search, unless it has a given time and the book has them as reached then or later. No attempt is altered, or dated after it was logged or more than 168 hours before.
+- A search lasts long enough exactly when two of its attempts were made at least the standard's hours apart, leaving out the seconds.
+
+**The record**
+- Only a director carries something out, and only with a majority at that moment. The record fixes just what the page showed, and never changes.
+- It has the grounds for each passing over. It also has every objection to that arrangement that was replaced or whose maker was removed, and every objection to a withdrawn arrangement in that family.
+- A director whose screen is up to date and shows "Ready" isn't refused, unless someone is listed twice or the call is too large.
+
+**Who may do what**
+- Only staff and directors change a file. Each change adds a signed line to its history, and no line, file or arrangement is ever removed.
+- Only a director changes the ranking or the standard, removes a relative, or edits one into a more distant relationship. Once a relative has answered or had an attempt logged, only a director renames them, or changes the deceased's name or date of death.
+- Nobody saves a new name that's blank, a new date of death that's after their own today, or an attempt from a day before the death.
+- Someone who is waiting to be let in gets a fixed refusal from each call listed in src/privacy.stet, which today is every call of the book.
+
+### Where the proofs stop
+- They don't reach the screen. Above, what a page showed means what it sent back, and the record is the saved one, which has more than is printed.
+- They take Stet's store and its sign-in on trust, staff's word for what happened and when, and the page's word for its time zone. They don't cover what an earlier release saved, or how long a reply takes.
+- They go by when the book has someone as last reached, which may not be when they really were.
+- They count an objection that's recorded again as one objection, with the newer note.
+- They don't show that nobody is listed twice. The store checks that by name on every change, and again on carrying out. It also checks at run time that each relationship is in the ranking, and that only a director names someone else's account.
+
+## What's only tested
+- All that the page shows, and the words of the history, are only tested. So are accounts, refusing visitors, races, crashes and older books.
+- Apart from carrying out, that a valid call is accepted is only tested. So is refusing an edit, a removal, a withdrawal or an attempt from an out-of-date screen.
+- Which names are blank, and which count as the same, is tested on generated names and by a sweep of Unicode.
+- That only reaching someone ends their search is tested, and so are the numbers and the time that a search is said to lack.
+- That the objections shown have the right names, endings and order, and include no others, is tested. So are the "Suspended" and "Opposed" labels, and the other causes of a suspension. For these, src/busy_day.tests compares the server with a plain model after each of several thousand random steps.
+- The other rules in NOTES.md, such as one file for each death, rest on tests too.
 
 ## Limits
 - The app can't tell that "Bob" is "Robert", so it can't tell that someone who was removed has been listed again under another name either.
@@ -27,75 +84,10 @@ To check a change, run `stet prove --thorough` and `stet test --thorough --scrip
 - Carrying out and passing over each send back all that the director was shown, and are refused past 32 MB. That's thousands of objections or attempts with the longest notes. A file repeats the objections from withdrawn arrangements, and the search for anyone passed over, on each open one. It opened with 60 MB of them, and not with 150 MB.
 - Each attempt saves that family's searches afresh. A search of 1,000 attempts with the longest notes, each with a time given, worked with no call over 0.1 s, but logging them in 17 s wrote 3 GB to the disk.
 
-## What's proved
-Of the code that works out who decides, for every ranking and family:
-- Those entitled are exactly the closest relatives who haven't stepped aside and don't count as unreachable. Each of the rest is further in line if someone closer is available, and otherwise passed over. Each listed relative counts once, at their closer relationship.
-- Someone counts as unreachable about an arrangement exactly when they're passed over, in full or early for that one, and haven't consented, objected or stepped aside on it, or when an earlier release saved that as their answer. Every other answer counts as it's saved.
-- An open arrangement is authorized, and its status is "Ready", exactly when more than half of those entitled consent, whatever its earlier objections.
-- If one available relative is closer than all the rest, their answer alone decides.
-- A search lasts long enough exactly when two of its attempts were made at least the standard's hours apart, leaving out the seconds. It never lacks an attempt from some minute on if it has one made in that minute or later.
-- A search lists each attempt once, in the order that they were made. Those made in the same minute are in the order of logging.
-
-Of the calls that matter most:
-- **Opening or correcting a file** never saves a new date of death that's after today, by the sender's clocks.
-- **Adding a relative** who is closer than those entitled takes the majority from every such arrangement in that family. Each that was open and noted as authorized is then noted as suspended.
-- **Recording an answer** saves it for the relative and the arrangements that were named. It also ends their search and every passing over, and turns a saved "Can't be reached" on the family's other open arrangements into "No answer yet", so they count as unreachable on none. No other answer or search changes. It's refused unless the page was up to date on who has died, the relative's name, each arrangement's wording and any answer that it replaces.
-- **Logging an attempt** writes a line of history with who logged it, when they did, and any time that they gave for it. It's refused if it was made on a day before the death.
-  - One that reached someone gives them back their say, just as an answer does.
-  - One that failed changes no answer and no passing over. It joins their search, unless it has a given time and the book has them as reached then or later.
-- **Passing over** is saved for that relative alone, and if it's early, for that arrangement alone. It's refused unless the page showed their name, their whole search in order, and their objections in that family since they were last listed. If it's early, the page must have shown the arrangement's wording too.
-- **Carrying out** fixes just what the page showed: the deceased, the plan, the relatives and their answers, the earlier objections, and the grounds for each passing over. Those grounds have the relative's objections in that family since they were last listed. No other arrangement changes.
-- **Carrying out is accepted** from a director whose screen is up to date and shows it as ready, unless someone is listed twice or the call is too large (see Limits).
-
-Of every change that the server can save:
-- Only a director marks something as carried out. Its saved record has that file's deceased, every relative as they stand at that moment, a majority of those entitled consenting, and the director's name and the time.
-- Only a director passes someone over, under their own name and the time. In full, it's on a search that meets the standard at that moment. Early, it's on at least one failed attempt, for an open arrangement that is never reworded afterwards.
-- No attempt, in a search or in the history, is dated later than it was logged or more than 168 hours earlier.
-- A search gains one attempt at a time, with who logged it and when. None of its attempts or passings over is dropped or altered, unless all of them end together. That only reaching the relative ends them is only tested.
-- For each relative who counts as unreachable, a saved record has their search in order, the reason, who decided and when, and whether it was early. If nobody passed them over, it has that instead.
-- An objection that's replaced by another kind of answer is kept, and so is the name of a relative who is removed. Neither is ever dropped or altered.
-- A record has each objection to its arrangement that was replaced or whose maker was removed, and each one to a withdrawn arrangement in that family, with what it was about, its note, and who recorded it and when.
-- What's been carried out or withdrawn never changes. No file or arrangement is removed, and no arrangement is reworded while it has an answer.
-- Nothing but recording an answer or logging an attempt adds or alters an answer, and none is dropped. A new answer is from a listed relative, and has the time and the name of whoever recorded it. None is "Can't be reached".
-- Only a director changes the ranking or the standard, removes a relative, edits one into a more distant relationship, or renames one who has answered or had an attempt logged. Once anyone in a family has answered or had an attempt logged, only a director changes the deceased's name or date of death. Only staff and directors change a family's file.
-- A new or changed name has a visible letter or digit. Which characters count as those is only tested.
-- Each change to a file adds a line to its history, with the time, and the account and name of whoever made it. No line ever changes.
-
-Of someone who is waiting to be let in:
-- Each of the book's queries and mutations gives them a fixed refusal, whatever the book holds. That covers those listed in src/privacy.stet, which today is all of them.
-- The compiler also checks that any export can only read a file, an arrangement, a search or a history through one function, which is proved to refuse them.
-
-### Where the proofs stop
-- They take Stet's store on trust, and its sign-in for who is calling. They say nothing of how long a reply takes.
-- They don't reach the screen. That a query sends staff the right rows, and that the page shows those and sends back what it showed, is only tested. Above, what a page showed means what it sent back.
-- They're about the saved record, which has more than is printed. Someone further in line is in the last look and the printed record only if they've objected to that arrangement or to a withdrawn one. Their search isn't there, even if they're passed over.
-- They count an objection that's recorded again as one objection, with the newer note. The older note is in the history alone.
-- They don't show that a search has just the attempts since someone was really last reached. The book goes by the attempts that reached them since they were last listed, and by each answer that it holds, other than "Can't be reached" or one that logging an attempt saved. It also reads the history's words, for what an earlier release wrote there alone. That those are read rightly is only tested.
-- They cover this release's changes, and not what an earlier one saved.
-- Apart from carrying out, that a valid call is accepted is only tested.
-- They take staff's word for what each relative said, for each attempt and any time given for it, and for how they're related. They take the page's word for its time zone. Every other time is by the server's clock.
-- They count the relatives who are listed. That nobody is listed twice is checked by name at run time, and isn't proved. Nothing can tell that "Bob" and "Robert" are one person.
-
-## What's checked at run time
-- On every change: that no name is listed twice in a family, that every relative's relationship is in the ranking, and that only a director sets the name on someone else's account. The store compares names by code of its own, in src/twins.stet, which shares only Stet's Unicode libraries with the mutations'.
-- On carrying out: that the family has nobody whom an earlier release let in twice. If it has, the store refuses even an arrangement that shows as ready.
-- On opening a file or adding a relative: that the new id has no file, answers or attempts already.
-
-## What's only tested
-- Which names count as the same. Both comparisons are held to NOTES.md by generated names, and by a sweep of Unicode's first two planes, which have all of its symbols.
-- That earlier objections have the right name, relationship and ending, come oldest first and once each, and include nothing else. The plain model below has them too.
-- That the objections shown with a search have the right endings, come oldest first, include those made under an earlier listing of the same name, and include nobody else's.
-- The numbers and the time that a search is said to lack. It's proved that it lacks nothing just when the store would take it as complete, but both count its means in much the same way, so the plain model counts them too.
-- That the forms go by the screen's own time zone, and that each screen shows both of an attempt's times.
-- That an older book opens, that its blank or doubled names block no more than is said below and can be corrected, and that its records are as they were. src/older_books.tests lists the five books, saved by the earlier code, that those tests start on.
-- The "Suspended" and "Opposed" labels, and that a suspension is noted after a changed answer, reaching someone, a passing over, a correction, a removal, an equal relative or a new ranking. src/busy_day.tests compares the server with a plain model after each of several thousand random steps.
-- Refusing an edit, a removal, a withdrawal or an attempt from an out-of-date screen, and refusing to pass someone over twice, or early where their answer stands.
-- The other rules on dates, on one file for each death, and on the names of arrangements and kinds.
-- That the last look, and each look before passing someone over, opens at its top. Those tests need Chromium.
-- The words of a line of history or of a relationship, the desk, accounts, refusing visitors, races and crashes, and all that the page shows.
-
 ## Older books
 This part concerns only a book that an earlier release saved. Such a book opens with its searches and records as they were, and gets the starting standard if it had none. Take a backup before you upgrade, since a release from before attempts could be given a time refuses a book in which this one has logged an attempt.
+
+That these books open and work as described here is only tested, on the five that src/older_books.tests lists. That includes reading the words of their history.
 
 ### Objections that weren't kept
 - An objection that was replaced, or whose maker was removed, under a release that didn't keep earlier objections is in the history alone. Records that were already fixed have no earlier objections.
@@ -115,8 +107,8 @@ This part concerns only a book that an earlier release saved. Such a book opens 
 - Such an answer is found by the name in the history, and so is an attempt that reached them before attempts could be given a time. So those are missed if the relative has since been renamed, and may be taken for another relative's who has been given their old name. Failed attempts from before they were reached could then join a search, or later ones be kept out. It only matters in the week after that attempt or answer.
 - A search that's already saved stays as it is, even if an earlier release let the wrong attempts in or kept the right ones out.
 
-## Reading the code
-Start with src/book.stet, which is what's saved, and src/entitlement.stet, which works out who decides. src/absences.stet says who counts as unreachable, and src/objections.stet gathers the objections. src/dating.stet checks an attempt's time, and src/contact.stet says whether it's from before the relative was last reached. src/state.stet and src/state_searches.stet have the rules for every change, src/state_specs.stet has the words that claims use for saved rows, and src/access.stet says who may do what. Most other files in src/ export what the screens in site/src/ call, and both sides use share/.
+## Working on the code
+[AGENTS.md](AGENTS.md) says where everything is. To check a change, run `stet prove --thorough` and `stet test --thorough --scripts`. Some of the tests need Chromium. After changing a saved type, run `stet accept`.
 
 The page uses Stet's look, data table, sortable list, dialogs, menus, tabs, toasts and icons. It leaves out two parts that might seem to fit. The combobox isn't needed for six suggested titles, which the browser's own list offers on a plain field. The tree view is for nested items, and a family here is a ranked list.
 
