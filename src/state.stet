@@ -42,8 +42,9 @@ pub type State {
   // Other modules edit these through `put_arrangement` and `put_answer`.
   pub readonly arrangements: Arrangements = store.Table(),
 
-  // By the family's id. A family has no row until its first attempt is logged.
-  pub searches: store.Table<Text, Private<Searches>> = store.Table(),
+  // By the family's id. A family has no row until its first attempt is logged. Other modules edit
+  // these through `searches.save`.
+  pub readonly searches: store.Table<Text, Private<Searches>> = store.Table(),
 
   // By the family's id, and then in the order that they were written.
   pub history: store.Table<(Text, Text), Private<Entry>> = store.Table(),
